@@ -1,0 +1,139 @@
+// A printed line as a reader sees it: words at positions, and the underlines beneath them.
+import ./buffer { Buffer, Mark, reach }
+
+// A stretch of a line, in dots. `right` is just past its end.
+pub data Span { left: Int, right: Int }
+
+// The number of dots that two spans share. If they're apart, it's minus the gap between them.
+pub fn Span.overlap(self, other: Span) -> Int { min(@right, other.right) - max(@left, other.left) }
+
+pub fn is_aligned(first: Int, second: Int) -> Bool { (first - second).abs() <= reach }
+
+// A phrase is a run of words that are single spaces apart.
+pub data Word {
+  span: Span,
+  from: Size,  // The word is `text[from..to]` of its line.
+  to: Size,
+  starts_phrase: Bool,
+  is_emphasized: Bool,  // It's bold or underlined.
+}
+
+pub data Place { page: Int = 1, line: Int = 1 }
+
+Place is Shown {
+  fn text(self) -> Text { "page {@page}, line {@line}" }
+}
+
+pub table Damage | message: Str {
+  overstruck     | "different characters were struck in one place"
+  crowded        | "characters overlap"
+  off_carriage   | "the head ran off the carriage"
+  unknown_code   | "the printer has no such control code"
+  cut_short      | "the stream ends inside a control code"
+}
+
+pub data Line {
+  place: Place = Place {},
+  text: Text = "",  // The words, with one space between each and the next.
+  words: List<Word> = [],
+  underlines: List<Span> = [],
+  damage: Damage? = none,  // The first thing that went wrong on this line.
+  ends_page: Bool = false,
+}
+
+// The text of the words from `first` up to `end`.
+pub fn Line.text_of(self, first: Size, end: Size) -> Str {
+  if first == end { "" } else { @text[@words[first].from..@words[end - 1].to] }
+}
+
+pub fn Line.word(self, index: Size) -> Str { @text_of(index, index + 1) }
+
+pub fn Line.span_of(self, first: Size, end: Size) -> Span {
+  Span { left: @words[first].span.left, right: @words[end - 1].span.right }
+}
+
+// Each phrase's first word, and the word after its last.
+pub fn Line.phrases(self) -> List<(Size, Size)> {
+  var phrases = List<(Size, Size)>()
+  for index, word in @words {
+    if word.starts_phrase { phrases.push((index, index)) }
+    phrases[phrases.size - 1].1 = index + 1
+  }
+
+  phrases
+}
+
+pub fn Line.phrase_count(self) -> Int { @words.count(word => word.starts_phrase) }
+
+pub fn Line.note(edit self, damage: Damage) {
+  if @damage is none { @damage = damage }
+}
+
+// Replaces the words and underlines with the buffer's, and reuses their memory.
+pub fn Line.read(edit self, struck: Buffer) {
+  @read_underlines(struck.underscores.marks())
+  @text.clear()
+  @words.clear()
+
+  var previous = Mark {}
+  for mark in struck.text.marks() {
+    if mark.byte == 0 { continue }
+    gap = Int(mark.left) - previous.right()
+    if previous.byte == 0 {
+      @start_word(mark, starts_phrase: true)
+    } else if gap > reach {
+      @cross_gap(previous, mark)
+    } else if gap < -reach {
+      @note(:crowded)
+    }
+
+    // Latin-1 has the same numbers as Unicode.
+    if mark.byte < 0x80 { @text.push(mark.byte) } else { @text.push_char(Char(mark.byte)) }
+    previous = mark
+  }
+
+  if previous.byte != 0 { @end_word(previous) }
+}
+
+fn Line.read_underlines(edit self, underscores: [Mark]) {
+  @underlines.clear()
+  for mark in underscores {
+    if mark.byte == 0 { continue }
+    if edit @underlines.last() is some(run) and mark.left <= run.right + reach {
+      run.right = max(run.right, mark.right())
+    } else {
+      @underlines.push(Span { left: mark.left, right: mark.right() })
+    }
+  }
+}
+
+// Underscores that just fill the gap between two characters are part of a word, as in NO_SHOW. Any
+// other gap ends the word.
+fn Line.cross_gap(edit self, before: Mark, after: Mark) {
+  gap = Int(after.left) - before.right()
+  filler = @underlines.find_where(run => {
+    is_aligned(run.left, before.right()) and is_aligned(run.right, after.left)
+  })
+
+  if filler is some(index) {
+    _ = @underlines.remove(index)
+    @text.add("_".repeat((gap - reach).ceil_div(before.width)))
+    return
+  }
+
+  @end_word(before)
+  @text.push(' ')
+  @start_word(after, starts_phrase: gap > Int(max(before.width, after.width)) + reach)
+}
+
+fn Line.start_word(edit self, first: Mark, starts_phrase: Bool) {
+  span = Span { left: first.left, right: first.right() }
+  is_emphasized = first.is_bold or @underlines.any(run => run.overlap(span) > reach)
+  @words.push(Word { span, from: @text.size, to: @text.size, starts_phrase, is_emphasized })
+}
+
+fn Line.end_word(edit self, last: Mark) {
+  edit word = @words[@words.size - 1]
+  word.span.right = last.right()
+  word.to = @text.size
+}
