@@ -1,0 +1,31 @@
+test "each way of printing an amount" {
+  expect cents(each("1234.50", "1,234.50", "$1,234.50", "$ 1,234.5", "1234.50 DR")) == 123450
+  expect cents(each("-7.05", "7.05-", "(7.05)", "7.05CR", "7.05 CR", "-$7.05", "$-7.05")) == -705
+  expect cents(".05") == 5 and cents("-.05") == -5 and cents("0412") == 41200
+}
+
+test "what can't be read for certain isn't read" {
+  expect cents(each("", "-", ".", "$", "CR", "()", "1.", "1.234", "1.2.3", "1 2", "1O.00")) is none
+  expect cents(each("12,50", ",123.00", "1234,567.00", "1,,234", "1?.00", "-1.00-")) is none
+}
+
+test "the largest amount is read exactly, and a larger one is refused" {
+  expect cents("9,999,999,999,999,999.99-") == -999_999_999_999_999_999
+  expect cents("10000000000000000.00") is none and is_money("10000000000000000.00")
+}
+
+test "money has cents, or a smudge that may hide them" {
+  expect is_money(each("1.00", ".50", "1,200.00CR", "1?.00", "12?00", "12,50.00"))
+  expect not is_money(each("", "12", "7.5", "07.01.27", "03:12", "?", "A1.00", "1.00 EACH"))
+}
+
+type Amount = Int where -999_999_999_999_999_999 <= it <= 999_999_999_999_999_999
+
+test "an amount reads back as it was written" (amount: Amount) {
+  expect cents(plain(amount)) == amount
+
+  printed = "{(amount.abs() / 100).with_commas()}.{(amount.abs() % 100).zero_pad(2)}"
+  expect cents(if amount < 0 { "{printed}CR" } else { printed }) == amount
+}
+
+expect plain(-5) == "-0.05" and plain(123450) == "1234.50" and plain(0) == "0.00"
