@@ -1,0 +1,113 @@
+// Learns a table's columns from its titles, and cuts lines into cells by them.
+import ./amounts
+import ./line { Line, Span, is_aligned }
+
+const rule_characters = ascii_set("-= ")
+const shortest_rule = 3
+
+pub data Column { title: Text, span: Span }
+
+// The words of a line from `first` up to `end`.
+pub data Cell { first: Size = 0, end: Size = 0 }
+
+// If the line is nothing but dashes, equals signs or underscores, returns each run of them.
+pub fn rule_runs(line: Line) -> List<Span>? {
+  if line.words.is_empty() {
+    return if line.underlines.is_empty() { none } else { line.underlines }
+  }
+
+  if line.text.size < shortest_rule or line.text.skip(0, rule_characters) < line.text.size {
+    return none
+  }
+
+  line.words.map(word => word.span)
+}
+
+// Each run of a rule is a column, provided that every run has a title and every title has a run.
+pub fn above_runs(titles: Line, runs: [Span]) -> List<Column>? {
+  var columns = runs.map(span => Column { title: "", span })
+  for index, word in titles.words {
+    edit column = columns[try most_covered(columns, word.span)]
+    if column.title != "" { column.title.push(' ') }
+    column.title.add(titles.word(index))
+  }
+
+  are_titles = columns.all(column => column.title != "" and not amounts.is_money(column.title))
+  if columns.size >= 2 and are_titles { columns } else { none }
+}
+
+// A title of several words is one column, even if its words are underlined one by one.
+pub fn underlined(titles: Line) -> List<Column>? {
+  var runs = List<Span>()
+  for run in titles.underlines {
+    is_in_phrase = titles.words.any(word => {
+      not word.starts_phrase and is_aligned(word.span.left, run.left)
+    })
+
+    if is_in_phrase and edit runs.last() is some(last) {
+      last.right = run.right
+    } else {
+      runs.push(run)
+    }
+  }
+
+  above_runs(titles, runs)
+}
+
+// An unbroken rule says nothing about the columns, so each phrase is one. That's weak evidence, and
+// titles can't have digits here, as the date or page number in a page's banner does.
+pub fn by_phrases(titles: Line) -> List<Column>? {
+  if amounts.has_digit(titles.text) { return none }
+  above_runs(titles, titles.phrases().map(((first, end)) => titles.span_of(first, end)))
+}
+
+fn most_covered(columns: [Column], span: Span) -> Size? {
+  var best: Size? = none, most = 0
+  for index, column in columns {
+    overlap = column.span.overlap(span)
+    if overlap > most { (best, most) = (index, overlap) }
+  }
+
+  best
+}
+
+// Fills `cells` with one for each column. Every word goes into exactly one of them.
+pub fn cut(line: Line, columns: [Column], edit cells: List<Cell>) {
+  require columns.size > 0
+
+  cells.clear()
+  var first: Size = 0
+  for index in 0..line.words.size {
+    ahead = columns_ahead(line, index, columns[cells.size..])
+    for _ in 0..ahead {
+      cells.push(Cell { first, end: index })
+      first = index
+    }
+  }
+
+  while cells.size < columns.size {
+    cells.push(Cell { first, end: line.words.size })
+    first = line.words.size
+  }
+}
+
+// Which of the columns a word belongs to, where the first is that of the word before it.
+fn columns_ahead(line: Line, index: Size, columns: [Column]) -> Size {
+  word = line.words[index]
+  if most_covered(columns, word.span) is some(covered) {
+    // Text that runs on too far stays in its own cell.
+    is_own_cell = covered == 0
+      or word.starts_phrase
+      or is_aligned(word.span.left, columns[covered].span.left)
+      or amounts.is_figure(line.word(index))
+    return if is_own_cell { covered } else { 0 }
+  }
+
+  // The word is between columns. Text is aligned on the left, but a figure may be on either side.
+  if not word.starts_phrase { return 0 }
+  if amounts.is_figure(line.word(index)) {
+    columns.find_max_by(column => column.span.overlap(word.span)) else panic("there's a column")
+  } else {
+    columns.find_last_where(column => column.span.left <= word.span.left) else 0
+  }
+}
