@@ -1,0 +1,74 @@
+// Recognizes the lines of a banner, which is the part of a page heading above the column titles.
+import ./amounts
+import ./line { Line, Span, is_aligned }
+
+const digits = ascii_set("0123456789")
+const letters = ascii_set_where(c => c is 'A'..='Z')
+
+// The night audit runs past midnight, so the whole date can change between two pages.
+const calendar_words = """
+  AM PM MON TUE WED THU FRI SAT SUN MONDAY TUESDAY WEDNESDAY THURSDAY FRIDAY SATURDAY SUNDAY
+  JAN FEB MAR APR MAY JUN JUL AUG SEP OCT NOV DEC
+  JANUARY FEBRUARY MARCH APRIL JUNE JULY AUGUST SEPTEMBER OCTOBER NOVEMBER DECEMBER
+  """
+const calendar: Set<List<u8>> = Set.of(calendar_words.words().map(word => copy word.bytes))
+
+// Where each banner line that's been seen was printed, by its shape.
+pub type Banners { seen: Map<List<u8>, Span> = Map() }
+
+pub fn Banners.new() -> Banners { Banners {} }
+
+pub fn Banners.learn(edit self, line: Line) { @seen[shape(line)] = whole_span(line) }
+
+// The position has to match too, since a description may well say NIGHT AUDIT. One end is enough,
+// because a page number grows to the left or to the right.
+pub fn Banners.has(self, line: Line) -> Bool {
+  seen = @seen.get(shape(line)) else return false
+  span = whole_span(line)
+  is_aligned(seen.left, span.left) or is_aligned(seen.right, span.right)
+}
+
+fn whole_span(line: Line) -> Span { line.span_of(0, line.words.size) }
+
+// The line's text without its numbers, dates and times. A line with an amount is kept whole, so
+// that it's never mistaken for a row that differs from it only in its figures.
+fn shape(line: Line) -> List<u8> {
+  text = line.text.bytes.upper_ascii()
+  if has_money(line) { return text }
+
+  var masked = List<u8>(), at: Size = 0
+  while at < text.size {
+    run = if text[at].is_digit() { digits } else { letters }
+    end = max(text.skip(at, run), at + 1)
+    if text[at].is_digit() or calendar.has(text[at..end]) {
+      masked.push('#')
+    } else {
+      masked.extend(text[at..end])
+    }
+
+    at = end
+  }
+
+  masked
+}
+
+pub fn has_money(line: Line) -> Bool {
+  for index in reverse 0..line.words.size {
+    if amounts.is_money(line.word(index)) { return true }
+  }
+
+  false
+}
+
+// Whether the line, or one of its phrases, is PAGE 2 or PAGE 2 OF 5.
+pub fn has_page_number(line: Line) -> Bool {
+  is_page_number(line, 0, line.words.size)
+    or line.phrases().any(((first, end)) => is_page_number(line, first, end))
+}
+
+fn is_page_number(line: Line, first: Size, end: Size) -> Bool {
+  count = end - first
+  (count == 2 or (count == 4 and line.word(first + 2).equals_no_case_ascii("of")))
+    and line.word(first).trim_suffix(":").equals_no_case_ascii("page")
+    and line.word(first + 1).bytes.all(byte => byte.is_digit())
+}
