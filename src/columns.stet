@@ -54,10 +54,10 @@ pub fn underlined(titles: Line) -> List<Column>? {
   above_runs(titles, runs)
 }
 
-// An unbroken rule says nothing about the columns, so each phrase is one. That's weak evidence, and
-// titles can't have digits here, as the date or page number in a page's banner does.
+// An unbroken rule says nothing about the columns, so each phrase is one. A page's banner is often
+// ruled off too, but it has only a phrase or two, or else a date or a page number.
 pub fn by_phrases(titles: Line) -> List<Column>? {
-  if amounts.has_digit(titles.text) { return none }
+  if titles.phrase_count() < 3 or amounts.has_digit(titles.text) { return none }
   above_runs(titles, titles.phrases().map(((first, end)) => titles.span_of(first, end)))
 }
 

@@ -28,7 +28,8 @@ test "underlined titles give the columns" {
 
 test "under an unbroken rule, each phrase is a column" {
   expect titles_of(by_phrases(print_line("ROOM  GUEST NAME  AMOUNT"))) == "ROOM|GUEST NAME|AMOUNT"
-  expect by_phrases(print_line("HARBOR HOTEL    PAGE 2")) is none
+  expect by_phrases(print_line("HARBOR HOTEL    NIGHT AUDIT")) is none
+  expect by_phrases(print_line("HARBOR HOTEL    NIGHT AUDIT    PAGE 2")) is none
 }
 
 test "other lines above a rule aren't titles" {

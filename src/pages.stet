@@ -1,0 +1,171 @@
+// Separates each page's heading from its body.
+//
+// Nothing shows that a line is part of a heading until the column titles arrive beneath it. So the
+// lines at the top of a page are held back, and count as body only if no titles come.
+import ./amounts
+import ./banners { Banners, has_money, has_page_number }
+import ./columns { Column }
+import ./line { Line }
+
+// The most lines with text that are taken for one heading.
+const max_heading_lines = 24
+
+pub type Part =
+  | page_break
+  | titles([Column])
+  | body(read Line, follows_gap: Bool)  // A gap is a blank line or a rule.
+  | stray(read Line)                    // It has an amount, but it's above the titles.
+
+type Held { line: Line, follows_gap: Bool }
+
+pub type Pages {
+  banners: Banners = Banners(),
+
+  // Further down a page, only the latest line is held, in case a rule comes to show that it's
+  // titles.
+  held: List<Held> = [],
+  is_at_top: Bool = true,
+  follows_gap: Bool = false,
+
+  // The latest titles. There are no columns until the first are found.
+  titles: Line = Line {},
+  columns: List<Column> = [],
+  is_below_titles: Bool = false,
+}
+
+pub fn Pages.new() -> Pages { Pages {} }
+
+pub fn Pages.add(edit self, line: Line, on_part: fn(Part)) {
+  is_below_titles = replace(edit @is_below_titles, false)
+  runs = columns.rule_runs(line)
+  if runs is some(rule) {
+    if is_below_titles {
+      if columns.above_runs(@titles, rule) is some(found) { @set_columns(found, on_part) }
+    } else if not @follows_gap {
+      @add_rule(rule, on_part)
+    }
+  }
+
+  is_gap = line.words.is_empty() or runs is not none
+  if not is_gap { @add_text(line, on_part) }
+  @follows_gap = is_gap
+  if line.ends_page { @start_page(on_part) }
+}
+
+fn Pages.add_text(edit self, line: Line, on_part: fn(Part)) {
+  is_money = has_money(line)
+  if not is_money and @titles_in(line) is some(found) {
+    @take_heading(line, found, on_part)
+    @is_below_titles = true
+  } else if (@is_at_top or not is_money) and @is_banner(line, is_money) {
+    // Continuous paper has no form feeds, so the banner may be the only sign of a new page.
+    has_rows = not @columns.is_empty() and @held.any(held => has_money(held.line))
+    if not @is_at_top or (has_rows and @follows_gap) { @start_page(on_part) }
+    @banners.learn(line)
+  } else if @is_at_top {
+    @hold_at_top(line, is_money, on_part)
+  } else {
+    @release(on_part)
+    if is_money { on_part(:body(line, @follows_gap)) } else { @hold(line) }
+  }
+}
+
+fn Pages.is_banner(self, line: Line, is_money: Bool) -> Bool {
+  // A description can wrap so that a line of it is just "page 2".
+  may_be_wrapped = not @is_at_top and not @follows_gap and line.phrase_count() == 1
+  @banners.has(line) or (not is_money and not may_be_wrapped and has_page_number(line))
+}
+
+fn Pages.hold(edit self, line: Line) { @held.push(Held { line, follows_gap: @follows_gap }) }
+
+fn Pages.hold_at_top(edit self, line: Line, is_money: Bool, on_part: fn(Part)) {
+  @hold(line)
+  is_too_deep = @held.size > max_heading_lines
+  if @columns.is_empty() {
+    // A capture can start anywhere, so keep looking for the first heading.
+    if is_too_deep {
+      oldest = @held.remove(0)
+      on_part(:body(oldest.line, oldest.follows_gap))
+    }
+  } else if is_too_deep or (is_money and line.text.lower_ascii().contains("total")) {
+    @release(on_part)
+    @is_at_top = false
+  }
+}
+
+// The held lines turned out to be body.
+fn Pages.release(edit self, on_part: fn(Part)) {
+  for held in @held { on_part(:body(held.line, held.follows_gap)) }
+  @held.clear()
+}
+
+fn Pages.start_page(edit self, on_part: fn(Part)) {
+  @release(on_part)
+  on_part(:page_break)
+  @is_at_top = true
+}
+
+// Finds titles that need no rule beneath them, because they're underlined or they're a repeat.
+fn Pages.titles_in(self, line: Line) -> List<Column>? {
+  underlined = match line.underlines.size {
+    0 => none
+    1 => columns.by_phrases(line)
+    else => if line.phrase_count() >= 2 { columns.underlined(line) } else { none }
+  }
+
+  if underlined is some(found) and @are_titles(line, found, @follows_gap) { return found }
+  if line.text != @titles.text { return none }
+  has_moved = line.span_of(0, line.words.size) != @titles.span_of(0, @titles.words.size)
+  if has_moved and columns.by_phrases(line) is some(found) and found.size == @columns.size {
+    return found
+  }
+
+  @columns
+}
+
+fn Pages.add_rule(edit self, runs: [line.Span], on_part: fn(Part)) {
+  above = @held.last() else return
+  ruled = if runs.size == 1 {
+    columns.by_phrases(above.line)
+  } else {
+    columns.above_runs(above.line, runs)
+  }
+
+  if ruled is some(found) and @are_titles(above.line, found, above.follows_gap) {
+    titles = @held.remove(@held.size - 1)
+    @take_heading(titles.line, found, on_part)
+  }
+}
+
+// A table's last row can be ruled off or underlined too, so new titles partway down a page need
+// more evidence than those at the top.
+fn Pages.are_titles(self, line: Line, found: [Column], follows_gap: Bool) -> Bool {
+  if @is_at_top or line.text == @titles.text { return true }
+  if found.any(column => amounts.is_figure(column.title)) { return false }
+  follows_gap or not found.all(column => @columns.any(known => known.span.left == column.span.left))
+}
+
+fn Pages.take_heading(edit self, titles: Line, take found: List<Column>, on_part: fn(Part)) {
+  if @is_at_top { @take_banner(on_part) } else { @release(on_part) }
+  @is_at_top = false
+  @titles = titles
+  @set_columns(found, on_part)
+}
+
+fn Pages.take_banner(edit self, on_part: fn(Part)) {
+  // An amount may belong to a row whose own titles weren't captured, and so may the text below it.
+  var may_be_wrapped = false
+  for held in @held {
+    is_money = has_money(held.line)
+    if is_money { on_part(:stray(held.line)) }
+    may_be_wrapped = is_money or (may_be_wrapped and not held.follows_gap)
+    if is_money or not may_be_wrapped { @banners.learn(held.line) }
+  }
+
+  @held.clear()
+}
+
+fn Pages.set_columns(edit self, take found: List<Column>, on_part: fn(Part)) {
+  @columns = found
+  on_part(:titles(@columns))
+}

@@ -1,0 +1,92 @@
+import ./printing { print_lines }
+
+// The titles in brackets, the body's lines, and each stray line after a "!".
+fn outline(stream: Str) -> Text {
+  var pages = Pages(), seen = List<Text>()
+  for line in print_lines(stream) {
+    pages.add(line, part => match part {
+      :page_break => {}
+      :titles(found) => seen.push("[{found.map(column => column.title).join(",")}]")
+      :body(body, _) => seen.push(body.text)
+      :stray(stray) => seen.push("!{stray.text}")
+    })
+  }
+
+  seen.dedup()
+  seen.join("; ")
+}
+
+const titles = "ROOM  ITEM        AMOUNT"
+const ruled = "{titles}\n----  ----------  ------\n"
+const row = "0412  Late          4.00\n"
+const wrap = "      checkout\n"
+const heading = "[ROOM,ITEM,AMOUNT]"
+
+fn banner(page: Int) -> Text {
+  "HARBOR HOTEL  03:{page + 10}\nNIGHT AUDIT   PAGE {page}\n\n"
+}
+
+test "a heading repeated in the middle of an entry isn't body" {
+  page_break = each("\x0c", "\n\n\x0c\n", "\n\n\n", "")
+  style = each(
+    ruled,
+    "{titles}\n========================\n",
+    "{titles}\r____  ____        ______\n",
+    "{titles}\r________________________\n",
+    "{titles}\r____  ____        ______\n----  ----------  ------\n",
+  )
+  expect outline("{banner(1)}{style}{row}{page_break}{banner(2)}{style}{wrap}")
+    == "{heading}; 0412 Late 4.00; {heading}; checkout"
+}
+
+test "later pages may have only the banner, only the titles, or neither" {
+  page_break = each("\x0c", "")
+  start = "{banner(1)}{ruled}{row}{page_break}"
+  expect outline("{start}{banner(2)}{wrap}") == "{heading}; 0412 Late 4.00; checkout"
+  expect outline("{start}{wrap}") == "{heading}; 0412 Late 4.00; checkout"
+  expect outline("{start}{titles}\n{wrap}") == "{heading}; 0412 Late 4.00; {heading}; checkout"
+}
+
+test "a banner that's new is still a heading, after a form feed or a page number" {
+  top = each("\x0cAUDIT CONTINUED\n", "AUDIT   PAGE 2\nCONTINUED\n", "\n   Page 1\n\nCONTINUED\n")
+  expect outline("{banner(1)}{ruled}{row}{top}{ruled}{wrap}")
+    == "{heading}; 0412 Late 4.00; {heading}; checkout"
+}
+
+test "a description that looks like a banner is body" {
+  text = each("page 2", "HARBOR HOTEL 03:11")
+  expect outline("{banner(1)}{ruled}{row}      {text}\n") == "{heading}; 0412 Late 4.00; {text}"
+}
+
+test "a ruled-off row isn't titles" {
+  last = each("0413  Late        none", "HALL  Late        none")
+  rule = each("----  ----------  ------", "------------------------")
+  expect outline("{ruled}{row}{last}\n{rule}\n")
+    == "{heading}; 0412 Late 4.00; {last.words().list().join(" ")}"
+}
+
+test "a second table can start partway down a page" {
+  expect outline("{ruled}{row}\nCARD    PAID\n------  ----\nVISA    4.00\n")
+    == "{heading}; 0412 Late 4.00; [CARD,PAID]; VISA 4.00"
+}
+
+test "rows and their total at the top of a page aren't a banner for the next table" {
+  expect outline("{ruled}\x0c{row}Total               4.00\n{ruled}")
+    == "{heading}; 0412 Late 4.00; Total 4.00; {heading}"
+}
+
+test "a long page without titles is body" {
+  rows = List.filled_by(60, room => "{room + 1000}  Late          4.00\n").join("")
+  expect outline("{ruled}\x0c{rows}{ruled}").count("; 10") == 60
+}
+
+test "an amount in a banner is reported once, and is never body" {
+  page = "HARBOR HOTEL   EURO 1.08\n{ruled}{row}\x0c"
+  expect outline(page.repeat(2))
+    == "!HARBOR HOTEL EURO 1.08; {heading}; 0412 Late 4.00; {heading}; 0412 Late 4.00"
+}
+
+test "a capture that starts late doesn't take its first rows for a banner" {
+  expect outline("{row}{wrap}\n{banner(2)}{ruled}{row}{wrap}")
+    == "!0412 Late 4.00; {heading}; 0412 Late 4.00; checkout"
+}
