@@ -1,0 +1,29 @@
+// Joins the stages: bytes become lines, lines become headings and body, and the body becomes rows.
+import ./entries { Entries }
+import ./line { Line }
+import ./output { Output }
+import ./pages { Pages }
+import ./printer { Printer }
+
+pub type Catcher {
+  printer: Printer = Printer(),
+  pages: Pages = Pages(),
+  entries: Entries = Entries(),
+}
+
+pub fn Catcher.new() -> Catcher { Catcher {} }
+
+pub fn Catcher.feed(edit self, bytes: [u8], edit out: Output) {
+  @printer.feed(bytes, line => add_line(line, edit @pages, edit @entries, edit out))
+}
+
+pub fn Catcher.finish(edit self, edit out: Output) {
+  @printer.finish(line => add_line(line, edit @pages, edit @entries, edit out))
+  @entries.finish(edit out)
+  out.finish()
+}
+
+fn add_line(line: Line, edit paging: Pages, edit body: Entries, edit out: Output) {
+  if line.damage is some(damage) { out.add_problem(line.place, damage.message) }
+  paging.add(line, part => body.add(part, edit out))
+}

@@ -1,0 +1,144 @@
+// Turns the body's lines into rows. An entry is a line and the lines that it wraps onto, and it
+// stays open across a page heading.
+import ./amounts
+import ./banners { has_money }
+import ./columns { Cell, Column }
+import ./line { Line, is_aligned }
+import ./output { Output }
+import ./pages { Part }
+
+pub type Entries {
+  columns: List<Column> = [],
+  cells: List<Cell> = [],  // The current line, cut by the columns.
+
+  row: List<Text> = [],  // The open entry's section, and then its text in each column.
+  is_open: Bool = false,
+  entry_left: Int = 0,
+  can_wrap: Bool = false,    // Nothing but a page break has come since the entry's last line.
+  is_new_page: Bool = true,  // Nothing but headings has come since the page break.
+}
+
+pub fn Entries.new() -> Entries { Entries {} }
+
+pub fn Entries.add(edit self, part: Part, edit out: Output) {
+  match part {
+    :page_break => (@is_new_page, @can_wrap) = (true, @is_open)
+    :titles(found) => @set_columns(found, edit out)
+    :body(line, follows_gap) => @add_line(line, follows_gap, edit out)
+    :stray(line) => leave_out(line, edit out)
+  }
+}
+
+pub fn Entries.finish(edit self, edit out: Output) { @close_entry(edit out) }
+
+// Titles that repeat carry on the same table, even if they've moved.
+fn Entries.set_columns(edit self, found: [Column], edit out: Output) {
+  titles = found.map(column => column.title)
+  if titles != @columns.map(column => column.title) {
+    @finish(edit out)
+    @row = List.filled(found.size + 1, "")
+    out.start_table(["Section"] + titles)
+  }
+
+  @columns = copy found
+  (@is_new_page, @can_wrap) = (true, @is_open)
+}
+
+fn leave_out(line: Line, edit out: Output) {
+  if has_money(line) {
+    out.add_problem(line.place, "an amount is in no row: {line.text}")
+  }
+}
+
+fn Entries.add_line(edit self, line: Line, follows_gap: Bool, edit out: Output) {
+  if @columns.is_empty() {
+    leave_out(line, edit out)
+    return
+  }
+
+  columns.cut(line, @columns, edit @cells)
+  if follows_gap and not @is_new_page { @can_wrap = false }
+  if @can_wrap and @is_wrapped(line) {
+    @extend_entry(line)
+  } else {
+    @close_entry(edit out)
+    @open_entry(line)
+  }
+
+  @is_new_page = false
+}
+
+fn Entries.cell(self, line: Line, column: Size) -> Str {
+  line.text_of(@cells[column].first, @cells[column].end)
+}
+
+// Something in the first column normally starts a new entry, and so does a second amount.
+fn Entries.is_wrapped(self, line: Line) -> Bool {
+  (@cell(line, 0) == "" or @wraps_in_first_column(line)) and not @has_own_amount(line)
+}
+
+fn Entries.wraps_in_first_column(self, line: Line) -> Bool {
+  first = line.words[0]
+  if first.is_emphasized { return false }
+
+  // A room number that's aligned on the right only seems to be indented.
+  is_indented = first.span.left > @entry_left and not is_aligned(first.span.left, @entry_left)
+  (is_indented and not amounts.has_digit(line.word(0)))
+    or (@cells[0].end == line.words.size and @is_first_column_widest())
+}
+
+fn Entries.is_first_column_widest(self) -> Bool {
+  first_width = @columns[1].span.left - @columns[0].span.left
+  for index in 1..@columns.size {
+    span = @columns[index].span
+    end = @columns.get(index + 1)?.span.left else span.right
+    if end - span.left >= first_width { return false }
+  }
+
+  true
+}
+
+// An entry's amount may be on any one of its lines. A figure below some text is more of that text.
+fn Entries.has_own_amount(self, line: Line) -> Bool {
+  so_far = @row[1..]
+  for column, above in so_far {
+    text = @cell(line, column)
+    if text == "" { continue }
+    if amounts.is_money(above) { return true }
+    if above == "" and amounts.is_money(text) and so_far.any(other => amounts.is_money(other)) {
+      return true
+    }
+  }
+
+  false
+}
+
+fn Entries.open_entry(edit self, line: Line) {
+  for edit text in @row[1..] { text.clear() }
+  (@is_open, @can_wrap, @entry_left) = (true, true, line.words[0].span.left)
+  @extend_entry(line)
+}
+
+fn Entries.extend_entry(edit self, line: Line) {
+  for column, cell in @cells {
+    rejoin(edit @row[column + 1], line.text_of(cell.first, cell.end))
+  }
+}
+
+// A word that was broken at its hyphen is joined without a space.
+fn rejoin(edit text: Text, more: Str) {
+  if more == "" { return }
+  is_broken = text.bytes is [.., before, '-'] and before != ' '
+  if text != "" and not is_broken { text.push(' ') }
+  text.add(more)
+}
+
+fn Entries.close_entry(edit self, edit out: Output) {
+  if not @is_open { return }
+  for edit text in @row[1..] {
+    if amounts.is_money(text) and amounts.cents(text) is some(cents) { text = amounts.plain(cents) }
+  }
+
+  out.add_row(@row)
+  (@is_open, @can_wrap) = (false, false)
+}

@@ -1,0 +1,74 @@
+import csv
+import ./printing { catch_all }
+
+const heading = """
+  HARBOR HOTEL
+  ROOM  GUEST     ITEM            DEBIT  CREDIT
+  ----  --------  ------------  -------  ------
+
+  """
+
+fn rows_of(body: [Str]) -> List<Text> {
+  caught = catch_all(heading + body.map(line => "{line}\n").join(""))
+  csv.rows(caught.rows, ',')[1..].map(cells => cells.join("|"))
+}
+
+test "a wrapped entry is one row, even across a page heading" {
+  page_break = each("", "\x0c{heading}", "\n\n{heading}\n")
+  expect rows_of([
+    "0412  SMYTHE-   Late check-   1,045.00",
+    "{page_break}      JONES     out, flight -",
+    "                see 129.00",
+    "0413  LI        Refund                   9.50CR",
+  ])
+    == ["|0412|SMYTHE-JONES|Late check-out, flight - see 129.00|1045.00|", "|0413|LI|Refund||-9.50"]
+}
+
+test "the amount may be on an entry's last line" {
+  expect rows_of(["0412  LI        Dinner for", "                two             45.00"])
+    == ["|0412|LI|Dinner for two|45.00|"]
+}
+
+test "a second amount is a new row, even without a room" {
+  expect rows_of([
+    "0412  LI        Dinner          45.00",
+    "                Wine             9.00",
+    "                Cash                    54.00",
+  ]) == ["|0412|LI|Dinner|45.00|", "|||Wine|9.00|", "|||Cash||54.00"]
+}
+
+test "a figure that wraps within a description stays there" {
+  expect rows_of(["0412  LI        Rate was        45.00", "                129.00"])
+    == ["|0412|LI|Rate was 129.00|45.00|"]
+}
+
+test "an entry without an amount is a row" {
+  expect rows_of(["1204  LI        Upgrade", " 413  NG        Upgrade"])
+    == ["|1204|LI|Upgrade||", "|413|NG|Upgrade||"]
+}
+
+test "the first column can wrap, if it's the widest or the line is indented" {
+  expect catch_all("ITEM        PAID\n----------  ----\nLate        4.00\ncheckout\n").rows
+    == "Section,ITEM,PAID\n,Late checkout,4.00\n"
+  expect rows_of(["EAST  LI        Room            45.00", " END            hire"])
+    == ["|EAST END|LI|Room hire|45.00|"]
+}
+
+test "different titles start a new table" {
+  expect catch_all("A  B\n-  ----\n1  2.00\n\x0cC  D\n-  ----\n3  4.00\n").rows
+    == "Section,A,B\n,1,2.00\n\nSection,C,D\n,3,4.00\n"
+}
+
+test "a cell can't run as a formula" {
+  expect rows_of(["0412  =1+1      Bar              1.00"])[0].contains("'=1+1")
+}
+
+test "damage, and amounts outside any table, are reported" {
+  expect catch_all("BAR  1.00\nA\x08B\n").messages == """
+    PROBLEM  page 1, line 2: different characters were struck in one place
+    PROBLEM  page 1, line 1: an amount is in no row: BAR 1.00
+    PROBLEM  no column titles were found
+    0 rows, 3 problems
+
+    """
+}
