@@ -94,12 +94,13 @@ pub fn cut(line: Line, columns: [Column], edit cells: List<Cell>) {
 // Which of the columns a word belongs to, where the first is that of the word before it.
 fn columns_ahead(line: Line, index: Size, columns: [Column]) -> Size {
   word = line.words[index]
+  if columns.find_where(column => is_aligned(column.span.left, word.span.left)) is some(started) {
+    return started
+  }
+
   if most_covered(columns, word.span) is some(covered) {
     // Text that runs on too far stays in its own cell.
-    is_own_cell = covered == 0
-      or word.starts_phrase
-      or is_aligned(word.span.left, columns[covered].span.left)
-      or amounts.is_figure(line.word(index))
+    is_own_cell = covered == 0 or word.starts_phrase or amounts.is_figure(line.word(index))
     return if is_own_cell { covered } else { 0 }
   }
 

@@ -46,6 +46,7 @@ test "lines are cut by position, even where a cell is full or empty" {
   expect cells_of("0412 VAN DER AA 112.00", columns) == "0412|VAN DER AA|112.00"
   expect cells_of("0412 VAN DER AA  12.00 CR", columns) == "0412|VAN DER AA|12.00 CR"
   expect cells_of("                  1.00", columns) == "||1.00"
+  expect cells_of("Confidential", columns) == "Confidential||"
   expect cells_of("  12 LI", columns) == "12|LI|"
   expect cells_of("     a remark that runs on", columns) == "|a remark that runs on|"
 }

@@ -6,6 +6,7 @@ import ./columns { Cell, Column }
 import ./line { Line, is_aligned }
 import ./output { Output }
 import ./pages { Part }
+import ./sections { Caption }
 
 pub type Entries {
   columns: List<Column> = [],
@@ -16,13 +17,16 @@ pub type Entries {
   entry_left: Int = 0,
   can_wrap: Bool = false,    // Nothing but a page break has come since the entry's last line.
   is_new_page: Bool = true,  // Nothing but headings has come since the page break.
+
+  section: Caption = Caption {},
+  caption: Caption? = none,  // It starts a section if an entry comes next.
 }
 
 pub fn Entries.new() -> Entries { Entries {} }
 
 pub fn Entries.add(edit self, part: Part, edit out: Output) {
   match part {
-    :page_break => (@is_new_page, @can_wrap) = (true, @is_open)
+    :page_break => @turn_page()
     :titles(found) => @set_columns(found, edit out)
     :body(line, follows_gap) => @add_line(line, follows_gap, edit out)
     :stray(line) => leave_out(line, edit out)
@@ -37,11 +41,18 @@ fn Entries.set_columns(edit self, found: [Column], edit out: Output) {
   if titles != @columns.map(column => column.title) {
     @finish(edit out)
     @row = List.filled(found.size + 1, "")
+    @section = Caption {}
     out.start_table(["Section"] + titles)
   }
 
   @columns = copy found
-  (@is_new_page, @can_wrap) = (true, @is_open)
+  (@is_new_page, @can_wrap) = (true, @is_open and @caption is none)
+}
+
+// A caption at the foot of a page is a footer, unless its type marks it as the next section's name.
+fn Entries.turn_page(edit self) {
+  if @caption is some(caption) and not caption.is_emphasized { @caption = none }
+  (@is_new_page, @can_wrap) = (true, @is_open and @caption is none)
 }
 
 fn leave_out(line: Line, edit out: Output) {
@@ -57,11 +68,19 @@ fn Entries.add_line(edit self, line: Line, follows_gap: Bool, edit out: Output) 
   }
 
   columns.cut(line, @columns, edit @cells)
+  if @is_new_page and not has_money(line) and sections.is_reminder(line, @cells, @section) {
+    return
+  }
+
   if follows_gap and not @is_new_page { @can_wrap = false }
   if @can_wrap and @is_wrapped(line) {
     @extend_entry(line)
+  } else if sections.caption_in(line, @cells) is some(caption) {
+    leave_out(line, edit out)
+    (@caption, @can_wrap) = (caption, false)
   } else {
     @close_entry(edit out)
+    if @caption.take() is some(caption) { @section = caption }
     @open_entry(line)
   }
 
@@ -74,7 +93,18 @@ fn Entries.cell(self, line: Line, column: Size) -> Str {
 
 // Something in the first column normally starts a new entry, and so does a second amount.
 fn Entries.is_wrapped(self, line: Line) -> Bool {
-  (@cell(line, 0) == "" or @wraps_in_first_column(line)) and not @has_own_amount(line)
+  (@cell(line, 0) == "" or @wraps_in_first_column(line))
+    and not @has_own_amount(line)
+    and not @is_centered_caption(line)
+}
+
+// Blank lines mean nothing at the top of a page, so only its type and position set a caption apart.
+fn Entries.is_centered_caption(self, line: Line) -> Bool {
+  first = line.words[0]
+  @is_new_page
+    and first.is_emphasized
+    and not has_money(line)
+    and not @columns.any(column => is_aligned(column.span.left, first.span.left))
 }
 
 fn Entries.wraps_in_first_column(self, line: Line) -> Bool {
@@ -114,7 +144,8 @@ fn Entries.has_own_amount(self, line: Line) -> Bool {
 }
 
 fn Entries.open_entry(edit self, line: Line) {
-  for edit text in @row[1..] { text.clear() }
+  for edit text in @row { text.clear() }
+  @row[0].add(@section.text)
   (@is_open, @can_wrap, @entry_left) = (true, true, line.words[0].span.left)
   @extend_entry(line)
 }

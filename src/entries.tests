@@ -72,3 +72,34 @@ test "damage, and amounts outside any table, are reported" {
 
     """
 }
+
+const dinner = "0412  LI        Dinner          45.00"
+const wrapped = "                for two"
+
+test "a caption names the section of the rows below it" {
+  name = each("ROOM SERVICE", "\n             ROOM SERVICE", "\x0c{heading}ROOM SERVICE")
+  expect rows_of(["BAR", dinner, name, "", dinner, "", "   ***  END OF REPORT  ***"])
+    == ["BAR|0412|LI|Dinner|45.00|", "ROOM SERVICE|0412|LI|Dinner|45.00|"]
+}
+
+test "a bold caption is kept across a page break, or centered after one" {
+  name = each("BAR\rBAR\n\x0c{heading}", "\x0c{heading}                  BAR\x08\x08\x08BAR")
+  expect rows_of([dinner, name, dinner]) == ["|0412|LI|Dinner|45.00|", "BAR|0412|LI|Dinner|45.00|"]
+}
+
+test "a footer and a repeated caption don't break an entry" {
+  footer = each("", "\n                 Continued on next page\n", "Confidential\n")
+  reminder = each("BAR", "BAR (continued)", "                (Cont'd)", "0412  LI  (cont.)")
+  expect rows_of(["BAR", dinner, "{footer}\x0c{heading}{reminder}", "", wrapped, dinner])
+    == ["BAR|0412|LI|Dinner for two|45.00|", "BAR|0412|LI|Dinner|45.00|"]
+}
+
+test "a description at the top of a page may look like a repeated caption" {
+  text = each("BAR", "stay continued")
+  expect rows_of(["BAR", dinner, "\x0c{heading}                {text}"])
+    == ["BAR|0412|LI|Dinner {text}|45.00|"]
+}
+
+test "an amount in a caption is reported" {
+  expect catch_all("{heading}Float is 200.00\n").messages.contains("in no row: Float is 200.00")
+}

@@ -1,0 +1,36 @@
+// Captions are the lines of a table that aren't entries, such as ROOM CHARGES or END OF REPORT. One
+// that has entries after it names their section.
+import ./amounts
+import ./columns { Cell }
+import ./line { Line, is_aligned }
+
+const punctuation = ascii_set(" *-.:()[]")
+const continued_marks: List<Text> = ["continued", "cont'd", "cont"]
+
+pub data Caption { text: Text = "", left: Int = 0, is_emphasized: Bool = false }
+
+pub fn caption_in(line: Line, cells: [Cell]) -> Caption? {
+  if cells.any(cell => amounts.is_money(line.text_of(cell.first, cell.end))) { return none }
+
+  first = line.words[0]
+  is_caption = if line.phrase_count() == 1 {
+    // Between narrow columns, an entry such as 0412 SMITH is a single phrase too.
+    not amounts.has_digit(line.word(0))
+      or first.is_emphasized
+      or cells.count(cell => cell.end > cell.first) == 1
+  } else {
+    not amounts.has_digit(line.text) and line.text_of(0, cells[0].end).trim_chars(punctuation) == ""
+  }
+
+  if not is_caption { return none }
+  Caption { text: line.text, left: first.span.left, is_emphasized: first.is_emphasized }
+}
+
+// Whether a line at the top of a page only says which section or entry is carrying on.
+pub fn is_reminder(line: Line, cells: [Cell], section: Caption) -> Bool {
+  if line.text == section.text { return is_aligned(line.words[0].span.left, section.left) }
+
+  last = line.word(line.words.size - 1).trim_chars(punctuation).lower_ascii()
+  names_section = section.text != "" and line.text.starts_with(section.text)
+  continued_marks.has(last) and (line.words.size == 1 or cells[0].end > 0 or names_section)
+}
