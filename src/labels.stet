@@ -1,0 +1,77 @@
+// Finds the word that labels a line as a total.
+//
+// Where a line could be read either way, it's taken as a total. An entry that's mistaken for one is
+// reported as differing, but a total that's mistaken for an entry would go unchecked.
+import ./amounts
+import ./line { Line }
+import ./tallies { Level }
+
+const letters = ascii_set_where(c => c is 'A'..='Z' | 'a'..='z')
+const not_letters = ascii_set_where(c => not (c is 'A'..='Z' | 'a'..='z'))
+
+pub data Label {
+  level: Level,
+  word: Size,
+  is_alone: Bool,  // Its phrase says nothing else.
+}
+
+// `is_ruled_off` says that a rule or a blank line lies between this line and the rows above it.
+pub fn label_in(line: Line, is_ruled_off: Bool) -> Label? {
+  if not may_say_total(line.text) { return none }
+
+  for (first, end) in line.phrases() {
+    for index in first..end {
+      (level, start) = level_at(line, first, index) else continue
+      opens = not has_words(line, first, start)
+      closes = not has_words(line, index + 1, end)
+      label = Label { level, word: index, is_alone: opens and closes }
+      if level != :total { return label }
+
+      is_set_apart = is_ruled_off or line.words[index].is_emphasized
+      if (opens or closes) and (is_set_apart or is_plain_total(line, first, end, label)) {
+        return label
+      }
+    }
+  }
+
+  none
+}
+
+fn may_say_total(text: Str) -> Bool { text.contains("OTAL") or text.contains("otal") }
+
+// Returns the level that a word names, and the first word of that name.
+fn level_at(line: Line, first: Size, index: Size) -> (Level, Size)? {
+  before = if index > first { bare(line.word(index - 1)) } else { "" }
+  match bare(line.word(index)).trim_suffix("S") {
+    "SUBTOTAL" | "SUB-TOTAL" => (:subtotal, index)
+    "TOTAL" if before == "SUB" => (:subtotal, index - 1)
+    "TOTAL" if before == "GRAND" or before == "REPORT" => (:grand_total, index - 1)
+    "TOTAL" => (:total, index)
+    else => none
+  }
+}
+
+fn bare(word: Str) -> Text { word.trim_chars(not_letters).upper_ascii() }
+
+// In plain type, TOTAL may be part of a description or of a name, as in TOTAL WINE.
+fn is_plain_total(line: Line, first: Size, end: Size, label: Label) -> Bool {
+  is_leading = line.text_of(0, first).bytes.all(byte => byte is '*' | ' ')
+  has_more_text = line.phrases().any(((later, later_end)) => {
+    later >= end
+      and has_words(line, later, later_end)
+      and not amounts.has_digit(line.text_of(later, later_end))
+  })
+
+  (is_leading and label.is_alone) or ((is_leading or label.is_alone) and not has_more_text)
+}
+
+// Figures and punctuation don't count.
+fn has_words(line: Line, first: Size, end: Size) -> Bool {
+  for index in first..end {
+    word = line.word(index)
+    is_figure = word is "CR" | "DR" or amounts.is_figure(word)
+    if word.find_in(letters) is not none and not is_figure { return true }
+  }
+
+  false
+}
