@@ -24,6 +24,6 @@ pub fn Catcher.finish(edit self, edit out: Output) {
 }
 
 fn add_line(line: Line, edit paging: Pages, edit body: Entries, edit out: Output) {
-  if line.damage is some(damage) { out.add_problem(line.place, damage.message) }
+  if line.damage is some(damage) { out.add(:problem, line.place, damage.message) }
   paging.add(line, part => body.add(part, edit out))
 }

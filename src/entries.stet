@@ -3,10 +3,12 @@
 import ./amounts
 import ./banners { has_money }
 import ./columns { Cell, Column }
+import ./labels { Label }
 import ./line { Line, is_aligned }
 import ./output { Output }
 import ./pages { Part }
 import ./sections { Caption }
+import ./totals { Totals }
 
 pub type Entries {
   columns: List<Column> = [],
@@ -20,6 +22,7 @@ pub type Entries {
 
   section: Caption = Caption {},
   caption: Caption? = none,  // It starts a section if an entry comes next.
+  totals: Totals = Totals([]),
 }
 
 pub fn Entries.new() -> Entries { Entries {} }
@@ -33,7 +36,15 @@ pub fn Entries.add(edit self, part: Part, edit out: Output) {
   }
 }
 
-pub fn Entries.finish(edit self, edit out: Output) { @close_entry(edit out) }
+// Ends the table.
+pub fn Entries.finish(edit self, edit out: Output) {
+  @close_entry(edit out)
+  if @totals.unchecked > 0 {
+    rows = @totals.unchecked.with_noun("row", "rows")
+    titles = @columns.map(column => column.title).join(", ")
+    out.add(:note, none, "no total covers {rows} under {titles}")
+  }
+}
 
 // Titles that repeat carry on the same table, even if they've moved.
 fn Entries.set_columns(edit self, found: [Column], edit out: Output) {
@@ -41,7 +52,7 @@ fn Entries.set_columns(edit self, found: [Column], edit out: Output) {
   if titles != @columns.map(column => column.title) {
     @finish(edit out)
     @row = List.filled(found.size + 1, "")
-    @section = Caption {}
+    (@section, @totals) = (Caption {}, Totals(titles))
     out.start_table(["Section"] + titles)
   }
 
@@ -57,7 +68,7 @@ fn Entries.turn_page(edit self) {
 
 fn leave_out(line: Line, edit out: Output) {
   if has_money(line) {
-    out.add_problem(line.place, "an amount is in no row: {line.text}")
+    out.add(:problem, line.place, "an amount is in no row: {line.text}")
   }
 }
 
@@ -72,19 +83,46 @@ fn Entries.add_line(edit self, line: Line, follows_gap: Bool, edit out: Output) 
     return
   }
 
-  if follows_gap and not @is_new_page { @can_wrap = false }
-  if @can_wrap and @is_wrapped(line) {
+  is_ruled_off = follows_gap and not @is_new_page and @caption is none
+  if is_ruled_off { @can_wrap = false }
+  is_wrapped = @can_wrap and @is_wrapped(line)
+  if labels.label_in(line, is_ruled_off) is some(label) and @is_total(line, label, is_wrapped) {
+    @check_total(line, label, edit out)
+  } else if is_wrapped {
     @extend_entry(line)
   } else if sections.caption_in(line, @cells) is some(caption) {
     leave_out(line, edit out)
     (@caption, @can_wrap) = (caption, false)
   } else {
     @close_entry(edit out)
-    if @caption.take() is some(caption) { @section = caption }
+    if @caption.take() is some(caption) {
+      @section = caption
+      @totals.restart(:subtotal)
+    }
+
     @open_entry(line)
   }
 
   @is_new_page = false
+}
+
+// A description or a caption can say TOTAL too.
+fn Entries.is_total(self, line: Line, label: Label, is_wrapped: Bool) -> Bool {
+  if not is_wrapped {
+    return @is_open or amounts.has_digit(line.text) or line.phrase_count() > 1
+  }
+
+  // An entry's amount may be on its last line, so a total can look like the end of one that has
+  // none.
+  past_label = @cells.filter(cell => cell.first > label.word)
+  past_label.any(cell => amounts.is_figure(line.text_of(cell.first, cell.end)))
+    or ((label.is_alone or label.level != :total) and has_money(line))
+}
+
+fn Entries.check_total(edit self, line: Line, label: Label, edit out: Output) {
+  @close_entry(edit out)
+  @totals.check(line, @cells, label, is_after_caption: @caption is not none, edit out)
+  (@section, @caption) = (Caption {}, none)
 }
 
 fn Entries.cell(self, line: Line, column: Size) -> Str {
@@ -166,6 +204,7 @@ fn rejoin(edit text: Text, more: Str) {
 
 fn Entries.close_entry(edit self, edit out: Output) {
   if not @is_open { return }
+  @totals.add_row(@row[1..])
   for edit text in @row[1..] {
     if amounts.is_money(text) and amounts.cents(text) is some(cents) { text = amounts.plain(cents) }
   }

@@ -65,10 +65,10 @@ test "a cell can't run as a formula" {
 
 test "damage, and amounts outside any table, are reported" {
   expect catch_all("BAR  1.00\nA\x08B\n").messages == """
-    PROBLEM  page 1, line 2: different characters were struck in one place
-    PROBLEM  page 1, line 1: an amount is in no row: BAR 1.00
-    PROBLEM  no column titles were found
-    0 rows, 3 problems
+    PROBLEM page 1, line 2: different characters were struck in one place
+    PROBLEM page 1, line 1: an amount is in no row: BAR 1.00
+    PROBLEM no column titles were found
+    0 rows, 0 totals agree, 0 differ, 3 other problems
 
     """
 }

@@ -29,8 +29,8 @@ fn flush(edit out: Output) {
   if messages != "" { io.print_error(messages.trim_end()) }
 }
 
-// Returns the number of problems.
-fn run(options: Options) -> Int {
+// Returns true if a total differs, or anything else needs a look.
+fn run(options: Options) -> Bool {
   var catching = Catcher(), out = Output()
   var input = io.reader_or_stdin(options.file?.path()) catch e { fail Failure.read_failed("{e}") }
   if options.bom { write("\u{feff}") }
@@ -42,7 +42,7 @@ fn run(options: Options) -> Int {
 
   catching.finish(edit out)
   flush(edit out)
-  out.problem_count
+  out.needs_a_look
 }
 
 fn report_error(exit_code: u8, message: Str) -> u8 {
@@ -51,12 +51,12 @@ fn report_error(exit_code: u8, message: Str) -> u8 {
 
 fn main() -> u8 {
   options = cli.read<Options>("catcher") catch e { return cli.report(e) }
-  problem_count = run(options) catch failure {
+  needs_a_look = run(options) catch failure {
     return match failure {
       :read_failed(message) => report_error(2, message)
       :write_failed(message) => report_error(3, message)
     }
   }
 
-  if problem_count > 0 { 1 } else { 0 }
+  if needs_a_look { 1 } else { 0 }
 }

@@ -3,9 +3,15 @@ import tasks
 import server/scenarios { CommandResult, run_command, start_command }
 import ./printing { catch_all }
 
-const report = "HOTEL\x1bD\x06\0\nROOM\t\x1bP\x0cAMOUNT\r\x1b@____  _____\n0412  4\x084.00\n\x0c"
+const report =
+  "HOTEL\x1bD\x06\0\nROOM\t\x1bP\x0cAMOUNT\r\x1b@____  _____\n0412  4\x084.00\nTOTAL 4.00\n\x0c"
+
 const rows = "Section,ROOM,AMOUNT\n,0412,4.00\n"
-const summary = "1 row, 0 problems\n"
+const summary = """
+  OK      page 1, line 4: TOTAL, AMOUNT: 4.00 is the sum of 1 row
+  1 row, 1 total agrees, 0 differ, 0 other problems
+
+  """
 
 fn with_tool(scene: fn()) {
   scenarios.run(main, autostart: false, files: [("in", report)], scene)
@@ -18,6 +24,14 @@ test "the stream comes from a file or from standard input" with scenarios {
     expect run_command("", input: report) == expected
     expect run_command("-", input: report) == expected
     expect run_command("in --bom") == CommandResult { ..expected, stdout: "\u{feff}{rows}" }
+  })
+}
+
+test "a total that's a cent out exits with 1" with scenarios {
+  with_tool(() => {
+    result = run_command("", input: report.replace("TOTAL 4.00", "TOTAL 4.01"))
+    expect result.exit_code == 1 and result.stdout == rows
+    expect result.stderr.starts_with("DIFFERS page 1, line 4: TOTAL, AMOUNT: 4.01 is 0.01 too high")
   })
 }
 
@@ -52,6 +66,6 @@ test "damaged input doesn't crash or hang the program" (changes: List<(u16, u8)>
   input.truncate(size)
   _ = tasks.isolated(
     limits: tasks.Limits { cpu: :total(1s), memory: 1 << 28 },
-    () => catch_all(input).problem_count,
+    () => catch_all(input).needs_a_look,
   )
 }

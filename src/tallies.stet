@@ -3,7 +3,7 @@
 // Which rows a total covers. Each level takes in the ones before it.
 pub type Level = subtotal | total | total_of_totals | grand_total
 
-pub type Verdict = agrees | differs(sum: i128) | total_unreadable | row_unreadable
+pub type Verdict = agrees | differs(excess: i128) | total_unreadable | row_unreadable
 
 // A cell that isn't blank is a count of cents, or none if it can't be read.
 pub type Tally { pub readonly sum: i128 = 0, pub readonly has_unreadable: Bool = false }
@@ -16,7 +16,13 @@ pub fn Tally.add(edit self, cell: Int?) {
 
 pub fn Tally.judge(self, printed: Int?) -> Verdict {
   cents = printed else return :total_unreadable
-  if @has_unreadable { :row_unreadable } else if cents == @sum { :agrees } else { :differs(@sum) }
+  if @has_unreadable {
+    :row_unreadable
+  } else if cents == @sum {
+    :agrees
+  } else {
+    :differs(cents - @sum)
+  }
 }
 
 // A column's tally at each level.

@@ -7,7 +7,8 @@ fn tallied(cells: [Int?]) -> Tallies {
 test "a total has to be right to the cent" {
   tally = tallied([10, 20, -5]).at(each(Level.all))
   expect tally.judge(25) == :agrees
-  expect tally.judge(each(24, 26, -25)) == :differs(25)
+  expect tally.judge(24) == :differs(-1) and tally.judge(26) == :differs(1)
+  expect tally.judge(-25) == :differs(-50)
 }
 
 test "nothing agrees if a figure can't be read" {
@@ -17,7 +18,7 @@ test "nothing agrees if a figure can't be read" {
 
 test "a sum too large for an Int doesn't wrap around" {
   largest = Int.max_value()
-  expect tallied([largest, largest, 2]).at(:total).judge(0) == :differs(i128(largest) * 2 + 2)
+  expect tallied([largest, largest, 2]).at(:total).judge(0) == :differs(i128(largest) * -2 - 2)
 }
 
 test "a total restarts its own level and the lower ones" {

@@ -1,0 +1,153 @@
+// Checks each figure on a total's line against the rows above it.
+import ./amounts
+import ./buffer { smudge }
+import ./columns { Cell }
+import ./labels { Label }
+import ./line { Line, Place }
+import ./output { Output }
+import ./tallies { Level, Tallies }
+
+type Column {
+  title: Text,
+  tallies: Tallies = Tallies(),
+  has_numbers: Bool = false,
+  has_money: Bool = false,
+}
+
+pub type Totals {
+  columns: List<Column>,
+  row_counts: [Int; 4] = [0; 4],    // At each level.
+  pub readonly unchecked: Int = 0,  // Rows that no total has covered so far.
+}
+
+pub fn Totals.new(titles: [Text]) -> Totals {
+  Totals { columns: titles.map(title => Column { title }) }
+}
+
+pub fn Totals.add_row(edit self, cells: [Text]) {
+  require cells.size == @columns.size
+
+  for index, text in cells {
+    if text == "" { continue }
+    edit column = @columns[index]
+    cents = amounts.cents(text)
+    column.tallies.add(cents)
+    column.has_numbers = column.has_numbers or cents is not none
+    column.has_money = column.has_money or amounts.is_money(text)
+  }
+
+  for edit count in @row_counts { count += 1 }
+  @unchecked += 1
+}
+
+pub fn Totals.restart(edit self, level: Level) {
+  for edit column in @columns { column.tallies.restart(level) }
+  @row_counts[..Int(level) + 1].fill(0)
+}
+
+// Returns the words of each cell that are a figure to check. Those before them are the label's.
+fn Totals.figures(self, line: Line, cells: [Cell], label: Label) -> List<Cell> {
+  var figures = List<Cell>()
+  for index, cell in cells {
+    column = @columns[index]
+    text = line.text_of(cell.first, cell.end)
+    var first = cell.end
+    if cell.first <= label.word < cell.end {
+      // In a wide column, a label can share its cell with a figure.
+      if column.has_money {
+        first = label.word + 1
+        while first < cell.end and not may_be_figure(line.word(first)) { first += 1 }
+      }
+    } else if amounts.is_money(text) or (column.has_money and may_be_figure(text)) {
+      first = cell.first
+    } else if column.has_numbers and cell.first > label.word and amounts.is_figure(text) {
+      first = cell.first
+    }
+
+    figures.push(Cell { first, end: cell.end })
+  }
+
+  figures
+}
+
+// A figure that's too wide for its column is often printed as stars.
+fn may_be_figure(text: Str) -> Bool {
+  amounts.has_digit(text) or text.has(smudge) or text.contains("****")
+}
+
+// `is_after_caption` says that the total's section has a name but no rows.
+pub fn Totals.check(
+  edit self,
+  line: Line,
+  cells: [Cell],
+  label: Label,
+  is_after_caption: Bool,
+  edit out: Output,
+) {
+  sums_totals = label.level == :total and @row_counts[Int(Level.total)] == 0
+  level = if sums_totals and not is_after_caption { :total_of_totals } else { label.level }
+  figures = @figures(line, cells, label)
+  if figures.all(figure => figure.first == figure.end) {
+    out.add(:problem, line.place, "a total has no figure under a column of numbers: {line.text}")
+  } else {
+    name = name_of(line, figures)
+    for index, figure in figures {
+      @check_column(
+        index,
+        level,
+        line.text_of(figure.first, figure.end),
+        name,
+        line.place,
+        edit out,
+      )
+    }
+
+    @unchecked -= min(@unchecked, @row_counts[Int(level)])
+  }
+
+  @restart(level)
+}
+
+fn name_of(line: Line, figures: [Cell]) -> Text {
+  var parts = List<Str>(), first: Size = 0
+  for figure in figures {
+    if first < figure.first { parts.push(line.text_of(first, figure.first)) }
+    first = figure.end
+  }
+
+  parts.join(" ")
+}
+
+fn Totals.check_column(
+  self,
+  index: Size,
+  level: Level,
+  printed: Str,
+  name: Str,
+  place: Place,
+  edit out: Output,
+) {
+  column = @columns[index]
+  tally = column.tallies.at(level)
+  if printed == "" and (not column.has_money or tally.sum == 0) { return }
+
+  subject = "{name}, {column.title}"
+  rows = @row_counts[Int(level)].with_noun("row", "rows")
+  summed = "the sum of {rows} is {amounts.plain(tally.sum)}"
+  if printed == "" {
+    out.add(:note, place, "{subject}: nothing is printed, and {summed}")
+    return
+  }
+
+  match tally.judge(amounts.cents(printed)) {
+    :agrees => out.add(:agrees, place, "{subject}: {printed} is the sum of {rows}")
+    :differs(excess) => {
+      size = "{amounts.plain(excess.abs())} too {if excess > 0 { "high" } else { "low" }}"
+      out.add(:differs, place, "{subject}: {printed} is {size}, as {summed}")
+    }
+    :total_unreadable => out.add(:problem, place, "{subject}: {printed} can't be read")
+    :row_unreadable => {
+      out.add(:problem, place, "{subject}: {printed} can't be checked, as a row can't be read")
+    }
+  }
+}
