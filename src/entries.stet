@@ -57,13 +57,12 @@ fn Entries.set_columns(edit self, found: [Column], edit out: Output) {
   }
 
   @columns = copy found
-  (@is_new_page, @can_wrap) = (true, @is_open and @caption is none)
+  (@is_new_page, @can_wrap) = (true, @is_open)
 }
 
-// A caption at the foot of a page is a footer, unless its type marks it as the next section's name.
 fn Entries.turn_page(edit self) {
-  if @caption is some(caption) and not caption.is_emphasized { @caption = none }
-  (@is_new_page, @can_wrap) = (true, @is_open and @caption is none)
+  if @caption is some(caption) and caption.is_footer() { @caption = none }
+  (@is_new_page, @can_wrap) = (true, @is_open)
 }
 
 fn leave_out(line: Line, edit out: Output) {
@@ -90,6 +89,7 @@ fn Entries.add_line(edit self, line: Line, follows_gap: Bool, edit out: Output) 
     @check_total(line, label, edit out)
   } else if is_wrapped {
     @extend_entry(line)
+    @caption = none  // It was a footer after all.
   } else if sections.caption_in(line, @cells) is some(caption) {
     leave_out(line, edit out)
     (@caption, @can_wrap) = (caption, false)

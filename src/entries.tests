@@ -94,6 +94,13 @@ test "a footer and a repeated caption don't break an entry" {
     == ["BAR|0412|LI|Dinner for two|45.00|", "BAR|0412|LI|Dinner|45.00|"]
 }
 
+test "a footer in bold type names no section" {
+  footer = each("CONTINUED", "** END OF REPORT **")
+  expect rows_of([dinner, "{footer}\r{footer}\x0c{heading}{dinner}"])[1] == "|0412|LI|Dinner|45.00|"
+  expect rows_of([dinner, "SECRET\rSECRET\x0c{heading}{wrapped}", dinner])
+    == ["|0412|LI|Dinner for two|45.00|", "|0412|LI|Dinner|45.00|"]
+}
+
 test "a description at the top of a page may look like a repeated caption" {
   text = each("BAR", "stay continued")
   expect rows_of(["BAR", dinner, "\x0c{heading}                {text}"])

@@ -26,11 +26,22 @@ pub fn caption_in(line: Line, cells: [Cell]) -> Caption? {
   Caption { text: line.text, left: first.span.left, is_emphasized: first.is_emphasized }
 }
 
+// A caption at the foot of a page is a footer, unless its type marks it as the next section's name.
+pub fn Caption.is_footer(self) -> Bool {
+  not @is_emphasized
+    or @text.words().any(word => says_continued(word))
+    or @text.trim_chars(punctuation).starts_with_no_case_ascii("end of ")
+}
+
+fn says_continued(word: Str) -> Bool {
+  continued_marks.has(word.trim_chars(punctuation).lower_ascii())
+}
+
 // Whether a line at the top of a page only says which section or entry is carrying on.
 pub fn is_reminder(line: Line, cells: [Cell], section: Caption) -> Bool {
   if line.text == section.text { return is_aligned(line.words[0].span.left, section.left) }
 
-  last = line.word(line.words.size - 1).trim_chars(punctuation).lower_ascii()
   names_section = section.text != "" and line.text.starts_with(section.text)
-  continued_marks.has(last) and (line.words.size == 1 or cells[0].end > 0 or names_section)
+  says_continued(line.word(line.words.size - 1))
+    and (line.words.size == 1 or cells[0].end > 0 or names_section)
 }
