@@ -18,10 +18,21 @@ expect_text() {
   grep -qF -- "$2" "$1" || { echo "expected '$2' in $1, but got: $(cat "$1")"; exit 1; }
 }
 
-printf 'ROOM  AMOUNT\r____  ______\n0412    4\b4.00\n' > in
-printf 'Section,ROOM,AMOUNT\n,0412,4.00\n' > expected
-expect_exit 0 "$PROGRAM" in
+sh "$(dirname "$0")/../examples/night-audit.sh" > in
+cat > expected <<'END'
+Section,ROOM,GUEST,DESCRIPTION,AMOUNT
+ROOM CHARGES,0412,OKAFOR,"King room, crew rate",129.00
+ROOM CHARGES,0518,MÜLLER,"Day room, delayed flight LH401, airline voucher 88213",1045.50
+"ROOM CHARGES","0412","OKAFOR","Rate adjustment","-20.00"
+RESTAURANT,0233,TANAKA,"Dinner for two, with a bottle of wine",86.40
+END
+expect_exit 1 "$PROGRAM" in
 diff expected out
+expect_text err 'DIFFERS page 2, line 12: Subtotal, AMOUNT: 86.41 is 0.01 too high'
+expect_text err '4 rows, 2 totals agree, 1 differs, 0 other problems'
+
+# The program itself will do for a stream of garbage.
+expect_exit 1 "$PROGRAM" "$PROGRAM"
 
 expect_exit 2 "$PROGRAM" missing
 expect_text err 'no such file or folder'
