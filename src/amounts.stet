@@ -13,6 +13,7 @@ pub fn has_digit(text: [u8]) -> Bool { text.find_in(digits) is not none }
 
 // Reads a number such as 3, 7.5, $1,234.50 or 12.00CR.
 pub fn cents(text: [u8]) -> Int? {
+  if is_plainly_text(text) { return none }
   (is_negative, unsigned) = split_sign(text)
   (whole, fraction) = unsigned.cut('.')
   hundredths = if fraction is some(places) { try read_fraction(places) } else { 0 }
@@ -23,10 +24,14 @@ pub fn cents(text: [u8]) -> Int? {
 
 // Whether the text has the shape of an amount with cents, even if it's too damaged to read.
 pub fn is_money(text: [u8]) -> Bool {
+  if is_plainly_text(text) { return false }
   (_, unsigned) = split_sign(text)
   if unsigned.skip(0, money_characters) < unsigned.size { return false }
   unsigned.find('.') == unsigned.size - 3 or (unsigned.has(smudge) and has_digit(unsigned))
 }
+
+// Most cells are words or are blank, and this turns them away at their first byte.
+inline fn is_plainly_text(text: [u8]) -> Bool { text is [] | ['A'..='z', ..] }
 
 pub fn is_figure(text: [u8]) -> Bool { is_money(text) or cents(text) is not none }
 
