@@ -85,7 +85,7 @@ fn Entries.add_line(edit self, line: Line, follows_gap: Bool, edit out: Output) 
   is_ruled_off = follows_gap and not @is_new_page and @caption is none
   if is_ruled_off { @can_wrap = false }
   is_wrapped = @can_wrap and @is_wrapped(line)
-  if labels.label_in(line, is_ruled_off) is some(label) and @is_total(line, label, is_wrapped) {
+  if @total_label(line, is_ruled_off, is_wrapped) is some(label) {
     @check_total(line, label, edit out)
   } else if is_wrapped {
     @extend_entry(line)
@@ -106,17 +106,24 @@ fn Entries.add_line(edit self, line: Line, follows_gap: Bool, edit out: Output) 
   @is_new_page = false
 }
 
-// A description or a caption can say TOTAL too.
-fn Entries.is_total(self, line: Line, label: Label, is_wrapped: Bool) -> Bool {
-  if not is_wrapped {
-    return @is_open or amounts.has_digit(line.text) or line.phrase_count() > 1
+// Returns the line's label if it's a total. A description or a caption can say TOTAL too.
+fn Entries.total_label(self, line: Line, is_ruled_off: Bool, is_wrapped: Bool) -> Label? {
+  label = labels.label_in(line, is_ruled_off) else {
+    if is_wrapped or @cell(line, 0) != "" { return none }
+    is_set_apart = is_ruled_off or @is_new_page or line.words[0].is_emphasized
+    return labels.implied_label(line, is_set_apart, follows_rows: @is_open)
   }
 
-  // An entry's amount may be on its last line, so a total can look like the end of one that has
-  // none.
-  past_label = @cells.filter(cell => cell.first > label.word)
-  past_label.any(cell => amounts.is_figure(line.text_of(cell.first, cell.end)))
-    or ((label.is_alone or label.level != :total) and has_money(line))
+  is_total = if is_wrapped {
+    // An entry's amount may be on its last line, so a total can look like the end of an entry.
+    past_label = @cells.filter(cell => cell.first >= label.end)
+    past_label.any(cell => amounts.is_figure(line.text_of(cell.first, cell.end)))
+      or ((label.is_alone or label.level != :total) and has_money(line))
+  } else {
+    @is_open or amounts.has_digit(line.text) or line.phrase_count() > 1
+  }
+
+  if is_total { label } else { none }
 }
 
 fn Entries.check_total(edit self, line: Line, label: Label, edit out: Output) {

@@ -3,6 +3,7 @@
 // Where a line could be read either way, it's taken as a total. An entry that's mistaken for one is
 // reported as differing, but a total that's mistaken for an entry would go unchecked.
 import ./amounts
+import ./banners { has_money }
 import ./line { Line }
 import ./tallies { Level }
 
@@ -11,7 +12,7 @@ const not_letters = ascii_set_where(c => not (c is 'A'..='Z' | 'a'..='z'))
 
 pub data Label {
   level: Level,
-  word: Size,
+  end: Size,       // The number of words up to and including TOTAL.
   is_alone: Bool,  // Its phrase says nothing else.
 }
 
@@ -24,7 +25,7 @@ pub fn label_in(line: Line, is_ruled_off: Bool) -> Label? {
       (level, start) = level_at(line, first, index) else continue
       opens = not has_words(line, first, start)
       closes = not has_words(line, index + 1, end)
-      label = Label { level, word: index, is_alone: opens and closes }
+      label = Label { level, end: index + 1, is_alone: opens and closes }
       if level != :total { return label }
 
       is_set_apart = is_ruled_off or line.words[index].is_emphasized
@@ -35,6 +36,12 @@ pub fn label_in(line: Line, is_ruled_off: Bool) -> Label? {
   }
 
   none
+}
+
+// Amounts by themselves are a total too, if they're set apart from the rows above.
+pub fn implied_label(line: Line, is_set_apart: Bool, follows_rows: Bool) -> Label? {
+  if not is_set_apart or has_words(line, 0, line.words.size) or not has_money(line) { return none }
+  Label { level: if follows_rows { :subtotal } else { :total }, end: 0, is_alone: true }
 }
 
 fn may_say_total(text: Str) -> Bool { text.contains("OTAL") or text.contains("otal") }

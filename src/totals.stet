@@ -52,15 +52,15 @@ fn Totals.figures(self, line: Line, cells: [Cell], label: Label) -> List<Cell> {
     column = @columns[index]
     text = line.text_of(cell.first, cell.end)
     var first = cell.end
-    if cell.first <= label.word < cell.end {
+    if cell.first < label.end <= cell.end {
       // In a wide column, a label can share its cell with a figure.
       if column.has_money {
-        first = label.word + 1
+        first = label.end
         while first < cell.end and not may_be_figure(line.word(first)) { first += 1 }
       }
     } else if amounts.is_money(text) or (column.has_money and may_be_figure(text)) {
       first = cell.first
-    } else if column.has_numbers and cell.first > label.word and amounts.is_figure(text) {
+    } else if column.has_numbers and cell.first >= label.end and amounts.is_figure(text) {
       first = cell.first
     }
 
@@ -92,14 +92,8 @@ pub fn Totals.check(
   } else {
     name = name_of(line, figures)
     for index, figure in figures {
-      @check_column(
-        index,
-        level,
-        line.text_of(figure.first, figure.end),
-        name,
-        line.place,
-        edit out,
-      )
+      printed = line.text_of(figure.first, figure.end)
+      @check_column(index, level, printed, name, line.place, edit out)
     }
 
     @unchecked -= min(@unchecked, @row_counts[Int(level)])
@@ -115,7 +109,7 @@ fn name_of(line: Line, figures: [Cell]) -> Text {
     first = figure.end
   }
 
-  parts.join(" ")
+  if parts.is_empty() { "(no label)" } else { parts.join(" ") }
 }
 
 fn Totals.check_column(

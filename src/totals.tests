@@ -69,6 +69,14 @@ test "a subtotal after an entry without an amount isn't taken for that entry's" 
   expect tags_of([room, "0413  Upgrade", "      Total rooms           200.11"]) == "DIFFERS"
 }
 
+test "an amount by itself is a subtotal, if it's set apart" {
+  amount = "                            200.11"
+  subtotal = each("                           -------\n{amount}", "{amount}\r{amount}")
+  expect checks_of([room, subtotal])
+    == ["DIFFERS (no label), DEBIT: 200.11 is 0.01 too high, as the sum of 1 row is 200.10"]
+  expect tags_of([room, amount, "SUBTOTAL                    400.21"]) == "OK"
+}
+
 test "a label may come close to its figure" {
   label = each("SUBTOTAL OF EVERYTHING HERE 200.11", "                      TOTAL 200.11")
   expect tags_of([room, label]) == "DIFFERS"
