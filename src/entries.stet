@@ -90,7 +90,7 @@ fn Entries.add_line(edit self, line: Line, follows_gap: Bool, edit out: Output) 
   } else if is_wrapped {
     @extend_entry(line)
     @caption = none  // It was a footer after all.
-  } else if sections.caption_in(line, @cells) is some(caption) {
+  } else if sections.caption_in(line, @cells, @columns) is some(caption) {
     leave_out(line, edit out)
     (@caption, @can_wrap) = (caption, false)
   } else {

@@ -88,7 +88,12 @@ test "a bold caption is kept across a page break, or centered after one" {
 }
 
 test "a footer and a repeated caption don't break an entry" {
-  footer = each("", "\n                 Continued on next page\n", "Confidential\n")
+  footer = each(
+    "",
+    "\n                 Continued on next page\n",
+    "Confidential\n",
+    "\nPrinted 03:12 by NA      Confidential\n",
+  )
   reminder = each("BAR", "BAR (continued)", "                (Cont'd)", "0412  LI  (cont.)")
   expect rows_of(["BAR", dinner, "{footer}\x0c{heading}{reminder}", "", wrapped, dinner])
     == ["BAR|0412|LI|Dinner for two|45.00|", "BAR|0412|LI|Dinner|45.00|"]
@@ -105,6 +110,10 @@ test "a description at the top of a page may look like a repeated caption" {
   text = each("BAR", "stay continued")
   expect rows_of(["BAR", dinner, "\x0c{heading}                {text}"])
     == ["BAR|0412|LI|Dinner {text}|45.00|"]
+}
+
+test "an entry at the top of a page may end in the word continued" {
+  expect rows_of(["0412  LI        Stay continued"]) == ["|0412|LI|Stay continued||"]
 }
 
 test "an amount in a caption is reported" {

@@ -1,7 +1,7 @@
 // Captions are the lines of a table that aren't entries, such as ROOM CHARGES or END OF REPORT. One
 // that has entries after it names their section.
 import ./amounts
-import ./columns { Cell }
+import ./columns { Cell, Column }
 import ./line { Line, is_aligned }
 
 const punctuation = ascii_set(" *-.:()[]")
@@ -9,11 +9,13 @@ const continued_marks: List<Text> = ["continued", "cont'd", "cont"]
 
 pub data Caption { text: Text = "", left: Int = 0, is_emphasized: Bool = false }
 
-pub fn caption_in(line: Line, cells: [Cell]) -> Caption? {
+pub fn caption_in(line: Line, cells: [Cell], layout: [Column]) -> Caption? {
   if cells.any(cell => amounts.is_money(line.text_of(cell.first, cell.end))) { return none }
 
   first = line.words[0]
-  is_caption = if line.phrase_count() == 1 {
+  is_caption = if cells[0].end > 0 and line.span_of(0, cells[0].end).right > layout[1].span.left {
+    true  // An entry would keep to its columns.
+  } else if line.phrase_count() == 1 {
     // Between narrow columns, an entry such as 0412 SMITH is a single phrase too.
     not amounts.has_digit(line.word(0))
       or first.is_emphasized
@@ -41,7 +43,9 @@ fn says_continued(word: Str) -> Bool {
 pub fn is_reminder(line: Line, cells: [Cell], section: Caption) -> Bool {
   if line.text == section.text { return is_aligned(line.words[0].span.left, section.left) }
 
+  // An entry's own description can end in the same word, as in "stay continued".
+  last = line.word(line.words.size - 1)
   names_section = section.text != "" and line.text.starts_with(section.text)
-  says_continued(line.word(line.words.size - 1))
-    and (line.words.size == 1 or cells[0].end > 0 or names_section)
+  is_at_margin = cells[0].end > 0 and (line.phrase_count() == 1 or last.starts_with("("))
+  says_continued(last) and (line.words.size == 1 or is_at_margin or names_section)
 }
