@@ -37,6 +37,33 @@ pub type Layer {
   slots: [Mark; slot_count] = [Mark {}; slot_count],
   used: Slot = 0,  // This slot and all that follow it are empty.
 }
+  claim every slot in 0..slot_count {
+    if @slots[slot].byte != 0 { slot < @used and slot == @slots[slot].left / slot_dots + 1 }
+  }
+
+  // No place on the line ever holds two marks.
+  claim every first in 0..slot_count {
+    every second in first + 1..slot_count {
+      if @slots[first].byte != 0 and @slots[second].byte != 0 {
+        @slots[second].left - @slots[first].left > 3
+      }
+    }
+  }
+
+spec fn is_at(mark: Mark, left: Int) -> Bool { mark.byte != 0 and -3 <= mark.left - left <= 3 }
+
+spec fn shows(layer: Layer, byte: u8, left: Int) -> Bool {
+  any mark in layer.slots { mark.byte == byte and is_at(mark, left) }
+}
+
+// The same characters are in the same places, though some may have become bold.
+spec fn reads_the_same(before: Layer, after: Layer) -> Bool {
+  every slot in 0..slot_count { is_same_mark(before.slots[slot], after.slots[slot]) }
+}
+
+spec fn is_same_mark(before: Mark, after: Mark) -> Bool {
+  after.byte == before.byte and after.left == before.left and after.width == before.width
+}
 
 // The layer's marks from left to right, with empty slots among them.
 pub fn Layer.marks(self) -> [Mark] { @slots[..@used] }
@@ -57,6 +84,8 @@ fn Layer.find_near(self, byte: u8, left: Dot) -> Slot? {
 
 // Returns false if a different character was there, which leaves a smudge.
 inline fn Layer.strike(edit self, byte: u8, left: Dot, width: Width) -> Bool {
+  require byte != 0
+
   home = slot_of(left)
 
   // Most strikes are to the right of all the others, and need no search.
@@ -83,6 +112,31 @@ pub fn Buffer.new() -> Buffer { Buffer {} }
 
 // Returns false if a different character was there, which leaves a smudge.
 pub inline fn Buffer.strike(edit self, byte: u8, left: Dot, width: Width) -> Bool {
+  require byte != 0
+  claim never allocates
+
+  // An underline changes nothing in the text.
+  claim if byte == '_' { @text == old @text }
+
+  // A character that's struck again appears once.
+  claim if byte != '_' and shows(old @text, byte, left) {
+    result and reads_the_same(old @text, @text)
+  }
+
+  // A character that's struck on blank paper appears.
+  claim if byte != '_' and not any mark in (old @text).slots { is_at(mark, left) } {
+    result and shows(@text, byte, left)
+  }
+
+  // Unless the caller is told, no character is lost or changed, and that includes the new one.
+  claim if result {
+    every slot in 0..slot_count {
+      (old @text).slots[slot].byte == 0 or is_same_mark((old @text).slots[slot], @text.slots[slot])
+    }
+  }
+
+  claim if result and byte != '_' { shows(@text, byte, left) }
+
   if byte == '_' { return @underscores.strike(byte, left, width) }
   @text.strike(byte, left, width)
 }
