@@ -3,6 +3,10 @@
 ## Open questions
 - SPEC.md gives neither the printer's codes nor the reports' layout, so both are invented here, and
   README.md describes them. Does a capture from the real front desk look like that?
+- Should a total that leaves a column of amounts blank count as differing? A column of rates isn't
+  meant to be added up, so for now it gets a NOTE with the rows' sum, and the exit code stays 0.
+- Do the reports have page totals, or amounts carried forward? They're taken not to. `PAGE TOTAL`
+  would be read as a `TOTAL` and `CARRIED FORWARD` as a row, so a right subtotal after either differs.
 
 ## Rules that must always hold
 1. A character that's struck twice appears once.
@@ -12,3 +16,28 @@
 5. No amount goes missing or is guessed at in silence: it's in a row, or it's checked as a total, or
    I'm told about its line.
 6. No stream of bytes, however damaged, crashes the command.
+
+## Other rules
+- Underscores that just fill a gap between two characters are text, as in `NO_SHOW`. Others are not.
+- Characters that overlap by more than 3 dots, without being in the same place, are both kept, and
+  that's a PROBLEM. Only a line's first kind of damage is reported.
+- Messages count pages by form feeds, so continuous paper is all page 1.
+- Up to 24 lines of text, with the titles, make a heading. Only its last line names the columns.
+- An amount above the titles, or in a caption, is a PROBLEM. A heading that repeats it isn't another.
+- Different titles start a new table, with a blank line and its own header in the CSV, and its own
+  totals. The same titles carry the table on.
+- A blank line or a rule ends an entry's wrapping, unless it's at the foot or the top of a page.
+- An entry's amount may be on any of its lines. An entry with no amount is still a row.
+- The first column can wrap if the line is indented, or if it's the widest and the line has no more.
+- Wrapped text is rejoined with a space, except after a word that ends in a hyphen.
+- A caption names rows until the next caption or total. One in plain type at the foot of a page is a
+  footer. `BAR (continued)` at the top of a page is passed over.
+- `SUB TOTAL` and `SUB-TOTAL` mean `SUBTOTAL`, and `REPORT TOTAL` means `GRAND TOTAL`. Labels can be
+  in capitals or not, and can have an S. A line that could be an entry or a total is taken as a total.
+- A `TOTAL` straight after a caption covers an empty section, and should be zero.
+- Totals are compared with the rows and never with other totals, so one mistake is reported once.
+- Whole numbers, such as nights, are checked like amounts, and are written as they were printed.
+- A total is a PROBLEM if it has no figure, if its figure can't be read, or if a cell above it holds
+  something other than a number, such as `N/C`. An amount can have 16 digits before the point.
+- A stream without any column titles is a PROBLEM, even if it's empty.
+- The CSV is UTF-8 with LF endings. A cell that a spreadsheet would run as a formula gets a `'`.
