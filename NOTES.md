@@ -34,7 +34,7 @@
   footer. `BAR (continued)` at the top of a page is passed over.
 - `SUB TOTAL` and `SUB-TOTAL` mean `SUBTOTAL`, and `REPORT TOTAL` means `GRAND TOTAL`. Labels can be
   in capitals or not, and can have an S. A line that could be an entry or a total is taken as a total.
-- A `TOTAL` straight after a caption covers an empty section, and should be zero.
+- A `TOTAL` with just a caption between it and the last one covers an empty section, and should be 0.
 - Totals are compared with the rows and never with other totals, so one mistake is reported once.
 - Whole numbers, such as nights, are checked like amounts, and are written as they were printed.
 - A total is a PROBLEM if it has no figure, if its figure can't be read, or if a cell above it holds
