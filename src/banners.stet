@@ -14,15 +14,19 @@ const calendar_words = """
 const calendar: Set<List<u8>> = Set.of(calendar_words.words().map(word => copy word.bytes))
 
 // Where each banner line that's been seen was printed, by its shape.
-pub type Banners { seen: Map<List<u8>, Span> = Map() }
+pub type Banners { seen: Map<List<u8>, Span> = Map(), has_amounts: Bool = false }
 
 pub fn Banners.new() -> Banners { Banners {} }
 
-pub fn Banners.learn(edit self, line: Line) { @seen[shape(line)] = whole_span(line) }
+pub fn Banners.learn(edit self, line: Line) {
+  @seen[shape(line)] = whole_span(line)
+  @has_amounts = @has_amounts or has_money(line)
+}
 
 // The position has to match too, since a description may well say NIGHT AUDIT. One end is enough,
 // because a page number grows to the left or to the right.
 pub fn Banners.has(self, line: Line) -> Bool {
+  if not @has_amounts and has_money(line) { return false }  // This saves a lookup for each row.
   seen = @seen.get(shape(line)) else return false
   span = whole_span(line)
   is_aligned(seen.left, span.left) or is_aligned(seen.right, span.right)

@@ -20,9 +20,10 @@ type Held { line: Line, follows_gap: Bool }
 
 pub type Pages {
   banners: Banners = Banners(),
+  below_amounts: Banners = Banners(),  // These could be a banner's lines, or a row's wrapped text.
 
-  // Further down a page, only the latest line is held, in case a rule comes to show that it's
-  // titles.
+  // Further down a page, the latest line is held, in case a rule comes to show that it's titles.
+  // So is what may be a banner that begins with an amount.
   held: List<Held> = [],
   is_at_top: Bool = true,
   follows_gap: Bool = false,
@@ -55,9 +56,12 @@ pub fn Pages.add(edit self, line: Line, on_part: fn(Part)) {
 fn Pages.add_text(edit self, line: Line, on_part: fn(Part)) {
   is_money = has_money(line)
   if not is_money and @titles_in(line) is some(found) {
+    @drop_repeated_amount()
     @take_heading(line, found, on_part)
     @is_below_titles = true
   } else if (@is_at_top or not is_money) and @is_banner(line, is_money) {
+    @drop_repeated_amount()
+
     // Continuous paper has no form feeds, so the banner may be the only sign of a new page.
     has_rows = not @columns.is_empty() and @held.any(held => has_money(held.line))
     if not @is_at_top or (has_rows and @follows_gap) { @start_page(on_part) }
@@ -65,8 +69,12 @@ fn Pages.add_text(edit self, line: Line, on_part: fn(Part)) {
   } else if @is_at_top {
     @hold_at_top(line, is_money, on_part)
   } else {
-    @release(on_part)
-    if is_money { on_part(:body(line, @follows_gap)) } else { @hold(line) }
+    if not @continues_repeated_amount(line) { @release(on_part) }
+    if is_money and not @banners.has(line) {
+      on_part(:body(line, @follows_gap))
+    } else {
+      @hold(line)
+    }
   }
 }
 
@@ -74,6 +82,20 @@ fn Pages.is_banner(self, line: Line, is_money: Bool) -> Bool {
   // A description can wrap so that a line of it is just "page 2".
   may_be_wrapped = not @is_at_top and not @follows_gap and line.phrase_count() == 1
   @banners.has(line) or (not is_money and not may_be_wrapped and has_page_number(line))
+}
+
+// Partway down a page, a line with an amount is held only if it's been seen in a banner. It could
+// still be a row, so it isn't dropped until more of the heading follows.
+fn Pages.holds_repeated_amount(self) -> Bool {
+  not @is_at_top and @held.first() is some(held) and has_money(held.line)
+}
+
+fn Pages.continues_repeated_amount(self, line: Line) -> Bool {
+  @holds_repeated_amount() and @held.size < max_heading_lines and @below_amounts.has(line)
+}
+
+fn Pages.drop_repeated_amount(edit self) {
+  if @holds_repeated_amount() { @held.clear() }
 }
 
 fn Pages.hold(edit self, line: Line) { @held.push(Held { line, follows_gap: @follows_gap }) }
@@ -159,7 +181,11 @@ fn Pages.take_banner(edit self, on_part: fn(Part)) {
     is_money = has_money(held.line)
     if is_money { on_part(:stray(held.line)) }
     may_be_wrapped = is_money or (may_be_wrapped and not held.follows_gap)
-    if is_money or not may_be_wrapped { @banners.learn(held.line) }
+    if may_be_wrapped and not is_money {
+      @below_amounts.learn(held.line)
+    } else {
+      @banners.learn(held.line)
+    }
   }
 
   @held.clear()

@@ -81,7 +81,8 @@ test "a long page without titles is body" {
 }
 
 test "an amount in a banner is reported once, and is never body" {
-  page = "HARBOR HOTEL   EURO 1.08\n{ruled}{row}\x0c"
+  below = each("", "AUDIT\n\n", "     AUDIT\nFRONT DESK\n", "\nAUDIT\n")
+  page = "HARBOR HOTEL   EURO 1.08\n{below}{ruled}{row}{each("\x0c", "")}"
   expect outline(page.repeat(2))
     == "!HARBOR HOTEL EURO 1.08; {heading}; 0412 Late 4.00; {heading}; 0412 Late 4.00"
 }
