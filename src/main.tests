@@ -69,3 +69,57 @@ test "damaged input doesn't crash or hang the program" (changes: List<(u16, u8)>
     () => catch_all(input).needs_a_look,
   )
 }
+
+fn journal_heading(page: Int) -> Text {
+  """
+    RUNWAY INN      NIGHT AUDIT JOURNAL      07JAN27  PAGE {page}
+
+    ROOM  GUEST       DESCRIPTION                     AMOUNT
+    ----  ----------  --------------------------  ----------
+
+    """
+}
+
+// Runs the command on the bodies of a journal's pages.
+fn expect_journal(pages: [Str], exit_code: Int, expected_rows: [Str], message: Str) {
+  var input = ""
+  for index, page in pages {
+    if index > 0 { input.add("\x0c") }
+    input.add("{journal_heading(index + 1)}{page}\n")
+  }
+
+  with_tool(() => {
+    result = run_command("", input: input)
+    expect result.stdout == "Section,ROOM,GUEST,DESCRIPTION,AMOUNT\n{expected_rows.join("\n")}\n"
+    expect result.exit_code == exit_code
+    expect result.stderr.contains(message)
+  })
+}
+
+test "a spaced-out subtotal that's a cent out differs" with scenarios {
+  page = """
+    0412  OKAFOR      King room                       129.00
+    0518  LI          Day room                         80.00
+    S U B T O T A L                                   209.01
+    """
+  expected = [",0412,OKAFOR,King room,129.00", ",0518,LI,Day room,80.00"]
+  expect_journal([page], 1, expected, "209.01 is 0.01 too high")
+}
+
+test "spaced-out totals agree, and other spaced letters stay as printed" with scenarios {
+  page = """
+    0412  OKAFOR      King room                       129.00
+    0518  LI          Day room                         80.00
+                      S u b t o t a l                 209.00
+    0233  TANAKA      Salons A B C, wait...            40.00
+    S U B T O T A L                                    40.00
+
+    G R A N D   T O T A L                             249.00
+    """
+  expected = [
+    ",0412,OKAFOR,King room,129.00",
+    ",0518,LI,Day room,80.00",
+    ",0233,TANAKA,\"Salons A B C, wait...\",40.00",
+  ]
+  expect_journal([page], 0, expected, "249.00 is the sum of 3 rows")
+}
