@@ -2,7 +2,7 @@
 // recover just what went in. The model calls none of the catcher's code.
 import csv
 import random
-import ./printing { catch_all }
+import ./printing { Lettering, catch_all }
 
 // Several of these are meant to look like a banner, a total or an amount.
 table Term | text: Str {
@@ -35,7 +35,14 @@ table Pitch | code: Str | dots: Int {
   condensed | "\x11"    | 7
 }
 
-data Style { paper: Paper, page_length: PageLength, titles: Titles, pitch: Pitch, seed: u32 }
+data Style {
+  paper: Paper,
+  page_length: PageLength,
+  titles: Titles,
+  pitch: Pitch,
+  lettering: Lettering,
+  seed: u32,
+}
 
 // Each field is some text and the column that it starts in.
 type Fields = List<(Int, Text)>
@@ -171,13 +178,13 @@ test "a report comes back whole, and just its wrong subtotals differ" (
     grand_total += sum
     desk.body_line([(28, "-".repeat(12))], :once)
     desk.body_line(
-      [(6, "Subtotal"), desk.amount(sum + section.slip)],
+      [(6, style.lettering.spell("Subtotal")), desk.amount(sum + section.slip)],
       Strikes.all[desk.rng.below(6)],
     )
     tags.push(if section.slip == 0 { "OK" } else { "DIFFERS" })
   }
 
-  desk.body_line([(0, "GRAND TOTAL"), desk.amount(grand_total)], desk.bold())
+  desk.body_line([(0, style.lettering.spell("GRAND TOTAL")), desk.amount(grand_total)], desk.bold())
   caught = catch_all(desk.stream)
   expect csv.rows(caught.rows, ',') == rows
 

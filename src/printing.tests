@@ -21,3 +21,34 @@ pub fn catch_all(stream: [u8]) -> Caught {
   catcher.finish(edit out)
   Caught { rows: out.take_rows(), messages: out.take_messages(), needs_a_look: out.needs_a_look }
 }
+
+// What the auditor acts on: the rows, and each message's tag and verdict, without its place.
+pub fn outcome(stream: [u8]) -> (Text, List<Text>) {
+  caught = catch_all(stream)
+  verdicts = caught.messages.lines()
+    .map(message => { "{message.cut(' ').0}{message.cut_last(':').1 else message}" })
+
+  (caught.rows, verdicts)
+}
+
+// Each way of spacing out a label has one space between the letters of a word.
+pub type Lettering = closed | spaced | narrow_gaps | even | letters_only
+
+pub fn Lettering.spell(self, label: Str) -> Text {
+  var text = ""
+  for index, byte in label.bytes {
+    is_among_letters = index > 0 and label[index - 1].is_letter() and byte.is_letter()
+    has_space = match self {
+      :closed => false
+      :spaced | :even => index > 0
+      :narrow_gaps => index > 0 and byte != ' '
+      :letters_only => is_among_letters
+    }
+
+    if self == :even and byte == ' ' { continue }
+    if has_space { text.push(' ') }
+    text.push_char(Char(byte))
+  }
+
+  text
+}

@@ -1,4 +1,4 @@
-import ./printing { catch_all }
+import ./printing { Lettering, catch_all, outcome }
 
 const heading = """
   ROOM  ITEM            NTS    DEBIT    CREDIT
@@ -100,5 +100,61 @@ test "a description or a caption that says total isn't one" {
   wrap = each("total", "total due 9.00", "subtotal wrong")
   caught = catch_all("{heading}ROOM TOTALS\n{room}\n      {wrap}\n")
   expect caught.rows.lines()[1] == "ROOM TOTALS,0412,Room {wrap},2,200.10,"
+  expect not caught.needs_a_look
+}
+
+const wide_heading = """
+  ROOM  GUEST       DESCRIPTION                     AMOUNT
+  ----  ----------  --------------------------  ----------
+
+  """
+
+fn wide_line(text: Str, amount: Str) -> Text { "{text.pad_end(56 - amount.size)}{amount}\n" }
+
+// Above the total, the rows come to 1.00 for a subtotal, 3.00 for a total and 7.00 in all.
+fn report_with(total: Str, page_break: Str = "") -> Text {
+  above = [
+    wide_line("0411  NG", "4.00"),
+    wide_line("TOTAL", "4.00"),
+    wide_line("0412  LI", "2.00"),
+    wide_line("SUBTOTAL", "2.00"),
+    wide_line("0413  WU", "1.00"),
+  ]
+  "{wide_heading}{above.join("")}{page_break}{total}{wide_heading}"
+}
+
+table KnownLabel | text: Str      | sum: Str {
+  subtotal       | "SUBTOTAL"     | "1.00"
+  subtotals      | "Subtotals"    | "1.00"
+  sub_total      | "Sub total"    | "1.00"
+  hyphenated     | "SUB-TOTAL"    | "1.00"
+  total          | "TOTAL"        | "3.00"
+  totals         | "totals"       | "3.00"
+  grand_total    | "GRAND TOTAL"  | "7.00"
+  report_total   | "Report Total" | "7.00"
+}
+
+test "every label covers the same rows and is in none of them, however it's spaced" {
+  label = each(KnownLabel.all)
+  (before, after) = each(("", ""), ("      ", ":"), ("                  ** ", " **"))
+  text = "{before}{each(Lettering.all).spell(label.text)}{after}"
+  (rows, verdicts) = outcome(report_with(wide_line(text, "9.99"), page_break: each("", "\x0c")))
+  expect rows.lines()[1..] == [",0411,NG,,4.00", ",0412,LI,,2.00", ",0413,WU,,1.00"]
+  expect verdicts[2].starts_with("DIFFERS") and verdicts[2].ends_with("is {label.sum}")
+}
+
+test "a label among other words is read the same way when they're spaced out" {
+  words = each("TOTAL FOR BAR", "BAR TOTALS", "Bar subtotal", "** TOTAL BAR **", "A TOTAL MESS")
+  indent = each("", "      ", "0414  LI          ")
+  spaced = each(Lettering.spaced, :narrow_gaps).spell(words)
+  expect outcome(report_with(wide_line("{indent}{spaced}", "9.99"))).1
+    == outcome(report_with(wide_line("{indent}{words}", "9.99"))).1
+}
+
+test "spaced letters that aren't a label stay as printed" {
+  text = each("T O T A L L Y", "T E E T O T A L", "S U B", "a t o t a l", "in t o t a l due")
+  entry = wide_line("0412  LI          {text}", "1.00")
+  caught = catch_all("{wide_heading}{entry}                  {text}\n")
+  expect caught.rows.lines()[1] == ",0412,LI,{text} {text},1.00"
   expect not caught.needs_a_look
 }
