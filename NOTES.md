@@ -34,6 +34,9 @@
   footer. `BAR (continued)` at the top of a page is passed over.
 - `SUB TOTAL` and `SUB-TOTAL` mean `SUBTOTAL`, and `REPORT TOTAL` means `GRAND TOTAL`. Labels can be
   in capitals or not, and can have an S. A line that could be an entry or a total is taken as a total.
+- A spaced-out label is read, and named in messages, as if it were closed up. Its words can be up to
+  three spaces apart. Letters that are all one space apart have to spell the label and nothing more,
+  so `G R A N D T O T A L` is one, but `T O T A L L Y` and `B A R T O T A L` are not.
 - A `TOTAL` with just a caption between it and the last one covers an empty section, and should be 0.
 - Totals are compared with the rows and never with other totals, so one mistake is reported once.
 - Whole numbers, such as nights, are checked like amounts, and are written as they were printed.

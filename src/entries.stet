@@ -8,6 +8,7 @@ import ./line { Line, is_aligned }
 import ./output { Output }
 import ./pages { Part }
 import ./sections { Caption }
+import ./spacing
 import ./totals { Totals }
 
 pub type Entries {
@@ -84,6 +85,11 @@ fn Entries.add_line(edit self, line: Line, follows_gap: Bool, edit out: Output) 
 
   is_ruled_off = follows_gap and not @is_new_page and @caption is none
   if is_ruled_off { @can_wrap = false }
+  if labels.may_be_spaced_out(line.text) and @check_spaced_total(line, is_ruled_off, edit out) {
+    @is_new_page = false
+    return
+  }
+
   is_wrapped = @can_wrap and @is_wrapped(line)
   if @total_label(line, is_ruled_off, is_wrapped) is some(label) {
     @check_total(line, label, edit out)
@@ -130,6 +136,19 @@ fn Entries.check_total(edit self, line: Line, label: Label, edit out: Output) {
   @close_entry(edit out)
   @totals.check(line, @cells, label, is_after_caption: @caption is not none, edit out)
   (@section, @caption) = (Caption {}, none)
+}
+
+// Returns false if the line isn't a total when it's closed up, and so has to be read as printed.
+fn Entries.check_spaced_total(edit self, line: Line, is_ruled_off: Bool, edit out: Output) -> Bool {
+  closed = spacing.close_up(line)
+  columns.cut(closed, @columns, edit @cells)
+  label = @total_label(closed, is_ruled_off, @can_wrap and @is_wrapped(closed)) else {
+    columns.cut(line, @columns, edit @cells)
+    return false
+  }
+
+  @check_total(closed, label, edit out)
+  true
 }
 
 fn Entries.cell(self, line: Line, column: Size) -> Str {

@@ -46,6 +46,12 @@ pub fn implied_label(line: Line, is_set_apart: Bool, follows_rows: Bool) -> Labe
 
 fn may_say_total(text: Str) -> Bool { text.contains("OTAL") or text.contains("otal") }
 
+pub fn may_be_spaced_out(text: Str) -> Bool { text.contains("O T A L") or text.contains("o t a l") }
+
+pub fn mentions_total(text: Str) -> Bool {
+  text.lower_ascii().contains("total") or may_be_spaced_out(text)
+}
+
 // Returns the level that a word names, and the first word of that name.
 fn level_at(line: Line, first: Size, index: Size) -> (Level, Size)? {
   before = if index > first { bare(line.word(index - 1)) } else { "" }

@@ -5,6 +5,7 @@
 import ./amounts
 import ./banners { Banners, has_money, has_page_number }
 import ./columns { Column }
+import ./labels
 import ./line { Line }
 
 // The most lines with text that are taken for one heading.
@@ -109,7 +110,7 @@ fn Pages.hold_at_top(edit self, line: Line, is_money: Bool, on_part: fn(Part)) {
       oldest = @held.remove(0)
       on_part(:body(oldest.line, oldest.follows_gap))
     }
-  } else if is_too_deep or (is_money and line.text.lower_ascii().contains("total")) {
+  } else if is_too_deep or (is_money and labels.mentions_total(line.text)) {
     @release(on_part)
     @is_at_top = false
   }

@@ -1,0 +1,51 @@
+// Closes up words that are printed with a space between their letters, as in S U B T O T A L.
+import ./buffer { reach }
+import ./line { Line, Word }
+
+const letters = ascii_set_where(c => c is 'A'..='Z' | 'a'..='z')
+const not_in_words = ascii_set_where(c => not (c is 'A'..='Z' | 'a'..='z' | '-'))
+
+// Spacing a phrase out turns each of its own spaces into three.
+const max_word_gap = 3
+
+// Returns the line as it would read with each spaced-out word and phrase closed up.
+pub fn close_up(line: Line) -> Line {
+  var closed = Line { place: line.place }
+  for index, word in line.words {
+    if index > 0 and continues_word(line, index, closed.word(closed.words.size - 1)) {
+      closed.text.add(line.word(index))
+      edit last = closed.words[closed.words.size - 1]
+      (last.span.right, last.to) = (word.span.right, closed.text.size)
+    } else {
+      if index > 0 { closed.text.push(' ') }
+      from = closed.text.size
+      closed.text.add(line.word(index))
+      starts_phrase = word.starts_phrase and not continues_phrase(line, index)
+      closed.words.push(Word { ..word, from, to: closed.text.size, starts_phrase })
+    }
+  }
+
+  closed
+}
+
+fn continues_word(line: Line, index: Size, so_far: Str) -> Bool {
+  if line.words[index].starts_phrase { return false }
+  match (so_far.trim_chars(not_in_words).upper_ascii()[..], line.word(index)) {
+    ("GRAND" | "REPORT", "T" | "t") => false  // G R A N D T O T A L is still two words.
+    ("SUB", "-") | ("SUB-", "T" | "t") => true
+    else => is_between_lone_letters(line, index)
+  }
+}
+
+fn continues_phrase(line: Line, index: Size) -> Bool {
+  if index == 0 or not is_between_lone_letters(line, index) { return false }
+  (before, after) = (line.words[index - 1].span, line.words[index].span)
+  width = (before.right - before.left) / line.word(index - 1).char_count()
+  after.left - before.right <= max_word_gap * width + reach
+}
+
+// Whether the gap before a word has a single letter on each side. Punctuation may cling to them.
+fn is_between_lone_letters(line: Line, index: Size) -> Bool {
+  (before, after) = (line.word(index - 1), line.word(index))
+  before.size - before.trim_end_chars(letters).size == 1 and after.skip(0, letters) == 1
+}
