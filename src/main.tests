@@ -123,3 +123,21 @@ test "spaced-out totals agree, and other spaced letters stay as printed" with sc
   ]
   expect_journal([page], 0, expected, "249.00 is the sum of 3 rows")
 }
+
+test "an indented subtotal that's joined to its figure by dots is checked" with scenarios {
+  page = """
+    0233  TANAKA      Dinner                           40.00
+          Subtotal.....................................40.01
+    """
+  expect_journal([page], 1, [",0233,TANAKA,Dinner,40.00"], "40.01 is 0.01 too high")
+}
+
+test "dots may lead up to an entry's amount, or to a subtotal's from the margin" with scenarios {
+  page = """
+    0412  OKAFOR      King room                       129.00
+    0518  LI          Day room.........................80.00
+    Subtotal.........................................$209.00
+    """
+  expected = [",0412,OKAFOR,King room,129.00", ",0518,LI,Day room,80.00"]
+  expect_journal([page], 0, expected, "$209.00 is the sum of 2 rows")
+}
