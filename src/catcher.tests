@@ -41,6 +41,7 @@ data Style {
   titles: Titles,
   pitch: Pitch,
   lettering: Lettering,
+  has_leaders: Bool,
   seed: u32,
 }
 
@@ -143,6 +144,15 @@ fn FrontDesk.amount(edit self, cents: Int) -> (Int, Text) {
   (42 - text.size, text)
 }
 
+// Puts an amount after the fields. Dots may lead up to it, from the text or from just after it.
+fn FrontDesk.with_amount(edit self, fields: Fields, cents: Int) -> Fields {
+  (start, amount) = @amount(cents)
+  (text_start, text) = fields[fields.size - 1]
+  first_dot = text_start + text.size + @rng.below(3)
+  dots = if @style.has_leaders { start - first_dot } else { 0 }
+  fields + [(start - dots, "{".".repeat(dots)}{amount}")]
+}
+
 // Prints an entry, and returns the cells that should come out.
 fn FrontDesk.entry(edit self, entry: Entry) -> List<Text> {
   terms = ([entry.first] + entry.more).map(term => "{term.text}")
@@ -150,7 +160,7 @@ fn FrontDesk.entry(edit self, entry: Entry) -> List<Text> {
   for index, term in terms {
     var fields: Fields = if index == 0 { [(0, room), (6, term)] } else { [(6, term)] }
     has_amount = index == if entry.is_amount_last { terms.size - 1 } else { 0 }
-    if has_amount { fields.push(@amount(entry.cents)) }
+    if has_amount { fields = @with_amount(fields, entry.cents) }
 
     // An underline hides an underscore, and titles are told by theirs.
     can_underline = has_amount and not term.contains("_")
@@ -177,14 +187,13 @@ test "a report comes back whole, and just its wrong subtotals differ" (
     sum = entries.sum(entry => Int(entry.cents))
     grand_total += sum
     desk.body_line([(28, "-".repeat(12))], :once)
-    desk.body_line(
-      [(6, style.lettering.spell("Subtotal")), desk.amount(sum + section.slip)],
-      Strikes.all[desk.rng.below(6)],
-    )
+    subtotal = desk.with_amount([(6, style.lettering.spell("Subtotal"))], sum + section.slip)
+    desk.body_line(subtotal, Strikes.all[desk.rng.below(6)])
     tags.push(if section.slip == 0 { "OK" } else { "DIFFERS" })
   }
 
-  desk.body_line([(0, style.lettering.spell("GRAND TOTAL")), desk.amount(grand_total)], desk.bold())
+  last_line = desk.with_amount([(0, style.lettering.spell("GRAND TOTAL"))], grand_total)
+  desk.body_line(last_line, desk.bold())
   caught = catch_all(desk.stream)
   expect csv.rows(caught.rows, ',') == rows
 

@@ -1,3 +1,4 @@
+import csv
 import ./printing { Lettering, catch_all, outcome }
 
 const heading = """
@@ -157,4 +158,70 @@ test "spaced letters that aren't a label stay as printed" {
   caught = catch_all("{wide_heading}{entry}                  {text}\n")
   expect caught.rows.lines()[1] == ",0412,LI,{text} {text},1.00"
   expect not caught.needs_a_look
+}
+
+table AmountForm | text: Str {
+  plain          | "1.01"
+  dollars        | "$1,234.50"
+  spaced_dollars | "$ 1.01"
+  far_dollars    | "$    1.01"
+  minus          | "-1.01"
+  minus_dollars  | "-$1.01"
+  minus_after    | "1.01-"
+  parentheses    | "(1.01)"
+  credit         | "1.01CR"
+  spaced_credit  | "1.01 CR"
+  debit          | "1.01 DR"
+  only_cents     | "$.50"
+  smudged        | "1?.01"
+  tenths         | "7.5"
+  whole          | "50"
+}
+
+test "dots that lead up to any amount read as blanks do, on any line" {
+  text = each(
+    "Subtotal",
+    "      Subtotal",
+    "                  T O T A L",
+    "0414  LI          Day room",
+    "0414  LI          Day room ",
+    "",
+  )
+  amount = each(AmountForm.all).text
+  dots = ".".repeat(56 - text.size - amount.size)
+  page_break = each("", "\x0c")
+  expect outcome(report_with("{text}{dots}{amount}\n", page_break))
+    == outcome(report_with(wide_line(text, amount), page_break))
+}
+
+test "dots may lead from one figure to the next, and through a change of pitch" {
+  expect checks_of([
+    "0412  Room..............2...200.10",
+    "0412  \x1bP\x0fCash..............\x1bP\x0a....................50.00CR",
+    "      Subtotal..........3...200.10....50.00CR",
+  ])
+    == [
+      "DIFFERS Subtotal, NTS: 3 is 1.00 too high, as the sum of 2 rows is 2.00",
+      "OK Subtotal, DEBIT: 200.10 is the sum of 2 rows",
+      "OK Subtotal, CREDIT: 50.00CR is the sum of 2 rows",
+    ]
+}
+
+test "a bold amount after plain dots is still a subtotal" {
+  expect tags_of([room, "      ......................200.11\r                            200.11"])
+    == "DIFFERS"
+}
+
+test "a subtotal never joins a row, even if what follows its dots can't be read" {
+  figure = each("..1.01", "..1.01CR", "....1O.01", "....1.01*", "....1.01...", "....*******")
+  line = "{each("", "      ", "                  ")}{each(Lettering.all).spell("Subtotal")}{figure}"
+  (rows, verdicts) = outcome(report_with("{line}\n"))
+  expect rows.lines()[3..] == [",0413,WU,,1.00"]
+  expect verdicts[2].starts_with("PROBLEM")
+}
+
+test "other dots stay as printed" {
+  text = each("wait...", "a...b", "was..9.00", "was... 9.00", "gate...12", "...5 min", "so...-")
+  caught = catch_all("{wide_heading}{wide_line("0412  LI          {text}", "1.00")}")
+  expect csv.rows(caught.rows, ',')[1] == ["", "0412", "LI", text, "1.00"]
 }
