@@ -39,6 +39,10 @@
   so `G R A N D T O T A L` is one, but `T O T A L L Y` and `B A R T O T A L` are not.
 - A `TOTAL` with just a caption between it and the last one covers an empty section, and should be 0.
 - Totals are compared with the rows and never with other totals, so one mistake is reported once.
+- Dots before a number without cents count as blank only if they lead into a later column, and the
+  number ends in its right half. So `gate...12` in a description stays. Every dot of the run is
+  blank, so `.....50` is 50. A total whose figure is joined to it by other dots, as in
+  `Subtotal..40.00` or `Subtotal....4O.00`, is a PROBLEM.
 - Whole numbers, such as nights, are checked like amounts, and are written as they were printed.
 - A total is a PROBLEM if it has no figure, if its figure can't be read, or if a cell above it holds
   something other than a number, such as `N/C`. An amount can have 16 digits before the point.

@@ -35,6 +35,11 @@ inline fn is_plainly_text(text: [u8]) -> Bool { text is [] | ['A'..='z', ..] }
 
 pub fn is_figure(text: [u8]) -> Bool { is_money(text) or cents(text) is not none }
 
+// A figure that's too wide for its column is often printed as stars.
+pub fn may_be_figure(text: [u8]) -> Bool {
+  has_digit(text) or text.has(smudge) or text.contains("****")
+}
+
 // Writes an amount as a spreadsheet reads one, as in -1234.50.
 pub fn plain(amount: i128) -> Text {
   sign = if amount < 0 { "-" } else { "" }

@@ -1,5 +1,6 @@
 // Joins the stages: bytes become lines, lines become headings and body, and the body becomes rows.
 import ./entries { Entries }
+import ./leaders { without_leaders }
 import ./line { Line }
 import ./output { Output }
 import ./pages { Pages }
@@ -25,5 +26,11 @@ pub fn Catcher.finish(edit self, edit out: Output) {
 
 fn add_line(line: Line, edit paging: Pages, edit body: Entries, edit out: Output) {
   if line.damage is some(damage) { out.add(:problem, line.place, damage.message) }
-  paging.add(line, part => body.add(part, edit out))
+
+  // Amounts help to tell rows from headings, so they have to show before the columns are known.
+  if without_leaders(line, []) is some(blanked) {
+    paging.add(blanked, part => body.add(part, edit out))
+  } else {
+    paging.add(line, part => body.add(part, edit out))
+  }
 }

@@ -4,6 +4,7 @@ import ./amounts
 import ./banners { has_money }
 import ./columns { Cell, Column }
 import ./labels { Label }
+import ./leaders { without_leaders }
 import ./line { Line, is_aligned }
 import ./output { Output }
 import ./pages { Part }
@@ -78,6 +79,11 @@ fn Entries.add_line(edit self, line: Line, follows_gap: Bool, edit out: Output) 
     return
   }
 
+  if without_leaders(line, @columns) is some(blanked) {
+    @add_line(blanked, follows_gap, edit out)
+    return
+  }
+
   columns.cut(line, @columns, edit @cells)
   if @is_new_page and not has_money(line) and sections.is_reminder(line, @cells, @section) {
     return
@@ -123,8 +129,9 @@ fn Entries.total_label(self, line: Line, is_ruled_off: Bool, is_wrapped: Bool) -
   is_total = if is_wrapped {
     // An entry's amount may be on its last line, so a total can look like the end of an entry.
     past_label = @cells.filter(cell => cell.first >= label.end)
+    has_figure = has_money(line) or line.text.words().any(word => labels.is_dotted_figure(word))
     past_label.any(cell => amounts.is_figure(line.text_of(cell.first, cell.end)))
-      or ((label.is_alone or label.level != :total) and has_money(line))
+      or ((label.is_alone or label.level != :total) and has_figure)
   } else {
     @is_open or amounts.has_digit(line.text) or line.phrase_count() > 1
   }

@@ -64,7 +64,13 @@ fn level_at(line: Line, first: Size, index: Size) -> (Level, Size)? {
   }
 }
 
-fn bare(word: Str) -> Text { word.trim_chars(not_letters).upper_ascii() }
+fn bare(word: Str) -> Text {
+  name = word.trim_chars(not_letters)
+  (if is_dotted_figure(word) { name.cut_text("..").0 } else { name }).upper_ascii()
+}
+
+// Dots stay with a figure if they're too few to be a leader, or if it's too damaged to read.
+pub fn is_dotted_figure(word: Str) -> Bool { word.contains("..") and amounts.may_be_figure(word) }
 
 // In plain type, TOTAL may be part of a description or of a name, as in TOTAL WINE.
 fn is_plain_total(line: Line, first: Size, end: Size, label: Label) -> Bool {

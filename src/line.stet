@@ -18,6 +18,14 @@ pub data Word {
   is_emphasized: Bool,  // It's bold or underlined.
 }
 
+// Three or more dots that touch the character after them.
+pub data DotRun {
+  span: Span,
+  from: Size,  // The dots are `text[from..to]` of their line.
+  to: Size,
+  precedes_emphasis: Bool,
+}
+
 pub data Place { page: Int = 1, line: Int = 1 }
 
 Place is Shown {
@@ -37,6 +45,7 @@ pub data Line {
   text: Text = "",  // The words, with one space between each and the next.
   words: List<Word> = [],
   underlines: List<Span> = [],
+  dot_runs: List<DotRun> = [],
   damage: Damage? = none,  // The first thing that went wrong on this line.
   ends_page: Bool = false,
 }
@@ -74,8 +83,9 @@ pub fn Line.read(edit self, struck: Buffer) {
   @read_underlines(struck.underscores.marks())
   @text.clear()
   @words.clear()
+  @dot_runs.clear()
 
-  var previous = Mark {}
+  var previous = Mark {}, first_dot = Mark {}
   for mark in struck.text.marks() {
     if mark.byte == 0 { continue }
     gap = Int(mark.left) - previous.right()
@@ -85,6 +95,12 @@ pub fn Line.read(edit self, struck: Buffer) {
       @cross_gap(previous, mark)
     } else if gap < -reach {
       @note(:crowded)
+    }
+
+    if mark.byte == '.' {
+      if not @text.ends_with(".") { first_dot = mark }
+    } else if previous.byte == '.' and @text.ends_with("...") {
+      @add_dot_run(first_dot, mark)
     }
 
     // Latin-1 has the same numbers as Unicode.
@@ -128,7 +144,7 @@ fn Line.cross_gap(edit self, before: Mark, after: Mark) {
 
 fn Line.start_word(edit self, first: Mark, starts_phrase: Bool) {
   span = Span { left: first.left, right: first.right() }
-  is_emphasized = first.is_bold or @underlines.any(run => run.overlap(span) > reach)
+  is_emphasized = @is_emphasized(first)
   @words.push(Word { span, from: @text.size, to: @text.size, starts_phrase, is_emphasized })
 }
 
@@ -136,4 +152,46 @@ fn Line.end_word(edit self, last: Mark) {
   edit word = @words[@words.size - 1]
   word.span.right = last.right()
   word.to = @text.size
+}
+
+fn Line.is_emphasized(self, mark: Mark) -> Bool {
+  span = Span { left: mark.left, right: mark.right() }
+  mark.is_bold or @underlines.any(run => run.overlap(span) > reach)
+}
+
+fn Line.add_dot_run(edit self, first: Mark, after: Mark) {
+  @dot_runs.push(DotRun {
+    span: Span { left: first.left, right: after.left },
+    from: @text.trim_end_chars(".").size,
+    to: @text.size,
+    precedes_emphasis: @is_emphasized(after),
+  })
+}
+
+// The word that a run of dots is part of.
+pub fn Line.word_with(self, run: DotRun) -> Size {
+  @words.partition_point(word => word.to <= run.from)
+}
+
+// Leaves the line as if one of its runs of dots had been spaces.
+pub fn Line.blank_out(edit self, run_index: Size) {
+  run = @dot_runs.remove(run_index)
+  var index = @word_with(run), gap = ""
+  if @words[index].from < run.from {
+    var before = @words[index]
+    (before.span.right, before.to) = (run.span.left, run.from)
+    @words.insert(index, before)
+    (index, gap) = (index + 1, " ")
+  }
+
+  edit after = @words[index]
+  (after.span.left, after.from) = (run.span.right, run.to)
+  (after.starts_phrase, after.is_emphasized) = (true, run.precedes_emphasis)
+
+  @text = "{@text[..run.from]}{gap}{@text[run.to..]}"
+  shift = run.to - run.from - gap.size
+  for edit word in @words[index..] { (word.from, word.to) = (word.from - shift, word.to - shift) }
+  for edit dots in @dot_runs[run_index..] {
+    (dots.from, dots.to) = (dots.from - shift, dots.to - shift)
+  }
 }

@@ -1,6 +1,5 @@
 // Checks each figure on a total's line against the rows above it.
-import ./amounts
-import ./buffer { smudge }
+import ./amounts { may_be_figure }
 import ./columns { Cell }
 import ./labels { Label }
 import ./line { Line, Place }
@@ -68,11 +67,6 @@ fn Totals.figures(self, line: Line, cells: [Cell], label: Label) -> List<Cell> {
   }
 
   figures
-}
-
-// A figure that's too wide for its column is often printed as stars.
-fn may_be_figure(text: Str) -> Bool {
-  amounts.has_digit(text) or text.has(smudge) or text.contains("****")
 }
 
 // `is_after_caption` says that the total's section has a name but no rows.

@@ -225,3 +225,9 @@ test "other dots stay as printed" {
   caught = catch_all("{wide_heading}{wide_line("0412  LI          {text}", "1.00")}")
   expect csv.rows(caught.rows, ',')[1] == ["", "0412", "LI", text, "1.00"]
 }
+
+test "dots stay in a caption or a name that only spills into the next column" {
+  entry = wide_line("0412  LI..........2 nights", "1.00")
+  expect catch_all("{wide_heading}FLOOR...2\n{entry}").rows.lines()[1]
+    == "FLOOR...2,0412,LI..........2 nights,,1.00"
+}
