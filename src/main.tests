@@ -141,3 +141,21 @@ test "dots may lead up to an entry's amount, or to a subtotal's from the margin"
   expected = [",0412,OKAFOR,King room,129.00", ",0518,LI,Day room,80.00"]
   expect_journal([page], 0, expected, "$209.00 is the sum of 2 rows")
 }
+
+test "a bold caption above a footer names the next page's rows" with scenarios {
+  subtotal = each("                  Subtotal                        129.00\n", "")
+  first = """
+    ROOMS\rROOMS
+    0412  OKAFOR      King room                       129.00
+    {subtotal}
+    RESTAURANT\rRESTAURANT
+
+                      Continued on next page
+    """
+  second = """
+    0233  TANAKA      Dinner                           40.00
+                      Subtotal                         40.00
+    """
+  expected = ["ROOMS,0412,OKAFOR,King room,129.00", "RESTAURANT,0233,TANAKA,Dinner,40.00"]
+  expect_journal([first, second], 0, expected, "40.00 is the sum of 1 row")
+}
