@@ -119,3 +119,23 @@ test "an entry at the top of a page may end in the word continued" {
 test "an amount in a caption is reported" {
   expect catch_all("{heading}Float is 200.00\n").messages.contains("in no row: Float is 200.00")
 }
+
+test "an emphasized caption names its rows and starts their subtotal, past any footer" {
+  subtotal = "                Subtotal        45.00"
+  above = each(dinner, "{dinner}\n{subtotal}")
+  caption = each("GRILL\rGRILL", "GRILL\r_____", "            GRILL\r            GRILL")
+  footer = each(
+    "",
+    "                Continued on next page\n",
+    "\nConfidential\n\n",
+    "\nPrinted 03:12 by NA      Confidential\n                More follows\n",
+    "\nCONTINUED\rCONTINUED\n",
+    "\n                Confidential\n\n                Page 1 of 2\n",
+    "\n                Page 1 of 2\n                Confidential\n",
+  )
+  titles = heading.cut('\n').1 else panic("the titles are below the banner")
+  page_break = each("\x0c{heading}", "\n\n{heading}", "\x0c{titles}", "\n{titles}", "\x0c")
+  caught = catch_all("{heading}BAR\n{above}\n\n{caption}\n{footer}{page_break}{dinner}\n{subtotal}")
+  expect caught.rows.lines()[1..] == ["BAR,0412,LI,Dinner,45.00,", "GRILL,0412,LI,Dinner,45.00,"]
+  expect not caught.needs_a_look
+}
