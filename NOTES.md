@@ -30,8 +30,9 @@
 - An entry's amount may be on any of its lines. An entry with no amount is still a row.
 - The first column can wrap if the line is indented, or if it's the widest and the line has no more.
 - Wrapped text is rejoined with a space, except after a word that ends in a hyphen.
-- A caption names rows until the next caption or total. One in plain type at the foot of a page is a
-  footer. `BAR (continued)` at the top of a page is passed over.
+- A caption names rows until the next caption or total. At the foot of a page, one is a footer if it's
+  in plain type, says `continued` or starts with `END OF`. The last that isn't names the next page's
+  rows. `BAR (continued)` at the top of a page is passed over.
 - `SUB TOTAL` and `SUB-TOTAL` mean `SUBTOTAL`, and `REPORT TOTAL` means `GRAND TOTAL`. Labels can be
   in capitals or not, and can have an S. A line that could be an entry or a total is taken as a total.
 - A spaced-out label is read, and named in messages, as if it were closed up. Its words can be up to

@@ -8,7 +8,7 @@ import ./leaders { without_leaders }
 import ./line { Line, is_aligned }
 import ./output { Output }
 import ./pages { Part }
-import ./sections { Caption }
+import ./sections { Caption, Pending }
 import ./spacing
 import ./totals { Totals }
 
@@ -23,7 +23,7 @@ pub type Entries {
   is_new_page: Bool = true,  // Nothing but headings has come since the page break.
 
   section: Caption = Caption {},
-  caption: Caption? = none,  // It starts a section if an entry comes next.
+  captions: Pending = Pending(),
   totals: Totals = Totals([]),
 }
 
@@ -32,6 +32,7 @@ pub fn Entries.new() -> Entries { Entries {} }
 pub fn Entries.add(edit self, part: Part, edit out: Output) {
   match part {
     :page_break => @turn_page()
+    :foot => if @captions.latest is not none { @can_wrap = false }
     :titles(found) => @set_columns(found, edit out)
     :body(line, follows_gap) => @add_line(line, follows_gap, edit out)
     :stray(line) => leave_out(line, edit out)
@@ -56,6 +57,8 @@ fn Entries.set_columns(edit self, found: [Column], edit out: Output) {
     @row = List.filled(found.size + 1, "")
     (@section, @totals) = (Caption {}, Totals(titles))
     out.start_table(["Section"] + titles)
+  } else {
+    @captions.repeat_titles()
   }
 
   @columns = copy found
@@ -63,7 +66,7 @@ fn Entries.set_columns(edit self, found: [Column], edit out: Output) {
 }
 
 fn Entries.turn_page(edit self) {
-  if @caption is some(caption) and caption.is_footer() { @caption = none }
+  @captions.turn_page()
   (@is_new_page, @can_wrap) = (true, @is_open)
 }
 
@@ -89,7 +92,7 @@ fn Entries.add_line(edit self, line: Line, follows_gap: Bool, edit out: Output) 
     return
   }
 
-  is_ruled_off = follows_gap and not @is_new_page and @caption is none
+  is_ruled_off = follows_gap and not @is_new_page and @captions.latest is none
   if is_ruled_off { @can_wrap = false }
   if labels.may_be_spaced_out(line.text) and @check_spaced_total(line, is_ruled_off, edit out) {
     @is_new_page = false
@@ -101,14 +104,15 @@ fn Entries.add_line(edit self, line: Line, follows_gap: Bool, edit out: Output) 
     @check_total(line, label, edit out)
   } else if is_wrapped {
     @extend_entry(line)
-    @caption = none  // It was a footer after all.
+    @captions = Pending()  // It was a footer after all.
   } else if sections.caption_in(line, @cells, @columns) is some(caption) {
     leave_out(line, edit out)
-    (@caption, @can_wrap) = (caption, false)
+    @captions.add(caption)
+    @can_wrap = false
   } else {
     @close_entry(edit out)
-    if @caption.take() is some(caption) {
-      @section = caption
+    if @captions.latest is some(caption) {
+      (@section, @captions) = (caption, Pending())
       @totals.restart(:subtotal)
     }
 
@@ -141,8 +145,8 @@ fn Entries.total_label(self, line: Line, is_ruled_off: Bool, is_wrapped: Bool) -
 
 fn Entries.check_total(edit self, line: Line, label: Label, edit out: Output) {
   @close_entry(edit out)
-  @totals.check(line, @cells, label, is_after_caption: @caption is not none, edit out)
-  (@section, @caption) = (Caption {}, none)
+  @totals.check(line, @cells, label, is_after_caption: @captions.latest is not none, edit out)
+  (@section, @captions) = (Caption {}, Pending())
 }
 
 // Returns false if the line isn't a total when it's closed up, and so has to be read as printed.

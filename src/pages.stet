@@ -13,6 +13,7 @@ const max_heading_lines = 24
 
 pub type Part =
   | page_break
+  | foot  // The lines from here to the next break may be the rest of a footer.
   | titles([Column])
   | body(read Line, follows_gap: Bool)  // A gap is a blank line or a rule.
   | stray(read Line)                    // It has an amount, but it's above the titles.
@@ -27,6 +28,7 @@ pub type Pages {
   // So is what may be a banner that begins with an amount.
   held: List<Held> = [],
   is_at_top: Bool = true,
+  has_form_feed: Bool = true,  // The page began with one, and not just with a banner.
   follows_gap: Bool = false,
 
   // The latest titles. There are no columns until the first are found.
@@ -51,7 +53,15 @@ pub fn Pages.add(edit self, line: Line, on_part: fn(Part)) {
   is_gap = line.words.is_empty() or runs is not none
   if not is_gap { @add_text(line, on_part) }
   @follows_gap = is_gap
-  if line.ends_page { @start_page(on_part) }
+  if line.ends_page { @feed_form(on_part) }
+}
+
+// A page number in a footer looks like the start of a page, until a form feed comes below it.
+fn Pages.feed_form(edit self, on_part: fn(Part)) {
+  is_foot = @is_at_top and not @has_form_feed and not @held.any(held => has_money(held.line))
+  if is_foot { on_part(:foot) }
+  @start_page(on_part)
+  @has_form_feed = true
 }
 
 fn Pages.add_text(edit self, line: Line, on_part: fn(Part)) {
@@ -125,7 +135,7 @@ fn Pages.release(edit self, on_part: fn(Part)) {
 fn Pages.start_page(edit self, on_part: fn(Part)) {
   @release(on_part)
   on_part(:page_break)
-  @is_at_top = true
+  (@is_at_top, @has_form_feed) = (true, false)
 }
 
 // Finds titles that need no rule beneath them, because they're underlined or they're a repeat.

@@ -28,8 +28,28 @@ pub fn caption_in(line: Line, cells: [Cell], layout: [Column]) -> Caption? {
   Caption { text: line.text, left: first.span.left, is_emphasized: first.is_emphasized }
 }
 
+// The captions since the last entry or total. One of them starts a section if an entry comes next.
+pub type Pending {
+  pub readonly latest: Caption? = none,
+  lasting: Caption? = none,  // The latest that couldn't be a footer.
+}
+
+pub fn Pending.new() -> Pending { Pending {} }
+
+pub fn Pending.add(edit self, caption: Caption) {
+  if not caption.is_footer() { @lasting = caption }
+  @latest = caption
+}
+
+pub fn Pending.turn_page(edit self) { @latest = @lasting }
+
+// Titles that repeat may be a new page's whole heading, or may just follow a caption in plain type.
+pub fn Pending.repeat_titles(edit self) {
+  if @lasting is not none { @turn_page() }
+}
+
 // A caption at the foot of a page is a footer, unless its type marks it as the next section's name.
-pub fn Caption.is_footer(self) -> Bool {
+fn Caption.is_footer(self) -> Bool {
   not @is_emphasized
     or @text.words().any(word => says_continued(word))
     or @text.trim_chars(punctuation).starts_with_no_case_ascii("end of ")
