@@ -159,3 +159,12 @@ test "a bold caption above a footer names the next page's rows" with scenarios {
   expected = ["ROOMS,0412,OKAFOR,King room,129.00", "RESTAURANT,0233,TANAKA,Dinner,40.00"]
   expect_journal([first, second], 0, expected, "40.00 is the sum of 1 row")
 }
+
+test "the footer stays out of the entry that it's printed straight under" with scenarios {
+  first = """
+    0412  OKAFOR      King room, crew                 129.00
+                      Continued on next page
+    """
+  second = "                  rate\n                  Subtotal                        129.00"
+  expect_journal([first, second], 0, [",0412,OKAFOR,\"King room, crew rate\",129.00"], "OK")
+}
