@@ -42,6 +42,7 @@ data Style {
   pitch: Pitch,
   lettering: Lettering,
   has_leaders: Bool,
+  has_footers: Bool,
   seed: u32,
 }
 
@@ -98,9 +99,16 @@ fn FrontDesk.type_line(edit self, fields: Fields, strikes: Strikes) {
 
 fn FrontDesk.bold(edit self) -> Strikes { Strikes.all[@rng.below(4)] }
 
+fn FrontDesk.footer(edit self) {
+  text = if @rng.below(2) == 0 { "Continued on next page" } else { "CONTINUED ON NEXT PAGE" }
+  @stream.extend("\n".repeat(@rng.below(2)))
+  @type_line([(@rng.below(30), text)], Strikes.all[@rng.below(6)])
+}
+
 fn FrontDesk.start_page(edit self) {
   @page += 1
   if @page > 1 {
+    if @style.has_footers { @footer() }
     @stream.extend(match @style.paper {
       :form_feeds => "\x0c"
       :padded => "\n\n\n"

@@ -1,5 +1,5 @@
 import csv
-import ./printing { catch_all }
+import ./printing { catch_all, outcome }
 
 const heading = """
   HARBOR HOTEL
@@ -133,9 +133,61 @@ test "an emphasized caption names its rows and starts their subtotal, past any f
     "\n                Confidential\n\n                Page 1 of 2\n",
     "\n                Page 1 of 2\n                Confidential\n",
   )
-  titles = heading.cut('\n').1 else panic("the titles are below the banner")
-  page_break = each("\x0c{heading}", "\n\n{heading}", "\x0c{titles}", "\n{titles}", "\x0c")
+  page_break =
+    each("\x0c{heading}", "\n\n{heading}", "\x0c{titles}{rule}", "\n{titles}{rule}", "\x0c")
   caught = catch_all("{heading}BAR\n{above}\n\n{caption}\n{footer}{page_break}{dinner}\n{subtotal}")
   expect caught.rows.lines()[1..] == ["BAR,0412,LI,Dinner,45.00,", "GRILL,0412,LI,Dinner,45.00,"]
   expect not caught.needs_a_look
+}
+
+table BodyLine | text: Str {
+  entry        | "0412  LI        Dinner          45.00"
+  no_amount    | "0413  NG        Upgrade"
+  more_text    | "                for two"
+  amount       | "                                 9.00"
+  subtotal     | "                Subtotal        45.00"
+  caption      | "BAR"
+  bold_caption | "GRILL\rGRILL"
+  blank        | ""
+  rule         | "                              -------"
+}
+
+const other_titles = "CARD  NAME      KIND            DEBIT  CREDIT\n"
+const titles = "ROOM  GUEST     ITEM            DEBIT  CREDIT\n"
+const rule = "----  --------  ------------  -------  ------\n"
+
+// Everything that shows that a page has ended.
+table PageBreak | text: Text {
+  form_feed     | "\x0c"
+  new_sheet     | "\x0c{heading}"
+  ruled_foot    | "{rule}\x0c{heading}"
+  continuous    | "{heading}"
+  padded        | "\n\n{heading}"
+  banner        | "HARBOR HOTEL\n"
+  page_number   | "\n  Page 7\n{titles}{rule}"
+  same_titles   | "{titles}{rule}"
+  new_table     | "\nHARBOR HOTEL\n{other_titles}{rule}"
+}
+
+data Page { first: BodyLine, more: List<BodyLine>, indent: u8, is_bold: Bool, end: PageBreak }
+
+test "printing the footer changes no row, section or verdict" (pages: List<Page>) {
+  var without: Text = heading, printed: Text = heading
+  for page in pages {
+    body = ([page.first] + page.more).map(line => "{line.text}\n").join("")
+    footer = "{" ".repeat(page.indent % 40)}Continued on next page\r".repeat(1 + Int(page.is_bold))
+    without.add("{body}{page.end.text}")
+    printed.add("{body}{footer}\n{page.end.text}")
+  }
+
+  expect outcome(printed) == outcome(without)
+}
+
+test "only a page's last line is the footer, and only if it says no more" {
+  footer = "                continued on next page"
+  expect rows_of([dinner, footer]) == ["|0412|LI|Dinner|45.00|"]
+  expect rows_of([dinner, "{each("", "\x0c{heading}")}{footer}", wrapped, each("", footer)])
+    == ["|0412|LI|Dinner continued on next page for two|45.00|"]
+  expect rows_of([dinner, footer, footer]) == ["|0412|LI|Dinner continued on next page|45.00|"]
+  expect rows_of([dinner, "{footer} 2"]) == ["|0412|LI|Dinner continued on next page 2|45.00|"]
 }
