@@ -16,6 +16,10 @@
 5. No amount goes missing or is guessed at in silence: it's in a row, or it's checked as a total, or
    I'm told about its line.
 6. No stream of bytes, however damaged, crashes the command.
+7. A subtotal that's a cent out is reported, whether its label is plain, spaced out or joined to its
+   figure by dots, and it never ends up in a row.
+8. Printing `Continued on next page` at the foot of a page changes no row, no section's name and no
+   total's verdict.
 
 ## Other rules
 - Underscores that just fill a gap between two characters are text, as in `NO_SHOW`. Others are not.
@@ -26,6 +30,8 @@
 - An amount above the titles, or in a caption, is a PROBLEM. A heading that repeats it isn't another.
 - Different titles start a new table, with a blank line and its own header in the CSV, and its own
   totals. The same titles carry the table on.
+- On continuous paper, a page's last line is the one above the next banner or titles. A row there that
+  repeats a banner's amount is taken for that banner, unless `Continued on next page` lies between.
 - A blank line or a rule ends an entry's wrapping, unless it's at the foot or the top of a page.
 - An entry's amount may be on any of its lines. An entry with no amount is still a row.
 - The first column can wrap if the line is indented, or if it's the widest and the line has no more.

@@ -7,10 +7,13 @@ import ./labels { Label }
 import ./leaders { without_leaders }
 import ./line { Line, is_aligned }
 import ./output { Output }
-import ./pages { Part }
+import ./pages { Part, says_next_page }
 import ./sections { Caption, Pending }
 import ./spacing
 import ./totals { Totals }
+
+// It's held until the next part shows whether it ended its page.
+type Footer { line: Line, follows_gap: Bool }
 
 pub type Entries {
   columns: List<Column> = [],
@@ -24,16 +27,22 @@ pub type Entries {
 
   section: Caption = Caption {},
   captions: Pending = Pending(),
+  footer: Footer? = none,
   totals: Totals = Totals([]),
 }
 
 pub fn Entries.new() -> Entries { Entries {} }
 
 pub fn Entries.add(edit self, part: Part, edit out: Output) {
+  if @footer.take() is some(held) and part is :body(_, _) {
+    @add_line(held.line, held.follows_gap, edit out)
+  }
+
   match part {
     :page_break => @turn_page()
     :foot => if @captions.latest is not none { @can_wrap = false }
     :titles(found) => @set_columns(found, edit out)
+    :body(line, follows_gap) if says_next_page(line) => @footer = Footer { line, follows_gap }
     :body(line, follows_gap) => @add_line(line, follows_gap, edit out)
     :stray(line) => leave_out(line, edit out)
   }

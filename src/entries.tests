@@ -144,7 +144,7 @@ table BodyLine | text: Str {
   entry        | "0412  LI        Dinner          45.00"
   no_amount    | "0413  NG        Upgrade"
   more_text    | "                for two"
-  amount       | "                                 9.00"
+  amount       | "                                45.00"
   subtotal     | "                Subtotal        45.00"
   caption      | "BAR"
   bold_caption | "GRILL\rGRILL"
@@ -166,15 +166,17 @@ table PageBreak | text: Text {
   banner        | "HARBOR HOTEL\n"
   page_number   | "\n  Page 7\n{titles}{rule}"
   same_titles   | "{titles}{rule}"
-  new_table     | "\nHARBOR HOTEL\n{other_titles}{rule}"
+  new_table     | "\n{other_titles}{rule}{dinner}\n\n{titles}{rule}"
 }
 
 data Page { first: BodyLine, more: List<BodyLine>, indent: u8, is_bold: Bool, end: PageBreak }
 
 test "printing the footer changes no row, section or verdict" (pages: List<Page>) {
   var without: Text = heading, printed: Text = heading
-  for page in pages {
-    body = ([page.first] + page.more).map(line => "{line.text}\n").join("")
+  for index, page in pages {
+    // Each page has amounts of its own. The next test has one that repeats a banner's.
+    lines = ([page.first] + page.more).map(line => "{line.text}\n").join("")
+    body = lines.replace("45.00", "{50 + index / 100}.{(index % 100).zero_pad(2)}")
     footer = "{" ".repeat(page.indent % 40)}Continued on next page\r".repeat(1 + Int(page.is_bold))
     without.add("{body}{page.end.text}")
     printed.add("{body}{footer}\n{page.end.text}")
@@ -183,11 +185,24 @@ test "printing the footer changes no row, section or verdict" (pages: List<Page>
   expect outcome(printed) == outcome(without)
 }
 
+test "a row above the footer is kept, even if it looks like the start of a banner" {
+  page = "{dinner}\n                Continued on next page\n"
+  expect catch_all("{dinner}\n\n{heading}{page}{heading}").rows.lines()[1..]
+    == [",0412,LI,Dinner,45.00,"]
+}
+
 test "only a page's last line is the footer, and only if it says no more" {
   footer = "                continued on next page"
   expect rows_of([dinner, footer]) == ["|0412|LI|Dinner|45.00|"]
   expect rows_of([dinner, "{each("", "\x0c{heading}")}{footer}", wrapped, each("", footer)])
     == ["|0412|LI|Dinner continued on next page for two|45.00|"]
   expect rows_of([dinner, footer, footer]) == ["|0412|LI|Dinner continued on next page|45.00|"]
-  expect rows_of([dinner, "{footer} 2"]) == ["|0412|LI|Dinner continued on next page 2|45.00|"]
+  expect rows_of([dinner, "{footer}s"]) == ["|0412|LI|Dinner continued on next pages|45.00|"]
+}
+
+test "the footer doesn't count toward the most lines that a heading can have" {
+  page = "\x0c{"{dinner}\n".repeat(each(22..26))}"
+  rest = each("HARBOR HOTEL\n                                45.00\n", "{titles}{rule}{dinner}\n")
+  expect outcome("{heading}{page}Continued on next page\n{rest}")
+    == outcome("{heading}{page}{rest}")
 }

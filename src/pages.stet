@@ -18,7 +18,7 @@ pub type Part =
   | body(read Line, follows_gap: Bool)  // A gap is a blank line or a rule.
   | stray(read Line)                    // It has an amount, but it's above the titles.
 
-type Held { line: Line, follows_gap: Bool }
+type Held { line: Line, follows_gap: Bool, is_set_apart: Bool }
 
 pub type Pages {
   banners: Banners = Banners(),
@@ -30,11 +30,17 @@ pub type Pages {
   is_at_top: Bool = true,
   has_form_feed: Bool = true,  // The page began with one, and not just with a banner.
   follows_gap: Bool = false,
+  is_set_apart: Bool = false,  // There's a gap above, though a footer may lie in between.
 
   // The latest titles. There are no columns until the first are found.
   titles: Line = Line {},
   columns: List<Column> = [],
   is_below_titles: Bool = false,
+}
+
+// This is a footer wherever it's a page's last line of text, even straight under an entry.
+pub fn says_next_page(line: Line) -> Bool {
+  line.text.equals_no_case_ascii("continued on next page")
 }
 
 pub fn Pages.new() -> Pages { Pages {} }
@@ -53,6 +59,7 @@ pub fn Pages.add(edit self, line: Line, on_part: fn(Part)) {
   is_gap = line.words.is_empty() or runs is not none
   if not is_gap { @add_text(line, on_part) }
   @follows_gap = is_gap
+  @is_set_apart = is_gap or (@is_set_apart and says_next_page(line))
   if line.ends_page { @feed_form(on_part) }
 }
 
@@ -75,7 +82,12 @@ fn Pages.add_text(edit self, line: Line, on_part: fn(Part)) {
 
     // Continuous paper has no form feeds, so the banner may be the only sign of a new page.
     has_rows = not @columns.is_empty() and @held.any(held => has_money(held.line))
-    if not @is_at_top or (has_rows and @follows_gap) { @start_page(on_part) }
+    if not @is_at_top or (has_rows and @is_set_apart) {
+      @start_page(on_part)
+    } else {
+      @drop_footer()
+    }
+
     @banners.learn(line)
   } else if @is_at_top {
     @hold_at_top(line, is_money, on_part)
@@ -91,7 +103,7 @@ fn Pages.add_text(edit self, line: Line, on_part: fn(Part)) {
 
 fn Pages.is_banner(self, line: Line, is_money: Bool) -> Bool {
   // A description can wrap so that a line of it is just "page 2".
-  may_be_wrapped = not @is_at_top and not @follows_gap and line.phrase_count() == 1
+  may_be_wrapped = not @is_at_top and not @is_set_apart and line.phrase_count() == 1
   @banners.has(line) or (not is_money and not may_be_wrapped and has_page_number(line))
 }
 
@@ -109,11 +121,18 @@ fn Pages.drop_repeated_amount(edit self) {
   if @holds_repeated_amount() { @held.clear() }
 }
 
-fn Pages.hold(edit self, line: Line) { @held.push(Held { line, follows_gap: @follows_gap }) }
+fn Pages.drop_footer(edit self) {
+  if @held.last() is some(held) and says_next_page(held.line) { _ = @held.pop() }
+}
+
+fn Pages.hold(edit self, line: Line) {
+  @held.push(Held { line, follows_gap: @follows_gap, is_set_apart: @is_set_apart })
+}
 
 fn Pages.hold_at_top(edit self, line: Line, is_money: Bool, on_part: fn(Part)) {
   @hold(line)
-  is_too_deep = @held.size > max_heading_lines
+  has_footer = @held.any(held => says_next_page(held.line))
+  is_too_deep = @held.size - Int(has_footer) > max_heading_lines
   if @columns.is_empty() {
     // A capture can start anywhere, so keep looking for the first heading.
     if is_too_deep {
@@ -146,7 +165,7 @@ fn Pages.titles_in(self, line: Line) -> List<Column>? {
     else => if line.phrase_count() >= 2 { columns.underlined(line) } else { none }
   }
 
-  if underlined is some(found) and @are_titles(line, found, @follows_gap) { return found }
+  if underlined is some(found) and @are_titles(line, found, @is_set_apart) { return found }
   if line.text != @titles.text { return none }
   has_moved = line.span_of(0, line.words.size) != @titles.span_of(0, @titles.words.size)
   if has_moved and columns.by_phrases(line) is some(found) and found.size == @columns.size {
@@ -164,7 +183,7 @@ fn Pages.add_rule(edit self, runs: [line.Span], on_part: fn(Part)) {
     columns.above_runs(above.line, runs)
   }
 
-  if ruled is some(found) and @are_titles(above.line, found, above.follows_gap) {
+  if ruled is some(found) and @are_titles(above.line, found, above.is_set_apart) {
     titles = @held.remove(@held.size - 1)
     @take_heading(titles.line, found, on_part)
   }
@@ -172,10 +191,12 @@ fn Pages.add_rule(edit self, runs: [line.Span], on_part: fn(Part)) {
 
 // A table's last row can be ruled off or underlined too, so new titles partway down a page need
 // more evidence than those at the top.
-fn Pages.are_titles(self, line: Line, found: [Column], follows_gap: Bool) -> Bool {
+fn Pages.are_titles(self, line: Line, found: [Column], is_set_apart: Bool) -> Bool {
+  if says_next_page(line) { return false }
   if @is_at_top or line.text == @titles.text { return true }
   if found.any(column => amounts.is_figure(column.title)) { return false }
-  follows_gap or not found.all(column => @columns.any(known => known.span.left == column.span.left))
+  is_set_apart
+    or not found.all(column => @columns.any(known => known.span.left == column.span.left))
 }
 
 fn Pages.take_heading(edit self, titles: Line, take found: List<Column>, on_part: fn(Part)) {
@@ -186,6 +207,8 @@ fn Pages.take_heading(edit self, titles: Line, take found: List<Column>, on_part
 }
 
 fn Pages.take_banner(edit self, on_part: fn(Part)) {
+  @drop_footer()
+
   // An amount may belong to a row whose own titles weren't captured, and so may the text below it.
   var may_be_wrapped = false
   for held in @held {

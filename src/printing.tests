@@ -25,8 +25,10 @@ pub fn catch_all(stream: [u8]) -> Caught {
 // What the auditor acts on: the rows, and each message's tag and verdict, without its place.
 pub fn outcome(stream: [u8]) -> (Text, List<Text>) {
   caught = catch_all(stream)
-  verdicts = caught.messages.lines()
-    .map(message => { "{message.cut(' ').0}{message.cut_last(':').1 else message}" })
+  verdicts = caught.messages.lines().map(message => {
+    (start, rest) = message.cut_last(':')
+    if rest is some(verdict) { "{start.cut(' ').0}{verdict}" } else { "{message}" }
+  })
 
   (caught.rows, verdicts)
 }
