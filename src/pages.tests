@@ -91,3 +91,9 @@ test "a capture that starts late doesn't take its first rows for a banner" {
   expect outline("{row}{wrap}\n{banner(2)}{ruled}{row}{wrap}")
     == "!0412 Late 4.00; {heading}; 0412 Late 4.00; checkout"
 }
+
+test "new titles aren't body, however many rows lie between them and a form feed" {
+  rows = row.repeat(each(0..30))
+  expect outline("{ruled}\x0c{rows}\nCARD    PAID\n------  ----\nVISA    4.00\n")
+    .ends_with("[CARD,PAID]; VISA 4.00")
+}
