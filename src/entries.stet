@@ -103,7 +103,7 @@ fn Entries.add_line(edit self, line: Line, follows_gap: Bool, edit out: Output) 
 
   is_ruled_off = follows_gap and not @is_new_page and @captions.latest is none
   if is_ruled_off { @can_wrap = false }
-  if labels.may_be_spaced_out(line.text) and @check_spaced_total(line, is_ruled_off, edit out) {
+  if labels.may_be_spaced_out(line) and @check_spaced_total(line, is_ruled_off, edit out) {
     @is_new_page = false
     return
   }

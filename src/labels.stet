@@ -46,10 +46,13 @@ pub fn implied_label(line: Line, is_set_apart: Bool, follows_rows: Bool) -> Labe
 
 fn may_say_total(text: Str) -> Bool { text.contains("OTAL") or text.contains("otal") }
 
-pub fn may_be_spaced_out(text: Str) -> Bool { text.contains("O T A L") or text.contains("o t a l") }
+pub fn may_be_spaced_out(line: Line) -> Bool {
+  line.words.any(word => word.to == word.from + 1)  // This saves two searches for most lines.
+    and (line.text.contains("O T A L") or line.text.contains("o t a l"))
+}
 
-pub fn mentions_total(text: Str) -> Bool {
-  text.lower_ascii().contains("total") or may_be_spaced_out(text)
+pub fn mentions_total(line: Line) -> Bool {
+  line.text.lower_ascii().contains("total") or may_be_spaced_out(line)
 }
 
 // Returns the level that a word names, and the first word of that name.

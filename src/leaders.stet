@@ -5,7 +5,7 @@ import ./line { DotRun, Line }
 
 // Returns the line without its leaders, if it has any. With no columns, it finds just those that
 // come before an amount with cents.
-pub fn without_leaders(line: Line, layout: [Column]) -> Line? {
+pub inline fn without_leaders(line: Line, layout: [Column]) -> Line? {
   if not line.dot_runs.any(run => is_leader(line, run, layout)) { return none }
 
   var blanked = copy line

@@ -85,7 +85,7 @@ pub fn Line.read(edit self, struck: Buffer) {
   @words.clear()
   @dot_runs.clear()
 
-  var previous = Mark {}, first_dot = Mark {}
+  var previous = Mark {}, dots_left = 0
   for mark in struck.text.marks() {
     if mark.byte == 0 { continue }
     gap = Int(mark.left) - previous.right()
@@ -97,10 +97,9 @@ pub fn Line.read(edit self, struck: Buffer) {
       @note(:crowded)
     }
 
-    if mark.byte == '.' {
-      if not @text.ends_with(".") { first_dot = mark }
-    } else if previous.byte == '.' and @text.ends_with("...") {
-      @add_dot_run(first_dot, mark)
+    if previous.byte == '.' {
+      if not @text.ends_with("..") { dots_left = previous.left }
+      if mark.byte != '.' and @text.ends_with("...") { @add_dot_run(dots_left, mark) }
     }
 
     // Latin-1 has the same numbers as Unicode.
@@ -159,9 +158,9 @@ fn Line.is_emphasized(self, mark: Mark) -> Bool {
   mark.is_bold or @underlines.any(run => run.overlap(span) > reach)
 }
 
-fn Line.add_dot_run(edit self, first: Mark, after: Mark) {
+fn Line.add_dot_run(edit self, left: Int, after: Mark) {
   @dot_runs.push(DotRun {
-    span: Span { left: first.left, right: after.left },
+    span: Span { left, right: after.left },
     from: @text.trim_end_chars(".").size,
     to: @text.size,
     precedes_emphasis: @is_emphasized(after),

@@ -139,7 +139,7 @@ fn Pages.hold_at_top(edit self, line: Line, is_money: Bool, on_part: fn(Part)) {
       oldest = @held.remove(0)
       on_part(:body(oldest.line, oldest.follows_gap))
     }
-  } else if is_too_deep or (is_money and labels.mentions_total(line.text)) {
+  } else if is_too_deep or (is_money and labels.mentions_total(line)) {
     latest = if is_money { none } else { @held.pop() }  // A rule may yet show that it's titles.
     @release(on_part)
     if latest is some(held) { @held.push(held) }
