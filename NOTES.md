@@ -1,12 +1,8 @@
 # Notes
 
 ## Open questions
-- SPEC.md gives neither the printer's codes nor the reports' layout, so both are invented here, and
-  README.md describes them. Does a capture from the real front desk look like that?
-- Should a total that leaves a column of amounts blank count as differing? A column of rates isn't
-  meant to be added up, so for now it gets a NOTE with the rows' sum, and the exit code stays 0.
-- Do the reports have page totals, or amounts carried forward? They're taken not to. `PAGE TOTAL`
-  would be read as a `TOTAL` and `CARRIED FORWARD` as a row, so a right subtotal after either differs.
+- Is a footer ever bold or underlined, other than one that says `continued` or `END OF`? It's taken
+  not to be. A bold `CONFIDENTIAL` can't be told from a caption, so it names the next page's rows.
 
 ## Rules that must always hold
 1. A character that's struck twice appears once.
@@ -39,12 +35,12 @@
 - A caption names rows until the next caption or total. At the foot of a page, one is a footer if it's
   in plain type, says `continued` or starts with `END OF`. The last that isn't names the next page's
   rows. `BAR (continued)` at the top of a page is passed over.
-- `SUB TOTAL` and `SUB-TOTAL` mean `SUBTOTAL`, and `REPORT TOTAL` means `GRAND TOTAL`. Labels can be
-  in capitals or not, and can have an S. A line that could be an entry or a total is taken as a total.
+- A line that could be an entry or a total is taken as a total.
 - A spaced-out label is read, and named in messages, as if it were closed up. Its words can be up to
   three spaces apart. Letters that are all one space apart have to spell the label and nothing more,
   so `G R A N D T O T A L` is one, but `T O T A L L Y` and `B A R T O T A L` are not.
 - A `TOTAL` with just a caption between it and the last one covers an empty section, and should be 0.
+- A total that leaves a column of amounts blank gets a NOTE with the rows' sum, and isn't a failure.
 - Totals are compared with the rows and never with other totals, so one mistake is reported once.
 - Dots before a number without cents count as blank only if they lead into a later column, and the
   number ends in its right half. So `gate...12` in a description stays. Every dot of the run is
