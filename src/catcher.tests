@@ -25,7 +25,7 @@ data Section { first: Entry, more: List<Entry>, slip: Slip }
 
 type Paper = form_feeds | padded | unbroken
 type Titles = ruled | underlined
-type Moves = spaces | tabs | absolute
+type Moves = spaces | tabs | absolute | relative
 type Strikes = once | backspaced | second_pass | shadowed | underline_first | underline_last
 
 table Pitch | code: Str | dots: Int {
@@ -40,14 +40,20 @@ data Style {
   page_length: PageLength,
   titles: Titles,
   pitch: Pitch,
+  changes_pitch: Bool,  // From page to page, and from field to field.
+  sets_tabs: Bool,
   lettering: Lettering,
   has_leaders: Bool,
   has_footers: Bool,
   seed: u32,
 }
 
-// Each field is some text and the column that it starts in.
-type Fields = List<(Int, Text)>
+// Some text, and where it starts in dots.
+data Field { left: Int, text: Text, pitch: Pitch }
+
+fn Field.right(self) -> Int { @left + @text.size * @pitch.dots }
+
+type Fields = List<Field>
 
 type FrontDesk {
   style: Style,
@@ -55,29 +61,72 @@ type FrontDesk {
   stream: List<u8> = [],
   page: Int = 0,
   lines_left: Int = 0,
+  page_pitch: Pitch = :pica,  // The page's columns are counted in characters of this pitch.
+
+  // What the desk knows of the printer.
+  head: Int = 0,
+  pitch: Pitch = :pica,
+  tab_stops: List<Int>? = none,
 }
 
+fn FrontDesk.set_pitch(edit self, pitch: Pitch) {
+  if pitch != @pitch { @stream.extend("\x1bP{pitch.code}") }
+  @pitch = pitch
+}
+
+fn FrontDesk.next_tab_stop(self) -> Int? {
+  stops = @tab_stops else return (@head / (8 * @pitch.dots) + 1) * 8 * @pitch.dots
+  stops.filter(stop => stop > @head).min()
+}
+
+// A relative move makes up any distance that tabs and spaces can't.
+fn FrontDesk.move_to(edit self, target: Int, moves: Moves) {
+  while moves == :tabs and @next_tab_stop() is some(stop) and stop <= target {
+    @stream.push('\t')
+    @head = stop
+  }
+
+  distance = target - @head
+  if moves == :absolute {
+    @stream.extend("\x1b$")
+    @stream.put_le16(u16(target))
+  } else if moves == :relative or distance % @pitch.dots != 0 {
+    @stream.extend("\x1b\\")
+    @stream.put_le16(u16(distance.floor_mod(65536)))
+  } else {
+    @stream.extend((if distance < 0 { "\x08" } else { " " }).repeat(distance.abs() / @pitch.dots))
+  }
+
+  @head = target
+}
+
+// One pass in four prints its fields from right to left.
 fn FrontDesk.pass(edit self, fields: Fields, strike: fn(u8) -> List<u8>, offset: Int = 0) {
-  moves = if offset > 0 { :absolute } else { Moves.all[@rng.below(3)] }
-  var column = 0
-  for (start, text) in fields {
-    if moves == :absolute {
-      @stream.extend("\x1b$")
-      @stream.put_le16(u16(start * @style.pitch.dots + offset))
-    } else {
-      while moves == :tabs and (column / 8 + 1) * 8 <= start {
-        @stream.push('\t')
-        column = (column / 8 + 1) * 8
-      }
-
-      @stream.extend(" ".repeat(start - column))
-    }
-
-    for byte in text.bytes { @stream.append(strike(byte)) }
-    column = start + text.size
+  moves = Moves.all[@rng.below(4)]
+  for field in if @rng.below(4) == 0 { fields.reversed() } else { fields } {
+    @set_pitch(field.pitch)
+    @move_to(field.left + offset, moves)
+    for byte in field.text.bytes { @stream.append(strike(byte)) }
+    @head = field.right() + offset
   }
 
   @stream.push('\r')
+  @head = 0
+}
+
+fn FrontDesk.at(self, column: Int, text: Str) -> Field {
+  Field { left: column * @page_pitch.dots, text, pitch: @page_pitch }
+}
+
+// A field still fits its column in a narrower pitch.
+fn FrontDesk.field_pitch(edit self) -> Pitch {
+  narrower = Pitch.all[Int(@page_pitch)..]
+  if @style.changes_pitch { narrower[@rng.below(narrower.size)] } else { @page_pitch }
+}
+
+fn FrontDesk.text_at(edit self, column: Int, text: Str) -> Field {
+  pitch = @field_pitch()
+  Field { ..@at(column, text), pitch }
 }
 
 fn FrontDesk.type_line(edit self, fields: Fields, strikes: Strikes) {
@@ -102,7 +151,20 @@ fn FrontDesk.bold(edit self) -> Strikes { Strikes.all[@rng.below(4)] }
 fn FrontDesk.footer(edit self) {
   text = if @rng.below(2) == 0 { "Continued on next page" } else { "CONTINUED ON NEXT PAGE" }
   @stream.extend("\n".repeat(@rng.below(2)))
-  @type_line([(@rng.below(30), text)], Strikes.all[@rng.below(6)])
+  column = @rng.below(30)
+  @type_line([@at(column, text)], Strikes.all[@rng.below(6)])
+}
+
+fn FrontDesk.reset_printer(edit self) {
+  @stream.extend("\x1b@")
+  (@pitch, @tab_stops) = (:pica, none)
+  @page_pitch = Pitch.all[if @style.changes_pitch { @rng.below(4) } else { Int(@style.pitch) }]
+  @set_pitch(@page_pitch)
+  if @style.sets_tabs and @rng.below(4) > 0 {
+    columns = [6, 20, 28]
+    @stream.extend(concat(["\x1bD", columns.map(column => u8(column)), "\0"]))
+    @tab_stops = columns.map(column => column * @page_pitch.dots)
+  }
 }
 
 fn FrontDesk.start_page(edit self) {
@@ -116,14 +178,14 @@ fn FrontDesk.start_page(edit self) {
     })
   }
 
-  @stream.extend("\x1bP{@style.pitch.code}")
-  @type_line([(0, "HARBOR HOTEL"), (30, "03:{@page + 10}")], @bold())
-  @type_line([(20, "NIGHT AUDIT"), (38, "PAGE {@page}")], @bold())
+  @reset_printer()
+  @type_line([@at(0, "HARBOR HOTEL"), @at(30, "03:{@page + 10}")], @bold())
+  @type_line([@at(20, "NIGHT AUDIT"), @at(38, "PAGE {@page}")], @bold())
   @stream.push('\n')
-  titles: Fields = [(0, "ROOM"), (6, "DESCRIPTION"), (34, "AMOUNT")]
+  titles: Fields = [@at(0, "ROOM"), @at(6, "DESCRIPTION"), @at(34, "AMOUNT")]
   if @style.titles == :ruled {
     @type_line(titles, @bold())
-    @type_line([(0, "----"), (6, "-".repeat(20)), (28, "-".repeat(12))], :once)
+    @type_line([@at(0, "----"), @at(6, "-".repeat(20)), @at(28, "-".repeat(12))], :once)
   } else {
     @type_line(titles, :underline_last)
   }
@@ -132,15 +194,14 @@ fn FrontDesk.start_page(edit self) {
 }
 
 // The page breaks wherever it's full, even in the middle of an entry.
-fn FrontDesk.body_line(edit self, fields: Fields, strikes: Strikes) {
+fn FrontDesk.start_line(edit self) {
   if @lines_left == 0 { @start_page() }
   @lines_left -= 1
-  @type_line(fields, strikes)
 }
 
 fn decimal(units: Text, cents: Int) -> Text { "{units}.{(cents.abs() % 100).zero_pad(2)}" }
 
-fn FrontDesk.amount(edit self, cents: Int) -> (Int, Text) {
+fn FrontDesk.amount(edit self, cents: Int) -> Field {
   digits = decimal((cents.abs() / 100).with_commas(), cents)
   text = match @rng.below(3) {
     _ if cents >= 0 => digits
@@ -149,16 +210,17 @@ fn FrontDesk.amount(edit self, cents: Int) -> (Int, Text) {
     else => "{digits}CR"
   }
 
-  (42 - text.size, text)
+  pitch = @field_pitch()
+  Field { left: 42 * @page_pitch.dots - text.size * pitch.dots, text, pitch }
 }
 
 // Puts an amount after the fields. Dots may lead up to it, from the text or from just after it.
 fn FrontDesk.with_amount(edit self, fields: Fields, cents: Int) -> Fields {
-  (start, amount) = @amount(cents)
-  (text_start, text) = fields[fields.size - 1]
-  first_dot = text_start + text.size + @rng.below(3)
-  dots = if @style.has_leaders { start - first_dot } else { 0 }
-  fields + [(start - dots, "{".".repeat(dots)}{amount}")]
+  amount = @amount(cents)
+  room = (amount.left - fields[fields.size - 1].right()) / amount.pitch.dots
+  dots = if @style.has_leaders { room - @rng.below(3) } else { 0 }
+  left = amount.left - dots * amount.pitch.dots
+  fields + [Field { ..amount, left, text: "{".".repeat(dots)}{amount.text}" }]
 }
 
 // Prints an entry, and returns the cells that should come out.
@@ -166,17 +228,25 @@ fn FrontDesk.entry(edit self, entry: Entry) -> List<Text> {
   terms = ([entry.first] + entry.more).map(term => "{term.text}")
   room = Int(entry.room).zero_pad(4)
   for index, term in terms {
-    var fields: Fields = if index == 0 { [(0, room), (6, term)] } else { [(6, term)] }
+    @start_line()
+    var fields: Fields = if index == 0 { [@at(0, room)] } else { [] }
+    fields.push(@text_at(6, term))
     has_amount = index == if entry.is_amount_last { terms.size - 1 } else { 0 }
     if has_amount { fields = @with_amount(fields, entry.cents) }
 
     // An underline hides an underscore, and titles are told by theirs.
     can_underline = has_amount and not term.contains("_")
-    @body_line(fields, if can_underline { Strikes.all[@rng.below(6)] } else { @bold() })
+    @type_line(fields, if can_underline { Strikes.all[@rng.below(6)] } else { @bold() })
   }
 
   sign = if entry.cents < 0 { "-" } else { "" }
   [room, terms.join(" "), decimal("{sign}{entry.cents.abs() / 100}", entry.cents)]
+}
+
+fn FrontDesk.total(edit self, column: Int, label: Str, cents: Int, strikes: Strikes) {
+  @start_line()
+  name = @text_at(column, @style.lettering.spell(label))
+  @type_line(@with_amount([name], cents), strikes)
 }
 
 test "a report comes back whole, and just its wrong subtotals differ" (
@@ -188,20 +258,20 @@ test "a report comes back whole, and just its wrong subtotals differ" (
   var rows: List<List<Text>> = [["Section", "ROOM", "DESCRIPTION", "AMOUNT"]], tags = List<Text>()
   for index, section in [first] + more {
     name = "DEPT {index}"
-    desk.body_line([(0, name)], :second_pass)
+    desk.start_line()
+    desk.type_line([desk.at(0, name)], :second_pass)
     entries = [section.first] + section.more
     for entry in entries { rows.push([name] + desk.entry(entry)) }
 
     sum = entries.sum(entry => Int(entry.cents))
     grand_total += sum
-    desk.body_line([(28, "-".repeat(12))], :once)
-    subtotal = desk.with_amount([(6, style.lettering.spell("Subtotal"))], sum + section.slip)
-    desk.body_line(subtotal, Strikes.all[desk.rng.below(6)])
+    desk.start_line()
+    desk.type_line([desk.at(28, "-".repeat(12))], :once)
+    desk.total(6, "Subtotal", sum + section.slip, Strikes.all[desk.rng.below(6)])
     tags.push(if section.slip == 0 { "OK" } else { "DIFFERS" })
   }
 
-  last_line = desk.with_amount([(0, style.lettering.spell("GRAND TOTAL"))], grand_total)
-  desk.body_line(last_line, desk.bold())
+  desk.total(0, "GRAND TOTAL", grand_total, desk.bold())
   caught = catch_all(desk.stream)
   expect csv.rows(caught.rows, ',') == rows
 
