@@ -16,12 +16,41 @@ table Term | text: Str {
   code     | "NO_SHOW 1100"
 }
 
+table Guest | lines: List<Text> {
+  nobody    | []
+  short     | ["LI"]
+  full      | ["VAN DER AA"]
+  wrapped   | ["SMYTHE", "JONES"]
+}
+
 type Cents = Int where -99_999_999 <= it <= 99_999_999
+type Nights = Int where 0 <= it <= 30
 type Slip = Int where -1 <= it <= 1
 type PageLength = Int where 1 <= it <= 12
 
-data Entry { room: u8, first: Term, more: List<Term>, cents: Cents, is_amount_last: Bool }
-data Section { first: Entry, more: List<Entry>, slip: Slip }
+data Entry {
+  room: u8,
+  guest: Guest,
+  first: Term,
+  more: List<Term>,
+  nights: Nights?,
+  cents: Cents,
+  tax: Cents?,
+  is_credit: Bool,
+  is_amount_last: Bool,
+}
+
+data Section { first: Entry, more: List<Entry>, slip: Slip, slipped_column: u8 }
+
+table Column  | title: Str    | width: Int | has_figures: Bool {
+  room        | "ROOM"        | 4          | false
+  guest       | "GUEST"       | 10         | false
+  description | "DESCRIPTION" | 20         | false
+  nights      | "NTS"         | 5          | true
+  tax         | "TAX"         | 16         | true
+  amount      | "AMOUNT"      | 16         | true
+  credit      | "CREDIT"      | 16         | true
+}
 
 type Paper = form_feeds | padded | unbroken
 type Titles = ruled | underlined
@@ -39,6 +68,11 @@ data Style {
   paper: Paper,
   page_length: PageLength,
   titles: Titles,
+  has_guests: Bool,
+  has_nights: Bool,
+  has_tax: Bool,
+  has_credits: Bool,
+  overhangs: Bool,  // Figures end two characters past their titles.
   pitch: Pitch,
   changes_pitch: Bool,  // From page to page, and from field to field.
   sets_tabs: Bool,
@@ -46,6 +80,39 @@ data Style {
   has_leaders: Bool,
   has_footers: Bool,
   seed: u32,
+}
+
+fn Style.columns(self) -> List<Column> {
+  Column.all.filter(column => match column {
+    :room | :description | :amount => true
+    :guest => @has_guests
+    :nights => @has_nights
+    :tax => @has_tax
+    :credit => @has_credits
+  })
+}
+
+fn Style.figure_columns(self) -> List<Column> { @columns().filter(column => column.has_figures) }
+
+fn Style.width(self, column: Column) -> Int {
+  column.width + if column.has_figures and @overhangs { 2 } else { 0 }
+}
+
+// In characters from the margin.
+fn Style.start(self, column: Column) -> Int {
+  @columns().filter(earlier => Int(earlier) < Int(column)).sum(earlier => @width(earlier) + 2)
+}
+
+// In cents, or in nights.
+fn Style.figure(self, entry: Entry, column: Column) -> Int? {
+  is_credit = entry.is_credit and @has_credits
+  match column {
+    :nights => entry.nights
+    :tax => entry.tax
+    :amount if not is_credit => entry.cents
+    :credit if is_credit => entry.cents
+    else => none
+  }
 }
 
 // Some text, and where it starts in dots.
@@ -161,10 +228,14 @@ fn FrontDesk.reset_printer(edit self) {
   @page_pitch = Pitch.all[if @style.changes_pitch { @rng.below(4) } else { Int(@style.pitch) }]
   @set_pitch(@page_pitch)
   if @style.sets_tabs and @rng.below(4) > 0 {
-    columns = [6, 20, 28]
+    columns = @style.columns()[1..].map(column => @style.start(column))
     @stream.extend(concat(["\x1bD", columns.map(column => u8(column)), "\0"]))
     @tab_stops = columns.map(column => column * @page_pitch.dots)
   }
+}
+
+fn FrontDesk.rule(self, columns: [Column]) -> Fields {
+  columns.map(column => @at(@style.start(column), "-".repeat(column.width)))
 }
 
 fn FrontDesk.start_page(edit self) {
@@ -182,10 +253,14 @@ fn FrontDesk.start_page(edit self) {
   @type_line([@at(0, "HARBOR HOTEL"), @at(30, "03:{@page + 10}")], @bold())
   @type_line([@at(20, "NIGHT AUDIT"), @at(38, "PAGE {@page}")], @bold())
   @stream.push('\n')
-  titles: Fields = [@at(0, "ROOM"), @at(6, "DESCRIPTION"), @at(34, "AMOUNT")]
+  titles = @style.columns().map(column => {
+    indent = if column.has_figures { column.width - column.title.size } else { 0 }
+    @at(@style.start(column) + indent, column.title)
+  })
+
   if @style.titles == :ruled {
     @type_line(titles, @bold())
-    @type_line([@at(0, "----"), @at(6, "-".repeat(20)), @at(28, "-".repeat(12))], :once)
+    @type_line(@rule(@style.columns()), :once)
   } else {
     @type_line(titles, :underline_last)
   }
@@ -201,52 +276,84 @@ fn FrontDesk.start_line(edit self) {
 
 fn decimal(units: Text, cents: Int) -> Text { "{units}.{(cents.abs() % 100).zero_pad(2)}" }
 
-fn FrontDesk.amount(edit self, cents: Int) -> Field {
-  digits = decimal((cents.abs() / 100).with_commas(), cents)
-  text = match @rng.below(3) {
-    _ if cents >= 0 => digits
+fn FrontDesk.spell(edit self, column: Column, figure: Int) -> Text {
+  if column == :nights { return "{figure}" }
+  digits = decimal((figure.abs() / 100).with_commas(), figure)
+  match @rng.below(3) {
+    _ if figure >= 0 => digits
     0 => "-{digits}"
     1 => "({digits})"
     else => "{digits}CR"
   }
+}
 
+// Dots may lead up to a figure, from the field before it or from just after that.
+fn FrontDesk.add_figure(edit self, edit fields: Fields, column: Column, figure: Str) {
   pitch = @field_pitch()
-  Field { left: 42 * @page_pitch.dots - text.size * pitch.dots, text, pitch }
+  right = (@style.start(column) + @style.width(column)) * @page_pitch.dots
+  room = (right - fields[fields.size - 1].right()) / pitch.dots - figure.size
+  dots = room - @rng.below(3)
+  text = if @style.has_leaders and dots >= 3 { "{".".repeat(dots)}{figure}" } else { "{figure}" }
+  fields.push(Field { left: right - text.size * pitch.dots, text, pitch })
 }
 
-// Puts an amount after the fields. Dots may lead up to it, from the text or from just after it.
-fn FrontDesk.with_amount(edit self, fields: Fields, cents: Int) -> Fields {
-  amount = @amount(cents)
-  room = (amount.left - fields[fields.size - 1].right()) / amount.pitch.dots
-  dots = if @style.has_leaders { room - @rng.below(3) } else { 0 }
-  left = amount.left - dots * amount.pitch.dots
-  fields + [Field { ..amount, left, text: "{".".repeat(dots)}{amount.text}" }]
-}
+fn Entry.terms(self) -> List<Text> { ([@first] + @more).map(term => "{term.text}") }
 
-// Prints an entry, and returns the cells that should come out.
-fn FrontDesk.entry(edit self, entry: Entry) -> List<Text> {
-  terms = ([entry.first] + entry.more).map(term => "{term.text}")
-  room = Int(entry.room).zero_pad(4)
+fn FrontDesk.entry(edit self, entry: Entry) {
+  terms = entry.terms()
+  names = entry.guest.lines.first_items(if @style.has_guests { terms.size } else { 0 })
   for index, term in terms {
     @start_line()
-    var fields: Fields = if index == 0 { [@at(0, room)] } else { [] }
-    fields.push(@text_at(6, term))
+    var fields: Fields = if index == 0 { [@at(0, Int(entry.room).zero_pad(4))] } else { [] }
+    if names.get(index) is some(name) { fields.push(@text_at(@style.start(:guest), name)) }
+    fields.push(@text_at(@style.start(:description), term))
     has_amount = index == if entry.is_amount_last { terms.size - 1 } else { 0 }
-    if has_amount { fields = @with_amount(fields, entry.cents) }
+    for column in @style.figure_columns() {
+      if has_amount and @style.figure(entry, column) is some(figure) {
+        @add_figure(edit fields, column, @spell(column, figure))
+      }
+    }
 
     // An underline hides an underscore, and titles are told by theirs.
     can_underline = has_amount and not term.contains("_")
     @type_line(fields, if can_underline { Strikes.all[@rng.below(6)] } else { @bold() })
   }
-
-  sign = if entry.cents < 0 { "-" } else { "" }
-  [room, terms.join(" "), decimal("{sign}{entry.cents.abs() / 100}", entry.cents)]
 }
 
-fn FrontDesk.total(edit self, column: Int, label: Str, cents: Int, strikes: Strikes) {
+// What should come out in one of an entry's cells.
+fn Style.cell(self, entry: Entry, column: Column) -> Text {
+  match (column, @figure(entry, column)) {
+    (:room, _) => Int(entry.room).zero_pad(4)
+    (:guest, _) => entry.guest.lines.first_items(entry.terms().size).join(" ")
+    (:description, _) => entry.terms().join(" ")
+    (_, none) => ""
+    (:nights, some(nights)) => "{nights}"
+    (_, some(cents)) => decimal("{if cents < 0 { "-" } else { "" }}{cents.abs() / 100}", cents)
+  }
+}
+
+// Prints a total of some entries, with a slip in one column. Returns the tags of its checks.
+fn FrontDesk.total(
+  edit self,
+  start: Int,
+  label: Str,
+  entries: [Entry],
+  slip: Slip,
+  slipped_column: u8,
+) -> List<Text> {
   @start_line()
-  name = @text_at(column, @style.lettering.spell(label))
-  @type_line(@with_amount([name], cents), strikes)
+  var fields: Fields = [@text_at(start, @style.lettering.spell(label))], tags = List<Text>()
+  columns = @style.figure_columns()
+  for index, column in columns {
+    if entries.all(entry => @style.figure(entry, column) is none) { continue }
+    sum = entries.sum(entry => @style.figure(entry, column) else 0)
+    excess = if index == Int(slipped_column) % columns.size { Int(slip) } else { 0 }
+    @add_figure(edit fields, column, @spell(column, sum + excess))
+    tags.push(if excess == 0 { "OK" } else { "DIFFERS" })
+  }
+
+  @type_line(fields, Strikes.all[@rng.below(6)])
+  tags
 }
 
 test "a report comes back whole, and just its wrong subtotals differ" (
@@ -254,28 +361,30 @@ test "a report comes back whole, and just its wrong subtotals differ" (
   more: List<Section>,
   style: Style,
 ) {
-  var desk = FrontDesk { style, rng: random.new(style.seed) }, grand_total = 0
-  var rows: List<List<Text>> = [["Section", "ROOM", "DESCRIPTION", "AMOUNT"]], tags = List<Text>()
+  var desk = FrontDesk { style, rng: random.new(style.seed) }, all = List<Entry>()
+  var rows: List<List<Text>> = [["Section"] + style.columns().map(column => "{column.title}")]
+  var tags = List<Text>()
   for index, section in [first] + more {
     name = "DEPT {index}"
     desk.start_line()
     desk.type_line([desk.at(0, name)], :second_pass)
     entries = [section.first] + section.more
-    for entry in entries { rows.push([name] + desk.entry(entry)) }
+    for entry in entries {
+      desk.entry(entry)
+      rows.push([name] + style.columns().map(column => style.cell(entry, column)))
+    }
 
-    sum = entries.sum(entry => Int(entry.cents))
-    grand_total += sum
+    all.extend(entries)
     desk.start_line()
-    desk.type_line([desk.at(28, "-".repeat(12))], :once)
-    desk.total(6, "Subtotal", sum + section.slip, Strikes.all[desk.rng.below(6)])
-    tags.push(if section.slip == 0 { "OK" } else { "DIFFERS" })
+    desk.type_line(desk.rule(style.figure_columns()), :once)
+    tags.append(desk.total(6, "Subtotal", entries, section.slip, section.slipped_column))
   }
 
-  desk.total(0, "GRAND TOTAL", grand_total, desk.bold())
+  tags.append(desk.total(0, "GRAND TOTAL", all, 0, 0))
   caught = catch_all(desk.stream)
   expect csv.rows(caught.rows, ',') == rows
 
   messages = caught.messages.lines()
-  expect messages[..messages.size - 1].map(message => "{message.cut(' ').0}") == tags + ["OK"]
+  expect messages[..messages.size - 1].map(message => "{message.cut(' ').0}") == tags
   expect caught.needs_a_look == tags.has("DIFFERS")
 }
