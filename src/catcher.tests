@@ -25,7 +25,7 @@ table Guest | lines: List<Text> {
 
 type Cents = Int where -99_999_999 <= it <= 99_999_999
 type Nights = Int where 0 <= it <= 30
-type Slip = Int where -1 <= it <= 1
+type Excess = Int where -1 <= it <= 1
 type PageLength = Int where 1 <= it <= 12
 
 data Entry {
@@ -40,7 +40,12 @@ data Entry {
   is_amount_last: Bool,
 }
 
-data Section { first: Entry, more: List<Entry>, slip: Slip, slipped_column: u8 }
+// A total may be a cent or a night out, in one of its columns.
+data Slip { excess: Excess, column: u8 }
+
+data Section { first: Entry, more: List<Entry>, subtotal: Slip }
+data Wing { first: Section, more: List<Section>, total: Slip }
+data Report { first: Wing, more: List<Wing>, total_of_totals: Slip?, grand_total: Slip }
 
 table Column  | title: Str    | width: Int | has_figures: Bool {
   room        | "ROOM"        | 4          | false
@@ -79,6 +84,7 @@ data Style {
   lettering: Lettering,
   has_leaders: Bool,
   has_footers: Bool,
+  has_totals: Bool,  // Each wing has a TOTAL.
   seed: u32,
 }
 
@@ -134,6 +140,17 @@ type FrontDesk {
   head: Int = 0,
   pitch: Pitch = :pica,
   tab_stops: List<Int>? = none,
+  sheet: Int = 1,
+  line: Int = 1,
+
+  // What the catcher should say.
+  rows: List<List<Text>> = [],
+  checks: List<Text> = [],
+}
+
+fn FrontDesk.feed(edit self, lines: Int) {
+  @stream.extend("\n".repeat(lines))
+  @line += lines
 }
 
 fn FrontDesk.set_pitch(edit self, pitch: Pitch) {
@@ -210,14 +227,14 @@ fn FrontDesk.type_line(edit self, fields: Fields, strikes: Strikes) {
     else => {}
   }
 
-  @stream.push('\n')
+  @feed(1)
 }
 
 fn FrontDesk.bold(edit self) -> Strikes { Strikes.all[@rng.below(4)] }
 
 fn FrontDesk.footer(edit self) {
   text = if @rng.below(2) == 0 { "Continued on next page" } else { "CONTINUED ON NEXT PAGE" }
-  @stream.extend("\n".repeat(@rng.below(2)))
+  @feed(@rng.below(2))
   column = @rng.below(30)
   @type_line([@at(column, text)], Strikes.all[@rng.below(6)])
 }
@@ -242,17 +259,20 @@ fn FrontDesk.start_page(edit self) {
   @page += 1
   if @page > 1 {
     if @style.has_footers { @footer() }
-    @stream.extend(match @style.paper {
-      :form_feeds => "\x0c"
-      :padded => "\n\n\n"
-      :unbroken => ""
-    })
+    match @style.paper {
+      :form_feeds => {
+        @stream.push(0x0c)
+        (@sheet, @line) = (@sheet + 1, 1)
+      }
+      :padded => @feed(3)
+      :unbroken => {}
+    }
   }
 
   @reset_printer()
   @type_line([@at(0, "HARBOR HOTEL"), @at(30, "03:{@page + 10}")], @bold())
   @type_line([@at(20, "NIGHT AUDIT"), @at(38, "PAGE {@page}")], @bold())
-  @stream.push('\n')
+  @feed(1)
   titles = @style.columns().map(column => {
     indent = if column.has_figures { column.width - column.title.size } else { 0 }
     @at(@style.start(column) + indent, column.title)
@@ -275,6 +295,10 @@ fn FrontDesk.start_line(edit self) {
 }
 
 fn decimal(units: Text, cents: Int) -> Text { "{units}.{(cents.abs() % 100).zero_pad(2)}" }
+
+fn signed(cents: Int) -> Text {
+  decimal("{if cents < 0 { "-" } else { "" }}{cents.abs() / 100}", cents)
+}
 
 fn FrontDesk.spell(edit self, column: Column, figure: Int) -> Text {
   if column == :nights { return "{figure}" }
@@ -328,63 +352,80 @@ fn Style.cell(self, entry: Entry, column: Column) -> Text {
     (:description, _) => entry.terms().join(" ")
     (_, none) => ""
     (:nights, some(nights)) => "{nights}"
-    (_, some(cents)) => decimal("{if cents < 0 { "-" } else { "" }}{cents.abs() / 100}", cents)
+    (_, some(cents)) => signed(cents)
   }
 }
 
-// Prints a total of some entries, with a slip in one column. Returns the tags of its checks.
-fn FrontDesk.total(
-  edit self,
-  start: Int,
-  label: Str,
-  entries: [Entry],
-  slip: Slip,
-  slipped_column: u8,
-) -> List<Text> {
+// `sum` and `excess` are in cents, and a night counts as 100.
+fn FrontDesk.expect_check(edit self, subject: Str, row_count: Int, sum: Int, excess: Int) {
+  rows = if row_count == 1 { "1 row" } else { "{row_count.with_commas()} rows" }
+  start = "page {@sheet}, line {@line}: {subject} is"
+  error = "{signed(excess.abs())} too {if excess > 0 { "high" } else { "low" }}"
+  @checks.push(
+    if excess == 0 {
+      "OK      {start} the sum of {rows}"
+    } else {
+      "DIFFERS {start} {error}, as the sum of {rows} is {signed(sum)}"
+    }
+  )
+}
+
+fn FrontDesk.total(edit self, start: Int, label: Str, entries: [Entry], slip: Slip) {
   @start_line()
-  var fields: Fields = [@text_at(start, @style.lettering.spell(label))], tags = List<Text>()
+  var fields: Fields = [@text_at(start, @style.lettering.spell(label))]
   columns = @style.figure_columns()
   for index, column in columns {
     if entries.all(entry => @style.figure(entry, column) is none) { continue }
     sum = entries.sum(entry => @style.figure(entry, column) else 0)
-    excess = if index == Int(slipped_column) % columns.size { Int(slip) } else { 0 }
-    @add_figure(edit fields, column, @spell(column, sum + excess))
-    tags.push(if excess == 0 { "OK" } else { "DIFFERS" })
+    excess = if index == Int(slip.column) % columns.size { Int(slip.excess) } else { 0 }
+    figure = @spell(column, sum + excess)
+    @add_figure(edit fields, column, figure)
+    unit = if column == :nights { 100 } else { 1 }
+    @expect_check("{label}, {column.title}: {figure}", entries.size, sum * unit, excess * unit)
   }
 
   @type_line(fields, Strikes.all[@rng.below(6)])
-  tags
 }
 
-test "a report comes back whole, and just its wrong subtotals differ" (
-  first: Section,
-  more: List<Section>,
-  style: Style,
-) {
-  var desk = FrontDesk { style, rng: random.new(style.seed) }, all = List<Entry>()
-  var rows: List<List<Text>> = [["Section"] + style.columns().map(column => "{column.title}")]
-  var tags = List<Text>()
-  for index, section in [first] + more {
-    name = "DEPT {index}"
-    desk.start_line()
-    desk.type_line([desk.at(0, name)], :second_pass)
-    entries = [section.first] + section.more
-    for entry in entries {
-      desk.entry(entry)
-      rows.push([name] + style.columns().map(column => style.cell(entry, column)))
-    }
-
-    all.extend(entries)
-    desk.start_line()
-    desk.type_line(desk.rule(style.figure_columns()), :once)
-    tags.append(desk.total(6, "Subtotal", entries, section.slip, section.slipped_column))
+// These return the entries that they've printed.
+fn FrontDesk.section(edit self, section: Section) -> List<Entry> {
+  name = "DEPT {@rows.size}"
+  @start_line()
+  @type_line([@at(0, name)], :second_pass)
+  entries = [section.first] + section.more
+  for entry in entries {
+    @entry(entry)
+    @rows.push([name] + @style.columns().map(column => @style.cell(entry, column)))
   }
 
-  tags.append(desk.total(0, "GRAND TOTAL", all, 0, 0))
+  @start_line()
+  @type_line(@rule(@style.figure_columns()), :once)
+  @total(6, "Subtotal", entries, section.subtotal)
+  entries
+}
+
+fn FrontDesk.wing(edit self, wing: Wing) -> List<Entry> {
+  var entries = List<Entry>()
+  for section in [wing.first] + wing.more { entries.append(@section(section)) }
+  if @style.has_totals { @total(@rng.below(7), "TOTAL", entries, wing.total) }
+  entries
+}
+
+fn FrontDesk.report(edit self, report: Report) {
+  @rows.push(["Section"] + @style.columns().map(column => "{column.title}"))
+  var entries = List<Entry>()
+  for wing in [report.first] + report.more { entries.append(@wing(wing)) }
+  if report.total_of_totals is some(slip) { @total(0, "Total", entries, slip) }
+  @total(0, "GRAND TOTAL", entries, report.grand_total)
+}
+
+test "a report comes back whole, and just its wrong totals differ" (report: Report, style: Style) {
+  var desk = FrontDesk { style, rng: random.new(style.seed) }
+  desk.report(report)
   caught = catch_all(desk.stream)
-  expect csv.rows(caught.rows, ',') == rows
+  expect csv.rows(caught.rows, ',') == desk.rows
 
   messages = caught.messages.lines()
-  expect messages[..messages.size - 1].map(message => "{message.cut(' ').0}") == tags
-  expect caught.needs_a_look == tags.has("DIFFERS")
+  expect messages[..messages.size - 1].map(message => "{message}") == desk.checks
+  expect caught.needs_a_look == desk.checks.any(check => check.starts_with("DIFFERS"))
 }
