@@ -23,7 +23,8 @@
   that's a PROBLEM. Only a line's first kind of damage is reported.
 - Messages count pages by form feeds, so continuous paper is all page 1.
 - Up to 24 lines of text, with the titles, make a heading. Only its last line names the columns.
-- An amount above the titles, or in a caption, is a PROBLEM. A heading that repeats it isn't another.
+- An amount above the titles, or in a caption, is a PROBLEM. A heading that repeats it gets a NOTE
+  each time, since it could be a row. So does an amount among the titles, or in a total's label.
 - Different titles start a new table, with a blank line and its own header in the CSV, and its own
   totals. The same titles carry the table on.
 - On continuous paper, a page's last line is the one above the next banner or titles. A row there that
@@ -40,6 +41,7 @@
   three spaces apart. Letters that are all one space apart have to spell the label and nothing more,
   so `G R A N D T O T A L` is one, but `T O T A L L Y` and `B A R T O T A L` are not.
 - A `TOTAL` with just a caption between it and the last one covers an empty section, and should be 0.
+- A total's figure under a column that every row left blank is checked, and should be 0.
 - A total that leaves a column of amounts blank gets a NOTE with the rows' sum, and isn't a failure.
 - Totals are compared with the rows and never with other totals, so one mistake is reported once.
 - Dots before a number without cents count as blank only if they lead into a later column, and the

@@ -375,7 +375,8 @@ fn FrontDesk.total(edit self, start: Int, label: Str, entries: [Entry], slip: Sl
   var fields: Fields = [@text_at(start, @style.lettering.spell(label))]
   columns = @style.figure_columns()
   for index, column in columns {
-    if entries.all(entry => @style.figure(entry, column) is none) { continue }
+    is_blank = entries.all(entry => @style.figure(entry, column) is none)
+    if is_blank and @rng.below(2) == 0 { continue }
     sum = entries.sum(entry => @style.figure(entry, column) else 0)
     excess = if index == Int(slip.column) % columns.size { Int(slip.excess) } else { 0 }
     figure = @spell(column, sum + excess)

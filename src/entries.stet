@@ -45,6 +45,7 @@ pub fn Entries.add(edit self, part: Part, edit out: Output) {
     :body(line, follows_gap) if says_next_page(line) => @footer = Footer { line, follows_gap }
     :body(line, follows_gap) => @add_line(line, follows_gap, edit out)
     :stray(line) => leave_out(line, edit out)
+    :in_heading(line) => out.add(:note, line.place, "taken for a heading, not a row: {line.text}")
   }
 }
 

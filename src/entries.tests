@@ -191,6 +191,26 @@ test "a row above the footer is kept, even if it looks like the start of a banne
     == [",0412,LI,Dinner,45.00,"]
 }
 
+test "a row that's taken for a banner is named, at the foot or the top of a page" {
+  (page, place) = each(
+    ("{dinner}\n{heading}", "page 1, line 6"),
+    ("{dinner}\n{titles}{rule}", "page 1, line 6"),
+    ("\x0c{dinner}\n", "page 2, line 1"),
+  )
+  expect catch_all("{dinner}\n\n{heading}{page}").messages == """
+    PROBLEM page 1, line 1: an amount is in no row: 0412 LI Dinner 45.00
+    NOTE    {place}: taken for a heading, not a row: 0412 LI Dinner 45.00
+    0 rows, 0 totals agree, 0 differ, 1 other problem
+
+    """
+}
+
+test "a row that's taken for titles is named, if it has an amount" {
+  row = "0412  LI        Rate 45.00       none    none"
+  expect catch_all("{heading}\x0c{row}\n{rule}").messages.lines()[0]
+    == "NOTE    page 2, line 1: taken for a heading, not a row: 0412 LI Rate 45.00 none none"
+}
+
 test "only a page's last line is the footer, and only if it says no more" {
   footer = "                continued on next page"
   expect rows_of([dinner, footer]) == ["|0412|LI|Dinner|45.00|"]

@@ -17,6 +17,7 @@ pub type Part =
   | titles([Column])
   | body(read Line, follows_gap: Bool)  // A gap is a blank line or a rule.
   | stray(read Line)                    // It has an amount, but it's above the titles.
+  | in_heading(read Line)               // It has an amount, but it's titles or a repeated banner.
 
 type Held { line: Line, follows_gap: Bool, is_set_apart: Bool }
 
@@ -74,11 +75,11 @@ fn Pages.feed_form(edit self, on_part: fn(Part)) {
 fn Pages.add_text(edit self, line: Line, on_part: fn(Part)) {
   is_money = has_money(line)
   if not is_money and @titles_in(line) is some(found) {
-    @drop_repeated_amount()
+    @drop_repeated_amount(on_part)
     @take_heading(line, found, on_part)
     @is_below_titles = true
   } else if (@is_at_top or not is_money) and @is_banner(line, is_money) {
-    @drop_repeated_amount()
+    @drop_repeated_amount(on_part)
 
     // Continuous paper has no form feeds, so the banner may be the only sign of a new page.
     has_rows = not @columns.is_empty() and @held.any(held => has_money(held.line))
@@ -88,6 +89,7 @@ fn Pages.add_text(edit self, line: Line, on_part: fn(Part)) {
       @drop_footer()
     }
 
+    if is_money { on_part(:in_heading(line)) }
     @banners.learn(line)
   } else if @is_at_top {
     @hold_at_top(line, is_money, on_part)
@@ -117,8 +119,10 @@ fn Pages.continues_repeated_amount(self, line: Line) -> Bool {
   @holds_repeated_amount() and @held.size < max_heading_lines and @below_amounts.has(line)
 }
 
-fn Pages.drop_repeated_amount(edit self) {
-  if @holds_repeated_amount() { @held.clear() }
+fn Pages.drop_repeated_amount(edit self, on_part: fn(Part)) {
+  if not @holds_repeated_amount() { return }
+  on_part(:in_heading(@held[0].line))
+  @held.clear()
 }
 
 fn Pages.drop_footer(edit self) {
@@ -203,6 +207,7 @@ fn Pages.are_titles(self, line: Line, found: [Column], is_set_apart: Bool) -> Bo
 
 fn Pages.take_heading(edit self, titles: Line, take found: List<Column>, on_part: fn(Part)) {
   if @is_at_top { @take_banner(on_part) } else { @release(on_part) }
+  if has_money(titles) { on_part(:in_heading(titles)) }
   @is_at_top = false
   @titles = titles
   @set_columns(found, on_part)

@@ -5,7 +5,7 @@ fn outline(stream: Str) -> Text {
   var pages = Pages(), seen = List<Text>()
   for line in print_lines(stream) {
     pages.add(line, part => match part {
-      :page_break | :foot => {}
+      :page_break | :foot | :in_heading(_) => {}
       :titles(found) => seen.push("[{found.map(column => column.title).join(",")}]")
       :body(body, _) => seen.push(body.text)
       :stray(stray) => seen.push("!{stray.text}")

@@ -9,8 +9,13 @@ import ./tallies { Level, Tallies }
 type Column {
   title: Text,
   tallies: Tallies = Tallies(),
+  is_blank: Bool = true,  // In every row so far, so it could be a column of any kind.
   has_numbers: Bool = false,
   has_money: Bool = false,
+}
+
+fn Column.starts_figure(self, word: Str) -> Bool {
+  if @has_money { may_be_figure(word) } else { @is_blank and amounts.is_money(word) }
 }
 
 pub type Totals {
@@ -31,6 +36,7 @@ pub fn Totals.add_row(edit self, cells: [Text]) {
     edit column = @columns[index]
     cents = amounts.cents(text)
     column.tallies.add(cents)
+    column.is_blank = false
     column.has_numbers = column.has_numbers or cents is not none
     column.has_money = column.has_money or amounts.is_money(text)
   }
@@ -50,16 +56,15 @@ fn Totals.figures(self, line: Line, cells: [Cell], label: Label) -> List<Cell> {
   for index, cell in cells {
     column = @columns[index]
     text = line.text_of(cell.first, cell.end)
+    may_hold_numbers = column.has_numbers or column.is_blank
     var first = cell.end
     if cell.first < label.end <= cell.end {
       // In a wide column, a label can share its cell with a figure.
-      if column.has_money {
-        first = label.end
-        while first < cell.end and not may_be_figure(line.word(first)) { first += 1 }
-      }
+      first = label.end
+      while first < cell.end and not column.starts_figure(line.word(first)) { first += 1 }
     } else if amounts.is_money(text) or (column.has_money and may_be_figure(text)) {
       first = cell.first
-    } else if column.has_numbers and cell.first >= label.end and amounts.is_figure(text) {
+    } else if may_hold_numbers and cell.first >= label.end and amounts.is_figure(text) {
       first = cell.first
     }
 
@@ -88,6 +93,10 @@ pub fn Totals.check(
     for index, figure in figures {
       printed = line.text_of(figure.first, figure.end)
       @check_column(index, level, printed, name, line.place, edit out)
+    }
+
+    if name.words().any(word => amounts.is_money(word)) {
+      out.add(:note, line.place, "an amount in a total's label isn't checked: {name}")
     }
 
     @unchecked -= min(@unchecked, @row_counts[Int(level)])

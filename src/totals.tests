@@ -83,6 +83,20 @@ test "a label may come close to its figure" {
   expect tags_of([room, label]) == "DIFFERS"
 }
 
+test "a figure is checked under a column that every row left blank" {
+  expect checks_of([cash, "                      TOTAL 200.10    50.00CR"])[0]
+    == "DIFFERS TOTAL, DEBIT: 200.10 is 200.10 too high, as the sum of 1 row is 0.00"
+  expect checks_of([cash, "      Subtotal          1             50.00CR"])[0]
+    == "DIFFERS Subtotal, NTS: 1 is 1.00 too high, as the sum of 1 row is 0.00"
+}
+
+test "an amount that's part of a label is pointed out" {
+  expect checks_of([room, "      Subtotal 9.00         200.10"]) == [
+    "OK Subtotal 9.00, DEBIT: 200.10 is the sum of 1 row",
+    "NOTE an amount in a total's label isn't checked: Subtotal 9.00",
+  ]
+}
+
 test "a total that can't be checked is a problem" {
   expect checks_of([room, "SUBTOTAL                   {each("*******", " 2O0.10", " 200,10")}"])[0]
     .ends_with("can't be read")
