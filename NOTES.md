@@ -29,6 +29,7 @@
   totals. The same titles carry the table on.
 - On continuous paper, a page's last line is the one above the next banner or titles. A row there that
   repeats a banner's amount is taken for that banner, unless `Continued on next page` lies between.
+  So are several, if they repeat the banner's amounts in its order.
 - A blank line or a rule ends an entry's wrapping, unless it's at the foot or the top of a page.
 - An entry's amount may be on any of its lines. An entry with no amount is still a row.
 - The first column can wrap if the line is indented, or if it's the widest and the line has no more.

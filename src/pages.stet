@@ -24,6 +24,7 @@ type Held { line: Line, follows_gap: Bool, is_set_apart: Bool }
 pub type Pages {
   banners: Banners = Banners(),
   below_amounts: Banners = Banners(),  // These could be a banner's lines, or a row's wrapped text.
+  amount_pairs: Set<(Text, Text)> = Set(),  // Each line with an amount in a banner, and the next.
 
   // Further down a page, the latest line is held, in case a rule comes to show that it's titles.
   // So is what may be a banner that begins with an amount.
@@ -74,7 +75,7 @@ fn Pages.feed_form(edit self, on_part: fn(Part)) {
 
 fn Pages.add_text(edit self, line: Line, on_part: fn(Part)) {
   is_money = has_money(line)
-  if not is_money and @titles_in(line) is some(found) {
+  if (not is_money or line.text == @titles.text) and @titles_in(line) is some(found) {
     @drop_repeated_amount(on_part)
     @take_heading(line, found, on_part)
     @is_below_titles = true
@@ -116,12 +117,17 @@ fn Pages.holds_repeated_amount(self) -> Bool {
 }
 
 fn Pages.continues_repeated_amount(self, line: Line) -> Bool {
-  @holds_repeated_amount() and @held.size < max_heading_lines and @below_amounts.has(line)
+  if not @holds_repeated_amount() or @held.size >= max_heading_lines { return false }
+  above = @held.last_where(held => has_money(held.line)) else panic("an amount is held")
+  @below_amounts.has(line) or @amount_pairs.has((above.line.text, line.text))
 }
 
 fn Pages.drop_repeated_amount(edit self, on_part: fn(Part)) {
   if not @holds_repeated_amount() { return }
-  on_part(:in_heading(@held[0].line))
+  for held in @held {
+    if has_money(held.line) { on_part(:in_heading(held.line)) }
+  }
+
   @held.clear()
 }
 
@@ -215,6 +221,9 @@ fn Pages.take_heading(edit self, titles: Line, take found: List<Column>, on_part
 
 fn Pages.take_banner(edit self, on_part: fn(Part)) {
   @drop_footer()
+
+  texts = @held.filter(held => has_money(held.line)).map(held => held.line.text)
+  for index in 1..texts.size { @amount_pairs.add((texts[index - 1], texts[index])) }
 
   // An amount may belong to a row whose own titles weren't captured, and so may the text below it.
   var may_be_wrapped = false

@@ -1,4 +1,5 @@
-import ./printing { print_lines }
+import ./leaders { without_leaders }
+import ./printing { print_line, print_lines }
 
 // The titles in brackets, the body's lines, and each stray line after a "!".
 fn outline(stream: Str) -> Text {
@@ -96,4 +97,82 @@ test "new titles aren't body, however many rows lie between them and a form feed
   rows = row.repeat(each(0..30))
   expect outline("{ruled}\x0c{rows}\nCARD    PAID\n------  ----\nVISA    4.00\n")
     .ends_with("[CARD,PAID]; VISA 4.00")
+}
+
+test "a banner that begins with two amounts is never body on continuous paper" {
+  page = "EURO 1.08\n{each("", "\n", "HOTEL\n")}STERLING 1.27\n{ruled}{row}"
+  expect outline(page.repeat(2))
+    == "!EURO 1.08; !STERLING 1.27; {heading}; 0412 Late 4.00; {heading}; 0412 Late 4.00"
+}
+
+test "rows that repeat a banner's amounts in another order are body, but for the page's last" {
+  expect outline("EURO 1.08\nSTERLING 1.27\n{ruled}STERLING 1.27\nEURO 1.08\n{ruled}")
+    == "!EURO 1.08; !STERLING 1.27; {heading}; STERLING 1.27; {heading}"
+}
+
+test "titles that have an amount are never body" {
+  page = "{Titles.rate.text}{row}{each("\x0c", "")}"
+  expect outline(page.repeat(2))
+    == "[ROOM,AT 8.25,TOTAL]; 0412 Late 4.00; [ROOM,AT 8.25,TOTAL]; 0412 Late 4.00"
+}
+
+// Each # is the page's number.
+table BannerLine | text: Str {
+  name           | "HARBOR HOTEL"
+  bold           | "   NIGHT AUDIT\r   NIGHT AUDIT"
+  underlined     | "GUEST LEDGER\r____________"
+  ruled_off      | "RUNWAY INN    JOURNAL\n---------------------"
+  time           | "Printed 07JAN27 03:1#"
+  page_number    | "AUDIT   PAGE #"
+  blank          | ""
+  exchange_rate  | "EURO 1.08"
+  dotted_rate    | "STERLING.....1.27"
+  mentions_total | "TOTAL ROOMS 212"
+  occupancy      | "TOTAL OCCUPANCY  87.50"
+}
+
+table Titles | text: Text {
+  ruled      | "{ruled}"
+  unbroken   | "{titles}\n========================\n"
+  underlined | "{titles}\r____  ____        ______\n"
+  total      | "ROOM  ITEM         TOTAL\n----  ----------  ------\n"
+  rate       | "ROOM  AT 8.25      TOTAL\n----  ----------  ------\n"
+}
+
+table BodyLine | text: Text {
+  entry        | "{row}"
+  more_text    | "{wrap}"
+  no_amount    | "0413  Upgrade\n"
+  subtotal     | "      Subtotal      4.00\n"
+  caption      | "BAR\rBAR\n"
+}
+
+table PageBreak | text: Str {
+  form_feed     | "\x0c"
+  padded        | "\n\n"
+  unbroken      | ""
+}
+
+type Banner = List<BannerLine> where it.size <= 8
+data Page { lines: List<BodyLine>, end: PageBreak }
+
+test "whatever a heading says, none of it is body when it's repeated" (
+  top: Banner,
+  style: Titles,
+  pages: List<Page>,
+) {
+  var stream = "", expected = List<Text>()
+  for index, page in pages {
+    stream.add(top.map(line => "{line.text.replace("#", "{index + 1}")}\n").join(""))
+    stream.add("{style.text}{page.lines.map(line => line.text).join("")}{page.end.text}")
+    expected.append(page.lines.map(line => print_line(line.text).text))
+  }
+
+  var paging = Pages(), body = List<Text>()
+  for printed in print_lines(stream) {
+    line = without_leaders(printed, []) else printed
+    paging.add(line, part => if part is :body(passed, _) { body.push(passed.text) })
+  }
+
+  expect body == expected
 }
