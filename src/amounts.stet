@@ -1,6 +1,8 @@
 // Reads the numbers in a report, as exact counts of cents.
 must not panic
 
+part proofs/amounts
+
 import ./buffer { smudge }
 
 const digits = ascii_set("0123456789")
@@ -11,19 +13,80 @@ const max_units = 9_999_999_999_999_999
 
 pub fn has_digit(text: [u8]) -> Bool { text.find_in(digits) is not none }
 
+// What a reader takes a figure to be worth, in cents. Only its digits and its point give its size,
+// and a minus sign, a parenthesis or the C of CR makes it a credit.
+pub spec fn face_value(text: [u8]) -> Int {
+  magnitude = numeral_value(numeral(text))
+  if is_credit(text) { -magnitude } else { magnitude }
+}
+
+spec fn is_credit(text: [u8]) -> Bool {
+  any byte in text { byte is '-' | '(' | 'C' }
+}
+
+spec fn numeral(text: [u8]) -> [u8] { text.filter(byte => byte is '0'..='9' | '.') }
+
+spec fn numeral_value(text: [u8]) -> Int {
+  point = text.find('.') else return value_of_digits(text, 10) * 100
+  places = text[point + 1..]
+  hundredths = value_of_digits(places, 10)
+  value_of_digits(text[..point], 10) * 100
+    + if places.size == 1 { hundredths * 10 } else { hundredths }
+}
+
+// The usual ways to print an amount. Others are read too, such as $ 1.5 DR.
+spec fn is_standard(text: [u8]) -> Bool {
+  size = text.size
+  is_unsigned(text)
+    or (text is ['$' | '-', ..] and is_unsigned(text[1..]))
+    or (text is [.., '-'] and is_unsigned(text[..size - 1]))
+    or (text is [.., 'C', 'R'] and is_unsigned(text[..size - 2]))
+    or (text is ['(', .., ')'] and is_unsigned(text[1..size - 1]))
+}
+
+spec fn is_unsigned(text: [u8]) -> Bool {
+  text is [.., '.', '0'..='9', '0'..='9'] and is_whole(text[..text.size - 3])
+}
+
+spec fn is_whole(text: [u8]) -> Bool {
+  is_ungrouped = every byte in text { byte is '0'..='9' }
+  is_grouped = every index, byte in text {
+    if (text.size - index) % 4 == 0 { byte == ',' } else { byte is '0'..='9' }
+  }
+
+  text is ['0'..='9', ..]
+    and (is_ungrouped or is_grouped)
+    and value_of_digits(numeral(text), 10) < 10_000_000_000_000_000
+}
+
 // Reads a number such as 3, 7.5, $1,234.50 or 12.00CR.
 pub fn cents(text: [u8]) -> Int? {
+  // No amount is read as anything but its face value.
+  claim if result is some(value) { value == face_value(text) }
+  claim if is_standard(text) { result is not none }
+
   if is_plainly_text(text) { return none }
   (is_negative, unsigned) = split_sign(text)
   (whole, fraction) = unsigned.cut('.')
+  prove if is_unsigned(unsigned) {
+    whole == unsigned[..unsigned.size - 3] and fraction == unsigned[unsigned.size - 2..]
+  }
+
   hundredths = if fraction is some(places) { try read_fraction(places) } else { 0 }
   units = if whole.is_empty() and fraction is not none { 0 } else { try read_units(whole) }
   magnitude = units * 100 + hundredths
+  proof joins_at_point(whole, fraction else [])
+  prove unsigned == if fraction is some(places) { whole + ['.'] + places } else { whole }
+  prove if fraction is some(places) { numeral(places) == places }
+  prove not is_credit(unsigned)
+  prove numeral_value(numeral(unsigned)) == magnitude
   if is_negative { -magnitude } else { magnitude }
 }
 
 // Whether the text has the shape of an amount with cents, even if it's too damaged to read.
 pub fn is_money(text: [u8]) -> Bool {
+  claim if is_standard(text) { result }
+
   if is_plainly_text(text) { return false }
   (_, unsigned) = split_sign(text)
   if unsigned.skip(0, money_characters) < unsigned.size { return false }
@@ -42,12 +105,27 @@ pub fn may_be_figure(text: [u8]) -> Bool {
 
 // Writes an amount as a spreadsheet reads one, as in -1234.50.
 pub fn plain(amount: i128) -> Text {
+  claim face_value(result) == amount
+
+  proof decimals_have_face_value(amount)
   sign = if amount < 0 { "-" } else { "" }
   "{sign}{(amount / 100).abs()}.{Int((amount % 100).abs()).zero_pad(2)}"
 }
 
+// Rewrites a cell as a plain number if it's an amount with cents.
+pub fn make_plain(edit cell: Text) {
+  claim face_value(cell) == face_value(old cell)
+  claim if not is_money(old cell) { cell == old cell }
+
+  if is_money(cell) and cents(cell) is some(value) { cell = plain(value) }
+}
+
 // Takes off the dollar sign, and at most one of the ways to mark a credit or a debit.
 fn split_sign(text: [u8]) -> (Bool, [u8]) {
+  claim numeral(result.1) == numeral(text)
+  claim is_credit(text) == (result.0 or is_credit(result.1))
+  claim if is_standard(text) { is_unsigned(result.1) }
+
   signed = without_dollar(text)
   (is_negative, unsigned) = match signed {
     ['-', ..] => (true, signed[1..])
@@ -58,10 +136,15 @@ fn split_sign(text: [u8]) -> (Bool, [u8]) {
     else => return (false, signed)
   }
 
+  prove numeral(unsigned) == numeral(signed)
+  prove is_credit(signed) == (is_negative or is_credit(unsigned))
+  proof trimming_keeps_value(unsigned)
   (is_negative, without_dollar(unsigned.trim()))
 }
 
 fn without_dollar(text: [u8]) -> [u8] {
+  claim numeral(result) == numeral(text) and is_credit(result) == is_credit(text)
+
   if text is ['$', ..] { text[1..].trim_start() } else { text }
 }
 
@@ -69,6 +152,13 @@ type Hundredths = Int where 0 <= it <= 99
 type Units = Int where 0 <= it <= max_units
 
 fn read_fraction(places: [u8]) -> Hundredths? {
+  claim if places is ['0'..='9', '0'..='9'] { result is not none }
+  claim if result is some(value) {
+    1 <= places.size <= 2
+      and (every byte in places { byte is '0'..='9' })
+      and value == value_of_digits(places, 10) * if places.size == 1 { 10 } else { 1 }
+  }
+
   match places {
     [tenths] => (try tenths.to_digit(10)) * 10
     [tenths, hundredths] => (try tenths.to_digit(10)) * 10 + try hundredths.to_digit(10)
@@ -78,10 +168,19 @@ fn read_fraction(places: [u8]) -> Hundredths? {
 
 // If there are commas, they have to mark off every three digits, so that 12,50 isn't read as 1250.
 fn read_units(whole: [u8]) -> Units? {
+  claim if is_whole(whole) { result is not none }
+  claim if result is some(units) {
+    units == value_of_digits(numeral(whole), 10) and every byte in whole { byte is '0'..='9' | ',' }
+  }
+
   if whole is [] | [',', ..] { return none }
   is_grouped = whole.has(',')
   var units: Units = 0
   for index, byte in whole {
+    invariant units == value_of_digits(numeral(whole[..index]), 10)
+    invariant every earlier in whole[..index] { earlier is '0'..='9' | ',' }
+
+    proof digits_only_add(whole, index + 1)
     if is_grouped and (whole.size - index) % 4 == 0 {
       if byte != ',' { return none }
     } else {

@@ -1,6 +1,6 @@
 // Turns the body's lines into rows. An entry is a line and the lines that it wraps onto, and it
 // stays open across a page heading.
-import ./amounts
+import ./amounts { face_value }
 import ./banners { has_money }
 import ./columns { Cell, Column }
 import ./labels { Label }
@@ -250,12 +250,18 @@ fn rejoin(edit text: Text, more: Str) {
 }
 
 fn Entries.close_entry(edit self, edit out: Output) {
-  if not @is_open { return }
-  @totals.add_row(@row[1..])
-  for edit text in @row[1..] {
-    if amounts.is_money(text) and amounts.cents(text) is some(cents) { text = amounts.plain(cents) }
+  // An entry is added up once and written once, and each of its cells keeps its printed value.
+  claim Totals.add_row.calls.size == Int(old @is_open)
+  claim Output.add_row.calls.size == Int(old @is_open)
+  claim before Totals.add_row(_, cells) { cells == (old @row)[1..] }
+  claim before Output.add_row(_, cells) {
+    cells.size == (old @row).size
+      and every index, cell in cells { face_value(cell) == face_value((old @row)[index]) }
   }
 
+  if not @is_open { return }
+  @totals.add_row(@row[1..])
+  for edit text in @row[1..] { amounts.make_plain(edit text) }
   out.add_row(@row)
   (@is_open, @can_wrap) = (false, false)
 }

@@ -1,5 +1,5 @@
 // Checks each figure on a total's line against the rows above it.
-import ./amounts { may_be_figure }
+import ./amounts { face_value, may_be_figure }
 import ./columns { Cell }
 import ./labels { Label }
 import ./line { Line, Place }
@@ -28,10 +28,29 @@ pub fn Totals.new(titles: [Text]) -> Totals {
   Totals { columns: titles.map(title => Column { title }) }
 }
 
+spec fn takes_in(before: Column, cell: Str, after: Column) -> Bool {
+  every level: Level {
+    (was, now) = (before.tallies.at(level), after.tallies.at(level))
+    if cell != "" and amounts.cents(cell) is none {
+      now.has_unreadable
+    } else {
+      now.sum == was.sum + face_value(cell) and now.has_unreadable == was.has_unreadable
+    }
+  }
+}
+
 pub fn Totals.add_row(edit self, cells: [Text]) {
   require cells.size == @columns.size
 
+  // At every level, a column's sum goes up by the face value of its cell, or is marked as unknown.
+  claim @columns.size == cells.size
+  claim every index, cell in cells { takes_in((old @columns)[index], cell, @columns[index]) }
+
   for index, text in cells {
+    invariant @columns.size == cells.size
+    invariant every later in index..cells.size { @columns[later] == (old @columns)[later] }
+    invariant every done in 0..index { takes_in((old @columns)[done], cells[done], @columns[done]) }
+
     if text == "" { continue }
     edit column = @columns[index]
     cents = amounts.cents(text)
