@@ -35,7 +35,7 @@ spec fn numeral_value(text: [u8]) -> Int {
 }
 
 // The usual ways to print an amount. Others are read too, such as $ 1.5 DR.
-spec fn is_standard(text: [u8]) -> Bool {
+pub spec fn is_standard(text: [u8]) -> Bool {
   size = text.size
   is_unsigned(text)
     or (text is ['$' | '-', ..] and is_unsigned(text[1..]))

@@ -2,7 +2,7 @@
 import ./entries { Entries }
 import ./leaders { without_leaders }
 import ./line { Line }
-import ./output { Output }
+import ./output { Output, keeps_alarm }
 import ./pages { Pages }
 import ./printer { Printer }
 
@@ -15,16 +15,22 @@ pub type Catcher {
 pub fn Catcher.new() -> Catcher { Catcher {} }
 
 pub fn Catcher.feed(edit self, bytes: [u8], edit out: Output) {
+  claim keeps_alarm(old out, out)
+
   @printer.feed(bytes, line => add_line(line, edit @pages, edit @entries, edit out))
 }
 
 pub fn Catcher.finish(edit self, edit out: Output) {
+  claim keeps_alarm(old out, out)
+
   @printer.finish(line => add_line(line, edit @pages, edit @entries, edit out))
   @entries.finish(edit out)
   out.finish()
 }
 
 fn add_line(line: Line, edit paging: Pages, edit body: Entries, edit out: Output) {
+  claim keeps_alarm(old out, out)
+
   if line.damage is some(damage) { out.add(:problem, line.place, damage.message) }
 
   // Amounts help to tell rows from headings, so they have to show before the columns are known.

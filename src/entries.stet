@@ -6,7 +6,7 @@ import ./columns { Cell, Column }
 import ./labels { Label }
 import ./leaders { without_leaders }
 import ./line { Line, is_aligned }
-import ./output { Output }
+import ./output { Output, keeps_alarm }
 import ./pages { Part, says_next_page }
 import ./sections { Caption, Pending }
 import ./spacing
@@ -34,6 +34,8 @@ pub type Entries {
 pub fn Entries.new() -> Entries { Entries {} }
 
 pub fn Entries.add(edit self, part: Part, edit out: Output) {
+  claim keeps_alarm(old out, out)
+
   if @footer.take() is some(held) and part is :body(_, _) {
     @add_line(held.line, held.follows_gap, edit out)
   }
@@ -87,6 +89,8 @@ fn leave_out(line: Line, edit out: Output) {
 }
 
 fn Entries.add_line(edit self, line: Line, follows_gap: Bool, edit out: Output) {
+  claim keeps_alarm(old out, out)
+
   if @columns.is_empty() {
     leave_out(line, edit out)
     return

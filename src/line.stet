@@ -52,7 +52,16 @@ pub data Line {
 
 // The text of the words from `first` up to `end`.
 pub fn Line.text_of(self, first: Size, end: Size) -> Str {
+  claim result == text_between(self, first, end)
+
   if first == end { "" } else { @text[@words[first].from..@words[end - 1].to] }
+}
+
+// The same for claims, where it's empty if there are no such words.
+pub spec fn text_between(line: Line, first: Int, end: Int) -> [u8] {
+  if first == end { return [] }
+  (some(left), some(right)) = (line.words.get(first), line.words.get(end - 1)) else return []
+  if left.from <= right.to <= line.text.size { line.text.bytes[left.from..right.to] } else { [] }
 }
 
 pub fn Line.word(self, index: Size) -> Str { @text_of(index, index + 1) }

@@ -6,7 +6,7 @@ import cli
 import io
 import system
 import ./catcher { Catcher }
-import ./output { Output }
+import ./output { Output, keeps_alarm }
 
 // Turns the bytes meant for the report printer into CSV rows, and checks each printed subtotal.
 // Exits with 1 if a subtotal differs or anything else needs a look.
@@ -24,6 +24,11 @@ fn write(text: Str) {
 }
 
 fn flush(edit out: Output) {
+  claim if succeeds { out.messages == "" }
+  claim if succeeds and (old out).messages != "" {
+    io.print_error((old out).messages.trim_end()) called
+  }
+
   write(out.take_rows())
   messages = out.take_messages()
   if messages != "" { io.print_error(messages.trim_end()) }
@@ -31,10 +36,23 @@ fn flush(edit out: Output) {
 
 // Returns true if a total differs, or anything else needs a look.
 fn run(options: Options) -> Bool {
+  claim if succeeds {
+    result == (Output.add(finding: :differs) called or Output.add(finding: :problem) called)
+  }
+
+  // Every message is printed: there's one Output, and only `flush` empties it.
+  claim Output.new.calls.size <= 1
+  claim never uses Output.take_messages except [flush]
+  claim if succeeds {
+    after Output.add returned _ { flush returned _ }
+  }
+
   var catching = Catcher(), out = Output()
   var input = io.reader_or_stdin(options.file?.path()) catch e { fail Failure.read_failed("{e}") }
   if options.bom { write("\u{feff}") }
   while (input.fill(1) catch e { fail Failure.read_failed("{e}") }) > 0 {
+    invariant keeps_alarm(Output(), out)
+
     catching.feed(input.buffered(), edit out)
     input.skip(input.buffered().size)
     flush(edit out)
@@ -50,6 +68,10 @@ fn report_error(exit_code: u8, message: Str) -> u8 {
 }
 
 fn main() -> u8 {
+  claim if run returned true { result == 1 }
+  claim if run returned false { result == 0 }
+  claim if run failed { result >= 2 }
+
   options = cli.read<Options>("catcher") catch e { return cli.report(e) }
   needs_a_look = run(options) catch failure {
     return match failure {

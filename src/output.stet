@@ -11,11 +11,28 @@ pub table Finding | tag: Str  | needs_a_look: Bool {
 
 pub type Output {
   sheet: csv.Writer = csv.Writer.for_people(',', line_ending: :lf),
-  messages: Text = "",
+  pub readonly messages: Text = "",
   table_count: Int = 0,
   row_count: Int = 0,
   counts: [Int; 4] = [0; 4],  // Of each kind of finding.
   pub readonly needs_a_look: Bool = false,
+}
+  // The summary counts a difference or a problem exactly when the command will fail.
+  claim @needs_a_look == (@counts[Int(Finding.differs)] + @counts[Int(Finding.problem)] > 0)
+  claim every count in @counts { count >= 0 }
+
+  // Nothing that's been found is taken back.
+  claim every method {
+    if old @needs_a_look { @needs_a_look }
+  }
+  claim every method except [take_messages] { @messages.starts_with(old @messages) }
+
+// Whether all that needed a look, before a call or during it, still does.
+pub spec fn keeps_alarm(before: Output, after: Output) -> Bool {
+  is_raised = before.needs_a_look
+    or Output.add(finding: :differs) called
+    or Output.add(finding: :problem) called
+  after.needs_a_look == is_raised
 }
 
 pub fn Output.new() -> Output { Output {} }
@@ -32,6 +49,12 @@ pub fn Output.add_row(edit self, cells: [Text]) {
 }
 
 pub fn Output.add(edit self, finding: Finding, place: Place?, message: Str) {
+  claim @needs_a_look == (old @needs_a_look or finding is :differs | :problem)
+  claim @messages.ends_with("{message}\n")
+  claim if finding is :differs and place is some(at) {
+    @messages == "{old @messages}DIFFERS page {at.page}, line {at.line}: {message}\n"
+  }
+
   location = if place is some(known) { "{known}: " } else { "" }
   @messages.add("{finding.tag} {location}{message}\n")
   @counts[Int(finding)] += 1
@@ -53,4 +76,9 @@ pub fn Output.finish(edit self) {
 
 // These return what's been added since they were last called.
 pub fn Output.take_rows(edit self) -> Text { @sheet.take_text() }
-pub fn Output.take_messages(edit self) -> Text { replace(edit @messages, "") }
+
+pub fn Output.take_messages(edit self) -> Text {
+  claim result == old @messages and @messages == ""
+
+  replace(edit @messages, "")
+}

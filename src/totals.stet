@@ -2,9 +2,9 @@
 import ./amounts { face_value, may_be_figure }
 import ./columns { Cell }
 import ./labels { Label }
-import ./line { Line, Place }
-import ./output { Output }
-import ./tallies { Level, Tallies }
+import ./line { Line, Place, text_between }
+import ./output { Finding, Output, keeps_alarm }
+import ./tallies { Level, Tallies, Tally }
 
 type Column {
   title: Text,
@@ -69,10 +69,26 @@ pub fn Totals.restart(edit self, level: Level) {
   @row_counts[..Int(level) + 1].fill(0)
 }
 
+// The cell is an amount with cents, and the label doesn't end in it.
+spec fn is_amount_apart(line: Line, cell: Cell, label: Label) -> Bool {
+  not (cell.first < label.end <= cell.end)
+    and amounts.is_standard(text_between(line, cell.first, cell.end))
+}
+
 // Returns the words of each cell that are a figure to check. Those before them are the label's.
 fn Totals.figures(self, line: Line, cells: [Cell], label: Label) -> List<Cell> {
+  claim result.size == cells.size
+  claim every index, cell in cells {
+    if is_amount_apart(line, cell, label) { result[index] == cell }
+  }
+
   var figures = List<Cell>()
   for index, cell in cells {
+    invariant figures.size == index
+    invariant every done in 0..index {
+      if is_amount_apart(line, cells[done], label) { figures[done] == cells[done] }
+    }
+
     column = @columns[index]
     text = line.text_of(cell.first, cell.end)
     may_hold_numbers = column.has_numbers or column.is_blank
@@ -94,6 +110,13 @@ fn Totals.figures(self, line: Line, cells: [Cell], label: Label) -> List<Cell> {
 }
 
 // `is_after_caption` says that the total's section has a name but no rows.
+fn Totals.level_of(self, label: Label, is_after_caption: Bool) -> Level {
+  claim if label.level != :total { result == label.level }
+
+  sums_totals = label.level == :total and @row_counts[Int(Level.total)] == 0
+  if sums_totals and not is_after_caption { :total_of_totals } else { label.level }
+}
+
 pub fn Totals.check(
   edit self,
   line: Line,
@@ -102,14 +125,32 @@ pub fn Totals.check(
   is_after_caption: Bool,
   edit out: Output,
 ) {
-  sums_totals = label.level == :total and @row_counts[Int(Level.total)] == 0
-  level = if sums_totals and not is_after_caption { :total_of_totals } else { label.level }
+  claim keeps_alarm(old out, out)
+
+  // An amount that isn't the sum of the rows in its column is a failure.
+  claim every index, cell in cells {
+    if is_amount_apart(line, cell, label) and index < (old @columns).size {
+      tally = (old @columns)[index].tallies.at((old self).level_of(label, is_after_caption))
+      out.needs_a_look or face_value(text_between(line, cell.first, cell.end)) == tally.sum
+    }
+  }
+
+  level = @level_of(label, is_after_caption)
   figures = @figures(line, cells, label)
   if figures.all(figure => figure.first == figure.end) {
     out.add(:problem, line.place, "a total has no figure under a column of numbers: {line.text}")
   } else {
     name = name_of(line, figures)
     for index, figure in figures {
+      invariant keeps_alarm(old out, out)
+      invariant every done in 0..index {
+        if is_amount_apart(line, cells[done], label) and done < @columns.size {
+          out.needs_a_look
+            or face_value(text_between(line, cells[done].first, cells[done].end))
+              == @columns[done].tallies.at(level).sum
+        }
+      }
+
       printed = line.text_of(figure.first, figure.end)
       @check_column(index, level, printed, name, line.place, edit out)
     }
@@ -134,6 +175,11 @@ fn name_of(line: Line, figures: [Cell]) -> Text {
   if parts.is_empty() { "(no label)" } else { parts.join(" ") }
 }
 
+spec fn finding_for(tally: Tally, printed: Str) -> Finding {
+  if tally.has_unreadable or amounts.cents(printed) is none { return :problem }
+  if face_value(printed) == tally.sum { :agrees } else { :differs }
+}
+
 fn Totals.check_column(
   self,
   index: Size,
@@ -143,6 +189,15 @@ fn Totals.check_column(
   place: Place,
   edit out: Output,
 ) {
+  claim keeps_alarm(old out, out)
+
+  // A figure gets one message. It says OK only if the figure's face value is the sum of the rows.
+  claim if printed != "" { Output.add.calls.size == 1 }
+  claim before Output.add(_, finding, at, _) {
+    at == place
+      and (printed == "" or finding == finding_for(@columns[index].tallies.at(level), printed))
+  }
+
   column = @columns[index]
   tally = column.tallies.at(level)
   if printed == "" and (not column.has_money or tally.sum == 0) { return }
