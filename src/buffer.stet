@@ -66,7 +66,12 @@ spec fn is_same_mark(before: Mark, after: Mark) -> Bool {
 }
 
 // The layer's marks from left to right, with empty slots among them.
-pub fn Layer.marks(self) -> [Mark] { @slots[..@used] }
+pub fn Layer.marks(self) -> [Mark] {
+  claim result.is_prefix_of(@slots)
+  claim every slot in result.size..slot_count { @slots[slot].byte == 0 }
+
+  @slots[..@used]
+}
 
 // Finds a mark within reach of a position, and prefers one of the same character.
 fn Layer.find_near(self, byte: u8, left: Dot) -> Slot? {
@@ -142,6 +147,11 @@ pub inline fn Buffer.strike(edit self, byte: u8, left: Dot, width: Width) -> Boo
 }
 
 pub fn Buffer.clear(edit self) {
+  // Nothing is left to show through on the next line.
+  claim every slot in 0..slot_count {
+    @text.slots[slot].byte == 0 and @underscores.slots[slot].byte == 0
+  }
+
   @text.clear()
   @underscores.clear()
 }

@@ -30,6 +30,7 @@ pub fn Catcher.finish(edit self, edit out: Output) {
 
 fn add_line(line: Line, edit paging: Pages, edit body: Entries, edit out: Output) {
   claim keeps_alarm(old out, out)
+  claim if line.damage is not none { Output.add(_, :problem, line.place) called }
 
   if line.damage is some(damage) { out.add(:problem, line.place, damage.message) }
 

@@ -1,4 +1,6 @@
 // A printed line as a reader sees it: words at positions, and the underlines beneath them.
+part proofs/line
+
 import ./buffer { Buffer, Mark, reach }
 
 // A stretch of a line, in dots. `right` is just past its end.
@@ -50,6 +52,45 @@ pub data Line {
   ends_page: Bool = false,
 }
 
+// The words take in the whole text, in order, and the runs of dots are where they say.
+pub spec fn is_sound(line: Line) -> Bool {
+  covers(line.words, line.text) and are_dots(line.dot_runs, line.text)
+}
+
+spec fn covers(words: [Word], text: [u8]) -> Bool {
+  are_chained(words, text) and text.size == (words.last()?.to else 0)
+}
+
+spec fn are_chained(words: [Word], text: [u8]) -> Bool {
+  (every word in words { word.from <= word.to <= text.size })
+    and (words.is_empty() or words[0].from == 0)
+    and every index in 1..words.size {
+      words[index].from == words[index - 1].to + 1 and text.get(words[index - 1].to) == ' '
+    }
+}
+
+spec fn are_dots(runs: [DotRun], text: [u8]) -> Bool {
+  (every run in runs { is_dot_run(text, run.from, run.to) }) and every later in 0..runs.size {
+    every earlier in 0..later { runs[earlier].to < runs[later].from }
+  }
+}
+
+spec fn is_dot_run(text: [u8], from: Int, to: Int) -> Bool {
+  0 <= from
+    and from + 3 <= to < text.size
+    and text[to] != '.'
+    and every at in from..to { text[at] == '.' }
+}
+
+// Spaces and underscores stand for gaps, and all else was struck.
+pub spec fn ink(text: [u8]) -> [u8] { text.filter(byte => byte != ' ' and byte != '_') }
+
+spec fn characters(marks: [Mark]) -> [u8] { marks.flat_map(mark => character(mark.byte)) }
+
+spec fn character(byte: u8) -> [u8] {
+  if byte == 0 { [] } else { "{Char(byte)}".bytes }
+}
+
 // The text of the words from `first` up to `end`.
 pub fn Line.text_of(self, first: Size, end: Size) -> Str {
   claim result == text_between(self, first, end)
@@ -89,13 +130,26 @@ pub fn Line.note(edit self, damage: Damage) {
 
 // Replaces the words and underlines with the buffer's, and reuses their memory.
 pub fn Line.read(edit self, struck: Buffer) {
+  // Each character in the buffer is read once, in its order, and is in one word.
+  claim ink(@text) == ink(characters(struck.text.marks()))
+  claim is_sound(self)
+  claim if old @damage is not none { @damage == old @damage }
+
   @read_underlines(struck.underscores.marks())
   @text.clear()
   @words.clear()
   @dot_runs.clear()
 
   var previous = Mark {}, dots_left = 0
-  for mark in struck.text.marks() {
+  marks = struck.text.marks()
+  for index, mark in marks {
+    invariant ink(@text) == ink(characters(marks[..index]))
+    invariant are_chained(@words, @text) and are_dots(@dot_runs, @text)
+    invariant (previous.byte == 0) == @words.is_empty()
+    invariant if previous.byte == 0 { @text == "" }
+    invariant if old @damage is not none { @damage == old @damage }
+
+    proof reads_one_more(marks, index)
     if mark.byte == 0 { continue }
     gap = Int(mark.left) - previous.right()
     if previous.byte == 0 {
@@ -106,6 +160,9 @@ pub fn Line.read(edit self, struck: Buffer) {
       @note(:crowded)
     }
 
+    prove ink(@text) == ink(characters(marks[..index]))
+    prove are_dots(@dot_runs, @text)
+    spec (text, runs) = (@text.bytes, @dot_runs)
     if previous.byte == '.' {
       if not @text.ends_with("..") { dots_left = previous.left }
       if mark.byte != '.' and @text.ends_with("...") { @add_dot_run(dots_left, mark) }
@@ -113,6 +170,13 @@ pub fn Line.read(edit self, struck: Buffer) {
 
     // Latin-1 has the same numbers as Unicode.
     if mark.byte < 0x80 { @text.push(mark.byte) } else { @text.push_char(Char(mark.byte)) }
+    prove @text == text + character(mark.byte)
+    prove ink(@text) == ink(text) + ink(character(mark.byte))
+    proof dots_stay(runs, text, character(mark.byte))
+    proof if @dot_runs.size > runs.size {
+      finds_dots(runs, text, character(mark.byte), @dot_runs[runs.size])
+    }
+
     previous = mark
   }
 
@@ -134,6 +198,8 @@ fn Line.read_underlines(edit self, underscores: [Mark]) {
 // Underscores that just fill the gap between two characters are part of a word, as in NO_SHOW. Any
 // other gap ends the word.
 fn Line.cross_gap(edit self, before: Mark, after: Mark) {
+  claim @text.starts_with(old @text) and ink(@text) == ink(old @text)
+
   gap = Int(after.left) - before.right()
   filler = @underlines.find_where(run => {
     is_aligned(run.left, before.right()) and is_aligned(run.right, after.left)

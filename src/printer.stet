@@ -70,6 +70,9 @@ pub fn Printer.finish<E>(edit self, on_line: fn(Line) fails E) {
 }
 
 inline fn Printer.print(edit self, byte: u8) {
+  // A character is struck cleanly where the head was, or else its line is marked as damaged.
+  claim @line.damage is not none or Buffer.strike(_, byte, old @head, old @width) returned true
+
   if @head + @width > carriage {
     @line.note(:off_carriage)
     return
