@@ -1,15 +1,27 @@
 // A leader is a run of dots that leads up to an amount. It counts as blank space.
 import ./amounts
 import ./columns { Column }
-import ./line { DotRun, Line }
+import ./line { DotRun, Line, is_sound, undotted }
 
 // Returns the line without its leaders, if it has any. With no columns, it finds just those that
 // come before an amount with cents.
 pub inline fn without_leaders(line: Line, layout: [Column]) -> Line? {
+  claim if is_sound(line) and result is some(blanked) {
+    is_sound(blanked)
+      and undotted(blanked.text) == undotted(line.text)
+      and blanked.place == line.place
+  }
+
   if not line.dot_runs.any(run => is_leader(line, run, layout)) { return none }
 
   var blanked = copy line
   for index, run in reverse line.dot_runs {
+    invariant if is_sound(line) {
+      is_sound(blanked) and undotted(blanked.text) == undotted(line.text)
+    }
+
+    invariant blanked.place == line.place
+
     if is_leader(line, run, layout) { blanked.blank_out(index) }
   }
 

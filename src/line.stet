@@ -247,10 +247,29 @@ pub fn Line.word_with(self, run: DotRun) -> Size {
   @words.partition_point(word => word.to <= run.from)
 }
 
+// The text with a run of dots taken out, or with one space in its place.
+spec fn is_blanked(before: [u8], run: DotRun, after: [u8]) -> Bool {
+  is_dot_run(before, run.from, run.to)
+    and (after == before[..run.from] + before[run.to..]
+      or after == before[..run.from] + [' '] + before[run.to..])
+}
+
+pub spec fn undotted(text: [u8]) -> [u8] { text.filter(byte => byte != ' ' and byte != '.') }
+
 // Leaves the line as if one of its runs of dots had been spaces.
 pub fn Line.blank_out(edit self, run_index: Size) {
+  require run_index < @dot_runs.size
+
+  // Just that run goes, so no digit does, and nor does a point that stands alone.
+  claim if is_sound(old self) { is_blanked(old @text, (old @dot_runs)[run_index], @text) }
+  claim if is_sound(old self) { undotted(@text) == undotted(old @text) }
+  claim if is_sound(old self) { is_sound(self) }
+  claim @place == old @place
+
   run = @dot_runs.remove(run_index)
   var index = @word_with(run), gap = ""
+  spec home = index
+  proof if is_sound(old self) { holds_run(old @words, @text, run, home) }
   if @words[index].from < run.from {
     var before = @words[index]
     (before.span.right, before.to) = (run.span.left, run.from)
@@ -264,8 +283,15 @@ pub fn Line.blank_out(edit self, run_index: Size) {
 
   @text = "{@text[..run.from]}{gap}{@text[run.to..]}"
   shift = run.to - run.from - gap.size
+  spec (words, runs) = (@words, @dot_runs)
   for edit word in @words[index..] { (word.from, word.to) = (word.from - shift, word.to - shift) }
   for edit dots in @dot_runs[run_index..] {
     (dots.from, dots.to) = (dots.from - shift, dots.to - shift)
+  }
+
+  proof if is_sound(old self) {
+    blanking_keeps_ink(old @text, run, @text)
+    words_follow(old @words, old @text, run, home, gap, @words)
+    runs_follow(old @dot_runs, old @text, run_index, gap, @dot_runs)
   }
 }

@@ -240,6 +240,12 @@ test "other dots stay as printed" {
   expect csv.rows(caught.rows, ',')[1] == ["", "0412", "LI", text, "1.00"]
 }
 
+test "dots that are part of the text stay, to the right of dots that don't" {
+  entry = "0412  LI....9.00  gate...12 so...far................1.00"
+  expect catch_all("{wide_heading}{entry}").rows.lines()[1]
+    == ",0412,LI 9.00,gate...12 so...far,1.00"
+}
+
 test "dots stay in a caption or a name that only spills into the next column" {
   entry = wide_line("0412  LI..........2 nights", "1.00")
   expect catch_all("{wide_heading}FLOOR...2\n{entry}").rows.lines()[1]
