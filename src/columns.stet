@@ -71,21 +71,42 @@ fn most_covered(columns: [Column], span: Span) -> Size? {
   best
 }
 
+// Each cell starts where the one before it ends.
+spec fn are_adjacent(cells: [Cell]) -> Bool {
+  every index, cell in cells {
+    cell.first <= cell.end and cell.first == end_of(cells[..index])
+  }
+}
+
+spec fn end_of(cells: [Cell]) -> Int { cells.last()?.end else 0 }
+
 // Fills `cells` with one for each column. Every word goes into exactly one of them.
 pub fn cut(line: Line, columns: [Column], edit cells: List<Cell>) {
   require columns.size > 0
+  claim cells.size == columns.size and cells[cells.size - 1].end == line.words.size
+  claim are_adjacent(cells)
 
   cells.clear()
   var first: Size = 0
   for index in 0..line.words.size {
+    invariant are_adjacent(cells) and first == end_of(cells) <= index and cells.size < columns.size
+
     ahead = columns_ahead(line, index, columns[cells.size..])
-    for _ in 0..ahead {
+    spec filled = cells.size
+    for step in 0..ahead {
+      invariant are_adjacent(cells)
+        and first == end_of(cells) <= index
+        and cells.size == filled + step
+
       cells.push(Cell { first, end: index })
       first = index
     }
   }
 
   while cells.size < columns.size {
+    invariant are_adjacent(cells) and first == end_of(cells) <= line.words.size
+    invariant cells.size < columns.size or (cells.size == columns.size and first == line.words.size)
+
     cells.push(Cell { first, end: line.words.size })
     first = line.words.size
   }
@@ -93,6 +114,8 @@ pub fn cut(line: Line, columns: [Column], edit cells: List<Cell>) {
 
 // Which of the columns a word belongs to, where the first is that of the word before it.
 fn columns_ahead(line: Line, index: Size, columns: [Column]) -> Size {
+  claim result == 0 or result < columns.size
+
   word = line.words[index]
   if columns.find_where(column => is_aligned(column.span.left, word.span.left)) is some(started) {
     return started

@@ -5,7 +5,7 @@ import ./banners { has_money }
 import ./columns { Cell, Column }
 import ./labels { Label }
 import ./leaders { without_leaders }
-import ./line { Line, is_aligned }
+import ./line { Line, is_aligned, text_between }
 import ./output { Output, keeps_alarm }
 import ./pages { Part, says_next_page }
 import ./sections { Caption, Pending }
@@ -240,13 +240,41 @@ fn Entries.open_entry(edit self, line: Line) {
 }
 
 fn Entries.extend_entry(edit self, line: Line) {
+  // Each of the line's cells is added to its own column of the row.
+  claim @row.size == (old @row).size
+  claim every column, cell in old @cells {
+    column + 1 < @row.size
+      and is_rejoined(
+        (old @row)[column + 1],
+        text_between(line, cell.first, cell.end),
+        @row[column + 1],
+      )
+  }
+
   for column, cell in @cells {
+    invariant @row.size == (old @row).size
+    invariant every later in column + 1..@row.size { @row[later] == (old @row)[later] }
+    invariant every done, earlier in @cells[..column] {
+      done + 1 < @row.size
+        and is_rejoined(
+          (old @row)[done + 1],
+          text_between(line, earlier.first, earlier.end),
+          @row[done + 1],
+        )
+    }
+
     rejoin(edit @row[column + 1], line.text_of(cell.first, cell.end))
   }
 }
 
+spec fn is_rejoined(before: [u8], more: [u8], after: [u8]) -> Bool {
+  after == before + more or after == before + [' '] + more
+}
+
 // A word that was broken at its hyphen is joined without a space.
 fn rejoin(edit text: Text, more: Str) {
+  claim is_rejoined(old text, more, text)
+
   if more == "" { return }
   is_broken = text.bytes is [.., before, '-'] and before != ' '
   if text != "" and not is_broken { text.push(' ') }

@@ -1,6 +1,6 @@
 // Closes up words that are printed with a space between their letters, as in S U B T O T A L.
 import ./buffer { reach }
-import ./line { Line, Word }
+import ./line { Line, Word, ink, is_sound, takes_one_more, text_between }
 
 const letters = ascii_set_where(c => c is 'A'..='Z' | 'a'..='z')
 const not_in_words = ascii_set_where(c => not (c is 'A'..='Z' | 'a'..='z' | '-'))
@@ -10,8 +10,18 @@ const max_word_gap = 3
 
 // Returns the line as it would read with each spaced-out word and phrase closed up.
 pub fn close_up(line: Line) -> Line {
+  claim if is_sound(line) { is_sound(result) and ink(result.text) == ink(line.text) }
+  claim result.place == line.place
+
   var closed = Line { place: line.place }
   for index, word in line.words {
+    invariant closed.place == line.place and closed.dot_runs.is_empty()
+    invariant closed.words.is_empty() == (index == 0)
+    invariant if is_sound(line) {
+      is_sound(closed) and ink(closed.text) == ink(text_between(line, 0, index))
+    }
+
+    proof if is_sound(line) { takes_one_more(line, index) }
     if index > 0 and continues_word(line, index, closed.word(closed.words.size - 1)) {
       closed.text.add(line.word(index))
       edit last = closed.words[closed.words.size - 1]

@@ -110,3 +110,14 @@ proof fn runs_follow(runs: [DotRun], text: [u8], gone: Int, gap: [u8], moved: [D
     prove every at in moved[index].from..=moved[index].to { blanked[at] == text[at + shift] }
   }
 }
+
+pub proof fn takes_one_more(line: Line, index: Int) {
+  require is_sound(line), 0 <= index < line.words.size
+  claim ink(text_between(line, 0, index + 1))
+    == ink(text_between(line, 0, index)) + ink(text_between(line, index, index + 1))
+
+  prove if index > 0 {
+    text_between(line, 0, index + 1)
+      == text_between(line, 0, index) + [' '] + text_between(line, index, index + 1)
+  }
+}
