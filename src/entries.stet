@@ -36,6 +36,11 @@ pub fn Entries.new() -> Entries { Entries {} }
 pub fn Entries.add(edit self, part: Part, edit out: Output) {
   claim keeps_alarm(old out, out)
 
+  // An amount that's left out of the body is reported at its line.
+  claim if part is :stray(line) and has_money(line) { Output.add(_, :problem, line.place) called }
+  claim if part is :in_heading(line) { Output.add(_, :note, line.place) called }
+  claim if part is :body(line, _) and not says_next_page(line) { Entries.add_line(_, line) called }
+
   if @footer.take() is some(held) and part is :body(_, _) {
     @add_line(held.line, held.follows_gap, edit out)
   }
@@ -90,6 +95,13 @@ fn leave_out(line: Line, edit out: Output) {
 
 fn Entries.add_line(edit self, line: Line, follows_gap: Bool, edit out: Output) {
   claim keeps_alarm(old out, out)
+
+  // Once its leaders are gone, a line with an amount joins a row, is checked or is reported.
+  claim if has_money(line) and without_leaders(line, old @columns) is none {
+    Entries.extend_entry(_, line) called
+      or Totals.check called
+      or Output.add(_, :problem, line.place) called
+  }
 
   if @columns.is_empty() {
     leave_out(line, edit out)

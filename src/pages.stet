@@ -39,6 +39,34 @@ pub type Pages {
   columns: List<Column> = [],
   is_below_titles: Bool = false,
 }
+  // No line with an amount is dropped while it's held.
+  claim every method {
+    every held in old @held {
+      if must_be_kept(held.line) { is_kept(self, held.line) }
+    }
+  }
+
+spec fn must_be_kept(line: Line) -> Bool { has_money(line) and not says_next_page(line) }
+
+spec fn is_held(pages: Pages, line: Line) -> Bool {
+  any held in pages.held { held.line == line }
+}
+
+spec fn is_handed_on(line: Line) -> Bool {
+  any hand_on(part, _) returned _ { carries(part, line) }
+}
+
+spec fn carries(part: Part, line: Line) -> Bool {
+  match part {
+    :body(carried, _) | :stray(carried) | :in_heading(carried) => carried == line
+    :page_break | :foot | :titles(_) => false
+  }
+}
+
+spec fn is_kept(pages: Pages, line: Line) -> Bool { is_held(pages, line) or is_handed_on(line) }
+
+// Every part that has a line goes through here, since a claim can't name a closure's calls.
+inline fn hand_on(part: Part, on_part: fn(Part)) { on_part(part) }
 
 // This is a footer wherever it's a page's last line of text, even straight under an entry.
 pub fn says_next_page(line: Line) -> Bool {
@@ -48,6 +76,10 @@ pub fn says_next_page(line: Line) -> Bool {
 pub fn Pages.new() -> Pages { Pages {} }
 
 pub fn Pages.add(edit self, line: Line, on_part: fn(Part)) {
+  // A line with an amount is handed on, by the end of its page at the latest.
+  claim if must_be_kept(line) and columns.rule_runs(line) is none { is_kept(self, line) }
+  claim if line.ends_page { @held.is_empty() }
+
   is_below_titles = replace(edit @is_below_titles, false)
   runs = columns.rule_runs(line)
   if runs is some(rule) {
@@ -73,7 +105,20 @@ fn Pages.feed_form(edit self, on_part: fn(Part)) {
   @has_form_feed = true
 }
 
+spec fn repeats_heading(pages: Pages, line: Line) -> Bool {
+  line.text == pages.titles.text or (pages.banners.has(line) and not has_money(line))
+}
+
 fn Pages.add_text(edit self, line: Line, on_part: fn(Part)) {
+  claim if must_be_kept(line) { is_kept(self, line) }
+
+  // A line that repeats the heading isn't passed on as body, or held to be passed on later.
+  claim if repeats_heading(old self, line) {
+    (every held in @held { is_held(old self, held.line) }) and every hand_on(part, _) returned _ {
+      if part is :body(body, _) { is_held(old self, body) }
+    }
+  }
+
   is_money = has_money(line)
   if (not is_money or line.text == @titles.text) and @titles_in(line) is some(found) {
     @drop_repeated_amount(on_part)
@@ -90,14 +135,14 @@ fn Pages.add_text(edit self, line: Line, on_part: fn(Part)) {
       @drop_footer()
     }
 
-    if is_money { on_part(:in_heading(line)) }
+    if is_money { hand_on(:in_heading(line), on_part) }
     @banners.learn(line)
   } else if @is_at_top {
     @hold_at_top(line, is_money, on_part)
   } else {
     if not @continues_repeated_amount(line) { @release(on_part) }
     if is_money and not @banners.has(line) {
-      on_part(:body(line, @follows_gap))
+      hand_on(:body(line, @follows_gap), on_part)
     } else {
       @hold(line)
     }
@@ -123,9 +168,12 @@ fn Pages.continues_repeated_amount(self, line: Line) -> Bool {
 }
 
 fn Pages.drop_repeated_amount(edit self, on_part: fn(Part)) {
+  claim @held == old @held or @held.is_empty()
+  claim every hand_on(part, _) returned _ { part is :in_heading(_) }
+
   if not @holds_repeated_amount() { return }
   for held in @held {
-    if has_money(held.line) { on_part(:in_heading(held.line)) }
+    if has_money(held.line) { hand_on(:in_heading(held.line), on_part) }
   }
 
   @held.clear()
@@ -147,7 +195,7 @@ fn Pages.hold_at_top(edit self, line: Line, is_money: Bool, on_part: fn(Part)) {
     // A capture can start anywhere, so keep looking for the first heading.
     if is_too_deep {
       oldest = @held.remove(0)
-      on_part(:body(oldest.line, oldest.follows_gap))
+      hand_on(:body(oldest.line, oldest.follows_gap), on_part)
     }
   } else if is_too_deep or (is_money and labels.mentions_total(line)) {
     latest = if is_money { none } else { @held.pop() }  // A rule may yet show that it's titles.
@@ -159,7 +207,7 @@ fn Pages.hold_at_top(edit self, line: Line, is_money: Bool, on_part: fn(Part)) {
 
 // The held lines turned out to be body.
 fn Pages.release(edit self, on_part: fn(Part)) {
-  for held in @held { on_part(:body(held.line, held.follows_gap)) }
+  for held in @held { hand_on(:body(held.line, held.follows_gap), on_part) }
   @held.clear()
 }
 
@@ -212,8 +260,10 @@ fn Pages.are_titles(self, line: Line, found: [Column], is_set_apart: Bool) -> Bo
 }
 
 fn Pages.take_heading(edit self, titles: Line, take found: List<Column>, on_part: fn(Part)) {
+  claim if has_money(titles) { is_handed_on(titles) }
+
   if @is_at_top { @take_banner(on_part) } else { @release(on_part) }
-  if has_money(titles) { on_part(:in_heading(titles)) }
+  if has_money(titles) { hand_on(:in_heading(titles), on_part) }
   @is_at_top = false
   @titles = titles
   @set_columns(found, on_part)
@@ -229,7 +279,7 @@ fn Pages.take_banner(edit self, on_part: fn(Part)) {
   var may_be_wrapped = false
   for held in @held {
     is_money = has_money(held.line)
-    if is_money { on_part(:stray(held.line)) }
+    if is_money { hand_on(:stray(held.line), on_part) }
     may_be_wrapped = is_money or (may_be_wrapped and not held.follows_gap)
     if may_be_wrapped and not is_money {
       @below_amounts.learn(held.line)
