@@ -103,6 +103,15 @@ fn Entries.add_line(edit self, line: Line, follows_gap: Bool, edit out: Output) 
       or Output.add(_, :problem, line.place) called
   }
 
+  // If it starts with SUBTOTAL and has a digit, it's checked and joins no row, wherever it is.
+  claim if labels.starts_with_subtotal(line)
+      and has_money(line)
+      and amounts.has_digit(line.text)
+      and not (old @columns).is_empty()
+      and without_leaders(line, old @columns) is none {
+    Totals.check called and Entries.extend_entry never called
+  }
+
   if @columns.is_empty() {
     leave_out(line, edit out)
     return

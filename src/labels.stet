@@ -4,7 +4,7 @@
 // reported as differing, but a total that's mistaken for an entry would go unchecked.
 import ./amounts
 import ./banners { has_money }
-import ./line { Line }
+import ./line { Line, text_between }
 import ./tallies { Level }
 
 const letters = ascii_set_where(c => c is 'A'..='Z' | 'a'..='z')
@@ -16,12 +16,28 @@ pub data Label {
   is_alone: Bool,  // Its phrase says nothing else.
 }
 
+pub spec fn starts_with_subtotal(line: Line) -> Bool {
+  word = text_between(line, 0, 1)
+  word == "SUBTOTAL" or word == "Subtotal" or word == "subtotal"
+}
+
 // `is_ruled_off` says that a rule or a blank line lies between this line and the rows above it.
 pub fn label_in(line: Line, is_ruled_off: Bool) -> Label? {
+  claim if starts_with_subtotal(line) { result?.level == :subtotal }
+
+  prove if starts_with_subtotal(line) {
+    appears_at(line.text, "OTAL", line.words[0].from + 4)
+      or appears_at(line.text, "otal", line.words[0].from + 4)
+  }
+
   if not may_say_total(line.text) { return none }
 
-  for (first, end) in line.phrases() {
+  for phrase, (first, end) in line.phrases() {
+    invariant phrase == 0 or not starts_with_subtotal(line)
+
     for index in first..end {
+      invariant index == 0 or not starts_with_subtotal(line)
+
       (level, start) = level_at(line, first, index) else continue
       opens = not has_words(line, first, start)
       closes = not has_words(line, index + 1, end)
@@ -57,6 +73,8 @@ pub fn mentions_total(line: Line) -> Bool {
 
 // Returns the level that a word names, and the first word of that name.
 fn level_at(line: Line, first: Size, index: Size) -> (Level, Size)? {
+  claim if index == 0 and starts_with_subtotal(line) { result == (Level.subtotal, 0) }
+
   before = if index > first { bare(line.word(index - 1)) } else { "" }
   match bare(line.word(index)).trim_suffix("S") {
     "SUBTOTAL" | "SUB-TOTAL" => (:subtotal, index)
@@ -68,6 +86,8 @@ fn level_at(line: Line, first: Size, index: Size) -> (Level, Size)? {
 }
 
 fn bare(word: Str) -> Text {
+  claim if word == "SUBTOTAL" or word == "Subtotal" or word == "subtotal" { result == "SUBTOTAL" }
+
   name = word.trim_chars(not_letters)
   (if is_dotted_figure(word) { name.cut_text("..").0 } else { name }).upper_ascii()
 }

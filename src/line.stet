@@ -113,6 +113,8 @@ pub fn Line.span_of(self, first: Size, end: Size) -> Span {
 
 // Each phrase's first word, and the word after its last.
 pub fn Line.phrases(self) -> List<(Size, Size)> {
+  claim if not @words.is_empty() { result.size > 0 and result[0].0 == 0 and result[0].1 > 0 }
+
   var phrases = List<(Size, Size)>()
   for index, word in @words {
     if word.starts_phrase { phrases.push((index, index)) }
