@@ -70,6 +70,47 @@ test "damaged input doesn't crash or hang the program" (changes: List<(u16, u8)>
   )
 }
 
+// Single bytes seldom spell a label, a leader or a rule, so these streams are made of scraps.
+table Scrap  | text: Str {
+  word       | "Room"
+  subtotal   | "SUBTOTAL"
+  total      | "TOTAL"
+  spaced     | "T O T A L"
+  grand      | "G R A N D"
+  page       | "PAGE 2"
+  footer     | "Continued on next page"
+  continued  | "(cont)"
+  amount     | "4.00"
+  largest    | "9999999999999999.99"
+  whole      | "12"
+  dollar     | "$"
+  credit     | "CR"
+  dot        | "."
+  dots       | "..."
+  rule       | "----"
+  underscore | "_"
+  underline  | "____"
+  accent     | "\u{e9}"
+  space      | " "
+  gap        | "   "
+  back       | "\x08"
+  again      | "\r"
+  tab        | "\t"
+  condensed  | "\x1bP\x11"
+  reset      | "\x1b@"
+  nudge      | "\x1b\\\x04\0"
+  far_right  | "\x1b$\x10\x06"
+  form_feed  | "\x0c"
+  heading    | "\nROOM  ITEM      AMOUNT\n----  --------  ------\n"
+}
+
+test "no jumble of scraps crashes the program" (lines: List<List<Scrap>>, has_heading: Bool) {
+  texts = lines.map(scraps => scraps.map(scrap => scrap.text).join(""))
+  caught = catch_all("{if has_heading { Scrap.heading.text } else { "" }}{texts.join("\n")}")
+  tags = caught.messages.lines().map(message => message.cut(' ').0)
+  expect caught.needs_a_look == (tags.has("DIFFERS") or tags.has("PROBLEM"))
+}
+
 fn journal_heading(page: Int) -> Text {
   """
     RUNWAY INN      NIGHT AUDIT JOURNAL      07JAN27  PAGE {page}
