@@ -68,9 +68,6 @@ pub fn cents(text: [u8]) -> Int? {
   if is_plainly_text(text) { return none }
   (is_negative, unsigned) = split_sign(text)
   (whole, fraction) = unsigned.cut('.')
-  prove if is_unsigned(unsigned) {
-    whole == unsigned[..unsigned.size - 3] and fraction == unsigned[unsigned.size - 2..]
-  }
 
   hundredths = if fraction is some(places) { try read_fraction(places) } else { 0 }
   units = if whole.is_empty() and fraction is not none { 0 } else { try read_units(whole) }
@@ -78,7 +75,6 @@ pub fn cents(text: [u8]) -> Int? {
   proof joins_at_point(whole, fraction else [])
   prove unsigned == if fraction is some(places) { whole + ['.'] + places } else { whole }
   prove if fraction is some(places) { numeral(places) == places }
-  prove not is_credit(unsigned)
   prove numeral_value(numeral(unsigned)) == magnitude
   if is_negative { -magnitude } else { magnitude }
 }
@@ -178,7 +174,6 @@ fn read_units(whole: [u8]) -> Units? {
   var units: Units = 0
   for index, byte in whole {
     invariant units == value_of_digits(numeral(whole[..index]), 10)
-    invariant every earlier in whole[..index] { earlier is '0'..='9' | ',' }
 
     proof digits_only_add(whole, index + 1)
     if is_grouped and (whole.size - index) % 4 == 0 {

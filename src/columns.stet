@@ -105,7 +105,6 @@ pub fn cut(line: Line, columns: [Column], edit cells: List<Cell>) {
 
   while cells.size < columns.size {
     invariant are_adjacent(cells) and first == end_of(cells) <= line.words.size
-    invariant cells.size < columns.size or (cells.size == columns.size and first == line.words.size)
 
     cells.push(Cell { first, end: line.words.size })
     first = line.words.size

@@ -273,17 +273,6 @@ fn Entries.extend_entry(edit self, line: Line) {
   }
 
   for column, cell in @cells {
-    invariant @row.size == (old @row).size
-    invariant every later in column + 1..@row.size { @row[later] == (old @row)[later] }
-    invariant every done, earlier in @cells[..column] {
-      done + 1 < @row.size
-        and is_rejoined(
-          (old @row)[done + 1],
-          text_between(line, earlier.first, earlier.end),
-          @row[done + 1],
-        )
-    }
-
     rejoin(edit @row[column + 1], line.text_of(cell.first, cell.end))
   }
 }

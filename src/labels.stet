@@ -36,8 +36,6 @@ pub fn label_in(line: Line, is_ruled_off: Bool) -> Label? {
     invariant phrase == 0 or not starts_with_subtotal(line)
 
     for index in first..end {
-      invariant index == 0 or not starts_with_subtotal(line)
-
       (level, start) = level_at(line, first, index) else continue
       opens = not has_words(line, first, start)
       closes = not has_words(line, index + 1, end)

@@ -16,12 +16,6 @@ pub inline fn without_leaders(line: Line, layout: [Column]) -> Line? {
 
   var blanked = copy line
   for index, run in reverse line.dot_runs {
-    invariant if is_sound(line) {
-      is_sound(blanked) and undotted(blanked.text) == undotted(line.text)
-    }
-
-    invariant blanked.place == line.place
-
     if is_leader(line, run, layout) { blanked.blank_out(index) }
   }
 

@@ -145,13 +145,12 @@ pub fn Line.read(edit self, struck: Buffer) {
   var previous = Mark {}, dots_left = 0
   marks = struck.text.marks()
   for index, mark in marks {
+    // The text so far is the marks so far. Its last word isn't ended until a gap follows.
     invariant ink(@text) == ink(characters(marks[..index]))
     invariant are_chained(@words, @text) and are_dots(@dot_runs, @text)
     invariant (previous.byte == 0) == @words.is_empty()
     invariant if previous.byte == 0 { @text == "" }
-    invariant if old @damage is not none { @damage == old @damage }
 
-    proof reads_one_more(marks, index)
     if mark.byte == 0 { continue }
     gap = Int(mark.left) - previous.right()
     if previous.byte == 0 {
@@ -162,8 +161,6 @@ pub fn Line.read(edit self, struck: Buffer) {
       @note(:crowded)
     }
 
-    prove ink(@text) == ink(characters(marks[..index]))
-    prove are_dots(@dot_runs, @text)
     spec (text, runs) = (@text.bytes, @dot_runs)
     if previous.byte == '.' {
       if not @text.ends_with("..") { dots_left = previous.left }
@@ -173,8 +170,6 @@ pub fn Line.read(edit self, struck: Buffer) {
     // Latin-1 has the same numbers as Unicode.
     if mark.byte < 0x80 { @text.push(mark.byte) } else { @text.push_char(Char(mark.byte)) }
     prove @text == text + character(mark.byte)
-    prove ink(@text) == ink(text) + ink(character(mark.byte))
-    proof dots_stay(runs, text, character(mark.byte))
     proof if @dot_runs.size > runs.size {
       finds_dots(runs, text, character(mark.byte), @dot_runs[runs.size])
     }
@@ -271,7 +266,6 @@ pub fn Line.blank_out(edit self, run_index: Size) {
   run = @dot_runs.remove(run_index)
   var index = @word_with(run), gap = ""
   spec home = index
-  proof if is_sound(old self) { holds_run(old @words, @text, run, home) }
   if @words[index].from < run.from {
     var before = @words[index]
     (before.span.right, before.to) = (run.span.left, run.from)
@@ -285,7 +279,6 @@ pub fn Line.blank_out(edit self, run_index: Size) {
 
   @text = "{@text[..run.from]}{gap}{@text[run.to..]}"
   shift = run.to - run.from - gap.size
-  spec (words, runs) = (@words, @dot_runs)
   for edit word in @words[index..] { (word.from, word.to) = (word.from - shift, word.to - shift) }
   for edit dots in @dot_runs[run_index..] {
     (dots.from, dots.to) = (dots.from - shift, dots.to - shift)

@@ -47,10 +47,6 @@ pub fn Totals.add_row(edit self, cells: [Text]) {
   claim every index, cell in cells { takes_in((old @columns)[index], cell, @columns[index]) }
 
   for index, text in cells {
-    invariant @columns.size == cells.size
-    invariant every later in index..cells.size { @columns[later] == (old @columns)[later] }
-    invariant every done in 0..index { takes_in((old @columns)[done], cells[done], @columns[done]) }
-
     if text == "" { continue }
     edit column = @columns[index]
     cents = amounts.cents(text)

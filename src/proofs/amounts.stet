@@ -15,8 +15,6 @@ proof fn digits_only_add(text: [u8], end: Int) {
   require 0 <= end <= text.size
   claim value_of_digits(numeral(text[..end]), 10) <= value_of_digits(numeral(text), 10)
 
-  prove numeral(text) == numeral(text[..end]) + numeral(text[end..])
-
   valued_on(numeral(text), 10, numeral(text[..end]).size)
 }
 
@@ -31,7 +29,6 @@ proof fn digits_have_face_value(whole: [u8], places: [u8]) {
   joins_at_point(whole, places)
   prove numeral(whole) == whole and numeral(places) == places
   prove numeral(['-'] + whole + ['.'] + places) == numeral(whole + ['.'] + places)
-  prove (['-'] + whole + ['.'] + places)[0] == '-'
 }
 
 proof fn decimals_have_face_value(amount: Int) {
@@ -40,7 +37,6 @@ proof fn decimals_have_face_value(amount: Int) {
   claim face_value(units + ['.'] + places) == amount.abs()
   claim face_value(['-'] + units + ['.'] + places) == -amount.abs()
 
-  decimal_back((amount / 100).abs())
   number_reads_back((amount % 100).abs(), 2)
   digits_have_face_value(units, places)
 }

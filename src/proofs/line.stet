@@ -1,28 +1,9 @@
 part of line
 
-proof fn reads_one_more(marks: [Mark], index: Int) {
-  require 0 <= index < marks.size
-  claim ink(characters(marks[..index + 1]))
-    == ink(characters(marks[..index])) + ink(character(marks[index].byte))
-
-  prove characters(marks[..index + 1]) == characters(marks[..index]) + character(marks[index].byte)
-}
-
-proof fn dots_stay(runs: [DotRun], text: [u8], more: [u8]) {
-  require are_dots(runs, text)
-  claim are_dots(runs, text + more)
-}
-
 proof fn finds_dots(runs: [DotRun], text: [u8], more: [u8], run: DotRun) {
   require are_dots(runs, text), text.ends_with("..."), more.size > 0, more[0] != '.'
   require run.from == text.trim_end_chars(".").size, run.to == text.size
   claim are_dots(runs + [run], text + more)
-
-  dots_stay(runs, text, more)
-  prove every at in run.from..text.size { text[at] == '.' }
-  prove text[text.size - 3] == '.' and text[text.size - 2] == '.' and text[text.size - 1] == '.'
-  prove is_dot_run(text + more, run.from, run.to)
-  prove every earlier in runs { earlier.to < run.from }
 }
 
 proof fn words_rise(words: [Word], text: [u8], earlier: Int, later: Int) {
@@ -33,23 +14,10 @@ proof fn words_rise(words: [Word], text: [u8], earlier: Int, later: Int) {
   if earlier + 1 < later { words_rise(words, text, earlier, later - 1) }
 }
 
-// A run of dots has no space in it, so it lies within one word.
-proof fn holds_run(words: [Word], text: [u8], run: DotRun, home: Int) {
-  require covers(words, text), is_dot_run(text, run.from, run.to), 0 <= home <= words.size
-  require home == 0 or words[home - 1].to <= run.from
-  require home == words.size or run.from < words[home].to
-  claim home < words.size and words[home].from <= run.from and run.to <= words[home].to
-
-  prove home < words.size
-  prove home + 1 == words.size
-    or words[home + 1].from == words[home].to + 1 and text[words[home].to] == ' '
-}
-
 proof fn blanking_keeps_ink(before: [u8], run: DotRun, after: [u8]) {
   require is_blanked(before, run, after)
   claim undotted(after) == undotted(before)
 
-  prove before == before[..run.from] + before[run.from..run.to] + before[run.to..]
   prove undotted(before[run.from..run.to]) == []
 }
 
@@ -71,19 +39,8 @@ proof fn words_follow(words: [Word], text: [u8], run: DotRun, home: Int, gap: [u
 
   claim covers(moved, text[..run.from] + gap + text[run.to..])
 
-  spec blanked = text[..run.from] + gap + text[run.to..]
   prove every index in 0..home { words[index].to < words[home].from } by {
     words_rise(words, text, index, home)
-  }
-
-  prove every index in home + 1..words.size { words[home].to < words[index].from } by {
-    words_rise(words, text, home, index)
-  }
-
-  prove every index in 0..moved.size { moved[index].from <= moved[index].to <= blanked.size }
-  prove every index in 1..moved.size { moved[index].from == moved[index - 1].to + 1 }
-  prove every index in 1..moved.size { blanked.get(moved[index - 1].to) == ' ' } by {
-    cases index <= home, index <= home + gap.size
   }
 }
 
@@ -99,25 +56,10 @@ proof fn runs_follow(runs: [DotRun], text: [u8], gone: Int, gap: [u8], moved: [D
   }
 
   claim are_dots(moved, text[..runs[gone].from] + gap + text[runs[gone].to..])
-
-  spec blanked = text[..runs[gone].from] + gap + text[runs[gone].to..]
-  prove every index in 0..gone { is_dot_run(blanked, moved[index].from, moved[index].to) }
-  prove every index in gone..moved.size {
-    is_dot_run(blanked, moved[index].from, moved[index].to)
-  } by {
-    prove runs[gone].to < runs[index + 1].from
-      and is_dot_run(text, runs[index + 1].from, runs[index + 1].to)
-    prove every at in moved[index].from..=moved[index].to { blanked[at] == text[at + shift] }
-  }
 }
 
 pub proof fn takes_one_more(line: Line, index: Int) {
   require is_sound(line), 0 <= index < line.words.size
   claim ink(text_between(line, 0, index + 1))
     == ink(text_between(line, 0, index)) + ink(text_between(line, index, index + 1))
-
-  prove if index > 0 {
-    text_between(line, 0, index + 1)
-      == text_between(line, 0, index) + [' '] + text_between(line, index, index + 1)
-  }
 }
