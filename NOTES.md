@@ -23,8 +23,9 @@
   that's a PROBLEM. Only a line's first kind of damage is reported.
 - Messages count pages by form feeds, so continuous paper is all page 1.
 - Up to 24 lines of text, with the titles, make a heading. Only its last line names the columns.
-- An amount above the titles, or in a caption, is a PROBLEM. A heading that repeats it gets a NOTE
-  each time, since it could be a row. So does an amount among the titles, or in a total's label.
+- An amount above the titles, or in a caption, is a PROBLEM, even if just two dots join it to a
+  word. A heading that repeats it gets a NOTE each time, since it could be a row. So does an amount
+  among the titles, or in a total's label.
 - Different titles start a new table, with a blank line and its own header in the CSV, and its own
   totals. The same titles carry the table on.
 - On continuous paper, a page's last line is the one above the next banner or titles. A row there that

@@ -61,7 +61,12 @@ pub fn has_money(line: Line) -> Bool {
     if amounts.is_money(line.word(index)) { return true }
   }
 
-  false
+  // Two dots are too few for a leader, so they leave an amount joined to the word before it.
+  line.text.contains("..") and line.words.any(word => ends_in_money(line.text[word.from..word.to]))
+}
+
+fn ends_in_money(word: [u8]) -> Bool {
+  word.cut_last_bytes("..").1 is some(rest) and amounts.is_money(rest)
 }
 
 // Whether the line, or one of its phrases, is PAGE 2 or PAGE 2 OF 5.

@@ -120,6 +120,12 @@ test "an amount in a caption is reported" {
   expect catch_all("{heading}Float is 200.00\n").messages.contains("in no row: Float is 200.00")
 }
 
+test "an amount after just two dots is reported, if its line is in no row" {
+  line = "Airport shuttle..80.00"
+  caught = catch_all(each("{heading}{line}\n{dinner}", "{line}\n{heading}"))
+  expect caught.needs_a_look and caught.messages.contains("an amount is in no row: {line}")
+}
+
 test "an emphasized caption names its rows and starts their subtotal, past any footer" {
   subtotal = "                Subtotal        45.00"
   above = each(dinner, "{dinner}\n{subtotal}")

@@ -28,6 +28,7 @@ table Kind        | text: Text {
   no_amount       | "0413  Upgrade"
   quotes_a_rate   | "HALL  rate ####            none     none"
   dotted_entry    | "0412  Dinner...............####"
+  two_dots        | "Shuttle to the airport, 2..####"
   underlined_row  | "0412  Dinner               ####\r____  ______               ____"
   more_text       | "      for two"
   more_figures    | "      was ####"
@@ -76,7 +77,11 @@ fn accounts_for(message: Str, amount: Str) -> Bool {
 fn amounts_in_rows(sheet: Str) -> List<Text> {
   rows = csv.rows(sheet, ',').filter(row => row.size > 1 and row[0] != "Section")
   rows.flat_map(row => {
-    row[1..].join(" ").words().filter(word => word.contains(".")).map(word => "{word}")
+    row[1..].join(" ")
+      .replace("..", " ")
+      .words()
+      .filter(word => word.contains("."))
+      .map(word => "{word}")
   })
 }
 
