@@ -9,7 +9,8 @@ pub table Finding | tag: Str  | needs_a_look: Bool {
   problem         | "PROBLEM" | true
 }
 
-pub type Output {
+// It can't be copied, so no message can be added to a copy and lost.
+pub unique type Output {
   sheet: csv.Writer = csv.Writer.for_people(',', line_ending: :lf),
   pub readonly messages: Text = "",
   table_count: Int = 0,
