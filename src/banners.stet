@@ -62,7 +62,7 @@ pub fn has_money(line: Line) -> Bool {
   }
 
   // Two dots are too few for a leader, so they leave an amount joined to the word before it.
-  line.text.contains("..") and line.words.any(word => ends_in_money(line.text[word.from..word.to]))
+  line.text.has('.') and line.words.any(word => ends_in_money(line.text[word.from..word.to]))
 }
 
 fn ends_in_money(word: [u8]) -> Bool {
