@@ -3,6 +3,10 @@
 ## Open questions
 - Is a footer ever bold or underlined, other than one that says `continued` or `END OF`? It's taken
   not to be. A bold `CONFIDENTIAL` can't be told from a caption, so it names the next page's rows.
+- Does an amount always have cents, and a space or two dots before it? For rule 5 it's taken to. A
+  `50` or a `RATE:1.08` in a caption or a heading isn't reported, as dates and codes look the same.
+- Should a row that's taken for a repeated banner be a PROBLEM? It's a NOTE, since the two can't be
+  told apart, and the first such line has already made the command exit with 1.
 
 ## Rules that must always hold
 1. A character that's struck twice appears once.
