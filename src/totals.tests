@@ -251,3 +251,7 @@ test "dots stay in a caption or a name that only spills into the next column" {
   expect catch_all("{wide_heading}FLOOR...2\n{entry}").rows.lines()[1]
     == "FLOOR...2,0412,LI..........2 nights,,1.00"
 }
+
+test "a subtotal whose label is joined to a name is checked" {
+  expect tags_of([room, "      Subtotal-Rooms        200.11"]) == "DIFFERS"
+}
