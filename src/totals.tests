@@ -255,3 +255,12 @@ test "dots stay in a caption or a name that only spills into the next column" {
 test "a subtotal whose label is joined to a name is checked" {
   expect tags_of([room, "      Subtotal-Rooms        200.11"]) == "DIFFERS"
 }
+
+test "a label is read the same way when punctuation joins its words" {
+  label = each(KnownLabel.all).text.replace("-", " ")
+  words = each("{label}", "{label} Bar", "Bar {label}", "Bar {label} due")
+  mark = each("-", "/", ":", "_", ".")
+  start = each("", "      ", "0414  LI          ")
+  verdicts = outcome(report_with(wide_line("{start}{words.replace(" ", mark)}", "9.99"))).1
+  expect verdicts == outcome(report_with(wide_line("{start}{words}", "9.99"))).1
+}
