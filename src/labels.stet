@@ -36,11 +36,11 @@ pub fn label_in(line: Line, is_ruled_off: Bool) -> Label? {
     invariant phrase == 0 or not starts_with_subtotal(line)
 
     for index in first..end {
-      (level, start) = level_at(line, first, index) else continue
-      opens = not has_words(line, first, start)
-      closes = not has_words(line, index + 1, end)
-      label = Label { level, end: index + 1, is_alone: opens and closes }
-      if level != :total { return label }
+      name = name_at(line, first, index) else continue
+      opens = name.opens_word and not has_words(line, first, name.start)
+      closes = name.closes_word and not has_words(line, index + 1, end)
+      label = Label { level: name.level, end: index + 1, is_alone: opens and closes }
+      if name.level != :total { return label }
 
       is_set_apart = is_ruled_off or line.words[index].is_emphasized
       if (opens or closes) and (is_set_apart or is_plain_total(line, first, end, label)) {
@@ -69,26 +69,41 @@ pub fn mentions_total(line: Line) -> Bool {
   line.text.lower_ascii().contains("total") or may_be_spaced_out(line)
 }
 
-// Returns the level that a word names, and the first word of that name.
-fn level_at(line: Line, first: Size, index: Size) -> (Level, Size)? {
-  claim if index == 0 and starts_with_subtotal(line) { result == (Level.subtotal, 0) }
+// A level's name can be joined to other words by punctuation, as in BAR_TOTAL or Subtotal-Rooms.
+data Name { level: Level, start: Size, opens_word: Bool, closes_word: Bool }
 
-  before = if index > first { bare(line.word(index - 1)) } else { "" }
-  match bare(line.word(index)).trim_suffix("S") {
-    "SUBTOTAL" | "SUB-TOTAL" => (:subtotal, index)
-    "TOTAL" if before == "SUB" => (:subtotal, index - 1)
-    "TOTAL" if before == "GRAND" or before == "REPORT" => (:grand_total, index - 1)
-    "TOTAL" => (:total, index)
+// Returns the name that ends in a word. It may start in the word before.
+fn name_at(line: Line, first: Size, index: Size) -> Name? {
+  claim if index == 0 and starts_with_subtotal(line) { result?.level == :subtotal }
+
+  word = line.word(index).upper_ascii()
+  (head, some(rest)) = word.cut_text("TOTAL") else return none
+  tail = rest.trim_prefix("S")
+  if tail.skip(0, letters) > 0 { return none }
+  closes_word = not has_letters(tail) or amounts.may_be_figure(tail)
+
+  start = if has_letters(head) or index == first { index } else { index - 1 }
+  before = (if start == index { head } else { line.word(start) }).upper_ascii()
+  if qualified(before) is some((level, others)) {
+    return Name { level, start, opens_word: not has_letters(others), closes_word }
+  }
+
+  if head.trim_end_chars(letters) != head { return none }
+  Name { level: :total, start: index, opens_word: not has_letters(head), closes_word }
+}
+
+// If the text ends in a word that qualifies TOTAL, returns the level and the text before that word.
+fn qualified(text: Str) -> (Level, Str)? {
+  trimmed = text.trim_end_chars(not_letters)
+  others = trimmed.trim_end_chars(letters)
+  match trimmed[others.size..] {
+    "SUB" => (:subtotal, others)
+    "GRAND" | "REPORT" => (:grand_total, others)
     else => none
   }
 }
 
-fn bare(word: Str) -> Text {
-  claim if word == "SUBTOTAL" or word == "Subtotal" or word == "subtotal" { result == "SUBTOTAL" }
-
-  name = word.trim_chars(not_letters)
-  (if is_dotted_figure(word) { name.cut_text("..").0 } else { name }).upper_ascii()
-}
+fn has_letters(text: Str) -> Bool { text.find_in(letters) is not none }
 
 // Dots stay with a figure if they're too few to be a leader, or if it's too damaged to read.
 pub fn is_dotted_figure(word: Str) -> Bool { word.contains("..") and amounts.may_be_figure(word) }
@@ -110,7 +125,7 @@ fn has_words(line: Line, first: Size, end: Size) -> Bool {
   for index in first..end {
     word = line.word(index)
     is_figure = word is "CR" | "DR" or amounts.is_figure(word)
-    if word.find_in(letters) is not none and not is_figure { return true }
+    if has_letters(word) and not is_figure { return true }
   }
 
   false
