@@ -264,3 +264,15 @@ test "a label is read the same way when punctuation joins its words" {
   verdicts = outcome(report_with(wide_line("{start}{words.replace(" ", mark)}", "9.99"))).1
   expect verdicts == outcome(report_with(wide_line("{start}{words}", "9.99"))).1
 }
+
+test "a subtotal that's joined to its figure by dashes isn't wrapped text" {
+  caught = catch_all("{heading}{room}\n      Subtotal--------------200.11\n")
+  expect caught.rows.lines()[1..] == [",0412,Room,2,200.10,"]
+  expect caught.needs_a_look
+}
+
+test "a figure that can't be read is a problem, though the one beside it agrees" {
+  expect tags_of([room, cash, "                  Subtotal..200.11    50.00CR"]) == "NOTE OK PROBLEM"
+  expect tags_of(["0412  Room              2  +200.10", "      Subtotal          2  +200.11"])
+    == "OK PROBLEM"
+}
