@@ -276,3 +276,55 @@ test "a figure that can't be read is a problem, though the one beside it agrees"
   expect tags_of(["0412  Room              2  +200.10", "      Subtotal          2  +200.11"])
     == "OK PROBLEM"
 }
+
+// Each # is the whole part of an amount, and each @ is its cents.
+table Notation | text: Str {
+  plain        | "#.@"
+  starred      | "#.@*"
+  protected    | "$**#.@"
+  plus         | "+#.@"
+  pounds       | "\u{a3}#.@"
+  code         | "USD#.@"
+  spaced_code  | "USD #.@"
+  comma        | "#,@"
+}
+
+fn Notation.spell(self, cents: Int) -> Text {
+  @text.replace("#", "{cents / 100}").replace("@", (cents % 100).zero_pad(2))
+}
+
+data WrongTotal {
+  label: KnownLabel,
+  indent: u8,
+  filler: Filler,
+  notation: Notation,
+  rows_match: Bool,    // The rows have the total's notation too.
+  has_neighbor: Bool,  // A second figure is right.
+  starts_page: Bool,
+}
+
+table Filler | text: Str {
+  spaces     | " "
+  dots       | "."
+  dashes     | "-"
+  equals     | "="
+  stars      | "*"
+  low_lines  | "_"
+}
+
+fn latin_1(text: Str) -> List<u8> { text.char_list().map(char => u8(Int(char))) }
+
+test "a wrong total fails and joins no row, however its figure is written" (total: WrongTotal) {
+  titles = "ROOM  {"ITEM".pad_end(30)}       DEBIT  NTS\n----  {"-".repeat(30)}  ----------  ---\n"
+  debit = (if total.rows_match { total.notation } else { :plain }).spell(1000)
+  above = "{titles}0412  {"Room".pad_end(30)}  {debit.pad_start(10)}    2\n"
+  figure = total.notation.spell(1001)
+  label = "{" ".repeat(total.indent % 20)}{total.label.text}"
+  gap = total.filler.text.repeat(48 - label.size - figure.char_count())
+  line = "{label}{gap}{figure}{if total.has_neighbor { "    2" } else { "" }}\n"
+  page_break = if total.starts_page { "\x0c{titles}" } else { "" }
+
+  caught = catch_all(latin_1("{above}{page_break}{line}"))
+  expect caught.rows == catch_all(latin_1(above)).rows
+  expect caught.needs_a_look
+}
