@@ -29,7 +29,9 @@
 - Up to 24 lines of text, with the titles, make a heading. Only its last line names the columns.
 - An amount above the titles, or in a caption, is a PROBLEM, even if just two dots join it to a
   word. A heading that repeats it gets a NOTE each time, since it could be a row. So does an amount
-  among the titles, or in a total's label.
+  among the titles.
+- An amount in a total's label gets a NOTE, or a PROBLEM if the total leaves a column of amounts
+  blank.
 - Different titles start a new table, with a blank line and its own header in the CSV, and its own
   totals. The same titles carry the table on.
 - On continuous paper, a page's last line is the one above the next banner or titles. A row there that
@@ -52,8 +54,9 @@
 - Totals are compared with the rows and never with other totals, so one mistake is reported once.
 - Dots before a number without cents count as blank only if they lead into a later column, and the
   number ends in its right half. So `gate...12` in a description stays. Every dot of the run is
-  blank, so `.....50` is 50. A total whose figure is joined to it by other dots, as in
-  `Subtotal..40.00` or `Subtotal....4O.00`, is a PROBLEM.
+  blank, so `.....50` is 50.
+- A total whose figure is joined to it in any other way, as in `Subtotal..40.00` or
+  `Subtotal----40.00`, is a PROBLEM. So is one written as `£40.00`, `+40.00` or `40,00`.
 - Whole numbers, such as nights, are checked like amounts, and are written as they were printed.
 - A total is a PROBLEM if it has no figure, if its figure can't be read, or if a cell above it holds
   something other than a number, such as `N/C`. An amount can have 16 digits before the point.

@@ -99,6 +99,21 @@ pub fn may_be_figure(text: [u8]) -> Bool {
   has_digit(text) or text.has(smudge) or text.contains("****")
 }
 
+// Whether the text has cents anywhere in it, as £4.00, 4,00 and Subtotal---4.00 do. A date such as
+// 07.01.27 seems to have them twice, so it doesn't count, and nor does 8.25%.
+pub fn has_cents(text: [u8]) -> Bool {
+  var is_found = false
+  for at in 0..text.size {
+    rest = text[at..]
+    if rest is not ['.' | ',', '0'..='9', '0'..='9', ..] { continue }
+    if rest is [_, _, _, '0'..='9' | '%', ..] or text[..at] is [.., '.'] { continue }
+    if is_found { return false }
+    is_found = true
+  }
+
+  is_found
+}
+
 // Writes an amount as a spreadsheet reads one, as in -1234.50.
 pub fn plain(amount: i128) -> Text {
   claim face_value(result) == amount

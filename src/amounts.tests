@@ -19,6 +19,13 @@ test "money has cents, or a smudge that may hide them" {
   expect not is_money(each("", "12", "7.5", "07.01.27", "03:12", "?", "A1.00", "1.00 EACH"))
 }
 
+test "cents show in an amount that can't be read, but not in a date or a rate" {
+  expect has_cents(
+    each("4.00", "+4.00", "1.234,50", "USD 1,234.50*", "Subtotal---4.00", "...10.01")
+  )
+  expect not has_cents(each("", "12", "7.5", "1,234", "07.01.27", "8.25%", "wait..."))
+}
+
 type Amount = Int where -999_999_999_999_999_999 <= it <= 999_999_999_999_999_999
 
 test "an amount reads back as it was written" (amount: Amount) {

@@ -166,16 +166,33 @@ fn Entries.total_label(self, line: Line, is_ruled_off: Bool, is_wrapped: Bool) -
   }
 
   is_total = if is_wrapped {
-    // An entry's amount may be on its last line, so a total can look like the end of an entry.
-    past_label = @cells.filter(cell => cell.first >= label.end)
-    has_figure = has_money(line) or line.text.words().any(word => labels.is_dotted_figure(word))
-    past_label.any(cell => amounts.is_figure(line.text_of(cell.first, cell.end)))
-      or ((label.is_alone or label.level != :total) and has_figure)
+    @has_figure_for(line, label)
   } else {
     @is_open or amounts.has_digit(line.text) or line.phrase_count() > 1
   }
 
   if is_total { label } else { none }
+}
+
+// Whether a line that could be wrapped text has a figure for its label, even one that can't be
+// read. It takes less to show that if the label is unlikely in a description, as SUBTOTAL is.
+fn Entries.has_figure_for(self, line: Line, label: Label) -> Bool {
+  past_label = @cells.filter(cell => cell.first >= label.end)
+  if past_label.any(cell => amounts.is_figure(line.text_of(cell.first, cell.end))) { return true }
+
+  is_clear = label.is_alone or label.level != :total
+  label_left = line.words[label.end - 1].span.left
+  next_column = @columns.first_where(column => column.span.left > label_left)
+  for index, word in line.words {
+    text = line.word(index)
+    is_further_on = next_column is some(next) and word.span.right > next.span.left
+    if amounts.has_cents(text) and (is_clear or is_further_on) { return true }
+    if is_clear and amounts.may_be_figure(text) and (is_further_on or text.contains("..")) {
+      return true
+    }
+  }
+
+  is_clear and has_money(line)
 }
 
 fn Entries.check_total(edit self, line: Line, label: Label, edit out: Output) {

@@ -105,9 +105,6 @@ fn qualified(text: Str) -> (Level, Str)? {
 
 fn has_letters(text: Str) -> Bool { text.find_in(letters) is not none }
 
-// Dots stay with a figure if they're too few to be a leader, or if it's too damaged to read.
-pub fn is_dotted_figure(word: Str) -> Bool { word.contains("..") and amounts.may_be_figure(word) }
-
 // In plain type, TOTAL may be part of a description or of a name, as in TOTAL WINE.
 fn is_plain_total(line: Line, first: Size, end: Size, label: Label) -> Bool {
   is_leading = line.text_of(0, first).bytes.all(byte => byte is '*' | ' ')

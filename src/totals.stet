@@ -12,7 +12,10 @@ type Column {
   is_blank: Bool = true,  // In every row so far, so it could be a column of any kind.
   has_numbers: Bool = false,
   has_money: Bool = false,
+  all_have_cents: Bool = true,  // So its cells are amounts, even if none can be read.
 }
+
+fn Column.has_amounts(self) -> Bool { @has_money or (@all_have_cents and not @is_blank) }
 
 fn Column.starts_figure(self, word: Str) -> Bool {
   if @has_money { may_be_figure(word) } else { @is_blank and amounts.is_money(word) }
@@ -54,6 +57,7 @@ pub fn Totals.add_row(edit self, cells: [Text]) {
     column.is_blank = false
     column.has_numbers = column.has_numbers or cents is not none
     column.has_money = column.has_money or amounts.is_money(text)
+    column.all_have_cents = column.all_have_cents and amounts.has_cents(text)
   }
 
   for edit count in @row_counts { count += 1 }
@@ -87,7 +91,8 @@ fn Totals.figures(self, line: Line, cells: [Cell], label: Label) -> List<Cell> {
 
     column = @columns[index]
     text = line.text_of(cell.first, cell.end)
-    may_hold_numbers = column.has_numbers or column.is_blank
+    suits_column = ((column.has_numbers or column.is_blank) and amounts.is_figure(text))
+      or (column.all_have_cents and amounts.has_cents(text))
     var first = cell.end
     if cell.first < label.end <= cell.end {
       // In a wide column, a label can share its cell with a figure.
@@ -95,7 +100,7 @@ fn Totals.figures(self, line: Line, cells: [Cell], label: Label) -> List<Cell> {
       while first < cell.end and not column.starts_figure(line.word(first)) { first += 1 }
     } else if amounts.is_money(text) or (column.has_money and may_be_figure(text)) {
       first = cell.first
-    } else if may_hold_numbers and cell.first >= label.end and amounts.is_figure(text) {
+    } else if suits_column and cell.first >= label.end {
       first = cell.first
     }
 
@@ -151,14 +156,24 @@ pub fn Totals.check(
       @check_column(index, level, printed, name, line.place, edit out)
     }
 
-    if name.words().any(word => amounts.is_money(word)) {
-      out.add(:note, line.place, "an amount in a total's label isn't checked: {name}")
+    if name.words().any(word => amounts.is_money(word) or amounts.has_cents(word)) {
+      // It may well be the figure of a column that has none.
+      finding: Finding = if @lacks_an_amount(figures) { :problem } else { :note }
+      out.add(finding, line.place, "an amount in a total's label isn't checked: {name}")
     }
 
     @unchecked -= min(@unchecked, @row_counts[Int(level)])
   }
 
   @restart(level)
+}
+
+fn Totals.lacks_an_amount(self, figures: [Cell]) -> Bool {
+  for index, figure in figures {
+    if figure.first == figure.end and @columns[index].has_amounts() { return true }
+  }
+
+  false
 }
 
 fn name_of(line: Line, figures: [Cell]) -> Text {

@@ -112,7 +112,7 @@ test "a figure that's left out is pointed out" {
 }
 
 test "a description or a caption that says total isn't one" {
-  wrap = each("total", "total due 9.00", "subtotal wrong")
+  wrap = each("total", "total due 9.00", "subtotal wrong", "subtotal 6JAN", "total 3 days")
   caught = catch_all("{heading}ROOM TOTALS\n{room}\n      {wrap}\n")
   expect caught.rows.lines()[1] == "ROOM TOTALS,0412,Room {wrap},2,200.10,"
   expect not caught.needs_a_look
