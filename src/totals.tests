@@ -328,3 +328,8 @@ test "a wrong total fails and joins no row, however its figure is written" (tota
   expect caught.rows == catch_all(latin_1(above)).rows
   expect caught.needs_a_look
 }
+
+test "a subtotal whose figure is on the next line is a problem" {
+  expect checks_of([room, "      Subtotal", "                            200.11"])[0]
+    == "PROBLEM this may be the figure of a total that's named above it: 200.11"
+}
