@@ -333,3 +333,13 @@ test "a subtotal whose figure is on the next line is a problem" {
   expect checks_of([room, "      Subtotal", "                            200.11"])[0]
     == "PROBLEM this may be the figure of a total that's named above it: 200.11"
 }
+
+test "a wrong total fails, however its label wraps" {
+  label = each(KnownLabel.all).text
+  wrapped = each("{label}|", "{label}|for the bar", "{label} for the|bar", "{label} for|the|")
+  lines = wrapped.split('|').map(text => "                  {text}")
+  above = lines[..lines.size - 1].map(text => "{text}\n").join("")
+  page_break = each("", "\x0c{wide_heading}")
+  figure = wide_line(lines[lines.size - 1], "9.99")
+  expect catch_all(report_with("{above}{page_break}{figure}")).needs_a_look
+}
