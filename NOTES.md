@@ -30,6 +30,8 @@
 - An amount above the titles, or in a caption, is a PROBLEM, even if just two dots join it to a
   word. A heading that repeats it gets a NOTE each time, since it could be a row. So does an amount
   among the titles.
+- A label without a figure is wrapped text if it's straight under an entry. It's a PROBLEM if the
+  next amount has nothing in the first column, since that may be the total's figure.
 - An amount in a total's label gets a NOTE, or a PROBLEM if the total leaves a column of amounts
   blank.
 - Different titles start a new table, with a blank line and its own header in the CSV, and its own

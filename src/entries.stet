@@ -22,8 +22,9 @@ pub type Entries {
   row: List<Text> = [],  // The open entry's section, and then its text in each column.
   is_open: Bool = false,
   entry_left: Int = 0,
-  can_wrap: Bool = false,    // Nothing but a page break has come since the entry's last line.
-  is_new_page: Bool = true,  // Nothing but headings has come since the page break.
+  can_wrap: Bool = false,        // Nothing but a page break has come since the entry's last line.
+  is_new_page: Bool = true,      // Nothing but headings has come since the page break.
+  wrapped_label: Label? = none,  // It was taken for the entry's text, and no amount has come since.
 
   section: Caption = Caption {},
   captions: Pending = Pending(),
@@ -138,6 +139,7 @@ fn Entries.add_line(edit self, line: Line, follows_gap: Bool, edit out: Output) 
   if @total_label(line, is_ruled_off, is_wrapped) is some(label) {
     @check_total(line, label, edit out)
   } else if is_wrapped {
+    @watch_label(line, is_wrapped, edit out)
     @extend_entry(line)
     @captions = Pending()  // It was a footer after all.
   } else if sections.caption_in(line, @cells, @columns) is some(caption) {
@@ -145,6 +147,7 @@ fn Entries.add_line(edit self, line: Line, follows_gap: Bool, edit out: Output) 
     @captions.add(caption)
     @can_wrap = false
   } else {
+    @watch_label(line, is_wrapped, edit out)
     @close_entry(edit out)
     if @captions.latest is some(caption) {
       (@section, @captions) = (caption, Pending())
@@ -174,13 +177,12 @@ fn Entries.total_label(self, line: Line, is_ruled_off: Bool, is_wrapped: Bool) -
   if is_total { label } else { none }
 }
 
-// Whether a line that could be wrapped text has a figure for its label, even one that can't be
-// read. It takes less to show that if the label is unlikely in a description, as SUBTOTAL is.
+// Whether a line that could be wrapped text has a figure for its label, readable or not.
 fn Entries.has_figure_for(self, line: Line, label: Label) -> Bool {
   past_label = @cells.filter(cell => cell.first >= label.end)
   if past_label.any(cell => amounts.is_figure(line.text_of(cell.first, cell.end))) { return true }
 
-  is_clear = label.is_alone or label.level != :total
+  is_clear = label.is_clear()
   label_left = line.words[label.end - 1].span.left
   next_column = @columns.first_where(column => column.span.left > label_left)
   for index, word in line.words {
@@ -193,6 +195,20 @@ fn Entries.has_figure_for(self, line: Line, label: Label) -> Bool {
   }
 
   is_clear and has_money(line)
+}
+
+// A label without a figure reads as wrapped text, but a total may wrap and have its figure below.
+fn Entries.watch_label(edit self, line: Line, is_wrapped: Bool, edit out: Output) {
+  if @wrapped_label is some(label) and has_money(line) {
+    if @cell(line, 0) == "" and (label.is_clear() or not is_wrapped) {
+      message = "this may be the figure of a total that's named above it: {line.text}"
+      out.add(:problem, line.place, message)
+    }
+
+    @wrapped_label = none
+  } else if is_wrapped and labels.label_in(line, is_ruled_off: false) is some(label) {
+    if not has_money(line) { @wrapped_label = label }
+  }
 }
 
 fn Entries.check_total(edit self, line: Line, label: Label, edit out: Output) {
@@ -322,5 +338,5 @@ fn Entries.close_entry(edit self, edit out: Output) {
   @totals.add_row(@row[1..])
   for edit text in @row[1..] { amounts.make_plain(edit text) }
   out.add_row(@row)
-  (@is_open, @can_wrap) = (false, false)
+  (@is_open, @can_wrap, @wrapped_label) = (false, false, none)
 }

@@ -16,6 +16,9 @@ pub data Label {
   is_alone: Bool,  // Its phrase says nothing else.
 }
 
+// A description is unlikely to say SUBTOTAL, or just TOTAL.
+pub fn Label.is_clear(self) -> Bool { @is_alone or @level != :total }
+
 pub spec fn starts_with_subtotal(line: Line) -> Bool {
   word = text_between(line, 0, 1)
   word == "SUBTOTAL" or word == "Subtotal" or word == "subtotal"

@@ -334,6 +334,16 @@ test "a subtotal whose figure is on the next line is a problem" {
     == "PROBLEM this may be the figure of a total that's named above it: 200.11"
 }
 
+test "a description may wrap at the word subtotal, above an entry or a subtotal" {
+  expect tags_of([
+    room,
+    "      subtotal",
+    room,
+    "      subtotal",
+    "      Subtotal              400.20",
+  ]) == "OK"
+}
+
 test "a wrong total fails, however its label wraps" {
   label = each(KnownLabel.all).text
   wrapped = each("{label}|", "{label}|for the bar", "{label} for the|bar", "{label} for|the|")
