@@ -353,3 +353,8 @@ test "a wrong total fails, however its label wraps" {
   figure = wide_line(lines[lines.size - 1], "9.99")
   expect catch_all(report_with("{above}{page_break}{figure}")).needs_a_look
 }
+
+test "a bold amount by itself is a subtotal, even under an entry that has no amount" {
+  amount = "                            200.11"
+  expect tags_of([room, "0413  Upgrade", "{amount}\r{amount}"]) == "DIFFERS"
+}
