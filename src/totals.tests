@@ -358,3 +358,19 @@ test "a bold amount by itself is a subtotal, even under an entry that has no amo
   amount = "                            200.11"
   expect tags_of([room, "0413  Upgrade", "{amount}\r{amount}"]) == "DIFFERS"
 }
+
+test "every kind of subtotal is checked under an entry that has no amount" {
+  amount = wide_line("", "9.99")
+  page_break = each("", "\x0c{wide_heading}")
+  total = each(
+    "{page_break}{wide_line("                  Subtotal", "9.99")}",
+    "{page_break}{wide_line("                  Subtotal for bar", "9.99")}",
+    "{page_break}{amount.trim_end()}\r{amount}",
+    "{page_break}{amount.trim_end()}\r{wide_line("", "____")}",
+    "{wide_line("", "----")}{amount}",  // At a page break, a rule doesn't end an entry.
+  )
+  entry = each("0414  NG          Upgrade\n", "0414  NG\n                  Upgrade\n")
+  (rows, verdicts) = outcome(report_with("{entry}{total}"))
+  expect rows.lines()[4..] == [",0414,NG,Upgrade,"]
+  expect verdicts[2] == "DIFFERS 9.99 is 8.99 too high, as the sum of 2 rows is 1.00"
+}
