@@ -40,7 +40,8 @@
   repeats a banner's amount is taken for that banner, unless `Continued on next page` lies between.
   So are several, if they repeat the banner's amounts in its order.
 - A blank line or a rule ends an entry's wrapping, unless it's at the foot or the top of a page.
-- An entry's amount may be on any of its lines. An entry with no amount is still a row.
+- An entry's amount may be on any of its lines. An entry with no amount is still a row. A bold or
+  underlined amount by itself, under such an entry, is a subtotal if the last row's amount was plain.
 - The first column can wrap if the line is indented, or if it's the widest and the line has no more.
 - Wrapped text is rejoined with a space, except after a word that ends in a hyphen.
 - A caption names rows until the next caption or total. At the foot of a page, one is a footer if it's

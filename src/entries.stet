@@ -22,9 +22,10 @@ pub type Entries {
   row: List<Text> = [],  // The open entry's section, and then its text in each column.
   is_open: Bool = false,
   entry_left: Int = 0,
-  can_wrap: Bool = false,        // Nothing but a page break has come since the entry's last line.
-  is_new_page: Bool = true,      // Nothing but headings has come since the page break.
+  can_wrap: Bool = false,  // Nothing but a page break has come since the entry's last line.
+  is_new_page: Bool = true,  // Nothing but headings has come since the page break.
   wrapped_label: Label? = none,  // It was taken for the entry's text, and no amount has come since.
+  is_amount_plain: Bool = false,  // The latest amount in a row isn't bold or underlined.
 
   section: Caption = Caption {},
   captions: Pending = Pending(),
@@ -163,8 +164,12 @@ fn Entries.add_line(edit self, line: Line, follows_gap: Bool, edit out: Output) 
 // Returns the line's label if it's a total. A description or a caption can say TOTAL too.
 fn Entries.total_label(self, line: Line, is_ruled_off: Bool, is_wrapped: Bool) -> Label? {
   label = labels.label_in(line, is_ruled_off) else {
-    if is_wrapped or @cell(line, 0) != "" { return none }
-    is_set_apart = is_ruled_off or @is_new_page or line.words[0].is_emphasized
+    if @cell(line, 0) != "" { return none }
+
+    // An entry's own amount may be on a line by itself, in the same type as the others.
+    is_emphasized = line.words[0].is_emphasized
+    if is_wrapped and not (is_emphasized and @is_amount_plain) { return none }
+    is_set_apart = is_ruled_off or @is_new_page or is_emphasized
     return labels.implied_label(line, is_set_apart, follows_rows: @is_open)
   }
 
@@ -306,7 +311,9 @@ fn Entries.extend_entry(edit self, line: Line) {
   }
 
   for column, cell in @cells {
-    rejoin(edit @row[column + 1], line.text_of(cell.first, cell.end))
+    text = line.text_of(cell.first, cell.end)
+    rejoin(edit @row[column + 1], text)
+    if amounts.is_money(text) { @is_amount_plain = not line.words[cell.first].is_emphasized }
   }
 }
 

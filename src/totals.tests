@@ -359,6 +359,12 @@ test "a bold amount by itself is a subtotal, even under an entry that has no amo
   expect tags_of([room, "0413  Upgrade", "{amount}\r{amount}"]) == "DIFFERS"
 }
 
+test "a bold amount by itself is its entry's, if the amount before it was bold too" {
+  amount = "                            200.10\r                            200.10"
+  expect tags_of(["0412  Room", amount, "0413  Room", amount, "SUBTOTAL                    400.20"])
+    == "OK"
+}
+
 test "every kind of subtotal is checked under an entry that has no amount" {
   amount = wide_line("", "9.99")
   page_break = each("", "\x0c{wide_heading}")
