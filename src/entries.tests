@@ -232,3 +232,15 @@ test "the footer doesn't count toward the most lines that a heading can have" {
   expect outcome("{heading}{page}Continued on next page\n{rest}")
     == outcome("{heading}{page}{rest}")
 }
+
+test "a banner that's underlined or ruled off isn't a table" {
+  name = "HARBOR HOTEL    NIGHT AUDIT    JOURNAL"
+  top = "{each("{name}\n{"=".repeat(38)}", "{name}\r____________    ___________    _______")}\n"
+  expect catch_all("{top}{titles}{rule}{dinner}\n\x0c{top}{titles}{rule}{wrapped}\n").rows
+    == "Section,ROOM,GUEST,ITEM,DEBIT,CREDIT\n,0412,LI,Dinner for two,45.00,\n"
+}
+
+test "only the lower of two underlined lines of titles names the columns" {
+  top = "ROOM  CHARGE\r____  ______\nNO    AMOUNT\r__    ______\n"
+  expect catch_all("{top}0412    1.00\n\x0c{top}").rows == "Section,NO,AMOUNT\n,0412,1.00\n"
+}
