@@ -244,3 +244,52 @@ test "only the lower of two underlined lines of titles names the columns" {
   top = "ROOM  CHARGE\r____  ______\nNO    AMOUNT\r__    ______\n"
   expect catch_all("{top}0412    1.00\n\x0c{top}").rows == "Section,NO,AMOUNT\n,0412,1.00\n"
 }
+
+// Each # is the page's number. Once a line is taken for titles, one below it that could be an entry
+// is a row, so there's none here.
+table BannerText | text: Str {
+  name           | "HARBOR HOTEL"
+  three_phrases  | "HARBOR HOTEL    NIGHT AUDIT    JOURNAL"
+  page_number    | "AUDIT    07JAN27    PAGE #"
+  groups         | "GUEST DETAILS     CHARGE        POSTED"
+  upper_titles   | "ROOM  NAME OF   CHARGE          TOTAL  AMOUNT"
+}
+
+type Trim = underlined | wholly_underlined | ruled | wholly_ruled
+
+data BannerLine { text: BannerText, trim: Trim, has_blank_below: Bool }
+type Banner = List<BannerLine> where it.size <= 4
+
+// Draws a line along each phrase of the text.
+fn along(text: Str, mark: Str) -> Text {
+  text.split_text("  ").map(phrase => mark.repeat(phrase.size)).join("  ")
+}
+
+fn BannerLine.printed(self, page: Int) -> Text {
+  text = @text.text.replace("#", "{page}")
+  trim = match @trim {
+    :underlined => "\r{along(text, "_")}"
+    :wholly_underlined => "\r{"_".repeat(text.size)}"
+    :ruled => "\n{along(text, "-")}"
+    :wholly_ruled => "\n{"=".repeat(text.size)}"
+  }
+
+  "{text}{trim}\n{if @has_blank_below { "\n" } else { "" }}"
+}
+
+test "a banner changes no row, section or verdict, however it's underlined or ruled" (
+  banner: Banner,
+  pages: List<List<BodyLine>>,
+  has_form_feeds: Bool,
+) {
+  var without = "", printed = ""
+  for index, lines in pages {
+    top = if has_form_feeds { "\x0c" } else { "RUNWAY INN\n" }
+    body = (if index == 0 { [BodyLine.entry] + lines } else { lines }).map(line => "{line.text}\n")
+    rest = "{titles}{rule}{body.join("")}"
+    without.add("{top}{rest}")
+    printed.add("{top}{banner.map(line => line.printed(index + 1)).join("")}{rest}")
+  }
+
+  expect outcome(printed) == outcome(without)
+}
