@@ -36,6 +36,8 @@
   blank.
 - Different titles start a new table, with a blank line and its own header in the CSV, and its own
   totals. The same titles carry the table on.
+- Titles with only captions under them, and then other titles on the same page, are part of a banner.
+  So an empty table there isn't in the CSV. A line with a page number is never titles.
 - On continuous paper, a page's last line is the one above the next banner or titles. A row there that
   repeats a banner's amount is taken for that banner, unless `Continued on next page` lies between.
   So are several, if they repeat the banner's amounts in its order.

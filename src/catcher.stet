@@ -2,6 +2,7 @@
 import ./entries { Entries }
 import ./leaders { without_leaders }
 import ./line { Line }
+import ./openings { Openings }
 import ./output { Output, keeps_alarm }
 import ./pages { Pages }
 import ./printer { Printer }
@@ -9,6 +10,7 @@ import ./printer { Printer }
 pub type Catcher {
   printer: Printer = Printer(),
   pages: Pages = Pages(),
+  openings: Openings = Openings(),
   entries: Entries = Entries(),
 }
 
@@ -17,18 +19,24 @@ pub fn Catcher.new() -> Catcher { Catcher {} }
 pub fn Catcher.feed(edit self, bytes: [u8], edit out: Output) {
   claim keeps_alarm(old out, out)
 
-  @printer.feed(bytes, line => add_line(line, edit @pages, edit @entries, edit out))
+  @printer.feed(bytes, line => add_line(line, edit @pages, edit @openings, edit @entries, edit out))
 }
 
 pub fn Catcher.finish(edit self, edit out: Output) {
   claim keeps_alarm(old out, out)
 
-  @printer.finish(line => add_line(line, edit @pages, edit @entries, edit out))
+  @printer.finish(line => add_line(line, edit @pages, edit @openings, edit @entries, edit out))
   @entries.finish(edit out)
   out.finish()
 }
 
-fn add_line(line: Line, edit paging: Pages, edit body: Entries, edit out: Output) {
+fn add_line(
+  line: Line,
+  edit paging: Pages,
+  edit opening: Openings,
+  edit body: Entries,
+  edit out: Output,
+) {
   claim keeps_alarm(old out, out)
   claim if line.damage is not none { Output.add(_, :problem, line.place) called }
 
@@ -36,8 +44,10 @@ fn add_line(line: Line, edit paging: Pages, edit body: Entries, edit out: Output
 
   // Amounts help to tell rows from headings, so they have to show before the columns are known.
   if without_leaders(line, []) is some(blanked) {
-    paging.add(blanked, part => body.add(part, edit out))
+    paging.add(blanked, part => opening.add(part, passed => body.add(passed, edit out)))
   } else {
-    paging.add(line, part => body.add(part, edit out))
+    paging.add(line, part => opening.add(part, passed => body.add(passed, edit out)))
   }
+
+  if line.ends_page { opening.release(part => body.add(part, edit out)) }
 }

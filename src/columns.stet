@@ -7,6 +7,10 @@ const shortest_rule = 3
 
 pub data Column { title: Text, span: Span }
 
+pub fn have_same_titles(first: [Column], second: [Column]) -> Bool {
+  first.map(column => column.title) == second.map(column => column.title)
+}
+
 // The words of a line from `first` up to `end`.
 pub data Cell { first: Size = 0, end: Size = 0 }
 

@@ -70,9 +70,9 @@ pub fn Entries.finish(edit self, edit out: Output) {
 
 // Titles that repeat carry on the same table, even if they've moved.
 fn Entries.set_columns(edit self, found: [Column], edit out: Output) {
-  titles = found.map(column => column.title)
-  if titles != @columns.map(column => column.title) {
+  if not columns.have_same_titles(found, @columns) {
     @finish(edit out)
+    titles = found.map(column => column.title)
     @row = List.filled(found.size + 1, "")
     (@section, @totals) = (Caption {}, Totals(titles))
     out.start_table(["Section"] + titles)

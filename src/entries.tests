@@ -59,6 +59,13 @@ test "different titles start a new table" {
     == "Section,A,B\n,1,2.00\n\nSection,C,D\n,3,4.00\n"
 }
 
+test "a table is kept if it has a row of any kind, or its page ends" {
+  expect catch_all("GUEST  NOTE\n-----  ----\nLI     VIP\n\nC  D\n-  ----\n").rows
+    == "Section,GUEST,NOTE\n,LI,VIP\n\nSection,C,D\n"
+  expect catch_all("A  B\n-  ----\nNone\n\x0cC  D\n-  ----\n").rows
+    == "Section,A,B\n\nSection,C,D\n"
+}
+
 test "a cell can't run as a formula" {
   expect rows_of(["0412  =1+1      Bar              1.00"])[0].contains("'=1+1")
 }
@@ -224,6 +231,13 @@ test "only a page's last line is the footer, and only if it says no more" {
     == ["|0412|LI|Dinner continued on next page for two|45.00|"]
   expect rows_of([dinner, footer, footer]) == ["|0412|LI|Dinner continued on next page|45.00|"]
   expect rows_of([dinner, "{footer}s"]) == ["|0412|LI|Dinner continued on next pages|45.00|"]
+}
+
+test "the footer doesn't count toward the captions that can lie between two sets of titles" {
+  captions = "BAR\n".repeat(each(21..26))
+  rest = "\n{other_titles}{rule}{dinner}\n"
+  expect outcome("{heading}{captions}Continued on next page\n{rest}")
+    == outcome("{heading}{captions}{rest}")
 }
 
 test "the footer doesn't count toward the most lines that a heading can have" {

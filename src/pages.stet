@@ -9,7 +9,7 @@ import ./labels
 import ./line { Line }
 
 // The most lines with text that are taken for one heading.
-const max_heading_lines = 24
+pub const max_heading_lines = 24
 
 pub type Part =
   | page_break
@@ -80,10 +80,9 @@ pub fn Pages.add(edit self, line: Line, on_part: fn(Part)) {
   claim if must_be_kept(line) and columns.rule_runs(line) is none { is_kept(self, line) }
   claim if line.ends_page { @held.is_empty() }
 
-  is_below_titles = replace(edit @is_below_titles, false)
   runs = columns.rule_runs(line)
   if runs is some(rule) {
-    if is_below_titles {
+    if @is_below_titles {
       if columns.above_runs(@titles, rule) is some(found) { @set_columns(found, on_part) }
     } else if not @follows_gap {
       @add_rule(rule, on_part)
@@ -91,7 +90,7 @@ pub fn Pages.add(edit self, line: Line, on_part: fn(Part)) {
   }
 
   is_gap = line.words.is_empty() or runs is not none
-  if not is_gap { @add_text(line, on_part) }
+  if is_gap { @is_below_titles = false } else { @add_text(line, on_part) }
   @follows_gap = is_gap
   @is_set_apart = is_gap or (@is_set_apart and says_next_page(line))
   if line.ends_page { @feed_form(on_part) }
@@ -120,10 +119,11 @@ fn Pages.add_text(edit self, line: Line, on_part: fn(Part)) {
   }
 
   is_money = has_money(line)
-  if (not is_money or line.text == @titles.text) and @titles_in(line) is some(found) {
+  titles = if not is_money or line.text == @titles.text { @titles_in(line) } else { none }
+  @is_below_titles = titles is not none
+  if titles is some(found) {
     @drop_repeated_amount(on_part)
     @take_heading(line, found, on_part)
-    @is_below_titles = true
   } else if (@is_at_top or not is_money) and @is_banner(line, is_money) {
     @drop_repeated_amount(on_part)
 
@@ -225,7 +225,11 @@ fn Pages.titles_in(self, line: Line) -> List<Column>? {
     else => if line.phrase_count() >= 2 { columns.underlined(line) } else { none }
   }
 
-  if underlined is some(found) and @are_titles(line, found, @is_set_apart) { return found }
+  if underlined is some(found) {
+    is_lower_line = @is_below_titles and found.size == @columns.size
+    if @are_titles(line, found, @is_set_apart or is_lower_line) { return found }
+  }
+
   if line.text != @titles.text { return none }
   has_moved = line.span_of(0, line.words.size) != @titles.span_of(0, @titles.words.size)
   if has_moved and columns.by_phrases(line) is some(found) and found.size == @columns.size {
@@ -252,7 +256,7 @@ fn Pages.add_rule(edit self, runs: [line.Span], on_part: fn(Part)) {
 // A table's last row can be ruled off or underlined too, so new titles partway down a page need
 // more evidence than those at the top.
 fn Pages.are_titles(self, line: Line, found: [Column], is_set_apart: Bool) -> Bool {
-  if says_next_page(line) { return false }
+  if says_next_page(line) or has_page_number(line) { return false }
   if @is_at_top or line.text == @titles.text { return true }
   if found.any(column => amounts.is_figure(column.title)) { return false }
   is_set_apart

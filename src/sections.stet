@@ -13,7 +13,7 @@ pub fn caption_in(line: Line, cells: [Cell], layout: [Column]) -> Caption? {
   if cells.any(cell => amounts.is_money(line.text_of(cell.first, cell.end))) { return none }
 
   first = line.words[0]
-  is_caption = if cells[0].end > 0 and line.span_of(0, cells[0].end).right > layout[1].span.left {
+  is_apart = if cells[0].end > 0 and line.span_of(0, cells[0].end).right > layout[1].span.left {
     true  // An entry would keep to its columns.
   } else if line.phrase_count() == 1 {
     // Between narrow columns, an entry such as 0412 SMITH is a single phrase too.
@@ -24,8 +24,14 @@ pub fn caption_in(line: Line, cells: [Cell], layout: [Column]) -> Caption? {
     not amounts.has_digit(line.text) and line.text_of(0, cells[0].end).trim_chars(punctuation) == ""
   }
 
-  if not is_caption { return none }
+  if not is_apart { return none }
   Caption { text: line.text, left: first.span.left, is_emphasized: first.is_emphasized }
+}
+
+pub fn is_caption(line: Line, layout: [Column]) -> Bool {
+  var cells = List<Cell>()
+  columns.cut(line, layout, edit cells)
+  caption_in(line, cells, layout) is not none
 }
 
 // The captions since the last entry or total. One of them starts a section if an entry comes next.
