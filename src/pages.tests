@@ -176,3 +176,14 @@ test "whatever a heading says, none of it is body when it's repeated" (
 
   expect body == expected
 }
+
+test "a banner isn't body on continuous paper when its date or page number changes form" {
+  (first, second) = each(
+    ("      Run Jan 1st", "      Run Jan 2nd"),
+    ("      Wednesday 9 May", "       Friday 11 May"),
+    ("      AUDIT PAGE: 9", "      AUDIT PAGE:10"),
+    ("      EURO 1.08  PAGE 1", "      EURO 1.08  PAGE 2"),
+  )
+  expect outline("{first}\n{ruled}{row}{second}\n{ruled}{wrap}")
+    .ends_with("{heading}; 0412 Late 4.00; {heading}; checkout")
+}
