@@ -187,3 +187,40 @@ test "a banner isn't body on continuous paper when its date or page number chang
   expect outline("{first}\n{ruled}{row}{second}\n{ruled}{wrap}")
     .ends_with("{heading}; 0412 Late 4.00; {heading}; checkout")
 }
+
+// Each is printed on one page and then on the next.
+table Stamp   | before: Str          | after: Str {
+  compact     | "31DEC26"            | "01JAN27"
+  slashed     | "9/30/27"            | "10/1/27"
+  ordinal     | "Jan 2nd"            | "Jan 3rd"
+  month_end   | "30th April"         | "1st May"
+  long        | "Wednesday, June 30" | "Thursday, July 1"
+  short_names | "Tues 30 Sept"       | "Wed 1 Oct"
+  thursday    | "Weds"               | "Thurs"
+  clock       | "11:59 PM"           | "12:00 AM"
+  with_points | "11:59 p.m."         | "12:00 a.m."
+  one_letter  | "11:59p"             | "12:00a"
+  page        | "Page: 9"            | "Page:10"
+  thousand    | "Sheet 999"          | "Sheet 1,000"
+  with_rate   | "EURO 1.08   PAGE 9" | "EURO 1.08   PAGE 10"
+}
+
+type Alignment = left | center | right
+
+fn Alignment.line_of(self, text: Str) -> Text {
+  indent = match self {
+    :left => 6
+    :center => 30 - text.size / 2
+    :right => 60 - text.size
+  }
+
+  "{" ".repeat(indent)}{text}\n"
+}
+
+test "a banner is never body, whatever its date, time and page number, however it's aligned" {
+  (stamp, alignment, words) = (each(Stamp.all), each(Alignment.all), each("", "Audit   "))
+  below = "{each("", "HARBOR HOTEL\n")}{ruled}"
+  first = "{alignment.line_of("{words}{stamp.before}")}{below}{row}"
+  second = "{alignment.line_of("{words}{stamp.after}")}{below}{wrap}"
+  expect outline("{first}{second}").ends_with("{heading}; 0412 Late 4.00; {heading}; checkout")
+}
