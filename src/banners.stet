@@ -2,12 +2,16 @@
 import ./amounts
 import ./line { Line, Span, is_aligned }
 
-const digits = ascii_set("0123456789")
+const number_characters = ascii_set("0123456789,")
 const letters = ascii_set_where(c => c is 'A'..='Z')
+
+// Centering is only good to half a character, which is at most 6 dots.
+const centering_error = 6
 
 // The night audit runs past midnight, so the whole date can change between two pages.
 const calendar_words = """
-  AM PM MON TUE WED THU FRI SAT SUN MONDAY TUESDAY WEDNESDAY THURSDAY FRIDAY SATURDAY SUNDAY
+  AM PM A P M ST ND RD TH TUES WEDS THUR THURS SEPT
+  MON TUE WED THU FRI SAT SUN MONDAY TUESDAY WEDNESDAY THURSDAY FRIDAY SATURDAY SUNDAY
   JAN FEB MAR APR MAY JUN JUL AUG SEP OCT NOV DEC
   JANUARY FEBRUARY MARCH APRIL JUNE JULY AUGUST SEPTEMBER OCTOBER NOVEMBER DECEMBER
   """
@@ -23,30 +27,32 @@ pub fn Banners.learn(edit self, line: Line) {
   @has_amounts = @has_amounts or has_money(line)
 }
 
-// The position has to match too, since a description may well say NIGHT AUDIT. One end is enough,
-// because a page number grows to the left or to the right.
+// The position has to match too, since a description may well say NIGHT AUDIT. One end or the
+// middle is enough, because a date or a page number changes its length.
 pub fn Banners.has(self, line: Line) -> Bool {
   if not @has_amounts and has_money(line) { return false }  // This saves a lookup for each row.
   seen = @seen.get(shape(line)) else return false
   span = whole_span(line)
-  is_aligned(seen.left, span.left) or is_aligned(seen.right, span.right)
+  is_aligned(seen.left, span.left)
+    or is_aligned(seen.right, span.right)
+    or (seen.left + seen.right - span.left - span.right).abs() <= 2 * centering_error
 }
 
 fn whole_span(line: Line) -> Span { line.span_of(0, line.words.size) }
 
-// The line's text without its numbers, dates and times. A line with an amount is kept whole, so
-// that it's never mistaken for a row that differs from it only in its figures.
+// The line's text without its spaces, numbers, dates and times. A line with an amount and no page
+// number is kept whole, so that it's never mistaken for a row that differs only in its figures.
 fn shape(line: Line) -> List<u8> {
   text = line.text.bytes.upper_ascii()
-  if has_money(line) { return text }
+  if has_money(line) and not has_page_number(line) { return text }
 
   var masked = List<u8>(), at: Size = 0
   while at < text.size {
-    run = if text[at].is_digit() { digits } else { letters }
+    run = if text[at].is_digit() { number_characters } else { letters }
     end = max(text.skip(at, run), at + 1)
     if text[at].is_digit() or calendar.has(text[at..end]) {
       masked.push('#')
-    } else {
+    } else if text[at] != ' ' {
       masked.extend(text[at..end])
     }
 
