@@ -380,3 +380,8 @@ test "every kind of subtotal is checked under an entry that has no amount" {
   expect rows.lines()[4..] == [",0414,NG,Upgrade,"]
   expect verdicts[2] == "DIFFERS 9.99 is 8.99 too high, as the sum of 2 rows is 1.00"
 }
+
+test "a subtotal of whole numbers isn't taken for the next table's banner" {
+  nights = "0413  Upgrade           3\n      Subtotal          6"
+  expect tags_of([room, "\x0c{nights}", "\nCARD    PAID\n------  ----"]).starts_with("DIFFERS")
+}
