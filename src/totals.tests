@@ -385,3 +385,16 @@ test "a subtotal of whole numbers isn't taken for the next table's banner" {
   nights = "0413  Upgrade           3\n      Subtotal          6"
   expect tags_of([room, "\x0c{nights}", "\nCARD    PAID\n------  ----"]).starts_with("DIFFERS")
 }
+
+test "a wrong total without cents is checked, whatever makes it look like a heading" {
+  label = each(Lettering.closed, :spaced).spell(each(KnownLabel.all).text)
+  text = each(
+    "{label.pad_end(55)}9",
+    "{label.pad_end(55, '.')}9",
+    "{label.pad_end(30)}Page 1{" ".repeat(19)}9",
+  )
+  below = each("\n", "\n{wide_heading.lines()[1]}\n", "\r{"____  ____".pad_end(55)}_\n")
+  above = each("", "\n", "\x0c", "\x0cNIGHT AUDIT   PAGE 2\n")
+  checks = outcome(report_with("{above}{text}{below}")).1
+  expect checks[2].starts_with("DIFFERS 9 is")
+}
