@@ -62,6 +62,8 @@
   blank, so `.....50` is 50.
 - A total whose figure is joined to it in any other way, as in `Subtotal..40.00` or
   `Subtotal----40.00`, is a PROBLEM. So is one written as `£40.00`, `+40.00` or `40,00`.
+- Below the first titles, a line that says `SUBTOTAL`, `GRAND TOTAL` or just `TOTAL` and ends in a
+  number is a total, unless it repeats a line of the heading.
 - Whole numbers, such as nights, are checked like amounts, and are written as they were printed.
 - A total is a PROBLEM if it has no figure, if its figure can't be read, or if a cell above it holds
   something other than a number, such as `N/C`. An amount can have 16 digits before the point.

@@ -5,6 +5,7 @@
 import ./amounts
 import ./banners { has_money }
 import ./line { Line, text_between }
+import ./spacing
 import ./tallies { Level }
 
 const letters = ascii_set_where(c => c is 'A'..='Z' | 'a'..='z')
@@ -53,6 +54,15 @@ pub fn label_in(line: Line, is_ruled_off: Bool) -> Label? {
   }
 
   none
+}
+
+// Whether the line is a total wherever it is, as it has a clear label and ends in a figure.
+pub fn is_clear_total(line: Line) -> Bool {
+  closed = spacing.close_up(line)
+  label = label_in(closed, is_ruled_off: false) else return false
+  last = closed.words.size - 1
+  is_figure = amounts.is_figure(closed.word(last)) or amounts.has_cents(closed.word(last))
+  label.is_clear() and closed.words[last].starts_phrase and is_figure
 }
 
 // Amounts by themselves are a total too, if they're set apart from the rows above.

@@ -6,6 +6,7 @@ import ./amounts
 import ./banners { Banners, has_money, has_page_number }
 import ./columns { Column }
 import ./labels
+import ./leaders { without_leaders }
 import ./line { Line }
 
 // The most lines with text that are taken for one heading.
@@ -152,7 +153,14 @@ fn Pages.add_text(edit self, line: Line, on_part: fn(Part)) {
 fn Pages.is_banner(self, line: Line, is_money: Bool) -> Bool {
   // A description can wrap so that a line of it is just "page 2".
   may_be_wrapped = not @is_at_top and not @is_set_apart and line.phrase_count() == 1
-  @banners.has(line) or (not is_money and not may_be_wrapped and has_page_number(line))
+  @banners.has(line)
+    or (not is_money and not may_be_wrapped and has_page_number(line) and not @is_total(line))
+}
+
+// A total of whole numbers has no amount to show that it's body.
+fn Pages.is_total(self, line: Line) -> Bool {
+  if @columns.is_empty() or not labels.mentions_total(line) { return false }
+  labels.is_clear_total(without_leaders(line, @columns) else line)
 }
 
 // Partway down a page, a line with an amount is held only if it's been seen in a banner. It could
@@ -197,7 +205,7 @@ fn Pages.hold_at_top(edit self, line: Line, is_money: Bool, on_part: fn(Part)) {
       oldest = @held.remove(0)
       hand_on(:body(oldest.line, oldest.follows_gap), on_part)
     }
-  } else if is_too_deep or (is_money and labels.mentions_total(line)) {
+  } else if is_too_deep or (is_money and labels.mentions_total(line)) or @is_total(line) {
     latest = if is_money { none } else { @held.pop() }  // A rule may yet show that it's titles.
     @release(on_part)
     if latest is some(held) { @held.push(held) }
@@ -257,7 +265,9 @@ fn Pages.add_rule(edit self, runs: [line.Span], on_part: fn(Part)) {
 // more evidence than those at the top.
 fn Pages.are_titles(self, line: Line, found: [Column], is_set_apart: Bool) -> Bool {
   if says_next_page(line) or has_page_number(line) { return false }
-  if @is_at_top or line.text == @titles.text { return true }
+  if line.text == @titles.text { return true }
+  if @is_total(line) { return false }
+  if @is_at_top { return true }
   if found.any(column => amounts.is_figure(column.title)) { return false }
   is_set_apart
     or not found.all(column => @columns.any(known => known.span.left == column.span.left))
