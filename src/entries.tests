@@ -307,3 +307,17 @@ test "a banner changes no row, section or verdict, however it's underlined or ru
 
   expect outcome(printed) == outcome(without)
 }
+
+test "wrapped text that looks like a page number or the banner's date is kept" {
+  expect rows_of([dinner, "      JONES     page 2"]) == ["|0412|LI JONES|Dinner page 2|45.00|"]
+  date = "                07/01/27\n"
+  expect catch_all("{date}{heading}{dinner}\n                12/02/27\n{dinner}\n").rows.lines()[1]
+    == ",0412,LI,Dinner 12/02/27,45.00,"
+}
+
+test "a row without an amount above the titles is named, and isn't learned as a banner" {
+  upgrade = "0413  NG        Upgrade"
+  caught = catch_all("{upgrade}\n{heading}{dinner}\n{upgrade}\n")
+  expect caught.rows.lines()[2..] == [",0413,NG,Upgrade,,"]
+  expect caught.messages.starts_with("NOTE    page 1, line 1: taken for a heading, not a row: 0413")
+}
