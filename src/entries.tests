@@ -321,3 +321,41 @@ test "a row without an amount above the titles is named, and isn't learned as a 
   expect caught.rows.lines()[2..] == [",0413,NG,Upgrade,,"]
   expect caught.messages.starts_with("NOTE    page 1, line 1: taken for a heading, not a row: 0413")
 }
+
+table Lookalike | text: Str {
+  page          | "page 2"
+  page_of       | "Page 1 of 3"
+  date          | "12/02/27"
+  voucher       | "88213"
+  weekday       | "Friday"
+}
+
+// The banner's lines start where the descriptions do.
+const dated_heading = """
+  HARBOR HOTEL
+                  07/01/27
+                  1
+  """
+
+test "no line of an entry is lost for looking like a page number or a date" {
+  text = each(Lookalike.all).text
+  (line, rows) = each(
+    ("                {text}", "|0412|LI|Dinner {text}|45.00|"),
+    ("      JONES     {text}", "|0412|LI JONES|Dinner {text}|45.00|"),
+    ("0413  NG        {text}", "|0412|LI|Dinner|45.00|\n|0413|NG|{text}||"),
+  )
+  top = "{dated_heading}\n{titles}{rule}"
+  page = "{top}{dinner}\n{line}\n{dinner}\n{each("", "\x0c")}"
+  expected = "{rows}\n|0412|LI|Dinner|45.00|"
+  expect catch_all(page.repeat(2)).rows.replace(",", "|").lines()[1..].join("\n")
+    == "{expected}\n{expected}"
+}
+
+test "a capture that starts late loses no later row or subtotal, though they have no cents" {
+  rows = "0412  LI        Dinner              2\n                for two\n".repeat(each(1..4))
+  page = "{rows}                Subtotal            9\n"
+  late = catch_all("{page}\n{heading}{page}")
+  whole = catch_all("{heading}{page}")
+  expect late.rows == whole.rows and late.messages.count("DIFFERS") == 1
+  expect late.messages.count("taken for a heading") == rows.count("0412") + 1
+}
