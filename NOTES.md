@@ -40,7 +40,10 @@
   So an empty table there isn't in the CSV. A line with a page number is never titles.
 - On continuous paper, a page's last line is the one above the next banner or titles. A row there that
   repeats a banner's amount is taken for that banner, unless `Continued on next page` lies between.
-  So are several, if they repeat the banner's amounts in its order.
+  So are several, if they repeat the banner's amounts in its order, and so is a line of just a date or
+  a number that lies where the banner has one.
+- A line above the titles that starts with a number and keeps to the columns, or that's a `SUBTOTAL`
+  without cents, is left out with a NOTE. So is a page's last row if it repeats such a line of the first heading.
 - A blank line or a rule ends an entry's wrapping, unless it's at the foot or the top of a page.
 - An entry's amount may be on any of its lines. An entry with no amount is still a row. A bold or
   underlined amount by itself, under such an entry, is a subtotal if the last row's amount was plain.

@@ -62,6 +62,12 @@ fn shape(line: Line) -> List<u8> {
   masked
 }
 
+// A date, a time or a number, with no other word. A description may well have such a line too.
+pub fn is_just_a_date(line: Line) -> Bool {
+  masked = shape(line)
+  masked.has('#') and masked.find_in(letters) is none
+}
+
 pub fn has_money(line: Line) -> Bool {
   for index in reverse 0..line.words.size {
     if amounts.is_money(line.word(index)) { return true }

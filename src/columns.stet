@@ -65,6 +65,16 @@ pub fn by_phrases(titles: Line) -> List<Column>? {
   above_runs(titles, titles.phrases().map(((first, end)) => titles.span_of(first, end)))
 }
 
+// Whether the line has several phrases, and each starts or ends where a column does.
+pub fn keeps_to(line: Line, columns: [Column]) -> Bool {
+  line.phrase_count() >= 2 and line.phrases().all(((first, end)) => {
+    span = line.span_of(first, end)
+    columns.any(column => {
+      is_aligned(column.span.left, span.left) or is_aligned(column.span.right, span.right)
+    })
+  })
+}
+
 fn most_covered(columns: [Column], span: Span) -> Size? {
   var best: Size? = none, most = 0
   for index, column in columns {

@@ -38,7 +38,7 @@ pub fn Entries.new() -> Entries { Entries {} }
 pub fn Entries.add(edit self, part: Part, edit out: Output) {
   claim keeps_alarm(old out, out)
 
-  // An amount that's left out of the body is reported at its line.
+  // An amount or a row that's left out of the body is reported at its line.
   claim if part is :stray(line) and has_money(line) { Output.add(_, :problem, line.place) called }
   claim if part is :in_heading(line) { Output.add(_, :note, line.place) called }
   claim if part is :body(line, _) and not says_next_page(line) { Entries.add_line(_, line) called }

@@ -56,13 +56,17 @@ pub fn label_in(line: Line, is_ruled_off: Bool) -> Label? {
   none
 }
 
-// Whether the line is a total wherever it is, as it has a clear label and ends in a figure.
-pub fn is_clear_total(line: Line) -> Bool {
+// Returns the line's level if it's a total wherever it is, with a clear label and a figure last.
+pub fn clear_total(line: Line) -> Level? {
   closed = spacing.close_up(line)
-  label = label_in(closed, is_ruled_off: false) else return false
+  label = try label_in(closed, is_ruled_off: false)
   last = closed.words.size - 1
   is_figure = amounts.is_figure(closed.word(last)) or amounts.has_cents(closed.word(last))
-  label.is_clear() and closed.words[last].starts_phrase and is_figure
+  if label.is_clear() and closed.words[last].starts_phrase and is_figure {
+    label.level
+  } else {
+    none
+  }
 }
 
 // Amounts by themselves are a total too, if they're set apart from the rows above.

@@ -3,7 +3,7 @@
 // Nothing shows that a line is part of a heading until the column titles arrive beneath it. So the
 // lines at the top of a page are held back, and count as body only if no titles come.
 import ./amounts
-import ./banners { Banners, has_money, has_page_number }
+import ./banners { Banners, has_money, has_page_number, is_just_a_date }
 import ./columns { Column }
 import ./labels
 import ./leaders { without_leaders }
@@ -18,17 +18,18 @@ pub type Part =
   | titles([Column])
   | body(read Line, follows_gap: Bool)  // A gap is a blank line or a rule.
   | stray(read Line)                    // It has an amount, but it's above the titles.
-  | in_heading(read Line)               // It has an amount, but it's titles or a repeated banner.
+  | in_heading(read Line)               // It could be a row, but it's taken for part of a heading.
 
-type Held { line: Line, follows_gap: Bool, is_set_apart: Bool }
+type Held { line: Line, follows_gap: Bool, is_set_apart: Bool, is_doubtful: Bool }
 
 pub type Pages {
   banners: Banners = Banners(),
   below_amounts: Banners = Banners(),  // These could be a banner's lines, or a row's wrapped text.
+  row_like: Set<Text> = Set(),  // These are above the first titles, but could be rows.
   amount_pairs: Set<(Text, Text)> = Set(),  // Each line with an amount in a banner, and the next.
 
   // Further down a page, the latest line is held, in case a rule comes to show that it's titles.
-  // So is what may be a banner that begins with an amount.
+  // So is the start of a banner, while it could still be part of an entry.
   held: List<Held> = [],
   is_at_top: Bool = true,
   has_form_feed: Bool = true,  // The page began with one, and not just with a banner.
@@ -106,7 +107,8 @@ fn Pages.feed_form(edit self, on_part: fn(Part)) {
 }
 
 spec fn repeats_heading(pages: Pages, line: Line) -> Bool {
-  line.text == pages.titles.text or (pages.banners.has(line) and not has_money(line))
+  is_doubtful = has_money(line) or (not pages.is_at_top and is_just_a_date(line))
+  line.text == pages.titles.text or (pages.banners.has(line) and not is_doubtful)
 }
 
 fn Pages.add_text(edit self, line: Line, on_part: fn(Part)) {
@@ -122,11 +124,14 @@ fn Pages.add_text(edit self, line: Line, on_part: fn(Part)) {
   is_money = has_money(line)
   titles = if not is_money or line.text == @titles.text { @titles_in(line) } else { none }
   @is_below_titles = titles is not none
+  is_known = @banners.has(line)
+  is_doubtful = not @is_at_top
+    and if is_known { is_money or is_just_a_date(line) } else { @row_like.has(line.text) }
   if titles is some(found) {
-    @drop_repeated_amount(on_part)
+    @drop_doubtful_banner(on_part)
     @take_heading(line, found, on_part)
-  } else if (@is_at_top or not is_money) and @is_banner(line, is_money) {
-    @drop_repeated_amount(on_part)
+  } else if (is_known and not is_doubtful) or (not is_money and @is_page_number(line)) {
+    @drop_doubtful_banner(on_part)
 
     // Continuous paper has no form feeds, so the banner may be the only sign of a new page.
     has_rows = not @columns.is_empty() and @held.any(held => has_money(held.line))
@@ -141,47 +146,57 @@ fn Pages.add_text(edit self, line: Line, on_part: fn(Part)) {
   } else if @is_at_top {
     @hold_at_top(line, is_money, on_part)
   } else {
-    if not @continues_repeated_amount(line) { @release(on_part) }
-    if is_money and not @banners.has(line) {
+    if not @continues_doubtful_banner(line, is_doubtful) { @release(on_part) }
+    if is_money and not is_known {
       hand_on(:body(line, @follows_gap), on_part)
     } else {
-      @hold(line)
+      @hold(line, is_doubtful)
     }
   }
 }
 
-fn Pages.is_banner(self, line: Line, is_money: Bool) -> Bool {
-  // A description can wrap so that a line of it is just "page 2".
-  may_be_wrapped = not @is_at_top and not @is_set_apart and line.phrase_count() == 1
-  @banners.has(line)
-    or (not is_money and not may_be_wrapped and has_page_number(line) and not @is_total(line))
+// A description can wrap so that a line of it is just "page 2", and a row can have such a cell.
+fn Pages.is_page_number(self, line: Line) -> Bool {
+  if not has_page_number(line) or @is_total(line) or is_like_a_row(line, @columns) { return false }
+  is_indented = @columns.first() is some(first) and line.words[0].span.left > first.span.right
+  is_like_text = line.phrase_count() == 1 or (is_indented and columns.keeps_to(line, @columns))
+  @is_at_top or @is_set_apart or not is_like_text
+}
+
+// It starts with a number, such as a room's, and keeps to the columns.
+fn is_like_a_row(line: Line, layout: [Column]) -> Bool {
+  amounts.is_figure(line.word(0)) and columns.keeps_to(line, layout)
 }
 
 // A total of whole numbers has no amount to show that it's body.
 fn Pages.is_total(self, line: Line) -> Bool {
   if @columns.is_empty() or not labels.mentions_total(line) { return false }
-  labels.is_clear_total(without_leaders(line, @columns) else line)
+  labels.clear_total(without_leaders(line, @columns) else line) is not none
 }
 
-// Partway down a page, a line with an amount is held only if it's been seen in a banner. It could
-// still be a row, so it isn't dropped until more of the heading follows.
-fn Pages.holds_repeated_amount(self) -> Bool {
-  not @is_at_top and @held.first() is some(held) and has_money(held.line)
+// Partway down a page, a banner's line could still be an entry's if it has an amount, is just a
+// date or looks like a row. So it isn't dropped until more of the heading follows.
+fn Pages.holds_doubtful_banner(self) -> Bool {
+  not @is_at_top and @held.first() is some(held) and held.is_doubtful
 }
 
-fn Pages.continues_repeated_amount(self, line: Line) -> Bool {
-  if not @holds_repeated_amount() or @held.size >= max_heading_lines { return false }
-  above = @held.last_where(held => has_money(held.line)) else panic("an amount is held")
-  @below_amounts.has(line) or @amount_pairs.has((above.line.text, line.text))
+fn Pages.continues_doubtful_banner(self, line: Line, is_doubtful: Bool) -> Bool {
+  if not @holds_doubtful_banner() or @held.size >= max_heading_lines { return false }
+  if has_money(line) and @held.last_where(held => has_money(held.line)) is some(above) {
+    return @amount_pairs.has((above.line.text, line.text))
+  }
+
+  is_doubtful or @below_amounts.has(line)
 }
 
-fn Pages.drop_repeated_amount(edit self, on_part: fn(Part)) {
+fn Pages.drop_doubtful_banner(edit self, on_part: fn(Part)) {
   claim @held == old @held or @held.is_empty()
   claim every hand_on(part, _) returned _ { part is :in_heading(_) }
 
-  if not @holds_repeated_amount() { return }
+  if not @holds_doubtful_banner() { return }
   for held in @held {
-    if has_money(held.line) { hand_on(:in_heading(held.line), on_part) }
+    may_be_row = has_money(held.line) or @row_like.has(held.line.text)
+    if may_be_row { hand_on(:in_heading(held.line), on_part) }
   }
 
   @held.clear()
@@ -191,8 +206,8 @@ fn Pages.drop_footer(edit self) {
   if @held.last() is some(held) and says_next_page(held.line) { _ = @held.pop() }
 }
 
-fn Pages.hold(edit self, line: Line) {
-  @held.push(Held { line, follows_gap: @follows_gap, is_set_apart: @is_set_apart })
+fn Pages.hold(edit self, line: Line, is_doubtful: Bool = false) {
+  @held.push(Held { line, follows_gap: @follows_gap, is_set_apart: @is_set_apart, is_doubtful })
 }
 
 fn Pages.hold_at_top(edit self, line: Line, is_money: Bool, on_part: fn(Part)) {
@@ -276,25 +291,34 @@ fn Pages.are_titles(self, line: Line, found: [Column], is_set_apart: Bool) -> Bo
 fn Pages.take_heading(edit self, titles: Line, take found: List<Column>, on_part: fn(Part)) {
   claim if has_money(titles) { is_handed_on(titles) }
 
-  if @is_at_top { @take_banner(on_part) } else { @release(on_part) }
+  if @is_at_top { @take_banner(found, on_part) } else { @release(on_part) }
   if has_money(titles) { hand_on(:in_heading(titles), on_part) }
   @is_at_top = false
   @titles = titles
   @set_columns(found, on_part)
 }
 
-fn Pages.take_banner(edit self, on_part: fn(Part)) {
+fn Pages.take_banner(edit self, found: [Column], on_part: fn(Part)) {
   @drop_footer()
 
   texts = @held.filter(held => has_money(held.line)).map(held => held.line.text)
   for index in 1..texts.size { @amount_pairs.add((texts[index - 1], texts[index])) }
 
-  // An amount may belong to a row whose own titles weren't captured, and so may the text below it.
+  // A line may be a row whose own titles weren't captured, and so may the text below it.
+  layout = if @columns.is_empty() { found } else { @columns[..] }
   var may_be_wrapped = false
   for held in @held {
     is_money = has_money(held.line)
-    if is_money { hand_on(:stray(held.line), on_part) }
-    may_be_wrapped = is_money or (may_be_wrapped and not held.follows_gap)
+    blanked = without_leaders(held.line, layout) else held.line
+    may_be_row = is_like_a_row(blanked, layout) or labels.clear_total(blanked) == :subtotal
+    if is_money {
+      hand_on(:stray(held.line), on_part)
+    } else if may_be_row {
+      hand_on(:in_heading(blanked), on_part)
+      if @columns.is_empty() { _ = @row_like.add(held.line.text) }
+    }
+
+    may_be_wrapped = is_money or may_be_row or (may_be_wrapped and not held.follows_gap)
     if may_be_wrapped and not is_money {
       @below_amounts.learn(held.line)
     } else {

@@ -129,6 +129,8 @@ table BannerLine | text: Str {
   dotted_rate    | "STERLING.....1.27"
   mentions_total | "TOTAL ROOMS 212"
   occupancy      | "TOTAL OCCUPANCY  87.50"
+  like_a_row     | "4471  RUNWAY INN"
+  date           | "      07/0#/27"
 }
 
 table Titles | text: Text {
