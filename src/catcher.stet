@@ -2,9 +2,9 @@
 import ./entries { Entries }
 import ./leaders { without_leaders }
 import ./line { Line }
-import ./openings { Openings }
 import ./output { Output, keeps_alarm }
 import ./pages { Pages }
+import ./openings { Openings }
 import ./printer { Printer }
 
 pub type Catcher {
@@ -43,11 +43,14 @@ fn add_line(
   if line.damage is some(damage) { out.add(:problem, line.place, damage.message) }
 
   // Amounts help to tell rows from headings, so they have to show before the columns are known.
-  if without_leaders(line, []) is some(blanked) {
-    paging.add(blanked, part => opening.add(part, passed => body.add(passed, edit out)))
-  } else {
-    paging.add(line, part => opening.add(part, passed => body.add(passed, edit out)))
+  paging.add(without_leaders(line, []) else line, part => opening.add(part))
+  if line.ends_page { opening.release() }
+
+  for part in opening.ready {
+    invariant keeps_alarm(old out, out)
+
+    body.add(part, edit out)
   }
 
-  if line.ends_page { opening.release(part => body.add(part, edit out)) }
+  opening.clear_ready()
 }

@@ -184,6 +184,8 @@ fn Entries.total_label(self, line: Line, is_ruled_off: Bool, is_wrapped: Bool) -
 
 // Whether a line that could be wrapped text has a figure for its label, readable or not.
 fn Entries.has_figure_for(self, line: Line, label: Label) -> Bool {
+  claim if label.level != :total and has_money(line) { result }
+
   past_label = @cells.filter(cell => cell.first >= label.end)
   if past_label.any(cell => amounts.is_figure(line.text_of(cell.first, cell.end))) { return true }
 

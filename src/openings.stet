@@ -9,56 +9,62 @@ import ./line { Line }
 import ./pages { Part, max_heading_lines, says_next_page }
 import ./sections
 
-type Held = page_break | foot | titles(List<Column>) | caption(Line, follows_gap: Bool)
-
 pub type Openings {
-  current: List<Column> = [],  // The latest titles that were passed on.
+  current: List<Column> = [],  // The latest titles that were released.
   next: List<Column> = [],     // The latest that are held.
-  held: List<Held> = [],
+  held: List<Part> = [],
+  pub readonly ready: List<Part> = [],
 }
 
 pub fn Openings.new() -> Openings { Openings {} }
 
-pub fn Openings.add(edit self, part: Part, on_part: fn(Part)) {
-  match part {
-    :titles(found) => @add_titles(found, on_part)
-    _ if @held.is_empty() => on_part(part)
-    :page_break => @held.push(:page_break)
-    :foot => @held.push(:foot)
-    :body(line, _) if says_next_page(line) => {}  // It mustn't count toward the most that's held.
-    :body(line, follows_gap) if @is_caption(line) => @held.push(:caption(line, follows_gap))
-    :body(_, _) => {
-      @release(on_part)
-      on_part(part)
-    }
-    :stray(_) | :in_heading(_) => on_part(part)
-  }
+pub fn Openings.add(edit self, take part: Part) {
+  // A line with an amount is never held back, or dropped with a banner.
+  claim if must_pass(old part) { @ready.last() == old part }
+  claim @ready.starts_with(old @ready)
 
-  if @held.size > max_heading_lines { @release(on_part) }
+  match part {
+    :titles(found) => @add_titles(found)
+    _ if @held.is_empty() => @ready.push(part)
+    :stray(_) | :in_heading(_) => @ready.push(part)
+    :page_break | :foot => @hold(part)
+    :body(line, _) if says_next_page(line) => {}  // It mustn't count toward the most that's held.
+    :body(line, _) if @is_caption(line) => @hold(part)
+    :body(_, _) => {
+      @release()
+      @ready.push(part)
+    }
+  }
 }
 
-fn Openings.add_titles(edit self, found: [Column], on_part: fn(Part)) {
+spec fn must_pass(part: Part) -> Bool {
+  match part {
+    :body(line, _) => has_money(line) and not says_next_page(line)
+    :stray(_) | :in_heading(_) => true
+    :page_break | :foot | :titles(_) => false
+  }
+}
+
+fn Openings.add_titles(edit self, found: [Column]) {
   if not columns.have_same_titles(found, @next) { @held.retain(held => held is :page_break) }
   @next = copy found
-  @held.push(:titles(copy found))
-  if columns.have_same_titles(found, @current) { @release(on_part) }
+  @hold(:titles(copy found))
+  if columns.have_same_titles(found, @current) { @release() }
 }
 
 fn Openings.is_caption(self, line: Line) -> Bool {
   not has_money(line) and not labels.mentions_total(line) and sections.is_caption(line, @next)
 }
 
-// Call this at each form feed, since a heading doesn't run past one.
-pub fn Openings.release(edit self, on_part: fn(Part)) {
-  for held in @held {
-    match held {
-      :page_break => on_part(:page_break)
-      :foot => on_part(:foot)
-      :titles(found) => on_part(:titles(found))
-      :caption(line, follows_gap) => on_part(:body(line, follows_gap))
-    }
-  }
+fn Openings.hold(edit self, take part: Part) {
+  @held.push(part)
+  if @held.size > max_heading_lines { @release() }
+}
 
-  @held.clear()
+// Call this at each form feed, since a heading doesn't run past one.
+pub fn Openings.release(edit self) {
+  @ready.append(replace(edit @held, []))
   @current = @next
 }
+
+pub fn Openings.clear_ready(edit self) { @ready.clear() }

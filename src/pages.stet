@@ -15,10 +15,10 @@ pub const max_heading_lines = 24
 pub type Part =
   | page_break
   | foot  // The lines from here to the next break may be the rest of a footer.
-  | titles([Column])
-  | body(read Line, follows_gap: Bool)  // A gap is a blank line or a rule.
-  | stray(read Line)                    // It has an amount, but it's above the titles.
-  | in_heading(read Line)               // It could be a row, but it's taken for part of a heading.
+  | titles(List<Column>)
+  | body(Line, follows_gap: Bool)  // A gap is a blank line or a rule.
+  | stray(Line)                    // It has an amount, but it's above the titles.
+  | in_heading(Line)               // It could be a row, but it's taken for part of a heading.
 
 type Held { line: Line, follows_gap: Bool, is_set_apart: Bool, is_doubtful: Bool }
 
@@ -127,6 +127,8 @@ fn Pages.add_text(edit self, line: Line, on_part: fn(Part)) {
   is_known = @banners.has(line)
   is_doubtful = not @is_at_top
     and if is_known { is_money or is_just_a_date(line) } else { @row_like.has(line.text) }
+  prove if repeats_heading(old self, line) { titles is not none or (is_known and not is_doubtful) }
+
   if titles is some(found) {
     @drop_doubtful_banner(on_part)
     @take_heading(line, found, on_part)
@@ -242,6 +244,8 @@ fn Pages.start_page(edit self, on_part: fn(Part)) {
 
 // Finds titles that need no rule beneath them, because they're underlined or they're a repeat.
 fn Pages.titles_in(self, line: Line) -> List<Column>? {
+  claim if line.text == @titles.text { result is not none }
+
   underlined = match line.underlines.size {
     0 => none
     1 => columns.by_phrases(line)
@@ -290,6 +294,11 @@ fn Pages.are_titles(self, line: Line, found: [Column], is_set_apart: Bool) -> Bo
 
 fn Pages.take_heading(edit self, titles: Line, take found: List<Column>, on_part: fn(Part)) {
   claim if has_money(titles) { is_handed_on(titles) }
+  claim every hand_on(part, _) returned _ {
+    if part is :body(body, _) { is_held(old self, body) }
+  }
+
+  claim @held.is_empty()
 
   if @is_at_top { @take_banner(found, on_part) } else { @release(on_part) }
   if has_money(titles) { hand_on(:in_heading(titles), on_part) }
@@ -299,6 +308,8 @@ fn Pages.take_heading(edit self, titles: Line, take found: List<Column>, on_part
 }
 
 fn Pages.take_banner(edit self, found: [Column], on_part: fn(Part)) {
+  claim @held.is_empty()
+
   @drop_footer()
 
   texts = @held.filter(held => has_money(held.line)).map(held => held.line.text)
@@ -310,15 +321,13 @@ fn Pages.take_banner(edit self, found: [Column], on_part: fn(Part)) {
   for held in @held {
     is_money = has_money(held.line)
     blanked = without_leaders(held.line, layout) else held.line
-    may_be_row = is_like_a_row(blanked, layout) or labels.clear_total(blanked) == :subtotal
-    if is_money {
-      hand_on(:stray(held.line), on_part)
-    } else if may_be_row {
-      hand_on(:in_heading(blanked), on_part)
-      if @columns.is_empty() { _ = @row_like.add(held.line.text) }
+    may_be_row = is_money or is_like_body(blanked, layout)
+    if may_be_row {
+      hand_on(if is_money { :stray(held.line) } else { :in_heading(blanked) }, on_part)
     }
 
-    may_be_wrapped = is_money or may_be_row or (may_be_wrapped and not held.follows_gap)
+    if may_be_row and not is_money and @columns.is_empty() { _ = @row_like.add(held.line.text) }
+    may_be_wrapped = may_be_row or (may_be_wrapped and not held.follows_gap)
     if may_be_wrapped and not is_money {
       @below_amounts.learn(held.line)
     } else {
@@ -327,6 +336,10 @@ fn Pages.take_banner(edit self, found: [Column], on_part: fn(Part)) {
   }
 
   @held.clear()
+}
+
+fn is_like_body(line: Line, layout: [Column]) -> Bool {
+  is_like_a_row(line, layout) or labels.clear_total(line) == :subtotal
 }
 
 fn Pages.set_columns(edit self, take found: List<Column>, on_part: fn(Part)) {
