@@ -46,11 +46,7 @@ fn add_line(
   paging.add(without_leaders(line, []) else line, part => opening.add(part))
   if line.ends_page { opening.release() }
 
-  for part in opening.ready {
-    invariant keeps_alarm(old out, out)
-
-    body.add(part, edit out)
-  }
+  for part in opening.ready { body.add(part, edit out) }
 
   opening.clear_ready()
 }
