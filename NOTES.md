@@ -1,12 +1,31 @@
 # Notes
 
 ## Open questions
+Rules 3 to 5 can fail in these cases, where two kinds of line look the same. In the first four, a
+wrong figure can pass with exit code 0.
+- Is a plain `TOTAL` ever printed after other text? `OKAFOR  Total charges  209.01` and
+  `Rooms total due  209.01` are taken for entries, like `0412  LI  Total spa day`, and aren't checked.
+  Nor is `SUBTTL`. Taking them all for totals would take such entries out of the rows.
+- Are totals carried from page to page? `CARRIED FORWARD` is a row, so the CSV has that money twice,
+  and after a `PAGE TOTAL` every check can still agree. It could be checked and left out instead.
+- Can an unlabeled subtotal in plain type start a page? If the last entry has no amount, it's taken
+  for that entry's, even under a rule. The other choice is that such a rule ends the entry.
+- Does an amount always have cents, and a space or two dots before it? It's taken to, as dates and
+  codes look like the others. A `500` or a `RATE:1.08` in a caption or a heading isn't reported, and
+  `Day room----80.00` is all description. A line whose first cell is too wide is such a caption.
+- Does a banner have an underlined or ruled line of several phrases, with something like
+  `Printed 07JAN27   03:12` below it? That reads as a small table on every page, which starts the
+  sums again. Taking it for a banner would drop any real table that has no amounts.
+- Is anything repeated below the titles? `Continued from previous page` is joined to the entry above,
+  and `ROOMS - continued from page 1` starts a new section. The wording would have to be known.
 - Is a footer ever bold or underlined, other than one that says `continued` or `END OF`? It's taken
   not to be. A bold `CONFIDENTIAL` can't be told from a caption, so it names the next page's rows.
-- Does an amount always have cents, and a space or two dots before it? For rule 5 it's taken to. A
-  `50` or a `RATE:1.08` in a caption or a heading isn't reported, as dates and codes look the same.
-- Should a row that's taken for a repeated banner be a PROBLEM? It's a NOTE, since the two can't be
-  told apart, and the first such line has already made the command exit with 1.
+- Can a remark such as `** late posting **` lie between two entries? It's taken for a caption. Like
+  that footer, it starts the subtotal again, so a right one differs.
+- Can an entry without an amount be ruled off or underlined, after a blank line or on a page with no
+  titles? It's taken for a new table's titles, so the next total differs.
+- Should a row that's taken for part of a heading be a PROBLEM? If it has an amount, the first such
+  line is one, and repeats get a NOTE. If it has none, it only ever gets a NOTE.
 
 ## Rules that must always hold
 1. A character that's struck twice appears once.
@@ -43,7 +62,8 @@
   So are several, if they repeat the banner's amounts in its order, and so is a line of just a date or
   a number that lies where the banner has one.
 - A line above the titles that starts with a number and keeps to the columns, or that's a `SUBTOTAL`
-  without cents, is left out with a NOTE. So is a page's last row if it repeats such a line of the first heading.
+  without cents, is left out with a NOTE. So is a page's last row if it repeats such a line of the
+  first heading.
 - A blank line or a rule ends an entry's wrapping, unless it's at the foot or the top of a page.
 - An entry's amount may be on any of its lines. An entry with no amount is still a row. A bold or
   underlined amount by itself, under such an entry, is a subtotal if the last row's amount was plain.
@@ -52,7 +72,9 @@
 - A caption names rows until the next caption or total. At the foot of a page, one is a footer if it's
   in plain type, says `continued` or starts with `END OF`. The last that isn't names the next page's
   rows. `BAR (continued)` at the top of a page is passed over.
-- A line that could be an entry or a total is taken as a total.
+- A line that could be an entry or a total is taken as a total if it says `SUBTOTAL` or `GRAND TOTAL`.
+  A `TOTAL` has to start or end its phrase. In plain type, straight under the rows, it also has to
+  be in the line's first phrase or be a phrase by itself.
 - A spaced-out label is read, and named in messages, as if it were closed up. Its words can be up to
   three spaces apart. Letters that are all one space apart have to spell the label and nothing more,
   so `G R A N D T O T A L` is one, but `T O T A L L Y` and `B A R T O T A L` are not.
@@ -65,8 +87,8 @@
   blank, so `.....50` is 50.
 - A total whose figure is joined to it in any other way, as in `Subtotal..40.00` or
   `Subtotal----40.00`, is a PROBLEM. So is one written as `£40.00`, `+40.00` or `40,00`.
-- Below the first titles, a line that says `SUBTOTAL`, `GRAND TOTAL` or just `TOTAL` and ends in a
-  number is a total, unless it repeats a line of the heading.
+- At the top of a later page, a line that says `SUBTOTAL`, `GRAND TOTAL` or just `TOTAL` and ends in
+  a number is a total, unless it repeats a line of the heading.
 - Whole numbers, such as nights, are checked like amounts, and are written as they were printed.
 - A total is a PROBLEM if it has no figure, if its figure can't be read, or if a cell above it holds
   something other than a number, such as `N/C`. An amount can have 16 digits before the point.

@@ -1,7 +1,7 @@
 // Finds the word that labels a line as a total.
 //
-// Where a line could be read either way, it's taken as a total. An entry that's mistaken for one is
-// reported as differing, but a total that's mistaken for an entry would go unchecked.
+// Where a line could be read either way, it's mostly taken as a total. An entry that's mistaken for
+// one is reported as differing, but a total that's mistaken for an entry would go unchecked.
 import ./amounts
 import ./banners { has_money }
 import ./line { Line, text_between }
