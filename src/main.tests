@@ -111,14 +111,14 @@ test "no jumble of scraps crashes the program" (lines: List<List<Scrap>>, has_he
   expect caught.needs_a_look == (tags.has("DIFFERS") or tags.has("PROBLEM"))
 }
 
-fn journal_heading(page: Int) -> Text {
+const journal_header = "Section,ROOM,GUEST,DESCRIPTION,AMOUNT\n"
+const journal_titles = """
+  ROOM  GUEST       DESCRIPTION                     AMOUNT
+  ----  ----------  --------------------------  ----------
   """
-    RUNWAY INN      NIGHT AUDIT JOURNAL      07JAN27  PAGE {page}
 
-    ROOM  GUEST       DESCRIPTION                     AMOUNT
-    ----  ----------  --------------------------  ----------
-
-    """
+fn journal_heading(page: Int) -> Text {
+  "RUNWAY INN      NIGHT AUDIT JOURNAL      07JAN27  PAGE {page}\n\n{journal_titles}\n"
 }
 
 // Runs the command on the bodies of a journal's pages.
@@ -129,9 +129,13 @@ fn expect_journal(pages: [Str], exit_code: Int, expected_rows: [Str], message: S
     input.add("{journal_heading(index + 1)}{page}\n")
   }
 
+  expect_run(input, exit_code, "{journal_header}{expected_rows.join("\n")}\n", message)
+}
+
+fn expect_run(input: Str, exit_code: Int, sheet: Str, message: Str) {
   with_tool(() => {
     result = run_command("", input: input)
-    expect result.stdout == "Section,ROOM,GUEST,DESCRIPTION,AMOUNT\n{expected_rows.join("\n")}\n"
+    expect result.stdout == sheet
     expect result.exit_code == exit_code
     expect result.stderr.contains(message)
   })
@@ -208,4 +212,54 @@ test "the footer stays out of the entry that it's printed straight under" with s
     """
   second = "                  rate\n                  Subtotal                        129.00"
   expect_journal([first, second], 0, [",0412,OKAFOR,\"King room, crew rate\",129.00"], "OK")
+}
+
+const split_rows = ",0412,OKAFOR,\"King room, crew rate\",129.00\n,0518,LI,Day room,80.00\n"
+
+test "a banner that's ruled off above the time of printing isn't a table" with scenarios {
+  banner = "RUNWAY INN      NIGHT AUDIT JOURNAL      ACCOUNTS\n{"=".repeat(56)}"
+  input = """
+    {banner}
+    Printed 07JAN27   03:12   by ANN
+
+    {journal_titles}
+    0412  OKAFOR      King room, crew                 129.00
+    \x0c{banner}
+    Printed 07JAN27   03:13   by ANN
+
+    {journal_titles}
+                      rate
+    0518  LI          Day room                         80.00
+                      Subtotal                        209.00
+
+    """
+  expect_run(input, 0, "{journal_header}{split_rows}", "NOTE")
+}
+
+test "an underlined banner isn't a table on continuous paper, but one room is" with scenarios {
+  name = "RUNWAY INN      NIGHT AUDIT JOURNAL      ACCOUNTS"
+  banner = "{name}\r______ ___      _____ _____ _______      ________"
+  input = """
+    {banner}
+    Printed 07JAN27   03:12   by ANN
+
+    ROOM  STATUS        REASON
+    ----  ------------  ------------
+    0101  Out of order  Leaking tap
+
+    {journal_titles}
+    0412  OKAFOR      King room, crew                 129.00
+
+
+    {banner}
+    Printed 07JAN27   03:13   by ANN
+
+    {journal_titles}
+                      rate
+    0518  LI          Day room                         80.00
+                      Subtotal                        209.00
+
+    """
+  rooms = "Section,ROOM,STATUS,REASON\n,0101,Out of order,Leaking tap\n"
+  expect_run(input, 0, "{rooms}\n{journal_header}{split_rows}", "OK")
 }
