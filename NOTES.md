@@ -13,9 +13,6 @@ wrong figure can pass with exit code 0.
 - Does an amount always have cents, and a space or two dots before it? It's taken to, as dates and
   codes look like the others. A `500` or a `RATE:1.08` in a caption or a heading isn't reported, and
   `Day room----80.00` is all description. A line whose first cell is too wide is such a caption.
-- Does a banner have an underlined or ruled line of several phrases, with something like
-  `Printed 07JAN27   03:12` below it? That reads as a small table on every page, which starts the
-  sums again. Taking it for a banner would drop any real table that has no amounts.
 - Is anything repeated below the titles? `Continued from previous page` is joined to the entry above,
   and `ROOMS - continued from page 1` starts a new section. The wording would have to be known.
 - Is a footer ever bold or underlined, other than one that says `continued` or `END OF`? It's taken
@@ -30,7 +27,8 @@ wrong figure can pass with exit code 0.
 ## Rules that must always hold
 1. A character that's struck twice appears once.
 2. An underline never replaces a digit, or any other character.
-3. A repeated page heading never becomes a row or a part of one, even in the middle of an entry.
+3. A repeated page heading never becomes a row or a part of one, even in the middle of an entry, and
+   never starts the sums again, however it's underlined or ruled.
 4. Every subtotal that differs from its rows by even a cent is reported.
 5. No amount goes missing or is guessed at in silence: it's in a row, or it's checked as a total, or
    I'm told about its line.
@@ -57,6 +55,10 @@ wrong figure can pass with exit code 0.
   totals. The same titles carry the table on.
 - Titles with only captions under them, and then other titles on the same page, are part of a banner.
   So an empty table there isn't in the CSV. A line with a page number is never titles.
+- Titles aren't new if they're the current table's, or those of the last table with an amount. One
+  banner can have several ruled lines, within the 24 lines of a heading.
+- A ruled banner that's known is left out on a page without titles too, unless the lines below it suit
+  its columns better than the current table's.
 - On continuous paper, a page's last line is the one above the next banner or titles. A row there that
   repeats a banner's amount is taken for that banner, unless `Continued on next page` lies between.
   So are several, if they repeat the banner's amounts in its order, and so is a line of just a date or

@@ -92,6 +92,8 @@ pub fn is_money(text: [u8]) -> Bool {
 // Most cells are words or are blank, and this turns them away at their first byte.
 inline fn is_plainly_text(text: [u8]) -> Bool { text is [] | ['A'..='z', ..] }
 
+pub fn is_whole_number(text: [u8]) -> Bool { read_units(text) is not none }
+
 pub fn is_figure(text: [u8]) -> Bool { is_money(text) or cents(text) is not none }
 
 // A figure that's too wide for its column is often printed as stars.

@@ -27,11 +27,21 @@ pub fn Banners.learn(edit self, line: Line) {
   @has_amounts = @has_amounts or has_money(line)
 }
 
-// The position has to match too, since a description may well say NIGHT AUDIT. One end or the
-// middle is enough, because a date or a page number changes its length.
+pub fn Banners.is_empty(self) -> Bool { @seen.is_empty() }
+
+// The position has to match too, since a description may well say NIGHT AUDIT.
 pub fn Banners.has(self, line: Line) -> Bool {
   if not @has_amounts and has_money(line) { return false }  // This saves a lookup for each row.
   seen = @seen.get(shape(line)) else return false
+  lies_at(line, seen)
+}
+
+pub fn is_repeat(earlier: Line, line: Line) -> Bool {
+  lies_at(line, whole_span(earlier)) and shape(line) == shape(earlier)
+}
+
+// One end or the middle is enough, because a date or a page number changes its length.
+fn lies_at(line: Line, seen: Span) -> Bool {
   span = whole_span(line)
   is_aligned(seen.left, span.left)
     or is_aligned(seen.right, span.right)
@@ -75,6 +85,13 @@ pub fn has_money(line: Line) -> Bool {
 
   // Two dots are too few for a leader, so they leave an amount joined to the word before it.
   line.text.has('.') and line.words.any(word => ends_in_money(line.text[word.from..word.to]))
+}
+
+// It has an amount, or an odd figure such as £4.00 or 4,00.
+pub fn looks_like_money(line: Line) -> Bool {
+  has_money(line) or line.text.words().any(word => {
+    amounts.has_cents(word) and not word.bytes.any(byte => byte.is_letter())
+  })
 }
 
 fn ends_in_money(word: [u8]) -> Bool {

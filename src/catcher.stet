@@ -2,14 +2,14 @@
 import ./entries { Entries }
 import ./leaders { without_leaders }
 import ./line { Line }
+import ./lookahead { Lookahead }
 import ./output { Output, keeps_alarm }
-import ./pages { Pages }
 import ./openings { Openings }
 import ./printer { Printer }
 
 pub type Catcher {
   printer: Printer = Printer(),
-  pages: Pages = Pages(),
+  pages: Lookahead = Lookahead(),
   openings: Openings = Openings(),
   entries: Entries = Entries(),
 }
@@ -32,7 +32,7 @@ pub fn Catcher.finish(edit self, edit out: Output) {
 
 fn add_line(
   line: Line,
-  edit paging: Pages,
+  edit paging: Lookahead,
   edit opening: Openings,
   edit body: Entries,
   edit out: Output,

@@ -27,6 +27,9 @@ pub fn rule_runs(line: Line) -> List<Span>? {
   line.words.map(word => word.span)
 }
 
+// A blank line or a rule.
+pub fn is_gap(line: Line) -> Bool { line.words.is_empty() or rule_runs(line) is not none }
+
 // Each run of a rule is a column, provided that every run has a title and every title has a run.
 pub fn above_runs(titles: Line, runs: [Span]) -> List<Column>? {
   var columns = runs.map(span => Column { title: "", span })
@@ -67,7 +70,12 @@ pub fn by_phrases(titles: Line) -> List<Column>? {
 
 // Whether the line has several phrases, and each starts or ends where a column does.
 pub fn keeps_to(line: Line, columns: [Column]) -> Bool {
-  line.phrase_count() >= 2 and line.phrases().all(((first, end)) => {
+  line.phrase_count() >= 2 and phrases_in_line(line, columns) == line.phrase_count()
+}
+
+// How many of the line's phrases start or end where a column does.
+pub fn phrases_in_line(line: Line, columns: [Column]) -> Int {
+  line.phrases().count(((first, end)) => {
     span = line.span_of(first, end)
     columns.any(column => {
       is_aligned(column.span.left, span.left) or is_aligned(column.span.right, span.right)

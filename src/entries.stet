@@ -55,6 +55,10 @@ pub fn Entries.add(edit self, part: Part, edit out: Output) {
     :body(line, follows_gap) => @add_line(line, follows_gap, edit out)
     :stray(line) => leave_out(line, edit out)
     :in_heading(line) => out.add(:note, line.place, "taken for a heading, not a row: {line.text}")
+    :not_a_table(lines) => {
+      text = lines.map(line => line.text).join(" / ")
+      out.add(:note, lines[0].place, "taken for a banner, not a table: {text}")
+    }
   }
 }
 

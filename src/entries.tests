@@ -59,9 +59,10 @@ test "different titles start a new table" {
     == "Section,A,B\n,1,2.00\n\nSection,C,D\n,3,4.00\n"
 }
 
-test "a table is kept if it has a row of any kind, or its page ends" {
-  expect catch_all("GUEST  NOTE\n-----  ----\nLI     VIP\n\nC  D\n-  ----\n").rows
-    == "Section,GUEST,NOTE\n,LI,VIP\n\nSection,C,D\n"
+test "a table is kept if it has a row of any kind and isn't at the top, or if its page ends" {
+  above = "A  B\n-  ----\n1  2.00\n\n"
+  expect catch_all("{above}GUEST  NOTE\n-----  ----\nLI     VIP\n\nC  D\n-  ----\n").rows
+    == "Section,A,B\n,1,2.00\n\nSection,GUEST,NOTE\n,LI,VIP\n\nSection,C,D\n"
   expect catch_all("A  B\n-  ----\nNone\n\x0cC  D\n-  ----\n").rows
     == "Section,A,B\n\nSection,C,D\n"
 }
@@ -259,8 +260,7 @@ test "only the lower of two underlined lines of titles names the columns" {
   expect catch_all("{top}0412    1.00\n\x0c{top}").rows == "Section,NO,AMOUNT\n,0412,1.00\n"
 }
 
-// Each # is the page's number. Once a line is taken for titles, one below it that could be an entry
-// is a row, so there's none here.
+// Each # is the page's number.
 table BannerText | text: Str {
   name           | "HARBOR HOTEL"
   three_phrases  | "HARBOR HOTEL    NIGHT AUDIT    JOURNAL"
@@ -305,7 +305,7 @@ test "a banner changes no row, section or verdict, however it's underlined or ru
     printed.add("{top}{banner.map(line => line.printed(index + 1)).join("")}{rest}")
   }
 
-  expect outcome(printed) == outcome(without)
+  expect outcome(printed, leave_out: "taken for a banner") == outcome(without)
 }
 
 test "wrapped text that looks like a page number or the banner's date is kept" {

@@ -73,17 +73,13 @@ data Page { trim: Trim, lines: List<BodyLine> }
 fn print_banner(top: TopLine, trim: Trim, below: [Lower]) -> Text {
   var banner = trim.print(top.text)
   for index, lower in below {
-    // A line that came twice would be the start of another page.
+    // A line that came twice, or a second page number, would be the start of another page.
     if below[..index].any(earlier => earlier.line == lower.line) { continue }
+    if top == :page_number and lower.line == :page_number { continue }
     banner.add("{lower.trim.print(lower.line.text)}{"\n".repeat(Int(lower.has_blank_below))}")
   }
 
   banner
-}
-
-fn rows_and_checks(stream: Str) -> (Text, List<Text>) {
-  (rows, verdicts) = outcome(stream)
-  (rows, verdicts.filter(verdict => not verdict.starts_with("NOTE")))
 }
 
 test "a banner of up to four lines changes no row or check, whatever its trim and the paper" (
@@ -103,7 +99,7 @@ test "a banner of up to four lines changes no row or check, whatever its trim an
     printed.add("{print_banner(top, page.trim, below).replace("#", "{index % 9 + 1}")}{rest}")
   }
 
-  expect rows_and_checks(printed) == rows_and_checks(simple)
+  expect outcome(printed, leave_out: "taken for a banner") == outcome(simple)
 }
 
 const places = "PLACE   STATE   DAYS\n------  ------  ----\n"
@@ -142,6 +138,7 @@ test "a table is kept if it has a fourth line, an amount, a total or a line that
 test "a tiny table is kept if it's partway down a page, carried on, or the last on its page" {
   (above, below) = each(
     ("RUNWAY INN\n{journal}\n", ""),
+    ("RUNWAY INN\n{places}{lobby}{journal}\n", ""),
     ("{places}0101    Closed\n\x0c", ""),
     ("", "\x0c"),
     ("{places}{lobby}{journal}\x0c", "\x0c"),

@@ -1,7 +1,7 @@
 // Holds back a new table's titles until something is printed under them.
 //
-// A banner that's underlined or ruled off looks just like titles. It shows itself when other titles
-// follow on the same page, with nothing but captions in between.
+// They may be a ruled banner that's too long or too far down for the lookahead. That shows when
+// other titles follow on the same page, with nothing but captions in between.
 import ./banners { has_money }
 import ./columns { Column }
 import ./labels
@@ -26,7 +26,7 @@ pub fn Openings.add(edit self, take part: Part) {
   match part {
     :titles(found) => @add_titles(found)
     _ if @held.is_empty() => @ready.push(part)
-    :stray(_) | :in_heading(_) => @ready.push(part)
+    :stray(_) | :in_heading(_) | :not_a_table(_) => @ready.push(part)
     :page_break | :foot => @hold(part)
     :body(line, _) if says_next_page(line) => {}  // It mustn't count toward the most that's held.
     :body(line, _) if @is_caption(line) => @hold(part)
@@ -40,7 +40,7 @@ pub fn Openings.add(edit self, take part: Part) {
 spec fn must_pass(part: Part) -> Bool {
   match part {
     :body(line, _) => has_money(line) and not says_next_page(line)
-    :stray(_) | :in_heading(_) => true
+    :stray(_) | :in_heading(_) | :not_a_table(_) => true
     :page_break | :foot | :titles(_) => false
   }
 }

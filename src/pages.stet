@@ -7,7 +7,7 @@ import ./banners { Banners, has_money, has_page_number, is_just_a_date }
 import ./columns { Column }
 import ./labels
 import ./leaders { without_leaders }
-import ./line { Line }
+import ./line { Line, Span }
 
 // The most lines with text that are taken for one heading.
 pub const max_heading_lines = 24
@@ -19,11 +19,12 @@ pub type Part =
   | body(Line, follows_gap: Bool)  // A gap is a blank line or a rule.
   | stray(Line)                    // It has an amount, but it's above the titles.
   | in_heading(Line)               // It could be a row, but it's taken for part of a heading.
+  | not_a_table(List<Line>)        // They could be a tiny table, but they're taken for a banner.
 
 type Held { line: Line, follows_gap: Bool, is_set_apart: Bool, is_doubtful: Bool }
 
 pub type Pages {
-  banners: Banners = Banners(),
+  pub readonly banners: Banners = Banners(),
   below_amounts: Banners = Banners(),  // These could be a banner's lines, or a row's wrapped text.
   row_like: Set<Text> = Set(),  // These are above the first titles, but could be rows.
   amount_pairs: Set<(Text, Text)> = Set(),  // Each line with an amount in a banner, and the next.
@@ -31,15 +32,17 @@ pub type Pages {
   // Further down a page, the latest line is held, in case a rule comes to show that it's titles.
   // So is the start of a banner, while it could still be part of an entry.
   held: List<Held> = [],
-  is_at_top: Bool = true,
-  has_form_feed: Bool = true,  // The page began with one, and not just with a banner.
+  pub readonly is_at_top: Bool = true,
+  pub readonly top: List<Line> = [],  // The latest lines without an amount at the top of this page.
+  has_form_feed: Bool = true,         // The page began with one, and not just with a banner.
   follows_gap: Bool = false,
   is_set_apart: Bool = false,  // There's a gap above, though a footer may lie in between.
 
   // The latest titles. There are no columns until the first are found.
-  titles: Line = Line {},
-  columns: List<Column> = [],
+  pub readonly titles: Line = Line {},
+  pub readonly columns: List<Column> = [],
   is_below_titles: Bool = false,
+  pub readonly last_table: Text = "",  // The latest titles with an amount below them.
 }
   // No line with an amount is dropped while it's held.
   claim every method {
@@ -61,7 +64,7 @@ spec fn is_handed_on(line: Line) -> Bool {
 spec fn carries(part: Part, line: Line) -> Bool {
   match part {
     :body(carried, _) | :stray(carried) | :in_heading(carried) => carried == line
-    :page_break | :foot | :titles(_) => false
+    :page_break | :foot | :titles(_) | :not_a_table(_) => false
   }
 }
 
@@ -86,7 +89,7 @@ pub fn Pages.add(edit self, line: Line, on_part: fn(Part)) {
   if runs is some(rule) {
     if @is_below_titles {
       if columns.above_runs(@titles, rule) is some(found) { @set_columns(found, on_part) }
-    } else if not @follows_gap {
+    } else if @held.last()?.line.place.line == line.place.line - 1 {
       @add_rule(rule, on_part)
     }
   }
@@ -96,6 +99,32 @@ pub fn Pages.add(edit self, line: Line, on_part: fn(Part)) {
   @follows_gap = is_gap
   @is_set_apart = is_gap or (@is_set_apart and says_next_page(line))
   if line.ends_page { @feed_form(on_part) }
+}
+
+// Takes lines of text that have turned out to be a banner, though the first looks like titles.
+pub fn Pages.add_banner(edit self, lines: [Line], on_part: fn(Part)) {
+  if not @is_at_top or @repeats_top(lines[0]) {
+    @drop_doubtful_banner(on_part)
+    @start_page(on_part)
+  } else {
+    @drop_footer()
+  }
+
+  for line in lines { @add_to_top(line) }
+  (@follows_gap, @is_set_apart, @is_below_titles) = (false, false, false)
+  if lines[lines.size - 1].ends_page { @feed_form(on_part) }
+}
+
+fn Pages.add_to_top(edit self, line: Line) {
+  if @top.size == max_heading_lines { _ = @top.remove(0) }
+  @top.push(line)
+}
+
+// A heading has each of its lines once, and one page number, so a second is the next page's.
+pub fn Pages.repeats_top(self, line: Line) -> Bool {
+  @is_at_top and @top.any(above => {
+    banners.is_repeat(above, line) or (has_page_number(above) and has_page_number(line))
+  })
 }
 
 // A page number in a footer looks like the start of a page, until a form feed comes below it.
@@ -151,10 +180,13 @@ fn Pages.add_text(edit self, line: Line, on_part: fn(Part)) {
     if not @continues_doubtful_banner(line, is_doubtful) { @release(on_part) }
     if is_money and not is_known {
       hand_on(:body(line, @follows_gap), on_part)
+      if @last_table != @titles.text { @last_table = @titles.text }
     } else {
       @hold(line, is_doubtful)
     }
   }
+
+  if @is_at_top and not is_money { @add_to_top(line) }
 }
 
 // A description can wrap so that a line of it is just "page 2", and a row can have such a cell.
@@ -240,19 +272,14 @@ fn Pages.start_page(edit self, on_part: fn(Part)) {
   @release(on_part)
   on_part(:page_break)
   (@is_at_top, @has_form_feed) = (true, false)
+  @top.clear()
 }
 
 // Finds titles that need no rule beneath them, because they're underlined or they're a repeat.
 fn Pages.titles_in(self, line: Line) -> List<Column>? {
   claim if line.text == @titles.text { result is not none }
 
-  underlined = match line.underlines.size {
-    0 => none
-    1 => columns.by_phrases(line)
-    else => if line.phrase_count() >= 2 { columns.underlined(line) } else { none }
-  }
-
-  if underlined is some(found) {
+  if underlined_columns(line) is some(found) {
     is_lower_line = @is_below_titles and found.size == @columns.size
     if @are_titles(line, found, @is_set_apart or is_lower_line) { return found }
   }
@@ -266,30 +293,49 @@ fn Pages.titles_in(self, line: Line) -> List<Column>? {
   @columns
 }
 
-fn Pages.add_rule(edit self, runs: [line.Span], on_part: fn(Part)) {
+fn Pages.add_rule(edit self, runs: [Span], on_part: fn(Part)) {
   above = @held.last() else return
-  ruled = if runs.size == 1 {
-    columns.by_phrases(above.line)
-  } else {
-    columns.above_runs(above.line, runs)
-  }
-
-  if ruled is some(found) and @are_titles(above.line, found, above.is_set_apart) {
+  found = ruled_columns(above.line, runs) else return
+  if @are_titles(above.line, found, above.is_set_apart) {
     titles = @held.remove(@held.size - 1)
     @take_heading(titles.line, found, on_part)
   }
 }
 
-// A table's last row can be ruled off or underlined too, so new titles partway down a page need
-// more evidence than those at the top.
+fn underlined_columns(line: Line) -> List<Column>? {
+  match line.underlines.size {
+    0 => none
+    1 => columns.by_phrases(line)
+    else => if line.phrase_count() >= 2 { columns.underlined(line) } else { none }
+  }
+}
+
+fn ruled_columns(line: Line, runs: [Span]) -> List<Column>? {
+  if runs.size == 1 { columns.by_phrases(line) } else { columns.above_runs(line, runs) }
+}
+
+// Returns the columns that a line would give at the top of a page, with `next` below it.
+pub fn Pages.marked_titles(self, line: Line, next: read Line?) -> List<Column>? {
+  if line.text == @titles.text { return @columns }
+  underlined = if has_money(line) { none } else { underlined_columns(line) }
+  found = underlined else try ruled_columns(line, try columns.rule_runs(try next))
+  if @may_be_titles(line) { found } else { none }
+}
+
 fn Pages.are_titles(self, line: Line, found: [Column], is_set_apart: Bool) -> Bool {
-  if says_next_page(line) or has_page_number(line) { return false }
-  if line.text == @titles.text { return true }
-  if @is_total(line) { return false }
-  if @is_at_top { return true }
+  line.text == @titles.text
+    or (@may_be_titles(line) and (@is_at_top or stands_out(found, @columns, is_set_apart)))
+}
+
+fn Pages.may_be_titles(self, line: Line) -> Bool {
+  not (says_next_page(line) or has_page_number(line) or @is_total(line))
+}
+
+// A table's last row can be ruled off or underlined too, so new titles below a table need more
+// evidence than those at the top of a page.
+pub fn stands_out(found: [Column], layout: [Column], is_set_apart: Bool) -> Bool {
   if found.any(column => amounts.is_figure(column.title)) { return false }
-  is_set_apart
-    or not found.all(column => @columns.any(known => known.span.left == column.span.left))
+  is_set_apart or not found.all(column => layout.any(known => known.span.left == column.span.left))
 }
 
 fn Pages.take_heading(edit self, titles: Line, take found: List<Column>, on_part: fn(Part)) {

@@ -1,12 +1,13 @@
 import ./leaders { without_leaders }
+import ./lookahead { Lookahead }
 import ./printing { print_line, print_lines }
 
 // The titles in brackets, the body's lines, and each stray line after a "!".
 fn outline(stream: Str) -> Text {
-  var pages = Pages(), seen = List<Text>()
+  var pages = Lookahead(), seen = List<Text>()
   for line in print_lines(stream) {
     pages.add(line, part => match part {
-      :page_break | :foot | :in_heading(_) => {}
+      :page_break | :foot | :in_heading(_) | :not_a_table(_) => {}
       :titles(found) => seen.push("[{found.map(column => column.title).join(",")}]")
       :body(body, _) => seen.push(body.text)
       :stray(stray) => seen.push("!{stray.text}")
@@ -170,7 +171,7 @@ test "whatever a heading says, none of it is body when it's repeated" (
     expected.append(page.lines.map(line => print_line(line.text).text))
   }
 
-  var paging = Pages(), body = List<Text>()
+  var paging = Lookahead(), body = List<Text>()
   for printed in print_lines(stream) {
     line = without_leaders(printed, []) else printed
     paging.add(line, part => if part is :body(passed, _) { body.push(passed.text) })

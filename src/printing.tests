@@ -23,9 +23,10 @@ pub fn catch_all(stream: [u8]) -> Caught {
 }
 
 // What the auditor acts on: the rows, and each message's tag and verdict, without its place.
-pub fn outcome(stream: [u8]) -> (Text, List<Text>) {
+pub fn outcome(stream: [u8], leave_out: Str = "") -> (Text, List<Text>) {
   caught = catch_all(stream)
-  verdicts = caught.messages.lines().map(message => {
+  messages = caught.messages.lines().filter(text => leave_out == "" or not text.contains(leave_out))
+  verdicts = messages.map(message => {
     (start, rest) = message.cut_last(':')
     if rest is some(verdict) { "{start.cut(' ').0}{verdict}" } else { "{message}" }
   })

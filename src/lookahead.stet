@@ -1,0 +1,182 @@
+// Reads ahead of the pages, where only the lines below can show whether a heading has begun.
+//
+// A banner that's underlined or ruled off looks just like a table's titles. It shows itself when
+// other titles follow within a few lines.
+import ./amounts
+import ./banners { Banners, has_money, is_just_a_date, looks_like_money }
+import ./columns { Column, keeps_to, phrases_in_line }
+import ./labels
+import ./line { Line }
+import ./pages { Pages, Part, max_heading_lines, says_next_page }
+import ./spacing
+
+// The most lines of text between a banner's ruled line and the titles.
+const max_lines_between = 3
+
+pub type Lookahead {
+  paging: Pages = Pages(),
+  waiting: List<Line> = [],  // A line that's in doubt, and those that have come since.
+
+  // These were left out as a banner. They could be a table's, so they're judged again each time.
+  ruled: Banners = Banners(),
+  below_ruled: Banners = Banners(),
+}
+
+// A line of text among those that are waiting.
+data Below { index: Size, line: read Line, is_set_apart: Bool }
+
+pub fn Lookahead.new() -> Lookahead { Lookahead {} }
+
+pub fn Lookahead.add(edit self, line: Line, on_part: fn(Part)) {
+  if @waiting.is_empty() and not @is_in_doubt(line) {
+    @paging.add(line, on_part)
+    return
+  }
+
+  // A second blank line or rule changes nothing, and there could be any number of them.
+  follows_gap = @waiting.last() is some(last) and columns.is_gap(last)
+  if follows_gap and columns.is_gap(line) and not line.ends_page { return }
+
+  @waiting.push(line)
+  while @waiting.first() is some(first) and (@has_read_enough() or not @is_in_doubt(first)) {
+    size = @banner_size()
+    if size > 0 {
+      @leave_out_banner(size, on_part)
+    } else {
+      @paging.add(@waiting.remove(0), on_part)
+    }
+  }
+}
+
+fn Lookahead.is_in_doubt(self, line: Line) -> Bool {
+  may_be_ruled = @paging.is_at_top
+    or not line.underlines.is_empty()
+    or (not @ruled.is_empty() and (line.phrase_count() >= 2 or @ruled.has(line)))
+  may_be_ruled and not has_money(line) and not columns.is_gap(line)
+}
+
+// Titles can have an amount in them, so this waits to see whether a rule follows one.
+fn Lookahead.has_read_enough(self) -> Bool {
+  @waiting[@waiting.size - 1].ends_page
+    or (@waiting is [.., before, _] and has_money(before))
+    or @waiting.size > 2 * max_heading_lines
+}
+
+// How many of the waiting lines are a banner's ruled line and the rest of that banner.
+fn Lookahead.banner_size(self) -> Size {
+  first = @waiting[0]
+  if not @is_in_doubt(first) or first.text == @paging.last_table { return 0 }
+
+  // A banner that's known needn't be ruled on every page.
+  layout = @paging.marked_titles(first, @waiting.get(1)) else []
+  if layout.is_empty() and not @ruled.has(first) { return 0 }
+  if columns.have_same_titles(layout, @paging.columns) or not @may_be_near_top(first) { return 0 }
+
+  is_known = @knows(first)
+  lines = @lines_below()
+  count = lines.find_where(below => @are_other_titles(below, layout)) else {
+    return if is_known { @size_without_titles(lines, layout) } else { 0 }
+  }
+
+  between = lines[..count]
+  is_near_top = @paging.is_at_top or is_known or between.any(below => @below_ruled.has(below.line))
+  is_banner = count <= max_lines_between and between.all(below => may_be_banner(below))
+  if is_banner and is_near_top and @has_room(count) { lines[count].index } else { 0 }
+}
+
+// On continuous paper, a ruled line can only start a page if the last page began with one.
+fn Lookahead.may_be_near_top(self, line: Line) -> Bool {
+  if @paging.is_at_top { return true }
+  start = @paging.top.first_where(above => {
+    @ruled.has(above) or (@paging.banners.has(above) and not is_just_a_date(above))
+  })
+
+  start is not some(above) or @ruled.has(above) or banners.is_repeat(above, line)
+}
+
+// The lines of text below the first, as far as the end of its page.
+fn Lookahead.lines_below(self) -> List<Below> {
+  first = @waiting[0]
+  is_same_page = not @paging.repeats_top(first)
+  var lines = List<Below>(), is_set_apart = false
+  for index in 1..@waiting.size {
+    line = @waiting[index]
+    if columns.is_gap(line) {
+      is_set_apart = true
+    } else if banners.is_repeat(first, line) or (is_same_page and @paging.repeats_top(line)) {
+      break
+    } else if not says_next_page(line) {
+      lines.push(Below { index, line, is_set_apart })
+      is_set_apart = false
+    }
+  }
+
+  lines
+}
+
+// A table's first rows can be ruled off or underlined too, so titles have to stand out from them.
+fn Lookahead.are_other_titles(self, below: Below, layout: [Column]) -> Bool {
+  found = @paging.marked_titles(below.line, @waiting.get(below.index + 1)) else return false
+  below.line.text == @paging.titles.text
+    or found.size > layout.size
+    or (not has_money(below.line) and pages.stands_out(found, layout, below.is_set_apart))
+}
+
+// One banner can have several ruled lines, but only so many lines are near the top of a page.
+fn Lookahead.has_room(self, lines_between: Size) -> Bool {
+  so_far = @paging.top.count(line => @ruled.has(line) or @below_ruled.has(line))
+  not @paging.is_at_top or so_far + 1 + lines_between < max_heading_lines
+}
+
+fn may_be_banner(below: Below) -> Bool {
+  not (looks_like_money(below.line)
+    or is_total(below)
+    or amounts.is_whole_number(below.line.word(0)))
+}
+
+// A banner may name a report of totals, but it has no figure for them.
+fn is_total(below: Below) -> Bool {
+  closed = spacing.close_up(below.line)
+  label = labels.label_in(closed, is_ruled_off: below.is_set_apart) else return false
+  label.is_clear() or amounts.may_be_figure(closed.text) or closed.phrase_count() > 1
+}
+
+// A page may repeat the banner and not the titles. But what was taken for a banner may have been a
+// table, so it's a table now if the lines below suit its columns better than the current ones.
+fn Lookahead.size_without_titles(self, lines: [Below], layout: [Column]) -> Size {
+  count =
+    lines.find_where(below => not (may_be_banner(below) and @knows(below.line))) else lines.size
+  if count > max_lines_between { return 0 }
+
+  size = (lines[..count].last()?.index else 0) + 1
+  repeats = lines[..count].filter(below => below.line.phrase_count() >= 2)
+  if not repeats.all(below => keeps_to(below.line, layout)) { return size }
+
+  has_row_of_words = repeats.any(below => not amounts.has_digit(below.line.text))
+  row = lines[count..].first_where(below => may_be_row(below.line, layout)) else {
+    return if has_row_of_words { 0 } else { size }
+  }
+
+  // Two tables can have their columns in the same places, but a banner is unlikely to.
+  lead = phrases_in_line(row.line, layout) - phrases_in_line(row.line, @paging.columns)
+  is_like_a_table = has_row_of_words or keeps_to(@waiting[0], @paging.columns)
+  if lead > 0 or (lead == 0 and is_like_a_table) { 0 } else { size }
+}
+
+fn may_be_row(line: Line, layout: [Column]) -> Bool {
+  keeps_to(line, layout) or (line.phrase_count() >= 2 and amounts.has_digit(line.text))
+}
+
+fn Lookahead.knows(self, line: Line) -> Bool {
+  @ruled.has(line) or @below_ruled.has(line) or @paging.banners.has(line)
+}
+
+fn Lookahead.leave_out_banner(edit self, size: Size, on_part: fn(Part)) {
+  lines = @waiting[..size].filter(line => not columns.is_gap(line) and not says_next_page(line))
+  @waiting.remove_range(0, size)
+  @paging.add_banner(lines, on_part)
+
+  if not lines.all(line => @knows(line)) { on_part(:not_a_table(lines)) }
+  @ruled.learn(lines[0])
+  for line in lines[1..] { @below_ruled.learn(line) }
+}
