@@ -263,3 +263,22 @@ test "an underlined banner isn't a table on continuous paper, but one room is" w
   rooms = "Section,ROOM,STATUS,REASON\n,0101,Out of order,Leaking tap\n"
   expect_run(input, 0, "{rooms}\n{journal_header}{split_rows}", "OK")
 }
+
+test "a total after other text is checked, and an entry that says total isn't" with scenarios {
+  page = """
+    0412  OKAFOR      King room                       129.00
+    0412  OKAFOR      Day room                         80.00
+          OKAFOR      Total charges                   209.01
+    0233  TANAKA      Total spa day                    40.00
+    0233  TANAKA      Gratuity, 18% of
+                      the total bill                    7.20
+                      Rooms total due                  47.20
+    """
+  expected = [
+    ",0412,OKAFOR,King room,129.00",
+    ",0412,OKAFOR,Day room,80.00",
+    ",0233,TANAKA,Total spa day,40.00",
+    ",0233,TANAKA,\"Gratuity, 18% of the total bill\",7.20",
+  ]
+  expect_journal([page], 1, expected, "DIFFERS page 1, line 7")
+}
