@@ -398,3 +398,48 @@ test "a wrong total without cents is checked, whatever makes it look like a head
   checks = outcome(report_with("{above}{text}{below}")).1
   expect checks[2].starts_with("DIFFERS 9 is")
 }
+
+// Each # is the word TOTAL.
+table Wording   | text: Str {
+  after_a_name  | "      OKAFOR      # charges"
+  before_a_name | "      #       OKAFOR"
+  in_the_middle | "                  Rooms # due"
+  after_a_code  | "      88213       Bar #"
+  joined        | "      OKAFOR      Bar-#-due"
+}
+
+test "a line that says total, with an amount and no first column, is checked and starts no row" {
+  word = each("TOTAL", "Total", "totals", "T O T A L")
+  text = each(Wording.all).text.replace("#", word)
+  above = each("", "\n", "BAR\n", "\x0c", "\x0c{wide_heading}", wide_heading)
+  (figure, verdict) = each(
+    ("3.00", "OK 3.00 is the sum of 2 rows"),
+    ("3.01", "DIFFERS 3.01 is 0.01 too high, as the sum of 2 rows is 3.00"),
+    ("+3.01", "PROBLEM +3.01 can't be read"),
+  )
+
+  (rows, verdicts) = outcome(report_with(wide_line(text, figure), page_break: above))
+  expect rows.lines()[1..] == [",0411,NG,,4.00", ",0412,LI,,2.00", ",0413,WU,,1.00"]
+  expect verdicts[2] == verdict
+}
+
+test "an entry may say total on its first line, or on the line that has its amount" {
+  (lines, row) = each(
+    ("0414  NG          Total spa day", ",0414,NG,Total spa day,9.99"),
+    ("0414              Rooms total due", ",0414,,Rooms total due,9.99"),
+    (
+      "0414  NG          Tip on\n                  the total bill",
+      ",0414,NG,Tip on the total bill,9.99",
+    ),
+    ("      NG          Totally new", ",,NG,Totally new,9.99"),
+  )
+  (above, last) = lines.cut_last('\n')
+  entry = if last is some(text) {
+    "{above}\n{wide_line(text, "9.99")}"
+  } else {
+    wide_line(lines, "9.99")
+  }
+
+  caught = catch_all(report_with(entry))
+  expect caught.rows.lines()[4..] == [row] and not caught.needs_a_look
+}
