@@ -1,11 +1,8 @@
 # Notes
 
 ## Open questions
-Rules 3 to 5 can fail in these cases, where two kinds of line look the same. In the first four, a
+Rules 3 to 5 can fail in these cases, where two kinds of line look the same. In the first three, a
 wrong figure can pass with exit code 0.
-- Is a plain `TOTAL` ever printed after other text? `OKAFOR  Total charges  209.01` and
-  `Rooms total due  209.01` are taken for entries, like `0412  LI  Total spa day`, and aren't checked.
-  Nor is `SUBTTL`. Taking them all for totals would take such entries out of the rows.
 - Are totals carried from page to page? `CARRIED FORWARD` is a row, so the CSV has that money twice,
   and after a `PAGE TOTAL` every check can still agree. It could be checked and left out instead.
 - Can an unlabeled subtotal in plain type start a page? If the last entry has no amount, it's taken
@@ -75,8 +72,10 @@ wrong figure can pass with exit code 0.
   in plain type, says `continued` or starts with `END OF`. The last that isn't names the next page's
   rows. `BAR (continued)` at the top of a page is passed over.
 - A line that could be an entry or a total is taken as a total if it says `SUBTOTAL` or `GRAND TOTAL`.
-  A `TOTAL` has to start or end its phrase. In plain type, straight under the rows, it also has to
-  be in the line's first phrase or be a phrase by itself.
+  Unless the line would start a row with an amount and no first column, a `TOTAL` has to start or end
+  its phrase. In plain type, straight under the rows, it also has to be in the line's first phrase or
+  be a phrase by itself.
+- An odd figure such as `£4.00` or `4,00` counts as an amount beside `TOTAL`, and under a ruled banner.
 - A spaced-out label is read, and named in messages, as if it were closed up. Its words can be up to
   three spaces apart. Letters that are all one space apart have to spell the label and nothing more,
   so `G R A N D T O T A L` is one, but `T O T A L L Y` and `B A R T O T A L` are not.

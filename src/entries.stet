@@ -1,7 +1,7 @@
 // Turns the body's lines into rows. An entry is a line and the lines that it wraps onto, and it
 // stays open across a page heading.
 import ./amounts { face_value }
-import ./banners { has_money }
+import ./banners { has_money, looks_like_money }
 import ./columns { Cell, Column }
 import ./labels { Label }
 import ./leaders { without_leaders }
@@ -169,6 +169,10 @@ fn Entries.add_line(edit self, line: Line, follows_gap: Bool, edit out: Output) 
 fn Entries.total_label(self, line: Line, is_ruled_off: Bool, is_wrapped: Bool) -> Label? {
   label = labels.label_in(line, is_ruled_off) else {
     if @cell(line, 0) != "" { return none }
+    if labels.label_anywhere(line) is some(found) and looks_like_money(line) {
+      starts_row = not is_wrapped and sections.caption_in(line, @cells, @columns) is none
+      return if starts_row { found } else { none }
+    }
 
     // An entry's own amount may be on a line by itself, in the same type as the others.
     is_emphasized = line.words[0].is_emphasized

@@ -56,6 +56,17 @@ pub fn label_in(line: Line, is_ruled_off: Bool) -> Label? {
   none
 }
 
+// Finds TOTAL even in the middle of a phrase, for a line that has other signs of being a total.
+pub fn label_anywhere(line: Line) -> Label? {
+  if not may_say_total(line.text) { return none }
+  for index in 0..line.words.size {
+    name = name_at(line, index, index) else continue
+    return Label { level: name.level, end: index + 1, is_alone: false }
+  }
+
+  none
+}
+
 // Returns the line's level if it's a total wherever it is, with a clear label and a figure last.
 pub fn clear_total(line: Line) -> Level? {
   closed = spacing.close_up(line)

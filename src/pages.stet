@@ -3,7 +3,7 @@
 // Nothing shows that a line is part of a heading until the column titles arrive beneath it. So the
 // lines at the top of a page are held back, and count as body only if no titles come.
 import ./amounts
-import ./banners { Banners, has_money, has_page_number, is_just_a_date }
+import ./banners { Banners, has_money, has_page_number, is_just_a_date, looks_like_money }
 import ./columns { Column }
 import ./labels
 import ./leaders { without_leaders }
@@ -254,7 +254,9 @@ fn Pages.hold_at_top(edit self, line: Line, is_money: Bool, on_part: fn(Part)) {
       oldest = @held.remove(0)
       hand_on(:body(oldest.line, oldest.follows_gap), on_part)
     }
-  } else if is_too_deep or (is_money and labels.mentions_total(line)) or @is_total(line) {
+  } else if is_too_deep
+      or (looks_like_money(line) and labels.mentions_total(line))
+      or @is_total(line) {
     latest = if is_money { none } else { @held.pop() }  // A rule may yet show that it's titles.
     @release(on_part)
     if latest is some(held) { @held.push(held) }
