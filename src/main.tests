@@ -282,3 +282,26 @@ test "a total after other text is checked, and an entry that says total isn't" w
   ]
   expect_journal([page], 1, expected, "DIFFERS page 1, line 7")
 }
+
+test "a bold entry keeps its charge when its description wraps onto a number" with scenarios {
+  (first, second, subtotal) = (
+    "0518  LI          Transfer from folio",
+    "                  88213                            80.00",
+    "                                                  249.00",
+  )
+  page = """
+    0412  OKAFOR      King room                       129.00
+    {first}\r{first}
+    {second}\r{second}
+    0233  TANAKA      Dinner                           40.00
+    0233  TANAKA      Free upgrade
+    {subtotal}\r{subtotal}
+    """
+  expected = [
+    ",0412,OKAFOR,King room,129.00",
+    ",0518,LI,Transfer from folio 88213,80.00",
+    ",0233,TANAKA,Dinner,40.00",
+    ",0233,TANAKA,Free upgrade,",
+  ]
+  expect_journal([page], 0, expected, "249.00 is the sum of 4 rows")
+}
