@@ -443,3 +443,54 @@ test "an entry may say total on its first line, or on the line that has its amou
   caught = catch_all(report_with(entry))
   expect caught.rows.lines()[4..] == [row] and not caught.needs_a_look
 }
+
+type Typeface = plain | bold | underlined
+
+fn Typeface.print(self, line: Str) -> Text {
+  underline = line.trim_end().bytes.map(byte => if byte == ' ' { " " } else { "_" }).join("")
+  match self {
+    :plain => line
+    :bold => "{line.trim_end()}\r{line}"
+    :underlined => "{underline}\r{line}"
+  }
+}
+
+table Reference | text: Str {
+  folio         | "88213"
+  numbered      | "#88213"
+  two_numbers   | "4471 88213"
+  rate          | "129.00"
+  slashed_date  | "07/01/27"
+  dotted_date   | "07.01.27"
+  compact_date  | "07JAN27"
+  time          | "03:12"
+}
+
+test "an entry keeps an amount that's beside a number or a date below its words, in any type" {
+  text = each(Reference.all).text
+  (indent, row) = each((6, "NG {text},Transfer"), (18, "NG,Transfer {text}"))
+  page_break = each("", "\x0c", "\x0c{wide_heading}")
+  last = each(Typeface.all).print(wide_line("{" ".repeat(indent)}{text}", "9.99"))
+  entry = "0414  NG          Transfer\n{page_break}{last}"
+  (rows, verdicts) = outcome(report_with("{entry}{wide_line("SUBTOTAL", "10.99")}"))
+  expect rows.lines()[4..] == [",0414,{row},9.99"]
+  expect verdicts[2] == "OK 10.99 is the sum of 2 rows"
+}
+
+test "so does one whose words are in the first column, if that can wrap" {
+  text = each(Reference.all).text
+  last = each(Typeface.all).print("{"{each("", "  ")}{text}".pad_end(18)}4.00\n")
+  above = "ITEM              PAID\n----------------  ----\nRoom              1.00\n"
+  expect catch_all("{above}Transfer\n{last}").rows.lines()[2..] == [",Transfer {text},4.00"]
+}
+
+test "bold figures are still a subtotal, if none is below the words of an entry" {
+  (entry, figures) = each(
+    ("0413  Upgrade", "                        2   200.11"),
+    ("0413  Upgrade           1", "                        3   200.11"),
+    ("0413  Upgrade", "      ***                   200.11"),
+    ("0413  Upgrade                  N/C", "                            200.11      0.00"),
+  )
+  rows = catch_all("{heading}{room}\n{entry}\n{figures}\r{figures}\n").rows
+  expect rows == catch_all("{heading}{room}\n{entry}\n").rows
+}
