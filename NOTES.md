@@ -67,6 +67,7 @@ wrong figure can pass with exit code 0.
 - An entry's amount may be on any of its lines. An entry with no amount is still a row. A bold or
   underlined amount by itself, under such an entry, is a subtotal if the last row's amount was plain.
 - The first column can wrap if the line is indented, or if it's the widest and the line has no more.
+  It wraps onto a number or a date beside the entry's amount if that's indented or it's the widest.
 - Wrapped text is rejoined with a space, except after a word that ends in a hyphen.
 - A caption names rows until the next caption or total. At the foot of a page, one is a footer if it's
   in plain type, says `continued` or starts with `END OF`. The last that isn't names the next page's

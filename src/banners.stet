@@ -54,8 +54,10 @@ fn whole_span(line: Line) -> Span { line.span_of(0, line.words.size) }
 // number is kept whole, so that it's never mistaken for a row that differs only in its figures.
 fn shape(line: Line) -> List<u8> {
   text = line.text.bytes.upper_ascii()
-  if has_money(line) and not has_page_number(line) { return text }
+  if has_money(line) and not has_page_number(line) { text } else { mask(text) }
+}
 
+fn mask(text: [u8]) -> List<u8> {
   var masked = List<u8>(), at: Size = 0
   while at < text.size {
     run = if text[at].is_digit() { number_characters } else { letters }
@@ -73,10 +75,12 @@ fn shape(line: Line) -> List<u8> {
 }
 
 // A date, a time or a number, with no other word. A description may well have such a line too.
-pub fn is_just_a_date(line: Line) -> Bool {
-  masked = shape(line)
+pub fn is_date_or_number(text: Str) -> Bool {
+  masked = mask(text.bytes.upper_ascii())
   masked.has('#') and masked.find_in(letters) is none
 }
+
+pub fn is_just_a_date(line: Line) -> Bool { is_date_or_number(line.text) and not has_money(line) }
 
 pub fn has_money(line: Line) -> Bool {
   for index in reverse 0..line.words.size {

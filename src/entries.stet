@@ -176,7 +176,10 @@ fn Entries.total_label(self, line: Line, is_ruled_off: Bool, is_wrapped: Bool) -
 
     // An entry's own amount may be on a line by itself, in the same type as the others.
     is_emphasized = line.words[0].is_emphasized
-    if is_wrapped and not (is_emphasized and @is_amount_plain) { return none }
+    if is_wrapped and (not (is_emphasized and @is_amount_plain) or @completes_entry(line)) {
+      return none
+    }
+
     is_set_apart = is_ruled_off or @is_new_page or is_emphasized
     return labels.implied_label(line, is_set_apart, follows_rows: @is_open)
   }
@@ -267,10 +270,11 @@ fn Entries.is_centered_caption(self, line: Line) -> Bool {
 
 fn Entries.wraps_in_first_column(self, line: Line) -> Bool {
   first = line.words[0]
+  is_indented = first.span.left > @entry_left and not is_aligned(first.span.left, @entry_left)
+  if (is_indented or @is_first_column_widest()) and @completes_entry(line) { return true }
   if first.is_emphasized { return false }
 
   // A room number that's aligned on the right only seems to be indented.
-  is_indented = first.span.left > @entry_left and not is_aligned(first.span.left, @entry_left)
   (is_indented and not amounts.has_digit(line.word(0)))
     or (@cells[0].end == line.words.size and @is_first_column_widest())
 }
@@ -284,6 +288,27 @@ fn Entries.is_first_column_widest(self) -> Bool {
   }
 
   true
+}
+
+// Whether the line only puts a number or a date below the entry's words, beside its first amount.
+fn Entries.completes_entry(self, line: Line) -> Bool {
+  so_far = @row[1..]
+  if so_far.any(above => amounts.is_money(above)) { return false }
+
+  var has_number = false, has_amount = false
+  for column, above in so_far {
+    text = @cell(line, column)
+    is_below_words = labels.has_letters(above) and not @totals.has_amounts_in(column)
+    if is_below_words and (amounts.is_figure(text) or banners.is_date_or_number(text)) {
+      has_number = true
+    } else if amounts.is_money(text) {
+      has_amount = true
+    } else if text != "" and not amounts.is_figure(text) {
+      return false
+    }
+  }
+
+  has_number and has_amount
 }
 
 // An entry's amount may be on any one of its lines. A figure below some text is more of that text.

@@ -131,7 +131,7 @@ fn qualified(text: Str) -> (Level, Str)? {
   }
 }
 
-fn has_letters(text: Str) -> Bool { text.find_in(letters) is not none }
+pub fn has_letters(text: Str) -> Bool { text.find_in(letters) is not none }
 
 // In plain type, TOTAL may be part of a description or of a name, as in TOTAL WINE.
 fn is_plain_total(line: Line, first: Size, end: Size, label: Label) -> Bool {

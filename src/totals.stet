@@ -31,6 +31,8 @@ pub fn Totals.new(titles: [Text]) -> Totals {
   Totals { columns: titles.map(title => Column { title }) }
 }
 
+pub fn Totals.has_amounts_in(self, column: Size) -> Bool { @columns[column].has_amounts() }
+
 spec fn takes_in(before: Column, cell: Str, after: Column) -> Bool {
   every level: Level {
     (was, now) = (before.tallies.at(level), after.tallies.at(level))

@@ -479,9 +479,10 @@ test "an entry keeps an amount that's beside a number or a date below its words,
 
 test "so does one whose words are in the first column, if that can wrap" {
   text = each(Reference.all).text
-  last = each(Typeface.all).print("{"{each("", "  ")}{text}".pad_end(18)}4.00\n")
-  above = "ITEM              PAID\n----------------  ----\nRoom              1.00\n"
-  expect catch_all("{above}Transfer\n{last}").rows.lines()[2..] == [",Transfer {text},4.00"]
+  last = each(Typeface.all).print("{"{each("", "  ")}{text}".pad_end(22)}4.00\n")
+  above = "ITEM              BY  PAID\n----------------  --  ----\nRoom              NA  1.00\n"
+  expect catch_all("{above}Transfer          NA\n{last}").rows.lines()[2..]
+    == [",Transfer {text},NA,4.00"]
 }
 
 test "bold figures are still a subtotal, if none is below the words of an entry" {
