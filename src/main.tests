@@ -305,3 +305,15 @@ test "a bold entry keeps its charge when its description wraps onto a number" wi
   ]
   expect_journal([page], 0, expected, "249.00 is the sum of 4 rows")
 }
+
+test "a line that says where a page carries on from is passed over" with scenarios {
+  first = "ROOMS\n0412  OKAFOR      King room, crew                 129.00"
+  second = "                  Continued from previous page\n                  rate"
+  third = """
+    ROOMS - CONTINUED FROM PAGE 2\rROOMS - CONTINUED FROM PAGE 2
+    0518  LI          Day room                         80.00
+                      Subtotal                        209.00
+    """
+  expected = ["ROOMS,0412,OKAFOR,\"King room, crew rate\",129.00", "ROOMS,0518,LI,Day room,80.00"]
+  expect_journal([first, second, third], 0, expected, "209.00 is the sum of 2 rows")
+}
