@@ -148,3 +148,87 @@ test "a tiny table is kept if it's partway down a page, carried on, or the last 
   rows = catch_all("{above}{places}{lobby}{below}{journal}").rows
   expect rows.ends_with(",Lobby,Closed,\n\n{journal_rows}")
 }
+
+table Reminder | text: Str {
+  previous     | "Continued from previous page"
+  capitals     | "CONTINUED FROM PREVIOUS PAGE"
+  starred      | "***  Continued from previous page  ***"
+  bracketed    | "(continued from page 12)"
+  spread_out   | "Continued from   page 1"
+  dotted       | "...continued from page 1."
+}
+
+// What a page can start with.
+table Heading | text: Text {
+  whole       | "RUNWAY INN\n\n{titles}{rule}"
+  underlined  | "RUNWAY INN\n\n{titles.trim_end()}\r{rule.replace("-", "_")}"
+  just_titles | "{titles}{rule}"
+  just_banner | "RUNWAY INN\n"
+  ruled       | "HARBOR HOTEL    NIGHT AUDIT    JOURNAL\n{"=".repeat(38)}\nRun 1   by ANN\n{titles}{rule}"
+  new_table   | "RUNWAY INN\n{places}"
+}
+
+type Typeface = plain | bold | underlined
+
+fn Typeface.print(self, text: Str) -> Text {
+  match self {
+    :plain => "{text}\n"
+    :bold => "{text}\r{text}\n"
+    :underlined => Trim.underlined.print(text)
+  }
+}
+
+data Reminded {
+  heading: Heading,
+  has_blank_above: Bool,
+  reminder: Reminder,
+  indent: u8,
+  typeface: Typeface,
+  lines: List<BodyLine>,
+}
+
+test "printing Continued from previous page under a heading changes no row, section or verdict" (
+  pages: List<Reminded>,
+  paper: Paper,
+) {
+  var without = "{Heading.whole.text}{dinner}", printed = "{Heading.whole.text}{dinner}"
+  for page in pages {
+    above = "{paper.page_end}{page.heading.text}{"\n".repeat(Int(page.has_blank_above))}"
+    reminder = page.typeface.print("{" ".repeat(page.indent % 40)}{page.reminder.text}")
+    body = page.lines.map(line => line.text).join("")
+    without.add("{above}{body}")
+    printed.add("{above}{reminder}{body}")
+  }
+
+  expect outcome(printed) == outcome(without)
+}
+
+test "nor does it after the name of the section that's carried on" {
+  (above, name) = each(
+    ("BAR\n{dinner}", "BAR"),
+    ("** Room Service **\n{dinner}", "ROOM SERVICE"),
+    ("BAR\n{dinner}\nGRILL\rGRILL\n", "GRILL"),
+  )
+  reminder = each(Typeface.all).print("{name}{each(" - ", ", ", "    ")}{each(Reminder.all).text}")
+  top = "{Heading.whole.text}{above}\x0c{each(Heading.whole, :just_banner).text}"
+  body = "{dinner}{BodyLine.subtotal.text}"
+  expect outcome("{top}{reminder}{body}") == outcome("{top}{body}")
+}
+
+test "it's text if it says more, names something else or isn't a page's first line" {
+  (first, text) = each(
+    ("", "Continued from previous page of folio"),
+    ("", "Continued from page 1 of 2"),
+    ("", "Continued from page one"),
+    ("", "Continued from page"),
+    ("", "Discontinued from page 1"),
+    ("", "stay continued from page 1"),
+    ("for two", "Continued from previous page"),
+    ("for two", "BAR continued from page 1"),
+  )
+  top = "ROOM  {"ITEM".pad_end(40)}  PAID\n----  {"-".repeat(40)}  ----\n"
+  entry = "0412  {"Dinner".pad_end(40)}  4.00\n"
+  description = "Dinner {first} {text}".words().list().join(" ")
+  expect catch_all("{top}BAR\n{entry}\x0c{top}      {first}\n      {text}\n").rows.lines()[1..]
+    == ["BAR,0412,{description},4.00"]
+}
