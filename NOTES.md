@@ -10,8 +10,6 @@ wrong figure can pass with exit code 0.
 - Does an amount always have cents, and a space or two dots before it? It's taken to, as dates and
   codes look like the others. A `500` or a `RATE:1.08` in a caption or a heading isn't reported, and
   `Day room----80.00` is all description. A line whose first cell is too wide is such a caption.
-- Is anything repeated below the titles? `Continued from previous page` is joined to the entry above,
-  and `ROOMS - continued from page 1` starts a new section. The wording would have to be known.
 - Is a footer ever bold or underlined, other than one that says `continued` or `END OF`? It's taken
   not to be. A bold `CONFIDENTIAL` can't be told from a caption, so it names the next page's rows.
 - Can a remark such as `** late posting **` lie between two entries? It's taken for a caption. Like
@@ -33,6 +31,8 @@ wrong figure can pass with exit code 0.
 7. A subtotal that's a cent out is reported, whether its label is plain, spaced out or joined to its
    figure by dots, and it never ends up in a row.
 8. Printing `Continued on next page` at the foot of a page changes no row, no section's name and no
+   total's verdict.
+9. Printing `Continued from previous page` under a heading changes no row, no section's name and no
    total's verdict.
 
 ## Other rules
@@ -72,6 +72,8 @@ wrong figure can pass with exit code 0.
 - A caption names rows until the next caption or total. At the foot of a page, one is a footer if it's
   in plain type, says `continued` or starts with `END OF`. The last that isn't names the next page's
   rows. `BAR (continued)` at the top of a page is passed over.
+- The name before `continued from page 1` is matched whatever its capitals and the punctuation around
+  it. It can be that of a caption at the foot of the last page, but not one that a total has ended.
 - A line that could be an entry or a total is taken as a total if it says `SUBTOTAL` or `GRAND TOTAL`.
   Unless the line would start a row with an amount and no first column, a `TOTAL` has to start or end
   its phrase. In plain type, straight under the rows, it also has to be in the line's first phrase or

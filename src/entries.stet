@@ -129,9 +129,7 @@ fn Entries.add_line(edit self, line: Line, follows_gap: Bool, edit out: Output) 
   }
 
   columns.cut(line, @columns, edit @cells)
-  if @is_new_page and not has_money(line) and sections.is_reminder(line, @cells, @section) {
-    return
-  }
+  if @is_new_page and not has_money(line) and @is_reminder(line) { return }
 
   is_ruled_off = follows_gap and not @is_new_page and @captions.latest is none
   if is_ruled_off { @can_wrap = false }
@@ -163,6 +161,13 @@ fn Entries.add_line(edit self, line: Line, follows_gap: Bool, edit out: Output) 
   }
 
   @is_new_page = false
+}
+
+// A caption at the foot of the last page names the current section, though it has no rows yet.
+fn Entries.is_reminder(self, line: Line) -> Bool {
+  sections.is_reminder(line, @cells, @section)
+    or @section.is_continued_by(line)
+    or (@captions.latest is some(caption) and caption.is_continued_by(line))
 }
 
 // Returns the line's label if it's a total. A description or a caption can say TOTAL too.

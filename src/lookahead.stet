@@ -7,7 +7,7 @@ import ./banners { Banners, has_money, is_just_a_date, looks_like_money }
 import ./columns { Column, keeps_to, phrases_in_line }
 import ./labels
 import ./line { Line }
-import ./pages { Pages, Part, max_heading_lines, says_next_page }
+import ./pages { Pages, Part, max_heading_lines, says_next_page, says_previous_page }
 import ./spacing
 
 // The most lines of text between a banner's ruled line and the titles.
@@ -105,7 +105,7 @@ fn Lookahead.lines_below(self) -> List<Below> {
       is_set_apart = true
     } else if banners.is_repeat(first, line) or (is_same_page and @paging.repeats_top(line)) {
       break
-    } else if not says_next_page(line) {
+    } else if not says_page_turns(line) {
       lines.push(Below { index, line, is_set_apart })
       is_set_apart = false
     }
@@ -113,6 +113,9 @@ fn Lookahead.lines_below(self) -> List<Below> {
 
   lines
 }
+
+// Printing one of these mustn't change what the other lines are taken for.
+fn says_page_turns(line: Line) -> Bool { says_next_page(line) or says_previous_page(line) }
 
 // A table's first rows can be ruled off or underlined too, so titles have to stand out from them.
 fn Lookahead.are_other_titles(self, below: Below, layout: [Column]) -> Bool {
@@ -172,7 +175,7 @@ fn Lookahead.knows(self, line: Line) -> Bool {
 }
 
 fn Lookahead.leave_out_banner(edit self, size: Size, on_part: fn(Part)) {
-  lines = @waiting[..size].filter(line => not columns.is_gap(line) and not says_next_page(line))
+  lines = @waiting[..size].filter(line => not columns.is_gap(line) and not says_page_turns(line))
   @waiting.remove_range(0, size)
   @paging.add_banner(lines, on_part)
 

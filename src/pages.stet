@@ -8,6 +8,7 @@ import ./columns { Column }
 import ./labels
 import ./leaders { without_leaders }
 import ./line { Line, Span }
+import ./sections { continued_name }
 
 // The most lines with text that are taken for one heading.
 pub const max_heading_lines = 24
@@ -36,7 +37,8 @@ pub type Pages {
   pub readonly top: List<Line> = [],  // The latest lines without an amount at the top of this page.
   has_form_feed: Bool = true,         // The page began with one, and not just with a banner.
   follows_gap: Bool = false,
-  is_set_apart: Bool = false,  // There's a gap above, though a footer may lie in between.
+  is_set_apart: Bool = false,      // There's a gap above, though a footer may lie in between.
+  is_under_heading: Bool = false,  // This page has had no text but its heading.
 
   // The latest titles. There are no columns until the first are found.
   pub readonly titles: Line = Line {},
@@ -78,12 +80,22 @@ pub fn says_next_page(line: Line) -> Bool {
   line.text.equals_no_case_ascii("continued on next page")
 }
 
+// Under a heading, this is passed over as if it hadn't been printed. If it has a section's name
+// before it, only the entries can tell whether it's the current one.
+pub fn says_previous_page(line: Line) -> Bool { continued_name(line) == "" }
+
 pub fn Pages.new() -> Pages { Pages {} }
 
 pub fn Pages.add(edit self, line: Line, on_part: fn(Part)) {
   // A line with an amount is handed on, by the end of its page at the latest.
   claim if must_be_kept(line) and columns.rule_runs(line) is none { is_kept(self, line) }
   claim if line.ends_page { @held.is_empty() }
+
+  if @is_under_heading and not @columns.is_empty() and says_previous_page(line) {
+    @is_under_heading = false
+    if line.ends_page { @feed_form(on_part) }
+    return
+  }
 
   runs = columns.rule_runs(line)
   if runs is some(rule) {
@@ -112,6 +124,7 @@ pub fn Pages.add_banner(edit self, lines: [Line], on_part: fn(Part)) {
 
   for line in lines { @add_to_top(line) }
   (@follows_gap, @is_set_apart, @is_below_titles) = (false, false, false)
+  @is_under_heading = true
   if lines[lines.size - 1].ends_page { @feed_form(on_part) }
 }
 
@@ -152,7 +165,7 @@ fn Pages.add_text(edit self, line: Line, on_part: fn(Part)) {
 
   is_money = has_money(line)
   titles = if not is_money or line.text == @titles.text { @titles_in(line) } else { none }
-  @is_below_titles = titles is not none
+  (@is_below_titles, @is_under_heading) = (titles is not none, false)
   is_known = @banners.has(line)
   is_doubtful = not @is_at_top
     and if is_known { is_money or is_just_a_date(line) } else { @row_like.has(line.text) }
@@ -174,6 +187,7 @@ fn Pages.add_text(edit self, line: Line, on_part: fn(Part)) {
 
     if is_money { hand_on(:in_heading(line), on_part) }
     @banners.learn(line)
+    @is_under_heading = true
   } else if @is_at_top {
     @hold_at_top(line, is_money, on_part)
   } else {
@@ -192,6 +206,7 @@ fn Pages.add_text(edit self, line: Line, on_part: fn(Part)) {
 // A description can wrap so that a line of it is just "page 2", and a row can have such a cell.
 fn Pages.is_page_number(self, line: Line) -> Bool {
   if not has_page_number(line) or @is_total(line) or is_like_a_row(line, @columns) { return false }
+  if continued_name(line) is not none { return false }
   is_indented = @columns.first() is some(first) and line.words[0].span.left > first.span.right
   is_like_text = line.phrase_count() == 1 or (is_indented and columns.keeps_to(line, @columns))
   @is_at_top or @is_set_apart or not is_like_text
@@ -273,7 +288,7 @@ fn Pages.release(edit self, on_part: fn(Part)) {
 fn Pages.start_page(edit self, on_part: fn(Part)) {
   @release(on_part)
   on_part(:page_break)
-  (@is_at_top, @has_form_feed) = (true, false)
+  (@is_at_top, @has_form_feed, @is_under_heading) = (true, false, true)
   @top.clear()
 }
 
@@ -331,6 +346,7 @@ fn Pages.are_titles(self, line: Line, found: [Column], is_set_apart: Bool) -> Bo
 
 fn Pages.may_be_titles(self, line: Line) -> Bool {
   not (says_next_page(line) or has_page_number(line) or @is_total(line))
+    and continued_name(line) is none
 }
 
 // A table's last row can be ruled off or underlined too, so new titles below a table need more
@@ -350,7 +366,7 @@ fn Pages.take_heading(edit self, titles: Line, take found: List<Column>, on_part
 
   if @is_at_top { @take_banner(found, on_part) } else { @release(on_part) }
   if has_money(titles) { hand_on(:in_heading(titles), on_part) }
-  @is_at_top = false
+  (@is_at_top, @is_under_heading) = (false, true)
   @titles = titles
   @set_columns(found, on_part)
 }

@@ -1,10 +1,12 @@
 // Captions are the lines of a table that aren't entries, such as ROOM CHARGES or END OF REPORT. One
 // that has entries after it names their section.
 import ./amounts
+import ./banners { has_money }
 import ./columns { Cell, Column }
 import ./line { Line, is_aligned }
 
 const punctuation = ascii_set(" *-.:()[]")
+const not_in_words = ascii_set_where(c => not (c is 'A'..='Z' | 'a'..='z' | '0'..='9'))
 const continued_marks: List<Text> = ["continued", "cont'd", "cont"]
 
 pub data Caption { text: Text = "", left: Int = 0, is_emphasized: Bool = false }
@@ -63,6 +65,25 @@ fn Caption.is_footer(self) -> Bool {
 
 fn says_continued(word: Str) -> Bool {
   continued_marks.has(word.trim_chars(punctuation).lower_ascii())
+}
+
+// If the line ends in CONTINUED FROM PREVIOUS PAGE, or in CONTINUED FROM PAGE 2, returns the name
+// before that, which may be empty.
+pub fn continued_name(line: Line) -> Text? {
+  claim if has_money(line) { result is none }
+
+  (before, some(source)) = plain_name(line.text).cut_last_text("continued from ") else return none
+  is_page = source == "previous page"
+    or (source.strip_prefix("page") is some(rest)
+      and amounts.is_whole_number(rest.trim_start_chars(not_in_words)))
+  name = before.trim_end_chars(not_in_words)
+  if is_page and (before == "" or name != before) and not has_money(line) { name } else { none }
+}
+
+fn plain_name(text: Str) -> Text { text.trim_chars(not_in_words).lower_ascii() }
+
+pub fn Caption.is_continued_by(self, line: Line) -> Bool {
+  @text != "" and continued_name(line) == plain_name(@text)
 }
 
 // Whether a line at the top of a page only says which section or entry is carrying on.
