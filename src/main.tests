@@ -317,3 +317,27 @@ test "a line that says where a page carries on from is passed over" with scenari
   expected = ["ROOMS,0412,OKAFOR,\"King room, crew rate\",129.00", "ROOMS,0518,LI,Day room,80.00"]
   expect_journal([first, second, third], 0, expected, "209.00 is the sum of 2 rows")
 }
+
+test "a number that ends a total's label isn't checked" with scenarios {
+  page = """
+    Subtotal for cashier 12                             0.00
+    0412  OKAFOR                                      129.00
+    0412  OKAFOR                                        9.00
+    Total for room number 0412                        138.00
+    """
+  expected = [",0412,OKAFOR,,129.00", ",0412,OKAFOR,,9.00"]
+  expect_journal([page], 0, expected, "Total for room number 0412, AMOUNT: 138.00 is the sum")
+}
+
+test "a number that's set apart from the label is checked, under a blank column" with scenarios {
+  input = """
+    RUNWAY INN   PAGE 1
+
+    ROOM  GUEST         NIGHTS   AMOUNT
+    ----  ------------  ------  -------
+    0101  LI                      10.00
+          Subtotal           3    10.00
+
+    """
+  expect_run(input, 1, "Section,ROOM,GUEST,NIGHTS,AMOUNT\n,0101,LI,,10.00\n", "DIFFERS")
+}
