@@ -495,3 +495,26 @@ test "bold figures are still a subtotal, if none is below the words of an entry"
   rows = catch_all("{heading}{room}\n{entry}\n{figures}\r{figures}\n").rows
   expect rows == catch_all("{heading}{room}\n{entry}\n").rows
 }
+
+test "a whole number is the label's if it's one space on, under any column that's blank so far" {
+  label = "{" ".repeat(each(0..=18))}{each("Subtotal for cashier", "TOTAL ROOM NUMBER")}"
+  number = each("7", "0412", "1,000")
+  (entry, sum) = each(("", "0.00"), (wide_line("0412", "4.00"), "4.00"))
+  caught = catch_all("{wide_heading}{entry}{wide_line("{label} {number}", sum)}")
+  expect caught.messages.starts_with("OK") and not caught.needs_a_look
+  expect caught.messages.contains(": {label.trim()} {number}, AMOUNT: {sum} is the sum of")
+}
+
+test "it's checked if it's further on, follows a figure, isn't whole or has numbers above it" {
+  expect tags_of([cash, "      Subtotal for ba  3              50.00CR"]) == "DIFFERS OK"
+  expect tags_of([cash, "      Subtotal for bar {each("$3", "-3", "3.5")}            50.00CR"])
+    .starts_with("DIFFERS")
+  expect tags_of([room, "      Subtotal for bar 3    200.10"]) == "DIFFERS OK"
+  expect tags_of(["0412  Room                  200.10", "      Subtotal              200.10 12345"])
+    == "OK DIFFERS"
+}
+
+test "a label's number may share a blank column with the figure" {
+  expect checks_of(["    Subtotal for cashiers 12  0.00"])
+    == ["OK Subtotal for cashiers 12, DEBIT: 0.00 is the sum of 0 rows"]
+}
