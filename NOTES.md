@@ -83,7 +83,8 @@ wrong figure can pass with exit code 0.
   three spaces apart. Letters that are all one space apart have to spell the label and nothing more,
   so `G R A N D T O T A L` is one, but `T O T A L L Y` and `B A R T O T A L` are not.
 - A `TOTAL` with just a caption between it and the last one covers an empty section, and should be 0.
-- A total's figure under a column that every row left blank is checked, and should be 0.
+- A total's figure under a column that every row left blank is checked, and should be 0, unless it's a
+  number that ends the label. That's only digits and commas, so `$3` and `-3` are figures.
 - A total that leaves a column of amounts blank gets a NOTE with the rows' sum, and isn't a failure.
 - Totals are compared with the rows and never with other totals, so one mistake is reported once.
 - Dots before a number without cents count as blank only if they lead into a later column, and the

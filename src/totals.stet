@@ -92,7 +92,15 @@ fn Totals.figures(self, line: Line, cells: [Cell], label: Label) -> List<Cell> {
     }
 
     column = @columns[index]
-    text = line.text_of(cell.first, cell.end)
+    follows_figure = figures.any(figure => figure.first < figure.end == cell.first)
+    follows_label = 0 < label.end <= cell.first and not follows_figure
+    start = if column.is_blank and follows_label {
+      past_label_number(line, cell)
+    } else {
+      cell.first
+    }
+
+    text = line.text_of(start, cell.end)
     suits_column = ((column.has_numbers or column.is_blank) and amounts.is_figure(text))
       or (column.all_have_cents and amounts.has_cents(text))
     var first = cell.end
@@ -101,15 +109,28 @@ fn Totals.figures(self, line: Line, cells: [Cell], label: Label) -> List<Cell> {
       first = label.end
       while first < cell.end and not column.starts_figure(line.word(first)) { first += 1 }
     } else if amounts.is_money(text) or (column.has_money and may_be_figure(text)) {
-      first = cell.first
+      first = start
     } else if suits_column and cell.first >= label.end {
-      first = cell.first
+      first = start
     }
 
     figures.push(Cell { first, end: cell.end })
   }
 
   figures
+}
+
+// A label can end in a whole number, as in TOTAL FOR ROOM 0412, that spills into the next cell.
+// Returns the cell's first word after that.
+fn past_label_number(line: Line, cell: Cell) -> Size {
+  if cell.first == cell.end or amounts.is_money(line.text_of(cell.first, cell.end)) {
+    return cell.first
+  }
+
+  next = cell.first + 1
+  ends_label = not line.words[cell.first].starts_phrase
+    and (next == cell.end or line.words[next].starts_phrase)
+  if ends_label and amounts.is_whole_number(line.word(cell.first)) { next } else { cell.first }
 }
 
 // `is_after_caption` says that the total's section has a name but no rows.
