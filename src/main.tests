@@ -341,3 +341,30 @@ test "a number that's set apart from the label is checked, under a blank column"
     """
   expect_run(input, 1, "Section,ROOM,GUEST,NIGHTS,AMOUNT\n,0101,LI,,10.00\n", "DIFFERS")
 }
+
+test "a banner's date stays out of the rows when the line below it changes" with scenarios {
+  input = """
+                        07JAN27
+                        LATE SHIFT
+                        RUNWAY INN   PAGE 1
+
+    {journal_titles}
+    0412  OKAFOR      King room, crew                 129.00
+                        07JAN27
+                        NIGHT SHIFT
+                        RUNWAY INN   PAGE 2
+
+    {journal_titles}
+                      rate
+    0518  LI          Day room of                      80.00
+                        06JAN27
+                      Subtotal                        209.00
+
+    """
+  expect_run(
+    input,
+    0,
+    "{journal_header}{split_rows.replace("Day room", "Day room of 06JAN27")}",
+    "OK",
+  )
+}
