@@ -232,3 +232,81 @@ test "it's text if it says more, names something else or isn't a page's first li
   expect catch_all("{top}BAR\n{entry}\x0c{top}      {first}\n      {text}\n").rows.lines()[1..]
     == ["BAR,0412,{description},4.00"]
 }
+
+// These lie where a description's lines do. Each # is the page's number.
+table Stamp | text: Str {
+  compact   | "                0#JAN27\n"
+  slashed   | "                1/#/27\n"
+  with_time | "                Thu #JAN 03:12\n"
+}
+
+// Each @ is a word that changes from page to page.
+table DatedLine | text: Str {
+  shift         | "                @ SHIFT\n"
+  clerk         | "Run by  @\n"
+  name          | "RUNWAY INN\n"
+  page_number   | "@ AUDIT   PAGE #\n"
+  ruled_off     | "JOURNAL\n-------\n"
+  second_date   | "                2/#/27\n"
+  exchange_rate | "EURO 1.08\n"
+  blank         | "\n"
+}
+
+type DatedLines = List<DatedLine> where it.size <= 5
+
+// What's printed of an entry at the foot of a page, below its first line.
+type Wrapped = date(Stamp) | words
+
+data DatedPage { stamp: Stamp, wrapped: List<Wrapped> }
+
+test "a banner's date is in no row and every wrapped date is, whatever changes below the date" (
+  below: DatedLines,
+  pages: List<DatedPage>,
+  paper: Paper,
+) {
+  var stream = "", expected = List<Text>()
+  for index, page in pages {
+    number = "{index % 9 + 1}"
+    top = "{page.stamp.text}{below.map(line => line.text).join("")}"
+    wrapped = page.wrapped.map(line => match line {
+      :date(stamp) => stamp.text.replace("#", number)
+      :words => "                for two\n"
+    })
+
+    stream.add(top.replace("#", number).replace("@", ["LATE", "NIGHT", "EARLY"][index % 3]))
+    stream.add(
+      "ROOM  GUEST     {"ITEM".pad_end(20)}  PAID\n----  --------  {"-".repeat(20)}  ----\n"
+    )
+    stream.add("0412  LI        {"Dinner".pad_end(20)}  4.00\n{wrapped.join("")}{paper.page_end}")
+    expected.push(",0412,LI,{(["Dinner"] + wrapped).map(text => text.trim()).join(" ")},4.00")
+  }
+
+  expect catch_all(stream).rows.lines().map(row => "{row}").last_items(pages.size) == expected
+  expect catch_all(stream).rows.lines().size <= 1 + pages.size
+}
+
+const date = "                07JAN27\n"
+
+test "a date stays in its entry if it's at another height, or an amount or the footer is below it" {
+  below = each(
+    "",
+    "RUNWAY INN\n",
+    "\n\nRUNWAY INN\n",
+    "{dinner}RUNWAY INN\n",
+    "Continued on next page\nRUNWAY INN\n",
+  )
+  first = "{date}LATE SHIFT\nRUNWAY INN\n{titles}{rule}{dinner}"
+  expect catch_all("{first}{date}{below}{titles}{rule}").rows.lines()[1]
+    == ",0412,LI,Dinner 07JAN27,45.00,"
+}
+
+test "a date starts the heading below a rate, above a ruled line, or above just the banner" {
+  ruled = "HARBOR HOTEL    NIGHT AUDIT    JOURNAL\n{"=".repeat(38)}\nRun 1   by ANN\n"
+  (first, second) = each(
+    ("EURO 1.08\n{date}LATE SHIFT\n", "EURO 1.08\n{date}NIGHT SHIFT\n{titles}{rule}"),
+    ("{date}LATE SHIFT\n{ruled}", "{date}NIGHT SHIFT\n{ruled}{titles}{rule}"),
+    ("{date}RUNWAY INN\n", "{date}RUNWAY INN\n"),
+  )
+  expect catch_all("{first}{titles}{rule}{dinner}{second}{BodyLine.more_text.text}").rows
+    == "{header},0412,LI,Dinner for two,45.00,\n"
+}
