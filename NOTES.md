@@ -58,8 +58,11 @@ wrong figure can pass with exit code 0.
   its columns better than the current table's.
 - On continuous paper, a page's last line is the one above the next banner or titles. A row there that
   repeats a banner's amount is taken for that banner, unless `Continued on next page` lies between.
-  So are several, if they repeat the banner's amounts in its order, and so is a line of just a date or
-  a number that lies where the banner has one.
+  So are several, if they repeat the banner's amounts in its order.
+- A date's height above the titles counts blank lines and rules. Its form may change, but a bare number
+  only stands in for another. The latest heading's date counts as well as the first's, and a banner's
+  own amount may lie between, but `Continued on next page` may not. A date also starts the heading if
+  the line below it is the one that was below the heading's, since a page may have no titles.
 - A line above the titles that starts with a number and keeps to the columns, or that's a `SUBTOTAL`
   without cents, is left out with a NOTE. So is a page's last row if it repeats such a line of the
   first heading.

@@ -37,8 +37,10 @@ pub fn Banners.has(self, line: Line) -> Bool {
 }
 
 pub fn is_repeat(earlier: Line, line: Line) -> Bool {
-  lies_at(line, whole_span(earlier)) and shape(line) == shape(earlier)
+  lies_like(earlier, line) and shape(line) == shape(earlier)
 }
+
+pub fn lies_like(earlier: Line, line: Line) -> Bool { lies_at(line, whole_span(earlier)) }
 
 // One end or the middle is enough, because a date or a page number changes its length.
 fn lies_at(line: Line, seen: Span) -> Bool {

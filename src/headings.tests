@@ -300,6 +300,11 @@ test "a date stays in its entry if it's at another height, or an amount or the f
     == ",0412,LI,Dinner 07JAN27,45.00,"
 }
 
+test "a wrapped date is kept above a banner that has a date over each of two like lines" {
+  top = "{date}RUNWAY INN\n{date}{date}RUNWAY INN\n{titles}{rule}"
+  expect catch_all("{top}{dinner}{date}{top}").rows == "{header},0412,LI,Dinner 07JAN27,45.00,\n"
+}
+
 test "a date starts the heading below a rate, above a ruled line, or above just the banner" {
   ruled = "HARBOR HOTEL    NIGHT AUDIT    JOURNAL\n{"=".repeat(38)}\nRun 1   by ANN\n"
   (first, second) = each(

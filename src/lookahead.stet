@@ -1,7 +1,8 @@
 // Reads ahead of the pages, where only the lines below can show whether a heading has begun.
 //
 // A banner that's underlined or ruled off looks just like a table's titles. It shows itself when
-// other titles follow within a few lines.
+// other titles follow within a few lines. And on continuous paper, a banner's date looks just like
+// the end of a description, until the rest of the heading follows.
 import ./amounts
 import ./banners { Banners, has_money, is_just_a_date, looks_like_money }
 import ./columns { Column, keeps_to, phrases_in_line }
@@ -39,33 +40,70 @@ pub fn Lookahead.add(edit self, line: Line, on_part: fn(Part)) {
 
   @waiting.push(line)
   while @waiting.first() is some(first) and (@has_read_enough() or not @is_in_doubt(first)) {
-    size = @banner_size()
-    if size > 0 {
-      @leave_out_banner(size, on_part)
-    } else {
-      @paging.add(@waiting.remove(0), on_part)
-    }
+    @pass_on(on_part)
   }
 }
 
+// Passes on the first line that's waiting, and any more that make a banner with it.
+fn Lookahead.pass_on(edit self, on_part: fn(Part)) {
+  if @is_banner_date() {
+    @paging.add_banner([@waiting.remove(0)], on_part)
+    return
+  }
+
+  size = @banner_size()
+  if size > 0 { @leave_out_banner(size, on_part) } else { @paging.add(@waiting.remove(0), on_part) }
+}
+
 fn Lookahead.is_in_doubt(self, line: Line) -> Bool {
-  may_be_ruled = @paging.is_at_top
+  @may_be_ruled(line) or (not line.words.is_empty() and not @paging.dates_like(line).is_empty())
+}
+
+fn Lookahead.may_be_ruled(self, line: Line) -> Bool {
+  is_likely_place = @paging.is_at_top
     or not line.underlines.is_empty()
     or (not @ruled.is_empty() and (line.phrase_count() >= 2 or @ruled.has(line)))
-  may_be_ruled and not has_money(line) and not columns.is_gap(line)
+  is_likely_place and not has_money(line) and not columns.is_gap(line)
 }
 
 // Titles can have an amount in them, so this waits to see whether a rule follows one.
 fn Lookahead.has_read_enough(self) -> Bool {
   @waiting[@waiting.size - 1].ends_page
-    or (@waiting is [.., before, _] and has_money(before))
+    or (@waiting is [.., before, _] and @has_own_amount(before))
     or @waiting.size > 2 * max_heading_lines
+}
+
+fn Lookahead.has_own_amount(self, line: Line) -> Bool {
+  has_money(line) and not @paging.banners.has(line)
+}
+
+// Whether the first line that's waiting is a date that lies as far above the titles as a heading's
+// did. A page may have no titles, so it's enough if it lies above the same line as that did.
+fn Lookahead.is_banner_date(self) -> Bool {
+  first = @waiting[0]
+  known = if first.words.is_empty() { [] } else { @paging.dates_like(first) }
+  if known.is_empty() { return false }
+
+  var lines_of_text: Size = 0
+  for index in 1..@waiting.size {
+    line = @waiting[index]
+    if columns.is_gap(line) { continue }
+    below = Below { index, line, is_set_apart: columns.is_gap(@waiting[index - 1]) }
+    is_at_height = known.any(date => date.height == line.place.line - first.place.line)
+    if is_at_height and @are_titles(below, @paging.columns) { return true }
+    if @has_own_amount(line) or says_next_page(line) { return false }
+
+    lines_of_text += Int(not has_money(line))
+    if known.any(date => date.is_above(line, lines_of_text)) { return true }
+  }
+
+  false
 }
 
 // How many of the waiting lines are a banner's ruled line and the rest of that banner.
 fn Lookahead.banner_size(self) -> Size {
   first = @waiting[0]
-  if not @is_in_doubt(first) or first.text == @paging.last_table { return 0 }
+  if not @may_be_ruled(first) or first.text == @paging.last_table { return 0 }
 
   // A banner that's known needn't be ruled on every page.
   layout = @paging.marked_titles(first, @waiting.get(1)) else []
@@ -74,7 +112,7 @@ fn Lookahead.banner_size(self) -> Size {
 
   is_known = @knows(first)
   lines = @lines_below()
-  count = lines.find_where(below => @are_other_titles(below, layout)) else {
+  count = lines.find_where(below => @are_titles(below, layout)) else {
     return if is_known { @size_without_titles(lines, layout) } else { 0 }
   }
 
@@ -118,7 +156,7 @@ fn Lookahead.lines_below(self) -> List<Below> {
 fn says_page_turns(line: Line) -> Bool { says_next_page(line) or says_previous_page(line) }
 
 // A table's first rows can be ruled off or underlined too, so titles have to stand out from them.
-fn Lookahead.are_other_titles(self, below: Below, layout: [Column]) -> Bool {
+fn Lookahead.are_titles(self, below: Below, layout: [Column]) -> Bool {
   found = @paging.marked_titles(below.line, @waiting.get(below.index + 1)) else return false
   below.line.text == @paging.titles.text
     or found.size > layout.size

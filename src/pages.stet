@@ -5,6 +5,7 @@
 import ./amounts
 import ./banners { Banners, has_money, has_page_number, is_just_a_date, looks_like_money }
 import ./columns { Column }
+import ./dates { Date, Dates }
 import ./labels
 import ./leaders { without_leaders }
 import ./line { Line, Span }
@@ -29,6 +30,7 @@ pub type Pages {
   below_amounts: Banners = Banners(),  // These could be a banner's lines, or a row's wrapped text.
   row_like: Set<Text> = Set(),  // These are above the first titles, but could be rows.
   amount_pairs: Set<(Text, Text)> = Set(),  // Each line with an amount in a banner, and the next.
+  dates: Dates = Dates(),
 
   // Further down a page, the latest line is held, in case a rule comes to show that it's titles.
   // So is the start of a banner, while it could still be part of an entry.
@@ -113,7 +115,8 @@ pub fn Pages.add(edit self, line: Line, on_part: fn(Part)) {
   if line.ends_page { @feed_form(on_part) }
 }
 
-// Takes lines of text that have turned out to be a banner, though the first looks like titles.
+// Takes lines of text that have turned out to be a banner, though the first could be titles or an
+// entry's date.
 pub fn Pages.add_banner(edit self, lines: [Line], on_part: fn(Part)) {
   if not @is_at_top or @repeats_top(lines[0]) {
     @drop_doubtful_banner(on_part)
@@ -138,6 +141,12 @@ pub fn Pages.repeats_top(self, line: Line) -> Bool {
   @is_at_top and @top.any(above => {
     banners.is_repeat(above, line) or (has_page_number(above) and has_page_number(line))
   })
+}
+
+// Partway down a page, returns the headings' dates that a line of text could be.
+pub fn Pages.dates_like(self, line: Line) -> List<Date> {
+  if @is_at_top { return [] }
+  @dates.like(line).filter(date => not date.may_be_wrapped or @holds_doubtful_banner())
 }
 
 // A page number in a footer looks like the start of a page, until a form feed comes below it.
@@ -196,7 +205,8 @@ fn Pages.add_text(edit self, line: Line, on_part: fn(Part)) {
       hand_on(:body(line, @follows_gap), on_part)
       if @last_table != @titles.text { @last_table = @titles.text }
     } else {
-      @hold(line, is_doubtful)
+      // The lookahead has found that a date here doesn't start a heading.
+      @hold(line, is_doubtful and (is_money or not is_known))
     }
   }
 
@@ -223,8 +233,8 @@ fn Pages.is_total(self, line: Line) -> Bool {
   labels.clear_total(without_leaders(line, @columns) else line) is not none
 }
 
-// Partway down a page, a banner's line could still be an entry's if it has an amount, is just a
-// date or looks like a row. So it isn't dropped until more of the heading follows.
+// Partway down a page, a banner's line could still be an entry's if it has an amount or looks like
+// a row. So it isn't dropped until more of the heading follows.
 fn Pages.holds_doubtful_banner(self) -> Bool {
   not @is_at_top and @held.first() is some(held) and held.is_doubtful
 }
@@ -364,7 +374,13 @@ fn Pages.take_heading(edit self, titles: Line, take found: List<Column>, on_part
 
   claim @held.is_empty()
 
-  if @is_at_top { @take_banner(found, on_part) } else { @release(on_part) }
+  if @is_at_top {
+    @take_banner(found, on_part)
+    @dates.learn(@top, titles, line => @below_amounts.has(line) and not @banners.has(line))
+  } else {
+    @release(on_part)
+  }
+
   if has_money(titles) { hand_on(:in_heading(titles), on_part) }
   (@is_at_top, @is_under_heading) = (false, true)
   @titles = titles
