@@ -47,14 +47,17 @@ pub fn Dates.learn(edit self, lines: [Line], titles: Line, may_be_wrapped: fn(Li
   if @first.is_empty() { @first = found } else if not found.is_empty() { @latest = found }
 }
 
-// The headings' dates that lie where this line does, if it's a date too. Its form may differ, but a
-// bare number, such as a voucher's, only stands in for another.
-pub fn Dates.like(self, line: Line) -> List<Date> {
-  @first.filter(date => date.is_like(line)) + @latest.filter(date => date.is_like(line))
-}
-
-fn Date.is_like(self, line: Line) -> Bool {
-  banners.lies_like(@line, line)
-    and amounts.is_figure(line.text) == amounts.is_figure(@line.text)
+// Whether the line is a date that lies where a heading's did.
+pub fn Dates.has(self, line: Line) -> Bool {
+  (@first.any(date => date.lies_like(line)) or @latest.any(date => date.lies_like(line)))
     and is_just_a_date(line)
 }
+
+// Its form may differ, but a bare number, such as a voucher's, only stands in for another.
+pub fn Dates.like(self, line: Line) -> List<Date> {
+  (@first + @latest).filter(date => {
+    date.lies_like(line) and amounts.is_figure(line.text) == amounts.is_figure(date.line.text)
+  })
+}
+
+fn Date.lies_like(self, line: Line) -> Bool { banners.lies_like(@line, line) }

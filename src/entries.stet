@@ -174,8 +174,8 @@ fn Entries.is_reminder(self, line: Line) -> Bool {
 fn Entries.total_label(self, line: Line, is_ruled_off: Bool, is_wrapped: Bool) -> Label? {
   label = labels.label_in(line, is_ruled_off) else {
     if @cell(line, 0) != "" { return none }
-    if labels.label_anywhere(line) is some(found) and looks_like_money(line) {
-      starts_row = not is_wrapped and sections.caption_in(line, @cells, @columns) is none
+    if not is_wrapped and labels.label_anywhere(line) is some(found) and looks_like_money(line) {
+      starts_row = sections.caption_in(line, @cells, @columns) is none
       return if starts_row { found } else { none }
     }
 

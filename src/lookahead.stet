@@ -56,14 +56,16 @@ fn Lookahead.pass_on(edit self, on_part: fn(Part)) {
 }
 
 fn Lookahead.is_in_doubt(self, line: Line) -> Bool {
-  @may_be_ruled(line) or (not line.words.is_empty() and not @paging.dates_like(line).is_empty())
+  @may_be_ruled(line) or @paging.may_be_banner_date(line)
 }
 
 fn Lookahead.may_be_ruled(self, line: Line) -> Bool {
   is_likely_place = @paging.is_at_top
     or not line.underlines.is_empty()
     or (not @ruled.is_empty() and (line.phrase_count() >= 2 or @ruled.has(line)))
-  is_likely_place and not has_money(line) and not columns.is_gap(line)
+  is_likely_place
+    and not (has_money(line) or columns.is_gap(line) or banners.has_page_number(line))
+    and line.text != @paging.last_table
 }
 
 // Titles can have an amount in them, so this waits to see whether a rule follows one.
@@ -81,9 +83,9 @@ fn Lookahead.has_own_amount(self, line: Line) -> Bool {
 // did. A page may have no titles, so it's enough if it lies above the same line as that did.
 fn Lookahead.is_banner_date(self) -> Bool {
   first = @waiting[0]
-  known = if first.words.is_empty() { [] } else { @paging.dates_like(first) }
-  if known.is_empty() { return false }
+  if not @paging.may_be_banner_date(first) { return false }
 
+  known = @paging.dates_like(first)
   var lines_of_text: Size = 0
   for index in 1..@waiting.size {
     line = @waiting[index]
@@ -103,7 +105,7 @@ fn Lookahead.is_banner_date(self) -> Bool {
 // How many of the waiting lines are a banner's ruled line and the rest of that banner.
 fn Lookahead.banner_size(self) -> Size {
   first = @waiting[0]
-  if not @may_be_ruled(first) or first.text == @paging.last_table { return 0 }
+  if not @may_be_ruled(first) { return 0 }
 
   // A banner that's known needn't be ruled on every page.
   layout = @paging.marked_titles(first, @waiting.get(1)) else []

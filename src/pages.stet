@@ -143,9 +143,13 @@ pub fn Pages.repeats_top(self, line: Line) -> Bool {
   })
 }
 
-// Partway down a page, returns the headings' dates that a line of text could be.
+// Whether a line partway down a page is a date that lies where a heading's did.
+pub fn Pages.may_be_banner_date(self, line: Line) -> Bool {
+  not @is_at_top and not line.words.is_empty() and @dates.has(line)
+}
+
+// The headings' dates that such a line could be.
 pub fn Pages.dates_like(self, line: Line) -> List<Date> {
-  if @is_at_top { return [] }
   @dates.like(line).filter(date => not date.may_be_wrapped or @holds_doubtful_banner())
 }
 
