@@ -28,7 +28,26 @@ data Below { index: Size, line: read Line, is_set_apart: Bool }
 
 pub fn Lookahead.new() -> Lookahead { Lookahead {} }
 
+spec fn must_pass(line: Line) -> Bool {
+  has_money(line) and not says_next_page(line) and not columns.is_gap(line)
+}
+
+spec fn may_drop(lines: [Line]) -> Bool {
+  every line in lines { not must_pass(line) }
+}
+
+// Each of the lines that has an amount is still waiting, or has been passed on to the pages.
+spec fn keeps_amounts(lines: [Line], waiting: [Line]) -> Bool {
+  every line in lines {
+    if must_pass(line) { waiting.has(line) or Pages.add(_, line) called }
+  }
+}
+
 pub fn Lookahead.add(edit self, line: Line, on_part: fn(Part)) {
+  // No amount is left out with a banner, and no line waits past the end of its page.
+  claim keeps_amounts(old @waiting + [line], @waiting)
+  claim if line.ends_page { @waiting.is_empty() }
+
   if @waiting.is_empty() and not @is_in_doubt(line) {
     @paging.add(line, on_part)
     return
@@ -40,12 +59,18 @@ pub fn Lookahead.add(edit self, line: Line, on_part: fn(Part)) {
 
   @waiting.push(line)
   while @waiting.first() is some(first) and (@has_read_enough() or not @is_in_doubt(first)) {
+    invariant keeps_amounts(old @waiting + [line], @waiting)
+    invariant @waiting.is_empty() or @waiting.last() == line
+
     @pass_on(on_part)
   }
 }
 
 // Passes on the first line that's waiting, and any more that make a banner with it.
 fn Lookahead.pass_on(edit self, on_part: fn(Part)) {
+  claim keeps_amounts(old @waiting, @waiting)
+  claim @waiting.is_empty() or @waiting.last() == (old @waiting).last()
+
   if @is_banner_date() {
     @paging.add_banner([@waiting.remove(0)], on_part)
     return
@@ -82,6 +107,8 @@ fn Lookahead.has_own_amount(self, line: Line) -> Bool {
 // Whether the first line that's waiting is a date that lies as far above the titles as a heading's
 // did. A page may have no titles, so it's enough if it lies above the same line as that did.
 fn Lookahead.is_banner_date(self) -> Bool {
+  claim if result { not has_money(@waiting[0]) }
+
   first = @waiting[0]
   if not @paging.may_be_banner_date(first) { return false }
 
@@ -104,6 +131,8 @@ fn Lookahead.is_banner_date(self) -> Bool {
 
 // How many of the waiting lines are a banner's ruled line and the rest of that banner.
 fn Lookahead.banner_size(self) -> Size {
+  claim result <= @waiting.size and may_drop(@waiting[..result])
+
   first = @waiting[0]
   if not @may_be_ruled(first) { return 0 }
 
@@ -134,12 +163,27 @@ fn Lookahead.may_be_near_top(self, line: Line) -> Bool {
   start is not some(above) or @ruled.has(above) or banners.is_repeat(above, line)
 }
 
+spec fn skips_no_amount(lines: [Below], waiting: [Line]) -> Bool {
+  every count, below in lines {
+    0 < below.index < waiting.size
+      and below.line == waiting[below.index]
+      and if lines[..count].all(above => not has_money(above.line)) {
+        may_drop(waiting[1..below.index])
+      }
+  }
+}
+
 // The lines of text below the first, as far as the end of its page.
 fn Lookahead.lines_below(self) -> List<Below> {
+  claim skips_no_amount(result, @waiting)
+
   first = @waiting[0]
   is_same_page = not @paging.repeats_top(first)
   var lines = List<Below>(), is_set_apart = false
   for index in 1..@waiting.size {
+    invariant skips_no_amount(lines, @waiting)
+    invariant if lines.all(below => not has_money(below.line)) { may_drop(@waiting[1..index]) }
+
     line = @waiting[index]
     if columns.is_gap(line) {
       is_set_apart = true
@@ -187,6 +231,10 @@ fn is_total(below: Below) -> Bool {
 // A page may repeat the banner and not the titles. But what was taken for a banner may have been a
 // table, so it's a table now if the lines below suit its columns better than the current ones.
 fn Lookahead.size_without_titles(self, lines: [Below], layout: [Column]) -> Size {
+  claim if skips_no_amount(lines, @waiting) and not @waiting.is_empty() {
+    result <= @waiting.size and (result == 0 or may_drop(@waiting[1..result]))
+  }
+
   count =
     lines.find_where(below => not (may_be_banner(below) and @knows(below.line))) else lines.size
   if count > max_lines_between { return 0 }
