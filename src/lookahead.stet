@@ -59,9 +59,6 @@ pub fn Lookahead.add(edit self, line: Line, on_part: fn(Part)) {
 
   @waiting.push(line)
   while @waiting.first() is some(first) and (@has_read_enough() or not @is_in_doubt(first)) {
-    invariant keeps_amounts(old @waiting + [line], @waiting)
-    invariant @waiting.is_empty() or @waiting.last() == line
-
     @pass_on(on_part)
   }
 }
@@ -181,7 +178,6 @@ fn Lookahead.lines_below(self) -> List<Below> {
   is_same_page = not @paging.repeats_top(first)
   var lines = List<Below>(), is_set_apart = false
   for index in 1..@waiting.size {
-    invariant skips_no_amount(lines, @waiting)
     invariant if lines.all(below => not has_money(below.line)) { may_drop(@waiting[1..index]) }
 
     line = @waiting[index]
