@@ -1,23 +1,14 @@
 # Notes
 
 ## Open questions
-Rules 3 to 5 can fail in these cases, where two kinds of line look the same. In the first three, a
-wrong figure can pass with exit code 0.
-- Are totals carried from page to page? `CARRIED FORWARD` is a row, so the CSV has that money twice,
-  and after a `PAGE TOTAL` every check can still agree. It could be checked and left out instead.
-- Can an unlabeled subtotal in plain type start a page? If the last entry has no amount, it's taken
-  for that entry's, even under a rule. The other choice is that such a rule ends the entry.
-- Does an amount always have cents, and a space or two dots before it? It's taken to, as dates and
-  codes look like the others. A `500` or a `RATE:1.08` in a caption or a heading isn't reported, and
-  `Day room----80.00` is all description. A line whose first cell is too wide is such a caption.
-- Is a footer ever bold or underlined, other than one that says `continued` or `END OF`? It's taken
-  not to be. A bold `CONFIDENTIAL` can't be told from a caption, so it names the next page's rows.
-- Can a remark such as `** late posting **` lie between two entries? It's taken for a caption. Like
-  that footer, it starts the subtotal again, so a right one differs.
-- Can an entry without an amount be ruled off or underlined, after a blank line or on a page with no
-  titles? It's taken for a new table's titles, so the next total differs.
-- Should a row that's taken for part of a heading be a PROBLEM? If it has an amount, the first such
-  line is one, and repeats get a NOTE. If it has none, it only ever gets a NOTE.
+Rules 3 to 5 can fail where two kinds of line look the same. The owner has accepted that, and
+README.md gives each limit. These are still to be decided:
+- Are totals carried from page to page? For now `CARRIED FORWARD` is a row, so the CSV has that money
+  twice, and after a `PAGE TOTAL` every check can still agree. It could be checked and left out.
+- Does a ruled banner ever have an amount, a total or a leading number below it, or a fourth line? Then
+  it's a table on every page, against rule 3. A real table looks the same, and rule 5 keeps its rows.
+- Can a second report, with a ruled banner of its own, follow on continuous paper? With no form feed or
+  known line above it, that banner can't be told from a tiny table partway down a page, and stays one.
 
 ## Rules that must always hold
 1. A character that's struck twice appears once.
@@ -50,7 +41,7 @@ wrong figure can pass with exit code 0.
   blank.
 - Different titles start a new table, with a blank line and its own header in the CSV, and its own
   totals. The same titles carry the table on.
-- Titles with only captions under them, and then other titles on the same page, are part of a banner.
+- Titles with only captions under them, and then other titles, are part of a banner anywhere on a page.
   So an empty table there isn't in the CSV. A line with a page number is never titles.
 - Titles aren't new if they're the current table's, or those of the last table with an amount. One
   banner can have several ruled lines, within the 24 lines of a heading.
