@@ -45,6 +45,8 @@ README.md gives each limit. These are still to be decided:
   So an empty table there isn't in the CSV. A line with a page number is never titles.
 - Titles aren't new if they're the current table's, or those of the last table with an amount. One
   banner can have several ruled lines, within the 24 lines of a heading.
+- On continuous paper, a ruled line starts a page only if the last page began with it, or began with
+  another ruled line and had one of the same lines below it.
 - A ruled banner that's known is left out on a page without titles too, unless the lines below it suit
   its columns better than the current table's.
 - On continuous paper, a page's last line is the one above the next banner or titles. A row there that

@@ -135,10 +135,25 @@ test "a table is kept if it has a fourth line, an amount, a total or a line that
     and rows.ends_with(journal_rows)
 }
 
+test "titles that were once left out still start a table at the foot of a page" {
+  first = "RUNWAY INN\n{places}None\n{journal}\x0c{BodyLine.subtotal.text}\n{places}"
+  expect catch_all("{first}\x0c{lobby}").rows
+    == "{journal_rows}\nSection,PLACE,STATE,DAYS\n,Lobby,Closed,\n"
+}
+
+const ruled_banner = "HARBOR HOTEL    NIGHT AUDIT    JOURNAL\n{"=".repeat(38)}\nRun 1   by ANN\n"
+
+test "a ruled line that changes its words on continuous paper is known by the line below it" {
+  renamed = ruled_banner.replace("JOURNAL", "LEDGERS")
+  expect catch_all("{ruled_banner}{journal}{renamed}{journal}{ruled_banner}{journal}").rows
+    == "{header}{",0412,LI,Dinner,45.00,\n".repeat(3)}"
+}
+
 test "a tiny table is kept if it's partway down a page, carried on, or the last on its page" {
   (above, below) = each(
     ("RUNWAY INN\n{journal}\n", ""),
     ("RUNWAY INN\n{places}{lobby}{journal}\n", ""),
+    ("{ruled_banner}\n{places}Pool    Open\n{journal}\n", ""),
     ("{places}0101    Closed\n\x0c", ""),
     ("", "\x0c"),
     ("{places}{lobby}{journal}\x0c", "\x0c"),
@@ -164,7 +179,7 @@ table Heading | text: Text {
   underlined  | "RUNWAY INN\n\n{titles.trim_end()}\r{rule.replace("-", "_")}"
   just_titles | "{titles}{rule}"
   just_banner | "RUNWAY INN\n"
-  ruled       | "HARBOR HOTEL    NIGHT AUDIT    JOURNAL\n{"=".repeat(38)}\nRun 1   by ANN\n{titles}{rule}"
+  ruled       | "{ruled_banner}{titles}{rule}"
   new_table   | "RUNWAY INN\n{places}"
 }
 
@@ -306,10 +321,9 @@ test "a wrapped date is kept above a banner that has a date over each of two lik
 }
 
 test "a date starts the heading below a rate, above a ruled line, or above just the banner" {
-  ruled = "HARBOR HOTEL    NIGHT AUDIT    JOURNAL\n{"=".repeat(38)}\nRun 1   by ANN\n"
   (first, second) = each(
     ("EURO 1.08\n{date}LATE SHIFT\n", "EURO 1.08\n{date}NIGHT SHIFT\n{titles}{rule}"),
-    ("{date}LATE SHIFT\n{ruled}", "{date}NIGHT SHIFT\n{ruled}{titles}{rule}"),
+    ("{date}LATE SHIFT\n{ruled_banner}", "{date}NIGHT SHIFT\n{ruled_banner}{titles}{rule}"),
     ("{date}RUNWAY INN\n", "{date}RUNWAY INN\n"),
   )
   expect catch_all("{first}{titles}{rule}{dinner}{second}{BodyLine.more_text.text}").rows

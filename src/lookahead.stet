@@ -136,28 +136,28 @@ fn Lookahead.banner_size(self) -> Size {
   // A banner that's known needn't be ruled on every page.
   layout = @paging.marked_titles(first, @waiting.get(1)) else []
   if layout.is_empty() and not @ruled.has(first) { return 0 }
-  if columns.have_same_titles(layout, @paging.columns) or not @may_be_near_top(first) { return 0 }
+  if columns.have_same_titles(layout, @paging.columns) { return 0 }
 
-  is_known = @knows(first)
   lines = @lines_below()
   count = lines.find_where(below => @are_titles(below, layout)) else {
-    return if is_known { @size_without_titles(lines, layout) } else { 0 }
+    return if @knows(first) and @is_near_top([]) { @size_without_titles(lines, layout) } else { 0 }
   }
 
   between = lines[..count]
-  is_near_top = @paging.is_at_top or is_known or between.any(below => @below_ruled.has(below.line))
   is_banner = count <= max_lines_between and between.all(below => may_be_banner(below))
-  if is_banner and is_near_top and @has_room(count) { lines[count].index } else { 0 }
+  if is_banner and @is_near_top(between) and @has_room(count) { lines[count].index } else { 0 }
 }
 
-// On continuous paper, a ruled line can only start a page if the last page began with one.
-fn Lookahead.may_be_near_top(self, line: Line) -> Bool {
+// On continuous paper, a page begins as the last one did. If that was with a ruled line, its words
+// may have changed, and then the lines below it have to be the same.
+fn Lookahead.is_near_top(self, between: [Below]) -> Bool {
   if @paging.is_at_top { return true }
-  start = @paging.top.first_where(above => {
-    @ruled.has(above) or (@paging.banners.has(above) and not is_just_a_date(above))
-  })
+  start =
+    @paging.top.first_where(above => @knows(above) and not is_just_a_date(above)) else return false
 
-  start is not some(above) or @ruled.has(above) or banners.is_repeat(above, line)
+  repeats_below =
+    between.any(below => @paging.top.any(above => banners.is_repeat(above, below.line)))
+  banners.is_repeat(start, @waiting[0]) or (@ruled.has(start) and repeats_below)
 }
 
 spec fn skips_no_amount(lines: [Below], waiting: [Line]) -> Bool {
