@@ -3,18 +3,19 @@
 ## Open questions
 Rules 3 to 5 can fail where two kinds of line look the same. The owner has accepted that, and
 README.md gives each limit. These are still to be decided:
-- Are totals carried from page to page? For now `CARRIED FORWARD` is a row, so the CSV has that money
-  twice, and after a `PAGE TOTAL` every check can still agree. It could be checked and left out.
-- Does a ruled banner ever have an amount, a total or a leading number below it, or a fourth line? Then
-  it's a table on every page, against rule 3. A real table looks the same, and rule 5 keeps its rows.
-- Can a second report, with a ruled banner of its own, follow on continuous paper? With no form feed or
-  known line above it, that banner can't be told from a tiny table partway down a page, and stays one.
+- Is `PAGE TOTALS` a page line? The ticket doesn't list it, but other totals can end in an S, so for
+  now the `TOTAL` of a page line can too.
+- Should text under a page line and a blank line join the open entry? Wrapping carries on past both, but
+  that would put `END OF REPORT` in a row. For now it joins unless it's a caption that starts where no
+  column does, says `continued` or starts with `END OF`.
+- Do titles that repeat with no banner or form feed start a page, for its total? For now they do in the
+  middle of a section's rows or after an amount carried forward, but not after a caption or a total.
 
 ## Rules that must always hold
 1. A character that's struck twice appears once.
 2. An underline never replaces a digit, or any other character.
 3. A repeated page heading never becomes a row or a part of one, even in the middle of an entry, and
-   never starts the sums again, however it's underlined or ruled.
+   never starts any sum again but the page's own, however it's underlined or ruled.
 4. Every subtotal that differs from its rows by even a cent is reported.
 5. No amount goes missing or is guessed at in silence: it's in a row, or it's checked as a total, or
    I'm told about its line.
@@ -25,6 +26,9 @@ README.md gives each limit. These are still to be decided:
    total's verdict.
 9. Printing `Continued from previous page` under a heading changes no row, no section's name and no
    total's verdict.
+10. Printing page lines, which are page totals and amounts carried or brought forward, changes no row,
+    no section's name and no other total's verdict.
+11. A page line that differs from the rows it covers by even a cent is reported.
 
 ## Other rules
 - Underscores that just fill a gap between two characters are text, as in `NO_SHOW`. Others are not.
@@ -59,7 +63,8 @@ README.md gives each limit. These are still to be decided:
 - A line above the titles that starts with a number and keeps to the columns, or that's a `SUBTOTAL`
   without cents, is left out with a NOTE. So is a page's last row if it repeats such a line of the
   first heading.
-- A blank line or a rule ends an entry's wrapping, unless it's at the foot or the top of a page.
+- A blank line or a rule ends an entry's wrapping, unless it's at the foot or the top of a page, or
+  next to a page line. There it still sets off an unlabeled subtotal, if the entry has its amount.
 - An entry's amount may be on any of its lines. An entry with no amount is still a row. A bold or
   underlined amount by itself, under such an entry, is a subtotal if the last row's amount was plain.
 - The first column can wrap if the line is indented, or if it's the widest and the line has no more.
@@ -90,6 +95,16 @@ README.md gives each limit. These are still to be decided:
   `Subtotal----40.00`, is a PROBLEM. So is one written as `£40.00`, `+40.00` or `40,00`.
 - At the top of a later page, a line that says `SUBTOTAL`, `GRAND TOTAL` or just `TOTAL` and ends in
   a number is a total, unless it repeats a line of the heading.
+- A page line's label with no figure, or with other words or a date, is read as any other line is.
+  `CR`, `DR`, `USD`, `EUR` and `GBP` count as part of a figure.
+- A page total covers only its own table's rows. A page number in a footer above it doesn't end its page.
+- A split entry counts among the rows of the page where it starts, and of each that has a figure of it.
+  It's covered once a total has covered its last figure.
+- Wrapped text between an amount carried forward and one brought forward isn't a row. But if it's on the
+  next page, or has a figure, it shows that the rest of the report isn't missing.
+- On a page without titles, a page total or an amount carried forward shows that the rows above it aren't
+  part of the next heading, as a total does. One with only a banner above it and titles below it is an
+  amount above the titles.
 - Whole numbers, such as nights, are checked like amounts, and are written as they were printed.
 - A total is a PROBLEM if it has no figure, if its figure can't be read, or if a cell above it holds
   something other than a number, such as `N/C`. An amount can have 16 digits before the point.
