@@ -48,7 +48,11 @@ fn continues_word(line: Line, index: Size, so_far: Str) -> Bool {
 }
 
 fn continues_phrase(line: Line, index: Size) -> Bool {
-  if index == 0 or not is_between_lone_letters(line, index) { return false }
+  index > 0 and is_between_lone_letters(line, index) and is_word_gap(line, index)
+}
+
+// Whether the gap before a word is narrow enough to be one space of a spaced-out phrase.
+pub fn is_word_gap(line: Line, index: Size) -> Bool {
   (before, after) = (line.words[index - 1].span, line.words[index].span)
   width = (before.right - before.left) / line.word(index - 1).char_count()
   after.left - before.right <= max_word_gap * width + reach

@@ -1,7 +1,8 @@
 // Adds up one column of a table, and judges a printed total against it.
 
-// Which rows a total covers. Each level takes in the ones before it.
-pub type Level = subtotal | total | total_of_totals | grand_total
+// Which rows a total covers. Up to the grand total, each level takes in the ones before it. A page
+// cuts across them all.
+pub type Level = subtotal | total | total_of_totals | grand_total | page
 
 pub type Verdict = agrees | differs(excess: i128) | total_unreadable | row_unreadable
 
@@ -46,23 +47,33 @@ pub fn Tally.judge(self, printed: Int?) -> Verdict {
 }
 
 // A column's tally at each level.
-pub type Tallies { levels: [Tally; 4] = [Tally(); 4] }
+pub type Tallies { levels: [Tally; 4] = [Tally(); 4], page: Tally = Tally() }
 
 pub fn Tallies.new() -> Tallies { Tallies {} }
 
-pub fn Tallies.at(self, level: Level) -> Tally { @levels[Int(level)] }
+pub fn Tallies.at(self, level: Level) -> Tally {
+  if level == :page { @page } else { @levels[Int(level)] }
+}
 
+// The page is left out, since a cell may have been printed on an earlier one.
 pub fn Tallies.add(edit self, cell: Int?) {
   claim every index in 0..4 { @levels[index].cells == (old @levels)[index].cells + [cell] }
 
   for edit tally in @levels { tally.add(cell) }
 }
 
-// Starts again at this level and those below it.
+pub fn Tallies.add_to_page(edit self, cell: Int?) { @page.add(cell) }
+
+// Whether a total at one level starts the other's sum again.
+pub fn Level.restarts(self, other: Level) -> Bool {
+  other == self or (self != :page and Int(other) < Int(self))
+}
+
+// Starts again at this level and those that it takes in.
 pub fn Tallies.restart(edit self, level: Level) {
-  claim every index in 0..4 {
-    @levels[index].cells == if index <= Int(level) { [] } else { (old @levels)[index].cells }
+  claim every other: Level {
+    @at(other).cells == if level.restarts(other) { [] } else { (old self).at(other).cells }
   }
 
-  @levels[..Int(level) + 1].fill(Tally())
+  if level == :page { @page = Tally() } else { @levels[..Int(level) + 1].fill(Tally()) }
 }

@@ -1,6 +1,10 @@
 fn tallied(cells: [Int?]) -> Tallies {
   var tallies = Tallies()
-  for cell in cells { tallies.add(cell) }
+  for cell in cells {
+    tallies.add(cell)
+    tallies.add_to_page(cell)
+  }
+
   tallies
 }
 
@@ -25,5 +29,12 @@ test "a total restarts its own level and the lower ones" {
   var tallies = tallied([10])
   tallies.restart(:total)
   tallies.add(1)
-  expect Level.all.map(level => tallies.at(level).sum) == [1, 1, 11, 11]
+  expect Level.all.map(level => tallies.at(level).sum) == [1, 1, 11, 11, 10]
+}
+
+test "a page and the other levels never restart each other" {
+  (level, sums) = each((Level.page, [10, 10, 10, 10, 0]), (:grand_total, [0, 0, 0, 0, 10]))
+  var tallies = tallied([10])
+  tallies.restart(level)
+  expect Level.all.map(other => Int(tallies.at(other).sum)) == sums
 }
