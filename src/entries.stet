@@ -7,6 +7,8 @@ import ./labels { Label }
 import ./leaders { without_leaders }
 import ./line { Line, is_aligned, text_between }
 import ./output { Output, keeps_alarm }
+import ./page_lines
+import ./page_turns { PageTurns }
 import ./pages { Part, says_next_page }
 import ./sections { Caption, Pending }
 import ./spacing
@@ -31,6 +33,7 @@ pub type Entries {
   captions: Pending = Pending(),
   footer: Footer? = none,
   totals: Totals = Totals([]),
+  turns: PageTurns = PageTurns(),
 }
 
 pub fn Entries.new() -> Entries { Entries {} }
@@ -41,7 +44,12 @@ pub fn Entries.add(edit self, part: Part, edit out: Output) {
   // An amount or a row that's left out of the body is reported at its line.
   claim if part is :stray(line) and has_money(line) { Output.add(_, :problem, line.place) called }
   claim if part is :in_heading(line) { Output.add(_, :note, line.place) called }
-  claim if part is :body(line, _) and not says_next_page(line) { Entries.add_line(_, line) called }
+  claim if part is :body(line, _) and not says_next_page(line) {
+    Entries.add_line(_, line) called or Totals.check_page_line called
+  }
+
+  // A footer may be above a page line, and is still the page's last line of text.
+  if part is :body(line, _) and @check_page_line(line, edit out) { return }
 
   if @footer.take() is some(held) and part is :body(_, _) {
     @add_line(held.line, held.follows_gap, edit out)
@@ -65,8 +73,8 @@ pub fn Entries.add(edit self, part: Part, edit out: Output) {
 // Ends the table.
 pub fn Entries.finish(edit self, edit out: Output) {
   @close_entry(edit out)
-  if @totals.unchecked > 0 {
-    rows = @totals.unchecked.with_noun("row", "rows")
+  if @totals.unchecked() > 0 {
+    rows = @totals.unchecked().with_noun("row", "rows")
     titles = @columns.map(column => column.title).join(", ")
     out.add(:note, none, "no total covers {rows} under {titles}")
   }
@@ -78,9 +86,10 @@ fn Entries.set_columns(edit self, found: [Column], edit out: Output) {
     @finish(edit out)
     titles = found.map(column => column.title)
     @row = List.filled(found.size + 1, "")
-    (@section, @totals) = (Caption {}, Totals(titles))
+    (@section, @totals, @turns) = (Caption {}, Totals(titles), PageTurns())
     out.start_table(["Section"] + titles)
   } else {
+    if @turns.add_titles(is_within_section: @is_open and @captions.latest is none) { @start_page() }
     @captions.repeat_titles()
   }
 
@@ -90,7 +99,29 @@ fn Entries.set_columns(edit self, found: [Column], edit out: Output) {
 
 fn Entries.turn_page(edit self) {
   @captions.turn_page()
+  @turns.add_break()
   (@is_new_page, @can_wrap) = (true, @is_open)
+}
+
+fn Entries.start_page(edit self) { @totals.start_page(open_cells(@row, @is_open)) }
+
+fn open_cells(row: [Text], is_open: Bool) -> [Text] {
+  if is_open { row[1..] } else { row[..0] }
+}
+
+// Returns false if it isn't a page line.
+fn Entries.check_page_line(edit self, printed: Line, edit out: Output) -> Bool {
+  claim keeps_alarm(old out, out)
+
+  if @columns.is_empty() { return false }
+  found = page_lines.find(printed, @columns) else return false
+  (line, label) = (found.line, found.label)
+  columns.cut(line, @columns, edit @cells)
+  if found.kind != :page_total or not @has_figure_for(line, label) { return false }
+
+  if @turns.add_page_total(line.place) { @start_page() }
+  @totals.check_page_line(line, @cells, label, open_cells(@row, @is_open), edit out)
+  true
 }
 
 fn leave_out(line: Line, edit out: Output) {
@@ -143,7 +174,9 @@ fn Entries.add_line(edit self, line: Line, follows_gap: Bool, edit out: Output) 
     @check_total(line, label, edit out)
   } else if is_wrapped {
     @watch_label(line, is_wrapped, edit out)
+    if @turns.add_entry_line(line.place) { @start_page() }
     @extend_entry(line)
+    if @has_new_figure() { @totals.add_late_figure() }
     @captions = Pending()  // It was a footer after all.
   } else if sections.caption_in(line, @cells, @columns) is some(caption) {
     leave_out(line, edit out)
@@ -157,6 +190,7 @@ fn Entries.add_line(edit self, line: Line, follows_gap: Bool, edit out: Output) 
       @totals.restart(:subtotal)
     }
 
+    if @turns.add_entry_line(line.place) { @start_page() }
     @open_entry(line)
   }
 
@@ -335,7 +369,17 @@ fn Entries.open_entry(edit self, line: Line) {
   for edit text in @row { text.clear() }
   @row[0].add(@section.text)
   (@is_open, @can_wrap, @entry_left) = (true, true, line.words[0].span.left)
+  @totals.start_row()
   @extend_entry(line)
+}
+
+// Whether the line that has just joined the entry gave it a figure.
+fn Entries.has_new_figure(self) -> Bool {
+  for column, cell in @cells {
+    if cell.first < cell.end and amounts.is_figure(@row[column + 1]) { return true }
+  }
+
+  false
 }
 
 fn Entries.extend_entry(edit self, line: Line) {

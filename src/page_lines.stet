@@ -1,7 +1,9 @@
 // Recognizes a page line, which is a page total or an amount that's carried or brought forward. It
 // has just its label, as one phrase, and then its figures.
 import ./amounts
+import ./columns { Column }
 import ./labels { Label }
+import ./leaders { without_leaders }
 import ./line { Line }
 import ./spacing
 import ./tallies { Level }
@@ -18,9 +20,12 @@ pub data PageLine {
   label: Label,
 }
 
-pub fn find(line: Line) -> PageLine? {
+// `layout` shows which dots lead up to a number without cents.
+pub fn find(line: Line, layout: [Column] = []) -> PageLine? {
   var reader = Reader { text: line.text }
   wording = try reader.read_label()
+  if without_leaders(line, layout) is some(blanked) { return find(blanked, layout) }
+
   end = try label_end(line, reader.at)
   if not are_figures(line.text.bytes[reader.at..]) { return none }
 

@@ -1,6 +1,7 @@
 // Checks each figure on a total's line against the rows above it.
 import ./amounts { face_value, may_be_figure }
 import ./columns { Cell }
+import ./coverage { Coverage }
 import ./labels { Label }
 import ./line { Line, Place, text_between }
 import ./output { Finding, Output, keeps_alarm }
@@ -13,6 +14,7 @@ type Column {
   has_numbers: Bool = false,
   has_money: Bool = false,
   all_have_cents: Bool = true,  // So its cells are amounts, even if none can be read.
+  off_page: Size = 0,  // How much of the open entry's text came before the page's sum began.
 }
 
 fn Column.has_amounts(self) -> Bool { @has_money or (@all_have_cents and not @is_blank) }
@@ -21,11 +23,7 @@ fn Column.starts_figure(self, word: Str) -> Bool {
   if @has_money { may_be_figure(word) } else { @is_blank and amounts.is_money(word) }
 }
 
-pub type Totals {
-  columns: List<Column>,
-  row_counts: [Int; 4] = [0; 4],    // At each level.
-  pub readonly unchecked: Int = 0,  // Rows that no total has covered so far.
-}
+pub type Totals { columns: List<Column>, coverage: Coverage = Coverage() }
 
 pub fn Totals.new(titles: [Text]) -> Totals {
   Totals { columns: titles.map(title => Column { title }) }
@@ -33,13 +31,27 @@ pub fn Totals.new(titles: [Text]) -> Totals {
 
 pub fn Totals.has_amounts_in(self, column: Size) -> Bool { @columns[column].has_amounts() }
 
+// The rows that no total has covered so far.
+pub fn Totals.unchecked(self) -> Int { @coverage.unchecked }
+
+pub fn Totals.start_row(edit self) { @coverage.add_row() }
+
+// Call this when a figure comes on a later line of the open entry.
+pub fn Totals.add_late_figure(edit self) { @coverage.add_figure() }
+
+// The part of one of the open entry's cells that counts at a level.
+fn Column.part_at(self, level: Level, cell: [u8]) -> [u8] {
+  if level == :page and @off_page > 0 { cell[@off_page..].trim_start() } else { cell }
+}
+
 spec fn takes_in(before: Column, cell: Str, after: Column) -> Bool {
   every level: Level {
     (was, now) = (before.tallies.at(level), after.tallies.at(level))
-    if cell != "" and amounts.cents(cell) is none {
+    part = before.part_at(level, cell)
+    if part != "" and amounts.cents(part) is none {
       now.has_unreadable
     } else {
-      now.sum == was.sum + face_value(cell) and now.has_unreadable == was.has_unreadable
+      now.sum == was.sum + face_value(part) and now.has_unreadable == was.has_unreadable
     }
   }
 }
@@ -56,19 +68,29 @@ pub fn Totals.add_row(edit self, cells: [Text]) {
     edit column = @columns[index]
     cents = amounts.cents(text)
     column.tallies.add(cents)
+    if column.off_page == 0 {
+      column.tallies.add_to_page(cents)
+    } else if column.off_page < text.size {
+      column.tallies.add_to_page(amounts.cents(column.part_at(:page, text)))
+    }
+
+    column.off_page = 0
     column.is_blank = false
     column.has_numbers = column.has_numbers or cents is not none
     column.has_money = column.has_money or amounts.is_money(text)
     column.all_have_cents = column.all_have_cents and amounts.has_cents(text)
   }
-
-  for edit count in @row_counts { count += 1 }
-  @unchecked += 1
 }
 
 pub fn Totals.restart(edit self, level: Level) {
   for edit column in @columns { column.tallies.restart(level) }
-  @row_counts[..Int(level) + 1].fill(0)
+  @coverage.restart(level)
+}
+
+// `open_row` is the open entry's cells so far, and is empty if there's no such entry.
+pub fn Totals.start_page(edit self, open_row: [Text]) {
+  @restart(:page)
+  for index, text in open_row { @columns[index].off_page = text.size }
 }
 
 // The cell is an amount with cents, and the label doesn't end in it.
@@ -137,7 +159,7 @@ fn past_label_number(line: Line, cell: Cell) -> Size {
 fn Totals.level_of(self, label: Label, is_after_caption: Bool) -> Level {
   claim if label.level != :total { result == label.level }
 
-  sums_totals = label.level == :total and @row_counts[Int(Level.total)] == 0
+  sums_totals = label.level == :total and @coverage.rows_at(:total) == 0
   if sums_totals and not is_after_caption { :total_of_totals } else { label.level }
 }
 
@@ -160,35 +182,74 @@ pub fn Totals.check(
   }
 
   level = @level_of(label, is_after_caption)
+  if @compare(line, cells, label, level, edit out) { @coverage.cover(level) }
+  @restart(level)
+}
+
+// A page line takes in what's been printed of the open entry, and starts no sum again but the
+// page's.
+pub fn Totals.check_page_line(
+  edit self,
+  line: Line,
+  cells: [Cell],
+  label: Label,
+  open_row: [Text],
+  edit out: Output,
+) {
+  claim keeps_alarm(old out, out)
+
+  var so_far = copy self
+  if not open_row.is_empty() { so_far.add_row(open_row) }
+  if so_far.compare(line, cells, label, label.level, edit out) { @coverage.cover(label.level) }
+  if label.level == :page { @start_page(open_row) }
+}
+
+// Returns false if the line has no figure.
+fn Totals.compare(
+  self,
+  line: Line,
+  cells: [Cell],
+  label: Label,
+  level: Level,
+  edit out: Output,
+) -> Bool {
+  claim keeps_alarm(old out, out)
+  claim every index, cell in cells {
+    if is_amount_apart(line, cell, label) and index < @columns.size {
+      out.needs_a_look
+        or face_value(text_between(line, cell.first, cell.end))
+          == @columns[index].tallies.at(level).sum
+    }
+  }
+
   figures = @figures(line, cells, label)
   if figures.all(figure => figure.first == figure.end) {
     out.add(:problem, line.place, "a total has no figure under a column of numbers: {line.text}")
-  } else {
-    name = name_of(line, figures)
-    for index, figure in figures {
-      invariant keeps_alarm(old out, out)
-      invariant every done in 0..index {
-        if is_amount_apart(line, cells[done], label) and done < @columns.size {
-          out.needs_a_look
-            or face_value(text_between(line, cells[done].first, cells[done].end))
-              == @columns[done].tallies.at(level).sum
-        }
-      }
-
-      printed = line.text_of(figure.first, figure.end)
-      @check_column(index, level, printed, name, line.place, edit out)
-    }
-
-    if name.words().any(word => amounts.is_money(word) or amounts.has_cents(word)) {
-      // It may well be the figure of a column that has none.
-      finding: Finding = if @lacks_an_amount(figures) { :problem } else { :note }
-      out.add(finding, line.place, "an amount in a total's label isn't checked: {name}")
-    }
-
-    @unchecked -= min(@unchecked, @row_counts[Int(level)])
+    return false
   }
 
-  @restart(level)
+  name = name_of(line, figures)
+  for index, figure in figures {
+    invariant keeps_alarm(old out, out)
+    invariant every done in 0..index {
+      if is_amount_apart(line, cells[done], label) and done < @columns.size {
+        out.needs_a_look
+          or face_value(text_between(line, cells[done].first, cells[done].end))
+            == @columns[done].tallies.at(level).sum
+      }
+    }
+
+    printed = line.text_of(figure.first, figure.end)
+    @check_column(index, level, printed, name, line.place, edit out)
+  }
+
+  if name.words().any(word => amounts.is_money(word) or amounts.has_cents(word)) {
+    // It may well be the figure of a column that has none.
+    finding: Finding = if @lacks_an_amount(figures) { :problem } else { :note }
+    out.add(finding, line.place, "an amount in a total's label isn't checked: {name}")
+  }
+
+  true
 }
 
 fn Totals.lacks_an_amount(self, figures: [Cell]) -> Bool {
@@ -237,7 +298,7 @@ fn Totals.check_column(
   if printed == "" and (not column.has_money or tally.sum == 0) { return }
 
   subject = "{name}, {column.title}"
-  rows = @row_counts[Int(level)].with_noun("row", "rows")
+  rows = @coverage.rows_at(level).with_noun("row", "rows")
   summed = "the sum of {rows} is {amounts.plain(tally.sum)}"
   if printed == "" {
     out.add(:note, place, "{subject}: nothing is printed, and {summed}")
