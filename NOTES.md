@@ -101,7 +101,7 @@ README.md gives each limit. These are still to be decided:
 - A split entry counts among the rows of the page where it starts, and of each that has a figure of it.
   It's covered once a total has covered its last figure.
 - Wrapped text between an amount carried forward and one brought forward isn't a row. But if it's on the
-  next page, or has a figure, it shows that the rest of the report isn't missing.
+  next page, or has an amount, it shows that the rest of the report isn't missing.
 - On a page without titles, a page total or an amount carried forward shows that the rows above it aren't
   part of the next heading, as a total does. One with only a banner above it and titles below it is an
   amount above the titles.

@@ -11,10 +11,12 @@ pub type Catcher {
   printer: Printer = Printer(),
   pages: Lookahead = Lookahead(),
   openings: Openings = Openings(),
-  entries: Entries = Entries(),
+  entries: Entries,
 }
 
-pub fn Catcher.new() -> Catcher { Catcher {} }
+pub fn Catcher.new(carries_subtotals: Bool = false) -> Catcher {
+  Catcher { entries: Entries(carries_subtotals) }
+}
 
 pub fn Catcher.feed(edit self, bytes: [u8], edit out: Output) {
   claim keeps_alarm(old out, out)

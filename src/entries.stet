@@ -18,6 +18,7 @@ import ./totals { Totals }
 type Footer { line: Line, follows_gap: Bool }
 
 pub type Entries {
+  carries_subtotals: Bool,  // An amount that's carried or brought forward is only its section's.
   columns: List<Column> = [],
   cells: List<Cell> = [],  // The current line, cut by the columns.
 
@@ -36,7 +37,7 @@ pub type Entries {
   turns: PageTurns = PageTurns(),
 }
 
-pub fn Entries.new() -> Entries { Entries {} }
+pub fn Entries.new(carries_subtotals: Bool) -> Entries { Entries { carries_subtotals } }
 
 pub fn Entries.add(edit self, part: Part, edit out: Output) {
   claim keeps_alarm(old out, out)
@@ -73,6 +74,10 @@ pub fn Entries.add(edit self, part: Part, edit out: Output) {
 // Ends the table.
 pub fn Entries.finish(edit self, edit out: Output) {
   @close_entry(edit out)
+  if @turns.unanswered is some(line) {
+    out.add(:problem, line.place, "the rest of the report is missing after this: {line.text}")
+  }
+
   if @totals.unchecked() > 0 {
     rows = @totals.unchecked().with_noun("row", "rows")
     titles = @columns.map(column => column.title).join(", ")
@@ -115,12 +120,14 @@ fn Entries.check_page_line(edit self, printed: Line, edit out: Output) -> Bool {
 
   if @columns.is_empty() { return false }
   found = page_lines.find(printed, @columns) else return false
-  (line, label) = (found.line, found.label)
-  columns.cut(line, @columns, edit @cells)
-  if found.kind != :page_total or not @has_figure_for(line, label) { return false }
+  if found.kind == :brought and not @turns.can_bring_forward() { return false }
+  columns.cut(found.line, @columns, edit @cells)
+  if not @has_figure_for(found.line, found.label) { return false }
 
-  if @turns.add_page_total(line.place) { @start_page() }
-  @totals.check_page_line(line, @cells, label, open_cells(@row, @is_open), edit out)
+  var label = copy found.label
+  if @carries_subtotals and found.kind != :page_total { label.level = :subtotal }
+  if @turns.add_page_line(found) { @start_page() }
+  @totals.check_page_line(found.line, @cells, label, open_cells(@row, @is_open), edit out)
   true
 }
 
@@ -174,7 +181,7 @@ fn Entries.add_line(edit self, line: Line, follows_gap: Bool, edit out: Output) 
     @check_total(line, label, edit out)
   } else if is_wrapped {
     @watch_label(line, is_wrapped, edit out)
-    if @turns.add_entry_line(line.place) { @start_page() }
+    if @turns.add_wrapped(line) { @start_page() }
     @extend_entry(line)
     if @has_new_figure() { @totals.add_late_figure() }
     @captions = Pending()  // It was a footer after all.
@@ -190,7 +197,7 @@ fn Entries.add_line(edit self, line: Line, follows_gap: Bool, edit out: Output) 
       @totals.restart(:subtotal)
     }
 
-    if @turns.add_entry_line(line.place) { @start_page() }
+    if @turns.add_row(line) { @start_page() }
     @open_entry(line)
   }
 
@@ -271,6 +278,7 @@ fn Entries.watch_label(edit self, line: Line, is_wrapped: Bool, edit out: Output
 fn Entries.check_total(edit self, line: Line, label: Label, edit out: Output) {
   @close_entry(edit out)
   @totals.check(line, @cells, label, is_after_caption: @captions.latest is not none, edit out)
+  @turns.add_total()
   (@section, @captions) = (Caption {}, Pending())
 }
 

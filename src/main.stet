@@ -13,6 +13,7 @@ import ./output { Output, keeps_alarm }
 data Options {
   file: cli.FileOrDash?,  // the captured stream, or standard input if it's left out
   bom: Bool,              // start with a byte-order mark, which Excel needs to show accents
+  carry_subtotals: Bool,  // check amounts carried or brought forward as subtotals of their section
 }
 
 Options is cli.Cli { file as "FILE" }
@@ -47,7 +48,7 @@ fn run(options: Options) -> Bool {
     after Output.add returned _ { flush returned _ }
   }
 
-  var catching = Catcher(), out = Output()
+  var catching = Catcher(options.carry_subtotals), out = Output()
   var input = io.reader_or_stdin(options.file?.path()) catch e { fail Failure.read_failed("{e}") }
   if options.bom { write("\u{feff}") }
   while (input.fill(1) catch e { fail Failure.read_failed("{e}") }) > 0 {

@@ -138,3 +138,80 @@ test "the rows that no total covers are counted, however pages and sections over
   notes = checks_of([body]).filter(check => check.contains("no total covers"))
   expect notes.map(note => note.words().get(4)?.to_int() else 0) == List.filled(count, count)
 }
+
+fn carried(amount: Str) -> Text { line("      Carried forward", amount) }
+
+fn brought(amount: Str) -> Text { line("      Brought forward", amount) }
+
+test "an amount that's carried covers the table, or its section if it or the option says so" {
+  (before, carries_subtotals) = (each("", "Total ", "Balance ", "Subtotal "), each(false, true))
+  sum = if carries_subtotals or before == "Subtotal " { "4.00" } else { "6.00" }
+  body = [
+    room("1.00"),
+    line("GRAND TOTAL", "1.00"),
+    room("2.00"),
+    "BAR\n",
+    room("4.00"),
+    line("{before}carried forward", sum),
+    page_total("7.00"),
+    each(Turn.all).text,
+    line("{before}brought forward", sum),
+    room("8.00"),
+    line("Subtotal", "12.00"),
+    line("TOTAL", "14.00"),
+  ]
+  expect catch_all(heading + body.join(""), carries_subtotals).messages.lines().last()
+    == "4 rows, 6 totals agree, 0 differ, 0 other problems"
+}
+
+test "each is compared with the rows, and not with the other" {
+  (first, second, tags) = each(("1.01", "1.01", "DIFFERS DIFFERS"), ("0.99", "1.00", "DIFFERS OK"))
+  expect tags_of([room("1.00"), carried(first), Turn.new_sheet.text, brought(second)]) == tags
+}
+
+test "several amounts may be carried at once, and past a page that has no rows" {
+  foot = "{line("Subtotal carried forward", "1.00")}{carried("1.00")}"
+  top = "{each(Turn.all).text}{line("Subtotal brought forward", "1.00")}{brought("1.00")}"
+  expect tags_of([room("1.00"), foot, top, foot, top]) == "OK OK OK OK OK OK OK OK"
+}
+
+const other_titles = titles.replace("ITEM", "KIND")
+
+test "any other amount that's brought forward is a row" {
+  (one, turn) = (room("1.00"), Turn.new_sheet.text)
+  above = each(
+    "",
+    "{one}{turn}",
+    "{one}{page_total("1.00")}{turn}",
+    "{one}{carried("1.00")}",
+    "{one}{carried("1.00")}{one}{turn}",
+    "{one}{carried("1.00")}{turn}{one}",
+    "{one}{carried("1.00")}\x0c{other_titles}",
+  )
+  expect rows_of([above, brought("1.00")]).last() == ",,Brought forward,,1.00"
+}
+
+test "a table that ends with an amount carried forward is a problem, unless that's a balance" {
+  turn = Turn.new_sheet.text
+  label = each("Carried", "Total carried", "Subtotal carried", "Balance carried")
+  (below, is_answered) = each(
+    ("", false),
+    ("{page_total("1.00")}{turn}BAR\n", false),
+    ("      Confidential\n", false),
+    ("{turn}{other_titles}{room("1.00")}", false),
+    ("{turn}{brought("1.00")}", true),
+    ("{turn}      for two\n", true),
+    (room("1.00"), true),
+    (line("TOTAL", "1.00"), true),
+  )
+  checks = checks_of([room("1.00"), line("{label} forward", "1.00"), below])
+  problem = "PROBLEM the rest of the report is missing after this: {label} forward 1.00"
+  expect checks.filter(check => not check.starts_with("OK") and not check.starts_with("NOTE"))
+    == List.filled(Int(not is_answered and label != "Balance carried"), problem)
+}
+
+test "a description may wrap onto a label, unless an amount is beside it" {
+  text = each("carried forward", "carried forward 2026", "page total", "total for page 2")
+  expect rows_of([room("1.00"), "      {text}\n"]) == [",0412,Room {text},,1.00"]
+  expect tags_of(["0412  Deposit\n", line("      carried forward", "1.00")]) == "DIFFERS PROBLEM"
+}
