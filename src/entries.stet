@@ -9,13 +9,16 @@ import ./line { Line, is_aligned, text_between }
 import ./output { Output, keeps_alarm }
 import ./page_lines
 import ./page_turns { PageTurns }
-import ./pages { Part, says_next_page }
+import ./pages { Part, says_next_page, says_previous_page }
 import ./sections { Caption, Pending }
 import ./spacing
 import ./totals { Totals }
 
 // It's held until the next part shows whether it ended its page.
 type Footer { line: Line, follows_gap: Bool }
+
+// Whether page lines have come since this page's last other line, and any gap above one of them.
+type Above = other | page_line | gap_and_page_line
 
 pub type Entries {
   carries_subtotals: Bool,  // An amount that's carried or brought forward is only its section's.
@@ -29,6 +32,7 @@ pub type Entries {
   is_new_page: Bool = true,  // Nothing but headings has come since the page break.
   wrapped_label: Label? = none,  // It was taken for the entry's text, and no amount has come since.
   is_amount_plain: Bool = false,  // The latest amount in a row isn't bold or underlined.
+  above: Above = :other,
 
   section: Caption = Caption {},
   captions: Pending = Pending(),
@@ -50,7 +54,15 @@ pub fn Entries.add(edit self, part: Part, edit out: Output) {
   }
 
   // A footer may be above a page line, and is still the page's last line of text.
-  if part is :body(line, _) and @check_page_line(line, edit out) { return }
+  if part is :body(line, follows_gap) and @check_page_line(line, edit out) {
+    @above = if follows_gap or @above == :gap_and_page_line {
+      :gap_and_page_line
+    } else {
+      :page_line
+    }
+
+    return
+  }
 
   if @footer.take() is some(held) and part is :body(_, _) {
     @add_line(held.line, held.follows_gap, edit out)
@@ -99,13 +111,13 @@ fn Entries.set_columns(edit self, found: [Column], edit out: Output) {
   }
 
   @columns = copy found
-  (@is_new_page, @can_wrap) = (true, @is_open)
+  (@is_new_page, @can_wrap, @above) = (true, @is_open, :other)
 }
 
 fn Entries.turn_page(edit self) {
   @captions.turn_page()
   @turns.add_break()
-  (@is_new_page, @can_wrap) = (true, @is_open)
+  (@is_new_page, @can_wrap, @above) = (true, @is_open, :other)
 }
 
 fn Entries.start_page(edit self) { @totals.start_page(open_cells(@row, @is_open)) }
@@ -169,7 +181,8 @@ fn Entries.add_line(edit self, line: Line, follows_gap: Bool, edit out: Output) 
   columns.cut(line, @columns, edit @cells)
   if @is_new_page and not has_money(line) and @is_reminder(line) { return }
 
-  is_ruled_off = follows_gap and not @is_new_page and @captions.latest is none
+  is_ruled_off = @is_set_off(line, follows_gap) and not @is_new_page and @captions.latest is none
+  @above = :other
   if is_ruled_off { @can_wrap = false }
   if labels.may_be_spaced_out(line) and @check_spaced_total(line, is_ruled_off, edit out) {
     @is_new_page = false
@@ -204,9 +217,27 @@ fn Entries.add_line(edit self, line: Line, follows_gap: Bool, edit out: Output) 
   @is_new_page = false
 }
 
+// The rules and blank lines around a page line are its own, so they set off only what's plainly no
+// part of an entry, such as END OF REPORT or an unlabeled subtotal.
+fn Entries.is_set_off(self, line: Line, follows_gap: Bool) -> Bool {
+  if @above == :other { return follows_gap }
+  if not follows_gap and @above == :page_line { return false }
+  if sections.caption_in(line, @cells, @columns) is some(caption) {
+    return caption.reads_as_footer() or not @starts_a_column(line)
+  }
+
+  labels.implied_label(line, is_set_apart: true, follows_rows: @is_open) is not none
+    and not (@can_wrap and @is_wrapped(line))
+}
+
+fn Entries.starts_a_column(self, line: Line) -> Bool {
+  @columns.any(column => is_aligned(column.span.left, line.words[0].span.left))
+}
+
 // A caption at the foot of the last page names the current section, though it has no rows yet.
 fn Entries.is_reminder(self, line: Line) -> Bool {
   sections.is_reminder(line, @cells, @section)
+    or (@above != :other and says_previous_page(line))
     or @section.is_continued_by(line)
     or (@captions.latest is some(caption) and caption.is_continued_by(line))
 }
@@ -308,11 +339,10 @@ fn Entries.is_wrapped(self, line: Line) -> Bool {
 
 // Blank lines mean nothing at the top of a page, so only its type and position set a caption apart.
 fn Entries.is_centered_caption(self, line: Line) -> Bool {
-  first = line.words[0]
   @is_new_page
-    and first.is_emphasized
+    and line.words[0].is_emphasized
     and not has_money(line)
-    and not @columns.any(column => is_aligned(column.span.left, first.span.left))
+    and not @starts_a_column(line)
 }
 
 fn Entries.wraps_in_first_column(self, line: Line) -> Bool {

@@ -215,3 +215,40 @@ test "a description may wrap onto a label, unless an amount is beside it" {
   expect rows_of([room("1.00"), "      {text}\n"]) == [",0412,Room {text},,1.00"]
   expect tags_of(["0412  Deposit\n", line("      carried forward", "1.00")]) == "DIFFERS PROBLEM"
 }
+
+const rule = "                                       ----------\n"
+
+test "an entry wraps past page lines and the gaps around them, in any order with the reminders" {
+  (gap, turn) = (each("", "\n", rule), each(Turn.all).text)
+  (total, carry) = ("{gap}{page_total("1.00")}{gap}", "{gap}{carried("1.00")}{gap}")
+  (next, previous) = ("      Continued on next page\n", "      Continued from previous page\n")
+  foot = each([total, carry, next], [carry, next, total], [next, carry, total]).join("")
+  top = each([brought("1.00"), gap, previous], [previous, brought("1.00"), gap]).join("")
+  body = ["BAR\n", room("1.00"), foot, turn, top, "      rate\n", line("Subtotal", "1.00")]
+  expect rows_of(body) == ["BAR,0412,Room rate,,1.00"]
+  expect tags_of(body) == "OK OK OK OK"
+}
+
+test "a gap around a page line ends nothing partway down a page either" {
+  (above, below) = (each("", "\n", rule), each("", "\n", rule))
+  (rest, rows) = each(
+    (line("      rate", "1.00"), ",0412,Room rate,,1.00"),
+    (line("", "1.00"), ",0412,Room,,1.00"),
+    (line("0413  Total spa day", "1.00"), ",0412,Room,, ,0413,Total spa day,,1.00"),
+  )
+  body = ["0412  Room\n", above, page_total("0.00"), below, rest, line("Subtotal", "1.00")]
+  expect rows_of(body).join(" ") == rows and tags_of(body) == "OK OK"
+}
+
+test "such a gap still sets off a footer, a centered caption or an unlabeled subtotal" {
+  (above, below) = each(("\n", ""), ("", rule), (rule, "\n"))
+  top = "{room("1.00")}{above}{page_total("1.00")}{below}"
+  footer = each(
+    "      *** END OF REPORT ***\n",
+    "      Continued overleaf\n",
+    "            Confidential\n",
+  )
+  expect rows_of([top, footer]) == [",0412,Room,,1.00"]
+  expect rows_of([top, "            BAR\n", room("2.00")])[1] == "BAR,0412,Room,,2.00"
+  expect tags_of([top, line("", "1.01")]) == "OK DIFFERS"
+}

@@ -57,9 +57,10 @@ pub fn Pending.repeat_titles(edit self) {
 }
 
 // A caption at the foot of a page is a footer, unless its type marks it as the next section's name.
-fn Caption.is_footer(self) -> Bool {
-  not @is_emphasized
-    or @text.words().any(word => says_continued(word))
+fn Caption.is_footer(self) -> Bool { not @is_emphasized or @reads_as_footer() }
+
+pub fn Caption.reads_as_footer(self) -> Bool {
+  @text.words().any(word => says_continued(word))
     or @text.trim_chars(punctuation).starts_with_no_case_ascii("end of ")
 }
 
