@@ -103,8 +103,8 @@ README.md gives each limit. These are still to be decided:
 - Wrapped text between an amount carried forward and one brought forward isn't a row. But if it's on the
   next page, or has an amount, it shows that the rest of the report isn't missing.
 - On a page without titles, a page total or an amount carried forward shows that the rows above it aren't
-  part of the next heading, as a total does. One with only a banner above it and titles below it is an
-  amount above the titles.
+  part of the next heading, as a total does. That keeps rows that would be PROBLEMs without it, despite
+  rule 10. One with only a banner above it and titles below it is an amount above the titles.
 - Whole numbers, such as nights, are checked like amounts, and are written as they were printed.
 - A total is a PROBLEM if it has no figure, if its figure can't be read, or if a cell above it holds
   something other than a number, such as `N/C`. An amount can have 16 digits before the point.

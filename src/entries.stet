@@ -64,12 +64,16 @@ pub fn Entries.add(edit self, part: Part, edit out: Output) {
     return
   }
 
-  if @footer.take() is some(held) and part is :body(_, _) {
+  if part is not :banner and @footer.take() is some(held) and part is :body(_, _) {
     @add_line(held.line, held.follows_gap, edit out)
   }
 
   match part {
     :page_break => @turn_page()
+    :banner => {
+      @turns.add_break()
+      @above = :other
+    }
     :foot => if @captions.latest is not none { @can_wrap = false }
     :titles(found) => @set_columns(found, edit out)
     :body(line, follows_gap) if says_next_page(line) => @footer = Footer { line, follows_gap }

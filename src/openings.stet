@@ -6,6 +6,7 @@ import ./banners { has_money }
 import ./columns { Column }
 import ./labels
 import ./line { Line }
+import ./page_lines
 import ./pages { Part, max_heading_lines, says_next_page }
 import ./sections
 
@@ -28,6 +29,7 @@ pub fn Openings.add(edit self, take part: Part) {
     _ if @held.is_empty() => @ready.push(part)
     :stray(_) | :in_heading(_) | :not_a_table(_) => @ready.push(part)
     :page_break | :foot => @hold(part)
+    :banner => {}  // Only page lines need it, and this table has had none.
     :body(line, _) if says_next_page(line) => {}  // It mustn't count toward the most that's held.
     :body(line, _) if @is_caption(line) => @hold(part)
     :body(_, _) => {
@@ -41,7 +43,7 @@ spec fn must_pass(part: Part) -> Bool {
   match part {
     :body(line, _) => has_money(line) and not says_next_page(line)
     :stray(_) | :in_heading(_) | :not_a_table(_) => true
-    :page_break | :foot | :titles(_) => false
+    :page_break | :banner | :foot | :titles(_) => false
   }
 }
 
@@ -53,7 +55,10 @@ fn Openings.add_titles(edit self, found: [Column]) {
 }
 
 fn Openings.is_caption(self, line: Line) -> Bool {
-  not has_money(line) and not labels.mentions_total(line) and sections.is_caption(line, @next)
+  not has_money(line)
+    and not labels.mentions_total(line)
+    and sections.is_caption(line, @next)
+    and not page_lines.is_foot(line)
 }
 
 fn Openings.hold(edit self, take part: Part) {

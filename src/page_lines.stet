@@ -36,6 +36,9 @@ pub fn find(line: Line, layout: [Column] = []) -> PageLine? {
   PageLine { kind: wording.kind, is_balance: wording.is_balance, line: closed, label }
 }
 
+// Whether it's the kind of page line that's printed below a page's rows.
+pub fn is_foot(line: Line) -> Bool { find(line) is some(found) and found.kind != :brought }
+
 data Wording { kind: Kind, level: Level, is_balance: Bool = false }
 
 // Reads letters whatever their capitals, and whatever spaces and punctuation lie between them.

@@ -252,3 +252,42 @@ test "such a gap still sets off a footer, a centered caption or an unlabeled sub
   expect rows_of([top, "            BAR\n", room("2.00")])[1] == "BAR,0412,Room,,2.00"
   expect tags_of([top, line("", "1.01")]) == "OK DIFFERS"
 }
+
+test "a page line shows that the rows above it aren't part of the next page's heading" {
+  foot = each(page_total("2.00"), carried("3.00"))
+  turn = each(Turn.continuous, :just_titles).text
+  body = [
+    room("1.00"),
+    page_total("1.00"),
+    "\x0c",
+    room("2.00"),
+    foot,
+    turn,
+    line("Subtotal", "3.00"),
+  ]
+  expect rows_of(body).size == 2 and tags_of(body) == "OK OK OK"
+}
+
+test "a line that's above the titles isn't a page line" {
+  top = each(brought("1.00"), carried("1.00"), page_total("0.00"))
+  body = [
+    room("1.00"),
+    carried("1.00"),
+    "{each("", "\x0c")}RUNWAY INN\n",
+    top,
+    titles,
+    room("2.00"),
+  ]
+  expect rows_of(body).size == 2
+  expect checks_of(body)[1].starts_with("PROBLEM an amount is in no row")
+}
+
+test "a capture that starts late doesn't take a page total without cents for a banner's line" {
+  total = "PAGE TOTAL                          3\n"
+  messages = catch_all("{total}{heading}0412  Room                          2\n{total}").messages
+  expect messages.starts_with("NOTE") and messages.contains("3 is 1.00 too high")
+}
+
+test "any number of page lines is checked on a page without titles" {
+  expect tags_of([room("1.00"), "\x0c", page_total("0.00").repeat(60), heading]).count("OK") == 60
+}

@@ -9,6 +9,7 @@ import ./dates { Date, Dates }
 import ./labels
 import ./leaders { without_leaders }
 import ./line { Line, Span }
+import ./page_lines
 import ./sections { continued_name }
 
 // The most lines with text that are taken for one heading.
@@ -16,14 +17,24 @@ pub const max_heading_lines = 24
 
 pub type Part =
   | page_break
-  | foot  // The lines from here to the next break may be the rest of a footer.
+  | banner  // One came among lines that were held, with no other sign of a break.
+  | foot    // The lines from here to the next break may be the rest of a footer.
   | titles(List<Column>)
   | body(Line, follows_gap: Bool)  // A gap is a blank line or a rule.
   | stray(Line)                    // It has an amount, but it's above the titles.
   | in_heading(Line)               // It could be a row, but it's taken for part of a heading.
   | not_a_table(List<Line>)        // They could be a tiny table, but they're taken for a banner.
 
-type Held { line: Line, follows_gap: Bool, is_set_apart: Bool, is_doubtful: Bool }
+type Held {
+  line: Line,
+  follows_gap: Bool,
+  is_set_apart: Bool,
+  is_doubtful: Bool,
+  is_page_line: Bool,  // It mustn't change what the other lines are taken for.
+  precedes_banner: Bool = false,
+}
+
+fn Held.has_own_amount(self) -> Bool { has_money(@line) and not @is_page_line }
 
 pub type Pages {
   pub readonly banners: Banners = Banners(),
@@ -39,7 +50,7 @@ pub type Pages {
   pub readonly top: List<Line> = [],  // The latest lines without an amount at the top of this page.
   has_form_feed: Bool = true,         // The page began with one, and not just with a banner.
   follows_gap: Bool = false,
-  is_set_apart: Bool = false,      // There's a gap above, though a footer may lie in between.
+  is_set_apart: Bool = false,      // There's a gap above, though a page's foot may lie in between.
   is_under_heading: Bool = false,  // This page has had no text but its heading.
 
   // The latest titles. There are no columns until the first are found.
@@ -68,7 +79,7 @@ spec fn is_handed_on(line: Line) -> Bool {
 spec fn carries(part: Part, line: Line) -> Bool {
   match part {
     :body(carried, _) | :stray(carried) | :in_heading(carried) => carried == line
-    :page_break | :foot | :titles(_) | :not_a_table(_) => false
+    :page_break | :banner | :foot | :titles(_) | :not_a_table(_) => false
   }
 }
 
@@ -111,7 +122,7 @@ pub fn Pages.add(edit self, line: Line, on_part: fn(Part)) {
   is_gap = line.words.is_empty() or runs is not none
   if is_gap { @is_below_titles = false } else { @add_text(line, on_part) }
   @follows_gap = is_gap
-  @is_set_apart = is_gap or (@is_set_apart and says_next_page(line))
+  @is_set_apart = is_gap or (@is_set_apart and (says_next_page(line) or page_lines.is_foot(line)))
   if line.ends_page { @feed_form(on_part) }
 }
 
@@ -122,7 +133,7 @@ pub fn Pages.add_banner(edit self, lines: [Line], on_part: fn(Part)) {
     @drop_doubtful_banner(on_part)
     @start_page(on_part)
   } else {
-    @drop_footer()
+    @stay_at_top()
   }
 
   for line in lines { @add_to_top(line) }
@@ -155,7 +166,7 @@ pub fn Pages.dates_like(self, line: Line) -> List<Date> {
 
 // A page number in a footer looks like the start of a page, until a form feed comes below it.
 fn Pages.feed_form(edit self, on_part: fn(Part)) {
-  is_foot = @is_at_top and not @has_form_feed and not @held.any(held => has_money(held.line))
+  is_foot = @is_at_top and not @has_form_feed and not @held.any(held => held.has_own_amount())
   if is_foot { on_part(:foot) }
   @start_page(on_part)
   @has_form_feed = true
@@ -191,11 +202,11 @@ fn Pages.add_text(edit self, line: Line, on_part: fn(Part)) {
     @drop_doubtful_banner(on_part)
 
     // Continuous paper has no form feeds, so the banner may be the only sign of a new page.
-    has_rows = not @columns.is_empty() and @held.any(held => has_money(held.line))
+    has_rows = not @columns.is_empty() and @held.any(held => held.has_own_amount())
     if not @is_at_top or (has_rows and @is_set_apart) {
       @start_page(on_part)
     } else {
-      @drop_footer()
+      @stay_at_top()
     }
 
     if is_money { hand_on(:in_heading(line), on_part) }
@@ -214,7 +225,7 @@ fn Pages.add_text(edit self, line: Line, on_part: fn(Part)) {
     }
   }
 
-  if @is_at_top and not is_money { @add_to_top(line) }
+  if @is_at_top and not is_money and not @is_page_line(line) { @add_to_top(line) }
 }
 
 // A description can wrap so that a line of it is just "page 2", and a row can have such a cell.
@@ -229,6 +240,11 @@ fn Pages.is_page_number(self, line: Line) -> Bool {
 // It starts with a number, such as a room's, and keeps to the columns.
 fn is_like_a_row(line: Line, layout: [Column]) -> Bool {
   amounts.is_figure(line.word(0)) and columns.keeps_to(line, layout)
+}
+
+// Only the entries can tell whether it's an opening balance instead.
+pub fn Pages.is_page_line(self, line: Line) -> Bool {
+  not @columns.is_empty() and page_lines.find(line) is not none
 }
 
 // A total of whole numbers has no amount to show that it's body.
@@ -266,26 +282,41 @@ fn Pages.drop_doubtful_banner(edit self, on_part: fn(Part)) {
 }
 
 fn Pages.drop_footer(edit self) {
-  if @held.last() is some(held) and says_next_page(held.line) { _ = @held.pop() }
+  last = @held.find_last_where(held => not held.is_page_line) else return
+  if says_next_page(@held[last].line) { _ = @held.remove(last) }
+}
+
+// A banner's line has come. Those that are held may be more of it, or a page that had no titles.
+fn Pages.stay_at_top(edit self) {
+  @drop_footer()
+  if edit @held.last() is some(held) { held.precedes_banner = true }
 }
 
 fn Pages.hold(edit self, line: Line, is_doubtful: Bool = false) {
-  @held.push(Held { line, follows_gap: @follows_gap, is_set_apart: @is_set_apart, is_doubtful })
+  is_page_line = @is_at_top and @is_page_line(line)
+  @held.push(Held {
+    line,
+    follows_gap: @follows_gap,
+    is_set_apart: @is_set_apart,
+    is_doubtful,
+    is_page_line,
+  })
 }
 
 fn Pages.hold_at_top(edit self, line: Line, is_money: Bool, on_part: fn(Part)) {
   @hold(line)
   has_footer = @held.any(held => says_next_page(held.line))
-  is_too_deep = @held.size - Int(has_footer) > max_heading_lines
+  page_line_count = @held.count(held => held.is_page_line)
+  is_too_deep =
+    max(@held.size - Int(has_footer) - page_line_count, page_line_count) > max_heading_lines
+  is_total = (looks_like_money(line) and labels.mentions_total(line)) or @is_total(line)
   if @columns.is_empty() {
     // A capture can start anywhere, so keep looking for the first heading.
     if is_too_deep {
       oldest = @held.remove(0)
       hand_on(:body(oldest.line, oldest.follows_gap), on_part)
     }
-  } else if is_too_deep
-      or (looks_like_money(line) and labels.mentions_total(line))
-      or @is_total(line) {
+  } else if is_too_deep or (is_total and not @held[@held.size - 1].is_page_line) {
     latest = if is_money { none } else { @held.pop() }  // A rule may yet show that it's titles.
     @release(on_part)
     if latest is some(held) { @held.push(held) }
@@ -295,8 +326,48 @@ fn Pages.hold_at_top(edit self, line: Line, is_money: Bool, on_part: fn(Part)) {
 
 // The held lines turned out to be body.
 fn Pages.release(edit self, on_part: fn(Part)) {
-  for held in @held { hand_on(:body(held.line, held.follows_gap), on_part) }
+  for held in @held { held.release(on_part) }
   @held.clear()
+}
+
+inline fn Held.release(self, on_part: fn(Part)) {
+  hand_on(:body(@line, @follows_gap), on_part)
+  if @precedes_banner { on_part(:banner) }
+}
+
+// Titles have come, but the lines that are held may begin with the last page's. That shows if a
+// page total or an amount carried forward has rows or a footer above it, or a banner below it.
+fn Pages.release_last_page(edit self, on_part: fn(Part)) {
+  claim every hand_on(part, _) returned _ {
+    if part is :body(body, _) { is_held(old self, body) }
+  }
+
+  foot =
+    @held.find_last_where(held => held.is_page_line and page_lines.is_foot(held.line)) else return
+  has_rows = @held[..foot].any(held => held.has_own_amount() or is_like_a_row(held.line, @columns))
+  if not (has_rows or @may_be_below_footer() or @held[foot..].any(held => held.precedes_banner)) {
+    return
+  }
+
+  var rest = List<Held>()
+  for index, held in @held {
+    if index <= foot and (has_rows or held.is_page_line) {
+      held.release(on_part)
+    } else {
+      rest.push(held)
+    }
+  }
+
+  @held = rest
+  on_part(:banner)
+}
+
+// A banner usually has more than its page number.
+fn Pages.may_be_below_footer(self) -> Bool {
+  not @has_form_feed
+    and @top is [first, ..]
+    and has_page_number(first)
+    and first.phrase_count() == 1
 }
 
 fn Pages.start_page(edit self, on_part: fn(Part)) {
@@ -361,6 +432,7 @@ fn Pages.are_titles(self, line: Line, found: [Column], is_set_apart: Bool) -> Bo
 fn Pages.may_be_titles(self, line: Line) -> Bool {
   not (says_next_page(line) or has_page_number(line) or @is_total(line))
     and continued_name(line) is none
+    and page_lines.find(line) is none
 }
 
 // A table's last row can be ruled off or underlined too, so new titles below a table need more
@@ -379,6 +451,7 @@ fn Pages.take_heading(edit self, titles: Line, take found: List<Column>, on_part
   claim @held.is_empty()
 
   if @is_at_top {
+    @release_last_page(on_part)
     @take_banner(found, on_part)
     @dates.learn(@top, titles, line => @below_amounts.has(line) and not @banners.has(line))
   } else {
@@ -423,7 +496,7 @@ fn Pages.take_banner(edit self, found: [Column], on_part: fn(Part)) {
 }
 
 fn is_like_body(line: Line, layout: [Column]) -> Bool {
-  is_like_a_row(line, layout) or labels.clear_total(line) == :subtotal
+  is_like_a_row(line, layout) or labels.clear_total(line) == :subtotal or page_lines.is_foot(line)
 }
 
 fn Pages.set_columns(edit self, take found: List<Column>, on_part: fn(Part)) {
