@@ -424,3 +424,21 @@ test "printing page lines changes no row, section or other verdict, and each wro
   expect caught.messages.lines().count(text => is_about_page_line(text) and is_failed_check(text))
     == count
 }
+
+test "a page line doesn't show whether a ruled banner on a page without titles is a table" {
+  banner = "HARBOR HOTEL         NIGHT AUDIT  JOURNAL\n{"=".repeat(41)}\n"
+  brought = each("Brought forward                     45.00", "Brought forward      45.00")
+  top = "{banner}{titles}{rule}{dinner}"
+  carried = "Carried forward                 45.00\n"
+  expect catch_all("{top}{carried}\x0c{banner}{brought}\n{each("", "\n")}{dinner}").rows
+    == catch_all("{top}\x0c{banner}{dinner}").rows
+}
+
+test "a page line without cents isn't left out with a ruled banner or a date" {
+  carried = "Carried forward      1\n"
+  stream = each(
+    "{places}Lobby   Closed     2\n{carried.replace("      ", "    ")}{journal}",
+    "{date}LATE SHIFT\n{titles}{rule}{dinner}{date}Carried forward                     1\n{titles}{rule}",
+  )
+  expect catch_all(stream).messages.contains("DIFFERS")
+}

@@ -8,6 +8,7 @@ import ./banners { Banners, has_money, is_just_a_date, looks_like_money }
 import ./columns { Column, keeps_to, phrases_in_line }
 import ./labels
 import ./line { Line }
+import ./page_lines
 import ./pages { Pages, Part, max_heading_lines, says_next_page, says_previous_page }
 import ./spacing
 
@@ -93,7 +94,9 @@ fn Lookahead.may_be_ruled(self, line: Line) -> Bool {
 // Titles can have an amount in them, so this waits to see whether a rule follows one.
 fn Lookahead.has_read_enough(self) -> Bool {
   @waiting[@waiting.size - 1].ends_page
-    or (@waiting is [.., before, _] and @has_own_amount(before))
+    or (@waiting is [.., before, _]
+      and @has_own_amount(before)
+      and not @paging.is_page_line(before))
     or @waiting.size > 2 * max_heading_lines
 }
 
@@ -117,7 +120,7 @@ fn Lookahead.is_banner_date(self) -> Bool {
     below = Below { index, line, is_set_apart: columns.is_gap(@waiting[index - 1]) }
     is_at_height = known.any(date => date.height == line.place.line - first.place.line)
     if is_at_height and @are_titles(below, @paging.columns) { return true }
-    if @has_own_amount(line) or says_next_page(line) { return false }
+    if @has_own_amount(line) or says_next_page(line) or page_lines.is_foot(line) { return false }
 
     lines_of_text += Int(not has_money(line))
     if known.any(date => date.is_above(line, lines_of_text)) { return true }
@@ -214,6 +217,7 @@ fn Lookahead.has_room(self, lines_between: Size) -> Bool {
 fn may_be_banner(below: Below) -> Bool {
   not (looks_like_money(below.line)
     or is_total(below)
+    or page_lines.is_foot(below.line)
     or amounts.is_whole_number(below.line.word(0)))
 }
 
@@ -251,7 +255,8 @@ fn Lookahead.size_without_titles(self, lines: [Below], layout: [Column]) -> Size
 }
 
 fn may_be_row(line: Line, layout: [Column]) -> Bool {
-  keeps_to(line, layout) or (line.phrase_count() >= 2 and amounts.has_digit(line.text))
+  (keeps_to(line, layout) or (line.phrase_count() >= 2 and amounts.has_digit(line.text)))
+    and page_lines.find(line) is none
 }
 
 fn Lookahead.knows(self, line: Line) -> Bool {
