@@ -69,6 +69,9 @@ table Pitch | code: Str | dots: Int {
   condensed | "\x11"    | 7
 }
 
+// What's carried from page to page. A section's amount is known by its label, or by the option.
+type Carry = nothing | whole_table | labeled_section | section
+
 data Style {
   paper: Paper,
   page_length: PageLength,
@@ -85,6 +88,8 @@ data Style {
   has_leaders: Bool,
   has_footers: Bool,
   has_totals: Bool,  // Each wing has a TOTAL.
+  has_page_totals: Bool,
+  carry: Carry,
   seed: u32,
 }
 
@@ -128,6 +133,13 @@ fn Field.right(self) -> Int { @left + @text.size * @pitch.dots }
 
 type Fields = List<Field>
 
+// The rows that a total covers, and the figures that have been printed in them.
+data Covered { row_count: Int = 0, figures: List<(Column, Int)> = [] }
+
+fn Style.figures(self, entry: Entry) -> List<(Column, Int)> {
+  @figure_columns().filter_map(column => @figure(entry, column).map(figure => (column, figure)))
+}
+
 type FrontDesk {
   style: Style,
   rng: random.Rng,
@@ -142,6 +154,10 @@ type FrontDesk {
   tab_stops: List<Int>? = none,
   sheet: Int = 1,
   line: Int = 1,
+
+  on_page: Covered = Covered {},
+  in_section: Covered = Covered {},
+  in_table: Covered = Covered {},
 
   // What the catcher should say.
   rows: List<List<Text>> = [],
@@ -258,7 +274,7 @@ fn FrontDesk.rule(self, columns: [Column]) -> Fields {
 fn FrontDesk.start_page(edit self) {
   @page += 1
   if @page > 1 {
-    if @style.has_footers { @footer() }
+    @foot()
     match @style.paper {
       :form_feeds => {
         @stream.push(0x0c)
@@ -285,7 +301,58 @@ fn FrontDesk.start_page(edit self) {
     @type_line(titles, :underline_last)
   }
 
-  @lines_left = @style.page_length
+  if @page > 1 { @carry("brought") }
+  (@lines_left, @on_page) = (@style.page_length, Covered {})
+}
+
+// The lines at the foot of a page come in any order.
+fn FrontDesk.foot(edit self) {
+  var order = [0, 1, 2]
+  @rng.shuffle(edit order)
+  for step in order {
+    match step {
+      0 => if @style.has_footers { @footer() }
+      1 => @page_total()
+      else => @carry("carried")
+    }
+  }
+}
+
+fn FrontDesk.page_total(edit self) {
+  labels = ["PAGE TOTAL", "Page subtotal", "Total this page"]
+  if @style.has_page_totals { @page_line(labels[@rng.below(3)], @on_page) }
+}
+
+fn FrontDesk.carry(edit self, verb: Str) {
+  match @style.carry {
+    :nothing => {}
+    :whole_table =>
+      @page_line("{["", "Total ", "Balance "][@rng.below(3)]}{verb} forward", @in_table)
+    :labeled_section => @page_line("Subtotal {verb} forward", @in_section)
+    :section => @page_line("{verb} forward", @in_section)
+  }
+}
+
+fn FrontDesk.page_line(edit self, label: Str, covered: Covered) {
+  fits = @style.lettering.spell(label).size < @style.start(@style.figure_columns()[0]) - 2
+  lettering = if fits { @style.lettering } else { :closed }
+  name = label.replace(" ", if lettering is :even | :letters_only { "" } else { " " })
+  slip = Slip {
+    excess: if @rng.below(4) == 0 { @rng.below(3) - 1 } else { 0 },
+    column: u8(@rng.below(4)),
+  }
+
+  @gap()
+  @sum_up(@text_at(0, lettering.spell(label)), name, covered, slip)
+  @gap()
+}
+
+fn FrontDesk.gap(edit self) {
+  match @rng.below(3) {
+    0 => @feed(1)
+    1 => @type_line(@rule(@style.figure_columns()), :once)
+    else => {}
+  }
 }
 
 // The page breaks wherever it's full, even in the middle of an entry.
@@ -338,10 +405,25 @@ fn FrontDesk.entry(edit self, entry: Entry) {
       }
     }
 
+    figures = if has_amount { @style.figures(entry) } else { [] }
+    @count(is_first_line: index == 0, figures)
+
     // An underline hides an underscore, and titles are told by theirs.
     can_underline = has_amount and not term.contains("_")
     @type_line(fields, if can_underline { Strikes.all[@rng.below(6)] } else { @bold() })
   }
+}
+
+// A split entry is one of a later page's rows only if it has a figure there.
+fn FrontDesk.count(edit self, is_first_line: Bool, figures: [(Column, Int)]) {
+  @on_page.add(is_first_line or (@on_page.row_count == 0 and not figures.is_empty()), figures)
+  @in_section.add(is_first_line, figures)
+  @in_table.add(is_first_line, figures)
+}
+
+fn Covered.add(edit self, is_new_row: Bool, figures: [(Column, Int)]) {
+  @row_count += Int(is_new_row)
+  @figures.extend(figures)
 }
 
 // What should come out in one of an entry's cells.
@@ -372,17 +454,27 @@ fn FrontDesk.expect_check(edit self, subject: Str, row_count: Int, sum: Int, exc
 
 fn FrontDesk.total(edit self, start: Int, label: Str, entries: [Entry], slip: Slip) {
   @start_line()
-  var fields: Fields = [@text_at(start, @style.lettering.spell(label))]
+  covered = Covered {
+    row_count: entries.size,
+    figures: entries.flat_map(entry => @style.figures(entry)),
+  }
+
+  @sum_up(@text_at(start, @style.lettering.spell(label)), label, covered, slip)
+  @in_section = Covered {}
+}
+
+fn FrontDesk.sum_up(edit self, label: Field, name: Str, covered: Covered, slip: Slip) {
+  var fields: Fields = [label]
   columns = @style.figure_columns()
   for index, column in columns {
-    is_blank = entries.all(entry => @style.figure(entry, column) is none)
-    if is_blank and @rng.below(2) == 0 { continue }
-    sum = entries.sum(entry => @style.figure(entry, column) else 0)
+    above = covered.figures.filter(figure => figure.0 == column)
+    if above.is_empty() and not covered.figures.is_empty() and @rng.below(2) == 0 { continue }
+    sum = above.sum(figure => figure.1)
     excess = if index == Int(slip.column) % columns.size { Int(slip.excess) } else { 0 }
     figure = @spell(column, sum + excess)
     @add_figure(edit fields, column, figure)
     unit = if column == :nights { 100 } else { 1 }
-    @expect_check("{label}, {column.title}: {figure}", entries.size, sum * unit, excess * unit)
+    @expect_check("{name}, {column.title}: {figure}", covered.row_count, sum * unit, excess * unit)
   }
 
   @type_line(fields, Strikes.all[@rng.below(6)])
@@ -418,12 +510,13 @@ fn FrontDesk.report(edit self, report: Report) {
   for wing in [report.first] + report.more { entries.append(@wing(wing)) }
   if report.total_of_totals is some(slip) { @total(0, "Total", entries, slip) }
   @total(0, "GRAND TOTAL", entries, report.grand_total)
+  @page_total()
 }
 
 test "a report comes back whole, and just its wrong totals differ" (report: Report, style: Style) {
   var desk = FrontDesk { style, rng: random.new(style.seed) }
   desk.report(report)
-  caught = catch_all(desk.stream)
+  caught = catch_all(desk.stream, carries_subtotals: style.carry == :section)
   expect csv.rows(caught.rows, ',') == desk.rows
 
   messages = caught.messages.lines()

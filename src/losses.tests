@@ -39,6 +39,9 @@ table Kind        | text: Text {
   spaced_subtotal | "S U B T O T A L............####"
   close_label     | "                     TOTAL ####     ####"
   grand_total     | "GRAND TOTAL                ####"
+  page_total      | "PAGE TOTAL                 ####     ####"
+  carried         | "      Carried forward      ####"
+  brought         | "      Brought forward      ####"
   caption         | "BAR"
   bold_caption    | "GRILL\rGRILL"
   float           | "Float is ####"
@@ -94,8 +97,9 @@ fn expect_no_loss(lines: [Printed]) {
       if not messages.any(message => accounts_for(message, amount)) { untold.push(amount) }
     }
 
-    // A subtotal is never passed off as a row.
-    if line.kind is :subtotal | :subtotal_both | :spaced_subtotal | :grand_total {
+    // A subtotal or a page line is never passed off as a row.
+    if line.kind is :subtotal | :subtotal_both | :spaced_subtotal | :grand_total | :page_total
+        | :carried {
       expect not messages.is_empty()
     }
 

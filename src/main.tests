@@ -78,6 +78,11 @@ table Scrap  | text: Str {
   spaced     | "T O T A L"
   grand      | "G R A N D"
   page       | "PAGE 2"
+  page_total | "PAGE TOTAL"
+  for_page   | "T O T A L F O R P A G E"
+  carried    | "Carried forward"
+  brought    | "brought forward"
+  to_page    | " to page "
   footer     | "Continued on next page"
   continued  | "(cont)"
   amount     | "4.00"
