@@ -9,6 +9,7 @@ import ./spacing
 import ./tallies { Level }
 
 const punctuation = ascii_set_where(c => not (c is 'A'..='Z' | 'a'..='z' | '0'..='9'))
+const first_letters = ascii_set("BCPSTbcpst")
 const number_characters = ascii_set("0123456789,")
 
 pub type Kind = page_total | carried | brought
@@ -21,10 +22,16 @@ pub data PageLine {
 }
 
 // `layout` shows which dots lead up to a number without cents.
-pub fn find(line: Line, layout: [Column] = []) -> PageLine? {
+pub inline fn find(line: Line, layout: [Column] = []) -> PageLine? {
+  // This turns most lines away at their first letter.
+  at = line.text.skip(0, punctuation)
+  if first_letters.has(try line.text.bytes.get(at)) { read(line, layout) } else { none }
+}
+
+fn read(line: Line, layout: [Column]) -> PageLine? {
   var reader = Reader { text: line.text }
   wording = try reader.read_label()
-  if without_leaders(line, layout) is some(blanked) { return find(blanked, layout) }
+  if without_leaders(line, layout) is some(blanked) { return read(blanked, layout) }
 
   end = try label_end(line, reader.at)
   if not are_figures(line.text.bytes[reader.at..]) { return none }
@@ -70,10 +77,10 @@ fn Reader.read_label(edit self) -> Wording? {
 }
 
 // This and `read_numbered` move on only if they return true.
-fn Reader.read(edit self, letters: [u8]) -> Bool {
+inline fn Reader.read(edit self, letters: [u8]) -> Bool {
   var at = @at
   for letter in letters {
-    at = @text.skip(at, punctuation)
+    while at < @text.size and punctuation.has(@text[at]) { at += 1 }
     if @text.get(at)?.upper_ascii() != letter { return false }
     at += 1
   }
