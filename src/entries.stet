@@ -133,6 +133,11 @@ fn open_cells(row: [Text], is_open: Bool) -> [Text] {
 // Returns false if it isn't a page line.
 fn Entries.check_page_line(edit self, printed: Line, edit out: Output) -> Bool {
   claim keeps_alarm(old out, out)
+  claim result == Totals.check_page_line called
+
+  // It writes no row, and leaves the open entry, its wrapping and the section as they were.
+  claim Output.add_row never called
+  claim identical(self, Entries { ..old self, cells: @cells, totals: @totals, turns: @turns })
 
   if @columns.is_empty() { return false }
   found = page_lines.find(printed, @columns) else return false

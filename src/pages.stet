@@ -209,6 +209,7 @@ fn Pages.add_text(edit self, line: Line, on_part: fn(Part)) {
       @stay_at_top()
     }
 
+    prove every held in @held { is_held(old self, held.line) }
     if is_money { hand_on(:in_heading(line), on_part) }
     @banners.learn(line)
     @is_under_heading = true
@@ -282,12 +283,17 @@ fn Pages.drop_doubtful_banner(edit self, on_part: fn(Part)) {
 }
 
 fn Pages.drop_footer(edit self) {
+  claim every held in @held { is_held(old self, held.line) }
+  claim every held in old @held { says_next_page(held.line) or @held.has(held) }
+
   last = @held.find_last_where(held => not held.is_page_line) else return
   if says_next_page(@held[last].line) { _ = @held.remove(last) }
 }
 
 // A banner's line has come. Those that are held may be more of it, or a page that had no titles.
 fn Pages.stay_at_top(edit self) {
+  claim every held in @held { is_held(old self, held.line) }
+
   @drop_footer()
   if edit @held.last() is some(held) { held.precedes_banner = true }
 }
@@ -475,7 +481,11 @@ fn Pages.take_banner(edit self, found: [Column], on_part: fn(Part)) {
   // A line may be a row whose own titles weren't captured, and so may the text below it.
   layout = if @columns.is_empty() { found } else { @columns[..] }
   var may_be_wrapped = false
-  for held in @held {
+  for index, held in @held {
+    invariant every done in @held[..index] {
+      if has_money(done.line) { is_handed_on(done.line) }
+    }
+
     is_money = has_money(held.line)
     blanked = without_leaders(held.line, layout) else held.line
     may_be_row = is_money or is_like_body(blanked, layout)

@@ -64,22 +64,31 @@ pub fn Totals.add_row(edit self, cells: [Text]) {
   claim every index, cell in cells { takes_in((old @columns)[index], cell, @columns[index]) }
 
   for index, text in cells {
-    if text == "" { continue }
-    edit column = @columns[index]
-    cents = amounts.cents(text)
-    column.tallies.add(cents)
-    if column.off_page == 0 {
-      column.tallies.add_to_page(cents)
-    } else if column.off_page < text.size {
-      column.tallies.add_to_page(amounts.cents(column.part_at(:page, text)))
-    }
+    invariant @columns.size == cells.size
+    invariant every done in 0..index { takes_in((old @columns)[done], cells[done], @columns[done]) }
+    invariant every later in index..cells.size { @columns[later] == (old @columns)[later] }
 
-    column.off_page = 0
-    column.is_blank = false
-    column.has_numbers = column.has_numbers or cents is not none
-    column.has_money = column.has_money or amounts.is_money(text)
-    column.all_have_cents = column.all_have_cents and amounts.has_cents(text)
+    @columns[index].add(text)
   }
+}
+
+fn Column.add(edit self, text: Str) {
+  claim takes_in(old self, text, self)
+
+  if text == "" { return }
+  cents = amounts.cents(text)
+  @tallies.add(cents)
+  if @off_page == 0 {
+    @tallies.add_to_page(cents)
+  } else {
+    rest = @part_at(:page, text)
+    if rest != "" { @tallies.add_to_page(amounts.cents(rest)) }
+  }
+
+  (@off_page, @is_blank) = (0, false)
+  @has_numbers = @has_numbers or cents is not none
+  @has_money = @has_money or amounts.is_money(text)
+  @all_have_cents = @all_have_cents and amounts.has_cents(text)
 }
 
 pub fn Totals.restart(edit self, level: Level) {
@@ -87,8 +96,21 @@ pub fn Totals.restart(edit self, level: Level) {
   @coverage.restart(level)
 }
 
+spec fn keeps_other_sums(before: [Column], after: [Column]) -> Bool {
+  after.size == before.size and every index, column in after {
+    every level: Level {
+      if level != :page {
+        column.tallies.at(level).sum == before[index].tallies.at(level).sum
+      }
+    }
+  }
+}
+
 // `open_row` is the open entry's cells so far, and is empty if there's no such entry.
 pub fn Totals.start_page(edit self, open_row: [Text]) {
+  claim keeps_other_sums(old @columns, @columns)
+  claim every column in @columns { column.tallies.at(:page).sum == 0 }
+
   @restart(:page)
   for index, text in open_row { @columns[index].off_page = text.size }
 }
@@ -186,6 +208,11 @@ pub fn Totals.check(
   @restart(level)
 }
 
+spec fn Column.sum_with(self, open_row: [Text], index: Size, level: Level) -> Int {
+  open = if open_row.is_empty() { 0 } else { face_value(@part_at(level, open_row[index])) }
+  @tallies.at(level).sum + open
+}
+
 // A page line takes in what's been printed of the open entry, and starts no sum again but the
 // page's.
 pub fn Totals.check_page_line(
@@ -198,10 +225,32 @@ pub fn Totals.check_page_line(
 ) {
   claim keeps_alarm(old out, out)
 
+  // An amount is a failure unless it's the sum of the rows in its column and the open entry's part.
+  claim every index, cell in cells {
+    if is_amount_apart(line, cell, label) and index < (old @columns).size {
+      out.needs_a_look
+        or face_value(text_between(line, cell.first, cell.end))
+          == (old @columns)[index].sum_with(open_row, index, label.level)
+    }
+  }
+
+  // No other total's sum changes.
+  claim keeps_other_sums(old @columns, @columns)
+
   var so_far = copy self
   if not open_row.is_empty() { so_far.add_row(open_row) }
+  prove every index, column in @columns {
+    so_far.columns[index].tallies.at(label.level).has_unreadable
+      or so_far.columns[index].tallies.at(label.level).sum
+        == column.sum_with(open_row, index, label.level)
+  }
+
   if so_far.compare(line, cells, label, label.level, edit out) { @coverage.cover(label.level) }
   if label.level == :page { @start_page(open_row) }
+}
+
+spec fn agrees(line: Line, cell: Cell, tally: Tally) -> Bool {
+  not tally.has_unreadable and face_value(text_between(line, cell.first, cell.end)) == tally.sum
 }
 
 // Returns false if the line has no figure.
@@ -216,9 +265,7 @@ fn Totals.compare(
   claim keeps_alarm(old out, out)
   claim every index, cell in cells {
     if is_amount_apart(line, cell, label) and index < @columns.size {
-      out.needs_a_look
-        or face_value(text_between(line, cell.first, cell.end))
-          == @columns[index].tallies.at(level).sum
+      out.needs_a_look or agrees(line, cell, @columns[index].tallies.at(level))
     }
   }
 
@@ -233,9 +280,7 @@ fn Totals.compare(
     invariant keeps_alarm(old out, out)
     invariant every done in 0..index {
       if is_amount_apart(line, cells[done], label) and done < @columns.size {
-        out.needs_a_look
-          or face_value(text_between(line, cells[done].first, cells[done].end))
-            == @columns[done].tallies.at(level).sum
+        out.needs_a_look or agrees(line, cells[done], @columns[done].tallies.at(level))
       }
     }
 
