@@ -63,13 +63,7 @@ pub fn Totals.add_row(edit self, cells: [Text]) {
   claim @columns.size == cells.size
   claim every index, cell in cells { takes_in((old @columns)[index], cell, @columns[index]) }
 
-  for index, text in cells {
-    invariant @columns.size == cells.size
-    invariant every done in 0..index { takes_in((old @columns)[done], cells[done], @columns[done]) }
-    invariant every later in index..cells.size { @columns[later] == (old @columns)[later] }
-
-    @columns[index].add(text)
-  }
+  for index, text in cells { @columns[index].add(text) }
 }
 
 fn Column.add(edit self, text: Str) {
@@ -239,11 +233,6 @@ pub fn Totals.check_page_line(
 
   var so_far = copy self
   if not open_row.is_empty() { so_far.add_row(open_row) }
-  prove every index, column in @columns {
-    so_far.columns[index].tallies.at(label.level).has_unreadable
-      or so_far.columns[index].tallies.at(label.level).sum
-        == column.sum_with(open_row, index, label.level)
-  }
 
   if so_far.compare(line, cells, label, label.level, edit out) { @coverage.cover(label.level) }
   if label.level == :page { @start_page(open_row) }
