@@ -199,17 +199,7 @@ fn Pages.add_text(edit self, line: Line, on_part: fn(Part)) {
     @drop_doubtful_banner(on_part)
     @take_heading(line, found, on_part)
   } else if (is_known and not is_doubtful) or (not is_money and @is_page_number(line)) {
-    @drop_doubtful_banner(on_part)
-
-    // Continuous paper has no form feeds, so the banner may be the only sign of a new page.
-    has_rows = not @columns.is_empty() and @held.any(held => held.has_own_amount())
-    if not @is_at_top or (has_rows and @is_set_apart) {
-      @start_page(on_part)
-    } else {
-      @stay_at_top()
-    }
-
-    prove every held in @held { is_held(old self, held.line) }
+    @take_banner_line(on_part)
     if is_money { hand_on(:in_heading(line), on_part) }
     @banners.learn(line)
     @is_under_heading = true
@@ -227,6 +217,18 @@ fn Pages.add_text(edit self, line: Line, on_part: fn(Part)) {
   }
 
   if @is_at_top and not is_money and not @is_page_line(line) { @add_to_top(line) }
+}
+
+// Continuous paper has no form feeds, so the banner may be the only sign of a new page.
+fn Pages.take_banner_line(edit self, on_part: fn(Part)) {
+  claim every held in @held { is_held(old self, held.line) }
+  claim every hand_on(part, _) returned _ {
+    if part is :body(body, _) { is_held(old self, body) }
+  }
+
+  @drop_doubtful_banner(on_part)
+  has_rows = not @columns.is_empty() and @held.any(held => held.has_own_amount())
+  if not @is_at_top or (has_rows and @is_set_apart) { @start_page(on_part) } else { @stay_at_top() }
 }
 
 // A description can wrap so that a line of it is just "page 2", and a row can have such a cell.
