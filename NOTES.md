@@ -3,13 +3,12 @@
 ## Open questions
 Rules 3 to 5 can fail where two kinds of line look the same. The owner has accepted that, and
 README.md gives each limit. These are still to be decided:
-- Is `PAGE TOTALS` a page line? The ticket doesn't list it, but other totals can end in an S, so for
-  now the `TOTAL` of a page line can too.
-- Should text under a page line and a blank line join the open entry? Wrapping carries on past both, but
-  that would put `END OF REPORT` in a row. For now it joins unless it's a caption that starts where no
-  column does, says `continued` or starts with `END OF`.
-- Do titles that repeat with no banner or form feed start a page, for its total? For now they do in the
-  middle of a section's rows or after an amount carried forward, but not after a caption or a total.
+- Should `--skip` drop an amount with no message? The ticket says so of every line that matches, but
+  rule 5 forbids it, and a TEXT such as `late` can match a charge. For now the line is left out, with a
+  NOTE.
+- Should `--skip` drop a total or a page line? Rules 4, 7 and 11 need a wrong one reported. For now a
+  line that reads as one isn't skipped, so it's checked and ends what it usually does. That goes for
+  a footer that looks just like a total too, despite rule 12.
 
 ## Rules that must always hold
 1. A character that's struck twice appears once.
@@ -27,8 +26,10 @@ README.md gives each limit. These are still to be decided:
 9. Printing `Continued from previous page` under a heading changes no row, no section's name and no
    total's verdict.
 10. Printing page lines, which are page totals and amounts carried or brought forward, changes no row,
-    no section's name and no other total's verdict.
+    no section's name and no other total's verdict. The owner has accepted two exceptions, which are
+    marked below.
 11. A page line that differs from the rows it covers by even a cent is reported.
+12. Printing a remark or a footer that I skip changes no row, no section's name and no total's verdict.
 
 ## Other rules
 - Underscores that just fill a gap between two characters are text, as in `NO_SHOW`. Others are not.
@@ -64,7 +65,10 @@ README.md gives each limit. These are still to be decided:
   without cents, is left out with a NOTE. So is a page's last row if it repeats such a line of the
   first heading.
 - A blank line or a rule ends an entry's wrapping, unless it's at the foot or the top of a page, or
-  next to a page line. There it still sets off an unlabeled subtotal, if the entry has its amount.
+  next to a page line. There it still sets off an unlabeled subtotal, if the entry has its amount,
+  despite rule 10.
+- Text under a page line and a blank line joins the open entry, unless it's a caption that starts where
+  no column does, says `continued` or starts with `END OF`.
 - An entry's amount may be on any of its lines. An entry with no amount is still a row. A bold or
   underlined amount by itself, under such an entry, is a subtotal if the last row's amount was plain.
 - The first column can wrap if the line is indented, or if it's the widest and the line has no more.
@@ -97,6 +101,9 @@ README.md gives each limit. These are still to be decided:
   a number is a total, unless it repeats a line of the heading.
 - A page line's label with no figure, or with other words or a date, is read as any other line is.
   `CR`, `DR`, `USD`, `EUR` and `GBP` count as part of a figure.
+- The `TOTAL` of a page line can end in an S, as in `PAGE TOTALS`.
+- Titles that repeat with no banner or form feed start a page, for its total, in the middle of a
+  section's rows or after an amount carried forward, but not after a caption or a total.
 - A page total covers only its own table's rows. A page number in a footer above it doesn't end its page.
 - A split entry counts among the rows of the page where it starts, and of each that has a figure of it.
   It's covered once a total has covered its last figure.
@@ -110,3 +117,15 @@ README.md gives each limit. These are still to be decided:
   something other than a number, such as `N/C`. An amount can have 16 digits before the point.
 - A stream without any column titles is a PROBLEM, even if it's empty.
 - The CSV is UTF-8 with LF endings. A cell that a spreadsheet would run as a formula gets a `'`.
+- A TEXT for `--skip` may start with a dash, and a tab or a no-break space in it is a space. Accents
+  count, and `ß` isn't `SS`.
+- Dots that lead up to an amount match as dots or as a space. Underscores that are under no character,
+  as in `Signed ____`, match as underscores or as a space, if their line has words. An underline hides
+  an underscore, so an underlined `NO_SHOW` reads as `NO SHOW`.
+- A skipped line doesn't part titles from their rule, or count in a date's height above the titles. A
+  page that has only skipped lines still counts in messages.
+- For `--skip`, a line reads as a total if it's a page line or just amounts, or says `TOTAL` in any of
+  its forms and has a figure. That's a number that's set apart after the label, or an amount. Beside
+  a `TOTAL` that's part of a longer phrase, an amount with words on both sides isn't one.
+- If a skipped line says `SUBTOTAL`, `GRAND TOTAL` or just `TOTAL`, an amount by itself straight below
+  it is a PROBLEM, since that may be its figure.
