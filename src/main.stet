@@ -7,16 +7,18 @@ import io
 import system
 import ./catcher { Catcher }
 import ./output { Output, keeps_alarm }
+import ./skips
 
 // Turns the bytes meant for the report printer into CSV rows, and checks each printed subtotal.
 // Exits with 1 if a subtotal differs or anything else needs a look.
 data Options {
   file: cli.FileOrDash?,  // the captured stream, or standard input if it's left out
-  bom: Bool,              // start with a byte-order mark, which Excel needs to show accents
+  bom: Bool,  // start with a byte-order mark, which Excel needs to show accents
   carry_subtotals: Bool,  // check amounts carried or brought forward as subtotals of their section
-}
+  skip: List<cli.AnyText>,  // leave out each line that has this text in it, in capitals or not
+} where skip.all(text => skips.as_printed(text.text()) != ""), "--skip can't be empty or all spaces"
 
-Options is cli.Cli { file as "FILE" }
+Options is cli.Cli { file as "FILE", skip as "--skip TEXT" }
 
 type Failure = read_failed(Text) | write_failed(Text)
 
@@ -48,7 +50,8 @@ fn run(options: Options) -> Bool {
     after Output.add returned _ { flush returned _ }
   }
 
-  var catching = Catcher(options.carry_subtotals), out = Output()
+  skipped = options.skip.map(text => text.text())
+  var catching = Catcher(options.carry_subtotals, skipped), out = Output()
   var input = io.reader_or_stdin(options.file?.path()) catch e { fail Failure.read_failed("{e}") }
   if options.bom { write("\u{feff}") }
   while (input.fill(1) catch e { fail Failure.read_failed("{e}") }) > 0 {

@@ -15,8 +15,8 @@ pub fn print_line(stream: [u8]) -> Line { print_lines(stream)[0] }
 
 pub data Caught { rows: Text, messages: Text, needs_a_look: Bool }
 
-pub fn catch_all(stream: [u8], carries_subtotals: Bool = false) -> Caught {
-  var catcher = Catcher(carries_subtotals), out = Output()
+pub fn catch_all(stream: [u8], carries_subtotals: Bool = false, skipped: [Text] = []) -> Caught {
+  var catcher = Catcher(carries_subtotals, skipped), out = Output()
   catcher.feed(stream, edit out)
   catcher.finish(edit out)
   Caught { rows: out.take_rows(), messages: out.take_messages(), needs_a_look: out.needs_a_look }

@@ -1,0 +1,25 @@
+// Leaves out the lines that the auditor has named, as if they had never been printed.
+import unicode
+import ./line { Line }
+
+pub type Skips { texts: List<Text> }
+
+pub fn Skips.new(texts: [Text]) -> Skips {
+  Skips { texts: texts.map(text => unicode.fold_simple(as_printed(text))) }
+}
+
+// A line's text has one space between its words, and one character for an accented letter.
+pub fn as_printed(text: Str) -> Text { unicode.words(unicode.nfc(text)).join(" ") }
+
+pub fn Skips.is_empty(self) -> Bool { @texts.is_empty() }
+
+// Returns what the later stages should see of a line.
+pub fn Skips.filter(edit self, line: Line) -> Line? {
+  if not @matches(line) { return line }
+  if line.ends_page { Line { place: line.place, ends_page: true } } else { none }
+}
+
+fn Skips.matches(self, line: Line) -> Bool {
+  folded = unicode.fold_simple(line.text)
+  @texts.any(text => folded.contains(text))
+}
