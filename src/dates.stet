@@ -37,7 +37,7 @@ pub fn Dates.learn(edit self, lines: [Line], titles: Line, may_be_wrapped: fn(Li
 
     found.push(Date {
       line,
-      height: titles.place.line - line.place.line,
+      height: line.height_above(titles),
       may_be_wrapped: may_be_wrapped(line),
       next: next.map(at => copy below[at]),
       lines_to_next: (next else 0) + 1,

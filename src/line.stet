@@ -50,6 +50,12 @@ pub data Line {
   dot_runs: List<DotRun> = [],
   damage: Damage? = none,  // The first thing that went wrong on this line.
   ends_page: Bool = false,
+  skipped_above: Int = 0,  // The lines above it on its page that were skipped.
+}
+
+// How many lines it lies above another on its page. Only messages count those that were skipped.
+pub fn Line.height_above(self, lower: Line) -> Int {
+  (lower.place.line - lower.skipped_above) - (@place.line - @skipped_above)
 }
 
 // The words take in the whole text, in order, and the runs of dots are where they say.

@@ -118,7 +118,7 @@ fn Lookahead.is_banner_date(self) -> Bool {
     line = @waiting[index]
     if columns.is_gap(line) { continue }
     below = Below { index, line, is_set_apart: columns.is_gap(@waiting[index - 1]) }
-    is_at_height = known.any(date => date.height == line.place.line - first.place.line)
+    is_at_height = known.any(date => date.height == first.height_above(line))
     if is_at_height and @are_titles(below, @paging.columns) { return true }
     if @has_own_amount(line) or says_next_page(line) or page_lines.is_foot(line) { return false }
 

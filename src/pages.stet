@@ -114,7 +114,7 @@ pub fn Pages.add(edit self, line: Line, on_part: fn(Part)) {
   if runs is some(rule) {
     if @is_below_titles {
       if columns.above_runs(@titles, rule) is some(found) { @set_columns(found, on_part) }
-    } else if @held.last()?.line.place.line == line.place.line - 1 {
+    } else if @held.last() is some(above) and above.line.height_above(line) == 1 {
       @add_rule(rule, on_part)
     }
   }

@@ -23,8 +23,8 @@ pub fn catch_all(stream: [u8], carries_subtotals: Bool = false, skipped: [Text] 
 }
 
 // What the auditor acts on: the rows, and each message's tag and verdict, without its place.
-pub fn outcome(stream: [u8], leave_out: Str = "") -> (Text, List<Text>) {
-  caught = catch_all(stream)
+pub fn outcome(stream: [u8], leave_out: Str = "", skipped: [Text] = []) -> (Text, List<Text>) {
+  caught = catch_all(stream, skipped: skipped)
   messages = caught.messages.lines().filter(text => leave_out == "" or not text.contains(leave_out))
   verdicts = messages.map(message => {
     (start, rest) = message.cut_last(':')

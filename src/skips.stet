@@ -2,7 +2,10 @@
 import unicode
 import ./line { Line }
 
-pub type Skips { texts: List<Text> }
+pub type Skips {
+  texts: List<Text>,
+  count: Int = 0,  // The lines that have been skipped on this page.
+}
 
 pub fn Skips.new(texts: [Text]) -> Skips {
   Skips { texts: texts.map(text => unicode.fold_simple(as_printed(text))) }
@@ -15,8 +18,10 @@ pub fn Skips.is_empty(self) -> Bool { @texts.is_empty() }
 
 // Returns what the later stages should see of a line.
 pub fn Skips.filter(edit self, line: Line) -> Line? {
-  if not @matches(line) { return line }
-  if line.ends_page { Line { place: line.place, ends_page: true } } else { none }
+  (is_skipped, skipped_above) = (@matches(line), @count)
+  @count = if line.ends_page { 0 } else { @count + Int(is_skipped) }
+  if not is_skipped { return Line { ..line, skipped_above } }
+  if line.ends_page { Line { place: line.place, ends_page: true, skipped_above } } else { none }
 }
 
 fn Skips.matches(self, line: Line) -> Bool {

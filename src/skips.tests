@@ -1,4 +1,4 @@
-import ./printing { catch_all, print_line }
+import ./printing { catch_all, outcome, print_line }
 
 // The printer takes Latin-1.
 fn is_skipped(printed: Str, text: Str) -> Bool {
@@ -37,4 +37,81 @@ test "damage on a skipped line is a problem, and messages count its line and its
     "OK      page 2, line 5: TOTAL, AMOUNT: 4.00 is the sum of 1 row",
     "1 row, 1 total agrees, 0 differ, 1 other problem",
   ]
+}
+
+const date = "      07JAN27\n"
+
+// These come in any order, so they make headings of every kind, whole or broken.
+table Piece     | text: Text {
+  dated_heading | "{date}LATE SHIFT\n{heading}"
+  next_shift    | "{date}NIGHT SHIFT\n{heading}"
+  ruled_banner  | "RUNWAY INN    NIGHT AUDIT    JOURNAL\n{"=".repeat(36)}\nRun 1   by ANN\n"
+  page_number   | "RUNWAY INN   PAGE 2\n"
+  titles        | "{heading}"
+  underlined    | "ROOM  ITEM        AMOUNT\r____  ____        ______\n"
+  other_titles  | "CARD  NAME          PAID\n----  ----------  ------\n"
+  entry         | "{room}"
+  no_amount     | "0413  Upgrade\n"
+  more_text     | "      for two\n"
+  wrapped_date  | "{date}"
+  amount        | "                    4.00\n"
+  caption       | "BAR\n"
+  bold_caption  | "GRILL\rGRILL\n"
+  subtotal      | "      Subtotal      4.00\n"
+  page_total    | "PAGE TOTAL          4.00\n"
+  carried       | "Carried forward     4.00\n"
+  brought       | "Brought forward     4.00\n"
+  next_page     | "      Continued on next page\n"
+  previous_page | "      Continued from previous page\n"
+  rule          | "                  ------\n"
+  blank         | "\n"
+  form_feed     | "\x0c"
+}
+
+table Remark  | text: Str {
+  starred     | "** late posting **"
+  indented    | "      Late\tposting"
+  bold        | "CONFIDENTIAL\rCONFIDENTIAL"
+  like_titles | "FOR   YOUR EYES   CONFIDENTIAL\r___   ____ ____   ____________"
+  stamp       | "NA101   Printed 07JAN27 03:12   by ANN"
+  page_number | "Confidential   PAGE 2"
+  like_a_row  | "0412  Late posting     2"
+  says_total  | "Confidential total, page 2"
+}
+
+const remark_texts: List<Text> = ["late posting", "confidential", "na101 printed"]
+
+// A remark goes above one of the report's lines. If that's a form feed, it may end the remark.
+data Insertion { position: u8, remark: Remark, shares_form_feed: Bool }
+
+fn with_remarks(report: Str, insertions: [Insertion]) -> Text {
+  lines = report.replace("\n", "\n|").replace("\x0c", "\x0c|").split('|').list()
+  var printed = ""
+  for index, line in lines {
+    here = insertions.filter(insertion => Int(insertion.position) % lines.size == index)
+    printed.add(here.map(insertion => insertion.remark.text).join("\n"))
+    if here.last() is some(last) and not (last.shares_form_feed and line is "\x0c" | "") {
+      printed.push('\n')
+    }
+
+    printed.add(line)
+  }
+
+  printed
+}
+
+test "printing a remark that's skipped changes no row, section or message, wherever it is" (
+  pieces: List<Piece>,
+  insertions: List<Insertion>,
+) {
+  report = pieces.map(piece => piece.text).join("")
+  expect outcome(with_remarks(report, insertions), skipped: remark_texts) == outcome(report)
+  expect catch_all(report, skipped: remark_texts) == catch_all(report)
+}
+
+test "a skipped line doesn't part titles from their rule, or a banner's date from the titles" {
+  report = "{Piece.dated_heading.text}{room}{Piece.next_shift.text}{Piece.more_text.text}"
+  insertion = Insertion { position: u8(each(0..=10)), remark: :starred, shares_form_feed: false }
+  expect catch_all(with_remarks(report, [insertion]), skipped: remark_texts).rows
+    == "Section,ROOM,ITEM,AMOUNT\n,0412,Room for two,4.00\n"
 }
