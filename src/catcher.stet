@@ -54,7 +54,7 @@ fn add_line(
 
   if skipping.is_empty() {  // This saves a copy of each line.
     pass_on(line, edit paging, edit opening, edit body, edit out)
-  } else if skipping.filter(line) is some(kept) {
+  } else if skipping.filter(line, edit out) is some(kept) {
     pass_on(kept, edit paging, edit opening, edit body, edit out)
   }
 }

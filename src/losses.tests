@@ -88,8 +88,8 @@ fn amounts_in_rows(sheet: Str) -> List<Text> {
   })
 }
 
-fn expect_no_loss(lines: [Printed]) {
-  caught = catch_all(lines.map(line => line.text()).join(""))
+fn expect_no_loss(lines: [Printed], skipped: [Text] = []) {
+  caught = catch_all(lines.map(line => line.text()).join(""), skipped: skipped)
   var page = 1, number = 1, has_ink = false, untold = List<Text>()
   for line in lines {
     messages = caught.messages.lines().filter(text => text.contains("page {page}, line {number}:"))
@@ -119,4 +119,19 @@ test "every amount is in just one row, or is checked or reported at its line" (
   below: List<Printed>,
 ) {
   expect_no_loss(above + [Printed { kind: :ruled_titles, amount: :first }] + below)
+}
+
+// Each is in several kinds of line.
+table Skipped | text: Text {
+  amount      | "1.08"
+  entry       | "dinner"
+  hotel       | "harbor"
+  total       | "total"
+  forward     | "forward"
+  rule        | "---"
+  letter      | "r"
+}
+
+test "so it is whatever is skipped" (above: List<Printed>, below: List<Printed>, skipped: Skipped) {
+  expect_no_loss(above + [Printed { kind: :ruled_titles, amount: :first }] + below, [skipped.text])
 }

@@ -1,6 +1,8 @@
 // Leaves out the lines that the auditor has named, as if they had never been printed.
 import unicode
+import ./banners { looks_like_money }
 import ./line { Line }
+import ./output { Output, keeps_alarm }
 
 pub type Skips {
   texts: List<Text>,
@@ -17,10 +19,17 @@ pub fn as_printed(text: Str) -> Text { unicode.words(unicode.nfc(text)).join(" "
 pub fn Skips.is_empty(self) -> Bool { @texts.is_empty() }
 
 // Returns what the later stages should see of a line.
-pub fn Skips.filter(edit self, line: Line) -> Line? {
+pub fn Skips.filter(edit self, line: Line, edit out: Output) -> Line? {
+  claim keeps_alarm(old out, out)
+
   (is_skipped, skipped_above) = (@matches(line), @count)
   @count = if line.ends_page { 0 } else { @count + Int(is_skipped) }
   if not is_skipped { return Line { ..line, skipped_above } }
+
+  if looks_like_money(line) {
+    out.add(:note, line.place, "an amount is skipped: {line.text}")
+  }
+
   if line.ends_page { Line { place: line.place, ends_page: true, skipped_above } } else { none }
 }
 

@@ -2,9 +2,9 @@ import ./printing { catch_all, outcome, print_line }
 
 // The printer takes Latin-1.
 fn is_skipped(printed: Str, text: Str) -> Bool {
-  var skipping = Skips([text])
+  var skipping = Skips([text]), out = Output()
   stream = "{printed}\n".char_list().map(char => u8(Int(char)))
-  skipping.filter(print_line(stream)) is none
+  skipping.filter(print_line(stream), edit out) is none
 }
 
 test is_skipped {
@@ -37,6 +37,15 @@ test "damage on a skipped line is a problem, and messages count its line and its
     "OK      page 2, line 5: TOTAL, AMOUNT: 4.00 is the sum of 1 row",
     "1 row, 1 total agrees, 0 differ, 1 other problem",
   ]
+}
+
+test "an amount on a skipped line gets a note, and is in no row or sum" {
+  text =
+    each("0413  Late bar      9.00", "** late fee is $9.00 **", "Late..9.00", "      late 9,00")
+  caught = catch_all("{heading}{room}{text}\nTOTAL               4.00\n", skipped: ["late"])
+  expect caught.rows == "Section,ROOM,ITEM,AMOUNT\n,0412,Room,4.00\n" and not caught.needs_a_look
+  expect caught.messages.lines()[0]
+    == "NOTE    page 1, line 4: an amount is skipped: {text.words().list().join(" ")}"
 }
 
 const date = "      07JAN27\n"
