@@ -3,7 +3,7 @@
 // Where a line could be read either way, it's mostly taken as a total. An entry that's mistaken for
 // one is reported as differing, but a total that's mistaken for an entry would go unchecked.
 import ./amounts
-import ./banners { has_money }
+import ./banners { has_money, looks_like_money }
 import ./line { Line, text_between }
 import ./spacing
 import ./tallies { Level }
@@ -84,6 +84,34 @@ pub fn clear_total(line: Line) -> Level? {
 pub fn implied_label(line: Line, is_set_apart: Bool, follows_rows: Bool) -> Label? {
   if not is_set_apart or has_words(line, 0, line.words.size) or not has_money(line) { return none }
   Label { level: if follows_rows { :subtotal } else { :total }, end: 0, is_alone: true }
+}
+
+// Whether the line could be a total and have a figure, given the right lines around it.
+pub fn may_be_total(line: Line) -> Bool {
+  is_just_amounts(line)
+    or has_label_and_figure(line)
+    or (may_be_spaced_out(line) and has_label_and_figure(spacing.close_up(line)))
+}
+
+pub fn is_just_amounts(line: Line) -> Bool {
+  implied_label(line, is_set_apart: true, follows_rows: true) is not none
+}
+
+// A remark can say TOTAL too, and quote a number or an amount among its words.
+fn has_label_and_figure(line: Line) -> Bool {
+  label = label_in(line, is_ruled_off: true) else label_anywhere(line) else return false
+  if label.is_clear() and looks_like_money(line) { return true }
+
+  for index, word in line.words {
+    (start, after_dots) = line.word(index).cut_last_text("...")
+    text = after_dots else start
+    is_apart = word.starts_phrase or after_dots is not none
+    is_amount = amounts.is_money(text) or amounts.has_cents(text)
+    if is_amount and (is_apart or not has_words(line, index + 1, line.words.size)) { return true }
+    if is_apart and index + 1 >= label.end and amounts.is_figure(text) { return true }
+  }
+
+  false
 }
 
 fn may_say_total(text: Str) -> Bool { text.contains("OTAL") or text.contains("otal") }

@@ -100,7 +100,7 @@ fn expect_no_loss(lines: [Printed], skipped: [Text] = []) {
     // A subtotal or a page line is never passed off as a row.
     if line.kind is :subtotal | :subtotal_both | :spaced_subtotal | :grand_total | :page_total
         | :carried {
-      expect not messages.is_empty()
+      expect not messages.is_empty() and not messages.any(text => text.contains("is skipped"))
     }
 
     if line.kind == :form_feed {

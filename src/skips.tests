@@ -1,4 +1,4 @@
-import ./printing { catch_all, outcome, print_line }
+import ./printing { Lettering, catch_all, outcome, print_line }
 
 // The printer takes Latin-1.
 fn is_skipped(printed: Str, text: Str) -> Bool {
@@ -46,6 +46,53 @@ test "an amount on a skipped line gets a note, and is in no row or sum" {
   expect caught.rows == "Section,ROOM,ITEM,AMOUNT\n,0412,Room,4.00\n" and not caught.needs_a_look
   expect caught.messages.lines()[0]
     == "NOTE    page 1, line 4: an amount is skipped: {text.words().list().join(" ")}"
+}
+
+const wide_heading = """
+  ROOM  ITEM                        AMOUNT
+  ----  -------------------------  -------
+
+  """
+const wide_room = "{"0412  Room".pad_end(36)}4.00\n"
+
+test "a total or a page line isn't skipped, so a wrong one still fails" {
+  label =
+    each(Lettering.closed, :spaced).spell(each("SUBTOTAL", "Total", "Bar total", "PAGE TOTAL"))
+  figure = each("4.00", "4.01", "5", "4.01 CR", "4,01")
+  total = each(
+    "{label.pad_end(40 - figure.size)}{figure}",
+    "{label.pad_end(40 - figure.size, '.')}{figure}",
+    "{"      Bar total due".pad_end(40 - figure.size)}{figure}",
+    "{"Carried forward".pad_end(40 - figure.size)}{figure}",
+  )
+  report = "{wide_heading}{wide_room}{total}\n{wide_room}{"Subtotal".pad_end(36)}4.00\n"
+  expect catch_all(report, skipped: ["total", "t o t", "forward"]) == catch_all(report)
+}
+
+test "nor is an amount by itself, which may be a subtotal without a label" {
+  amount = each("                    4.01", "....................4.01")
+  report = "{heading}{room}{each("\n{amount}", "{amount}\r{amount}")}\n"
+  expect catch_all(report, skipped: ["4.01"]).messages.starts_with("DIFFERS")
+}
+
+test "a total's figure is a problem if its label is on a line that's skipped" {
+  report = "{heading}{room}      {each(Lettering.all).spell("Subtotal")}\n{Piece.amount.text}"
+  expect catch_all(report, skipped: ["total", "t o t"]).messages
+    .starts_with("PROBLEM page 1, line 5: this may be the figure of a total that's skipped: 4.00")
+}
+
+test "a remark that only mentions a total is skipped" {
+  remark = each(
+    "TOTALS",
+    "Subtotals exclude room 0412",
+    "Total pages: 2",
+    "NA101   Totals as of   07JAN27   03:12",
+    "** total includes 12.00 deposit **",
+    "Page total is unaudited",
+  )
+  (above, below) = ("{heading}{room}", "      for two\n{Piece.subtotal.text}")
+  expect outcome("{above}{remark}\n{below}", leave_out: "is skipped", skipped: ["total"])
+    == outcome("{above}{below}")
 }
 
 const date = "      07JAN27\n"

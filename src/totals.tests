@@ -327,6 +327,7 @@ test "a wrong total fails and joins no row, however its figure is written" (tota
   caught = catch_all(latin_1("{above}{page_break}{line}"))
   expect caught.rows == catch_all(latin_1(above)).rows
   expect caught.needs_a_look
+  expect catch_all(latin_1("{above}{page_break}{line}"), skipped: ["total"]) == caught
 }
 
 test "a subtotal whose figure is on the next line is a problem" {
