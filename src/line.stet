@@ -113,6 +113,12 @@ pub spec fn text_between(line: Line, first: Int, end: Int) -> [u8] {
 
 pub fn Line.word(self, index: Size) -> Str { @text_of(index, index + 1) }
 
+// The width in dots of each of a word's characters.
+pub fn Line.character_width(self, index: Size) -> Int {
+  span = @words[index].span
+  (span.right - span.left) / @word(index).char_count()
+}
+
 pub fn Line.span_of(self, first: Size, end: Size) -> Span {
   Span { left: @words[first].span.left, right: @words[end - 1].span.right }
 }

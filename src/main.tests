@@ -109,11 +109,18 @@ table Scrap  | text: Str {
   heading    | "\nROOM  ITEM      AMOUNT\n----  --------  ------\n"
 }
 
-test "no jumble of scraps crashes the program" (lines: List<List<Scrap>>, has_heading: Bool) {
+test "no jumble of scraps crashes the program" (
+  lines: List<List<Scrap>>,
+  has_heading: Bool,
+  skipped: List<Scrap>,
+) {
   texts = lines.map(scraps => scraps.map(scrap => scrap.text).join(""))
-  caught = catch_all("{if has_heading { Scrap.heading.text } else { "" }}{texts.join("\n")}")
-  tags = caught.messages.lines().map(message => message.cut(' ').0)
-  expect caught.needs_a_look == (tags.has("DIFFERS") or tags.has("PROBLEM"))
+  stream = "{if has_heading { Scrap.heading.text } else { "" }}{texts.join("\n")}"
+  skipping = catch_all(stream, skipped: skipped.map(scrap => "{scrap.text}"))
+  for caught in [catch_all(stream), skipping] {
+    tags = caught.messages.lines().map(message => message.cut(' ').0)
+    expect caught.needs_a_look == (tags.has("DIFFERS") or tags.has("PROBLEM"))
+  }
 }
 
 const journal_header = "Section,ROOM,GUEST,DESCRIPTION,AMOUNT\n"

@@ -1,7 +1,9 @@
 // Leaves out the lines that the auditor has named, as if they had never been printed.
 import unicode
 import ./banners { looks_like_money }
+import ./buffer { reach }
 import ./labels
+import ./leaders { without_leaders }
 import ./line { Line }
 import ./output { Output, keeps_alarm }
 import ./page_lines
@@ -26,16 +28,17 @@ pub fn Skips.is_empty(self) -> Bool { @texts.is_empty() }
 pub fn Skips.filter(edit self, line: Line, edit out: Output) -> Line? {
   claim keeps_alarm(old out, out)
 
-  if @is_below_label and labels.is_just_amounts(line) {
+  blanked = without_leaders(line, []) else line
+  if @is_below_label and labels.is_just_amounts(blanked) {
     out.add(:problem, line.place, "this may be the figure of a total that's skipped: {line.text}")
   }
 
-  (is_skipped, skipped_above) = (@matches(line) and not needs_checking(line), @count)
+  (is_skipped, skipped_above) = (@matches(line, blanked) and not needs_checking(blanked), @count)
   @is_below_label = is_skipped and has_clear_label(line)
   @count = if line.ends_page { 0 } else { @count + Int(is_skipped) }
   if not is_skipped { return Line { ..line, skipped_above } }
 
-  if looks_like_money(line) {
+  if looks_like_money(blanked) {
     out.add(:note, line.place, "an amount is skipped: {line.text}")
   }
 
@@ -51,7 +54,36 @@ fn has_clear_label(line: Line) -> Bool {
   labels.label_in(spacing.close_up(line), is_ruled_off: false) is some(label) and label.is_clear()
 }
 
-fn Skips.matches(self, line: Line) -> Bool {
-  folded = unicode.fold_simple(line.text)
+// Leaders and blanks to fill in are ink on the paper, but they're also gaps between words.
+fn Skips.matches(self, line: Line, blanked: Line) -> Bool {
+  @appear_in(line.text)
+    or (blanked.text != line.text and @appear_in(blanked.text))
+    or (not line.underlines.is_empty() and @appear_in(with_blanks(line)))
+}
+
+fn Skips.appear_in(self, reading: Str) -> Bool {
+  folded = unicode.fold_simple(reading)
   @texts.any(text => folded.contains(text))
+}
+
+// The line's text with the underscores that are under no word, as in "Signed ____".
+fn with_blanks(line: Line) -> Text {
+  if line.words.is_empty() { return "" }
+
+  var pieces = List.filled_by(line.words.size, at => (line.words[at].span, "{line.word(at)}"))
+  for run in line.underlines {
+    if line.words.any(word => word.span.overlap(run) > reach) { continue }
+    before = line.words.find_last_where(word => word.span.left < run.left) else 0
+    count = (run.right - run.left - reach).ceil_div(line.character_width(before))
+    pieces.push((run, "_".repeat(count)))
+  }
+
+  pieces.sort_by(piece => piece.0.left)
+  var text = ""
+  for index, (span, piece) in pieces {
+    if index > 0 and span.left - pieces[index - 1].0.right > reach { text.push(' ') }
+    text.add(piece)
+  }
+
+  text
 }

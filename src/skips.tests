@@ -27,6 +27,16 @@ test is_skipped {
   "", "late"                                       => false
 }
 
+test "leaders and blanks to fill in match as they're printed, or as gaps" {
+  expect is_skipped("Euro rate.....1.08", each("rate...", "..1.08", "rate 1.08"))
+  expect not is_skipped("late...posting", "late posting")
+
+  signed = "{each("", "\x1bP\x11")}__ Signed ______  Date____"
+  expect is_skipped(signed, each("__ signed ______ date____", "signed ___", "signed date"))
+  expect not is_skipped(signed, each("signed _______", "signed_", "date _"))
+  expect not is_skipped(each("Date signed\r___________", "____  ____"), "_")
+}
+
 const heading = "ROOM  ITEM        AMOUNT\n----  ----------  ------\n"
 const room = "0412  Room          4.00\n"
 
@@ -70,7 +80,7 @@ test "a total or a page line isn't skipped, so a wrong one still fails" {
 }
 
 test "nor is an amount by itself, which may be a subtotal without a label" {
-  amount = each("                    4.01", "....................4.01")
+  amount = each("                    4.01", "....................4.01", "..................4.01CR")
   report = "{heading}{room}{each("\n{amount}", "{amount}\r{amount}")}\n"
   expect catch_all(report, skipped: ["4.01"]).messages.starts_with("DIFFERS")
 }

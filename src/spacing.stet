@@ -54,8 +54,7 @@ fn continues_phrase(line: Line, index: Size) -> Bool {
 // Whether the gap before a word is narrow enough to be one space of a spaced-out phrase.
 pub fn is_word_gap(line: Line, index: Size) -> Bool {
   (before, after) = (line.words[index - 1].span, line.words[index].span)
-  width = (before.right - before.left) / line.word(index - 1).char_count()
-  after.left - before.right <= max_word_gap * width + reach
+  after.left - before.right <= max_word_gap * line.character_width(index - 1) + reach
 }
 
 // Whether the gap before a word has a single letter on each side. Punctuation may cling to them.
