@@ -49,6 +49,7 @@ fn add_line(
 ) {
   claim keeps_alarm(old out, out)
   claim if line.damage is not none { Output.add(_, :problem, line.place) called }
+  claim if (old skipping).is_empty() { pass_on(line) called and Skips.filter never called }
 
   if line.damage is some(damage) { out.add(:problem, line.place, damage.message) }
 

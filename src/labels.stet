@@ -88,6 +88,8 @@ pub fn implied_label(line: Line, is_set_apart: Bool, follows_rows: Bool) -> Labe
 
 // Whether the line could be a total and have a figure, given the right lines around it.
 pub fn may_be_total(line: Line) -> Bool {
+  claim if starts_with_subtotal(line) and has_money(line) { result }
+
   is_just_amounts(line)
     or has_label_and_figure(line)
     or (may_be_spaced_out(line) and has_label_and_figure(spacing.close_up(line)))

@@ -1,6 +1,6 @@
 // Leaves out the lines that the auditor has named, as if they had never been printed.
 import unicode
-import ./banners { looks_like_money }
+import ./banners { has_money, looks_like_money }
 import ./buffer { reach }
 import ./labels
 import ./leaders { without_leaders }
@@ -24,9 +24,33 @@ pub fn as_printed(text: Str) -> Text { unicode.words(unicode.nfc(text)).join(" "
 
 pub fn Skips.is_empty(self) -> Bool { @texts.is_empty() }
 
+spec fn is_kept(line: Line, passed: Line?) -> Bool {
+  passed is some(kept) and kept == Line { ..line, skipped_above: kept.skipped_above }
+}
+
 // Returns what the later stages should see of a line.
 pub fn Skips.filter(edit self, line: Line, edit out: Output) -> Line? {
   claim keeps_alarm(old out, out)
+
+  // A line is passed on as it is, unless it matches and isn't a total. Then only its form feed is.
+  spec plain = without_leaders(line, []) else line
+  claim if (old self).matches(line, plain) and not needs_checking(plain) {
+    if line.ends_page {
+      result is some(blank) and blank.ends_page and blank.text == "" and blank.words.is_empty()
+    } else {
+      result is none
+    }
+  } else {
+    is_kept(line, result)
+  }
+
+  // No amount is skipped in silence, and a subtotal isn't skipped at all.
+  claim if has_money(plain) {
+    is_kept(line, result) or Output.add(_, :note, line.place) called
+  }
+
+  claim if has_money(plain) and labels.starts_with_subtotal(plain) { is_kept(line, result) }
+  claim if page_lines.find(plain) is not none { is_kept(line, result) }
 
   blanked = without_leaders(line, []) else line
   if @is_below_label and labels.is_just_amounts(blanked) {
