@@ -126,6 +126,6 @@ README.md gives each limit. These are still to be decided:
   page that has only skipped lines still counts in messages.
 - For `--skip`, a line reads as a total if it's a page line or just amounts, or says `TOTAL` in any of
   its forms and has a figure. That's a number that's set apart after the label, or an amount. Beside
-  a `TOTAL` that's part of a longer phrase, an amount with words on both sides isn't one.
+  a `TOTAL` that's part of a longer phrase, an amount that isn't set apart isn't one if words follow.
 - If a skipped line says `SUBTOTAL`, `GRAND TOTAL` or just `TOTAL`, an amount by itself straight below
   it is a PROBLEM, since that may be its figure.
