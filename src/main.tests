@@ -653,3 +653,37 @@ test "a text that's skipped may start with dashes, or match nothing" with scenar
     expect result == CommandResult { stdout: rows, stderr: summary }
   })
 }
+
+const bare_titles = "ROOM  GUEST       DESCRIPTION                     AMOUNT"
+const refund_row = `"","0412","OKAFOR","Refund","-20.00"`
+
+test "a refund keeps a sign that's left of its underlined title" with scenarios {
+  input = """
+    RUNWAY INN      NIGHT AUDIT JOURNAL      07JAN27  PAGE 1
+
+    {bare_titles}\r____  _____       ___________                     ______
+    0412  OKAFOR      King room                   $   129.00
+    0412  OKAFOR      Refund                      -$   20.00
+                      Subtotal                    $   149.00
+
+    """
+  expected = [",0412,OKAFOR,King room,129.00", refund_row]
+  expect_run(input, 1, journal_sheet(expected), "40.00 too high")
+}
+
+test "so it does under one unbroken rule, and a dash after a word stays" with scenarios {
+  input = """
+    RUNWAY INN      NIGHT AUDIT JOURNAL      07JAN27  PAGE 1
+
+    {bare_titles}
+    --------------------------------------------------------
+    0412  OKAFOR      King room, crew -               129.00
+                      two nights
+                      Subtotal                        129.00
+    0412  OKAFOR      Refund                      -    20.00
+                      Subtotal                    (   20.00)
+
+    """
+  expected = [`"","0412","OKAFOR","King room, crew - two nights","129.00"`, refund_row]
+  expect_run(input, 0, journal_sheet(expected), "2 totals agree")
+}
