@@ -30,6 +30,7 @@ README.md gives each limit. These are still to be decided:
     marked below.
 11. A page line that differs from the rows it covers by even a cent is reported.
 12. Printing a remark or a footer that I skip changes no row, no section's name and no total's verdict.
+13. An amount keeps its sign, however the titles are underlined or ruled.
 
 ## Other rules
 - Underscores that just fill a gap between two characters are text, as in `NO_SHOW`. Others are not.
@@ -69,6 +70,9 @@ README.md gives each limit. These are still to be decided:
   despite rule 10.
 - Text under a page line and a blank line joins the open entry, unless it's a caption that starts where
   no column does, says `continued` or starts with `END OF`.
+- A sign that stands apart has at most one each of `$`, `-` and `(`, so a run of dashes isn't one. It
+  goes with a number without cents only if it has the `$`. Under a run of dashes for each column, it
+  goes with its amount if it's under no other run. Dots can lead up to it, unless it's a lone dash.
 - An entry's amount may be on any of its lines. An entry with no amount is still a row. A bold or
   underlined amount by itself, under such an entry, is a subtotal if the last row's amount was plain.
 - The first column can wrap if the line is indented, or if it's the widest and the line has no more.

@@ -6,6 +6,7 @@ part proofs/amounts
 import ./buffer { smudge }
 
 const digits = ascii_set("0123456789")
+const not_digits = ascii_set_where(c => c is not '0'..='9')
 const money_characters = ascii_set("0123456789,.?")
 
 // Sixteen digits before the point are the most that always fit in an Int.
@@ -114,6 +115,11 @@ pub fn has_cents(text: [u8]) -> Bool {
   }
 
   is_found
+}
+
+// Whether a word's last digits are cents, whatever is around them, as in £4.00, 4,00 and 4.00).
+pub fn is_odd_amount(word: [u8]) -> Bool {
+  word.trim_end_chars(not_digits) is [.., '.' | ',', '0'..='9', '0'..='9'] and has_cents(word)
 }
 
 // Writes an amount as a spreadsheet reads one, as in -1234.50.

@@ -1,11 +1,16 @@
 // Learns a table's columns from its titles, and cuts lines into cells by them.
 import ./amounts
 import ./line { Line, Span, is_aligned }
+import ./signs
 
 const rule_characters = ascii_set("-= ")
 const shortest_rule = 3
 
-pub data Column { title: Text, span: Span }
+pub data Column {
+  title: Text,
+  span: Span,
+  head: Span,  // A sign under this is the column's own. It's the run of a rule, or else the title.
+}
 
 pub fn have_same_titles(first: [Column], second: [Column]) -> Bool {
   first.map(column => column.title) == second.map(column => column.title)
@@ -32,7 +37,7 @@ pub fn is_gap(line: Line) -> Bool { line.words.is_empty() or rule_runs(line) is 
 
 // Each run of a rule is a column, provided that every run has a title and every title has a run.
 pub fn above_runs(titles: Line, runs: [Span]) -> List<Column>? {
-  var columns = runs.map(span => Column { title: "", span })
+  var columns = runs.map(span => Column { title: "", span, head: span })
   for index, word in titles.words {
     edit column = columns[try most_covered(columns, word.span)]
     if column.title != "" { column.title.push(' ') }
@@ -58,7 +63,13 @@ pub fn underlined(titles: Line) -> List<Column>? {
     }
   }
 
-  above_runs(titles, runs)
+  var columns = try above_runs(titles, runs), first: Size = 0
+  for edit column in columns {
+    end = first + column.title.words().count()
+    (column.head, first) = (titles.span_of(first, end), end)
+  }
+
+  columns
 }
 
 // An unbroken rule says nothing about the columns, so each phrase is one. A page's banner is often
@@ -138,6 +149,12 @@ fn columns_ahead(line: Line, index: Size, columns: [Column]) -> Size {
   claim result == 0 or result < columns.size
 
   word = line.words[index]
+  if signs.amount_after(line, index) is some(amount) {
+    // A sign goes with its amount, unless it's under another column's title.
+    (home, sign) = (nearest(columns, line.words[amount].span), line.span_of(index, amount))
+    if not columns[..home].any(column => column.head.overlap(sign) > 0) { return home }
+  }
+
   if columns.find_where(column => is_aligned(column.span.left, word.span.left)) is some(started) {
     return started
   }
@@ -151,8 +168,14 @@ fn columns_ahead(line: Line, index: Size, columns: [Column]) -> Size {
   // The word is between columns. Text is aligned on the left, but a figure may be on either side.
   if not word.starts_phrase { return 0 }
   if amounts.is_figure(line.word(index)) {
-    columns.find_max_by(column => column.span.overlap(word.span)) else panic("there's a column")
+    nearest(columns, word.span)
   } else {
     columns.find_last_where(column => column.span.left <= word.span.left) else 0
   }
+}
+
+fn nearest(columns: [Column], span: Span) -> Size {
+  claim result < columns.size
+
+  columns.find_max_by(column => column.span.overlap(span)) else panic("there's a column")
 }

@@ -28,10 +28,11 @@ fn is_leader(line: Line, run: DotRun, layout: [Column]) -> Bool {
   // Within a column, as in "gate...12", only its cents show that a number is an amount.
   is_new_column = enters_column(line, run, layout)
 
-  // An amount can be several words, and its dollar sign can be far from its digits.
+  // An amount can be several words, and its sign can be far from its digits.
   first = line.word_with(run)
+  is_signed = after.bytes is ['$' | '(', ..] | ['-', '$', ..]
   for index, word in line.words[first..] {
-    if index > 0 and word.starts_phrase and not (is_new_column or after.starts_with("$")) { break }
+    if index > 0 and word.starts_phrase and not (is_new_column or is_signed) { break }
     text = after.first_bytes(word.to - run.to)
     if amounts.is_money(text) or (is_new_column and amounts.is_figure(text)) { return true }
   }

@@ -85,3 +85,22 @@ test "so it does after dots, or beside a label in its own column" {
   caught = catch_all("{each(Titles.all).text}{row}{"Total  {figure}".pad_start(44)}\n")
   expect rows_of(caught.rows) == ["|0412|Refund|-2.00|"] and caught.messages.starts_with("OK")
 }
+
+test "a mark stays put if it's under a title, follows text closely or is no sign" {
+  (line, row) = each(
+    ("0412  -                               2.00", "|0412|'-|2.00|"),
+    ("0412  Refund -                        2.00", "|0412|Refund -|2.00|"),
+    ("0412  Refund  --                      2.00", "|0412|Refund --|2.00|"),
+    ("0412  Refund  -  crew                 2.00", "|0412|Refund - crew|2.00|"),
+    ("0412  Refund  -                          2", "|0412|Refund -|2|"),
+    ("0412  Refund                             -            2.00", "|0412|Refund|'-|2.00"),
+    ("0412  Refund                             -     $      2.00", "|0412|Refund|'-|2.00"),
+    ("0412  Refund                          2.00 -          2.00", "|0412|Refund|-2.00|2.00"),
+  )
+  expect rows_of(catch_all("{each(Titles.all).text}{line}\n").rows) == [row]
+}
+
+test "a dash under its own column's run of dashes is text" {
+  expect rows_of(catch_all("{Titles.dashes.text}0412  Refund  -{"2.00".pad_start(27)}\n").rows)
+    == ["|0412|Refund -|2.00|"]
+}

@@ -5,6 +5,7 @@ import ./coverage { Coverage }
 import ./labels { Label }
 import ./line { Line, Place, text_between }
 import ./output { Finding, Output, keeps_alarm }
+import ./signs
 import ./tallies { Level, Tallies, Tally }
 
 type Column {
@@ -19,7 +20,10 @@ type Column {
 
 fn Column.has_amounts(self) -> Bool { @has_money or (@all_have_cents and not @is_blank) }
 
-fn Column.starts_figure(self, word: Str) -> Bool {
+// Whether a word of a cell that ends at `end` is a figure, or the sign of one.
+fn Column.starts_figure(self, line: Line, index: Size, end: Size) -> Bool {
+  word =
+    line.word(if signs.amount_after(line, index) is some(at) and at < end { at } else { index })
   if @has_money { may_be_figure(word) } else { @is_blank and amounts.is_money(word) }
 }
 
@@ -145,7 +149,7 @@ fn Totals.figures(self, line: Line, cells: [Cell], label: Label) -> List<Cell> {
     if cell.first < label.end <= cell.end {
       // In a wide column, a label can share its cell with a figure.
       first = label.end
-      while first < cell.end and not column.starts_figure(line.word(first)) { first += 1 }
+      while first < cell.end and not column.starts_figure(line, first, cell.end) { first += 1 }
     } else if amounts.is_money(text) or (column.has_money and may_be_figure(text)) {
       first = start
     } else if suits_column and cell.first >= label.end {
