@@ -687,3 +687,39 @@ test "so it does under one unbroken rule, and a dash after a word stays" with sc
   expected = [`"","0412","OKAFOR","King room, crew - two nights","129.00"`, refund_row]
   expect_run(input, 0, journal_sheet(expected), "2 totals agree")
 }
+
+const two_rooms = """
+  0412  OKAFOR      King room                       129.00
+  0518  LI          Day room                         80.00
+  """
+const two_rows: List<Text> = [",0412,OKAFOR,King room,129.00", ",0518,LI,Day room,80.00"]
+
+test "stars beside a total's figure are only a mark, with a label or without" with scenarios {
+  figure = "                                                  209.01*"
+  page = """
+    {two_rooms}
+                                                  ----------
+    {figure}\r{figure}
+    0233  TANAKA      Dinner                           40.00
+                      Subtotal                         40.00 *
+                      GRAND TOTAL                     249.00
+    """
+  expected = two_rows + [",0233,TANAKA,Dinner,40.00"]
+  expect_journal([page], 1, expected, "2 totals agree, 1 differs, 0 other problems")
+}
+
+test "an unlabeled subtotal is checked in the first column" with scenarios {
+  input = """
+    RUNWAY INN      NIGHT AUDIT JOURNAL      07JAN27  PAGE 1
+
+        AMOUNT  GUEST       DESCRIPTION
+    ----------  ----------  -----------
+        129.00  OKAFOR      King room
+         80.00  LI          Day room
+    ----------
+        209.01\r    209.01
+
+    """
+  sheet = "Section,AMOUNT,GUEST,DESCRIPTION\n,129.00,OKAFOR,King room\n,80.00,LI,Day room\n"
+  expect_run(input, 1, sheet, "0.01 too high")
+}
