@@ -54,6 +54,7 @@ table TotalLine | label: Str {
   subtotal      | "      Subtotal"
   grand_total   | "GRAND TOTAL"
   page_total    | "Page total"
+  unlabeled     | "{" ".repeat(26)}\n{" ".repeat(26)}"
 }
 
 test "an amount keeps its sign in a row and in a total, however the titles are marked" (

@@ -1,0 +1,84 @@
+// Prints a subtotal in every form, under every order of columns. Its verdict has to depend only on
+// its figure, and the rows have to be the same as they are without it.
+import ./printing { catch_all }
+
+table Layout   | has_count: Bool {
+  amount_last  | false
+  amount_first | false
+  count_first  | true
+  two_amounts  | false
+}
+
+// `first` is a room or a count.
+fn Layout.line(self, first: Str, text: Str, amount: Str) -> Text {
+  (words, figure) = (text.pad_end(24), amount.pad_start(16))
+  match self {
+    :amount_last | :count_first => "{first.pad_start(4)}  {words}  {figure}"
+    :amount_first => "{figure}  {words}"
+    :two_amounts => "{figure}  {words}  {figure}"
+  }
+}
+
+fn Layout.heading(self) -> Text {
+  "{@line("NO", "DESCRIPTION", "AMOUNT")}\n{@line("----", "-".repeat(24), "-".repeat(16))}\n"
+}
+
+// Each # is the figure.
+table Form       | text: Str  | is_readable: Bool {
+  plain          | "#"        | true
+  star_after     | "#*"       | true
+  stars_apart    | "# **"     | true
+  stars_before   | "**#"      | true
+  both_sides     | "* # *"    | true
+  protected      | "$***#"    | true
+  starred_debit  | "# DR *"   | true
+  dollar_apart   | "$   #*"   | true
+  pounds         | "\u{a3}#"  | false
+  starred_pounds | "\u{a3}#*" | false
+  plus           | "+#"       | false
+  mixed_case     | "#Dr"      | false
+  code           | "USD#"     | false
+  code_before    | "EUR #"    | false
+  code_after     | "#  GBP"   | false
+}
+
+table Label | text: Str {
+  nothing   | ""
+  subtotal  | "Subtotal"
+  grand     | "GRAND TOTAL"
+}
+
+type Style = bold | underlined | ruled | ruled_twice | bold_on_new_page | ruled_on_new_page
+
+fn Style.print(self, layout: Layout, line: Str) -> Text {
+  rule = layout.line("", "", "-".repeat(16))
+  underline = line.char_list().map(char => if char == ' ' { " " } else { "_" }).join("")
+  match self {
+    :bold => "{line}\r{line}\n"
+    :underlined => "{line}\r{underline}\n"
+    :ruled => "{rule}\n{line}\n"
+    :ruled_twice => "{rule}\n{line}\n{rule.replace("-", "=")}\n"
+    :bold_on_new_page => "\x0c{layout.heading()}{line}\r{line}\n"
+    :ruled_on_new_page => "\x0c{layout.heading()}{rule}\n{line}\n"
+  }
+}
+
+fn latin_1(text: Str) -> List<u8> { text.char_list().map(char => u8(Int(char))) }
+
+test "a subtotal's verdict depends only on its figure, and it changes no row or section" {
+  (layout, form, label) = (each(Layout.all), each(Form.all), each(Label.all))
+  (style, is_wrong) = (each(Style.all), each(false, true))
+  entries = "{layout.line("2", "King room", "129.00")}\n{layout.line("1", "Day room", "80.00")}\n"
+  figure = form.text.replace("#", if is_wrong { "209.01" } else { "209.00" })
+  line = layout.line(if layout.has_count { "3" } else { "" }, label.text, figure)
+  report = latin_1("{layout.heading()}{entries}{style.print(layout, line)}{entries}")
+
+  caught = catch_all(report)
+  expect caught.rows == catch_all("{layout.heading()}{entries}{entries}").rows
+  expect caught.needs_a_look == (is_wrong or not form.is_readable)
+  expect caught.messages.contains(
+    if not form.is_readable { "can't be read" } else if is_wrong { "0.01 too high" } else { "OK " }
+  )
+
+  expect catch_all(report, skipped: ["209", "*", "total"]) == caught
+}
