@@ -87,7 +87,15 @@ README.md gives each limit. These are still to be decided:
   Unless the line would start a row with an amount and no first column, a `TOTAL` has to start or end
   its phrase. In plain type, straight under the rows, it also has to be in the line's first phrase or
   be a phrase by itself.
-- An odd figure such as `£4.00` or `4,00` counts as an amount beside `TOTAL`, and under a ruled banner.
+- An odd figure such as `£4.00`, `4.00*` or `4,00` counts as an amount beside `TOTAL`, under a ruled
+  banner, and on a line with no words but a currency, `CR` or `DR`. So in a caption or above the titles,
+  such a line is a PROBLEM. With other letters, as in `US$4.00`, it can be an unlabeled subtotal only
+  if it's alone on its line, under a column of amounts.
+- A blank line sets off an unlabeled subtotal as a rule does, in the first column too. There, a page
+  break doesn't, unless a rule that leaves out a column is beside it. Nor is a line with a date one, or
+  a line below a caption, or one where only the first figure is bold.
+- Stars are a mark after a `$` too, as in `$**4.00`, and on a page line, but not among a figure's digits
+  or on a row. A row's starred amount goes in its column as printed, and can't be added up.
 - A spaced-out label is read, and named in messages, as if it were closed up. Its words can be up to
   three spaces apart. Letters that are all one space apart have to spell the label and nothing more,
   so `G R A N D T O T A L` is one, but `T O T A L L Y` and `B A R T O T A L` are not.

@@ -6,7 +6,6 @@ part proofs/amounts
 import ./buffer { smudge }
 
 const digits = ascii_set("0123456789")
-const not_digits = ascii_set_where(c => c is not '0'..='9')
 const money_characters = ascii_set("0123456789,.?")
 
 // Sixteen digits before the point are the most that always fit in an Int.
@@ -117,9 +116,45 @@ pub fn has_cents(text: [u8]) -> Bool {
   is_found
 }
 
-// Whether a word's last digits are cents, whatever is around them, as in £4.00, 4,00 and 4.00).
+// Whether a word's last digits are cents, whatever is around them, as in £4.00, 4,00 and 4.00). A
+// date such as 7.1.27 has a second point.
 pub fn is_odd_amount(word: [u8]) -> Bool {
-  word.trim_end_chars(not_digits) is [.., '.' | ',', '0'..='9', '0'..='9'] and has_cents(word)
+  last = word.find_last_where(byte => byte.is_digit()) else return false
+  word[..last + 1] is [.., point, '0'..='9', '0'..='9']
+    and point is '.' | ','
+    and word.count(byte => byte == point) == 1
+    and has_cents(word)
+}
+
+// Whether a word has no letters but a currency's, or a CR or a DR.
+pub fn is_wordless(word: [u8]) -> Bool {
+  letters = stretch_of(word, byte => byte.is_letter())
+  letters.is_empty()
+    or letters.equals_no_case_ascii("CR")
+    or letters.equals_no_case_ascii("DR")
+    or is_currency(letters)
+}
+
+pub fn is_currency(word: [u8]) -> Bool {
+  letters = stretch_of(word, byte => byte.is_letter())
+  letters.size == 3 and ["USD", "EUR", "GBP"].any(code => letters.equals_no_case_ascii(code))
+}
+
+// Stars before or after a total's figure are only a mark. Among its digits, they may hide one.
+pub fn without_stars(text: [u8]) -> List<u8> {
+  claim face_value(result) == face_value(text)
+  claim if is_standard(text) { result == text }
+
+  if not text.has('*') or stretch_of(text, byte => byte.is_digit()).has('*') { return text }
+  text.filter(byte => byte != '*').trim()
+}
+
+pub fn is_marked_figure(text: [u8]) -> Bool { is_figure(without_stars(text)) }
+
+// The text from its first byte of some kind through its last.
+fn stretch_of(text: [u8], is_kind: fn(u8) -> Bool) -> [u8] {
+  rest = text[(text.find_where(is_kind) else text.size)..]
+  rest[..(rest.find_last_where(is_kind) else -1) + 1]
 }
 
 // Writes an amount as a spreadsheet reads one, as in -1234.50.

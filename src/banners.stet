@@ -89,9 +89,17 @@ pub fn has_money(line: Line) -> Bool {
     if amounts.is_money(line.word(index)) { return true }
   }
 
+  // An odd figure such as 4.00* counts if there are no words, since it may be an unlabeled
+  // subtotal.
+  if is_wordless(line) and line.text.words().any(word => amounts.is_odd_amount(word)) {
+    return true
+  }
+
   // Two dots are too few for a leader, so they leave an amount joined to the word before it.
   line.text.has('.') and line.words.any(word => ends_in_money(line.text[word.from..word.to]))
 }
+
+pub fn is_wordless(line: Line) -> Bool { line.text.words().all(word => amounts.is_wordless(word)) }
 
 // It has an amount, or an odd figure such as £4.00 or 4,00.
 pub fn looks_like_money(line: Line) -> Bool {

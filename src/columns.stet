@@ -44,8 +44,15 @@ pub fn above_runs(titles: Line, runs: [Span]) -> List<Column>? {
     column.title.add(titles.word(index))
   }
 
-  are_titles = columns.all(column => column.title != "" and not amounts.is_money(column.title))
+  are_titles = columns.all(column => column.title != "" and not is_amount(column.title))
   if columns.size >= 2 and are_titles { columns } else { none }
+}
+
+// A total's figures can be underlined or ruled off too, however oddly they're written.
+fn is_amount(title: Str) -> Bool {
+  text = amounts.without_stars(title)
+  amounts.is_money(text)
+    or (not text.has(' ') and amounts.is_wordless(text) and amounts.is_odd_amount(text))
 }
 
 // A title of several words is one column, even if its words are underlined one by one.
@@ -161,17 +168,23 @@ fn columns_ahead(line: Line, index: Size, columns: [Column]) -> Size {
 
   if most_covered(columns, word.span) is some(covered) {
     // Text that runs on too far stays in its own cell.
-    is_own_cell = covered == 0 or word.starts_phrase or amounts.is_figure(line.word(index))
+    is_own_cell = covered == 0 or word.starts_phrase or is_figure(line, index)
     return if is_own_cell { covered } else { 0 }
   }
 
   // The word is between columns. Text is aligned on the left, but a figure may be on either side.
   if not word.starts_phrase { return 0 }
-  if amounts.is_figure(line.word(index)) {
+  if amounts.is_marked_figure(line.word(index)) {
     nearest(columns, word.span)
   } else {
     columns.find_last_where(column => column.span.left <= word.span.left) else 0
   }
+}
+
+// Stars under a later column stand for a figure that's too wide, and don't mark the one before.
+fn is_figure(line: Line, index: Size) -> Bool {
+  amounts.is_marked_figure(line.word(index))
+    or (line.word(index).starts_with("****") and amounts.is_marked_figure(line.word(index - 1)))
 }
 
 fn nearest(columns: [Column], span: Span) -> Size {

@@ -5,7 +5,7 @@ import ./banners { has_money, looks_like_money }
 import ./columns { Cell, Column }
 import ./labels { Label }
 import ./leaders { without_leaders }
-import ./line { Line, is_aligned, text_between }
+import ./line { Line, Place, Word, is_aligned, text_between }
 import ./output { Output, keeps_alarm }
 import ./page_lines
 import ./page_turns { PageTurns }
@@ -33,6 +33,7 @@ pub type Entries {
   wrapped_label: Label? = none,  // It was taken for the entry's text, and no amount has come since.
   is_amount_plain: Bool = false,  // The latest amount in a row isn't bold or underlined.
   above: Above = :other,
+  short_rule: Place? = none,  // The latest, unless a line of the body has come below it.
 
   section: Caption = Caption {},
   captions: Pending = Pending(),
@@ -61,6 +62,7 @@ pub fn Entries.add(edit self, part: Part, edit out: Output) {
       :page_line
     }
 
+    @short_rule = none
     return
   }
 
@@ -75,6 +77,7 @@ pub fn Entries.add(edit self, part: Part, edit out: Output) {
       @above = :other
     }
     :foot => if @captions.latest is not none { @can_wrap = false }
+    :short_rule(place) => if @above == :other { @short_rule = place }
     :titles(found) => @set_columns(found, edit out)
     :body(line, follows_gap) if says_next_page(line) => @footer = Footer { line, follows_gap }
     :body(line, follows_gap) => @add_line(line, follows_gap, edit out)
@@ -193,6 +196,8 @@ fn Entries.add_line(edit self, line: Line, follows_gap: Bool, edit out: Output) 
   is_ruled_off = @is_set_off(line, follows_gap) and not @is_new_page and @captions.latest is none
   @above = :other
   if is_ruled_off { @can_wrap = false }
+  is_below_rule = @short_rule is some(place) and place < line.place
+  if is_below_rule { @short_rule = none }
   if labels.may_be_spaced_out(line) and @check_spaced_total(line, is_ruled_off, edit out) {
     @is_new_page = false
     return
@@ -201,6 +206,8 @@ fn Entries.add_line(edit self, line: Line, follows_gap: Bool, edit out: Output) 
   is_wrapped = @can_wrap and @is_wrapped(line)
   if @total_label(line, is_ruled_off, is_wrapped) is some(label) {
     @check_total(line, label, edit out)
+  } else if @is_subtotal_at_margin(line, is_ruled_off or is_below_rule) {
+    @check_total(line, labels.implied_label(follows_rows: true), edit out)
   } else if is_wrapped {
     @watch_label(line, is_wrapped, edit out)
     if @turns.add_wrapped(line) { @start_page() }
@@ -231,12 +238,9 @@ fn Entries.add_line(edit self, line: Line, follows_gap: Bool, edit out: Output) 
 fn Entries.is_set_off(self, line: Line, follows_gap: Bool) -> Bool {
   if @above == :other { return follows_gap }
   if not follows_gap and @above == :page_line { return false }
-  if sections.caption_in(line, @cells, @columns) is some(caption) {
-    return caption.reads_as_footer() or not @starts_a_column(line)
-  }
-
-  labels.implied_label(line, is_set_apart: true, follows_rows: @is_open) is not none
-    and not (@can_wrap and @is_wrapped(line))
+  if @is_just_amounts(line) { return not (@can_wrap and @is_wrapped(line)) }
+  sections.caption_in(line, @cells, @columns) is some(caption)
+    and (caption.reads_as_footer() or not @starts_a_column(line))
 }
 
 fn Entries.starts_a_column(self, line: Line) -> Bool {
@@ -260,14 +264,17 @@ fn Entries.total_label(self, line: Line, is_ruled_off: Bool, is_wrapped: Bool) -
       return if starts_row { found } else { none }
     }
 
+    if not @is_just_amounts(line) { return none }
+
     // An entry's own amount may be on a line by itself, in the same type as the others.
-    is_emphasized = line.words[0].is_emphasized
+    is_emphasized =
+      line.words[0].is_emphasized or words_with_digits(line).first()?.is_emphasized == true
     if is_wrapped and (not (is_emphasized and @is_amount_plain) or @completes_entry(line)) {
       return none
     }
 
     is_set_apart = is_ruled_off or @is_new_page or is_emphasized
-    return labels.implied_label(line, is_set_apart, follows_rows: @is_open)
+    return if is_set_apart { labels.implied_label(follows_rows: @is_open) } else { none }
   }
 
   is_total = if is_wrapped {
@@ -279,12 +286,48 @@ fn Entries.total_label(self, line: Line, is_ruled_off: Bool, is_wrapped: Bool) -
   if is_total { label } else { none }
 }
 
+fn words_with_digits(line: Line) -> List<Word> {
+  line.words.filter(word => amounts.has_digit(line.text[word.from..word.to]))
+}
+
+// Under a column of amounts, one word with cents is a figure whatever its letters, as US$4.00 is.
+fn Entries.is_just_amounts(self, line: Line) -> Bool {
+  if labels.is_just_amounts(line) { return true }
+  if line.words.size > 1 or not amounts.is_odd_amount(line.text) { return false }
+  column = @cells.find_where(cell => cell.end > 0) else panic("each word is in a cell")
+  @totals.has_amounts_in(column) or amounts.is_money(@row[column + 1])
+}
+
+// Something in the first column normally starts an entry. But below an entry that has words and its
+// amount, a line of just figures is a subtotal if it's bold or ruled off.
+fn Entries.is_subtotal_at_margin(self, line: Line, is_ruled_off: Bool) -> Bool {
+  if not (is_ruled_off or line.words.any(word => word.is_emphasized)) { return false }
+  if @cell(line, 0) == "" or not @is_just_amounts(line) { return false }
+
+  // A date isn't a figure, and a report may put all its rooms or all its amounts in bold.
+  figures = words_with_digits(line)
+  last = figures.last() else return false
+  are_figures = figures.all(word => {
+    text = line.text[word.from..word.to]
+    amounts.is_marked_figure(text) or amounts.is_odd_amount(text)
+  })
+
+  is_bold = last.is_emphasized and (figures[0].is_emphasized or @is_amount_plain)
+  entry = open_cells(@row, @is_open and @captions.latest is none)
+  are_figures
+    and (is_ruled_off or is_bold)
+    and entry.any(text => not text.words().all(word => amounts.is_wordless(word)))
+    and entry.any(text => amounts.is_money(text) or amounts.is_odd_amount(text))
+}
+
 // Whether a line that could be wrapped text has a figure for its label, readable or not.
 fn Entries.has_figure_for(self, line: Line, label: Label) -> Bool {
   claim if label.level != :total and has_money(line) { result }
 
   past_label = @cells.filter(cell => cell.first >= label.end)
-  if past_label.any(cell => amounts.is_figure(line.text_of(cell.first, cell.end))) { return true }
+  if past_label.any(cell => amounts.is_marked_figure(line.text_of(cell.first, cell.end))) {
+    return true
+  }
 
   is_clear = label.is_clear()
   label_left = line.words[label.end - 1].span.left

@@ -81,8 +81,7 @@ pub fn clear_total(line: Line) -> Level? {
 }
 
 // Amounts by themselves are a total too, if they're set apart from the rows above.
-pub fn implied_label(line: Line, is_set_apart: Bool, follows_rows: Bool) -> Label? {
-  if not is_set_apart or has_words(line, 0, line.words.size) or not has_money(line) { return none }
+pub fn implied_label(follows_rows: Bool) -> Label {
   Label { level: if follows_rows { :subtotal } else { :total }, end: 0, is_alone: true }
 }
 
@@ -95,9 +94,7 @@ pub fn may_be_total(line: Line) -> Bool {
     or (may_be_spaced_out(line) and has_label_and_figure(spacing.close_up(line)))
 }
 
-pub fn is_just_amounts(line: Line) -> Bool {
-  implied_label(line, is_set_apart: true, follows_rows: true) is not none
-}
+pub fn is_just_amounts(line: Line) -> Bool { banners.is_wordless(line) and has_money(line) }
 
 // A remark can say TOTAL too, and quote a number or an amount among its words.
 fn has_label_and_figure(line: Line) -> Bool {
@@ -106,7 +103,7 @@ fn has_label_and_figure(line: Line) -> Bool {
 
   for index, word in line.words {
     (start, after_dots) = line.word(index).cut_last_text("...")
-    text = after_dots else start
+    text = amounts.without_stars(after_dots else start)
     is_apart = word.starts_phrase or after_dots is not none
     is_amount = amounts.is_money(text) or amounts.has_cents(text)
     if is_amount and (is_apart or not has_words(line, index + 1, line.words.size)) { return true }

@@ -33,7 +33,7 @@ fn is_leader(line: Line, run: DotRun, layout: [Column]) -> Bool {
   is_signed = after.bytes is ['$' | '(', ..] | ['-', '$', ..]
   for index, word in line.words[first..] {
     if index > 0 and word.starts_phrase and not (is_new_column or is_signed) { break }
-    text = after.first_bytes(word.to - run.to)
+    text = amounts.without_stars(after.first_bytes(word.to - run.to))
     if amounts.is_money(text) or (is_new_column and amounts.is_figure(text)) { return true }
   }
 

@@ -30,6 +30,8 @@ pub data DotRun {
 
 pub data Place { page: Int = 1, line: Int = 1 }
 
+Place is Ordered
+
 Place is Shown {
   fn text(self) -> Text { "page {@page}, line {@line}" }
 }

@@ -8,7 +8,7 @@ import ./columns { Column }
 import ./dates { Date, Dates }
 import ./labels
 import ./leaders { without_leaders }
-import ./line { Line, Span }
+import ./line { Line, Place, Span }
 import ./page_lines
 import ./sections { continued_name }
 
@@ -20,6 +20,7 @@ pub type Part =
   | banner  // One came among lines that were held, with no other sign of a break.
   | foot    // The lines from here to the next break may be the rest of a footer.
   | titles(List<Column>)
+  | short_rule(Place)              // It leaves out a column, so it's no heading's or footer's.
   | body(Line, follows_gap: Bool)  // A gap is a blank line or a rule.
   | stray(Line)                    // It has an amount, but it's above the titles.
   | in_heading(Line)               // It could be a row, but it's taken for part of a heading.
@@ -79,7 +80,7 @@ spec fn is_handed_on(line: Line) -> Bool {
 spec fn carries(part: Part, line: Line) -> Bool {
   match part {
     :body(carried, _) | :stray(carried) | :in_heading(carried) => carried == line
-    :page_break | :banner | :foot | :titles(_) | :not_a_table(_) => false
+    :page_break | :banner | :foot | :titles(_) | :short_rule(_) | :not_a_table(_) => false
   }
 }
 
@@ -116,6 +117,10 @@ pub fn Pages.add(edit self, line: Line, on_part: fn(Part)) {
       if columns.above_runs(@titles, rule) is some(found) { @set_columns(found, on_part) }
     } else if @held.last() is some(above) and above.line.height_above(line) == 1 {
       @add_rule(rule, on_part)
+    }
+
+    if @columns.any(column => rule.all(run => run.overlap(column.span) <= 0)) {
+      on_part(:short_rule(line.place))
     }
   }
 

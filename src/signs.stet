@@ -2,7 +2,7 @@
 import ./amounts
 import ./line { Line }
 
-const marks = ascii_set("$-(")
+const marks = ascii_set("$-(*")  // Stars can come between a total's sign and its digits.
 
 // If a word starts a sign that's set apart from the text before it, returns its amount's word.
 pub inline fn amount_after(line: Line, first: Size) -> Size? {
@@ -15,12 +15,13 @@ fn read(line: Line, first: Size) -> Size? {
   while at < line.words.size and line.word(at).bytes.all(byte => marks.has(byte)) { at += 1 }
   if at == first or at == line.words.size { return none }
 
-  // A run of dashes is a filler, and a dash before a count may stand for nothing.
+  // Stars by themselves are no sign, and nor is a run of dashes.
   (sign, next) = (line.text_of(first, at), line.word(at))
-  if sign.bytes.any(byte => marks.has(byte) and sign.bytes.count(other => other == byte) > 1) {
-    return none
-  }
+  is_stars = line.word(first).trim_chars("*") == "" and line.words[first + 1].starts_phrase
+  counts = ["$", "-", "("].map(mark => sign.count(mark))
+  if is_stars or counts.max() != 1 { return none }
 
+  // A dash before a count may stand for nothing.
   is_amount = amounts.is_money(next)
     or amounts.is_odd_amount(next)
     or (sign.has('$') and amounts.is_figure(next.trim_suffix(")")))

@@ -87,6 +87,12 @@ test "so it does after dots, or beside a label in its own column" {
   expect rows_of(caught.rows) == ["|0412|Refund|-2.00|"] and caught.messages.starts_with("OK")
 }
 
+test "stars beside a total's figure don't part it from its sign" {
+  figure = each("-$  **2.00", "-$ ** 2.00", "-$**  2.00", "* -$  2.00", "(   2.00)*")
+  above = "{each(Titles.all).text}{"0412  Refund".pad_end(37)}-2.00\n"
+  expect catch_all("{above}{"Subtotal".pad_end(32)}{figure}\n").messages.starts_with("OK")
+}
+
 test "a mark stays put if it's under a title, follows text closely or is no sign" {
   (line, row) = each(
     ("0412  -                               2.00", "|0412|'-|2.00|"),

@@ -82,3 +82,50 @@ test "a subtotal's verdict depends only on its figure, and it changes no row or 
 
   expect catch_all(report, skipped: ["209", "*", "total"]) == caught
 }
+
+const counts = Layout.count_first
+const king_room = "{counts.line("2", "King room", "129.00")}\n"
+
+test "a line of figures in the first column is a row, unless it's set off below a whole entry" {
+  figures = counts.line("3", "", "209.00")
+  (above, line) = each(
+    (king_room, "{figures}\n"),
+    (king_room, "\x0c{counts.heading()}{figures}\n"),
+    (king_room, "   3\r{figures}\n"),
+    (king_room, Style.bold.print(counts, counts.line("1/7", "", "209.00"))),
+    (king_room, Style.bold.print(counts, counts.line("3", "", "209"))),
+    ("", Style.bold.print(counts, figures)),
+    ("{king_room}BAR\n", Style.bold.print(counts, figures)),
+    ("{counts.line("2", "King room", "")}\n", each(Style.bold, :ruled).print(counts, figures)),
+    ("{counts.line("2", "", "9.00CR")}\n", each(Style.bold, :ruled).print(counts, figures)),
+  )
+  caught = catch_all("{counts.heading()}{above}{line}")
+  expect caught.rows.lines().last() is some(row) and row.contains(",,209")
+  expect not caught.needs_a_look and not caught.messages.contains("OK")
+}
+
+test "a rule sets it off across a page break, but not if it's a page line's" {
+  (rule, heading) = (counts.line("", "", "-".repeat(16)), counts.heading())
+  page_total = counts.line("", "Page total", "129.00")
+  (between, is_total) = each(
+    ("{rule}\nContinued on next page\x0c{heading}", true),
+    ("      crew rate\n{rule}\n{heading}", true),
+    ("\x0c{heading}Continued from previous page\n{rule}\n", true),
+    ("{rule}\n{page_total}\n{rule}\n\x0c{heading}", false),
+  )
+  caught = catch_all("{heading}{king_room}{between}{counts.line("2", "", "129.01")}\n")
+  expect caught.needs_a_look == is_total and caught.rows.lines().size == 3 - Int(is_total)
+}
+
+test "a figure with other letters is a problem under the amounts, and a caption elsewhere" {
+  figure = each("US$129.01", "129.01T", "1Z9.01")
+  above = "{counts.heading()}{king_room}"
+  expect catch_all("{above}{Style.bold.print(counts, counts.line("", "", figure))}").messages
+    .starts_with("PROBLEM page 1, line 4: (no label), AMOUNT: {figure} can't be read")
+  expect catch_all("{above}\n{figure}\n{king_room}").rows.ends_with("{figure},2,King room,129.00\n")
+}
+
+test "a date is no odd amount, in a heading or in an entry" {
+  date = "      {each("7.1.27", "07.01.", "07.01.2027")}\n"
+  expect not catch_all("{date}{counts.heading()}{king_room}\n{date}").needs_a_look
+}

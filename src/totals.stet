@@ -1,5 +1,5 @@
 // Checks each figure on a total's line against the rows above it.
-import ./amounts { face_value, may_be_figure }
+import ./amounts { face_value, may_be_figure, without_stars }
 import ./columns { Cell }
 import ./coverage { Coverage }
 import ./labels { Label }
@@ -24,7 +24,7 @@ fn Column.has_amounts(self) -> Bool { @has_money or (@all_have_cents and not @is
 fn Column.starts_figure(self, line: Line, index: Size, end: Size) -> Bool {
   word =
     line.word(if signs.amount_after(line, index) is some(at) and at < end { at } else { index })
-  if @has_money { may_be_figure(word) } else { @is_blank and amounts.is_money(word) }
+  if @has_money { may_be_figure(word) } else { @is_blank and amounts.is_money(without_stars(word)) }
 }
 
 pub type Totals { columns: List<Column>, coverage: Coverage = Coverage() }
@@ -143,7 +143,7 @@ fn Totals.figures(self, line: Line, cells: [Cell], label: Label) -> List<Cell> {
     }
 
     text = line.text_of(start, cell.end)
-    suits_column = ((column.has_numbers or column.is_blank) and amounts.is_figure(text))
+    suits_column = ((column.has_numbers or column.is_blank) and amounts.is_marked_figure(text))
       or (column.all_have_cents and amounts.has_cents(text))
     var first = cell.end
     if cell.first < label.end <= cell.end {
@@ -309,7 +309,7 @@ fn name_of(line: Line, figures: [Cell]) -> Text {
 }
 
 spec fn finding_for(tally: Tally, printed: Str) -> Finding {
-  if tally.has_unreadable or amounts.cents(printed) is none { return :problem }
+  if tally.has_unreadable or amounts.cents(without_stars(printed)) is none { return :problem }
   if face_value(printed) == tally.sum { :agrees } else { :differs }
 }
 
@@ -343,7 +343,7 @@ fn Totals.check_column(
     return
   }
 
-  match tally.judge(amounts.cents(printed)) {
+  match tally.judge(amounts.cents(without_stars(printed))) {
     :agrees => out.add(:agrees, place, "{subject}: {printed} is the sum of {rows}")
     :differs(excess) => {
       size = "{amounts.plain(excess.abs())} too {if excess > 0 { "high" } else { "low" }}"

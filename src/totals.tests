@@ -227,11 +227,29 @@ test "a bold amount after plain dots is still a subtotal" {
 }
 
 test "a subtotal never joins a row, even if what follows its dots can't be read" {
-  figure = each("..1.01", "..1.01CR", "....1O.01", "....1.01*", "....1.01...", "....*******")
+  figure = each("..1.01", "..1.01CR", "....1O.01", "....1.01#", "....1.01...", "....*******")
   line = "{each("", "      ", "                  ")}{each(Lettering.all).spell("Subtotal")}{figure}"
   (rows, verdicts) = outcome(report_with("{line}\n"))
   expect rows.lines()[3..] == [",0413,WU,,1.00"]
   expect verdicts[2].starts_with("PROBLEM")
+}
+
+test "stars change no verdict, after dots, close to a label, on a count or on a page line" {
+  line = each(
+    "      Subtotal..............200.1#",
+    "SUBTOTAL OF EVERYTHING HERE 200.1#",
+    "                      TOTAL 200.1#",
+    "      Subtotal          #",
+    "      Subtotal              200.10    50.0#CR",
+    "Page total                  200.1#",
+    "Carried forward.............200.1#",
+  ).replace("#", each("0", "1", "2"))
+  expect tags_of([room, cash, "{line}{each("*", " *", " **")}"]) == tags_of([room, cash, line])
+}
+
+test "stars among a figure's digits, or in the next one's place, are no mark" {
+  expect tags_of([room, "      Subtotal              2*0.10"]) == "PROBLEM"
+  expect tags_of([room, cash, "      Subtotal                200.10 ********"]) == "OK PROBLEM"
 }
 
 test "other dots stay as printed" {
