@@ -723,3 +723,11 @@ test "an unlabeled subtotal is checked in the first column" with scenarios {
   sheet = "Section,AMOUNT,GUEST,DESCRIPTION\n,129.00,OKAFOR,King room\n,80.00,LI,Day room\n"
   expect_run(input, 1, sheet, "0.01 too high")
 }
+
+test "a total at the margin isn't a row for having a currency beside its figure" with scenarios {
+  page = """
+    {two_rooms}
+    TOTAL ROOMS                                  USD  209.01
+    """
+  expect_journal([page], 1, two_rows, "PROBLEM")
+}
