@@ -1,6 +1,6 @@
 // Prints a subtotal in every form, under every order of columns. Its verdict has to depend only on
 // its figure, and the rows have to be the same as they are without it.
-import ./printing { catch_all }
+import ./printing { catch_all, outcome }
 
 table Layout   | has_count: Bool {
   amount_last  | false
@@ -128,4 +128,17 @@ test "a figure with other letters is a problem under the amounts, and a caption 
 test "a date is no odd amount, in a heading or in an entry" {
   date = "      {each("7.1.27", "07.01.", "07.01.2027")}\n"
   expect not catch_all("{date}{counts.heading()}{king_room}\n{date}").needs_a_look
+}
+
+test "a currency beside its figure leaves any total a total, and is read as it is beside Subtotal" {
+  label = each("TOTAL ROOMS", "ROOMS TOTAL", "** Total for bar **", "T O T A L   B A R")
+  figure = each("@  #", "@ #", "@#", "#  @", "# @", "#@", "@          #", "(@)  $  #", "#*  @")
+    .replace("@", each("USD", "EUR", "GBP"))
+    .replace("#", each("129.00", "129.01"))
+  above = "{counts.heading()}{king_room}"
+  report = "{above}{label.pad_end(48 - figure.size)}{figure}\n"
+  plain = "{above}{"Subtotal".pad_end(48 - figure.size)}{figure}\n"
+  expect outcome(report) == outcome(plain)
+  expect catch_all(report).rows == catch_all(above).rows
+  expect catch_all(report, skipped: ["total", "t o t"]) == catch_all(report)
 }
