@@ -15,7 +15,8 @@ README.md gives each limit. These are still to be decided:
 2. An underline never replaces a digit, or any other character.
 3. A repeated page heading never becomes a row or a part of one, even in the middle of an entry, and
    never starts any sum again but the page's own, however it's underlined or ruled.
-4. Every subtotal that differs from its rows by even a cent is reported.
+4. Every subtotal that differs from its rows by even a cent is reported, whether or not it has a label,
+   stars or a currency.
 5. No amount goes missing or is guessed at in silence: it's in a row, or it's checked as a total, or
    I'm told about its line.
 6. No stream of bytes, however damaged, crashes the command.

@@ -7,6 +7,7 @@ import ./buffer { smudge }
 
 const digits = ascii_set("0123456789")
 const money_characters = ascii_set("0123456789,.?")
+const unit_names: List<Text> = ["CR", "DR", "USD", "EUR", "GBP"]
 
 // Sixteen digits before the point are the most that always fit in an Int.
 const max_units = 9_999_999_999_999_999
@@ -129,15 +130,7 @@ pub fn is_odd_amount(word: [u8]) -> Bool {
 // Whether a word has no letters but a currency's, or a CR or a DR.
 pub fn is_wordless(word: [u8]) -> Bool {
   letters = stretch_of(word, byte => byte.is_letter())
-  letters.is_empty()
-    or letters.equals_no_case_ascii("CR")
-    or letters.equals_no_case_ascii("DR")
-    or is_currency(letters)
-}
-
-pub fn is_currency(word: [u8]) -> Bool {
-  letters = stretch_of(word, byte => byte.is_letter())
-  letters.size == 3 and ["USD", "EUR", "GBP"].any(code => letters.equals_no_case_ascii(code))
+  letters.is_empty() or unit_names.any(unit => letters.equals_no_case_ascii(unit))
 }
 
 // Stars before or after a total's figure are only a mark. Among its digits, they may hide one.

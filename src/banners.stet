@@ -103,9 +103,8 @@ pub fn is_wordless(line: Line) -> Bool { line.text.words().all(word => amounts.i
 
 // It has an amount, or an odd figure such as £4.00 or 4,00.
 pub fn looks_like_money(line: Line) -> Bool {
-  has_money(line) or line.text.words().any(word => {
-    amounts.has_cents(word) and not word.bytes.any(byte => byte.is_letter())
-  })
+  has_money(line)
+    or line.text.words().any(word => amounts.has_cents(word) and amounts.is_wordless(word))
 }
 
 fn ends_in_money(word: [u8]) -> Bool {

@@ -172,13 +172,23 @@ fn is_plain_total(line: Line, first: Size, end: Size, label: Label) -> Bool {
   (is_leading and label.is_alone) or ((is_leading or label.is_alone) and not has_more_text)
 }
 
-// Figures and punctuation don't count.
+// Figures, their currencies and punctuation don't count.
 fn has_words(line: Line, first: Size, end: Size) -> Bool {
   for index in first..end {
     word = line.word(index)
-    is_figure = word is "CR" | "DR" or amounts.is_figure(word)
-    if has_letters(word) and not is_figure { return true }
+    if has_letters(word) and word is not "CR" | "DR" and not is_part_of_figure(line, index) {
+      return true
+    }
   }
 
   false
+}
+
+// Whether a word has a figure in it or beside it, with no more than signs and units between.
+fn is_part_of_figure(line: Line, index: Size) -> Bool {
+  if not amounts.is_wordless(line.word(index)) { return false }
+  var first = index, end = index + 1
+  while first > 0 and amounts.is_wordless(line.word(first - 1)) { first -= 1 }
+  while end < line.words.size and amounts.is_wordless(line.word(end)) { end += 1 }
+  amounts.may_be_figure(line.text_of(first, end))
 }

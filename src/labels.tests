@@ -19,6 +19,8 @@ test "an entry may mention a total" {
       "0412  LI  Total spa day  1.00",
       "0412  TOTAL  Dinner  1.00",
       "TOTAL WINE  Dinner  1.00",
+      "TOTAL WINE  USD  Dinner  1.00",
+      "TOTAL WINE  Dinner  USD  1.00",
       "Totally new  1.00",
       "the total was wrong  1.00",
     )
