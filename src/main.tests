@@ -731,3 +731,34 @@ test "a total at the margin isn't a row for having a currency beside its figure"
     """
   expect_journal([page], 1, two_rows, "PROBLEM")
 }
+
+test "skipping a wrapped total's label is a problem" with scenarios {
+  input = """
+    {journal_heading(1)}{two_rooms}
+                      Subtotal for cashier
+                      ANN                             209.01
+
+    """
+  sheet = journal_sheet(two_rows + [",,,ANN,209.01"])
+  expect_run(input, 1, sheet, "PROBLEM", options: "--skip cashier")
+}
+
+test "so is skipping its figure" with scenarios {
+  input = """
+    {journal_heading(1)}{two_rooms}
+                      Subtotal with
+                      late postings                   209.01
+
+    """
+  sheet = journal_sheet([two_rows[0], ",0518,LI,Day room Subtotal with,80.00"])
+  expect_run(input, 1, sheet, "PROBLEM", options: "--skip 'late posting'")
+}
+
+test "a total whose figure is stars isn't skipped" with scenarios {
+  input = """
+    {journal_heading(1)}{two_rooms}
+                      Subtotal                       *******
+
+    """
+  expect_run(input, 1, journal_sheet(two_rows), "can't be read", options: "--skip '***'")
+}
