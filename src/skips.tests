@@ -181,3 +181,35 @@ test "a skipped line doesn't part titles from their rule, or a banner's date fro
   expect catch_all(with_remarks(report, [insertion]), skipped: remark_texts).rows
     == "Section,ROOM,ITEM,AMOUNT\n,0412,Room for two,4.00\n"
 }
+
+fn wide_line(text: Str, figure: Str = "") -> Text {
+  "      {text.pad_end(34 - figure.size)}{figure}\n"
+}
+
+// Each is a subtotal of the wide room, and none is right. A | stands for whatever comes between two
+// of its lines.
+table WrongTotal | text: Text {
+  label_first    | "{wide_line("Subtotal for cashier")}|{wide_line("ANN", "4.01")}"
+  long_label     | "{wide_line("TOTAL late posting")}|{wide_line("", "4.01")}"
+  spaced_label   | "{wide_line("S U B T O T A L  for")}|{wide_line("ANN", "4.01")}"
+  starred_figure | "{wide_line("Sub-total with")}|{wide_line("late postings", "4.01*")}"
+  signed_figure  | "{wide_line("Grand totals with")}|{wide_line("late postings", "(  4.00)")}"
+  dotted_figure  | "{wide_line("Subtotal for")}|{wide_line("ANN{".".repeat(27)}4.01")}"
+  stars          | "|{wide_line("Subtotal", "*******")}"
+  dotted_stars   | "|{wide_line("Subtotal for ANN{".".repeat(11)}*******")}"
+  few_stars      | "|{"SUBTOTAL".pad_end(37)}***\n"
+  ruled_off      | "{wide_line("", "=======")}|{wide_line("", "4.01")}"
+}
+
+test "a wrong total fails, whichever of its words are skipped" {
+  between = each("", "\n", "\x0c", "\x0c{wide_heading}", "Continued on next page\n{wide_heading}")
+  total = each(WrongTotal.all).text
+  below = each("", wide_room, "\n{Piece.other_titles.text}")
+  report = "{wide_heading}{wide_room}{total.replace("|", between)}{below}"
+  expect catch_all(report).needs_a_look
+
+  // These match its first line, its last line, or both.
+  (first, last) = (total.lines()[0].replace("|", ""), total.cut('|').1 else "")
+  skipped: List<Text> = each([first], ["{last}"], [first, "{last}"])
+  expect catch_all(report, skipped: skipped).needs_a_look
+}
