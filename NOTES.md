@@ -3,12 +3,12 @@
 ## Open questions
 Rules 3 to 5 can fail where two kinds of line look the same. The owner has accepted that, and
 README.md gives each limit. These are still to be decided:
-- Should `--skip` drop an amount with no message? The ticket says so of every line that matches, but
-  rule 5 forbids it, and a TEXT such as `late` can match a charge. For now the line is left out, with a
-  NOTE.
-- Should `--skip` drop a total or a page line? Rules 4, 7 and 11 need a wrong one reported. For now a
-  line that reads as one isn't skipped, so it's checked and ends what it usually does. That goes for
-  a footer that looks just like a total too, despite rule 12.
+- Should a blank line count as ruling off a line of figures in the first column? It does for other
+  unlabeled subtotals, so for now it does here. A row of just a room and an amount, below a blank line,
+  is then checked as a subtotal, and differs.
+- Should a skipped label be a PROBLEM if the next amount joins an entry that has none yet, or is two
+  lines down? Rule 4 wants that, but rule 12 doesn't, as a remark looks the same. For now it isn't,
+  unless that amount is by itself, straight below a `SUBTOTAL`, a `GRAND TOTAL` or a lone `TOTAL`.
 
 ## Rules that must always hold
 1. A character that's struck twice appears once.
@@ -16,7 +16,7 @@ README.md gives each limit. These are still to be decided:
 3. A repeated page heading never becomes a row or a part of one, even in the middle of an entry, and
    never starts any sum again but the page's own, however it's underlined or ruled.
 4. Every subtotal that differs from its rows by even a cent is reported, whether or not it has a label,
-   stars or a currency.
+   stars or a currency, and whatever I skip.
 5. No amount goes missing or is guessed at in silence: it's in a row, or it's checked as a total, or
    I'm told about its line.
 6. No stream of bytes, however damaged, crashes the command.
@@ -31,6 +31,7 @@ README.md gives each limit. These are still to be decided:
     marked below.
 11. A page line that differs from the rows it covers by even a cent is reported.
 12. Printing a remark or a footer that I skip changes no row, no section's name and no total's verdict.
+    One that looks like a line of a total that wraps gets a PROBLEM, though.
 13. An amount keeps its sign, however the titles are underlined or ruled.
 
 ## Other rules
@@ -111,7 +112,8 @@ README.md gives each limit. These are still to be decided:
 - A total whose figure is joined to it in any other way, as in `Subtotal..40.00` or
   `Subtotal----40.00`, is a PROBLEM. So is one written as `£40.00`, `+40.00` or `40,00`.
 - At the top of a later page, a line that says `SUBTOTAL`, `GRAND TOTAL` or just `TOTAL` and ends in
-  a number is a total, unless it repeats a line of the heading.
+  a number is a total, unless it repeats a line of the heading. Stars will do for the number. A new line
+  there that has no first column and ends in an odd figure isn't heading either.
 - A page line's label with no figure, or with other words or a date, is read as any other line is.
   `CR`, `DR`, `USD`, `EUR` and `GBP` count as part of a figure.
 - The `TOTAL` of a page line can end in an S, as in `PAGE TOTALS`.
@@ -140,5 +142,10 @@ README.md gives each limit. These are still to be decided:
 - For `--skip`, a line reads as a total if it's a page line or just amounts, or says `TOTAL` in any of
   its forms and has a figure. That's a number that's set apart after the label, or an amount. Beside
   a `TOTAL` that's part of a longer phrase, an amount that isn't set apart isn't one if words follow.
+  It takes four stars to make a figure, or two if the label says no more, and not the same stars as
+  start the line.
+- Headings, page lines, `Continued on next page` and other skipped lines don't part the lines of a total
+  that wraps. A line that's skipped within a heading is no total's label.
+- A rule that's skipped still sets off an unlabeled subtotal.
 - If a skipped line says `SUBTOTAL`, `GRAND TOTAL` or just `TOTAL`, an amount by itself straight below
   it is a PROBLEM, since that may be its figure.

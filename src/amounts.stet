@@ -133,6 +133,8 @@ pub fn is_wordless(word: [u8]) -> Bool {
   letters.is_empty() or unit_names.any(unit => letters.equals_no_case_ascii(unit))
 }
 
+pub fn is_bare_amount(text: [u8]) -> Bool { is_odd_amount(text) and is_wordless(text) }
+
 // Stars before or after a total's figure are only a mark. Among its digits, they may hide one.
 pub fn without_stars(text: [u8]) -> List<u8> {
   claim face_value(result) == face_value(text)

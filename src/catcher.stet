@@ -55,8 +55,13 @@ fn add_line(
 
   if skipping.is_empty() {  // This saves a copy of each line.
     pass_on(line, edit paging, edit opening, edit body, edit out)
-  } else if skipping.filter(line, edit out) is some(kept) {
-    pass_on(kept, edit paging, edit opening, edit body, edit out)
+    return
+  }
+
+  kept = skipping.filter(line, edit out)
+  if skipping.take_part() is some(part) { body.add_skipped(part) }
+  if kept is some(rest) {
+    pass_on(rest, edit paging, edit opening, edit body, edit out)
   }
 }
 

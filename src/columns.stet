@@ -51,8 +51,7 @@ pub fn above_runs(titles: Line, runs: [Span]) -> List<Column>? {
 // A total's figures can be underlined or ruled off too, however oddly they're written.
 fn is_amount(title: Str) -> Bool {
   text = amounts.without_stars(title)
-  amounts.is_money(text)
-    or (not text.has(' ') and amounts.is_wordless(text) and amounts.is_odd_amount(text))
+  amounts.is_money(text) or (not text.has(' ') and amounts.is_bare_amount(text))
 }
 
 // A title of several words is one column, even if its words are underlined one by one.

@@ -12,6 +12,7 @@ import ./page_turns { PageTurns }
 import ./pages { Part, says_next_page, says_previous_page }
 import ./sections { Caption, Pending }
 import ./spacing
+import ./split_totals { Skipped, SplitTotals }
 import ./totals { Totals }
 
 // It's held until the next part shows whether it ended its page.
@@ -40,6 +41,7 @@ pub type Entries {
   footer: Footer? = none,
   totals: Totals = Totals([]),
   turns: PageTurns = PageTurns(),
+  split: SplitTotals = SplitTotals(),
 }
 
 pub fn Entries.new(carries_subtotals: Bool) -> Entries { Entries { carries_subtotals } }
@@ -53,6 +55,8 @@ pub fn Entries.add(edit self, part: Part, edit out: Output) {
   claim if part is :body(line, _) and not says_next_page(line) {
     Entries.add_line(_, line) called or Totals.check_page_line called
   }
+
+  if part is :body(line, _) { @catch_up(line.place, edit out) }
 
   // A footer may be above a page line, and is still the page's last line of text.
   if part is :body(line, follows_gap) and @check_page_line(line, edit out) {
@@ -78,6 +82,10 @@ pub fn Entries.add(edit self, part: Part, edit out: Output) {
     }
     :foot => if @captions.latest is not none { @can_wrap = false }
     :short_rule(place) => if @above == :other { @short_rule = place }
+    :heading(top, titles) => {
+      @split.pass_heading(top, titles)
+      @catch_up(titles, edit out)
+    }
     :titles(found) => @set_columns(found, edit out)
     :body(line, follows_gap) if says_next_page(line) => @footer = Footer { line, follows_gap }
     :body(line, follows_gap) => @add_line(line, follows_gap, edit out)
@@ -90,9 +98,34 @@ pub fn Entries.add(edit self, part: Part, edit out: Output) {
   }
 }
 
-// Ends the table.
+pub fn Entries.add_skipped(edit self, take skipped: Skipped) { @split.add_skipped(skipped) }
+
+// Reports each amount that was skipped above a place, if it may be the figure of a label above it.
+fn Entries.catch_up(edit self, end: Place?, edit out: Output) {
+  claim keeps_alarm(old out, out)
+
+  while @split.next_figure(end) is some(Skipped { line, follows_gap, .. }) {
+    invariant keeps_alarm(old out, out)
+
+    if @columns.is_empty() { continue }
+    columns.cut(line, @columns, edit @cells)
+    is_wrapped = @can_wrap and not follows_gap and @is_wrapped(line)
+    starts_row = not is_wrapped and sections.caption_in(line, @cells, @columns) is none
+    is_figure = @cell(line, 0) == "" and starts_row and @split.forget_label()
+    if is_figure or (@has_amount_cell(line) and @may_be_figure_of_label(line, is_wrapped)) {
+      split_totals.report(line, edit out)
+    }
+  }
+}
+
 pub fn Entries.finish(edit self, edit out: Output) {
+  @catch_up(none, edit out)
+  @end_table(edit out)
+}
+
+fn Entries.end_table(edit self, edit out: Output) {
   @close_entry(edit out)
+  _ = @split.forget_label()
   if @turns.unanswered is some(line) {
     out.add(:problem, line.place, "the rest of the report is missing after this: {line.text}")
   }
@@ -107,7 +140,7 @@ pub fn Entries.finish(edit self, edit out: Output) {
 // Titles that repeat carry on the same table, even if they've moved.
 fn Entries.set_columns(edit self, found: [Column], edit out: Output) {
   if not columns.have_same_titles(found, @columns) {
-    @finish(edit out)
+    @end_table(edit out)
     titles = found.map(column => column.title)
     @row = List.filled(found.size + 1, "")
     (@section, @totals, @turns) = (Caption {}, Totals(titles), PageTurns())
@@ -193,7 +226,10 @@ fn Entries.add_line(edit self, line: Line, follows_gap: Bool, edit out: Output) 
   columns.cut(line, @columns, edit @cells)
   if @is_new_page and not has_money(line) and @is_reminder(line) { return }
 
-  is_ruled_off = @is_set_off(line, follows_gap) and not @is_new_page and @captions.latest is none
+  // A rule that's skipped still sets off an unlabeled subtotal.
+  has_gap = follows_gap or (@split.has_rule and @is_just_amounts(line))
+  is_below_skipped_label = @split.add_text(line, edit out)
+  is_ruled_off = @is_set_off(line, has_gap) and not @is_new_page and @captions.latest is none
   @above = :other
   if is_ruled_off { @can_wrap = false }
   is_below_rule = @short_rule is some(place) and place < line.place
@@ -220,6 +256,10 @@ fn Entries.add_line(edit self, line: Line, follows_gap: Bool, edit out: Output) 
     @can_wrap = false
   } else {
     @watch_label(line, is_wrapped, edit out)
+    if is_below_skipped_label and @cell(line, 0) == "" and looks_like_money(line) {
+      split_totals.report(line, edit out)
+    }
+
     @close_entry(edit out)
     if @captions.latest is some(caption) {
       (@section, @captions) = (caption, Pending())
@@ -346,16 +386,25 @@ fn Entries.has_figure_for(self, line: Line, label: Label) -> Bool {
 
 // A label without a figure reads as wrapped text, but a total may wrap and have its figure below.
 fn Entries.watch_label(edit self, line: Line, is_wrapped: Bool, edit out: Output) {
-  if @wrapped_label is some(label) and has_money(line) {
-    if @cell(line, 0) == "" and (label.is_clear() or not is_wrapped) {
+  if @wrapped_label is not none and (has_money(line) or @has_amount_cell(line)) {
+    if @may_be_figure_of_label(line, is_wrapped) {
       message = "this may be the figure of a total that's named above it: {line.text}"
       out.add(:problem, line.place, message)
     }
 
     @wrapped_label = none
-  } else if is_wrapped and labels.label_in(line, is_ruled_off: false) is some(label) {
+  } else if is_wrapped and labels.plain_label(line) is some(label) {
     if not has_money(line) { @wrapped_label = label }
   }
+}
+
+// Whether one of the line's cells is just an amount, even an odd one.
+fn Entries.has_amount_cell(self, line: Line) -> Bool {
+  @cells.any(cell => amounts.is_bare_amount(line.text_of(cell.first, cell.end)))
+}
+
+fn Entries.may_be_figure_of_label(self, line: Line, is_wrapped: Bool) -> Bool {
+  @wrapped_label is some(label) and @cell(line, 0) == "" and (label.is_clear() or not is_wrapped)
 }
 
 fn Entries.check_total(edit self, line: Line, label: Label, edit out: Output) {

@@ -9,6 +9,7 @@ import ./spacing
 import ./tallies { Level }
 
 const letters = ascii_set_where(c => c is 'A'..='Z' | 'a'..='z')
+const overflow_characters = ascii_set("*$,.")
 const not_letters = ascii_set_where(c => not (c is 'A'..='Z' | 'a'..='z'))
 
 pub data Label {
@@ -72,12 +73,9 @@ pub fn clear_total(line: Line) -> Level? {
   closed = spacing.close_up(line)
   label = try label_in(closed, is_ruled_off: false)
   last = closed.words.size - 1
-  is_figure = amounts.is_figure(closed.word(last)) or amounts.has_cents(closed.word(last))
-  if label.is_clear() and closed.words[last].starts_phrase and is_figure {
-    label.level
-  } else {
-    none
-  }
+  is_figure = amounts.is_marked_figure(closed.word(last)) or amounts.has_cents(closed.word(last))
+  has_figure = (closed.words[last].starts_phrase and is_figure) or has_overflow(closed, label)
+  if label.is_clear() and has_figure { label.level } else { none }
 }
 
 // Amounts by themselves are a total too, if they're set apart from the rows above.
@@ -94,6 +92,23 @@ pub fn may_be_total(line: Line) -> Bool {
     or (may_be_spaced_out(line) and has_label_and_figure(spacing.close_up(line)))
 }
 
+// Whether the line says TOTAL in any of its forms, and so may have its figure on the next.
+pub fn lacks_figure(line: Line) -> Bool {
+  says_total = label_anywhere(line) is not none
+    or (may_be_spaced_out(line) and label_anywhere(spacing.close_up(line)) is not none)
+  says_total and not may_be_total(line)
+}
+
+// The label of a line that isn't ruled off, whether or not it's spaced out.
+pub fn plain_label(line: Line) -> Label? {
+  if may_be_spaced_out(line)
+      and label_in(spacing.close_up(line), is_ruled_off: false) is some(label) {
+    return label
+  }
+
+  label_in(line, is_ruled_off: false)
+}
+
 pub fn is_just_amounts(line: Line) -> Bool { banners.is_wordless(line) and has_money(line) }
 
 // A remark can say TOTAL too, and quote a number or an amount among its words.
@@ -108,6 +123,20 @@ fn has_label_and_figure(line: Line) -> Bool {
     is_amount = amounts.is_money(text) or amounts.has_cents(text)
     if is_amount and (is_apart or not has_words(line, index + 1, line.words.size)) { return true }
     if is_apart and index + 1 >= label.end and amounts.is_figure(text) { return true }
+  }
+
+  has_overflow(line, label)
+}
+
+// A figure that's too wide is printed as stars, but a remark may have stars around it or after it.
+fn has_overflow(line: Line, label: Label) -> Bool {
+  fewest = if label.is_alone { 2 } else { 4 }
+  for index in label.end - 1..line.words.size {
+    (start, after_dots) = line.word(index).cut_last_text("...")
+    text = after_dots else start
+    is_stars = text.trim_chars(overflow_characters) == "" and text.count("*") >= fewest
+    is_apart = line.words[index].starts_phrase or after_dots is not none
+    if is_stars and is_apart and text != line.word(0) { return true }
   }
 
   false

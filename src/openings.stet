@@ -27,7 +27,7 @@ pub fn Openings.add(edit self, take part: Part) {
   match part {
     :titles(found) => @add_titles(found)
     _ if @held.is_empty() => @ready.push(part)
-    :stray(_) | :in_heading(_) | :not_a_table(_) => @ready.push(part)
+    :heading(_, _) | :stray(_) | :in_heading(_) | :not_a_table(_) => @ready.push(part)
     :page_break | :foot => @hold(part)
     :banner | :short_rule(_) => {}  // Only page lines and rows need these, and this table has none.
     :body(line, _) if says_next_page(line) => {}  // It mustn't count toward the most that's held.
@@ -43,7 +43,7 @@ spec fn must_pass(part: Part) -> Bool {
   match part {
     :body(line, _) => has_money(line) and not says_next_page(line)
     :stray(_) | :in_heading(_) | :not_a_table(_) => true
-    :page_break | :banner | :foot | :titles(_) | :short_rule(_) => false
+    :page_break | :banner | :foot | :heading(_, _) | :titles(_) | :short_rule(_) => false
   }
 }
 

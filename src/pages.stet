@@ -18,7 +18,8 @@ pub const max_heading_lines = 24
 pub type Part =
   | page_break
   | banner  // One came among lines that were held, with no other sign of a break.
-  | foot    // The lines from here to the next break may be the rest of a footer.
+  | foot  // The lines from here to the next break may be the rest of a footer.
+  | heading(top: Place, titles: Place)  // Where the next titles are, and where their page began.
   | titles(List<Column>)
   | short_rule(Place)              // It leaves out a column, so it's no heading's or footer's.
   | body(Line, follows_gap: Bool)  // A gap is a blank line or a rule.
@@ -80,7 +81,8 @@ spec fn is_handed_on(line: Line) -> Bool {
 spec fn carries(part: Part, line: Line) -> Bool {
   match part {
     :body(carried, _) | :stray(carried) | :in_heading(carried) => carried == line
-    :page_break | :banner | :foot | :titles(_) | :short_rule(_) | :not_a_table(_) => false
+    :page_break | :banner | :foot | :heading(_, _) | :titles(_) | :short_rule(_) => false
+    :not_a_table(_) => false
   }
 }
 
@@ -261,6 +263,14 @@ fn Pages.is_total(self, line: Line) -> Bool {
   labels.clear_total(without_leaders(line, @columns) else line) is not none
 }
 
+// The last line of a total that wraps may have only an odd amount, such as 4.00*, and no label.
+fn Pages.may_end_total(self, line: Line) -> Bool {
+  first = @columns.first() else return false
+  last = line.words.find_last_where(word => word.starts_phrase) else return false
+  figure = line.text_of(last, line.words.size)
+  line.words[0].span.left > first.span.right and amounts.is_bare_amount(figure)
+}
+
 // Partway down a page, a banner's line could still be an entry's if it has an amount or looks like
 // a row. So it isn't dropped until more of the heading follows.
 fn Pages.holds_doubtful_banner(self) -> Bool {
@@ -322,7 +332,9 @@ fn Pages.hold_at_top(edit self, line: Line, is_money: Bool, on_part: fn(Part)) {
   page_line_count = @held.count(held => held.is_page_line)
   is_too_deep =
     max(@held.size - Int(has_footer) - page_line_count, page_line_count) > max_heading_lines
-  is_total = (looks_like_money(line) and labels.mentions_total(line)) or @is_total(line)
+  is_total = (looks_like_money(line) and labels.mentions_total(line))
+    or @is_total(line)
+    or (not is_money and @may_end_total(line))
   if @columns.is_empty() {
     // A capture can start anywhere, so keep looking for the first heading.
     if is_too_deep {
@@ -463,6 +475,7 @@ fn Pages.take_heading(edit self, titles: Line, take found: List<Column>, on_part
 
   claim @held.is_empty()
 
+  top = @top_of_heading(titles)
   if @is_at_top {
     @release_last_page(on_part)
     @take_banner(found, on_part)
@@ -474,7 +487,17 @@ fn Pages.take_heading(edit self, titles: Line, take found: List<Column>, on_part
   if has_money(titles) { hand_on(:in_heading(titles), on_part) }
   (@is_at_top, @is_under_heading) = (false, true)
   @titles = titles
+  on_part(:heading(top, titles.place))
   @set_columns(found, on_part)
+}
+
+fn Pages.top_of_heading(self, titles: Line) -> Place {
+  if not @is_at_top { return titles.place }
+  if @has_form_feed {
+    Place { page: titles.place.page }
+  } else {
+    @top.first()?.place else titles.place
+  }
 }
 
 fn Pages.take_banner(edit self, found: [Column], on_part: fn(Part)) {

@@ -7,7 +7,8 @@ fn outline(stream: Str) -> Text {
   var pages = Lookahead(), seen = List<Text>()
   for line in print_lines(stream) {
     pages.add(line, part => match part {
-      :page_break | :banner | :foot | :short_rule(_) | :in_heading(_) | :not_a_table(_) => {}
+      :page_break | :banner | :foot | :heading(_, _) | :short_rule(_) => {}
+      :in_heading(_) | :not_a_table(_) => {}
       :titles(found) => seen.push("[{found.map(column => column.title).join(",")}]")
       :body(body, _) => seen.push(body.text)
       :stray(stray) => seen.push("!{stray.text}")

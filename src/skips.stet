@@ -2,17 +2,20 @@
 import unicode
 import ./banners { has_money, looks_like_money }
 import ./buffer { reach }
+import ./columns
 import ./labels
 import ./leaders { without_leaders }
 import ./line { Line }
 import ./output { Output, keeps_alarm }
 import ./page_lines
-import ./spacing
+import ./split_totals { Kind, Skipped }
 
 pub type Skips {
   texts: List<Text>,
   count: Int = 0,                // The lines that have been skipped on this page.
-  is_below_label: Bool = false,  // The last line was skipped, and has a total's label.
+  follows_gap: Bool = false,     // The last line that was kept is a blank line or a rule.
+  is_below_label: Bool = false,  // One without a figure has come since an amount was last skipped.
+  part: Skipped? = none,
 }
 
 pub fn Skips.new(texts: [Text]) -> Skips {
@@ -53,12 +56,8 @@ pub fn Skips.filter(edit self, line: Line, edit out: Output) -> Line? {
   claim if page_lines.find(plain) is not none { is_kept(line, result) }
 
   blanked = without_leaders(line, []) else line
-  if @is_below_label and labels.is_just_amounts(blanked) {
-    out.add(:problem, line.place, "this may be the figure of a total that's skipped: {line.text}")
-  }
-
   (is_skipped, skipped_above) = (@matches(line, blanked) and not needs_checking(blanked), @count)
-  @is_below_label = is_skipped and has_clear_label(line)
+  @watch(blanked, is_skipped)
   @count = if line.ends_page { 0 } else { @count + Int(is_skipped) }
   if not is_skipped { return Line { ..line, skipped_above } }
 
@@ -74,9 +73,29 @@ fn needs_checking(line: Line) -> Bool {
   labels.may_be_total(line) or page_lines.find(line) is not none
 }
 
-fn has_clear_label(line: Line) -> Bool {
-  labels.label_in(spacing.close_up(line), is_ruled_off: false) is some(label) and label.is_clear()
+fn Skips.watch(edit self, line: Line, is_skipped: Bool) {
+  is_label = labels.lacks_figure(line)
+  @is_below_label = @is_below_label or is_label
+  if not is_skipped {
+    @follows_gap = columns.is_gap(line)
+    return
+  }
+
+  kind: Kind = if is_label {
+    :label
+  } else if columns.is_gap(line) {
+    :rule
+  } else if looks_like_money(line) and replace(edit @is_below_label, false) {
+    :figure
+  } else {
+    return
+  }
+
+  @part = Skipped { kind, line, follows_gap: @follows_gap }
 }
+
+// Returns the line that was just skipped, if it may be part of a total.
+pub fn Skips.take_part(edit self) -> Skipped? { @part.take() }
 
 // Leaders and blanks to fill in are ink on the paper, but they're also gaps between words.
 fn Skips.matches(self, line: Line, blanked: Line) -> Bool {

@@ -145,6 +145,7 @@ table Remark  | text: Str {
   says_total  | "Confidential total, page 2"
 }
 
+const split_message = "this may be the figure of a total that's skipped"
 const remark_texts: List<Text> = ["late posting", "confidential", "na101 printed"]
 
 // A remark goes above one of the report's lines. If that's a form feed, it may end the remark.
@@ -171,7 +172,19 @@ test "printing a remark that's skipped changes no row, section or message, where
   insertions: List<Insertion>,
 ) {
   report = pieces.map(piece => piece.text).join("")
-  expect outcome(with_remarks(report, insertions), skipped: remark_texts) == outcome(report)
+  printed = with_remarks(report, insertions)
+  messages = catch_all(printed, skipped: remark_texts).messages
+
+  // One that says total, above an amount by itself, looks just like a total that wraps.
+  if messages.contains("{split_message}: 4.00\n") {
+    expect insertions.any(insertion => insertion.remark == :says_total)
+    (rows, verdicts) = outcome(printed, leave_out: "{split_message}: 4.00", skipped: remark_texts)
+    (plain_rows, plain) = outcome(report)
+    expect rows == plain_rows and verdicts[..verdicts.size - 1] == plain[..plain.size - 1]
+  } else {
+    expect outcome(printed, skipped: remark_texts) == outcome(report)
+  }
+
   expect catch_all(report, skipped: remark_texts) == catch_all(report)
 }
 
@@ -212,4 +225,45 @@ test "a wrong total fails, whichever of its words are skipped" {
   (first, last) = (total.lines()[0].replace("|", ""), total.cut('|').1 else "")
   skipped: List<Text> = each([first], ["{last}"], [first, "{last}"])
   expect catch_all(report, skipped: skipped).needs_a_look
+}
+
+test "skipping part of a wrapped total gives one problem, and the rows are as if it weren't printed" {
+  label = wide_line("Subtotal for cashier")
+  (text, skipped) = each(("", "cashier"), ("ANN", "cashier"), ("ANN", "ann"))
+  figure = wide_line(text, "4.00")
+  rest = if skipped == "ann" { label } else { figure }
+  caught = catch_all("{wide_heading}{wide_room}{label}{figure}", skipped: [skipped])
+  expect caught.rows == catch_all("{wide_heading}{wide_room}{rest}").rows
+  expect caught.messages.count("PROBLEM") == 1
+  expect caught.messages.contains("PROBLEM page 1, line 5: {split_message}")
+}
+
+test "a skipped remark that says total is no problem, unless the next line starts such a row" {
+  remark = wide_line("Totals exclude tax")
+  wine = wide_line("Wine", "4.00")
+  (above, below) = each(
+    (wide_room, wide_room),
+    (wide_room, wide_line("Subtotal", "4.00")),
+    (wide_room, "{wide_line("", "----")}{wide_line("", "4.00")}"),
+    (wide_room, "{wide_line("for two")}{wine}"),
+    (wide_room, "BAR\n{wine}"),
+    (wide_room, "\n{Piece.other_titles.text}      Visa          4.00\n"),
+    ("0413  Upgrade\n", wine),
+    ("{wide_room}\x0c", "RUNWAY INN\n{wide_heading}{wine}"),
+    ("{wide_room}RUNWAY INN\n", "{wide_heading}{wine}"),
+  )
+  top = "RUNWAY INN\n{wide_heading}{above}"
+  expect outcome("{top}{remark}{below}", skipped: ["exclude"]) == outcome("{top}{below}")
+}
+
+test "nor is a skipped amount, unless it would start such a row below a label" {
+  above = each(
+    "{wide_line("in total")}0413  Late bar{"9.00".pad_start(26)}\n",
+    "{wide_line("in total")}{wide_line("** late fee 9.00 **")}",
+    "{wide_line("in total")}{wide_room}{wide_line("Late bar", "9.00")}",
+    "{wide_line("****  Late totals  ****")}",
+    "{wide_line("Late totals exclude tax  **")}",
+  )
+  caught = catch_all("{wide_heading}{wide_room}{above}", skipped: ["late"])
+  expect not caught.needs_a_look and not caught.rows.lower_ascii().contains("late")
 }
