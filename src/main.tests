@@ -762,3 +762,21 @@ test "a total whose figure is stars isn't skipped" with scenarios {
     """
   expect_run(input, 1, journal_sheet(two_rows), "can't be read", options: "--skip '***'")
 }
+
+test "a ruled banner isn't a table when only some pages have a number at the foot" with scenarios {
+  heading =
+    "RUNWAY INN    NIGHT AUDIT    JOURNAL\n{"=".repeat(36)}\nRun 1   by ANN\n{journal_titles}"
+  input = """
+    {heading}
+    0412  OKAFOR      King room                       129.00
+
+                    Page 1
+    {heading}
+    0518  LI          Day room                         80.00
+    {heading}
+    0233  TANAKA      Dinner                           40.00
+    Subtotal                                          249.00
+
+    """
+  expect_run(input, 0, journal_sheet(two_rows + [",0233,TANAKA,Dinner,40.00"]), "OK")
+}
