@@ -102,6 +102,38 @@ test "a banner of up to four lines changes no row or check, whatever its trim an
   expect outcome(printed, leave_out: "taken for a banner") == outcome(simple)
 }
 
+// Each # is the page's number.
+table Foot    | text: Str {
+  centered    | "\n                Page #\n"
+  of_many     | "\nPage # of 9\n\n"
+  with_code   | "\nNA101     Page #\n"
+  underlined  | "\n   Page #\r   ______\n"
+  with_footer | "\n                Page #\n                Continued on next page\n"
+}
+
+data Footed { trim: Trim, lines: List<BodyLine>, has_number: Bool }
+
+test "no heading becomes a row, whichever pages have a number at the foot" (
+  top: TopLine,
+  below: LowerLines,
+  foot: Foot,
+  pages: List<Footed>,
+  paper: Paper,
+  ends_without_titles: Bool,
+) {
+  var simple = "", printed = ""
+  for index, page in pages {
+    has_titles = not (ends_without_titles and 0 < index == pages.size - 1)
+    body = (page.lines + [BodyLine.entry]).map(line => line.text).join("")
+    rest = "{if has_titles { "{titles}{rule}" } else { "" }}{body}"
+    whole = "{print_banner(top, page.trim, below)}{rest}{foot.text.repeat(Int(page.has_number))}"
+    simple.add("RUNWAY INN\n{rest}{paper.page_end}")
+    printed.add("{whole.replace("#", "{index % 9 + 1}")}{paper.page_end}")
+  }
+
+  expect outcome(printed, leave_out: "taken for a banner") == outcome(simple)
+}
+
 const places = "PLACE   STATE   DAYS\n------  ------  ----\n"
 const lobby = "Lobby   Closed\n"
 const journal = "\n{titles}{rule}{dinner}"
@@ -365,16 +397,6 @@ data Totaled {
 // A heading has at most 24 lines, and so a run of pages without titles has that many page lines.
 type TotaledPages = List<Totaled> where it.size <= 8
 
-// On continuous paper, a ruled banner under a page number is read as a table, with or without page
-// lines.
-fn footer_above(heading: Heading, paper: Paper, footer: Footer) -> Footer {
-  if heading == :ruled and paper != :form_feeds and footer == :page_number {
-    :remark
-  } else {
-    footer
-  }
-}
-
 fn is_about_page_line(message: Str) -> Bool {
   ["page total", "total for page", "forward"].any(words => message.lower_ascii().contains(words))
 }
@@ -411,7 +433,7 @@ test "printing page lines changes no row, section or other verdict, and each wro
     // entry. Below a page line it mustn't, which src/page_turns.tests tries.
     var body = page.lines.map(line => line.text).join("")
     if is_below_brought and heading == :just_banner { body = "{body.trim_start_chars("\n")}" }
-    footer = footer_above(heading, paper, page.footer).text
+    footer = page.footer.text
     printed.add("{body}{texts[0]}{footer}{texts[1]}{turn}{texts[2]}")
     without.add("{body}{footer}{turn}")
     count += texts.count(text => text != "")
