@@ -14,7 +14,8 @@ README.md gives each limit. These are still to be decided:
 1. A character that's struck twice appears once.
 2. An underline never replaces a digit, or any other character.
 3. A repeated page heading never becomes a row or a part of one, even in the middle of an entry, and
-   never starts any sum again but the page's own, however it's underlined or ruled.
+   never starts any sum again but the page's own, however it's underlined or ruled, and whichever pages
+   have a number at the foot.
 4. Every subtotal that differs from its rows by even a cent is reported, whether or not it has a label,
    stars or a currency, and whatever I skip.
 5. No amount goes missing or is guessed at in silence: it's in a row, or it's checked as a total, or
@@ -54,7 +55,8 @@ README.md gives each limit. These are still to be decided:
 - Titles aren't new if they're the current table's, or those of the last table with an amount. One
   banner can have several ruled lines, within the 24 lines of a heading.
 - On continuous paper, a ruled line starts a page only if the last page began with it, or began with
-  another ruled line and had one of the same lines below it.
+  another ruled line and had one of the same lines below it. A page number above it doesn't count, as it
+  may be a footer, unless one like it has begun the capture or come first after a form feed.
 - A ruled banner that's known is left out on a page without titles too, unless the lines below it suit
   its columns better than the current table's.
 - On continuous paper, a page's last line is the one above the next banner or titles. A row there that

@@ -152,11 +152,14 @@ fn Lookahead.banner_size(self) -> Size {
 }
 
 // On continuous paper, a page begins as the last one did. If that was with a ruled line, its words
-// may have changed, and then the lines below it have to be the same.
+// may have changed, and then the lines below it have to be the same. A footer that came above it
+// needn't come again.
 fn Lookahead.is_near_top(self, between: [Below]) -> Bool {
   if @paging.is_at_top { return true }
-  start =
-    @paging.top.first_where(above => @knows(above) and not is_just_a_date(above)) else return false
+  is_below_number = @paging.is_below_number()
+  start = @paging.top.first_where(above => is_below_number and @ruled.has(above))
+    else @paging.top.first_where(above => @knows(above) and not is_just_a_date(above))
+    else return false
 
   repeats_below =
     between.any(below => @paging.top.any(above => banners.is_repeat(above, below.line)))

@@ -44,6 +44,7 @@ pub type Pages {
   row_like: Set<Text> = Set(),  // These are above the first titles, but could be rows.
   amount_pairs: Set<(Text, Text)> = Set(),  // Each line with an amount in a banner, and the next.
   dates: Dates = Dates(),
+  first_lines: Banners = Banners(),  // These have a page number, and are known to start a page.
 
   // Further down a page, the latest line is held, in case a rule comes to show that it's titles.
   // So is the start of a banner, while it could still be part of an entry.
@@ -150,13 +151,22 @@ pub fn Pages.add_banner(edit self, lines: [Line], on_part: fn(Part)) {
 }
 
 fn Pages.add_to_top(edit self, line: Line) {
+  if @top.is_empty() and @has_form_feed and has_page_number(line) { @first_lines.learn(line) }
   if @top.size == max_heading_lines { _ = @top.remove(0) }
   @top.push(line)
 }
 
+// On continuous paper, the lines at the top of a page may start with the last one's footer.
+pub fn Pages.is_below_number(self) -> Bool {
+  not @has_form_feed
+    and @top is [first, ..]
+    and has_page_number(first)
+    and not @first_lines.has(first)
+}
+
 // A heading has each of its lines once, and one page number, so a second is the next page's.
 pub fn Pages.repeats_top(self, line: Line) -> Bool {
-  @is_at_top and @top.any(above => {
+  @is_at_top and @top[Int(@is_below_number())..].any(above => {
     banners.is_repeat(above, line) or (has_page_number(above) and has_page_number(line))
   })
 }
