@@ -141,7 +141,10 @@ pub fn without_stars(text: [u8]) -> List<u8> {
   claim if is_standard(text) { result == text }
 
   if not text.has('*') or stretch_of(text, byte => byte.is_digit()).has('*') { return text }
-  text.filter(byte => byte != '*').trim()
+  rest = text.filter(byte => byte != '*')
+  proof stars_have_no_value(text)
+  proof trimming_keeps_value(rest)
+  rest.trim()
 }
 
 pub fn is_marked_figure(text: [u8]) -> Bool { is_figure(without_stars(text)) }

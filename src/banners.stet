@@ -91,7 +91,8 @@ pub fn has_money(line: Line) -> Bool {
 
   // An odd figure such as 4.00* counts if there are no words, since it may be an unlabeled
   // subtotal.
-  if is_wordless(line) and line.text.words().any(word => amounts.is_odd_amount(word)) {
+  if is_wordless(line)
+      and line.words.any(word => amounts.is_odd_amount(line.text[word.from..word.to])) {
     return true
   }
 

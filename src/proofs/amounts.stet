@@ -11,6 +11,11 @@ proof fn trimming_keeps_value(text: [u8]) {
   claim numeral(text.trim()) == numeral(text) and is_credit(text.trim()) == is_credit(text)
 }
 
+proof fn stars_have_no_value(text: [u8]) {
+  spec rest = text.filter(byte => byte != '*')
+  claim numeral(rest) == numeral(text) and is_credit(rest) == is_credit(text)
+}
+
 proof fn digits_only_add(text: [u8], end: Int) {
   require 0 <= end <= text.size
   claim value_of_digits(numeral(text[..end]), 10) <= value_of_digits(numeral(text), 10)
