@@ -70,7 +70,7 @@ pub fn Entries.add(edit self, part: Part, edit out: Output) {
     return
   }
 
-  if part is not :banner and @footer.take() is some(held) and part is :body(_, _) {
+  if part is not :banner | :short_rule(_) and @footer.take() is some(held) and part is :body(_, _) {
     @add_line(held.line, held.follows_gap, edit out)
   }
 
@@ -335,7 +335,7 @@ fn Entries.is_just_amounts(self, line: Line) -> Bool {
   if labels.is_just_amounts(line) { return true }
   if line.words.size > 1 or not amounts.is_odd_amount(line.text) { return false }
   column = @cells.find_where(cell => cell.end > 0) else panic("each word is in a cell")
-  @totals.has_amounts_in(column) or amounts.is_money(@row[column + 1])
+  @totals.has_money_in(column) or amounts.is_bare_amount(@row[column + 1])
 }
 
 // Something in the first column normally starts an entry. But below an entry that has words and its

@@ -230,6 +230,8 @@ test "only a page's last line is the footer, and only if it says no more" {
   expect rows_of([dinner, footer]) == ["|0412|LI|Dinner|45.00|"]
   expect rows_of([dinner, "{each("", "\x0c{heading}")}{footer}", wrapped, each("", footer)])
     == ["|0412|LI|Dinner continued on next page for two|45.00|"]
+  expect rows_of([dinner, footer, wrapped, BodyLine.rule.text])
+    == ["|0412|LI|Dinner continued on next page for two|45.00|"]
   expect rows_of([dinner, footer, footer]) == ["|0412|LI|Dinner continued on next page|45.00|"]
   expect rows_of([dinner, "{footer}s"]) == ["|0412|LI|Dinner continued on next pages|45.00|"]
 }

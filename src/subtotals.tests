@@ -125,6 +125,11 @@ test "a figure with other letters is a problem under the amounts, and a caption 
   expect catch_all("{above}\n{figure}\n{king_room}").rows.ends_with("{figure},2,King room,129.00\n")
 }
 
+test "descriptions that quote amounts don't make theirs a column of amounts" {
+  entries = "{counts.line("1", "Rate 12.00", "12.00")}\n".repeat(2)
+  expect not catch_all("{counts.heading()}{entries}\n      v2.10\n").needs_a_look
+}
+
 test "a date is no odd amount, in a heading or in an entry" {
   date = "      {each("7.1.27", "07.01.", "07.01.2027")}\n"
   expect not catch_all("{date}{counts.heading()}{king_room}\n{date}").needs_a_look

@@ -35,6 +35,8 @@ pub fn Totals.new(titles: [Text]) -> Totals {
 
 pub fn Totals.has_amounts_in(self, column: Size) -> Bool { @columns[column].has_amounts() }
 
+pub fn Totals.has_money_in(self, column: Size) -> Bool { @columns[column].has_money }
+
 // The rows that no total has covered so far.
 pub fn Totals.unchecked(self) -> Int { @coverage.unchecked }
 
