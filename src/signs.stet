@@ -15,6 +15,10 @@ fn read(line: Line, first: Size) -> Size? {
   while at < line.words.size and line.word(at).bytes.all(byte => marks.has(byte)) { at += 1 }
   if at == first or at == line.words.size { return none }
 
+  // A currency can come between too, if it's one space before the digits.
+  is_unit = amounts.is_wordless(line.word(at)) and not amounts.has_digit(line.word(at))
+  if is_unit and line.words.get(at + 1)?.starts_phrase == false { at += 1 }
+
   // Stars by themselves are no sign, and nor is a run of dashes.
   (sign, next) = (line.text_of(first, at), line.word(at))
   is_stars = line.word(first).trim_chars("*") == "" and line.words[first + 1].starts_phrase

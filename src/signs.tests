@@ -93,6 +93,12 @@ test "stars beside a total's figure don't part it from its sign" {
   expect catch_all("{above}{"Subtotal".pad_end(32)}{figure}\n").messages.starts_with("OK")
 }
 
+test "a sign isn't lost behind a currency, though the figure can't be read" {
+  above = "{each(Titles.all).text}{"0412  Room".pad_end(38)}2.00\n"
+  expect catch_all("{above}{"Subtotal".pad_end(30)}-   USD 2.00\n").messages
+    .contains("- USD 2.00 can't be read")
+}
+
 test "a mark stays put if it's under a title, follows text closely or is no sign" {
   (line, row) = each(
     ("0412  -                               2.00", "|0412|'-|2.00|"),
