@@ -105,8 +105,6 @@ fn Entries.catch_up(edit self, end: Place?, edit out: Output) {
   claim keeps_alarm(old out, out)
 
   while @split.next_figure(end) is some(Skipped { line, follows_gap, .. }) {
-    invariant keeps_alarm(old out, out)
-
     if @columns.is_empty() { continue }
     columns.cut(line, @columns, edit @cells)
     is_wrapped = @can_wrap and not follows_gap and @is_wrapped(line)
