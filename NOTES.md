@@ -1,8 +1,8 @@
 # Notes
 
 ## Open questions
-Rules 3 to 5 and 13 can fail where two kinds of line look the same. The owner has accepted that, and
-README.md gives each limit. These are still to be decided:
+Rules 3 to 5 can fail where two kinds of line look the same. The owner has accepted that, and
+README.md gives each limit, with those of rule 13. These are still to be decided:
 - Should a blank line count as ruling off a line of figures in the first column? It does for other
   unlabeled subtotals, so for now it does here. A row of just a room and an amount, below a blank line,
   is then checked as a subtotal, and differs.
