@@ -89,6 +89,10 @@ table Scrap  | text: Str {
   largest    | "9999999999999999.99"
   whole      | "12"
   dollar     | "$"
+  minus      | "-"
+  bracket    | "("
+  stars      | "**"
+  currency   | "USD"
   credit     | "CR"
   dot        | "."
   dots       | "..."
