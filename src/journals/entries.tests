@@ -1,0 +1,80 @@
+// Reads entries, their signs and their captions in sample journals, through the real command.
+import server/scenarios
+import ../main { expect_journal, expect_run, journal_sheet }
+
+test "a bold entry keeps its charge when its description wraps onto a number" with scenarios {
+  (first, second, subtotal) = (
+    "0518  LI          Transfer from folio",
+    "                  88213                            80.00",
+    "                                                  249.00",
+  )
+  page = """
+    0412  OKAFOR      King room                       129.00
+    {first}\r{first}
+    {second}\r{second}
+    0233  TANAKA      Dinner                           40.00
+    0233  TANAKA      Free upgrade
+    {subtotal}\r{subtotal}
+    """
+  expected = [
+    ",0412,OKAFOR,King room,129.00",
+    ",0518,LI,Transfer from folio 88213,80.00",
+    ",0233,TANAKA,Dinner,40.00",
+    ",0233,TANAKA,Free upgrade,",
+  ]
+  expect_journal([page], 0, expected, "249.00 is the sum of 4 rows")
+}
+
+const bare_titles = "ROOM  GUEST       DESCRIPTION                     AMOUNT"
+
+const refund_row = `"","0412","OKAFOR","Refund","-20.00"`
+
+test "a refund keeps a sign that's left of its underlined title" with scenarios {
+  input = """
+    RUNWAY INN      NIGHT AUDIT JOURNAL      07JAN27  PAGE 1
+
+    {bare_titles}\r____  _____       ___________                     ______
+    0412  OKAFOR      King room                   $   129.00
+    0412  OKAFOR      Refund                      -$   20.00
+                      Subtotal                    $   149.00
+
+    """
+  expected = [",0412,OKAFOR,King room,129.00", refund_row]
+  expect_run(input, 1, journal_sheet(expected), "40.00 too high")
+}
+
+test "a refund keeps its sign under an unbroken rule, and a dash after a word stays"
+    with scenarios {
+  input = """
+    RUNWAY INN      NIGHT AUDIT JOURNAL      07JAN27  PAGE 1
+
+    {bare_titles}
+    --------------------------------------------------------
+    0412  OKAFOR      King room, crew -               129.00
+                      two nights
+                      Subtotal                        129.00
+    0412  OKAFOR      Refund                      -    20.00
+                      Subtotal                    (   20.00)
+
+    """
+  expected = [`"","0412","OKAFOR","King room, crew - two nights","129.00"`, refund_row]
+  expect_run(input, 0, journal_sheet(expected), "2 totals agree")
+}
+
+test "a bold caption above a footer names the next page's rows" with scenarios {
+  subtotal = each("                  Subtotal                        129.00\n", "")
+  first = """
+    ROOMS\rROOMS
+    0412  OKAFOR      King room                       129.00
+    {subtotal}
+    RESTAURANT\rRESTAURANT
+
+                      Continued on next page
+    """
+  second = """
+    0233  TANAKA      Dinner                           40.00
+                      Subtotal                         40.00
+    """
+  expected = ["ROOMS,0412,OKAFOR,King room,129.00", "RESTAURANT,0233,TANAKA,Dinner,40.00"]
+  expect_journal([first, second], 0, expected, "40.00 is the sum of 1 row")
+}
