@@ -61,6 +61,40 @@ test "rows that can't be written exit with 3" with scenarios {
   })
 }
 
+test "a missing file is named, and gives no rows" with scenarios {
+  expect_run("", 2, "", "missing.prn", options: "missing.prn")
+}
+
+test "a report without column titles is a problem, and gives no rows" with scenarios {
+  input = "{journal_banner(1)}\n\nNo postings tonight\n\x0c"
+  expect_run(input, 1, "", "no column titles were found")
+}
+
+test "--bom starts a sheet that has plain amounts and no formula" with scenarios {
+  capture = """
+    {journal_heading(1)}0412  SMYTHE-     Late check-                  $1,045.50
+          JONES       out
+    0518  =1+1        NO_SHOW fee                      80.00
+    0412  OKAFOR      Refund                         20.00CR
+    0412  OKAFOR      Refund                           5.00-
+    0412  OKAFOR      Refund                          (0.50)
+                      Subtotal                      1,100.00
+
+    """
+  sheet = journal_sheet([
+    ",0412,SMYTHE-JONES,Late check-out,1045.50",
+    `"","0518","'=1+1","NO_SHOW fee","80.00"`,
+    `"","0412","OKAFOR","Refund","-20.00"`,
+    `"","0412","OKAFOR","Refund","-5.00"`,
+    `"","0412","OKAFOR","Refund","-0.50"`,
+  ])
+  scenarios.run(main, autostart: false, files: [("night.prn", capture)], () => {
+    result = run_command("night.prn --bom")
+    expect result.exit_code == 0 and result.stdout == "\u{feff}{sheet}"
+    expect result.stderr.contains("1,100.00 is the sum of 5 rows")
+  })
+}
+
 test "--skip needs some text" with scenarios {
   input = """
     {journal_heading(1)}0412  OKAFOR      King room                       129.00
@@ -154,9 +188,11 @@ pub const journal_titles = """
   ----  ----------  --------------------------  ----------
   """
 
-pub fn journal_heading(page: Int) -> Text {
-  "RUNWAY INN      NIGHT AUDIT JOURNAL      07JAN27  PAGE {page}\n\n{journal_titles}\n"
+fn journal_banner(page: Int) -> Text {
+  "RUNWAY INN      NIGHT AUDIT JOURNAL      07JAN27  PAGE {page}"
 }
+
+pub fn journal_heading(page: Int) -> Text { "{journal_banner(page)}\n\n{journal_titles}\n" }
 
 // Runs the command on the bodies of a journal's pages.
 pub fn expect_journal(pages: [Str], exit_code: Int, expected_rows: [Str], message: Str) {

@@ -1,6 +1,6 @@
 // Reads entries, their signs and their captions in sample journals, through the real command.
 import server/scenarios
-import ../main { expect_journal, expect_run, journal_sheet }
+import ../main { expect_journal, expect_run, journal_heading, journal_sheet }
 
 test "a bold entry keeps its charge when its description wraps onto a number" with scenarios {
   (first, second, subtotal) = (
@@ -77,4 +77,28 @@ test "a bold caption above a footer names the next page's rows" with scenarios {
     """
   expected = ["ROOMS,0412,OKAFOR,King room,129.00", "RESTAURANT,0233,TANAKA,Dinner,40.00"]
   expect_journal([first, second], 0, expected, "40.00 is the sum of 1 row")
+}
+
+test "entries are read through tabs, moves, changes of pitch and second strikes" with scenarios {
+  lines = [
+    "\x1b@\x1bD\x06\x12\x2e\0{journal_heading(1)}",
+    "0412\tOKAFOR\tKing room\t    129.00\r\x1b\\\x02\x000412\r\n",
+    "0518\tLI\t\x1bP\x0fDay room for the delayed flight LH401\x1bP\x0a\x1b$\x64\x0280.00\r\n",
+    "\t\tSubtotal\t    _\x082_\x080_\x089.\x08_0\x08_1\x08_\r\n\x0c",
+  ]
+  expected = [
+    ",0412,OKAFOR,King room,129.00",
+    ",0518,LI,Day room for the delayed flight LH401,80.00",
+  ]
+  expect_run(lines.join(""), 1, journal_sheet(expected), "209.01 is 0.01 too high")
+}
+
+test "a digit that's struck over another is a problem, and isn't guessed at" with scenarios {
+  page = """
+    0412  OKAFOR      King room                       12\x0879.00
+    0518  LI          Day room                         80.00
+                      Subtotal                        209.00
+    """
+  expected = [",0412,OKAFOR,King room,1?9.00", ",0518,LI,Day room,80.00"]
+  expect_journal([page], 1, expected, "different characters were struck in one place")
 }

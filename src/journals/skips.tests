@@ -112,3 +112,16 @@ test "a total whose figure is stars isn't skipped" with scenarios {
     """
   expect_run(input, 1, journal_sheet(two_rows), "can't be read", options: "--skip '***'")
 }
+
+test "a skipped remark that says total is no problem above the entry's own amount" with scenarios {
+  input = """
+    {journal_heading(1)}0412  OKAFOR      King room                       129.00
+    0518  LI          Day room for
+                      Totals exclude tax
+                      the late crew                    80.00
+                      Subtotal                        209.00
+
+    """
+  sheet = journal_sheet([two_rows[0], ",0518,LI,Day room for the late crew,80.00"])
+  expect_run(input, 0, sheet, "0 other problems", options: "--skip 'exclude tax'")
+}

@@ -128,3 +128,34 @@ test "an unlabeled subtotal is checked in the first column" with scenarios {
   sheet = "Section,AMOUNT,GUEST,DESCRIPTION\n,129.00,OKAFOR,King room\n,80.00,LI,Day room\n"
   expect_run(input, 1, sheet, "0.01 too high")
 }
+
+test "subtotals, totals, a total of totals and a grand total all agree" with scenarios {
+  page = """
+    0412  OKAFOR      King room                       129.00
+                      Subtotal                        129.00
+    0518  LI          Day room                         80.00
+                      Subtotal                         80.00
+    TOTAL EAST WING                                   209.00
+    0233  TANAKA      Dinner                           40.00
+    TOTAL WEST WING                                    40.00
+    TOTAL                                             249.00
+    GRAND TOTAL                                       249.00
+    """
+  expect_journal([page], 0, two_rows + [",0233,TANAKA,Dinner,40.00"], "3 rows, 6 totals agree")
+}
+
+test "a blank line sets off an unlabeled subtotal in the first column" with scenarios {
+  input = """
+    RUNWAY INN      NIGHT AUDIT JOURNAL      07JAN27  PAGE 1
+
+    QTY  DESCRIPTION      AMOUNT
+    ---  -----------  ----------
+      1  King room        129.00
+      2  Day room          80.00
+
+      3                   209.01
+
+    """
+  sheet = "Section,QTY,DESCRIPTION,AMOUNT\n,1,King room,129.00\n,2,Day room,80.00\n"
+  expect_run(input, 1, sheet, "209.01 is 0.01 too high")
+}
