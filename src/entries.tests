@@ -1,5 +1,4 @@
-import csv
-import ./printing { catch_all, outcome }
+import ./printing { catch_all, outcome, rows_of }
 
 const heading = """
   HARBOR HOTEL
@@ -8,49 +7,46 @@ const heading = """
 
   """
 
-fn rows_of(body: [Str]) -> List<Text> {
-  caught = catch_all(heading + body.map(line => "{line}\n").join(""))
-  csv.rows(caught.rows, ',')[1..].map(cells => cells.join("|"))
-}
+fn report(body: [Str]) -> Text { heading + body.map(line => "{line}\n").join("") }
 
 test "a wrapped entry is one row, even across a page heading" {
   page_break = each("", "\x0c{heading}", "\n\n{heading}\n")
-  expect rows_of([
+  expect rows_of(report([
     "0412  SMYTHE-   Late check-   1,045.00",
     "{page_break}      JONES     out, flight -",
     "                see 129.00",
     "0413  LI        Refund                   9.50CR",
-  ])
+  ]))
     == ["|0412|SMYTHE-JONES|Late check-out, flight - see 129.00|1045.00|", "|0413|LI|Refund||-9.50"]
 }
 
 test "the amount may be on an entry's last line" {
-  expect rows_of(["0412  LI        Dinner for", "                two             45.00"])
+  expect rows_of(report(["0412  LI        Dinner for", "                two             45.00"]))
     == ["|0412|LI|Dinner for two|45.00|"]
 }
 
 test "a second amount is a new row, even without a room" {
-  expect rows_of([
+  expect rows_of(report([
     "0412  LI        Dinner          45.00",
     "                Wine             9.00",
     "                Cash                    54.00",
-  ]) == ["|0412|LI|Dinner|45.00|", "|||Wine|9.00|", "|||Cash||54.00"]
+  ])) == ["|0412|LI|Dinner|45.00|", "|||Wine|9.00|", "|||Cash||54.00"]
 }
 
 test "a figure that wraps within a description stays there" {
-  expect rows_of(["0412  LI        Rate was        45.00", "                129.00"])
+  expect rows_of(report(["0412  LI        Rate was        45.00", "                129.00"]))
     == ["|0412|LI|Rate was 129.00|45.00|"]
 }
 
 test "an entry without an amount is a row" {
-  expect rows_of(["1204  LI        Upgrade", " 413  NG        Upgrade"])
+  expect rows_of(report(["1204  LI        Upgrade", " 413  NG        Upgrade"]))
     == ["|1204|LI|Upgrade||", "|413|NG|Upgrade||"]
 }
 
 test "the first column can wrap, if it's the widest or the line is indented" {
   expect catch_all("ITEM        PAID\n----------  ----\nLate        4.00\ncheckout\n").rows
     == "Section,ITEM,PAID\n,Late checkout,4.00\n"
-  expect rows_of(["EAST  LI        Room            45.00", " END            hire"])
+  expect rows_of(report(["EAST  LI        Room            45.00", " END            hire"]))
     == ["|EAST END|LI|Room hire|45.00|"]
 }
 
@@ -68,7 +64,7 @@ test "a table is kept if it has a row of any kind and isn't at the top, or if it
 }
 
 test "a cell can't run as a formula" {
-  expect rows_of(["0412  =1+1      Bar              1.00"])[0].contains("'=1+1")
+  expect rows_of(report(["0412  =1+1      Bar              1.00"]))[0].contains("'=1+1")
 }
 
 test "damage, and amounts outside any table, are reported" {
@@ -86,13 +82,14 @@ const wrapped = "                for two"
 
 test "a caption names the section of the rows below it" {
   name = each("ROOM SERVICE", "\n             ROOM SERVICE", "\x0c{heading}ROOM SERVICE")
-  expect rows_of(["BAR", dinner, name, "", dinner, "", "   ***  END OF REPORT  ***"])
+  expect rows_of(report(["BAR", dinner, name, "", dinner, "", "   ***  END OF REPORT  ***"]))
     == ["BAR|0412|LI|Dinner|45.00|", "ROOM SERVICE|0412|LI|Dinner|45.00|"]
 }
 
 test "a bold caption is kept across a page break, or centered after one" {
   name = each("BAR\rBAR\n\x0c{heading}", "\x0c{heading}                  BAR\x08\x08\x08BAR")
-  expect rows_of([dinner, name, dinner]) == ["|0412|LI|Dinner|45.00|", "BAR|0412|LI|Dinner|45.00|"]
+  expect rows_of(report([dinner, name, dinner]))
+    == ["|0412|LI|Dinner|45.00|", "BAR|0412|LI|Dinner|45.00|"]
 }
 
 test "a footer and a repeated caption don't break an entry" {
@@ -103,25 +100,26 @@ test "a footer and a repeated caption don't break an entry" {
     "\nPrinted 03:12 by NA      Confidential\n",
   )
   reminder = each("BAR", "BAR (continued)", "                (Cont'd)", "0412  LI  (cont.)")
-  expect rows_of(["BAR", dinner, "{footer}\x0c{heading}{reminder}", "", wrapped, dinner])
+  expect rows_of(report(["BAR", dinner, "{footer}\x0c{heading}{reminder}", "", wrapped, dinner]))
     == ["BAR|0412|LI|Dinner for two|45.00|", "BAR|0412|LI|Dinner|45.00|"]
 }
 
 test "a footer in bold type names no section" {
   footer = each("CONTINUED", "** END OF REPORT **")
-  expect rows_of([dinner, "{footer}\r{footer}\x0c{heading}{dinner}"])[1] == "|0412|LI|Dinner|45.00|"
-  expect rows_of([dinner, "SECRET\rSECRET\x0c{heading}{wrapped}", dinner])
+  expect rows_of(report([dinner, "{footer}\r{footer}\x0c{heading}{dinner}"]))[1]
+    == "|0412|LI|Dinner|45.00|"
+  expect rows_of(report([dinner, "SECRET\rSECRET\x0c{heading}{wrapped}", dinner]))
     == ["|0412|LI|Dinner for two|45.00|", "|0412|LI|Dinner|45.00|"]
 }
 
 test "a description at the top of a page may look like a repeated caption" {
   text = each("BAR", "stay continued")
-  expect rows_of(["BAR", dinner, "\x0c{heading}                {text}"])
+  expect rows_of(report(["BAR", dinner, "\x0c{heading}                {text}"]))
     == ["BAR|0412|LI|Dinner {text}|45.00|"]
 }
 
 test "an entry at the top of a page may end in the word continued" {
-  expect rows_of(["0412  LI        Stay continued"]) == ["|0412|LI|Stay continued||"]
+  expect rows_of(report(["0412  LI        Stay continued"])) == ["|0412|LI|Stay continued||"]
 }
 
 test "an amount in a caption is reported" {
@@ -227,13 +225,15 @@ test "a row that's taken for titles is named, if it has an amount" {
 
 test "only a page's last line is the footer, and only if it says no more" {
   footer = "                continued on next page"
-  expect rows_of([dinner, footer]) == ["|0412|LI|Dinner|45.00|"]
-  expect rows_of([dinner, "{each("", "\x0c{heading}")}{footer}", wrapped, each("", footer)])
+  expect rows_of(report([dinner, footer])) == ["|0412|LI|Dinner|45.00|"]
+  expect rows_of(report([dinner, "{each("", "\x0c{heading}")}{footer}", wrapped, each("", footer)]))
     == ["|0412|LI|Dinner continued on next page for two|45.00|"]
-  expect rows_of([dinner, footer, wrapped, BodyLine.rule.text])
+  expect rows_of(report([dinner, footer, wrapped, BodyLine.rule.text]))
     == ["|0412|LI|Dinner continued on next page for two|45.00|"]
-  expect rows_of([dinner, footer, footer]) == ["|0412|LI|Dinner continued on next page|45.00|"]
-  expect rows_of([dinner, "{footer}s"]) == ["|0412|LI|Dinner continued on next pages|45.00|"]
+  expect rows_of(report([dinner, footer, footer]))
+    == ["|0412|LI|Dinner continued on next page|45.00|"]
+  expect rows_of(report([dinner, "{footer}s"]))
+    == ["|0412|LI|Dinner continued on next pages|45.00|"]
 }
 
 test "the footer doesn't count toward the captions that can lie between two sets of titles" {
@@ -311,7 +311,8 @@ test "a banner changes no row, section or verdict, however it's underlined or ru
 }
 
 test "wrapped text that looks like a page number or the banner's date is kept" {
-  expect rows_of([dinner, "      JONES     page 2"]) == ["|0412|LI JONES|Dinner page 2|45.00|"]
+  expect rows_of(report([dinner, "      JONES     page 2"]))
+    == ["|0412|LI JONES|Dinner page 2|45.00|"]
   date = "                07/01/27\n"
   expect catch_all("{date}{heading}{dinner}\n                12/02/27\n{dinner}\n").rows.lines()[1]
     == ",0412,LI,Dinner 12/02/27,45.00,"

@@ -1,5 +1,5 @@
 // Tries page lines in whole reports.
-import ./printing { Lettering, catch_all }
+import ./printing { Lettering, catch_all, checks_of, rows_of, tags_of, wide_line }
 
 const titles = """
   ROOM  ITEM                        NTS      AMOUNT
@@ -8,26 +8,13 @@ const titles = """
   """
 const heading = "RUNWAY INN\n{titles}"
 
-fn line(text: Str, amount: Str) -> Text { "{text.pad_end(49 - amount.size)}{amount}\n" }
+fn line(text: Str, amount: Str) -> Text { wide_line(text, amount, width: 49) }
 
 fn room(amount: Str) -> Text { line("0412  Room", amount) }
 
 fn page_total(amount: Str) -> Text { line("PAGE TOTAL", amount) }
 
-fn rows_of(body: [Str]) -> List<Text> {
-  catch_all(heading + body.join("")).rows.lines()[1..].map(row => "{row}")
-}
-
-// The messages without their places, or the summary.
-fn checks_of(body: [Str]) -> List<Text> {
-  lines = catch_all(heading + body.join("")).messages.lines()
-  lines[..lines.size - 1].map(message => {
-    (start, rest) = message.cut(':')
-    if rest is some(text) { "{start.cut(' ').0}{text}" } else { "{message}" }
-  })
-}
-
-fn tags_of(body: [Str]) -> Text { checks_of(body).map(check => check.cut(' ').0).join(" ") }
+fn report(body: [Str]) -> Text { heading + body.join("") }
 
 // What can lie between two pages.
 table Turn    | text: Text {
@@ -39,7 +26,7 @@ table Turn    | text: Text {
 }
 
 test "a page total covers the rows since the top of its page, or since the last page total" {
-  expect checks_of([
+  expect checks_of(report([
     room("1.00"),
     each(Turn.all).text,
     room("2.00"),
@@ -50,7 +37,7 @@ test "a page total covers the rows since the top of its page, or since the last 
     room("8.00"),
     page_total("8.01"),
     line("Subtotal", "12.00"),
-  ])
+  ]))
     == [
       "OK GRAND TOTAL, AMOUNT: 3.00 is the sum of 2 rows",
       "OK PAGE TOTAL, AMOUNT: 6.00 is the sum of 2 rows",
@@ -61,14 +48,14 @@ test "a page total covers the rows since the top of its page, or since the last 
 
 test "a page that has no rows adds up to nothing" {
   turn = each(Turn.new_sheet, :form_feed, :continuous).text
-  expect checks_of([room("1.00"), turn, page_total("0.00")])[0]
+  expect checks_of(report([room("1.00"), turn, page_total("0.00")]))[0]
     == "OK PAGE TOTAL, AMOUNT: 0.00 is the sum of 0 rows"
 }
 
 test "titles between two sections don't start a page, and nor does a page number in a footer" {
   between = each("\nBAR\n{titles}", "{line("Subtotal", "1.00")}\n{titles}BAR\n")
   footer = each("", "\n      Page 1\n")
-  expect checks_of([room("1.00"), between, room("2.00"), footer, page_total("3.00")]).last()
+  expect checks_of(report([room("1.00"), between, room("2.00"), footer, page_total("3.00")])).last()
     == "OK PAGE TOTAL, AMOUNT: 3.00 is the sum of 2 rows"
 }
 
@@ -84,19 +71,20 @@ test "each figure of a split entry counts on the page where it's printed" {
     "PAGE TOTAL                          0        0.00\n",
     "Subtotal                            2        4.00\n",
   ]
-  expect rows_of(body) == [",0412,Room for the late crew,2,4.00"]
-  expect tags_of(body) == "OK OK OK OK OK OK OK OK"
-  expect checks_of(body)[3].ends_with("1 row") and checks_of(body)[5].ends_with("0 rows")
+  expect rows_of(report(body)) == ["|0412|Room for the late crew|2|4.00"]
+  expect tags_of(report(body)) == "OK OK OK OK OK OK OK OK"
+  expect checks_of(report(body))[3].ends_with("1 row")
+    and checks_of(report(body))[5].ends_with("0 rows")
 }
 
 test "a cell that can't be read spoils only its own page's total" {
-  expect tags_of([
+  expect tags_of(report([
     room("N/C"),
     page_total("0.00"),
     Turn.new_sheet.text,
     "      rate\n",
     page_total("0.00"),
-  ]) == "PROBLEM OK"
+  ])) == "PROBLEM OK"
 }
 
 test "a page total's figures get the messages that a total's do" {
@@ -104,16 +92,16 @@ test "a page total's figures get the messages that a total's do" {
   (lettering, filler) = (each(Lettering.all), each(u8(' '), '.', '-'))
   (page_line, subtotal) = (lettering.spell("Page total"), lettering.spell("Subtotal"))
   body = [room("1.00"), line(page_line.pad_end(49 - figure.size, filler), figure)]
-  expect rows_of(body) == [",0412,Room,,1.00"]
-  expect tags_of(body)
-    == tags_of([room("1.00"), line(subtotal.pad_end(49 - figure.size, filler), figure)])
+  expect rows_of(report(body)) == ["|0412|Room||1.00"]
+  expect tags_of(report(body))
+    == tags_of(report([room("1.00"), line(subtotal.pad_end(49 - figure.size, filler), figure)]))
 }
 
 test "a page total may leave out a column, and have dots before a whole number" {
-  expect checks_of([
+  expect checks_of(report([
     "0412  Room                          2        4.00\n",
     "Total for page 1....................3\n",
-  ])
+  ]))
     == [
       "DIFFERS Total for page 1, NTS: 3 is 1.00 too high, as the sum of 1 row is 2.00",
       "NOTE Total for page 1, AMOUNT: nothing is printed, and the sum of 1 row is 4.00",
@@ -135,7 +123,7 @@ test "the rows that no total covers are counted, however pages and sections over
     ("{open}{page_total("0.00")}{turn}{late}{page_total("1.00")}", 0),
     ("{open}{turn}{late}{page_total("1.00")}", 0),
   )
-  notes = checks_of([body]).filter(check => check.contains("no total covers"))
+  notes = checks_of(report([body])).filter(check => check.contains("no total covers"))
   expect notes.map(note => note.words().get(4)?.to_int() else 0) == List.filled(count, count)
 }
 
@@ -160,19 +148,20 @@ test "an amount that's carried covers the table, or its section if it or the opt
     line("Subtotal", "12.00"),
     line("TOTAL", "14.00"),
   ]
-  expect catch_all(heading + body.join(""), carries_subtotals).messages.lines().last()
+  expect catch_all(report(body), carries_subtotals).messages.lines().last()
     == "4 rows, 6 totals agree, 0 differ, 0 other problems"
 }
 
 test "each is compared with the rows, and not with the other" {
   (first, second, tags) = each(("1.01", "1.01", "DIFFERS DIFFERS"), ("0.99", "1.00", "DIFFERS OK"))
-  expect tags_of([room("1.00"), carried(first), Turn.new_sheet.text, brought(second)]) == tags
+  expect tags_of(report([room("1.00"), carried(first), Turn.new_sheet.text, brought(second)]))
+    == tags
 }
 
 test "several amounts may be carried at once, and past a page that has no rows" {
   foot = "{line("Subtotal carried forward", "1.00")}{carried("1.00")}"
   top = "{each(Turn.all).text}{line("Subtotal brought forward", "1.00")}{brought("1.00")}"
-  expect tags_of([room("1.00"), foot, top, foot, top]) == "OK OK OK OK OK OK OK OK"
+  expect tags_of(report([room("1.00"), foot, top, foot, top])) == "OK OK OK OK OK OK OK OK"
 }
 
 const other_titles = titles.replace("ITEM", "KIND")
@@ -188,7 +177,7 @@ test "any other amount that's brought forward is a row" {
     "{one}{carried("1.00")}{turn}{one}",
     "{one}{carried("1.00")}\x0c{other_titles}",
   )
-  expect rows_of([above, brought("1.00")]).last() == ",,Brought forward,,1.00"
+  expect rows_of(report([above, brought("1.00")])).last() == "||Brought forward||1.00"
 }
 
 test "a table that ends with an amount carried forward is a problem, unless that's a balance" {
@@ -204,7 +193,7 @@ test "a table that ends with an amount carried forward is a problem, unless that
     (room("1.00"), true),
     (line("TOTAL", "1.00"), true),
   )
-  checks = checks_of([room("1.00"), line("{label} forward", "1.00"), below])
+  checks = checks_of(report([room("1.00"), line("{label} forward", "1.00"), below]))
   problem = "PROBLEM the rest of the report is missing after this: {label} forward 1.00"
   expect checks.filter(check => not check.starts_with("OK") and not check.starts_with("NOTE"))
     == List.filled(Int(not is_answered and label != "Balance carried"), problem)
@@ -212,8 +201,9 @@ test "a table that ends with an amount carried forward is a problem, unless that
 
 test "a description may wrap onto a label, unless an amount is beside it" {
   text = each("carried forward", "carried forward 2026", "page total", "total for page 2")
-  expect rows_of([room("1.00"), "      {text}\n"]) == [",0412,Room {text},,1.00"]
-  expect tags_of(["0412  Deposit\n", line("      carried forward", "1.00")]) == "DIFFERS PROBLEM"
+  expect rows_of(report([room("1.00"), "      {text}\n"])) == ["|0412|Room {text}||1.00"]
+  expect tags_of(report(["0412  Deposit\n", line("      carried forward", "1.00")]))
+    == "DIFFERS PROBLEM"
 }
 
 const rule = "                                       ----------\n"
@@ -225,19 +215,19 @@ test "an entry wraps past page lines and the gaps around them, in any order with
   foot = each([total, carry, next], [carry, next, total], [next, carry, total]).join("")
   top = each([brought("1.00"), gap, previous], [previous, brought("1.00"), gap]).join("")
   body = ["BAR\n", room("1.00"), foot, turn, top, "      rate\n", line("Subtotal", "1.00")]
-  expect rows_of(body) == ["BAR,0412,Room rate,,1.00"]
-  expect tags_of(body) == "OK OK OK OK"
+  expect rows_of(report(body)) == ["BAR|0412|Room rate||1.00"]
+  expect tags_of(report(body)) == "OK OK OK OK"
 }
 
 test "a gap around a page line ends nothing partway down a page either" {
   (above, below) = (each("", "\n", rule), each("", "\n", rule))
   (rest, rows) = each(
-    (line("      rate", "1.00"), ",0412,Room rate,,1.00"),
-    (line("", "1.00"), ",0412,Room,,1.00"),
-    (line("0413  Total spa day", "1.00"), ",0412,Room,, ,0413,Total spa day,,1.00"),
+    (line("      rate", "1.00"), "|0412|Room rate||1.00"),
+    (line("", "1.00"), "|0412|Room||1.00"),
+    (line("0413  Total spa day", "1.00"), "|0412|Room|| |0413|Total spa day||1.00"),
   )
   body = ["0412  Room\n", above, page_total("0.00"), below, rest, line("Subtotal", "1.00")]
-  expect rows_of(body).join(" ") == rows and tags_of(body) == "OK OK"
+  expect rows_of(report(body)).join(" ") == rows and tags_of(report(body)) == "OK OK"
 }
 
 test "such a gap still sets off a footer, a centered caption or an unlabeled subtotal" {
@@ -248,9 +238,9 @@ test "such a gap still sets off a footer, a centered caption or an unlabeled sub
     "      Continued overleaf\n",
     "            Confidential\n",
   )
-  expect rows_of([top, footer]) == [",0412,Room,,1.00"]
-  expect rows_of([top, "            BAR\n", room("2.00")])[1] == "BAR,0412,Room,,2.00"
-  expect tags_of([top, line("", "1.01")]) == "OK DIFFERS"
+  expect rows_of(report([top, footer])) == ["|0412|Room||1.00"]
+  expect rows_of(report([top, "            BAR\n", room("2.00")]))[1] == "BAR|0412|Room||2.00"
+  expect tags_of(report([top, line("", "1.01")])) == "OK DIFFERS"
 }
 
 test "a page line shows that the rows above it aren't part of the next page's heading" {
@@ -265,7 +255,7 @@ test "a page line shows that the rows above it aren't part of the next page's he
     turn,
     line("Subtotal", "3.00"),
   ]
-  expect rows_of(body).size == 2 and tags_of(body) == "OK OK OK"
+  expect rows_of(report(body)).size == 2 and tags_of(report(body)) == "OK OK OK"
 }
 
 test "a line that's above the titles isn't a page line" {
@@ -278,8 +268,8 @@ test "a line that's above the titles isn't a page line" {
     titles,
     room("2.00"),
   ]
-  expect rows_of(body).size == 2
-  expect checks_of(body)[1].starts_with("PROBLEM an amount is in no row")
+  expect rows_of(report(body)).size == 2
+  expect checks_of(report(body))[1].starts_with("PROBLEM an amount is in no row")
 }
 
 test "a capture that starts late doesn't take a page total without cents for a banner's line" {
@@ -289,5 +279,6 @@ test "a capture that starts late doesn't take a page total without cents for a b
 }
 
 test "any number of page lines is checked on a page without titles" {
-  expect tags_of([room("1.00"), "\x0c", page_total("0.00").repeat(60), heading]).count("OK") == 60
+  expect tags_of(report([room("1.00"), "\x0c", page_total("0.00").repeat(60), heading])).count("OK")
+    == 60
 }

@@ -1,8 +1,17 @@
 // Helpers that the tests of several modules share.
+import csv
 import ./catcher { Catcher }
 import ./line { Line }
 import ./output { Output }
 import ./printer { Printer }
+
+// The printer takes Latin-1.
+pub fn latin_1(text: Str) -> List<u8> { text.char_list().map(char => u8(Int(char))) }
+
+// A line that ends in a figure, if it has one, after `width` characters.
+pub fn wide_line(text: Str, figure: Str, width: Size = 56) -> Text {
+  "{text.pad_end(width - figure.size)}{figure}\n"
+}
 
 pub fn print_lines(stream: [u8]) -> List<Line> {
   var printer = Printer(), lines = List<Line>()
@@ -21,6 +30,23 @@ pub fn catch_all(stream: [u8], carries_subtotals: Bool = false, skipped: [Text] 
   catcher.finish(edit out)
   Caught { rows: out.take_rows(), messages: out.take_messages(), needs_a_look: out.needs_a_look }
 }
+
+// The rows below the first header, with a | between their cells.
+pub fn rows_of(stream: [u8]) -> List<Text> {
+  csv.rows(catch_all(stream).rows, ',')[1..].map(cells => cells.join("|"))
+}
+
+// The messages without their places, or the summary.
+pub fn checks_of(stream: [u8]) -> List<Text> {
+  lines = catch_all(stream).messages.lines()
+  lines[..lines.size - 1].map(message => {
+    (start, rest) = message.cut(':')
+    if rest is some(text) { "{start.cut(' ').0}{text}" } else { "{message}" }
+  })
+}
+
+// The first word of each of those, as in "OK DIFFERS".
+pub fn tags_of(stream: [u8]) -> Text { checks_of(stream).map(check => check.cut(' ').0).join(" ") }
 
 // What the auditor acts on: the rows, and each message's tag and verdict, without its place.
 pub fn outcome(stream: [u8], leave_out: Str = "", skipped: [Text] = []) -> (Text, List<Text>) {

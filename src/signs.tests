@@ -1,6 +1,5 @@
 // Prints amounts whose signs stand apart from their digits, under every kind of titles.
-import csv
-import ./printing { catch_all }
+import ./printing { catch_all, rows_of }
 
 const titles = "ROOM  ITEM                           DEBIT          CREDIT"
 const wide_runs = "----  --------------------  --------------  --------------"
@@ -48,8 +47,6 @@ fn line_of(text: Str, debit: Amount, credit: Amount) -> Text {
   "{text.pad_end(26)}{debit.field()}{credit.field()}\n"
 }
 
-fn rows_of(sheet: Str) -> List<Text> { csv.rows(sheet, ',')[1..].map(cells => cells.join("|")) }
-
 table TotalLine | label: Str {
   subtotal      | "      Subtotal"
   grand_total   | "GRAND TOTAL"
@@ -68,11 +65,13 @@ test "an amount keeps its sign in a row and in a total, however the titles are m
   printed =
     (Amount { ..debit, sign: signs.0, gap }, Amount { ..credit, sign: signs.1, gap: gap / 8 })
   row = line_of("0412  Refund -", debit, credit)
-  caught = catch_all("{style.text}{row}{line_of(total.label, printed.0, printed.1)}")
-  expect rows_of(caught.rows)
-    == ["|0412|Refund -|{decimal(debit.value())}|{decimal(credit.value())}"]
+  report = "{style.text}{row}{line_of(total.label, printed.0, printed.1)}"
+  expect rows_of(report) == ["|0412|Refund -|{decimal(debit.value())}|{decimal(credit.value())}"]
 
-  tags = caught.messages.lines().filter(text => text.contains(": ")).map(text => text.cut(' ').0)
+  tags = catch_all(report).messages
+    .lines()
+    .filter(text => text.contains(": "))
+    .map(text => text.cut(' ').0)
   expect tags == [
     if printed.0.value() == debit.value() { "OK" } else { "DIFFERS" },
     if printed.1.value() == credit.value() { "OK" } else { "DIFFERS" },
@@ -83,8 +82,8 @@ test "so it does after dots, or beside a label in its own column" {
   sign = each(Sign.minus_dollar, :dollar_minus, :bracket, :bracket_dollar)
   figure = "{sign.before}   2.00{sign.after}"
   row = "{"0412  Refund".pad_end(42 - figure.size, '.')}{figure}\n"
-  caught = catch_all("{each(Titles.all).text}{row}{"Total  {figure}".pad_start(44)}\n")
-  expect rows_of(caught.rows) == ["|0412|Refund|-2.00|"] and caught.messages.starts_with("OK")
+  report = "{each(Titles.all).text}{row}{"Total  {figure}".pad_start(44)}\n"
+  expect rows_of(report) == ["|0412|Refund|-2.00|"] and catch_all(report).messages.starts_with("OK")
 }
 
 test "stars beside a total's figure don't part it from its sign" {
@@ -110,10 +109,10 @@ test "a mark stays put if it's under a title, follows text closely or is no sign
     ("0412  Refund                             -     $      2.00", "|0412|Refund|'-|2.00"),
     ("0412  Refund                          2.00 -          2.00", "|0412|Refund|-2.00|2.00"),
   )
-  expect rows_of(catch_all("{each(Titles.all).text}{line}\n").rows) == [row]
+  expect rows_of("{each(Titles.all).text}{line}\n") == [row]
 }
 
 test "a dash under its own column's run of dashes is text" {
-  expect rows_of(catch_all("{Titles.dashes.text}0412  Refund  -{"2.00".pad_start(27)}\n").rows)
+  expect rows_of("{Titles.dashes.text}0412  Refund  -{"2.00".pad_start(27)}\n")
     == ["|0412|Refund -|2.00|"]
 }

@@ -1,10 +1,8 @@
-import ./printing { Lettering, catch_all, outcome, print_line }
+import ./printing { Lettering, catch_all, latin_1, outcome, print_line, wide_line }
 
-// The printer takes Latin-1.
 fn is_skipped(printed: Str, text: Str) -> Bool {
   var skipping = Skips([text]), out = Output()
-  stream = "{printed}\n".char_list().map(char => u8(Int(char)))
-  skipping.filter(print_line(stream), edit out) is none
+  skipping.filter(print_line(latin_1("{printed}\n")), edit out) is none
 }
 
 test is_skipped {
@@ -195,23 +193,22 @@ test "a skipped line doesn't part titles from their rule, or a banner's date fro
     == "Section,ROOM,ITEM,AMOUNT\n,0412,Room for two,4.00\n"
 }
 
-fn wide_line(text: Str, figure: Str = "") -> Text {
-  "      {text.pad_end(34 - figure.size)}{figure}\n"
-}
+// A line with no room, under the wide heading.
+fn item_line(text: Str, figure: Str = "") -> Text { wide_line("      {text}", figure, width: 40) }
 
 // Each is a subtotal of the wide room, and none is right. A | stands for whatever comes between two
 // of its lines.
 table WrongTotal | text: Text {
-  label_first    | "{wide_line("Subtotal for cashier")}|{wide_line("ANN", "4.01")}"
-  long_label     | "{wide_line("TOTAL late posting")}|{wide_line("", "4.01")}"
-  spaced_label   | "{wide_line("S U B T O T A L  for")}|{wide_line("ANN", "4.01")}"
-  starred_figure | "{wide_line("Sub-total with")}|{wide_line("late postings", "4.01*")}"
-  signed_figure  | "{wide_line("Grand totals with")}|{wide_line("late postings", "(  4.00)")}"
-  dotted_figure  | "{wide_line("Subtotal for")}|{wide_line("ANN{".".repeat(27)}4.01")}"
-  stars          | "|{wide_line("Subtotal", "*******")}"
-  dotted_stars   | "|{wide_line("Subtotal for ANN{".".repeat(11)}*******")}"
+  label_first    | "{item_line("Subtotal for cashier")}|{item_line("ANN", "4.01")}"
+  long_label     | "{item_line("TOTAL late posting")}|{item_line("", "4.01")}"
+  spaced_label   | "{item_line("S U B T O T A L  for")}|{item_line("ANN", "4.01")}"
+  starred_figure | "{item_line("Sub-total with")}|{item_line("late postings", "4.01*")}"
+  signed_figure  | "{item_line("Grand totals with")}|{item_line("late postings", "(  4.00)")}"
+  dotted_figure  | "{item_line("Subtotal for")}|{item_line("ANN{".".repeat(27)}4.01")}"
+  stars          | "|{item_line("Subtotal", "*******")}"
+  dotted_stars   | "|{item_line("Subtotal for ANN{".".repeat(11)}*******")}"
   few_stars      | "|{"SUBTOTAL".pad_end(37)}***\n"
-  ruled_off      | "{wide_line("", "=======")}|{wide_line("", "4.01")}"
+  ruled_off      | "{item_line("", "=======")}|{item_line("", "4.01")}"
 }
 
 test "a wrong total fails, whichever of its words are skipped" {
@@ -228,9 +225,9 @@ test "a wrong total fails, whichever of its words are skipped" {
 }
 
 test "skipping part of a wrapped total gives one problem, and the rows are as if it weren't printed" {
-  label = wide_line("Subtotal for cashier")
+  label = item_line("Subtotal for cashier")
   (text, skipped) = each(("", "cashier"), ("ANN", "cashier"), ("ANN", "ann"))
-  figure = wide_line(text, "4.00")
+  figure = item_line(text, "4.00")
   rest = if skipped == "ann" { label } else { figure }
   caught = catch_all("{wide_heading}{wide_room}{label}{figure}", skipped: [skipped])
   expect caught.rows == catch_all("{wide_heading}{wide_room}{rest}").rows
@@ -239,13 +236,13 @@ test "skipping part of a wrapped total gives one problem, and the rows are as if
 }
 
 test "a skipped remark that says total is no problem, unless the next line starts such a row" {
-  remark = wide_line("Totals exclude tax")
-  wine = wide_line("Wine", "4.00")
+  remark = item_line("Totals exclude tax")
+  wine = item_line("Wine", "4.00")
   (above, below) = each(
     (wide_room, wide_room),
-    (wide_room, wide_line("Subtotal", "4.00")),
-    (wide_room, "{wide_line("", "----")}{wide_line("", "4.00")}"),
-    (wide_room, "{wide_line("for two")}{wine}"),
+    (wide_room, item_line("Subtotal", "4.00")),
+    (wide_room, "{item_line("", "----")}{item_line("", "4.00")}"),
+    (wide_room, "{item_line("for two")}{wine}"),
     (wide_room, "BAR\n{wine}"),
     (wide_room, "\n{Piece.other_titles.text}      Visa          4.00\n"),
     ("0413  Upgrade\n", wine),
@@ -258,11 +255,11 @@ test "a skipped remark that says total is no problem, unless the next line start
 
 test "nor is a skipped amount, unless it would start such a row below a label" {
   above = each(
-    "{wide_line("in total")}0413  Late bar{"9.00".pad_start(26)}\n",
-    "{wide_line("in total")}{wide_line("** late fee 9.00 **")}",
-    "{wide_line("in total")}{wide_room}{wide_line("Late bar", "9.00")}",
-    "{wide_line("****  Late totals  ****")}",
-    "{wide_line("Late totals exclude tax  **")}",
+    "{item_line("in total")}0413  Late bar{"9.00".pad_start(26)}\n",
+    "{item_line("in total")}{item_line("** late fee 9.00 **")}",
+    "{item_line("in total")}{wide_room}{item_line("Late bar", "9.00")}",
+    "{item_line("****  Late totals  ****")}",
+    "{item_line("Late totals exclude tax  **")}",
   )
   caught = catch_all("{wide_heading}{wide_room}{above}", skipped: ["late"])
   expect not caught.needs_a_look and not caught.rows.lower_ascii().contains("late")

@@ -1,6 +1,6 @@
 // Prints a subtotal in every form, under every order of columns. Its verdict has to depend only on
 // its figure, and the rows have to be the same as they are without it.
-import ./printing { catch_all, outcome }
+import ./printing { catch_all, latin_1, outcome }
 
 table Layout   | has_count: Bool {
   amount_last  | false
@@ -62,8 +62,6 @@ fn Style.print(self, layout: Layout, line: Str) -> Text {
     :ruled_on_new_page => "\x0c{layout.heading()}{rule}\n{line}\n"
   }
 }
-
-fn latin_1(text: Str) -> List<u8> { text.char_list().map(char => u8(Int(char))) }
 
 test "a subtotal's verdict depends only on its figure, and it changes no row or section" {
   (layout, form, label) = (each(Layout.all), each(Form.all), each(Label.all))

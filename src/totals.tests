@@ -1,5 +1,5 @@
 import csv
-import ./printing { Lettering, catch_all, outcome }
+import ./printing { Lettering, catch_all, checks_of, latin_1, outcome, tags_of, wide_line }
 
 const heading = """
   ROOM  ITEM            NTS    DEBIT    CREDIT
@@ -10,20 +10,10 @@ const heading = """
 const room = "0412  Room              2   200.10"
 const cash = "0412  Cash                            50.00CR"
 
-// The messages without their places, or the summary.
-fn checks_of(body: [Str]) -> List<Text> {
-  lines = catch_all(heading + body.map(line => "{line}\n").join("")).messages.lines().map(line => {
-    (start, rest) = line.cut(':')
-    if rest is some(message) { "{start.cut(' ').0}{message}" } else { "{line}" }
-  })
-
-  copy lines[..lines.size - 1]
-}
-
-fn tags_of(body: [Str]) -> Text { checks_of(body).map(check => check.cut(' ').0).join(" ") }
+fn report(body: [Str]) -> Text { heading + body.map(line => "{line}\n").join("") }
 
 test "each figure of a subtotal is checked" {
-  expect checks_of([room, room, cash, "      Subtotal          4   400.19    (49.99)"]) == [
+  expect checks_of(report([room, room, cash, "      Subtotal          4   400.19    (49.99)"])) == [
     "OK Subtotal, NTS: 4 is the sum of 3 rows",
     "DIFFERS Subtotal, DEBIT: 400.19 is 0.01 too low, as the sum of 3 rows is 400.20",
     "DIFFERS Subtotal, CREDIT: (49.99) is 0.01 too high, as the sum of 3 rows is -50.00",
@@ -31,7 +21,7 @@ test "each figure of a subtotal is checked" {
 }
 
 test "each level of total covers its own rows" {
-  expect checks_of([
+  expect checks_of(report([
     room,
     "SUBTOTAL                    200.10",
     room,
@@ -46,68 +36,76 @@ test "each level of total covers its own rows" {
     "GRAND TOTAL                 800.40",
     room,
     "GRAND TOTAL                 200.10",
-  ]).map(check => check.cut(' ').0) == List.filled(8, "OK")
+  ])).map(check => check.cut(' ').0) == List.filled(8, "OK")
 }
 
 test "a subtotal covers only its own section, and other rows are pointed out" {
-  expect checks_of([room, "BAR", room, "SUBTOTAL                    200.10"]) == [
+  expect checks_of(report([room, "BAR", room, "SUBTOTAL                    200.10"])) == [
     "OK SUBTOTAL, DEBIT: 200.10 is the sum of 1 row",
     "NOTE    no total covers 1 row under ROOM, ITEM, NTS, DEBIT, CREDIT",
   ]
 }
 
 test "a wrong subtotal doesn't spoil the total after it" {
-  expect tags_of([room, "SUBTOTAL                    200.11", "TOTAL                       200.10"])
-    == "DIFFERS OK"
+  expect tags_of(report([
+    room,
+    "SUBTOTAL                    200.11",
+    "TOTAL                       200.10",
+  ])) == "DIFFERS OK"
 }
 
 test "a subtotal is checked wherever the page breaks" {
   top = each("\x0c", "\x0c{heading}", heading)
-  expect tags_of([room, "{top}{room}", "{top}SUBTOTAL                    400.21"]) == "DIFFERS"
+  expect tags_of(report([room, "{top}{room}", "{top}SUBTOTAL                    400.21"]))
+    == "DIFFERS"
 }
 
 test "a subtotal after an entry without an amount isn't taken for that entry's" {
-  expect tags_of([room, "0413  Upgrade", "      Total rooms           200.11"]) == "DIFFERS"
+  expect tags_of(report([room, "0413  Upgrade", "      Total rooms           200.11"])) == "DIFFERS"
 }
 
 test "an amount by itself is a subtotal, if it's set apart" {
   amount = "                            200.11"
   subtotal = each("                           -------\n{amount}", "{amount}\r{amount}")
-  expect checks_of([room, subtotal])
+  expect checks_of(report([room, subtotal]))
     == ["DIFFERS (no label), DEBIT: 200.11 is 0.01 too high, as the sum of 1 row is 200.10"]
-  expect tags_of([room, amount, "SUBTOTAL                    400.21"]) == "OK"
+  expect tags_of(report([room, amount, "SUBTOTAL                    400.21"])) == "OK"
 }
 
 test "a label may come close to its figure" {
   label = each("SUBTOTAL OF EVERYTHING HERE 200.11", "                      TOTAL 200.11")
-  expect tags_of([room, label]) == "DIFFERS"
+  expect tags_of(report([room, label])) == "DIFFERS"
 }
 
 test "a figure is checked under a column that every row left blank" {
-  expect checks_of([cash, "                      TOTAL 200.10    50.00CR"])[0]
+  expect checks_of(report([cash, "                      TOTAL 200.10    50.00CR"]))[0]
     == "DIFFERS TOTAL, DEBIT: 200.10 is 200.10 too high, as the sum of 1 row is 0.00"
-  expect checks_of([cash, "      Subtotal          1             50.00CR"])[0]
+  expect checks_of(report([cash, "      Subtotal          1             50.00CR"]))[0]
     == "DIFFERS Subtotal, NTS: 1 is 1.00 too high, as the sum of 1 row is 0.00"
 }
 
 test "an amount that's part of a label is pointed out" {
-  expect checks_of([room, "      Subtotal 9.00         200.10"]) == [
+  expect checks_of(report([room, "      Subtotal 9.00         200.10"])) == [
     "OK Subtotal 9.00, DEBIT: 200.10 is the sum of 1 row",
     "NOTE an amount in a total's label isn't checked: Subtotal 9.00",
   ]
 }
 
 test "a total that can't be checked is a problem" {
-  expect checks_of([room, "SUBTOTAL                   {each("*******", " 2O0.10", " 200,10")}"])[0]
-    .ends_with("can't be read")
-  expect checks_of(["0412  Room                   N/C", "SUBTOTAL                      0.00"])
-    == ["PROBLEM SUBTOTAL, DEBIT: 0.00 can't be checked, as a row can't be read"]
-  expect checks_of([room, each("SUBTOTAL", "      Total 200.10", "TOTAL ROOMS")])[0]
+  expect checks_of(report([
+    room,
+    "SUBTOTAL                   {each("*******", " 2O0.10", " 200,10")}",
+  ]))[0].ends_with("can't be read")
+  expect checks_of(report([
+    "0412  Room                   N/C",
+    "SUBTOTAL                      0.00",
+  ])) == ["PROBLEM SUBTOTAL, DEBIT: 0.00 can't be checked, as a row can't be read"]
+  expect checks_of(report([room, each("SUBTOTAL", "      Total 200.10", "TOTAL ROOMS")]))[0]
     .starts_with("PROBLEM a total has no figure")
 }
 
 test "a figure that's left out is pointed out" {
-  expect checks_of([room, cash, "SUBTOTAL                    200.10"])[1]
+  expect checks_of(report([room, cash, "SUBTOTAL                    200.10"]))[1]
     == "NOTE SUBTOTAL, CREDIT: nothing is printed, and the sum of 2 rows is -50.00"
 }
 
@@ -123,8 +121,6 @@ const wide_heading = """
   ----  ----------  --------------------------  ----------
 
   """
-
-fn wide_line(text: Str, amount: Str) -> Text { "{text.pad_end(56 - amount.size)}{amount}\n" }
 
 // Above the total, the rows come to 1.00 for a subtotal, 3.00 for a total and 7.00 in all.
 fn report_with(total: Str, page_break: Str = "") -> Text {
@@ -209,11 +205,11 @@ test "dots that lead up to any amount read as blanks do, on any line" {
 }
 
 test "dots may lead from one figure to the next, and through a change of pitch" {
-  expect checks_of([
+  expect checks_of(report([
     "0412  Room..............2...200.10",
     "0412  \x1bP\x0fCash..............\x1bP\x0a....................50.00CR",
     "      Subtotal..........3...200.10....50.00CR",
-  ])
+  ]))
     == [
       "DIFFERS Subtotal, NTS: 3 is 1.00 too high, as the sum of 2 rows is 2.00",
       "OK Subtotal, DEBIT: 200.10 is the sum of 2 rows",
@@ -222,8 +218,10 @@ test "dots may lead from one figure to the next, and through a change of pitch" 
 }
 
 test "a bold amount after plain dots is still a subtotal" {
-  expect tags_of([room, "      ......................200.11\r                            200.11"])
-    == "DIFFERS"
+  expect tags_of(report([
+    room,
+    "      ......................200.11\r                            200.11",
+  ])) == "DIFFERS"
 }
 
 test "a subtotal never joins a row, even if what follows its dots can't be read" {
@@ -244,12 +242,14 @@ test "stars change no verdict, after dots, close to a label, on a count or on a 
     "Page total                  200.1#",
     "Carried forward.............200.1#",
   ).replace("#", each("0", "1", "2"))
-  expect tags_of([room, cash, "{line}{each("*", " *", " **")}"]) == tags_of([room, cash, line])
+  expect tags_of(report([room, cash, "{line}{each("*", " *", " **")}"]))
+    == tags_of(report([room, cash, line]))
 }
 
 test "stars among a figure's digits, or in the next one's place, are no mark" {
-  expect tags_of([room, "      Subtotal              2*0.10"]) == "PROBLEM"
-  expect tags_of([room, cash, "      Subtotal                200.10 ********"]) == "OK PROBLEM"
+  expect tags_of(report([room, "      Subtotal              2*0.10"])) == "PROBLEM"
+  expect tags_of(report([room, cash, "      Subtotal                200.10 ********"]))
+    == "OK PROBLEM"
 }
 
 test "other dots stay as printed" {
@@ -271,7 +271,7 @@ test "dots stay in a caption or a name that only spills into the next column" {
 }
 
 test "a subtotal whose label is joined to a name is checked" {
-  expect tags_of([room, "      Subtotal-Rooms        200.11"]) == "DIFFERS"
+  expect tags_of(report([room, "      Subtotal-Rooms        200.11"])) == "DIFFERS"
 }
 
 test "a label is read the same way when punctuation joins its words" {
@@ -290,9 +290,12 @@ test "a subtotal that's joined to its figure by dashes isn't wrapped text" {
 }
 
 test "a figure that can't be read is a problem, though the one beside it agrees" {
-  expect tags_of([room, cash, "                  Subtotal..200.11    50.00CR"]) == "NOTE OK PROBLEM"
-  expect tags_of(["0412  Room              2  +200.10", "      Subtotal          2  +200.11"])
-    == "OK PROBLEM"
+  expect tags_of(report([room, cash, "                  Subtotal..200.11    50.00CR"]))
+    == "NOTE OK PROBLEM"
+  expect tags_of(report([
+    "0412  Room              2  +200.10",
+    "      Subtotal          2  +200.11",
+  ])) == "OK PROBLEM"
 }
 
 // Each # is the whole part of an amount, and each @ is its cents.
@@ -330,8 +333,6 @@ table Filler | text: Str {
   low_lines  | "_"
 }
 
-fn latin_1(text: Str) -> List<u8> { text.char_list().map(char => u8(Int(char))) }
-
 test "a wrong total fails and joins no row, however its figure is written" (total: WrongTotal) {
   titles = "ROOM  {"ITEM".pad_end(30)}       DEBIT  NTS\n----  {"-".repeat(30)}  ----------  ---\n"
   debit = (if total.rows_match { total.notation } else { :plain }).spell(1000)
@@ -349,18 +350,18 @@ test "a wrong total fails and joins no row, however its figure is written" (tota
 }
 
 test "a subtotal whose figure is on the next line is a problem" {
-  expect checks_of([room, "      Subtotal", "                            200.11"])[0]
+  expect checks_of(report([room, "      Subtotal", "                            200.11"]))[0]
     == "PROBLEM this may be the figure of a total that's named above it: 200.11"
 }
 
 test "a description may wrap at the word subtotal, above an entry or a subtotal" {
-  expect tags_of([
+  expect tags_of(report([
     room,
     "      subtotal",
     room,
     "      subtotal",
     "      Subtotal              400.20",
-  ]) == "OK"
+  ])) == "OK"
 }
 
 test "a wrong total fails, however its label wraps" {
@@ -375,13 +376,18 @@ test "a wrong total fails, however its label wraps" {
 
 test "a bold amount by itself is a subtotal, even under an entry that has no amount" {
   amount = "                            200.11"
-  expect tags_of([room, "0413  Upgrade", "{amount}\r{amount}"]) == "DIFFERS"
+  expect tags_of(report([room, "0413  Upgrade", "{amount}\r{amount}"])) == "DIFFERS"
 }
 
 test "a bold amount by itself is its entry's, if the amount before it was bold too" {
   amount = "                            200.10\r                            200.10"
-  expect tags_of(["0412  Room", amount, "0413  Room", amount, "SUBTOTAL                    400.20"])
-    == "OK"
+  expect tags_of(report([
+    "0412  Room",
+    amount,
+    "0413  Room",
+    amount,
+    "SUBTOTAL                    400.20",
+  ])) == "OK"
 }
 
 test "every kind of subtotal is checked under an entry that has no amount" {
@@ -402,7 +408,8 @@ test "every kind of subtotal is checked under an entry that has no amount" {
 
 test "a subtotal of whole numbers isn't taken for the next table's banner" {
   nights = "0413  Upgrade           3\n      Subtotal          6"
-  expect tags_of([room, "\x0c{nights}", "\nCARD    PAID\n------  ----"]).starts_with("DIFFERS")
+  expect tags_of(report([room, "\x0c{nights}", "\nCARD    PAID\n------  ----"]))
+    .starts_with("DIFFERS")
 }
 
 test "a wrong total without cents is checked, whatever makes it look like a heading" {
@@ -525,15 +532,19 @@ test "a whole number is the label's if it's one space on, under any column that'
 }
 
 test "it's checked if it's further on, follows a figure, isn't whole or has numbers above it" {
-  expect tags_of([cash, "      Subtotal for ba  3              50.00CR"]) == "DIFFERS OK"
-  expect tags_of([cash, "      Subtotal for bar {each("$3", "-3", "3.5")}            50.00CR"])
-    .starts_with("DIFFERS")
-  expect tags_of([room, "      Subtotal for bar 3    200.10"]) == "DIFFERS OK"
-  expect tags_of(["0412  Room                  200.10", "      Subtotal              200.10 12345"])
-    == "OK DIFFERS"
+  expect tags_of(report([cash, "      Subtotal for ba  3              50.00CR"])) == "DIFFERS OK"
+  expect tags_of(report([
+    cash,
+    "      Subtotal for bar {each("$3", "-3", "3.5")}            50.00CR",
+  ])).starts_with("DIFFERS")
+  expect tags_of(report([room, "      Subtotal for bar 3    200.10"])) == "DIFFERS OK"
+  expect tags_of(report([
+    "0412  Room                  200.10",
+    "      Subtotal              200.10 12345",
+  ])) == "OK DIFFERS"
 }
 
 test "a label's number may share a blank column with the figure" {
-  expect checks_of(["    Subtotal for cashiers 12  0.00"])
+  expect checks_of(report(["    Subtotal for cashiers 12  0.00"]))
     == ["OK Subtotal for cashiers 12, DEBIT: 0.00 is the sum of 0 rows"]
 }
