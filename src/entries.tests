@@ -1,11 +1,6 @@
-import ./printing { catch_all, outcome, rows_of }
+import ./printing { BodyLine, Trim, catch_all, outcome, print_body, rows_of, rule, titles }
 
-const heading = """
-  HARBOR HOTEL
-  ROOM  GUEST     ITEM            DEBIT  CREDIT
-  ----  --------  ------------  -------  ------
-
-  """
+const heading = "HARBOR HOTEL\n{titles}{rule}"
 
 fn report(body: [Str]) -> Text { heading + body.map(line => "{line}\n").join("") }
 
@@ -152,21 +147,7 @@ test "an emphasized caption names its rows and starts their subtotal, past any f
   expect not caught.needs_a_look
 }
 
-table BodyLine | text: Str {
-  entry        | "0412  LI        Dinner          45.00"
-  no_amount    | "0413  NG        Upgrade"
-  more_text    | "                for two"
-  amount       | "                                45.00"
-  subtotal     | "                Subtotal        45.00"
-  caption      | "BAR"
-  bold_caption | "GRILL\rGRILL"
-  blank        | ""
-  rule         | "                              -------"
-}
-
 const other_titles = "CARD  NAME      KIND            DEBIT  CREDIT\n"
-const titles = "ROOM  GUEST     ITEM            DEBIT  CREDIT\n"
-const rule = "----  --------  ------------  -------  ------\n"
 
 // Everything that shows that a page has ended.
 table PageBreak | text: Text {
@@ -187,7 +168,7 @@ test "printing the footer changes no row, section or verdict" (pages: List<Page>
   var without: Text = heading, printed: Text = heading
   for index, page in pages {
     // Each page has amounts of its own. The next test has one that repeats a banner's.
-    lines = ([page.first] + page.more).map(line => "{line.text}\n").join("")
+    lines = print_body([page.first] + page.more)
     body = lines.replace("45.00", "{50 + index / 100}.{(index % 100).zero_pad(2)}")
     footer = "{" ".repeat(page.indent % 40)}Continued on next page\r".repeat(1 + Int(page.is_bold))
     without.add("{body}{page.end.text}")
@@ -228,7 +209,7 @@ test "only a page's last line is the footer, and only if it says no more" {
   expect rows_of(report([dinner, footer])) == ["|0412|LI|Dinner|45.00|"]
   expect rows_of(report([dinner, "{each("", "\x0c{heading}")}{footer}", wrapped, each("", footer)]))
     == ["|0412|LI|Dinner continued on next page for two|45.00|"]
-  expect rows_of(report([dinner, footer, wrapped, BodyLine.rule.text]))
+  expect rows_of(report([dinner, footer, wrapped, BodyLine.short_rule.text.trim_end()]))
     == ["|0412|LI|Dinner continued on next page for two|45.00|"]
   expect rows_of(report([dinner, footer, footer]))
     == ["|0412|LI|Dinner continued on next page|45.00|"]
@@ -271,26 +252,14 @@ table BannerText | text: Str {
   upper_titles   | "ROOM  NAME OF   CHARGE          TOTAL  AMOUNT"
 }
 
-type Trim = underlined | wholly_underlined | ruled | wholly_ruled
+// The same text may come twice. README.md's limits say what happens if the first reads as plain.
+type TitleTrim = Trim where it is not :plain | :ruled_by_word
 
-data BannerLine { text: BannerText, trim: Trim, has_blank_below: Bool }
+data BannerLine { text: BannerText, trim: TitleTrim, has_blank_below: Bool }
 type Banner = List<BannerLine> where it.size <= 4
 
-// Draws a line along each phrase of the text.
-fn along(text: Str, mark: Str) -> Text {
-  text.split_text("  ").map(phrase => mark.repeat(phrase.size)).join("  ")
-}
-
 fn BannerLine.printed(self, page: Int) -> Text {
-  text = @text.text.replace("#", "{page}")
-  trim = match @trim {
-    :underlined => "\r{along(text, "_")}"
-    :wholly_underlined => "\r{"_".repeat(text.size)}"
-    :ruled => "\n{along(text, "-")}"
-    :wholly_ruled => "\n{"=".repeat(text.size)}"
-  }
-
-  "{text}{trim}\n{if @has_blank_below { "\n" } else { "" }}"
+  "{@trim.print(@text.text.replace("#", "{page}"))}{if @has_blank_below { "\n" } else { "" }}"
 }
 
 test "a banner changes no row, section or verdict, however it's underlined or ruled" (
@@ -301,8 +270,8 @@ test "a banner changes no row, section or verdict, however it's underlined or ru
   var without = "", printed = ""
   for index, lines in pages {
     top = if has_form_feeds { "\x0c" } else { "RUNWAY INN\n" }
-    body = (if index == 0 { [BodyLine.entry] + lines } else { lines }).map(line => "{line.text}\n")
-    rest = "{titles}{rule}{body.join("")}"
+    body = print_body(if index == 0 { [BodyLine.entry] + lines } else { lines })
+    rest = "{titles}{rule}{body}"
     without.add("{top}{rest}")
     printed.add("{top}{banner.map(line => line.printed(index + 1)).join("")}{rest}")
   }

@@ -1,24 +1,8 @@
 // Prints the same pages under different headings. A heading is never in the rows, so they have to
 // come out the same.
-import ./printing { catch_all, outcome }
+import ./printing { BodyLine, Trim, Typeface, catch_all, dinner, outcome, print_body, rule, titles }
 
-const titles = "ROOM  GUEST     ITEM            DEBIT  CREDIT\n"
-const rule = "----  --------  ------------  -------  ------\n"
 const header = "Section,ROOM,GUEST,ITEM,DEBIT,CREDIT\n"
-const dinner = "0412  LI        Dinner          45.00\n"
-
-table BodyLine | text: Str {
-  entry        | "{dinner}"
-  no_amount    | "0413  NG        Upgrade\n"
-  more_text    | "                for two\n"
-  more_of_both | "      JONES     and child\n"
-  amount       | "                                45.00\n"
-  subtotal     | "                Subtotal        45.00\n"
-  grand_total  | "GRAND TOTAL                     45.00\n"
-  caption      | "BAR\n"
-  bold_caption | "GRILL\rGRILL\n"
-  blank        | "\n"
-}
 
 table Paper  | page_end: Str {
   form_feeds | "\x0c"
@@ -44,24 +28,6 @@ table LowerLine | text: Str {
   groups        | "GUEST DETAILS     CHARGE        POSTED"
   page_number   | "AUDIT    PAGE #"
   date          | "          07/0#/27"
-}
-
-type Trim = plain | underlined | wholly_underlined | ruled | ruled_by_word | wholly_ruled
-
-// Draws a line along each part of the text.
-fn along(text: Str, gap: Str, mark: Str) -> Text {
-  text.split_text(gap).map(part => mark.repeat(part.size)).join(gap)
-}
-
-fn Trim.print(self, text: Str) -> Text {
-  match self {
-    :plain => "{text}\n"
-    :underlined => "{text}\r{along(text, "  ", "_")}\n"
-    :wholly_underlined => "{text}\r{"_".repeat(text.size)}\n"
-    :ruled => "{text}\n{along(text, "  ", "-")}\n"
-    :ruled_by_word => "{text}\n{along(text, " ", "-")}\n"
-    :wholly_ruled => "{text}\n{"=".repeat(text.size)}\n"
-  }
 }
 
 data Lower { line: LowerLine, trim: Trim, has_blank_below: Bool }
@@ -93,7 +59,7 @@ test "a banner of up to four lines changes no row or check, whatever its trim an
   for index, page in pages {
     has_titles = not (ends_without_titles and 0 < index == pages.size - 1)
     lines = if index == 0 { [BodyLine.entry] + page.lines } else { page.lines }
-    body = lines.map(line => line.text).join("")
+    body = print_body(lines)
     rest = "{if has_titles { "{titles}{rule}" } else { "" }}{body}{paper.page_end}"
     simple.add("RUNWAY INN\n{rest}")
     printed.add("{print_banner(top, page.trim, below).replace("#", "{index % 9 + 1}")}{rest}")
@@ -124,7 +90,7 @@ test "no heading becomes a row, whichever pages have a number at the foot" (
   var simple = "", printed = ""
   for index, page in pages {
     has_titles = not (ends_without_titles and 0 < index == pages.size - 1)
-    body = (page.lines + [BodyLine.entry]).map(line => line.text).join("")
+    body = print_body(page.lines + [BodyLine.entry])
     rest = "{if has_titles { "{titles}{rule}" } else { "" }}{body}"
     whole = "{print_banner(top, page.trim, below)}{rest}{foot.text.repeat(Int(page.has_number))}"
     simple.add("RUNWAY INN\n{rest}{paper.page_end}")
@@ -215,16 +181,6 @@ table Heading | text: Text {
   new_table   | "RUNWAY INN\n{places}"
 }
 
-type Typeface = plain | bold | underlined
-
-fn Typeface.print(self, text: Str) -> Text {
-  match self {
-    :plain => "{text}\n"
-    :bold => "{text}\r{text}\n"
-    :underlined => Trim.underlined.print(text)
-  }
-}
-
 data Reminded {
   heading: Heading,
   has_blank_above: Bool,
@@ -242,7 +198,7 @@ test "printing Continued from previous page under a heading changes no row, sect
   for page in pages {
     above = "{paper.page_end}{page.heading.text}{"\n".repeat(Int(page.has_blank_above))}"
     reminder = page.typeface.print("{" ".repeat(page.indent % 40)}{page.reminder.text}")
-    body = page.lines.map(line => line.text).join("")
+    body = print_body(page.lines)
     without.add("{above}{body}")
     printed.add("{above}{reminder}{body}")
   }
@@ -429,10 +385,11 @@ test "printing page lines changes no row, section or other verdict, and each wro
     brought = if is_carried { page.brought?.text } else { none }
     texts = [above, below, brought].map(text => text.map(line => page.typeface.print(line)) else "")
 
-    // A banner alone may not show that a page has begun, and then a blank line below it ends an
-    // entry. Below a page line it mustn't, which src/page_turns.tests tries.
-    var body = page.lines.map(line => line.text).join("")
-    if is_below_brought and heading == :just_banner { body = "{body.trim_start_chars("\n")}" }
+    // A banner alone may not show that a page has begun, and then a blank line or a rule below it
+    // ends an entry. Below a page line it mustn't, which src/page_turns.tests tries.
+    gaps = page.lines.find_where(line => line is not :blank | :short_rule) else page.lines.size
+    body =
+      print_body(page.lines[if is_below_brought and heading == :just_banner { gaps } else { 0 }..])
     footer = page.footer.text
     printed.add("{body}{texts[0]}{footer}{texts[1]}{turn}{texts[2]}")
     without.add("{body}{footer}{turn}")

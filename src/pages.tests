@@ -1,6 +1,6 @@
 import ./leaders { without_leaders }
 import ./lookahead { Lookahead }
-import ./printing { print_line, print_lines }
+import ./printing { BodyLine, print_body, print_line, print_lines }
 
 // The titles in brackets, the body's lines, and each stray line after a "!".
 fn outline(stream: Str) -> Text {
@@ -113,7 +113,7 @@ test "rows that repeat a banner's amounts in another order are body, but for the
 }
 
 test "titles that have an amount are never body" {
-  page = "{Titles.rate.text}{row}{each("\x0c", "")}"
+  page = "ROOM  AT 8.25      TOTAL\n----  ----------  ------\n{row}{each("\x0c", "")}"
   expect outline(page.repeat(2))
     == "[ROOM,AT 8.25,TOTAL]; 0412 Late 4.00; [ROOM,AT 8.25,TOTAL]; 0412 Late 4.00"
 }
@@ -135,20 +135,13 @@ table BannerLine | text: Str {
   date           | "      07/0#/27"
 }
 
+// These are above the shared sample table's columns.
 table Titles | text: Text {
-  ruled      | "{ruled}"
-  unbroken   | "{titles}\n========================\n"
-  underlined | "{titles}\r____  ____        ______\n"
-  total      | "ROOM  ITEM         TOTAL\n----  ----------  ------\n"
-  rate       | "ROOM  AT 8.25      TOTAL\n----  ----------  ------\n"
-}
-
-table BodyLine | text: Text {
-  entry        | "{row}"
-  more_text    | "{wrap}"
-  no_amount    | "0413  Upgrade\n"
-  subtotal     | "      Subtotal      4.00\n"
-  caption      | "BAR\rBAR\n"
+  ruled      | "{printing.titles}{printing.rule}"
+  unbroken   | "{printing.titles}{"=".repeat(45)}\n"
+  underlined | "{printing.titles.trim_end()}\r____  _____     ____            _____  ______\n"
+  total      | "{printing.titles.replace("CREDIT", " TOTAL")}{printing.rule}"
+  rate       | "{printing.titles.replace("ITEM   ", "AT 8.25").replace("CREDIT", " TOTAL")}{printing.rule}"
 }
 
 table PageBreak | text: Str {
@@ -168,8 +161,9 @@ test "whatever a heading says, none of it is body when it's repeated" (
   var stream = "", expected = List<Text>()
   for index, page in pages {
     stream.add(top.map(line => "{line.text.replace("#", "{index + 1}")}\n").join(""))
-    stream.add("{style.text}{page.lines.map(line => line.text).join("")}{page.end.text}")
-    expected.append(page.lines.map(line => print_line(line.text).text))
+    stream.add("{style.text}{print_body(page.lines)}{page.end.text}")
+    texts = page.lines.filter(line => line is not :blank | :short_rule)
+    expected.append(texts.map(line => print_line(line.text).text))
   }
 
   var paging = Lookahead(), body = List<Text>()

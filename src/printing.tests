@@ -81,3 +81,54 @@ pub fn Lettering.spell(self, label: Str) -> Text {
 
   text
 }
+
+// Draws a line along each part of the text.
+fn along(text: Str, gap: Str, mark: Str) -> Text {
+  text.split_text(gap).map(part => mark.repeat(part.size)).join(gap)
+}
+
+pub type Trim = plain | underlined | wholly_underlined | ruled | ruled_by_word | wholly_ruled
+
+pub fn Trim.print(self, text: Str) -> Text {
+  match self {
+    :plain => "{text}\n"
+    :underlined => "{text}\r{along(text, "  ", "_")}\n"
+    :wholly_underlined => "{text}\r{"_".repeat(text.size)}\n"
+    :ruled => "{text}\n{along(text, "  ", "-")}\n"
+    :ruled_by_word => "{text}\n{along(text, " ", "-")}\n"
+    :wholly_ruled => "{text}\n{"=".repeat(text.size)}\n"
+  }
+}
+
+pub type Typeface = plain | bold | underlined | underlined_first
+
+// Each prints a whole line. An underline that's struck first leaves out the spaces between words.
+pub fn Typeface.print(self, text: Str) -> Text {
+  match self {
+    :plain => "{text}\n"
+    :bold => "{text}\r{text}\n"
+    :underlined => Trim.underlined.print(text)
+    :underlined_first => "{along(text, " ", "_")}\r{text}\n"
+  }
+}
+
+// A sample table, and the lines that can be printed in it.
+pub const titles = "ROOM  GUEST     ITEM            DEBIT  CREDIT\n"
+pub const rule = "----  --------  ------------  -------  ------\n"
+pub const dinner = "0412  LI        Dinner          45.00\n"
+
+pub table BodyLine | text: Str {
+  entry            | "{dinner}"
+  no_amount        | "0413  NG        Upgrade\n"
+  more_text        | "                for two\n"
+  more_of_both     | "      JONES     and child\n"
+  amount           | "                                45.00\n"
+  subtotal         | "                Subtotal        45.00\n"
+  grand_total      | "GRAND TOTAL                     45.00\n"
+  caption          | "BAR\n"
+  bold_caption     | "GRILL\rGRILL\n"
+  blank            | "\n"
+  short_rule       | "                              -------\n"
+}
+
+pub fn print_body(lines: [BodyLine]) -> Text { lines.map(line => line.text).join("") }

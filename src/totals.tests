@@ -1,5 +1,7 @@
 import csv
-import ./printing { Lettering, catch_all, checks_of, latin_1, outcome, tags_of, wide_line }
+import ./printing {
+  Lettering, Typeface, catch_all, checks_of, latin_1, outcome, tags_of, wide_line,
+}
 
 const heading = """
   ROOM  ITEM            NTS    DEBIT    CREDIT
@@ -470,17 +472,6 @@ test "an entry may say total on its first line, or on the line that has its amou
   expect caught.rows.lines()[4..] == [row] and not caught.needs_a_look
 }
 
-type Typeface = plain | bold | underlined
-
-fn Typeface.print(self, line: Str) -> Text {
-  underline = line.trim_end().bytes.map(byte => if byte == ' ' { " " } else { "_" }).join("")
-  match self {
-    :plain => line
-    :bold => "{line.trim_end()}\r{line}"
-    :underlined => "{underline}\r{line}"
-  }
-}
-
 table Reference | text: Str {
   folio         | "88213"
   numbered      | "#88213"
@@ -496,7 +487,7 @@ test "an entry keeps an amount that's beside a number or a date below its words,
   text = each(Reference.all).text
   (indent, row) = each((6, "NG {text},Transfer"), (18, "NG,Transfer {text}"))
   page_break = each("", "\x0c", "\x0c{wide_heading}")
-  last = each(Typeface.all).print(wide_line("{" ".repeat(indent)}{text}", "9.99"))
+  last = each(Typeface.all).print(wide_line("{" ".repeat(indent)}{text}", "9.99").trim_end())
   entry = "0414  NG          Transfer\n{page_break}{last}"
   (rows, verdicts) = outcome(report_with("{entry}{wide_line("SUBTOTAL", "10.99")}"))
   expect rows.lines()[4..] == [",0414,{row},9.99"]
@@ -505,7 +496,7 @@ test "an entry keeps an amount that's beside a number or a date below its words,
 
 test "so does one whose words are in the first column, if that can wrap" {
   text = each(Reference.all).text
-  last = each(Typeface.all).print("{"{each("", "  ")}{text}".pad_end(22)}4.00\n")
+  last = each(Typeface.all).print("{"{each("", "  ")}{text}".pad_end(22)}4.00")
   above = "ITEM              BY  PAID\n----------------  --  ----\nRoom              NA  1.00\n"
   expect catch_all("{above}Transfer          NA\n{last}").rows.lines()[2..]
     == [",Transfer {text},NA,4.00"]
