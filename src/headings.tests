@@ -1,14 +1,12 @@
-// Prints the same pages under different headings. A heading is never in the rows, so they have to
-// come out the same.
-import ./printing { BodyLine, Trim, Typeface, catch_all, dinner, outcome, print_body, rule, titles }
-
-const header = "Section,ROOM,GUEST,ITEM,DEBIT,CREDIT\n"
-
-table Paper  | page_end: Str {
-  form_feeds | "\x0c"
-  padded     | "\n\n"
-  unbroken   | ""
+// Tries banners and their dates in whole reports. A heading is never in the rows, so the same pages
+// have to come out the same under any of them.
+import ./printing {
+  BodyLine, Paper, Trim, catch_all, dinner, outcome, places, print_body, rows_of, rule,
+  ruled_banner, titles,
 }
+
+const heading = "HARBOR HOTEL\n{titles}{rule}"
+const header = "Section,ROOM,GUEST,ITEM,DEBIT,CREDIT\n"
 
 // Each # is the page's number.
 table TopLine   | text: Str {
@@ -100,7 +98,6 @@ test "no heading becomes a row, whichever pages have a number at the foot" (
   expect outcome(printed, leave_out: "taken for a banner") == outcome(simple)
 }
 
-const places = "PLACE   STATE   DAYS\n------  ------  ----\n"
 const lobby = "Lobby   Closed\n"
 const journal = "\n{titles}{rule}{dinner}"
 const journal_rows = "{header},0412,LI,Dinner,45.00,\n"
@@ -139,8 +136,6 @@ test "titles that were once left out still start a table at the foot of a page" 
     == "{journal_rows}\nSection,PLACE,STATE,DAYS\n,Lobby,Closed,\n"
 }
 
-const ruled_banner = "HARBOR HOTEL    NIGHT AUDIT    JOURNAL\n{"=".repeat(38)}\nRun 1   by ANN\n"
-
 test "a ruled line that changes its words on continuous paper is known by the line below it" {
   renamed = ruled_banner.replace("JOURNAL", "LEDGERS")
   expect catch_all("{ruled_banner}{journal}{renamed}{journal}{ruled_banner}{journal}").rows
@@ -160,80 +155,6 @@ test "a tiny table is kept if it's partway down a page, carried on, or the last 
   )
   rows = catch_all("{above}{places}{lobby}{below}{journal}").rows
   expect rows.ends_with(",Lobby,Closed,\n\n{journal_rows}")
-}
-
-table Reminder | text: Str {
-  previous     | "Continued from previous page"
-  capitals     | "CONTINUED FROM PREVIOUS PAGE"
-  starred      | "***  Continued from previous page  ***"
-  bracketed    | "(continued from page 12)"
-  spread_out   | "Continued from   page 1"
-  dotted       | "...continued from page 1."
-}
-
-// What a page can start with.
-table Heading | text: Text {
-  whole       | "RUNWAY INN\n\n{titles}{rule}"
-  underlined  | "RUNWAY INN\n\n{titles.trim_end()}\r{rule.replace("-", "_")}"
-  just_titles | "{titles}{rule}"
-  just_banner | "RUNWAY INN\n"
-  ruled       | "{ruled_banner}{titles}{rule}"
-  new_table   | "RUNWAY INN\n{places}"
-}
-
-data Reminded {
-  heading: Heading,
-  has_blank_above: Bool,
-  reminder: Reminder,
-  indent: u8,
-  typeface: Typeface,
-  lines: List<BodyLine>,
-}
-
-test "printing Continued from previous page under a heading changes no row, section or verdict" (
-  pages: List<Reminded>,
-  paper: Paper,
-) {
-  var without = "{Heading.whole.text}{dinner}", printed = "{Heading.whole.text}{dinner}"
-  for page in pages {
-    above = "{paper.page_end}{page.heading.text}{"\n".repeat(Int(page.has_blank_above))}"
-    reminder = page.typeface.print("{" ".repeat(page.indent % 40)}{page.reminder.text}")
-    body = print_body(page.lines)
-    without.add("{above}{body}")
-    printed.add("{above}{reminder}{body}")
-  }
-
-  expect outcome(printed) == outcome(without)
-}
-
-test "nor does it after the name of the section that's carried on" {
-  (above, name) = each(
-    ("BAR\n{dinner}", "BAR"),
-    ("** Room Service **\n{dinner}", "ROOM SERVICE"),
-    ("BAR\n{dinner}\nGRILL\rGRILL\n", "GRILL"),
-  )
-  reminder = each(Typeface.all).print("{name}{each(" - ", ", ", "    ")}{each(Reminder.all).text}")
-  top = "{Heading.whole.text}{above}\x0c{each(Heading.whole, :just_banner).text}"
-  body = "{dinner}{BodyLine.subtotal.text}"
-  expect outcome("{top}{reminder}{body}") == outcome("{top}{body}")
-}
-
-test "it's text if it says more, names something else or isn't a page's first line" {
-  (first, text) = each(
-    ("", "Continued from previous page of folio"),
-    ("", "Continued from page 1 of 2"),
-    ("", "Continued from page one"),
-    ("", "Continued from page"),
-    ("", "Discontinued from page 1"),
-    ("", "stay continued from page 1"),
-    ("for two", "Continued from previous page"),
-    ("for two", "BAR continued from page 1"),
-  )
-  top = "ROOM  {"ITEM".pad_end(40)}  PAID\n----  {"-".repeat(40)}  ----\n"
-  entry = "0412  {"Dinner".pad_end(40)}  4.00\n"
-  description = "Dinner {first} {text}".words().list().join(" ")
-  expect catch_all("{top}BAR\n{entry}\x0c{top}      {first}\n      {text}\n").rows.lines()[1..]
-    == ["BAR,0412,{description},4.00"]
 }
 
 // These lie where a description's lines do. Each # is the page's number.
@@ -318,106 +239,125 @@ test "a date starts the heading below a rate, above a ruled line, or above just 
     == "{header},0412,LI,Dinner for two,45.00,\n"
 }
 
-// No sum comes to these figures, so each has to be reported.
-table FootLine | text: Str {
-  page_total   | "PAGE TOTAL                       0.01"
-  numbered     | "Total for page 1.................0.01"
-  carried      | "                Carried forward  0.01"
-  subtotal     | "Subtotal carried forward         0.01"
-  whole        | "Page total                          1"
-  whole_carry  | "Carried forward                     1"
+test "a row that's taken for a banner is named, at the foot or the top of a page" {
+  (page, place) = each(
+    ("{dinner}{heading}", "page 1, line 6"),
+    ("{dinner}{titles}{rule}", "page 1, line 6"),
+    ("\x0c{dinner}", "page 2, line 1"),
+  )
+  expect catch_all("{dinner}\n{heading}{page}").messages == """
+    PROBLEM page 1, line 1: an amount is in no row: 0412 LI Dinner 45.00
+    NOTE    {place}: taken for a heading, not a row: 0412 LI Dinner 45.00
+    0 rows, 0 totals agree, 0 differ, 1 other problem
+
+    """
 }
 
-table TopPageLine | text: Str {
-  brought         | "                Brought forward  0.01"
-  total           | "Total brought forward            0.01"
-  whole           | "Brought forward                     1"
+test "a row that's taken for titles is named, if it has an amount" {
+  row = "0412  LI        Rate 45.00       none    none"
+  expect catch_all("{heading}\x0c{row}\n{rule}").messages.lines()[0]
+    == "NOTE    page 2, line 1: taken for a heading, not a row: 0412 LI Rate 45.00 none none"
 }
 
-table Footer  | text: Str {
-  nothing     | ""
-  next_page   | "Continued on next page\n"
-  page_number | "\n                Page 1\n"
-  remark      | "\nConfidential\n"
+test "a banner that's underlined or ruled off isn't a table" {
+  name = "HARBOR HOTEL    NIGHT AUDIT    JOURNAL"
+  top = "{each("{name}\n{"=".repeat(38)}", "{name}\r____________    ___________    _______")}\n"
+  expect catch_all(
+    "{top}{titles}{rule}{dinner}\x0c{top}{titles}{rule}{BodyLine.more_text.text}"
+  ).rows == "Section,ROOM,GUEST,ITEM,DEBIT,CREDIT\n,0412,LI,Dinner for two,45.00,\n"
 }
 
-data Totaled {
-  lines: List<BodyLine>,
-  above_footer: FootLine?,
-  footer: Footer,
-  below_footer: FootLine?,
-  brought: TopPageLine?,
-  typeface: Typeface,
+test "only the lower of two underlined lines of titles names the columns" {
+  top = "ROOM  CHARGE\r____  ______\nNO    AMOUNT\r__    ______\n"
+  expect catch_all("{top}0412    1.00\n\x0c{top}").rows == "Section,NO,AMOUNT\n,0412,1.00\n"
 }
 
-// A heading has at most 24 lines, and so a run of pages without titles has that many page lines.
-type TotaledPages = List<Totaled> where it.size <= 8
-
-fn is_about_page_line(message: Str) -> Bool {
-  ["page total", "total for page", "forward"].any(words => message.lower_ascii().contains(words))
+// Each # is the page's number.
+table BannerText | text: Str {
+  name           | "HARBOR HOTEL"
+  three_phrases  | "HARBOR HOTEL    NIGHT AUDIT    JOURNAL"
+  page_number    | "AUDIT    07JAN27    PAGE #"
+  groups         | "GUEST DETAILS     CHARGE        POSTED"
+  upper_titles   | "ROOM  NAME OF   CHARGE          TOTAL  AMOUNT"
 }
 
-// The other messages, without their places or the counts that page lines change.
-fn other_messages(messages: Str) -> List<Text> {
-  messages.lines()
-    .filter(message => message.contains(": ") and not is_about_page_line(message))
-    .map(message => "{message.cut(' ').0}{message.cut(':').1 else ""}")
+// The same text may come twice. README.md's limits say what happens if the first reads as plain.
+type TitleTrim = Trim where it is not :plain | :ruled_by_word
+
+data BannerLine { text: BannerText, trim: TitleTrim, has_blank_below: Bool }
+
+type Banner = List<BannerLine> where it.size <= 4
+
+fn BannerLine.printed(self, page: Int) -> Text {
+  "{@trim.print(@text.text.replace("#", "{page}"))}{if @has_blank_below { "\n" } else { "" }}"
 }
 
-fn is_failed_check(message: Str) -> Bool {
-  message.starts_with("DIFFERS")
-    or message.contains("can't be checked")
-    or message.contains("has no figure")
-}
-
-test "printing page lines changes no row, section or other verdict, and each wrong one fails" (
-  pages: TotaledPages,
-  heading: Heading,
-  paper: Paper,
+test "a banner changes no row, section or verdict, however it's underlined or ruled" (
+  banner: Banner,
+  pages: List<List<BodyLine>>,
+  has_form_feeds: Bool,
 ) {
-  (first, turn) = ("{heading.text}{titles}{rule}{dinner}", "{paper.page_end}{heading.text}")
-  var without = copy first, printed = copy first, count = 0, is_below_brought = false
-  for page in pages {
-    (above, below) = (page.above_footer?.text, page.below_footer?.text)
-
-    // An amount that's brought into another table would be its opening balance.
-    is_carried = heading != :new_table and "{above else ""}{below else ""}".contains("forward")
-    brought = if is_carried { page.brought?.text } else { none }
-    texts = [above, below, brought].map(text => text.map(line => page.typeface.print(line)) else "")
-
-    // A banner alone may not show that a page has begun, and then a blank line or a rule below it
-    // ends an entry. Below a page line it mustn't, which src/page_turns.tests tries.
-    gaps = page.lines.find_where(line => line is not :blank | :short_rule) else page.lines.size
-    body =
-      print_body(page.lines[if is_below_brought and heading == :just_banner { gaps } else { 0 }..])
-    footer = page.footer.text
-    printed.add("{body}{texts[0]}{footer}{texts[1]}{turn}{texts[2]}")
-    without.add("{body}{footer}{turn}")
-    count += texts.count(text => text != "")
-    is_below_brought = brought is not none
+  var without = "", printed = ""
+  for index, lines in pages {
+    top = if has_form_feeds { "\x0c" } else { "RUNWAY INN\n" }
+    body = print_body(if index == 0 { [BodyLine.entry] + lines } else { lines })
+    rest = "{titles}{rule}{body}"
+    without.add("{top}{rest}")
+    printed.add("{top}{banner.map(line => line.printed(index + 1)).join("")}{rest}")
   }
 
-  (caught, expected) = (catch_all("{printed}{dinner}"), catch_all("{without}{dinner}"))
-  expect caught.rows == expected.rows
-  expect other_messages(caught.messages) == other_messages(expected.messages)
-  expect caught.messages.lines().count(text => is_about_page_line(text) and is_failed_check(text))
-    == count
+  expect outcome(printed, leave_out: "taken for a banner") == outcome(without)
 }
 
-test "a page line doesn't show whether a ruled banner on a page without titles is a table" {
-  banner = "HARBOR HOTEL         NIGHT AUDIT  JOURNAL\n{"=".repeat(41)}\n"
-  brought = each("Brought forward                     45.00", "Brought forward      45.00")
-  top = "{banner}{titles}{rule}{dinner}"
-  carried = "Carried forward                 45.00\n"
-  expect catch_all("{top}{carried}\x0c{banner}{brought}\n{each("", "\n")}{dinner}").rows
-    == catch_all("{top}\x0c{banner}{dinner}").rows
+test "wrapped text that looks like a page number or the banner's date is kept" {
+  expect rows_of("{heading}{dinner}      JONES     page 2\n")
+    == ["|0412|LI JONES|Dinner page 2|45.00|"]
+  slashed = "                07/01/27\n"
+  expect catch_all("{slashed}{heading}{dinner}                12/02/27\n{dinner}").rows.lines()[1]
+    == ",0412,LI,Dinner 12/02/27,45.00,"
 }
 
-test "a page line without cents isn't left out with a ruled banner or a date" {
-  carried = "Carried forward      1\n"
-  stream = each(
-    "{places}Lobby   Closed     2\n{carried.replace("      ", "    ")}{journal}",
-    "{date}LATE SHIFT\n{titles}{rule}{dinner}{date}Carried forward                     1\n{titles}{rule}",
+test "a row without an amount above the titles is named, and isn't learned as a banner" {
+  upgrade = "0413  NG        Upgrade"
+  caught = catch_all("{upgrade}\n{heading}{dinner}{upgrade}\n")
+  expect caught.rows.lines()[2..] == [",0413,NG,Upgrade,,"]
+  expect caught.messages.starts_with("NOTE    page 1, line 1: taken for a heading, not a row: 0413")
+}
+
+table Lookalike | text: Str {
+  page          | "page 2"
+  page_of       | "Page 1 of 3"
+  date          | "12/02/27"
+  voucher       | "88213"
+  weekday       | "Friday"
+}
+
+// The banner's lines start where the descriptions do.
+const dated_heading = """
+  HARBOR HOTEL
+                  07/01/27
+                  1
+  """
+
+test "no line of an entry is lost for looking like a page number or a date" {
+  text = each(Lookalike.all).text
+  (line, rows) = each(
+    ("                {text}", "|0412|LI|Dinner {text}|45.00|"),
+    ("      JONES     {text}", "|0412|LI JONES|Dinner {text}|45.00|"),
+    ("0413  NG        {text}", "|0412|LI|Dinner|45.00|\n|0413|NG|{text}||"),
   )
-  expect catch_all(stream).messages.contains("DIFFERS")
+  top = "{dated_heading}\n{titles}{rule}"
+  page = "{top}{dinner}{line}\n{dinner}{each("", "\x0c")}"
+  expected = "{rows}\n|0412|LI|Dinner|45.00|"
+  expect catch_all(page.repeat(2)).rows.replace(",", "|").lines()[1..].join("\n")
+    == "{expected}\n{expected}"
+}
+
+test "a capture that starts late loses no later row or subtotal, though they have no cents" {
+  rows = "0412  LI        Dinner              2\n                for two\n".repeat(each(1..4))
+  page = "{rows}                Subtotal            9\n"
+  late = catch_all("{page}\n{heading}{page}")
+  whole = catch_all("{heading}{page}")
+  expect late.rows == whole.rows and late.messages.count("DIFFERS") == 1
+  expect late.messages.count("taken for a heading") == rows.count("0412") + 1
 }

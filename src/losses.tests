@@ -132,6 +132,10 @@ table Skipped | text: Text {
   letter      | "r"
 }
 
-test "so it is whatever is skipped" (above: List<Printed>, below: List<Printed>, skipped: Skipped) {
+test "every amount is in a row, checked or reported, whatever is skipped" (
+  above: List<Printed>,
+  below: List<Printed>,
+  skipped: Skipped,
+) {
   expect_no_loss(above + [Printed { kind: :ruled_titles, amount: :first }] + below, [skipped.text])
 }

@@ -152,7 +152,7 @@ test "an amount that's carried covers the table, or its section if it or the opt
     == "4 rows, 6 totals agree, 0 differ, 0 other problems"
 }
 
-test "each is compared with the rows, and not with the other" {
+test "amounts carried and brought forward are compared with the rows, and not each other" {
   (first, second, tags) = each(("1.01", "1.01", "DIFFERS DIFFERS"), ("0.99", "1.00", "DIFFERS OK"))
   expect tags_of(report([room("1.00"), carried(first), Turn.new_sheet.text, brought(second)]))
     == tags
@@ -166,7 +166,7 @@ test "several amounts may be carried at once, and past a page that has no rows" 
 
 const other_titles = titles.replace("ITEM", "KIND")
 
-test "any other amount that's brought forward is a row" {
+test "an amount that's brought forward is a row, unless the last page carried one" {
   (one, turn) = (room("1.00"), Turn.new_sheet.text)
   above = each(
     "",
@@ -219,7 +219,7 @@ test "an entry wraps past page lines and the gaps around them, in any order with
   expect tags_of(report(body)) == "OK OK OK OK"
 }
 
-test "a gap around a page line ends nothing partway down a page either" {
+test "a gap around a page line ends nothing partway down a page" {
   (above, below) = (each("", "\n", rule), each("", "\n", rule))
   (rest, rows) = each(
     (line("      rate", "1.00"), "|0412|Room rate||1.00"),
@@ -230,7 +230,7 @@ test "a gap around a page line ends nothing partway down a page either" {
   expect rows_of(report(body)).join(" ") == rows and tags_of(report(body)) == "OK OK"
 }
 
-test "such a gap still sets off a footer, a centered caption or an unlabeled subtotal" {
+test "a page line's gap sets off a footer, a centered caption or an unlabeled subtotal" {
   (above, below) = each(("\n", ""), ("", rule), (rule, "\n"))
   top = "{room("1.00")}{above}{page_total("1.00")}{below}"
   footer = each(

@@ -132,3 +132,26 @@ pub table BodyLine | text: Str {
 }
 
 pub fn print_body(lines: [BodyLine]) -> Text { lines.map(line => line.text).join("") }
+
+// How one page is parted from the next.
+pub table Paper | page_end: Str {
+  form_feeds    | "\x0c"
+  padded        | "\n\n"
+  unbroken      | ""
+}
+
+// Another table's titles.
+pub const places = "PLACE   STATE   DAYS\n------  ------  ----\n"
+
+pub const ruled_banner =
+  "HARBOR HOTEL    NIGHT AUDIT    JOURNAL\n{"=".repeat(38)}\nRun 1   by ANN\n"
+
+// What a page can start with.
+pub table Heading | text: Text {
+  whole           | "RUNWAY INN\n\n{titles}{rule}"
+  underlined      | "RUNWAY INN\n\n{titles.trim_end()}\r{rule.replace("-", "_")}"
+  just_titles     | "{titles}{rule}"
+  just_banner     | "RUNWAY INN\n"
+  ruled           | "{ruled_banner}{titles}{rule}"
+  new_table       | "RUNWAY INN\n{places}"
+}

@@ -78,7 +78,7 @@ test "an amount keeps its sign in a row and in a total, however the titles are m
   ]
 }
 
-test "so it does after dots, or beside a label in its own column" {
+test "an amount keeps its sign after dots, or beside a label in its own column" {
   sign = each(Sign.minus_dollar, :dollar_minus, :bracket, :bracket_dollar)
   figure = "{sign.before}   2.00{sign.after}"
   row = "{"0412  Refund".pad_end(42 - figure.size, '.')}{figure}\n"

@@ -77,7 +77,7 @@ test "a total or a page line isn't skipped, so a wrong one still fails" {
   expect catch_all(report, skipped: ["total", "t o t", "forward"]) == catch_all(report)
 }
 
-test "nor is an amount by itself, which may be a subtotal without a label" {
+test "an amount by itself isn't skipped, as it may be a subtotal without a label" {
   amount = each("                    4.01", "....................4.01", "..................4.01CR")
   report = "{heading}{room}{each("\n{amount}", "{amount}\r{amount}")}\n"
   expect catch_all(report, skipped: ["4.01"]).messages.starts_with("DIFFERS")
@@ -235,7 +235,7 @@ test "skipping part of a wrapped total gives one problem, and the rows are as if
   expect caught.messages.contains("PROBLEM page 1, line 5: {split_message}")
 }
 
-test "a skipped remark that says total is no problem, unless the next line starts such a row" {
+test "a skipped remark that says total is no problem, unless a row with no room comes next" {
   remark = item_line("Totals exclude tax")
   wine = item_line("Wine", "4.00")
   (above, below) = each(
@@ -253,7 +253,7 @@ test "a skipped remark that says total is no problem, unless the next line start
   expect outcome("{top}{remark}{below}", skipped: ["exclude"]) == outcome("{top}{below}")
 }
 
-test "nor is a skipped amount, unless it would start such a row below a label" {
+test "a skipped amount is no problem, unless it would start a row with no room below a label" {
   above = each(
     "{item_line("in total")}0413  Late bar{"9.00".pad_start(26)}\n",
     "{item_line("in total")}{item_line("** late fee 9.00 **")}",

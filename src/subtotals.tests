@@ -102,7 +102,7 @@ test "a line of figures in the first column is a row, unless it's set off below 
   expect not caught.needs_a_look and not caught.messages.contains("OK")
 }
 
-test "a rule sets it off across a page break, but not if it's a page line's" {
+test "a rule sets off a first-column subtotal across a page break, unless it's a page line's" {
   (rule, heading) = (counts.line("", "", "-".repeat(16)), counts.heading())
   page_total = counts.line("", "Page total", "129.00")
   (between, is_total) = each(

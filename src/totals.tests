@@ -254,7 +254,7 @@ test "stars among a figure's digits, or in the next one's place, are no mark" {
     == "OK PROBLEM"
 }
 
-test "other dots stay as printed" {
+test "dots that lead up to no amount stay as printed" {
   text = each("wait...", "a...b", "was..9.00", "was... 9.00", "gate...12", "...5 min", "so...-")
   caught = catch_all("{wide_heading}{wide_line("0412  LI          {text}", "1.00")}")
   expect csv.rows(caught.rows, ',')[1] == ["", "0412", "LI", text, "1.00"]
@@ -494,7 +494,7 @@ test "an entry keeps an amount that's beside a number or a date below its words,
   expect verdicts[2] == "OK 10.99 is the sum of 2 rows"
 }
 
-test "so does one whose words are in the first column, if that can wrap" {
+test "an entry keeps an amount that's beside a number below its first column's words" {
   text = each(Reference.all).text
   last = each(Typeface.all).print("{"{each("", "  ")}{text}".pad_end(22)}4.00")
   above = "ITEM              BY  PAID\n----------------  --  ----\nRoom              NA  1.00\n"
@@ -522,7 +522,7 @@ test "a whole number is the label's if it's one space on, under any column that'
   expect caught.messages.contains(": {label.trim()} {number}, AMOUNT: {sum} is the sum of")
 }
 
-test "it's checked if it's further on, follows a figure, isn't whole or has numbers above it" {
+test "a label's number is checked if it's apart, after a figure, not whole or below numbers" {
   expect tags_of(report([cash, "      Subtotal for ba  3              50.00CR"])) == "DIFFERS OK"
   expect tags_of(report([
     cash,
