@@ -4,15 +4,13 @@ must not panic
 part proofs/amounts
 
 import ./buffer { smudge }
+import ./characters { has_digit }
 
-const digits = ascii_set("0123456789")
 const money_characters = ascii_set("0123456789,.?")
 const unit_names: List<Text> = ["CR", "DR", "USD", "EUR", "GBP"]
 
 // Sixteen digits before the point are the most that always fit in an Int.
 const max_units = 9_999_999_999_999_999
-
-pub fn has_digit(text: [u8]) -> Bool { text.find_in(digits) is not none }
 
 // What a reader takes a figure to be worth, in cents. Only its digits and its point give its size,
 // and a minus sign, a parenthesis or the C of CR makes it a credit.
@@ -127,10 +125,13 @@ pub fn is_odd_amount(word: [u8]) -> Bool {
     and has_cents(word)
 }
 
-// Whether a word has no letters but a currency's, or a CR or a DR.
+// A currency, a CR or a DR, in capitals.
+pub fn is_unit(word: [u8]) -> Bool { unit_names.any(unit => word == unit.bytes) }
+
+// Whether a word has no letters but a unit's, in capitals or not.
 pub fn is_wordless(word: [u8]) -> Bool {
-  letters = stretch_of(word, byte => byte.is_letter())
-  letters.is_empty() or unit_names.any(unit => letters.equals_no_case_ascii(unit))
+  name = stretch_of(word, byte => byte.is_letter())
+  name.is_empty() or unit_names.any(unit => name.equals_no_case_ascii(unit))
 }
 
 pub fn is_bare_amount(text: [u8]) -> Bool { is_odd_amount(text) and is_wordless(text) }

@@ -1,9 +1,7 @@
 // Recognizes the lines of a banner, which is the part of a page heading above the column titles.
 import ./amounts
+import ./characters { digits_and_commas, has_letters, letters }
 import ./line { Line, Span, is_aligned }
-
-const number_characters = ascii_set("0123456789,")
-const letters = ascii_set_where(c => c is 'A'..='Z')
 
 // Centering is only good to half a character, which is at most 6 dots.
 const centering_error = 6
@@ -62,7 +60,7 @@ fn shape(line: Line) -> List<u8> {
 fn mask(text: [u8]) -> List<u8> {
   var masked = List<u8>(), at: Size = 0
   while at < text.size {
-    run = if text[at].is_digit() { number_characters } else { letters }
+    run = if text[at].is_digit() { digits_and_commas } else { letters }
     end = max(text.skip(at, run), at + 1)
     if text[at].is_digit() or calendar.has(text[at..end]) {
       masked.push('#')
@@ -79,7 +77,7 @@ fn mask(text: [u8]) -> List<u8> {
 // A date, a time or a number, with no other word. A description may well have such a line too.
 pub fn is_date_or_number(text: Str) -> Bool {
   masked = mask(text.bytes.upper_ascii())
-  masked.has('#') and masked.find_in(letters) is none
+  masked.has('#') and not has_letters(masked)
 }
 
 pub fn is_just_a_date(line: Line) -> Bool { is_date_or_number(line.text) and not has_money(line) }

@@ -1,5 +1,6 @@
 // Learns a table's columns from its titles, and cuts lines into cells by them.
 import ./amounts
+import ./characters { has_digit }
 import ./line { Line, Span, is_aligned }
 import ./signs
 
@@ -81,7 +82,7 @@ pub fn underlined(titles: Line) -> List<Column>? {
 // An unbroken rule says nothing about the columns, so each phrase is one. A page's banner is often
 // ruled off too, but it has only a phrase or two, or else a date or a page number.
 pub fn by_phrases(titles: Line) -> List<Column>? {
-  if titles.phrase_count() < 3 or amounts.has_digit(titles.text) { return none }
+  if titles.phrase_count() < 3 or has_digit(titles.text) { return none }
   above_runs(titles, titles.phrases().map(((first, end)) => titles.span_of(first, end)))
 }
 

@@ -2,6 +2,7 @@
 // stays open across a page heading.
 import ./amounts { face_value }
 import ./banners { has_money, looks_like_money }
+import ./characters { has_digit, has_letters }
 import ./columns { Cell, Column }
 import ./labels { Label }
 import ./leaders { without_leaders }
@@ -205,7 +206,7 @@ fn Entries.add_line(edit self, line: Line, follows_gap: Bool, edit out: Output) 
   // If it starts with SUBTOTAL and has a digit, it's checked and joins no row, wherever it is.
   claim if labels.starts_with_subtotal(line)
       and has_money(line)
-      and amounts.has_digit(line.text)
+      and has_digit(line.text)
       and not (old @columns).is_empty()
       and without_leaders(line, old @columns) is none {
     Totals.check called and Entries.extend_entry never called
@@ -318,14 +319,14 @@ fn Entries.total_label(self, line: Line, is_ruled_off: Bool, is_wrapped: Bool) -
   is_total = if is_wrapped {
     @has_figure_for(line, label)
   } else {
-    @is_open or amounts.has_digit(line.text) or line.phrase_count() > 1
+    @is_open or has_digit(line.text) or line.phrase_count() > 1
   }
 
   if is_total { label } else { none }
 }
 
 fn words_with_digits(line: Line) -> List<Word> {
-  line.words.filter(word => amounts.has_digit(line.text[word.from..word.to]))
+  line.words.filter(word => has_digit(line.text[word.from..word.to]))
 }
 
 // Under a column of amounts, one word with cents is a figure whatever its letters, as US$4.00 is.
@@ -451,7 +452,7 @@ fn Entries.wraps_in_first_column(self, line: Line) -> Bool {
   if first.is_emphasized { return false }
 
   // A room number that's aligned on the right only seems to be indented.
-  (is_indented and not amounts.has_digit(line.word(0)))
+  (is_indented and not has_digit(line.word(0)))
     or (@cells[0].end == line.words.size and @is_first_column_widest())
 }
 
@@ -474,7 +475,7 @@ fn Entries.completes_entry(self, line: Line) -> Bool {
   var has_number = false, has_amount = false
   for column, above in so_far {
     text = @cell(line, column)
-    is_below_words = labels.has_letters(above) and not @totals.has_amounts_in(column)
+    is_below_words = has_letters(above) and not @totals.has_amounts_in(column)
     if is_below_words and (amounts.is_figure(text) or banners.is_date_or_number(text)) {
       has_number = true
     } else if amounts.is_money(text) {

@@ -4,13 +4,12 @@
 // one is reported as differing, but a total that's mistaken for an entry would go unchecked.
 import ./amounts
 import ./banners { has_money, looks_like_money }
+import ./characters { has_digit, has_letters, letters, not_letters }
 import ./line { Line, text_between }
 import ./spacing
 import ./tallies { Level }
 
-const letters = ascii_set_where(c => c is 'A'..='Z' | 'a'..='z')
 const overflow_characters = ascii_set("*$,.")
-const not_letters = ascii_set_where(c => not (c is 'A'..='Z' | 'a'..='z'))
 
 pub data Label {
   level: Level,
@@ -187,15 +186,13 @@ fn qualified(text: Str) -> (Level, Str)? {
   }
 }
 
-pub fn has_letters(text: Str) -> Bool { text.find_in(letters) is not none }
-
 // In plain type, TOTAL may be part of a description or of a name, as in TOTAL WINE.
 fn is_plain_total(line: Line, first: Size, end: Size, label: Label) -> Bool {
   is_leading = line.text_of(0, first).bytes.all(byte => byte is '*' | ' ')
   has_more_text = line.phrases().any(((later, later_end)) => {
     later >= end
       and has_words(line, later, later_end)
-      and not amounts.has_digit(line.text_of(later, later_end))
+      and not has_digit(line.text_of(later, later_end))
   })
 
   (is_leading and label.is_alone) or ((is_leading or label.is_alone) and not has_more_text)

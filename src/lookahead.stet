@@ -5,6 +5,7 @@
 // the end of a description, until the rest of the heading follows.
 import ./amounts
 import ./banners { Banners, has_money, is_just_a_date, looks_like_money }
+import ./characters { has_digit }
 import ./columns { Column, keeps_to, phrases_in_line }
 import ./labels
 import ./line { Line }
@@ -246,7 +247,7 @@ fn Lookahead.size_without_titles(self, lines: [Below], layout: [Column]) -> Size
   repeats = lines[..count].filter(below => below.line.phrase_count() >= 2)
   if not repeats.all(below => keeps_to(below.line, layout)) { return size }
 
-  has_row_of_words = repeats.any(below => not amounts.has_digit(below.line.text))
+  has_row_of_words = repeats.any(below => not has_digit(below.line.text))
   row = lines[count..].first_where(below => may_be_row(below.line, layout)) else {
     return if has_row_of_words { 0 } else { size }
   }
@@ -258,7 +259,7 @@ fn Lookahead.size_without_titles(self, lines: [Below], layout: [Column]) -> Size
 }
 
 fn may_be_row(line: Line, layout: [Column]) -> Bool {
-  (keeps_to(line, layout) or (line.phrase_count() >= 2 and amounts.has_digit(line.text)))
+  (keeps_to(line, layout) or (line.phrase_count() >= 2 and has_digit(line.text)))
     and page_lines.find(line) is none
 }
 

@@ -1,6 +1,7 @@
 // Recognizes a page line, which is a page total or an amount that's carried or brought forward. It
 // has just its label, as one phrase, and then its figures.
 import ./amounts
+import ./characters { digits_and_commas, punctuation }
 import ./columns { Column }
 import ./labels { Label }
 import ./leaders { without_leaders }
@@ -8,9 +9,7 @@ import ./line { Line }
 import ./spacing
 import ./tallies { Level }
 
-const punctuation = ascii_set_where(c => not (c is 'A'..='Z' | 'a'..='z' | '0'..='9'))
 const first_letters = ascii_set("BCPSTbcpst")
-const number_characters = ascii_set("0123456789,")
 
 pub type Kind = page_total | carried | brought
 
@@ -77,9 +76,9 @@ fn Reader.read_label(edit self) -> Wording? {
 }
 
 // This and `read_numbered` move on only if they return true.
-inline fn Reader.read(edit self, letters: [u8]) -> Bool {
+inline fn Reader.read(edit self, wanted: [u8]) -> Bool {
   var at = @at
-  for letter in letters {
+  for letter in wanted {
     while at < @text.size and punctuation.has(@text[at]) { at += 1 }
     if @text.get(at)?.upper_ascii() != letter { return false }
     at += 1
@@ -89,11 +88,11 @@ inline fn Reader.read(edit self, letters: [u8]) -> Bool {
   true
 }
 
-fn Reader.read_numbered(edit self, letters: [u8]) -> Bool {
+fn Reader.read_numbered(edit self, wanted: [u8]) -> Bool {
   var ahead = copy self
-  if not ahead.read(letters) { return false }
+  if not ahead.read(wanted) { return false }
   from = @text.skip(ahead.at, punctuation)
-  to = @text.skip(from, number_characters)
+  to = @text.skip(from, digits_and_commas)
   if @text[to..] is ['.', '0'..='9', ..] { return false }
   if not amounts.is_whole_number(@text[from..to].trim_end_chars(",")) { return false }
 
@@ -133,7 +132,7 @@ fn continues_number(line: Line, index: Size) -> Bool {
 fn are_figures(text: [u8]) -> Bool {
   amounts.may_be_figure(text) and text.words().all(word => {
     is_damaged = amounts.has_cents(word) or (word is ['0'..='9', ..] and word.has('.'))
-    is_unit = word.trim_chars(punctuation) is "CR" | "DR" | "USD" | "EUR" | "GBP"
+    is_unit = amounts.is_unit(word.trim_chars(punctuation))
     is_damaged
       or is_unit
       or amounts.is_figure(word)

@@ -2,11 +2,12 @@
 // that has entries after it names their section.
 import ./amounts
 import ./banners { has_money }
+import ./characters { has_digit, punctuation }
 import ./columns { Cell, Column }
 import ./line { Line, is_aligned }
 
-const punctuation = ascii_set(" *-.:()[]")
-const not_in_words = ascii_set_where(c => not (c is 'A'..='Z' | 'a'..='z' | '0'..='9'))
+// A caption may be printed between these.
+const decoration = ascii_set(" *-.:()[]")
 const continued_marks: List<Text> = ["continued", "cont'd", "cont"]
 
 pub data Caption { text: Text = "", left: Int = 0, is_emphasized: Bool = false }
@@ -19,11 +20,11 @@ pub fn caption_in(line: Line, cells: [Cell], layout: [Column]) -> Caption? {
     true  // An entry would keep to its columns.
   } else if line.phrase_count() == 1 {
     // Between narrow columns, an entry such as 0412 SMITH is a single phrase too.
-    not amounts.has_digit(line.word(0))
+    not has_digit(line.word(0))
       or first.is_emphasized
       or cells.count(cell => cell.end > cell.first) == 1
   } else {
-    not amounts.has_digit(line.text) and line.text_of(0, cells[0].end).trim_chars(punctuation) == ""
+    not has_digit(line.text) and line.text_of(0, cells[0].end).trim_chars(decoration) == ""
   }
 
   if not is_apart { return none }
@@ -61,11 +62,11 @@ fn Caption.is_footer(self) -> Bool { not @is_emphasized or @reads_as_footer() }
 
 pub fn Caption.reads_as_footer(self) -> Bool {
   @text.words().any(word => says_continued(word))
-    or @text.trim_chars(punctuation).starts_with_no_case_ascii("end of ")
+    or @text.trim_chars(decoration).starts_with_no_case_ascii("end of ")
 }
 
 fn says_continued(word: Str) -> Bool {
-  continued_marks.has(word.trim_chars(punctuation).lower_ascii())
+  continued_marks.has(word.trim_chars(decoration).lower_ascii())
 }
 
 // If the line ends in CONTINUED FROM PREVIOUS PAGE, or in CONTINUED FROM PAGE 2, returns the name
@@ -76,12 +77,12 @@ pub fn continued_name(line: Line) -> Text? {
   (before, some(source)) = plain_name(line.text).cut_last_text("continued from ") else return none
   is_page = source == "previous page"
     or (source.strip_prefix("page") is some(rest)
-      and amounts.is_whole_number(rest.trim_start_chars(not_in_words)))
-  name = before.trim_end_chars(not_in_words)
+      and amounts.is_whole_number(rest.trim_start_chars(punctuation)))
+  name = before.trim_end_chars(punctuation)
   if is_page and (before == "" or name != before) and not has_money(line) { name } else { none }
 }
 
-fn plain_name(text: Str) -> Text { text.trim_chars(not_in_words).lower_ascii() }
+fn plain_name(text: Str) -> Text { text.trim_chars(punctuation).lower_ascii() }
 
 pub fn Caption.is_continued_by(self, line: Line) -> Bool {
   @text != "" and continued_name(line) == plain_name(@text)

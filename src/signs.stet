@@ -1,5 +1,6 @@
 // A sign can stand apart from its digits, as in -$   20.00, and is still part of that amount.
 import ./amounts
+import ./characters { has_digit }
 import ./line { Line }
 
 const marks = ascii_set("$-(*")  // Stars can come between a total's sign and its digits.
@@ -16,7 +17,7 @@ fn read(line: Line, first: Size) -> Size? {
   if at == first or at == line.words.size { return none }
 
   // A currency can come between too, if it's one space before the digits.
-  is_unit = amounts.is_wordless(line.word(at)) and not amounts.has_digit(line.word(at))
+  is_unit = amounts.is_wordless(line.word(at)) and not has_digit(line.word(at))
   if is_unit and line.words.get(at + 1)?.starts_phrase == false { at += 1 }
 
   // Stars by themselves are no sign, and nor is a run of dashes.

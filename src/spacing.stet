@@ -1,9 +1,9 @@
 // Closes up words that are printed with a space between their letters, as in S U B T O T A L.
 import ./buffer { reach }
+import ./characters { letters }
 import ./line { Line, Word, ink, is_sound, takes_one_more, text_between }
 
-const letters = ascii_set_where(c => c is 'A'..='Z' | 'a'..='z')
-const not_in_words = ascii_set_where(c => not (c is 'A'..='Z' | 'a'..='z' | '-'))
+const not_letters_or_hyphens = ascii_set_where(c => not (c is 'A'..='Z' | 'a'..='z' | '-'))
 
 // Spacing a phrase out turns each of its own spaces into three.
 const max_word_gap = 3
@@ -40,7 +40,7 @@ pub fn close_up(line: Line) -> Line {
 
 fn continues_word(line: Line, index: Size, so_far: Str) -> Bool {
   if line.words[index].starts_phrase { return false }
-  match (so_far.trim_chars(not_in_words).upper_ascii()[..], line.word(index)) {
+  match (so_far.trim_chars(not_letters_or_hyphens).upper_ascii()[..], line.word(index)) {
     ("GRAND" | "REPORT", "T" | "t") => false  // G R A N D T O T A L is still two words.
     ("SUB", "-") | ("SUB-", "T" | "t") => true
     else => is_between_lone_letters(line, index)
