@@ -1,7 +1,7 @@
 // Recognizes the lines of a banner, which is the part of a page heading above the column titles.
-import ./amounts
 import ./characters { digits_and_commas, has_letters, letters }
 import ./line { Line, Span, is_aligned }
+import ./line_amounts { has_amount }
 
 // Centering is only good to half a character, which is at most 6 dots.
 const centering_error = 6
@@ -22,14 +22,14 @@ pub fn Banners.new() -> Banners { Banners {} }
 
 pub fn Banners.learn(edit self, line: Line) {
   @seen[shape(line)] = whole_span(line)
-  @has_amounts = @has_amounts or has_money(line)
+  @has_amounts = @has_amounts or has_amount(line)
 }
 
 pub fn Banners.is_empty(self) -> Bool { @seen.is_empty() }
 
 // The position has to match too, since a description may well say NIGHT AUDIT.
 pub fn Banners.has(self, line: Line) -> Bool {
-  if not @has_amounts and has_money(line) { return false }  // This saves a lookup for each row.
+  if not @has_amounts and has_amount(line) { return false }  // This saves a lookup for each row.
   seen = @seen.get(shape(line)) else return false
   lies_at(line, seen)
 }
@@ -54,7 +54,7 @@ fn whole_span(line: Line) -> Span { line.span_of(0, line.words.size) }
 // number is kept whole, so that it's never mistaken for a row that differs only in its figures.
 fn shape(line: Line) -> List<u8> {
   text = line.text.bytes.upper_ascii()
-  if has_money(line) and not has_page_number(line) { text } else { mask(text) }
+  if has_amount(line) and not has_page_number(line) { text } else { mask(text) }
 }
 
 fn mask(text: [u8]) -> List<u8> {
@@ -80,35 +80,7 @@ pub fn is_date_or_number(text: Str) -> Bool {
   masked.has('#') and not has_letters(masked)
 }
 
-pub fn is_just_a_date(line: Line) -> Bool { is_date_or_number(line.text) and not has_money(line) }
-
-pub fn has_money(line: Line) -> Bool {
-  for index in reverse 0..line.words.size {
-    if amounts.is_money(line.word(index)) { return true }
-  }
-
-  // An odd figure such as 4.00* counts if there are no words, since it may be an unlabeled
-  // subtotal.
-  if is_wordless(line)
-      and line.words.any(word => amounts.is_odd_amount(line.text[word.from..word.to])) {
-    return true
-  }
-
-  // Two dots are too few for a leader, so they leave an amount joined to the word before it.
-  line.text.has('.') and line.words.any(word => ends_in_money(line.text[word.from..word.to]))
-}
-
-pub fn is_wordless(line: Line) -> Bool { line.text.words().all(word => amounts.is_wordless(word)) }
-
-// It has an amount, or an odd figure such as £4.00 or 4,00.
-pub fn looks_like_money(line: Line) -> Bool {
-  has_money(line)
-    or line.text.words().any(word => amounts.has_cents(word) and amounts.is_wordless(word))
-}
-
-fn ends_in_money(word: [u8]) -> Bool {
-  word.cut_last_bytes("..").1 is some(rest) and amounts.is_money(rest)
-}
+pub fn is_just_a_date(line: Line) -> Bool { is_date_or_number(line.text) and not has_amount(line) }
 
 // Whether the line, or one of its phrases, is PAGE 2 or PAGE 2 OF 5.
 pub fn has_page_number(line: Line) -> Bool {

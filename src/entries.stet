@@ -1,12 +1,13 @@
 // Turns the body's lines into rows. An entry is a line and the lines that it wraps onto, and it
 // stays open across a page heading.
 import ./amounts { face_value }
-import ./banners { has_money, looks_like_money }
+import ./banners
 import ./characters { has_digit, has_letters }
 import ./columns { Cell, Column }
 import ./labels { Label }
 import ./leaders { without_leaders }
 import ./line { Line, Place, Word, is_aligned, text_between }
+import ./line_amounts { has_amount, has_amount_or_cents, is_just_amounts }
 import ./output { Output, keeps_alarm }
 import ./page_lines
 import ./page_turns { PageTurns }
@@ -51,7 +52,7 @@ pub fn Entries.add(edit self, part: Part, edit out: Output) {
   claim keeps_alarm(old out, out)
 
   // An amount or a row that's left out of the body is reported at its line.
-  claim if part is :stray(line) and has_money(line) { Output.add(_, :problem, line.place) called }
+  claim if part is :stray(line) and has_amount(line) { Output.add(_, :problem, line.place) called }
   claim if part is :in_heading(line) { Output.add(_, :note, line.place) called }
   claim if part is :body(line, _) and not says_next_page(line) {
     Entries.add_line(_, line) called or Totals.check_page_line called
@@ -188,7 +189,7 @@ fn Entries.check_page_line(edit self, printed: Line, edit out: Output) -> Bool {
 }
 
 fn leave_out(line: Line, edit out: Output) {
-  if has_money(line) {
+  if has_amount(line) {
     out.add(:problem, line.place, "an amount is in no row: {line.text}")
   }
 }
@@ -197,7 +198,7 @@ fn Entries.add_line(edit self, line: Line, follows_gap: Bool, edit out: Output) 
   claim keeps_alarm(old out, out)
 
   // Once its leaders are gone, a line with an amount joins a row, is checked or is reported.
-  claim if has_money(line) and without_leaders(line, old @columns) is none {
+  claim if has_amount(line) and without_leaders(line, old @columns) is none {
     Entries.extend_entry(_, line) called
       or Totals.check called
       or Output.add(_, :problem, line.place) called
@@ -205,7 +206,7 @@ fn Entries.add_line(edit self, line: Line, follows_gap: Bool, edit out: Output) 
 
   // If it starts with SUBTOTAL and has a digit, it's checked and joins no row, wherever it is.
   claim if labels.starts_with_subtotal(line)
-      and has_money(line)
+      and has_amount(line)
       and has_digit(line.text)
       and not (old @columns).is_empty()
       and without_leaders(line, old @columns) is none {
@@ -223,10 +224,10 @@ fn Entries.add_line(edit self, line: Line, follows_gap: Bool, edit out: Output) 
   }
 
   columns.cut(line, @columns, edit @cells)
-  if @is_new_page and not has_money(line) and @is_reminder(line) { return }
+  if @is_new_page and not has_amount(line) and @is_reminder(line) { return }
 
   // A rule that's skipped still sets off an unlabeled subtotal.
-  has_gap = follows_gap or (@split.has_rule and @is_just_amounts(line))
+  has_gap = follows_gap or (@split.has_rule and @is_just_figures(line))
   is_below_skipped_label = @split.add_text(line, edit out)
   is_ruled_off = @is_set_off(line, has_gap) and not @is_new_page and @captions.latest is none
   @above = :other
@@ -255,7 +256,7 @@ fn Entries.add_line(edit self, line: Line, follows_gap: Bool, edit out: Output) 
     @can_wrap = false
   } else {
     @watch_label(line, is_wrapped, edit out)
-    if is_below_skipped_label and @cell(line, 0) == "" and looks_like_money(line) {
+    if is_below_skipped_label and @cell(line, 0) == "" and has_amount_or_cents(line) {
       split_totals.report(line, edit out)
     }
 
@@ -277,7 +278,7 @@ fn Entries.add_line(edit self, line: Line, follows_gap: Bool, edit out: Output) 
 fn Entries.is_set_off(self, line: Line, follows_gap: Bool) -> Bool {
   if @above == :other { return follows_gap }
   if not follows_gap and @above == :page_line { return false }
-  if @is_just_amounts(line) { return not (@can_wrap and @is_wrapped(line)) }
+  if @is_just_figures(line) { return not (@can_wrap and @is_wrapped(line)) }
   sections.caption_in(line, @cells, @columns) is some(caption)
     and (caption.reads_as_footer() or not @starts_a_column(line))
 }
@@ -298,12 +299,12 @@ fn Entries.is_reminder(self, line: Line) -> Bool {
 fn Entries.total_label(self, line: Line, is_ruled_off: Bool, is_wrapped: Bool) -> Label? {
   label = labels.label_in(line, is_ruled_off) else {
     if @cell(line, 0) != "" { return none }
-    if not is_wrapped and labels.label_anywhere(line) is some(found) and looks_like_money(line) {
+    if not is_wrapped and labels.label_anywhere(line) is some(found) and has_amount_or_cents(line) {
       starts_row = sections.caption_in(line, @cells, @columns) is none
       return if starts_row { found } else { none }
     }
 
-    if not @is_just_amounts(line) { return none }
+    if not @is_just_figures(line) { return none }
 
     // An entry's own amount may be on a line by itself, in the same type as the others.
     is_emphasized =
@@ -330,8 +331,8 @@ fn words_with_digits(line: Line) -> List<Word> {
 }
 
 // Under a column of amounts, one word with cents is a figure whatever its letters, as US$4.00 is.
-fn Entries.is_just_amounts(self, line: Line) -> Bool {
-  if labels.is_just_amounts(line) { return true }
+fn Entries.is_just_figures(self, line: Line) -> Bool {
+  if is_just_amounts(line) { return true }
   if line.words.size > 1 or not amounts.is_odd_amount(line.text) { return false }
   column = @cells.find_where(cell => cell.end > 0) else panic("each word is in a cell")
   @totals.has_money_in(column) or amounts.is_bare_amount(@row[column + 1])
@@ -341,7 +342,7 @@ fn Entries.is_just_amounts(self, line: Line) -> Bool {
 // amount, a line of just figures is a subtotal if it's bold or ruled off.
 fn Entries.is_subtotal_at_margin(self, line: Line, is_ruled_off: Bool) -> Bool {
   if not (is_ruled_off or line.words.any(word => word.is_emphasized)) { return false }
-  if @cell(line, 0) == "" or not @is_just_amounts(line) { return false }
+  if @cell(line, 0) == "" or not @is_just_figures(line) { return false }
 
   // A date isn't a figure, and a report may put all its rooms or all its amounts in bold.
   figures = words_with_digits(line)
@@ -361,7 +362,7 @@ fn Entries.is_subtotal_at_margin(self, line: Line, is_ruled_off: Bool) -> Bool {
 
 // Whether a line that could be wrapped text has a figure for its label, readable or not.
 fn Entries.has_figure_for(self, line: Line, label: Label) -> Bool {
-  claim if label.level != :total and has_money(line) { result }
+  claim if label.level != :total and has_amount(line) { result }
 
   past_label = @cells.filter(cell => cell.first >= label.end)
   if past_label.any(cell => amounts.is_marked_figure(line.text_of(cell.first, cell.end))) {
@@ -380,12 +381,12 @@ fn Entries.has_figure_for(self, line: Line, label: Label) -> Bool {
     }
   }
 
-  is_clear and has_money(line)
+  is_clear and has_amount(line)
 }
 
 // A label without a figure reads as wrapped text, but a total may wrap and have its figure below.
 fn Entries.watch_label(edit self, line: Line, is_wrapped: Bool, edit out: Output) {
-  if @wrapped_label is not none and (has_money(line) or @has_amount_cell(line)) {
+  if @wrapped_label is not none and (has_amount(line) or @has_amount_cell(line)) {
     if @may_be_figure_of_label(line, is_wrapped) {
       message = "this may be the figure of a total that's named above it: {line.text}"
       out.add(:problem, line.place, message)
@@ -393,7 +394,7 @@ fn Entries.watch_label(edit self, line: Line, is_wrapped: Bool, edit out: Output
 
     @wrapped_label = none
   } else if is_wrapped and labels.plain_label(line) is some(label) {
-    if not has_money(line) { @wrapped_label = label }
+    if not has_amount(line) { @wrapped_label = label }
   }
 }
 
@@ -441,7 +442,7 @@ fn Entries.is_wrapped(self, line: Line) -> Bool {
 fn Entries.is_centered_caption(self, line: Line) -> Bool {
   @is_new_page
     and line.words[0].is_emphasized
-    and not has_money(line)
+    and not has_amount(line)
     and not @starts_a_column(line)
 }
 
@@ -472,20 +473,20 @@ fn Entries.completes_entry(self, line: Line) -> Bool {
   so_far = @row[1..]
   if so_far.any(above => amounts.is_money(above)) { return false }
 
-  var has_number = false, has_amount = false
+  var has_number = false, is_amount_beside = false
   for column, above in so_far {
     text = @cell(line, column)
     is_below_words = has_letters(above) and not @totals.has_amounts_in(column)
     if is_below_words and (amounts.is_figure(text) or banners.is_date_or_number(text)) {
       has_number = true
     } else if amounts.is_money(text) {
-      has_amount = true
+      is_amount_beside = true
     } else if text != "" and not amounts.is_figure(text) {
       return false
     }
   }
 
-  has_number and has_amount
+  has_number and is_amount_beside
 }
 
 // An entry's amount may be on any one of its lines. A figure below some text is more of that text.

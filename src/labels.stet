@@ -3,9 +3,9 @@
 // Where a line could be read either way, it's mostly taken as a total. An entry that's mistaken for
 // one is reported as differing, but a total that's mistaken for an entry would go unchecked.
 import ./amounts
-import ./banners { has_money, looks_like_money }
 import ./characters { has_digit, has_letters, letters, not_letters }
 import ./line { Line, text_between }
+import ./line_amounts { has_amount, has_amount_or_cents, is_just_amounts }
 import ./spacing
 import ./tallies { Level }
 
@@ -84,7 +84,7 @@ pub fn implied_label(follows_rows: Bool) -> Label {
 
 // Whether the line could be a total and have a figure, given the right lines around it.
 pub fn may_be_total(line: Line) -> Bool {
-  claim if starts_with_subtotal(line) and has_money(line) { result }
+  claim if starts_with_subtotal(line) and has_amount(line) { result }
 
   is_just_amounts(line)
     or has_label_and_figure(line)
@@ -108,12 +108,10 @@ pub fn plain_label(line: Line) -> Label? {
   label_in(line, is_ruled_off: false)
 }
 
-pub fn is_just_amounts(line: Line) -> Bool { banners.is_wordless(line) and has_money(line) }
-
 // A remark can say TOTAL too, and quote a number or an amount among its words.
 fn has_label_and_figure(line: Line) -> Bool {
   label = label_in(line, is_ruled_off: true) else label_anywhere(line) else return false
-  if label.is_clear() and looks_like_money(line) { return true }
+  if label.is_clear() and has_amount_or_cents(line) { return true }
 
   for index, word in line.words {
     (start, after_dots) = line.word(index).cut_last_text("...")

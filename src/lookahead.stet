@@ -4,11 +4,12 @@
 // other titles follow within a few lines. And on continuous paper, a banner's date looks just like
 // the end of a description, until the rest of the heading follows.
 import ./amounts
-import ./banners { Banners, has_money, is_just_a_date, looks_like_money }
+import ./banners { Banners, is_just_a_date }
 import ./characters { has_digit }
 import ./columns { Column, keeps_to, phrases_in_line }
 import ./labels
 import ./line { Line }
+import ./line_amounts { has_amount, has_amount_or_cents }
 import ./page_lines
 import ./pages { Pages, Part, max_heading_lines, says_next_page, says_previous_page }
 import ./spacing
@@ -31,7 +32,7 @@ data Below { index: Size, line: read Line, is_set_apart: Bool }
 pub fn Lookahead.new() -> Lookahead { Lookahead {} }
 
 spec fn must_pass(line: Line) -> Bool {
-  has_money(line) and not says_next_page(line) and not columns.is_gap(line)
+  has_amount(line) and not says_next_page(line) and not columns.is_gap(line)
 }
 
 spec fn may_drop(lines: [Line]) -> Bool {
@@ -88,7 +89,7 @@ fn Lookahead.may_be_ruled(self, line: Line) -> Bool {
     or not line.underlines.is_empty()
     or (not @ruled.is_empty() and (line.phrase_count() >= 2 or @ruled.has(line)))
   is_likely_place
-    and not (has_money(line) or columns.is_gap(line) or banners.has_page_number(line))
+    and not (has_amount(line) or columns.is_gap(line) or banners.has_page_number(line))
     and line.text != @paging.last_table
 }
 
@@ -102,13 +103,13 @@ fn Lookahead.has_read_enough(self) -> Bool {
 }
 
 fn Lookahead.has_own_amount(self, line: Line) -> Bool {
-  has_money(line) and not @paging.banners.has(line)
+  has_amount(line) and not @paging.banners.has(line)
 }
 
 // Whether the first line that's waiting is a date that lies as far above the titles as a heading's
 // did. A page may have no titles, so it's enough if it lies above the same line as that did.
 fn Lookahead.is_banner_date(self) -> Bool {
-  claim if result { not has_money(@waiting[0]) }
+  claim if result { not has_amount(@waiting[0]) }
 
   first = @waiting[0]
   if not @paging.may_be_banner_date(first) { return false }
@@ -123,7 +124,7 @@ fn Lookahead.is_banner_date(self) -> Bool {
     if is_at_height and @are_titles(below, @paging.columns) { return true }
     if @has_own_amount(line) or says_next_page(line) or page_lines.is_foot(line) { return false }
 
-    lines_of_text += Int(not has_money(line))
+    lines_of_text += Int(not has_amount(line))
     if known.any(date => date.is_above(line, lines_of_text)) { return true }
   }
 
@@ -171,7 +172,7 @@ spec fn skips_no_amount(lines: [Below], waiting: [Line]) -> Bool {
   every count, below in lines {
     0 < below.index < waiting.size
       and below.line == waiting[below.index]
-      and if lines[..count].all(above => not has_money(above.line)) {
+      and if lines[..count].all(above => not has_amount(above.line)) {
         may_drop(waiting[1..below.index])
       }
   }
@@ -185,7 +186,7 @@ fn Lookahead.lines_below(self) -> List<Below> {
   is_same_page = not @paging.repeats_top(first)
   var lines = List<Below>(), is_set_apart = false
   for index in 1..@waiting.size {
-    invariant if lines.all(below => not has_money(below.line)) { may_drop(@waiting[1..index]) }
+    invariant if lines.all(below => not has_amount(below.line)) { may_drop(@waiting[1..index]) }
 
     line = @waiting[index]
     if columns.is_gap(line) {
@@ -209,7 +210,7 @@ fn Lookahead.are_titles(self, below: Below, layout: [Column]) -> Bool {
   found = @paging.marked_titles(below.line, @waiting.get(below.index + 1)) else return false
   below.line.text == @paging.titles.text
     or found.size > layout.size
-    or (not has_money(below.line) and pages.stands_out(found, layout, below.is_set_apart))
+    or (not has_amount(below.line) and pages.stands_out(found, layout, below.is_set_apart))
 }
 
 // One banner can have several ruled lines, but only so many lines are near the top of a page.
@@ -219,7 +220,7 @@ fn Lookahead.has_room(self, lines_between: Size) -> Bool {
 }
 
 fn may_be_banner(below: Below) -> Bool {
-  not (looks_like_money(below.line)
+  not (has_amount_or_cents(below.line)
     or is_total(below)
     or page_lines.is_foot(below.line)
     or amounts.is_whole_number(below.line.word(0)))

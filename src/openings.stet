@@ -2,10 +2,10 @@
 //
 // They may be a ruled banner that's too long or too far down for the lookahead. That shows when
 // other titles follow on the same page, with nothing but captions in between.
-import ./banners { has_money }
 import ./columns { Column }
 import ./labels
 import ./line { Line }
+import ./line_amounts { has_amount }
 import ./page_lines
 import ./pages { Part, max_heading_lines, says_next_page }
 import ./sections
@@ -41,7 +41,7 @@ pub fn Openings.add(edit self, take part: Part) {
 
 spec fn must_pass(part: Part) -> Bool {
   match part {
-    :body(line, _) => has_money(line) and not says_next_page(line)
+    :body(line, _) => has_amount(line) and not says_next_page(line)
     :stray(_) | :in_heading(_) | :not_a_table(_) => true
     :page_break | :banner | :foot | :heading(_, _) | :titles(_) | :short_rule(_) => false
   }
@@ -55,7 +55,7 @@ fn Openings.add_titles(edit self, found: [Column]) {
 }
 
 fn Openings.is_caption(self, line: Line) -> Bool {
-  not has_money(line)
+  not has_amount(line)
     and not labels.mentions_total(line)
     and sections.is_caption(line, @next)
     and not page_lines.is_foot(line)

@@ -1,6 +1,6 @@
 // Follows a table from page to page, for the sake of its page lines.
-import ./banners { has_money }
 import ./line { Line }
+import ./line_amounts { has_amount }
 import ./page_lines { PageLine }
 
 // Whether an amount has been carried forward since the latest row, and a page has begun since that.
@@ -43,7 +43,7 @@ pub fn PageTurns.add_row(edit self, line: Line) -> Bool {
 
 // Words below an amount that's carried forward may only be a footer.
 pub fn PageTurns.add_wrapped(edit self, line: Line) -> Bool {
-  if @unanswered is not none and (@carry == :arrived or has_money(line)) { @unanswered = none }
+  if @unanswered is not none and (@carry == :arrived or has_amount(line)) { @unanswered = none }
   @sheet = line.place.page
   replace(edit @is_past_break, false)
 }

@@ -3,12 +3,13 @@
 // Nothing shows that a line is part of a heading until the column titles arrive beneath it. So the
 // lines at the top of a page are held back, and count as body only if no titles come.
 import ./amounts
-import ./banners { Banners, has_money, has_page_number, is_just_a_date, looks_like_money }
+import ./banners { Banners, has_page_number, is_just_a_date }
 import ./columns { Column }
 import ./dates { Date, Dates }
 import ./labels
 import ./leaders { without_leaders }
 import ./line { Line, Place, Span }
+import ./line_amounts { has_amount, has_amount_or_cents }
 import ./page_lines
 import ./sections { continued_name }
 
@@ -36,7 +37,7 @@ type Held {
   precedes_banner: Bool = false,
 }
 
-fn Held.has_own_amount(self) -> Bool { has_money(@line) and not @is_page_line }
+fn Held.has_own_amount(self) -> Bool { has_amount(@line) and not @is_page_line }
 
 pub type Pages {
   pub readonly banners: Banners = Banners(),
@@ -69,7 +70,7 @@ pub type Pages {
     }
   }
 
-spec fn must_be_kept(line: Line) -> Bool { has_money(line) and not says_next_page(line) }
+spec fn must_be_kept(line: Line) -> Bool { has_amount(line) and not says_next_page(line) }
 
 spec fn is_held(pages: Pages, line: Line) -> Bool {
   any held in pages.held { held.line == line }
@@ -190,7 +191,7 @@ fn Pages.feed_form(edit self, on_part: fn(Part)) {
 }
 
 spec fn repeats_heading(pages: Pages, line: Line) -> Bool {
-  is_doubtful = has_money(line) or (not pages.is_at_top and is_just_a_date(line))
+  is_doubtful = has_amount(line) or (not pages.is_at_top and is_just_a_date(line))
   line.text == pages.titles.text or (pages.banners.has(line) and not is_doubtful)
 }
 
@@ -204,7 +205,7 @@ fn Pages.add_text(edit self, line: Line, on_part: fn(Part)) {
     }
   }
 
-  is_money = has_money(line)
+  is_money = has_amount(line)
   titles = if not is_money or line.text == @titles.text { @titles_in(line) } else { none }
   (@is_below_titles, @is_under_heading) = (titles is not none, false)
   is_known = @banners.has(line)
@@ -289,7 +290,7 @@ fn Pages.holds_doubtful_banner(self) -> Bool {
 
 fn Pages.continues_doubtful_banner(self, line: Line, is_doubtful: Bool) -> Bool {
   if not @holds_doubtful_banner() or @held.size >= max_heading_lines { return false }
-  if has_money(line) and @held.last_where(held => has_money(held.line)) is some(above) {
+  if has_amount(line) and @held.last_where(held => has_amount(held.line)) is some(above) {
     return @amount_pairs.has((above.line.text, line.text))
   }
 
@@ -302,7 +303,7 @@ fn Pages.drop_doubtful_banner(edit self, on_part: fn(Part)) {
 
   if not @holds_doubtful_banner() { return }
   for held in @held {
-    may_be_row = has_money(held.line) or @row_like.has(held.line.text)
+    may_be_row = has_amount(held.line) or @row_like.has(held.line.text)
     if may_be_row { hand_on(:in_heading(held.line), on_part) }
   }
 
@@ -342,7 +343,7 @@ fn Pages.hold_at_top(edit self, line: Line, is_money: Bool, on_part: fn(Part)) {
   page_line_count = @held.count(held => held.is_page_line)
   is_too_deep =
     max(@held.size - Int(has_footer) - page_line_count, page_line_count) > max_heading_lines
-  is_total = (looks_like_money(line) and labels.mentions_total(line))
+  is_total = (has_amount_or_cents(line) and labels.mentions_total(line))
     or @is_total(line)
     or (not is_money and @may_end_total(line))
   if @columns.is_empty() {
@@ -454,7 +455,7 @@ fn ruled_columns(line: Line, runs: [Span]) -> List<Column>? {
 // Returns the columns that a line would give at the top of a page, with `next` below it.
 pub fn Pages.marked_titles(self, line: Line, next: read Line?) -> List<Column>? {
   if line.text == @titles.text { return @columns }
-  underlined = if has_money(line) { none } else { underlined_columns(line) }
+  underlined = if has_amount(line) { none } else { underlined_columns(line) }
   found = underlined else try ruled_columns(line, try columns.rule_runs(try next))
   if @may_be_titles(line) { found } else { none }
 }
@@ -478,7 +479,7 @@ pub fn stands_out(found: [Column], layout: [Column], is_set_apart: Bool) -> Bool
 }
 
 fn Pages.take_heading(edit self, titles: Line, take found: List<Column>, on_part: fn(Part)) {
-  claim if has_money(titles) { is_handed_on(titles) }
+  claim if has_amount(titles) { is_handed_on(titles) }
   claim every hand_on(part, _) returned _ {
     if part is :body(body, _) { is_held(old self, body) }
   }
@@ -494,7 +495,7 @@ fn Pages.take_heading(edit self, titles: Line, take found: List<Column>, on_part
     @release(on_part)
   }
 
-  if has_money(titles) { hand_on(:in_heading(titles), on_part) }
+  if has_amount(titles) { hand_on(:in_heading(titles), on_part) }
   (@is_at_top, @is_under_heading) = (false, true)
   @titles = titles
   on_part(:heading(top, titles.place))
@@ -515,7 +516,7 @@ fn Pages.take_banner(edit self, found: [Column], on_part: fn(Part)) {
 
   @drop_footer()
 
-  texts = @held.filter(held => has_money(held.line)).map(held => held.line.text)
+  texts = @held.filter(held => has_amount(held.line)).map(held => held.line.text)
   for index in 1..texts.size { @amount_pairs.add((texts[index - 1], texts[index])) }
 
   // A line may be a row whose own titles weren't captured, and so may the text below it.
@@ -523,10 +524,10 @@ fn Pages.take_banner(edit self, found: [Column], on_part: fn(Part)) {
   var may_be_wrapped = false
   for index, held in @held {
     invariant every done in @held[..index] {
-      if has_money(done.line) { is_handed_on(done.line) }
+      if has_amount(done.line) { is_handed_on(done.line) }
     }
 
-    is_money = has_money(held.line)
+    is_money = has_amount(held.line)
     blanked = without_leaders(held.line, layout) else held.line
     may_be_row = is_money or is_like_body(blanked, layout)
     if may_be_row {

@@ -1,10 +1,10 @@
 // Captions are the lines of a table that aren't entries, such as ROOM CHARGES or END OF REPORT. One
 // that has entries after it names their section.
 import ./amounts
-import ./banners { has_money }
 import ./characters { has_digit, punctuation }
 import ./columns { Cell, Column }
 import ./line { Line, is_aligned }
+import ./line_amounts { has_amount }
 
 // A caption may be printed between these.
 const decoration = ascii_set(" *-.:()[]")
@@ -72,14 +72,14 @@ fn says_continued(word: Str) -> Bool {
 // If the line ends in CONTINUED FROM PREVIOUS PAGE, or in CONTINUED FROM PAGE 2, returns the name
 // before that, which may be empty.
 pub fn continued_name(line: Line) -> Text? {
-  claim if has_money(line) { result is none }
+  claim if has_amount(line) { result is none }
 
   (before, some(source)) = plain_name(line.text).cut_last_text("continued from ") else return none
   is_page = source == "previous page"
     or (source.strip_prefix("page") is some(rest)
       and amounts.is_whole_number(rest.trim_start_chars(punctuation)))
   name = before.trim_end_chars(punctuation)
-  if is_page and (before == "" or name != before) and not has_money(line) { name } else { none }
+  if is_page and (before == "" or name != before) and not has_amount(line) { name } else { none }
 }
 
 fn plain_name(text: Str) -> Text { text.trim_chars(punctuation).lower_ascii() }

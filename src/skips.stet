@@ -1,11 +1,11 @@
 // Leaves out the lines that the auditor has named, as if they had never been printed.
 import unicode
-import ./banners { has_money, looks_like_money }
 import ./buffer { reach }
 import ./columns
 import ./labels
 import ./leaders { without_leaders }
 import ./line { Line }
+import ./line_amounts { has_amount, has_amount_or_cents }
 import ./output { Output, keeps_alarm }
 import ./page_lines
 import ./split_totals { Kind, Skipped }
@@ -48,11 +48,11 @@ pub fn Skips.filter(edit self, line: Line, edit out: Output) -> Line? {
   }
 
   // No amount is skipped in silence, and a subtotal isn't skipped at all.
-  claim if has_money(plain) {
+  claim if has_amount(plain) {
     is_kept(line, result) or Output.add(_, :note, line.place) called
   }
 
-  claim if has_money(plain) and labels.starts_with_subtotal(plain) { is_kept(line, result) }
+  claim if has_amount(plain) and labels.starts_with_subtotal(plain) { is_kept(line, result) }
   claim if page_lines.find(plain) is not none { is_kept(line, result) }
 
   blanked = without_leaders(line, []) else line
@@ -61,7 +61,7 @@ pub fn Skips.filter(edit self, line: Line, edit out: Output) -> Line? {
   @count = if line.ends_page { 0 } else { @count + Int(is_skipped) }
   if not is_skipped { return Line { ..line, skipped_above } }
 
-  if looks_like_money(blanked) {
+  if has_amount_or_cents(blanked) {
     out.add(:note, line.place, "an amount is skipped: {line.text}")
   }
 
@@ -85,7 +85,7 @@ fn Skips.watch(edit self, line: Line, is_skipped: Bool) {
     :label
   } else if columns.is_gap(line) {
     :rule
-  } else if looks_like_money(line) and replace(edit @is_below_label, false) {
+  } else if has_amount_or_cents(line) and replace(edit @is_below_label, false) {
     :figure
   } else {
     return

@@ -4,6 +4,7 @@
 // these lines wait here until the entries have come as far.
 import ./labels
 import ./line { Line, Place }
+import ./line_amounts { is_just_amounts }
 import ./output { Output, keeps_alarm }
 
 // A label says TOTAL and has no figure, and a figure is any line with an amount.
@@ -61,7 +62,7 @@ pub fn SplitTotals.add_text(edit self, line: Line, edit out: Output) -> Bool {
 
   label = above else return false
   is_straight_below = line.place == Place { ..label.place, line: label.place.line + 1 }
-  if label.is_clear and is_straight_below and labels.is_just_amounts(line) {
+  if label.is_clear and is_straight_below and is_just_amounts(line) {
     report(line, edit out)
     return false
   }
