@@ -1,4 +1,8 @@
-// Reads the numbers in a report, as exact counts of cents.
+// Reads the numbers in a report, as exact counts of cents, and tells what a word or a cell is.
+//
+// An amount has cents and is in a usual form, as $4.00 is. A number is an amount, or any other that
+// can be read, such as 12. An odd amount, such as £4.00, is neither. It's known only by its cents,
+// and each caller says how much clutter it allows around those.
 must not panic
 
 part proofs/amounts
@@ -79,7 +83,7 @@ pub fn cents(text: [u8]) -> Int? {
 }
 
 // Whether the text has the shape of an amount with cents, even if it's too damaged to read.
-pub fn is_money(text: [u8]) -> Bool {
+pub fn is_amount(text: [u8]) -> Bool {
   claim if is_standard(text) { result }
 
   if is_plainly_text(text) { return false }
@@ -91,18 +95,40 @@ pub fn is_money(text: [u8]) -> Bool {
 // Most cells are words or are blank, and this turns them away at their first byte.
 inline fn is_plainly_text(text: [u8]) -> Bool { text is [] | ['A'..='z', ..] }
 
+pub fn is_number(text: [u8]) -> Bool { is_amount(text) or cents(text) is not none }
+
 pub fn is_whole_number(text: [u8]) -> Bool { read_units(text) is not none }
 
-pub fn is_figure(text: [u8]) -> Bool { is_money(text) or cents(text) is not none }
+// What may be around the cents of an odd amount. Each allows all that the one before it does.
+pub type Clutter =
+  | symbols   // Any sign or unit, as in £4.00, 4,00 or USD 4.00*.
+  | words     // Any other letters too, as in US$4.00 or Subtotal---4.00.
+  | anything  // More digits after the cents too, as in 4.00x2.
 
-// A figure that's too wide for its column is often printed as stars.
-pub fn may_be_figure(text: [u8]) -> Bool {
+pub inline fn has_cents(text: [u8], amid: Clutter) -> Bool {
+  match amid {
+    :symbols => ends_in_cents(text) and is_wordless(text)
+    :words => ends_in_cents(text)
+    :anything => has_cents_once(text)
+  }
+}
+
+// These two take an odd amount as well.
+pub inline fn is_amount_amid(text: [u8], clutter: Clutter) -> Bool {
+  is_amount(text) or has_cents(text, amid: clutter)
+}
+
+pub inline fn is_number_amid(text: [u8], clutter: Clutter) -> Bool {
+  is_number(without_stars(text)) or has_cents(text, amid: clutter)
+}
+
+// A digit, a smudge, or the stars that are printed for a number that's too wide for its column.
+pub fn has_trace_of_number(text: [u8]) -> Bool {
   has_digit(text) or text.has(smudge) or text.contains("****")
 }
 
-// Whether the text has cents anywhere in it, as £4.00, 4,00 and Subtotal---4.00 do. A date such as
-// 07.01.27 seems to have them twice, so it doesn't count, and nor does 8.25%.
-pub fn has_cents(text: [u8]) -> Bool {
+// A date such as 07.01.27 seems to have cents twice, so it doesn't count, and nor does 8.25%.
+fn has_cents_once(text: [u8]) -> Bool {
   var is_found = false
   for at in 0..text.size {
     rest = text[at..]
@@ -115,14 +141,13 @@ pub fn has_cents(text: [u8]) -> Bool {
   is_found
 }
 
-// Whether a word's last digits are cents, whatever is around them, as in £4.00, 4,00 and 4.00). A
-// date such as 7.1.27 has a second point.
-pub fn is_odd_amount(word: [u8]) -> Bool {
-  last = word.find_last_where(byte => byte.is_digit()) else return false
-  word[..last + 1] is [.., point, '0'..='9', '0'..='9']
+// Whether the last digits are cents. A date such as 7.1.27 has a second point.
+fn ends_in_cents(text: [u8]) -> Bool {
+  last = text.find_last_where(byte => byte.is_digit()) else return false
+  text[..last + 1] is [.., point, '0'..='9', '0'..='9']
     and point is '.' | ','
-    and word.count(byte => byte == point) == 1
-    and has_cents(word)
+    and text.count(byte => byte == point) == 1
+    and has_cents_once(text)
 }
 
 // A currency, a CR or a DR, in capitals.
@@ -133,8 +158,6 @@ pub fn is_wordless(word: [u8]) -> Bool {
   name = stretch_of(word, byte => byte.is_letter())
   name.is_empty() or unit_names.any(unit => name.equals_no_case_ascii(unit))
 }
-
-pub fn is_bare_amount(text: [u8]) -> Bool { is_odd_amount(text) and is_wordless(text) }
 
 // Stars before or after a total's figure are only a mark. Among its digits, they may hide one.
 pub fn without_stars(text: [u8]) -> List<u8> {
@@ -147,8 +170,6 @@ pub fn without_stars(text: [u8]) -> List<u8> {
   proof trimming_keeps_value(rest)
   rest.trim()
 }
-
-pub fn is_marked_figure(text: [u8]) -> Bool { is_figure(without_stars(text)) }
 
 // The text from its first byte of some kind through its last.
 fn stretch_of(text: [u8], is_kind: fn(u8) -> Bool) -> [u8] {
@@ -168,9 +189,9 @@ pub fn plain(amount: i128) -> Text {
 // Rewrites a cell as a plain number if it's an amount with cents.
 pub fn make_plain(edit cell: Text) {
   claim face_value(cell) == face_value(old cell)
-  claim if not is_money(old cell) { cell == old cell }
+  claim if not is_amount(old cell) { cell == old cell }
 
-  if is_money(cell) and cents(cell) is some(value) { cell = plain(value) }
+  if is_amount(cell) and cents(cell) is some(value) { cell = plain(value) }
 }
 
 // Takes off the dollar sign, and at most one of the ways to mark a credit or a debit.

@@ -45,14 +45,14 @@ pub fn above_runs(titles: Line, runs: [Span]) -> List<Column>? {
     column.title.add(titles.word(index))
   }
 
-  are_titles = columns.all(column => column.title != "" and not is_amount(column.title))
+  are_titles = columns.all(column => column.title != "" and not may_be_total_figure(column.title))
   if columns.size >= 2 and are_titles { columns } else { none }
 }
 
 // A total's figures can be underlined or ruled off too, however oddly they're written.
-fn is_amount(title: Str) -> Bool {
+fn may_be_total_figure(title: Str) -> Bool {
   text = amounts.without_stars(title)
-  amounts.is_money(text) or (not text.has(' ') and amounts.is_bare_amount(text))
+  if text.has(' ') { amounts.is_amount(text) } else { amounts.is_amount_amid(text, :symbols) }
 }
 
 // A title of several words is one column, even if its words are underlined one by one.
@@ -168,23 +168,28 @@ fn columns_ahead(line: Line, index: Size, columns: [Column]) -> Size {
 
   if most_covered(columns, word.span) is some(covered) {
     // Text that runs on too far stays in its own cell.
-    is_own_cell = covered == 0 or word.starts_phrase or is_figure(line, index)
+    is_own_cell = covered == 0 or word.starts_phrase or is_number_or_overflow(line, index)
     return if is_own_cell { covered } else { 0 }
   }
 
   // The word is between columns. Text is aligned on the left, but a figure may be on either side.
   if not word.starts_phrase { return 0 }
-  if amounts.is_marked_figure(line.word(index)) {
+  if is_number_at(line, index) {
     nearest(columns, word.span)
   } else {
     columns.find_last_where(column => column.span.left <= word.span.left) else 0
   }
 }
 
-// Stars under a later column stand for a figure that's too wide, and don't mark the one before.
-fn is_figure(line: Line, index: Size) -> Bool {
-  amounts.is_marked_figure(line.word(index))
-    or (line.word(index).starts_with("****") and amounts.is_marked_figure(line.word(index - 1)))
+// A total's number may be marked with stars.
+fn is_number_at(line: Line, index: Size) -> Bool {
+  amounts.is_number(amounts.without_stars(line.word(index)))
+}
+
+// Stars under a later column stand for a number that's too wide, and don't mark the one before.
+fn is_number_or_overflow(line: Line, index: Size) -> Bool {
+  is_number_at(line, index)
+    or (line.word(index).starts_with("****") and is_number_at(line, index - 1))
 }
 
 fn nearest(columns: [Column], span: Span) -> Size {

@@ -56,7 +56,7 @@ pub fn Dates.has(self, line: Line) -> Bool {
 // Its form may differ, but a bare number, such as a voucher's, only stands in for another.
 pub fn Dates.like(self, line: Line) -> List<Date> {
   (@first + @latest).filter(date => {
-    date.lies_like(line) and amounts.is_figure(line.text) == amounts.is_figure(date.line.text)
+    date.lies_like(line) and amounts.is_number(line.text) == amounts.is_number(date.line.text)
   })
 }
 

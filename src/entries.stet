@@ -333,9 +333,9 @@ fn words_with_digits(line: Line) -> List<Word> {
 // Under a column of amounts, one word with cents is a figure whatever its letters, as US$4.00 is.
 fn Entries.is_just_figures(self, line: Line) -> Bool {
   if is_just_amounts(line) { return true }
-  if line.words.size > 1 or not amounts.is_odd_amount(line.text) { return false }
+  if line.words.size > 1 or not amounts.has_cents(line.text, amid: :words) { return false }
   column = @cells.find_where(cell => cell.end > 0) else panic("each word is in a cell")
-  @totals.has_money_in(column) or amounts.is_bare_amount(@row[column + 1])
+  @totals.has_amounts_in(column) or amounts.has_cents(@row[column + 1], amid: :symbols)
 }
 
 // Something in the first column normally starts an entry. But below an entry that has words and its
@@ -349,7 +349,7 @@ fn Entries.is_subtotal_at_margin(self, line: Line, is_ruled_off: Bool) -> Bool {
   last = figures.last() else return false
   are_figures = figures.all(word => {
     text = line.text[word.from..word.to]
-    amounts.is_marked_figure(text) or amounts.is_odd_amount(text)
+    amounts.is_number_amid(text, :words)
   })
 
   is_bold = last.is_emphasized and (figures[0].is_emphasized or @is_amount_plain)
@@ -357,17 +357,19 @@ fn Entries.is_subtotal_at_margin(self, line: Line, is_ruled_off: Bool) -> Bool {
   are_figures
     and (is_ruled_off or is_bold)
     and entry.any(text => not text.words().all(word => amounts.is_wordless(word)))
-    and entry.any(text => amounts.is_money(text) or amounts.is_odd_amount(text))
+    and entry.any(text => amounts.is_amount_amid(text, :words))
 }
 
 // Whether a line that could be wrapped text has a figure for its label, readable or not.
 fn Entries.has_figure_for(self, line: Line, label: Label) -> Bool {
   claim if label.level != :total and has_amount(line) { result }
 
-  past_label = @cells.filter(cell => cell.first >= label.end)
-  if past_label.any(cell => amounts.is_marked_figure(line.text_of(cell.first, cell.end))) {
-    return true
-  }
+  has_number = @cells.any(cell => {
+    cell.first >= label.end
+      and amounts.is_number(amounts.without_stars(line.text_of(cell.first, cell.end)))
+  })
+
+  if has_number { return true }
 
   is_clear = label.is_clear()
   label_left = line.words[label.end - 1].span.left
@@ -375,8 +377,8 @@ fn Entries.has_figure_for(self, line: Line, label: Label) -> Bool {
   for index, word in line.words {
     text = line.word(index)
     is_further_on = next_column is some(next) and word.span.right > next.span.left
-    if amounts.has_cents(text) and (is_clear or is_further_on) { return true }
-    if is_clear and amounts.may_be_figure(text) and (is_further_on or text.contains("..")) {
+    if amounts.has_cents(text, amid: :anything) and (is_clear or is_further_on) { return true }
+    if is_clear and amounts.has_trace_of_number(text) and (is_further_on or text.contains("..")) {
       return true
     }
   }
@@ -400,7 +402,7 @@ fn Entries.watch_label(edit self, line: Line, is_wrapped: Bool, edit out: Output
 
 // Whether one of the line's cells is just an amount, even an odd one.
 fn Entries.has_amount_cell(self, line: Line) -> Bool {
-  @cells.any(cell => amounts.is_bare_amount(line.text_of(cell.first, cell.end)))
+  @cells.any(cell => amounts.has_cents(line.text_of(cell.first, cell.end), amid: :symbols))
 }
 
 fn Entries.may_be_figure_of_label(self, line: Line, is_wrapped: Bool) -> Bool {
@@ -471,17 +473,17 @@ fn Entries.is_first_column_widest(self) -> Bool {
 // Whether the line only puts a number or a date below the entry's words, beside its first amount.
 fn Entries.completes_entry(self, line: Line) -> Bool {
   so_far = @row[1..]
-  if so_far.any(above => amounts.is_money(above)) { return false }
+  if so_far.any(above => amounts.is_amount(above)) { return false }
 
   var has_number = false, is_amount_beside = false
   for column, above in so_far {
     text = @cell(line, column)
-    is_below_words = has_letters(above) and not @totals.has_amounts_in(column)
-    if is_below_words and (amounts.is_figure(text) or banners.is_date_or_number(text)) {
+    is_below_words = has_letters(above) and not @totals.has_amounts_or_cents_in(column)
+    if is_below_words and (amounts.is_number(text) or banners.is_date_or_number(text)) {
       has_number = true
-    } else if amounts.is_money(text) {
+    } else if amounts.is_amount(text) {
       is_amount_beside = true
-    } else if text != "" and not amounts.is_figure(text) {
+    } else if text != "" and not amounts.is_number(text) {
       return false
     }
   }
@@ -495,8 +497,8 @@ fn Entries.has_own_amount(self, line: Line) -> Bool {
   for column, above in so_far {
     text = @cell(line, column)
     if text == "" { continue }
-    if amounts.is_money(above) { return true }
-    if above == "" and amounts.is_money(text) and so_far.any(other => amounts.is_money(other)) {
+    if amounts.is_amount(above) { return true }
+    if above == "" and amounts.is_amount(text) and so_far.any(other => amounts.is_amount(other)) {
       return true
     }
   }
@@ -515,7 +517,7 @@ fn Entries.open_entry(edit self, line: Line) {
 // Whether the line that has just joined the entry gave it a figure.
 fn Entries.has_new_figure(self) -> Bool {
   for column, cell in @cells {
-    if cell.first < cell.end and amounts.is_figure(@row[column + 1]) { return true }
+    if cell.first < cell.end and amounts.is_number(@row[column + 1]) { return true }
   }
 
   false
@@ -536,7 +538,7 @@ fn Entries.extend_entry(edit self, line: Line) {
   for column, cell in @cells {
     text = line.text_of(cell.first, cell.end)
     rejoin(edit @row[column + 1], text)
-    if amounts.is_money(text) { @is_amount_plain = not line.words[cell.first].is_emphasized }
+    if amounts.is_amount(text) { @is_amount_plain = not line.words[cell.first].is_emphasized }
   }
 }
 

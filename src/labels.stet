@@ -72,7 +72,7 @@ pub fn clear_total(line: Line) -> Level? {
   closed = spacing.close_up(line)
   label = try label_in(closed, is_ruled_off: false)
   last = closed.words.size - 1
-  is_figure = amounts.is_marked_figure(closed.word(last)) or amounts.has_cents(closed.word(last))
+  is_figure = amounts.is_number_amid(closed.word(last), :anything)
   has_figure = (closed.words[last].starts_phrase and is_figure) or has_overflow(closed, label)
   if label.is_clear() and has_figure { label.level } else { none }
 }
@@ -117,9 +117,9 @@ fn has_label_and_figure(line: Line) -> Bool {
     (start, after_dots) = line.word(index).cut_last_text("...")
     text = amounts.without_stars(after_dots else start)
     is_apart = word.starts_phrase or after_dots is not none
-    is_amount = amounts.is_money(text) or amounts.has_cents(text)
+    is_amount = amounts.is_amount_amid(text, :anything)
     if is_amount and (is_apart or not has_words(line, index + 1, line.words.size)) { return true }
-    if is_apart and index + 1 >= label.end and amounts.is_figure(text) { return true }
+    if is_apart and index + 1 >= label.end and amounts.is_number(text) { return true }
   }
 
   has_overflow(line, label)
@@ -161,7 +161,7 @@ fn name_at(line: Line, first: Size, index: Size) -> Name? {
   (head, some(rest)) = word.cut_text("TOTAL") else return none
   tail = rest.trim_prefix("S")
   if tail.skip(0, letters) > 0 { return none }
-  closes_word = not has_letters(tail) or amounts.may_be_figure(tail)
+  closes_word = not has_letters(tail) or amounts.has_trace_of_number(tail)
 
   start = if has_letters(head) or index == first { index } else { index - 1 }
   before = (if start == index { head } else { line.word(start) }).upper_ascii()
@@ -214,5 +214,5 @@ fn is_part_of_figure(line: Line, index: Size) -> Bool {
   var first = index, end = index + 1
   while first > 0 and amounts.is_wordless(line.word(first - 1)) { first -= 1 }
   while end < line.words.size and amounts.is_wordless(line.word(end)) { end += 1 }
-  amounts.may_be_figure(line.text_of(first, end))
+  amounts.has_trace_of_number(line.text_of(first, end))
 }

@@ -34,7 +34,7 @@ fn is_leader(line: Line, run: DotRun, layout: [Column]) -> Bool {
   for index, word in line.words[first..] {
     if index > 0 and word.starts_phrase and not (is_new_column or is_signed) { break }
     text = amounts.without_stars(after.first_bytes(word.to - run.to))
-    if amounts.is_money(text) or (is_new_column and amounts.is_figure(text)) { return true }
+    if amounts.is_amount(text) or (is_new_column and amounts.is_number(text)) { return true }
   }
 
   false

@@ -6,11 +6,11 @@ import ./line { Line }
 // has no words, since it may then be an unlabeled subtotal.
 pub fn has_amount(line: Line) -> Bool {
   for index in reverse 0..line.words.size {
-    if amounts.is_money(line.word(index)) { return true }
+    if amounts.is_amount(line.word(index)) { return true }
   }
 
   if is_wordless(line)
-      and line.words.any(word => amounts.is_odd_amount(line.text[word.from..word.to])) {
+      and line.words.any(word => amounts.has_cents(line.text[word.from..word.to], amid: :words)) {
     return true
   }
 
@@ -21,7 +21,8 @@ pub fn has_amount(line: Line) -> Bool {
 // It has an amount, or an odd one such as £4.00 or 4,00 even among words.
 pub fn has_amount_or_cents(line: Line) -> Bool {
   has_amount(line)
-    or line.text.words().any(word => amounts.has_cents(word) and amounts.is_wordless(word))
+    or line.text.words()
+      .any(word => amounts.has_cents(word, amid: :anything) and amounts.is_wordless(word))
 }
 
 // It has an amount and no words.
@@ -30,5 +31,5 @@ pub fn is_just_amounts(line: Line) -> Bool { is_wordless(line) and has_amount(li
 fn is_wordless(line: Line) -> Bool { line.text.words().all(word => amounts.is_wordless(word)) }
 
 fn is_amount_after_dots(word: [u8]) -> Bool {
-  word.cut_last_bytes("..").1 is some(rest) and amounts.is_money(rest)
+  word.cut_last_bytes("..").1 is some(rest) and amounts.is_amount(rest)
 }

@@ -230,7 +230,7 @@ fn may_be_banner(below: Below) -> Bool {
 fn is_total(below: Below) -> Bool {
   closed = spacing.close_up(below.line)
   label = labels.label_in(closed, is_ruled_off: below.is_set_apart) else return false
-  label.is_clear() or amounts.may_be_figure(closed.text) or closed.phrase_count() > 1
+  label.is_clear() or amounts.has_trace_of_number(closed.text) or closed.phrase_count() > 1
 }
 
 // A page may repeat the banner and not the titles. But what was taken for a banner may have been a

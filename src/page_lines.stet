@@ -130,12 +130,11 @@ fn continues_number(line: Line, index: Size) -> Bool {
 
 // A figure that can't be read still counts, so that it's reported.
 fn are_figures(text: [u8]) -> Bool {
-  amounts.may_be_figure(text) and text.words().all(word => {
-    is_damaged = amounts.has_cents(word) or (word is ['0'..='9', ..] and word.has('.'))
-    is_unit = amounts.is_unit(word.trim_chars(punctuation))
-    is_damaged
-      or is_unit
-      or amounts.is_figure(word)
+  amounts.has_trace_of_number(text) and text.words().all(word => {
+    amounts.has_cents(word, amid: :anything)
+      or (word is ['0'..='9', ..] and word.has('.'))
+      or amounts.is_unit(word.trim_chars(punctuation))
+      or amounts.is_number(word)
       or not word.any(byte => byte.is_letter() or byte == '/')
   })
 }

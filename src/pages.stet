@@ -205,36 +205,36 @@ fn Pages.add_text(edit self, line: Line, on_part: fn(Part)) {
     }
   }
 
-  is_money = has_amount(line)
-  titles = if not is_money or line.text == @titles.text { @titles_in(line) } else { none }
+  shows_amount = has_amount(line)
+  titles = if not shows_amount or line.text == @titles.text { @titles_in(line) } else { none }
   (@is_below_titles, @is_under_heading) = (titles is not none, false)
   is_known = @banners.has(line)
   is_doubtful = not @is_at_top
-    and if is_known { is_money or is_just_a_date(line) } else { @row_like.has(line.text) }
+    and if is_known { shows_amount or is_just_a_date(line) } else { @row_like.has(line.text) }
   prove if repeats_heading(old self, line) { titles is not none or (is_known and not is_doubtful) }
 
   if titles is some(found) {
     @drop_doubtful_banner(on_part)
     @take_heading(line, found, on_part)
-  } else if (is_known and not is_doubtful) or (not is_money and @is_page_number(line)) {
+  } else if (is_known and not is_doubtful) or (not shows_amount and @is_page_number(line)) {
     @take_banner_line(on_part)
-    if is_money { hand_on(:in_heading(line), on_part) }
+    if shows_amount { hand_on(:in_heading(line), on_part) }
     @banners.learn(line)
     @is_under_heading = true
   } else if @is_at_top {
-    @hold_at_top(line, is_money, on_part)
+    @hold_at_top(line, shows_amount, on_part)
   } else {
     if not @continues_doubtful_banner(line, is_doubtful) { @release(on_part) }
-    if is_money and not is_known {
+    if shows_amount and not is_known {
       hand_on(:body(line, @follows_gap), on_part)
       if @last_table != @titles.text { @last_table = @titles.text }
     } else {
       // The lookahead has found that a date here doesn't start a heading.
-      @hold(line, is_doubtful and (is_money or not is_known))
+      @hold(line, is_doubtful and (shows_amount or not is_known))
     }
   }
 
-  if @is_at_top and not is_money and not @is_page_line(line) { @add_to_top(line) }
+  if @is_at_top and not shows_amount and not @is_page_line(line) { @add_to_top(line) }
 }
 
 // Continuous paper has no form feeds, so the banner may be the only sign of a new page.
@@ -260,7 +260,7 @@ fn Pages.is_page_number(self, line: Line) -> Bool {
 
 // It starts with a number, such as a room's, and keeps to the columns.
 fn is_like_a_row(line: Line, layout: [Column]) -> Bool {
-  amounts.is_figure(line.word(0)) and columns.keeps_to(line, layout)
+  amounts.is_number(line.word(0)) and columns.keeps_to(line, layout)
 }
 
 // Only the entries can tell whether it's an opening balance instead.
@@ -279,7 +279,7 @@ fn Pages.may_end_total(self, line: Line) -> Bool {
   first = @columns.first() else return false
   last = line.words.find_last_where(word => word.starts_phrase) else return false
   figure = line.text_of(last, line.words.size)
-  line.words[0].span.left > first.span.right and amounts.is_bare_amount(figure)
+  line.words[0].span.left > first.span.right and amounts.has_cents(figure, amid: :symbols)
 }
 
 // Partway down a page, a banner's line could still be an entry's if it has an amount or looks like
@@ -337,7 +337,7 @@ fn Pages.hold(edit self, line: Line, is_doubtful: Bool = false) {
   })
 }
 
-fn Pages.hold_at_top(edit self, line: Line, is_money: Bool, on_part: fn(Part)) {
+fn Pages.hold_at_top(edit self, line: Line, shows_amount: Bool, on_part: fn(Part)) {
   @hold(line)
   has_footer = @held.any(held => says_next_page(held.line))
   page_line_count = @held.count(held => held.is_page_line)
@@ -345,7 +345,7 @@ fn Pages.hold_at_top(edit self, line: Line, is_money: Bool, on_part: fn(Part)) {
     max(@held.size - Int(has_footer) - page_line_count, page_line_count) > max_heading_lines
   is_total = (has_amount_or_cents(line) and labels.mentions_total(line))
     or @is_total(line)
-    or (not is_money and @may_end_total(line))
+    or (not shows_amount and @may_end_total(line))
   if @columns.is_empty() {
     // A capture can start anywhere, so keep looking for the first heading.
     if is_too_deep {
@@ -353,7 +353,7 @@ fn Pages.hold_at_top(edit self, line: Line, is_money: Bool, on_part: fn(Part)) {
       hand_on(:body(oldest.line, oldest.follows_gap), on_part)
     }
   } else if is_too_deep or (is_total and not @held[@held.size - 1].is_page_line) {
-    latest = if is_money { none } else { @held.pop() }  // A rule may yet show that it's titles.
+    latest = if shows_amount { none } else { @held.pop() }  // A rule may yet show that it's titles.
     @release(on_part)
     if latest is some(held) { @held.push(held) }
     @is_at_top = false
@@ -474,7 +474,7 @@ fn Pages.may_be_titles(self, line: Line) -> Bool {
 // A table's last row can be ruled off or underlined too, so new titles below a table need more
 // evidence than those at the top of a page.
 pub fn stands_out(found: [Column], layout: [Column], is_set_apart: Bool) -> Bool {
-  if found.any(column => amounts.is_figure(column.title)) { return false }
+  if found.any(column => amounts.is_number(column.title)) { return false }
   is_set_apart or not found.all(column => layout.any(known => known.span.left == column.span.left))
 }
 
@@ -527,16 +527,16 @@ fn Pages.take_banner(edit self, found: [Column], on_part: fn(Part)) {
       if has_amount(done.line) { is_handed_on(done.line) }
     }
 
-    is_money = has_amount(held.line)
+    shows_amount = has_amount(held.line)
     blanked = without_leaders(held.line, layout) else held.line
-    may_be_row = is_money or is_like_body(blanked, layout)
+    may_be_row = shows_amount or is_like_body(blanked, layout)
     if may_be_row {
-      hand_on(if is_money { :stray(held.line) } else { :in_heading(blanked) }, on_part)
+      hand_on(if shows_amount { :stray(held.line) } else { :in_heading(blanked) }, on_part)
     }
 
-    if may_be_row and not is_money and @columns.is_empty() { _ = @row_like.add(held.line.text) }
+    if may_be_row and not shows_amount and @columns.is_empty() { _ = @row_like.add(held.line.text) }
     may_be_wrapped = may_be_row or (may_be_wrapped and not held.follows_gap)
-    if may_be_wrapped and not is_money {
+    if may_be_wrapped and not shows_amount {
       @below_amounts.learn(held.line)
     } else {
       @banners.learn(held.line)

@@ -13,7 +13,7 @@ const continued_marks: List<Text> = ["continued", "cont'd", "cont"]
 pub data Caption { text: Text = "", left: Int = 0, is_emphasized: Bool = false }
 
 pub fn caption_in(line: Line, cells: [Cell], layout: [Column]) -> Caption? {
-  if cells.any(cell => amounts.is_money(line.text_of(cell.first, cell.end))) { return none }
+  if cells.any(cell => amounts.is_amount(line.text_of(cell.first, cell.end))) { return none }
 
   first = line.words[0]
   is_apart = if cells[0].end > 0 and line.span_of(0, cells[0].end).right > layout[1].span.left {

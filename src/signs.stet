@@ -27,8 +27,7 @@ fn read(line: Line, first: Size) -> Size? {
   if is_stars or counts.max() != 1 { return none }
 
   // A dash before a count may stand for nothing.
-  is_amount = amounts.is_money(next)
-    or amounts.is_odd_amount(next)
-    or (sign.has('$') and amounts.is_figure(next.trim_suffix(")")))
+  is_amount = amounts.is_amount_amid(next, :words)
+    or (sign.has('$') and amounts.is_number(next.trim_suffix(")")))
   if is_amount { at } else { none }
 }

@@ -1,5 +1,5 @@
 // Checks each figure on a total's line against the rows above it.
-import ./amounts { face_value, may_be_figure, without_stars }
+import ./amounts { face_value, has_trace_of_number, without_stars }
 import ./columns { Cell }
 import ./coverage { Coverage }
 import ./labels { Label }
@@ -13,18 +13,22 @@ type Column {
   tallies: Tallies = Tallies(),
   is_blank: Bool = true,  // In every row so far, so it could be a column of any kind.
   has_numbers: Bool = false,
-  has_money: Bool = false,
+  has_amounts: Bool = false,
   all_have_cents: Bool = true,  // So its cells are amounts, even if none can be read.
   off_page: Size = 0,  // How much of the open entry's text came before the page's sum began.
 }
 
-fn Column.has_amounts(self) -> Bool { @has_money or (@all_have_cents and not @is_blank) }
+fn Column.has_amounts_or_cents(self) -> Bool { @has_amounts or (@all_have_cents and not @is_blank) }
 
 // Whether a word of a cell that ends at `end` is a figure, or the sign of one.
 fn Column.starts_figure(self, line: Line, index: Size, end: Size) -> Bool {
   word =
     line.word(if signs.amount_after(line, index) is some(at) and at < end { at } else { index })
-  if @has_money { may_be_figure(word) } else { @is_blank and amounts.is_money(without_stars(word)) }
+  if @has_amounts {
+    has_trace_of_number(word)
+  } else {
+    @is_blank and amounts.is_amount(without_stars(word))
+  }
 }
 
 pub type Totals { columns: List<Column>, coverage: Coverage = Coverage() }
@@ -33,9 +37,11 @@ pub fn Totals.new(titles: [Text]) -> Totals {
   Totals { columns: titles.map(title => Column { title }) }
 }
 
-pub fn Totals.has_amounts_in(self, column: Size) -> Bool { @columns[column].has_amounts() }
+pub fn Totals.has_amounts_or_cents_in(self, column: Size) -> Bool {
+  @columns[column].has_amounts_or_cents()
+}
 
-pub fn Totals.has_money_in(self, column: Size) -> Bool { @columns[column].has_money }
+pub fn Totals.has_amounts_in(self, column: Size) -> Bool { @columns[column].has_amounts }
 
 // The rows that no total has covered so far.
 pub fn Totals.unchecked(self) -> Int { @coverage.unchecked }
@@ -87,8 +93,8 @@ fn Column.add(edit self, text: Str) {
 
   (@off_page, @is_blank) = (0, false)
   @has_numbers = @has_numbers or cents is not none
-  @has_money = @has_money or amounts.is_money(text)
-  @all_have_cents = @all_have_cents and amounts.has_cents(text)
+  @has_amounts = @has_amounts or amounts.is_amount(text)
+  @all_have_cents = @all_have_cents and amounts.has_cents(text, amid: :anything)
 }
 
 pub fn Totals.restart(edit self, level: Level) {
@@ -145,14 +151,15 @@ fn Totals.figures(self, line: Line, cells: [Cell], label: Label) -> List<Cell> {
     }
 
     text = line.text_of(start, cell.end)
-    suits_column = ((column.has_numbers or column.is_blank) and amounts.is_marked_figure(text))
-      or (column.all_have_cents and amounts.has_cents(text))
+    suits_column = ((column.has_numbers or column.is_blank)
+        and amounts.is_number(without_stars(text)))
+      or (column.all_have_cents and amounts.has_cents(text, amid: :anything))
     var first = cell.end
     if cell.first < label.end <= cell.end {
       // In a wide column, a label can share its cell with a figure.
       first = label.end
       while first < cell.end and not column.starts_figure(line, first, cell.end) { first += 1 }
-    } else if amounts.is_money(text) or (column.has_money and may_be_figure(text)) {
+    } else if amounts.is_amount(text) or (column.has_amounts and has_trace_of_number(text)) {
       first = start
     } else if suits_column and cell.first >= label.end {
       first = start
@@ -167,7 +174,7 @@ fn Totals.figures(self, line: Line, cells: [Cell], label: Label) -> List<Cell> {
 // A label can end in a whole number, as in TOTAL FOR ROOM 0412, that spills into the next cell.
 // Returns the cell's first word after that.
 fn past_label_number(line: Line, cell: Cell) -> Size {
-  if cell.first == cell.end or amounts.is_money(line.text_of(cell.first, cell.end)) {
+  if cell.first == cell.end or amounts.is_amount(line.text_of(cell.first, cell.end)) {
     return cell.first
   }
 
@@ -283,7 +290,7 @@ fn Totals.compare(
     @check_column(index, level, printed, name, line.place, edit out)
   }
 
-  if name.words().any(word => amounts.is_money(word) or amounts.has_cents(word)) {
+  if name.words().any(word => amounts.is_amount_amid(word, :anything)) {
     // It may well be the figure of a column that has none.
     finding: Finding = if @lacks_an_amount(figures) { :problem } else { :note }
     out.add(finding, line.place, "an amount in a total's label isn't checked: {name}")
@@ -294,7 +301,7 @@ fn Totals.compare(
 
 fn Totals.lacks_an_amount(self, figures: [Cell]) -> Bool {
   for index, figure in figures {
-    if figure.first == figure.end and @columns[index].has_amounts() { return true }
+    if figure.first == figure.end and @columns[index].has_amounts_or_cents() { return true }
   }
 
   false
@@ -335,7 +342,7 @@ fn Totals.check_column(
 
   column = @columns[index]
   tally = column.tallies.at(level)
-  if printed == "" and (not column.has_money or tally.sum == 0) { return }
+  if printed == "" and (not column.has_amounts or tally.sum == 0) { return }
 
   subject = "{name}, {column.title}"
   rows = @coverage.rows_at(level).with_noun("row", "rows")
