@@ -68,6 +68,8 @@ pub fn label_anywhere(line: Line) -> Label? {
 }
 
 // Returns the line's level if it's a total wherever it is, with a clear label and a figure last.
+// It's always closed up, so this finds G R A N D TOTAL, which `find_spaced_or_not` reads as
+// printed.
 pub fn clear_total(line: Line) -> Level? {
   closed = spacing.close_up(line)
   label = try label_in(closed, is_ruled_off: false)
@@ -82,61 +84,61 @@ pub fn implied_label(follows_rows: Bool) -> Label {
   Label { level: if follows_rows { :subtotal } else { :total }, end: 0, is_alone: true }
 }
 
+// Looks for a label with the line closed up, if its TOTAL may be spaced out, and then as printed.
+inline fn find_spaced_or_not(line: Line, find: fn(Line) -> Label?) -> Label? {
+  if may_be_spaced_out(line) and find(spacing.close_up(line)) is some(label) { return label }
+  find(line)
+}
+
 // Whether the line could be a total and have a figure, given the right lines around it.
 pub fn may_be_total(line: Line) -> Bool {
   claim if starts_with_subtotal(line) and has_amount(line) { result }
 
-  is_just_amounts(line)
-    or has_label_and_figure(line)
-    or (may_be_spaced_out(line) and has_label_and_figure(spacing.close_up(line)))
+  is_just_amounts(line) or find_spaced_or_not(line, label_with_figure) is not none
 }
 
 // Whether the line says TOTAL in any of its forms, and so may have its figure on the next.
 pub fn lacks_figure(line: Line) -> Bool {
-  says_total = label_anywhere(line) is not none
-    or (may_be_spaced_out(line) and label_anywhere(spacing.close_up(line)) is not none)
-  says_total and not may_be_total(line)
+  find_spaced_or_not(line, label_anywhere) is not none and not may_be_total(line)
 }
 
-// The label of a line that isn't ruled off, whether or not it's spaced out.
+// The label of a line that isn't ruled off.
 pub fn plain_label(line: Line) -> Label? {
-  if may_be_spaced_out(line)
-      and label_in(spacing.close_up(line), is_ruled_off: false) is some(label) {
-    return label
-  }
-
-  label_in(line, is_ruled_off: false)
+  find_spaced_or_not(line, form => label_in(form, is_ruled_off: false))
 }
 
 // A remark can say TOTAL too, and quote a number or an amount among its words.
-fn has_label_and_figure(line: Line) -> Bool {
-  label = label_in(line, is_ruled_off: true) else label_anywhere(line) else return false
-  if label.is_clear() and has_amount_or_cents(line) { return true }
+fn label_with_figure(line: Line) -> Label? {
+  label = label_in(line, is_ruled_off: true) else try label_anywhere(line)
+  if label.is_clear() and has_amount_or_cents(line) { return label }
 
-  for index, word in line.words {
-    (start, after_dots) = line.word(index).cut_last_text("...")
-    text = amounts.without_stars(after_dots else start)
-    is_apart = word.starts_phrase or after_dots is not none
+  for index in 0..line.words.size {
+    (printed, is_apart) = past_dots(line, index)
+    text = amounts.without_stars(printed)
     is_amount = amounts.is_amount_amid(text, :anything)
-    if is_amount and (is_apart or not has_words(line, index + 1, line.words.size)) { return true }
-    if is_apart and index + 1 >= label.end and amounts.is_number(text) { return true }
+    if is_amount and (is_apart or not has_words(line, index + 1, line.words.size)) { return label }
+    if is_apart and index + 1 >= label.end and amounts.is_number(text) { return label }
   }
 
-  has_overflow(line, label)
+  if has_overflow(line, label) { label } else { none }
 }
 
 // A figure that's too wide is printed as stars, but a remark may have stars around it or after it.
 fn has_overflow(line: Line, label: Label) -> Bool {
   fewest = if label.is_alone { 2 } else { 4 }
   for index in label.end - 1..line.words.size {
-    (start, after_dots) = line.word(index).cut_last_text("...")
-    text = after_dots else start
+    (text, is_apart) = past_dots(line, index)
     is_stars = text.trim_chars(overflow_characters) == "" and text.count("*") >= fewest
-    is_apart = line.words[index].starts_phrase or after_dots is not none
     if is_stars and is_apart and text != line.word(0) { return true }
   }
 
   false
+}
+
+// Returns what follows any dots in a word, and whether they or a gap set it apart.
+inline fn past_dots(line: Line, index: Size) -> (Str, Bool) {
+  (word, after_dots) = line.word(index).cut_last_text("...")
+  (after_dots else word, after_dots is not none or line.words[index].starts_phrase)
 }
 
 fn may_say_total(text: Str) -> Bool { text.contains("OTAL") or text.contains("otal") }

@@ -1,4 +1,4 @@
-import ./printing { print_line }
+import ./printing { Lettering, print_line }
 
 fn level_of(stream: Str, is_ruled_off: Bool = false) -> Level? {
   label_in(print_line(stream), is_ruled_off)?.level
@@ -31,4 +31,17 @@ test "bold type or a rule settles a doubtful label" {
   expect level_of("100  TOTAL BAR  1.00") is none
   expect level_of("100  TOTAL BAR  1.00\r     TOTAL") == :total
   expect level_of("100  TOTAL BAR  1.00", is_ruled_off: true) == :total
+}
+
+test "a label is found whether or not it's spaced out" {
+  label = each(Lettering.all).spell("Subtotal")
+  (alone, with_figure) = (print_line(label), print_line("{label}{each("   ", "...")}9"))
+  expect plain_label(alone)?.level == :subtotal
+  expect lacks_figure(alone) and not may_be_total(alone)
+  expect may_be_total(with_figure) and not lacks_figure(with_figure)
+}
+
+test "a clear total is closed up even if its last word isn't spaced out" {
+  line = print_line("G R A N D TOTAL   9")
+  expect clear_total(line) == :grand_total and plain_label(line)?.level == :total
 }
