@@ -1,13 +1,15 @@
 // Turns the body's lines into rows. An entry is a line and the lines that it wraps onto, and it
 // stays open across a page heading.
-import ./amounts { face_value }
+import ./amounts
 import ./banners
-import ./characters { has_digit, has_letters }
-import ./columns { Cell, Column }
+import ./characters { has_digit }
+import ./columns { Column }
+import ./grid { Grid }
 import ./labels { Label }
 import ./leaders { without_leaders }
-import ./line { Line, Place, Word, is_aligned, text_between }
+import ./line { Line, Place, Word }
 import ./line_amounts { has_amount, has_amount_or_cents, is_just_amounts }
+import ./open_entry { OpenEntry }
 import ./output { Output, keeps_alarm }
 import ./page_lines
 import ./page_turns { PageTurns }
@@ -25,16 +27,10 @@ type Above = other | page_line | gap_and_page_line
 
 pub type Entries {
   carries_subtotals: Bool,  // An amount that's carried or brought forward is only its section's.
-  columns: List<Column> = [],
-  cells: List<Cell> = [],  // The current line, cut by the columns.
-
-  row: List<Text> = [],  // The open entry's section, and then its text in each column.
-  is_open: Bool = false,
-  entry_left: Int = 0,
-  can_wrap: Bool = false,  // Nothing but a page break has come since the entry's last line.
-  is_new_page: Bool = true,  // Nothing but headings has come since the page break.
+  grid: Grid = Grid(),
+  entry: OpenEntry = OpenEntry(),
+  is_new_page: Bool = true,      // Nothing but headings has come since the page break.
   wrapped_label: Label? = none,  // It was taken for the entry's text, and no amount has come since.
-  is_amount_plain: Bool = false,  // The latest amount in a row isn't bold or underlined.
   above: Above = :other,
   short_rule: Place? = none,  // The latest, unless a line of the body has come below it.
 
@@ -82,7 +78,7 @@ pub fn Entries.add(edit self, part: Part, edit out: Output) {
       @turns.add_break()
       @above = :other
     }
-    :foot => if @captions.latest is not none { @can_wrap = false }
+    :foot => if @captions.latest is not none { @entry.stop_wrapping() }
     :short_rule(place) => if @above == :other { @short_rule = place }
     :heading(top, titles) => {
       @split.pass_heading(top, titles)
@@ -107,12 +103,12 @@ fn Entries.catch_up(edit self, end: Place?, edit out: Output) {
   claim keeps_alarm(old out, out)
 
   while @split.next_figure(end) is some(Skipped { line, follows_gap, .. }) {
-    if @columns.is_empty() { continue }
-    columns.cut(line, @columns, edit @cells)
-    is_wrapped = @can_wrap and not follows_gap and @is_wrapped(line)
-    starts_row = not is_wrapped and sections.caption_in(line, @cells, @columns) is none
-    is_figure = @cell(line, 0) == "" and starts_row and @split.forget_label()
-    if is_figure or (@has_amount_cell(line) and @may_be_figure_of_label(line, is_wrapped)) {
+    if @grid.columns.is_empty() { continue }
+    @grid.cut(line)
+    is_wrapped = not follows_gap and @is_wrapped(line)
+    starts_row = not is_wrapped and @grid.caption_in(line) is none
+    is_figure = not @grid.uses_first_column() and starts_row and @split.forget_label()
+    if is_figure or (@grid.has_amount_cell(line) and @may_be_figure_of_label(is_wrapped)) {
       split_totals.report(line, edit out)
     }
   }
@@ -132,39 +128,40 @@ fn Entries.end_table(edit self, edit out: Output) {
 
   if @totals.unchecked() > 0 {
     rows = @totals.unchecked().with_noun("row", "rows")
-    titles = @columns.map(column => column.title).join(", ")
+    titles = @grid.columns.map(column => column.title).join(", ")
     out.add(:note, none, "no total covers {rows} under {titles}")
   }
 }
 
 // Titles that repeat carry on the same table, even if they've moved.
 fn Entries.set_columns(edit self, found: [Column], edit out: Output) {
-  if not columns.have_same_titles(found, @columns) {
+  if not columns.have_same_titles(found, @grid.columns) {
     @end_table(edit out)
     titles = found.map(column => column.title)
-    @row = List.filled(found.size + 1, "")
+    @entry.start_table(found.size)
     (@section, @totals, @turns) = (Caption {}, Totals(titles), PageTurns())
     out.start_table(["Section"] + titles)
   } else {
-    if @turns.add_titles(is_within_section: @is_open and @captions.latest is none) { @start_page() }
+    if @turns.add_titles(is_within_section: @entry.is_open and @captions.latest is none) {
+      @start_page()
+    }
+
     @captions.repeat_titles()
   }
 
-  @columns = copy found
-  (@is_new_page, @can_wrap, @above) = (true, @is_open, :other)
+  @grid.set_columns(found)
+  (@is_new_page, @above) = (true, :other)
+  @entry.resume_wrapping()
 }
 
 fn Entries.turn_page(edit self) {
   @captions.turn_page()
   @turns.add_break()
-  (@is_new_page, @can_wrap, @above) = (true, @is_open, :other)
+  (@is_new_page, @above) = (true, :other)
+  @entry.resume_wrapping()
 }
 
-fn Entries.start_page(edit self) { @totals.start_page(open_cells(@row, @is_open)) }
-
-fn open_cells(row: [Text], is_open: Bool) -> [Text] {
-  if is_open { row[1..] } else { row[..0] }
-}
+fn Entries.start_page(edit self) { @totals.start_page(@entry.cells()) }
 
 // Returns false if it isn't a page line.
 fn Entries.check_page_line(edit self, printed: Line, edit out: Output) -> Bool {
@@ -173,18 +170,19 @@ fn Entries.check_page_line(edit self, printed: Line, edit out: Output) -> Bool {
 
   // It writes no row, and leaves the open entry, its wrapping and the section as they were.
   claim Output.add_row never called
-  claim identical(self, Entries { ..old self, cells: @cells, totals: @totals, turns: @turns })
+  claim identical(self, Entries { ..old self, grid: @grid, totals: @totals, turns: @turns })
+  claim identical(@grid.columns, old @grid.columns)
 
-  if @columns.is_empty() { return false }
-  found = page_lines.find(printed, @columns) else return false
+  if @grid.columns.is_empty() { return false }
+  found = page_lines.find(printed, @grid.columns) else return false
   if found.kind == :brought and not @turns.can_bring_forward() { return false }
-  columns.cut(found.line, @columns, edit @cells)
-  if not @has_figure_for(found.line, found.label) { return false }
+  @grid.cut(found.line)
+  if not @grid.has_figure_for(found.line, found.label) { return false }
 
   var label = copy found.label
   if @carries_subtotals and found.kind != :page_total { label.level = :subtotal }
   if @turns.add_page_line(found) { @start_page() }
-  @totals.check_page_line(found.line, @cells, label, open_cells(@row, @is_open), edit out)
+  @totals.check_page_line(found.line, @grid.cells, label, @entry.cells(), edit out)
   true
 }
 
@@ -198,8 +196,8 @@ fn Entries.add_line(edit self, line: Line, follows_gap: Bool, edit out: Output) 
   claim keeps_alarm(old out, out)
 
   // Once its leaders are gone, a line with an amount joins a row, is checked or is reported.
-  claim if has_amount(line) and without_leaders(line, old @columns) is none {
-    Entries.extend_entry(_, line) called
+  claim if has_amount(line) and without_leaders(line, old @grid.columns) is none {
+    OpenEntry.extend(_, line) called
       or Totals.check called
       or Output.add(_, :problem, line.place) called
   }
@@ -208,22 +206,22 @@ fn Entries.add_line(edit self, line: Line, follows_gap: Bool, edit out: Output) 
   claim if labels.starts_with_subtotal(line)
       and has_amount(line)
       and has_digit(line.text)
-      and not (old @columns).is_empty()
-      and without_leaders(line, old @columns) is none {
-    Totals.check called and Entries.extend_entry never called
+      and not (old @grid.columns).is_empty()
+      and without_leaders(line, old @grid.columns) is none {
+    Totals.check called and OpenEntry.extend never called
   }
 
-  if @columns.is_empty() {
+  if @grid.columns.is_empty() {
     leave_out(line, edit out)
     return
   }
 
-  if without_leaders(line, @columns) is some(blanked) {
+  if without_leaders(line, @grid.columns) is some(blanked) {
     @add_line(blanked, follows_gap, edit out)
     return
   }
 
-  columns.cut(line, @columns, edit @cells)
+  @grid.cut(line)
   if @is_new_page and not has_amount(line) and @is_reminder(line) { return }
 
   // A rule that's skipped still sets off an unlabeled subtotal.
@@ -231,7 +229,7 @@ fn Entries.add_line(edit self, line: Line, follows_gap: Bool, edit out: Output) 
   is_below_skipped_label = @split.add_text(line, edit out)
   is_ruled_off = @is_set_off(line, has_gap) and not @is_new_page and @captions.latest is none
   @above = :other
-  if is_ruled_off { @can_wrap = false }
+  if is_ruled_off { @entry.stop_wrapping() }
   is_below_rule = @short_rule is some(place) and place < line.place
   if is_below_rule { @short_rule = none }
   if labels.may_be_spaced_out(line) and @check_spaced_total(line, is_ruled_off, edit out) {
@@ -239,7 +237,7 @@ fn Entries.add_line(edit self, line: Line, follows_gap: Bool, edit out: Output) 
     return
   }
 
-  is_wrapped = @can_wrap and @is_wrapped(line)
+  is_wrapped = @is_wrapped(line)
   if @total_label(line, is_ruled_off, is_wrapped) is some(label) {
     @check_total(line, label, edit out)
   } else if @is_subtotal_at_margin(line, is_ruled_off or is_below_rule) {
@@ -247,16 +245,16 @@ fn Entries.add_line(edit self, line: Line, follows_gap: Bool, edit out: Output) 
   } else if is_wrapped {
     @watch_label(line, is_wrapped, edit out)
     if @turns.add_wrapped(line) { @start_page() }
-    @extend_entry(line)
-    if @has_new_figure() { @totals.add_late_figure() }
+    @entry.extend(line, @grid)
+    if @entry.has_new_figure(@grid) { @totals.add_late_figure() }
     @captions = Pending()  // It was a footer after all.
-  } else if sections.caption_in(line, @cells, @columns) is some(caption) {
+  } else if @grid.caption_in(line) is some(caption) {
     leave_out(line, edit out)
     @captions.add(caption)
-    @can_wrap = false
+    @entry.stop_wrapping()
   } else {
     @watch_label(line, is_wrapped, edit out)
-    if is_below_skipped_label and @cell(line, 0) == "" and has_amount_or_cents(line) {
+    if is_below_skipped_label and not @grid.uses_first_column() and has_amount_or_cents(line) {
       split_totals.report(line, edit out)
     }
 
@@ -267,7 +265,8 @@ fn Entries.add_line(edit self, line: Line, follows_gap: Bool, edit out: Output) 
     }
 
     if @turns.add_row(line) { @start_page() }
-    @open_entry(line)
+    @totals.start_row()
+    @entry.open(@section.text, line, @grid)
   }
 
   @is_new_page = false
@@ -278,18 +277,14 @@ fn Entries.add_line(edit self, line: Line, follows_gap: Bool, edit out: Output) 
 fn Entries.is_set_off(self, line: Line, follows_gap: Bool) -> Bool {
   if @above == :other { return follows_gap }
   if not follows_gap and @above == :page_line { return false }
-  if @is_just_figures(line) { return not (@can_wrap and @is_wrapped(line)) }
-  sections.caption_in(line, @cells, @columns) is some(caption)
-    and (caption.reads_as_footer() or not @starts_a_column(line))
-}
-
-fn Entries.starts_a_column(self, line: Line) -> Bool {
-  @columns.any(column => is_aligned(column.span.left, line.words[0].span.left))
+  if @is_just_figures(line) { return not @is_wrapped(line) }
+  @grid.caption_in(line) is some(caption)
+    and (caption.reads_as_footer() or not @grid.starts_a_column(line))
 }
 
 // A caption at the foot of the last page names the current section, though it has no rows yet.
 fn Entries.is_reminder(self, line: Line) -> Bool {
-  sections.is_reminder(line, @cells, @section)
+  sections.is_reminder(line, @grid.cells, @section)
     or (@above != :other and says_previous_page(line))
     or @section.is_continued_by(line)
     or (@captions.latest is some(caption) and caption.is_continued_by(line))
@@ -298,9 +293,9 @@ fn Entries.is_reminder(self, line: Line) -> Bool {
 // Returns the line's label if it's a total. A description or a caption can say TOTAL too.
 fn Entries.total_label(self, line: Line, is_ruled_off: Bool, is_wrapped: Bool) -> Label? {
   label = labels.label_in(line, is_ruled_off) else {
-    if @cell(line, 0) != "" { return none }
+    if @grid.uses_first_column() { return none }
     if not is_wrapped and labels.label_anywhere(line) is some(found) and has_amount_or_cents(line) {
-      starts_row = sections.caption_in(line, @cells, @columns) is none
+      starts_row = @grid.caption_in(line) is none
       return if starts_row { found } else { none }
     }
 
@@ -309,18 +304,20 @@ fn Entries.total_label(self, line: Line, is_ruled_off: Bool, is_wrapped: Bool) -
     // An entry's own amount may be on a line by itself, in the same type as the others.
     is_emphasized =
       line.words[0].is_emphasized or words_with_digits(line).first()?.is_emphasized == true
-    if is_wrapped and (not (is_emphasized and @is_amount_plain) or @completes_entry(line)) {
+    if is_wrapped
+        and (not (is_emphasized and @entry.is_amount_plain)
+          or @entry.is_completed_by(line, @grid, @totals)) {
       return none
     }
 
     is_set_apart = is_ruled_off or @is_new_page or is_emphasized
-    return if is_set_apart { labels.implied_label(follows_rows: @is_open) } else { none }
+    return if is_set_apart { labels.implied_label(follows_rows: @entry.is_open) } else { none }
   }
 
   is_total = if is_wrapped {
-    @has_figure_for(line, label)
+    @grid.has_figure_for(line, label)
   } else {
-    @is_open or has_digit(line.text) or line.phrase_count() > 1
+    @entry.is_open or has_digit(line.text) or line.phrase_count() > 1
   }
 
   if is_total { label } else { none }
@@ -334,15 +331,15 @@ fn words_with_digits(line: Line) -> List<Word> {
 fn Entries.is_just_figures(self, line: Line) -> Bool {
   if is_just_amounts(line) { return true }
   if line.words.size > 1 or not amounts.has_cents(line.text, amid: :words) { return false }
-  column = @cells.find_where(cell => cell.end > 0) else panic("each word is in a cell")
-  @totals.has_amounts_in(column) or amounts.has_cents(@row[column + 1], amid: :symbols)
+  column = @grid.cells.find_where(cell => cell.end > 0) else panic("each word is in a cell")
+  @totals.has_amounts_in(column) or amounts.has_cents(@entry.text_in(column), amid: :symbols)
 }
 
 // Something in the first column normally starts an entry. But below an entry that has words and its
 // amount, a line of just figures is a subtotal if it's bold or ruled off.
 fn Entries.is_subtotal_at_margin(self, line: Line, is_ruled_off: Bool) -> Bool {
   if not (is_ruled_off or line.words.any(word => word.is_emphasized)) { return false }
-  if @cell(line, 0) == "" or not @is_just_figures(line) { return false }
+  if not @grid.uses_first_column() or not @is_just_figures(line) { return false }
 
   // A date isn't a figure, and a report may put all its rooms or all its amounts in bold.
   figures = words_with_digits(line)
@@ -352,44 +349,19 @@ fn Entries.is_subtotal_at_margin(self, line: Line, is_ruled_off: Bool) -> Bool {
     amounts.is_number_amid(text, :words)
   })
 
-  is_bold = last.is_emphasized and (figures[0].is_emphasized or @is_amount_plain)
-  entry = open_cells(@row, @is_open and @captions.latest is none)
+  is_bold = last.is_emphasized and (figures[0].is_emphasized or @entry.is_amount_plain)
+  entry = @entry.cells()
   are_figures
+    and @captions.latest is none
     and (is_ruled_off or is_bold)
     and entry.any(text => not text.words().all(word => amounts.is_wordless(word)))
     and entry.any(text => amounts.is_amount_amid(text, :words))
 }
 
-// Whether a line that could be wrapped text has a figure for its label, readable or not.
-fn Entries.has_figure_for(self, line: Line, label: Label) -> Bool {
-  claim if label.level != :total and has_amount(line) { result }
-
-  has_number = @cells.any(cell => {
-    cell.first >= label.end
-      and amounts.is_number(amounts.without_stars(line.text_of(cell.first, cell.end)))
-  })
-
-  if has_number { return true }
-
-  is_clear = label.is_clear()
-  label_left = line.words[label.end - 1].span.left
-  next_column = @columns.first_where(column => column.span.left > label_left)
-  for index, word in line.words {
-    text = line.word(index)
-    is_further_on = next_column is some(next) and word.span.right > next.span.left
-    if amounts.has_cents(text, amid: :anything) and (is_clear or is_further_on) { return true }
-    if is_clear and amounts.has_trace_of_number(text) and (is_further_on or text.contains("..")) {
-      return true
-    }
-  }
-
-  is_clear and has_amount(line)
-}
-
 // A label without a figure reads as wrapped text, but a total may wrap and have its figure below.
 fn Entries.watch_label(edit self, line: Line, is_wrapped: Bool, edit out: Output) {
-  if @wrapped_label is not none and (has_amount(line) or @has_amount_cell(line)) {
-    if @may_be_figure_of_label(line, is_wrapped) {
+  if @wrapped_label is not none and (has_amount(line) or @grid.has_amount_cell(line)) {
+    if @may_be_figure_of_label(is_wrapped) {
       message = "this may be the figure of a total that's named above it: {line.text}"
       out.add(:problem, line.place, message)
     }
@@ -400,18 +372,15 @@ fn Entries.watch_label(edit self, line: Line, is_wrapped: Bool, edit out: Output
   }
 }
 
-// Whether one of the line's cells is just an amount, even an odd one.
-fn Entries.has_amount_cell(self, line: Line) -> Bool {
-  @cells.any(cell => amounts.has_cents(line.text_of(cell.first, cell.end), amid: :symbols))
-}
-
-fn Entries.may_be_figure_of_label(self, line: Line, is_wrapped: Bool) -> Bool {
-  @wrapped_label is some(label) and @cell(line, 0) == "" and (label.is_clear() or not is_wrapped)
+fn Entries.may_be_figure_of_label(self, is_wrapped: Bool) -> Bool {
+  @wrapped_label is some(label)
+    and not @grid.uses_first_column()
+    and (label.is_clear() or not is_wrapped)
 }
 
 fn Entries.check_total(edit self, line: Line, label: Label, edit out: Output) {
   @close_entry(edit out)
-  @totals.check(line, @cells, label, is_after_caption: @captions.latest is not none, edit out)
+  @totals.check(line, @grid.cells, label, is_after_caption: @captions.latest is not none, edit out)
   @turns.add_total()
   (@section, @captions) = (Caption {}, Pending())
 }
@@ -419,9 +388,9 @@ fn Entries.check_total(edit self, line: Line, label: Label, edit out: Output) {
 // Returns false if the line isn't a total when it's closed up, and so has to be read as printed.
 fn Entries.check_spaced_total(edit self, line: Line, is_ruled_off: Bool, edit out: Output) -> Bool {
   closed = spacing.close_up(line)
-  columns.cut(closed, @columns, edit @cells)
-  label = @total_label(closed, is_ruled_off, @can_wrap and @is_wrapped(closed)) else {
-    columns.cut(line, @columns, edit @cells)
+  @grid.cut(closed)
+  label = @total_label(closed, is_ruled_off, @is_wrapped(closed)) else {
+    @grid.cut(line)
     return false
   }
 
@@ -429,15 +398,8 @@ fn Entries.check_spaced_total(edit self, line: Line, is_ruled_off: Bool, edit ou
   true
 }
 
-fn Entries.cell(self, line: Line, column: Size) -> Str {
-  line.text_of(@cells[column].first, @cells[column].end)
-}
-
-// Something in the first column normally starts a new entry, and so does a second amount.
 fn Entries.is_wrapped(self, line: Line) -> Bool {
-  (@cell(line, 0) == "" or @wraps_in_first_column(line))
-    and not @has_own_amount(line)
-    and not @is_centered_caption(line)
+  @entry.wraps_onto(line, @grid, @totals) and not @is_centered_caption(line)
 }
 
 // Blank lines mean nothing at the top of a page, so only its type and position set a caption apart.
@@ -445,130 +407,10 @@ fn Entries.is_centered_caption(self, line: Line) -> Bool {
   @is_new_page
     and line.words[0].is_emphasized
     and not has_amount(line)
-    and not @starts_a_column(line)
-}
-
-fn Entries.wraps_in_first_column(self, line: Line) -> Bool {
-  first = line.words[0]
-  is_indented = first.span.left > @entry_left and not is_aligned(first.span.left, @entry_left)
-  if (is_indented or @is_first_column_widest()) and @completes_entry(line) { return true }
-  if first.is_emphasized { return false }
-
-  // A room number that's aligned on the right only seems to be indented.
-  (is_indented and not has_digit(line.word(0)))
-    or (@cells[0].end == line.words.size and @is_first_column_widest())
-}
-
-fn Entries.is_first_column_widest(self) -> Bool {
-  first_width = @columns[1].span.left - @columns[0].span.left
-  for index in 1..@columns.size {
-    span = @columns[index].span
-    end = @columns.get(index + 1)?.span.left else span.right
-    if end - span.left >= first_width { return false }
-  }
-
-  true
-}
-
-// Whether the line only puts a number or a date below the entry's words, beside its first amount.
-fn Entries.completes_entry(self, line: Line) -> Bool {
-  so_far = @row[1..]
-  if so_far.any(above => amounts.is_amount(above)) { return false }
-
-  var has_number = false, is_amount_beside = false
-  for column, above in so_far {
-    text = @cell(line, column)
-    is_below_words = has_letters(above) and not @totals.has_amounts_or_cents_in(column)
-    if is_below_words and (amounts.is_number(text) or banners.is_date_or_number(text)) {
-      has_number = true
-    } else if amounts.is_amount(text) {
-      is_amount_beside = true
-    } else if text != "" and not amounts.is_number(text) {
-      return false
-    }
-  }
-
-  has_number and is_amount_beside
-}
-
-// An entry's amount may be on any one of its lines. A figure below some text is more of that text.
-fn Entries.has_own_amount(self, line: Line) -> Bool {
-  so_far = @row[1..]
-  for column, above in so_far {
-    text = @cell(line, column)
-    if text == "" { continue }
-    if amounts.is_amount(above) { return true }
-    if above == "" and amounts.is_amount(text) and so_far.any(other => amounts.is_amount(other)) {
-      return true
-    }
-  }
-
-  false
-}
-
-fn Entries.open_entry(edit self, line: Line) {
-  for edit text in @row { text.clear() }
-  @row[0].add(@section.text)
-  (@is_open, @can_wrap, @entry_left) = (true, true, line.words[0].span.left)
-  @totals.start_row()
-  @extend_entry(line)
-}
-
-// Whether the line that has just joined the entry gave it a figure.
-fn Entries.has_new_figure(self) -> Bool {
-  for column, cell in @cells {
-    if cell.first < cell.end and amounts.is_number(@row[column + 1]) { return true }
-  }
-
-  false
-}
-
-fn Entries.extend_entry(edit self, line: Line) {
-  // Each of the line's cells is added to its own column of the row.
-  claim @row.size == (old @row).size
-  claim every column, cell in old @cells {
-    column + 1 < @row.size
-      and is_rejoined(
-        (old @row)[column + 1],
-        text_between(line, cell.first, cell.end),
-        @row[column + 1],
-      )
-  }
-
-  for column, cell in @cells {
-    text = line.text_of(cell.first, cell.end)
-    rejoin(edit @row[column + 1], text)
-    if amounts.is_amount(text) { @is_amount_plain = not line.words[cell.first].is_emphasized }
-  }
-}
-
-spec fn is_rejoined(before: [u8], more: [u8], after: [u8]) -> Bool {
-  after == before + more or after == before + [' '] + more
-}
-
-// A word that was broken at its hyphen is joined without a space.
-fn rejoin(edit text: Text, more: Str) {
-  claim is_rejoined(old text, more, text)
-
-  if more == "" { return }
-  is_broken = text.bytes is [.., before, '-'] and before != ' '
-  if text != "" and not is_broken { text.push(' ') }
-  text.add(more)
+    and not @grid.starts_a_column(line)
 }
 
 fn Entries.close_entry(edit self, edit out: Output) {
-  // An entry is added up once and written once, and each of its cells keeps its printed value.
-  claim Totals.add_row.calls.size == Int(old @is_open)
-  claim Output.add_row.calls.size == Int(old @is_open)
-  claim before Totals.add_row(_, cells) { cells == (old @row)[1..] }
-  claim before Output.add_row(_, cells) {
-    cells.size == (old @row).size
-      and every index, cell in cells { face_value(cell) == face_value((old @row)[index]) }
-  }
-
-  if not @is_open { return }
-  @totals.add_row(@row[1..])
-  for edit text in @row[1..] { amounts.make_plain(edit text) }
-  out.add_row(@row)
-  (@is_open, @can_wrap, @wrapped_label) = (false, false, none)
+  @entry.close(edit @totals, edit out)
+  @wrapped_label = none
 }
