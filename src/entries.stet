@@ -14,7 +14,7 @@ import ./output { Output, keeps_alarm }
 import ./page_lines
 import ./page_turns { PageTurns }
 import ./pages { Part, says_next_page, says_previous_page }
-import ./sections { Caption, Pending }
+import ./sections { Sections }
 import ./spacing
 import ./split_totals { Skipped, SplitTotals }
 import ./totals { Totals }
@@ -34,8 +34,7 @@ pub type Entries {
   above: Above = :other,
   short_rule: Place? = none,  // The latest, unless a line of the body has come below it.
 
-  section: Caption = Caption {},
-  captions: Pending = Pending(),
+  sections: Sections = Sections(),
   footer: Footer? = none,
   totals: Totals = Totals([]),
   turns: PageTurns = PageTurns(),
@@ -78,7 +77,7 @@ pub fn Entries.add(edit self, part: Part, edit out: Output) {
       @turns.add_break()
       @above = :other
     }
-    :foot => if @captions.latest is not none { @entry.stop_wrapping() }
+    :foot => if @sections.has_new_caption() { @entry.stop_wrapping() }
     :short_rule(place) => if @above == :other { @short_rule = place }
     :heading(top, titles) => {
       @split.pass_heading(top, titles)
@@ -139,14 +138,15 @@ fn Entries.set_columns(edit self, found: [Column], edit out: Output) {
     @end_table(edit out)
     titles = found.map(column => column.title)
     @entry.start_table(found.size)
-    (@section, @totals, @turns) = (Caption {}, Totals(titles), PageTurns())
+    @sections.end_table()
+    (@totals, @turns) = (Totals(titles), PageTurns())
     out.start_table(["Section"] + titles)
   } else {
-    if @turns.add_titles(is_within_section: @entry.is_open and @captions.latest is none) {
+    if @turns.add_titles(is_within_section: @entry.is_open and not @sections.has_new_caption()) {
       @start_page()
     }
 
-    @captions.repeat_titles()
+    @sections.repeat_titles()
   }
 
   @grid.set_columns(found)
@@ -155,7 +155,7 @@ fn Entries.set_columns(edit self, found: [Column], edit out: Output) {
 }
 
 fn Entries.turn_page(edit self) {
-  @captions.turn_page()
+  @sections.turn_page()
   @turns.add_break()
   (@is_new_page, @above) = (true, :other)
   @entry.resume_wrapping()
@@ -227,7 +227,7 @@ fn Entries.add_line(edit self, line: Line, follows_gap: Bool, edit out: Output) 
   // A rule that's skipped still sets off an unlabeled subtotal.
   has_gap = follows_gap or (@split.has_rule and @is_just_figures(line))
   is_below_skipped_label = @split.add_text(line, edit out)
-  is_ruled_off = @is_set_off(line, has_gap) and not @is_new_page and @captions.latest is none
+  is_ruled_off = @is_set_off(line, has_gap) and not @is_new_page and not @sections.has_new_caption()
   @above = :other
   if is_ruled_off { @entry.stop_wrapping() }
   is_below_rule = @short_rule is some(place) and place < line.place
@@ -247,10 +247,10 @@ fn Entries.add_line(edit self, line: Line, follows_gap: Bool, edit out: Output) 
     if @turns.add_wrapped(line) { @start_page() }
     @entry.extend(line, @grid)
     if @entry.has_new_figure(@grid) { @totals.add_late_figure() }
-    @captions = Pending()  // It was a footer after all.
+    @sections.drop_captions()
   } else if @grid.caption_in(line) is some(caption) {
     leave_out(line, edit out)
-    @captions.add(caption)
+    @sections.add_caption(caption)
     @entry.stop_wrapping()
   } else {
     @watch_label(line, is_wrapped, edit out)
@@ -259,14 +259,10 @@ fn Entries.add_line(edit self, line: Line, follows_gap: Bool, edit out: Output) 
     }
 
     @close_entry(edit out)
-    if @captions.latest is some(caption) {
-      (@section, @captions) = (caption, Pending())
-      @totals.restart(:subtotal)
-    }
-
+    if @sections.add_row() { @totals.restart(:subtotal) }
     if @turns.add_row(line) { @start_page() }
     @totals.start_row()
-    @entry.open(@section.text, line, @grid)
+    @entry.open(@sections.name(), line, @grid)
   }
 
   @is_new_page = false
@@ -282,12 +278,8 @@ fn Entries.is_set_off(self, line: Line, follows_gap: Bool) -> Bool {
     and (caption.reads_as_footer() or not @grid.starts_a_column(line))
 }
 
-// A caption at the foot of the last page names the current section, though it has no rows yet.
 fn Entries.is_reminder(self, line: Line) -> Bool {
-  sections.is_reminder(line, @grid.cells, @section)
-    or (@above != :other and says_previous_page(line))
-    or @section.is_continued_by(line)
-    or (@captions.latest is some(caption) and caption.is_continued_by(line))
+  @sections.is_reminder(line, @grid.cells) or (@above != :other and says_previous_page(line))
 }
 
 // Returns the line's label if it's a total. A description or a caption can say TOTAL too.
@@ -352,7 +344,7 @@ fn Entries.is_subtotal_at_margin(self, line: Line, is_ruled_off: Bool) -> Bool {
   is_bold = last.is_emphasized and (figures[0].is_emphasized or @entry.is_amount_plain)
   entry = @entry.cells()
   are_figures
-    and @captions.latest is none
+    and not @sections.has_new_caption()
     and (is_ruled_off or is_bold)
     and entry.any(text => not text.words().all(word => amounts.is_wordless(word)))
     and entry.any(text => amounts.is_amount_amid(text, :words))
@@ -380,9 +372,9 @@ fn Entries.may_be_figure_of_label(self, is_wrapped: Bool) -> Bool {
 
 fn Entries.check_total(edit self, line: Line, label: Label, edit out: Output) {
   @close_entry(edit out)
-  @totals.check(line, @grid.cells, label, is_after_caption: @captions.latest is not none, edit out)
+  @totals.check(line, @grid.cells, label, is_after_caption: @sections.has_new_caption(), edit out)
   @turns.add_total()
-  (@section, @captions) = (Caption {}, Pending())
+  @sections = Sections()
 }
 
 // Returns false if the line isn't a total when it's closed up, and so has to be read as printed.

@@ -81,6 +81,12 @@ test "a caption names the section of the rows below it" {
     == ["BAR|0412|LI|Dinner|45.00|", "ROOM SERVICE|0412|LI|Dinner|45.00|"]
 }
 
+test "a new table ends the section, but takes a caption that's just above its titles" {
+  (caption, name) = each(("", ""), ("PAYMENTS\n", "PAYMENTS"))
+  cards = "{caption}\nCARD    PAID\n------  ----\nVISA    4.00"
+  expect rows_of(report(["BAR", dinner, cards])).last() == "{name}|VISA|4.00"
+}
+
 test "a bold caption is kept across a page break, or centered after one" {
   name = each("BAR\rBAR\n\x0c{heading}", "\x0c{heading}                  BAR\x08\x08\x08BAR")
   expect rows_of(report([dinner, name, dinner]))

@@ -37,23 +37,42 @@ pub fn is_caption(line: Line, layout: [Column]) -> Bool {
   caption_in(line, cells, layout) is not none
 }
 
-// The captions since the last entry or total. One of them starts a section if an entry comes next.
-pub type Pending {
-  pub readonly latest: Caption? = none,
+// The current section, and the captions since the last entry or total. One of those starts the next
+// section if an entry comes next.
+pub type Sections {
+  current: Caption = Caption {},
+  latest: Caption? = none,
   lasting: Caption? = none,  // The latest that couldn't be a footer.
 }
 
-pub fn Pending.new() -> Pending { Pending {} }
+pub fn Sections.new() -> Sections { Sections {} }
 
-pub fn Pending.add(edit self, caption: Caption) {
+pub fn Sections.name(self) -> Str { @current.text }
+
+pub fn Sections.has_new_caption(self) -> Bool { @latest is not none }
+
+pub fn Sections.add_caption(edit self, caption: Caption) {
   if not caption.is_footer() { @lasting = caption }
   @latest = caption
 }
 
-pub fn Pending.turn_page(edit self) { @latest = @lasting }
+// Call this when an entry wraps past them, since they were a footer after all.
+pub fn Sections.drop_captions(edit self) { (@latest, @lasting) = (none, none) }
+
+// Returns true if the row is the first of a section.
+pub fn Sections.add_row(edit self) -> Bool {
+  @current = @latest.take() else return false
+  @lasting = none
+  true
+}
+
+// A caption just above the next table's titles still names that table's rows.
+pub fn Sections.end_table(edit self) { @current = Caption {} }
+
+pub fn Sections.turn_page(edit self) { @latest = @lasting }
 
 // Titles that repeat may be a new page's whole heading, or may just follow a caption in plain type.
-pub fn Pending.repeat_titles(edit self) {
+pub fn Sections.repeat_titles(edit self) {
   if @lasting is not none { @turn_page() }
 }
 
@@ -84,12 +103,19 @@ pub fn continued_name(line: Line) -> Text? {
 
 fn plain_name(text: Str) -> Text { text.trim_chars(punctuation).lower_ascii() }
 
-pub fn Caption.is_continued_by(self, line: Line) -> Bool {
+fn Caption.is_continued_by(self, line: Line) -> Bool {
   @text != "" and continued_name(line) == plain_name(@text)
 }
 
-// Whether a line at the top of a page only says which section or entry is carrying on.
-pub fn is_reminder(line: Line, cells: [Cell], section: Caption) -> Bool {
+// Whether a line at the top of a page only says which section or entry is carrying on. A caption at
+// the foot of the last page names the current section, though it has no rows yet.
+pub fn Sections.is_reminder(self, line: Line, cells: [Cell]) -> Bool {
+  repeats_or_says_continued(line, cells, @current)
+    or @current.is_continued_by(line)
+    or (@latest is some(caption) and caption.is_continued_by(line))
+}
+
+fn repeats_or_says_continued(line: Line, cells: [Cell], section: Caption) -> Bool {
   if line.text == section.text { return is_aligned(line.words[0].span.left, section.left) }
 
   // An entry's own description can end in the same word, as in "stay continued".
