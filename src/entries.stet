@@ -1,20 +1,20 @@
 // Turns the body's lines into rows. An entry is a line and the lines that it wraps onto, and it
 // stays open across a page heading.
-import ./amounts
 import ./banners
 import ./characters { has_digit }
 import ./columns { Column }
 import ./grid { Grid }
 import ./labels { Label }
 import ./leaders { without_leaders }
-import ./line { Line, Place, Word }
-import ./line_amounts { has_amount, has_amount_or_cents, is_just_amounts }
+import ./line { Line, Place }
+import ./line_amounts { has_amount, has_amount_or_cents }
 import ./open_entry { OpenEntry }
 import ./output { Output, keeps_alarm }
 import ./page_lines
 import ./page_turns { PageTurns }
 import ./pages { Part, says_next_page, says_previous_page }
-import ./sections { Sections }
+import ./roles { Ruling, Setting }
+import ./sections { Caption, Sections }
 import ./spacing
 import ./split_totals { Skipped, SplitTotals }
 import ./totals { Totals }
@@ -104,10 +104,9 @@ fn Entries.catch_up(edit self, end: Place?, edit out: Output) {
   while @split.next_figure(end) is some(Skipped { line, follows_gap, .. }) {
     if @grid.columns.is_empty() { continue }
     @grid.cut(line)
-    is_wrapped = not follows_gap and @is_wrapped(line)
-    starts_row = not is_wrapped and @grid.caption_in(line) is none
-    is_figure = not @grid.uses_first_column() and starts_row and @split.forget_label()
-    if is_figure or (@grid.has_amount_cell(line) and @may_be_figure_of_label(is_wrapped)) {
+    role = @setting().role_unless_total(line, is_ruled_off: follows_gap)
+    is_figure = not @grid.uses_first_column() and role is :starts_row and @split.forget_label()
+    if is_figure or (@grid.has_amount_cell(line) and @may_be_figure_of_label(role is :wraps)) {
       split_totals.report(line, edit out)
     }
   }
@@ -225,47 +224,74 @@ fn Entries.add_line(edit self, line: Line, follows_gap: Bool, edit out: Output) 
   if @is_new_page and not has_amount(line) and @is_reminder(line) { return }
 
   // A rule that's skipped still sets off an unlabeled subtotal.
-  has_gap = follows_gap or (@split.has_rule and @is_just_figures(line))
+  has_gap = follows_gap or (@split.has_rule and @setting().is_just_figures(line))
   is_below_skipped_label = @split.add_text(line, edit out)
   is_ruled_off = @is_set_off(line, has_gap) and not @is_new_page and not @sections.has_new_caption()
   @above = :other
-  if is_ruled_off { @entry.stop_wrapping() }
   is_below_rule = @short_rule is some(place) and place < line.place
   if is_below_rule { @short_rule = none }
-  if labels.may_be_spaced_out(line) and @check_spaced_total(line, is_ruled_off, edit out) {
+  ruling: Ruling = if is_ruled_off {
+    :ruled_off
+  } else if is_below_rule {
+    :short_rule
+  } else {
+    :unruled
+  }
+
+  if labels.may_be_spaced_out(line) and @check_spaced_total(line, ruling, edit out) {
     @is_new_page = false
     return
   }
 
-  is_wrapped = @is_wrapped(line)
-  if @total_label(line, is_ruled_off, is_wrapped) is some(label) {
-    @check_total(line, label, edit out)
-  } else if @is_subtotal_at_margin(line, is_ruled_off or is_below_rule) {
-    @check_total(line, labels.implied_label(follows_rows: true), edit out)
-  } else if is_wrapped {
-    @watch_label(line, is_wrapped, edit out)
-    if @turns.add_wrapped(line) { @start_page() }
-    @entry.extend(line, @grid)
-    if @entry.has_new_figure(@grid) { @totals.add_late_figure() }
-    @sections.drop_captions()
-  } else if @grid.caption_in(line) is some(caption) {
-    leave_out(line, edit out)
-    @sections.add_caption(caption)
-    @entry.stop_wrapping()
-  } else {
-    @watch_label(line, is_wrapped, edit out)
-    if is_below_skipped_label and not @grid.uses_first_column() and has_amount_or_cents(line) {
-      split_totals.report(line, edit out)
+  match @setting().role_of(line, ruling) {
+    :total(label) => @check_total(line, label, edit out)
+    :wraps => {
+      @watch_label(line, is_wrapped: true, edit out)
+      @wrap(line)
     }
+    :caption(caption) => @add_caption(line, caption, edit out)
+    :starts_row => {
+      @watch_label(line, is_wrapped: false, edit out)
+      if is_below_skipped_label and not @grid.uses_first_column() and has_amount_or_cents(line) {
+        split_totals.report(line, edit out)
+      }
 
-    @close_entry(edit out)
-    if @sections.add_row() { @totals.restart(:subtotal) }
-    if @turns.add_row(line) { @start_page() }
-    @totals.start_row()
-    @entry.open(@sections.name(), line, @grid)
+      @start_row(line, edit out)
+    }
   }
 
   @is_new_page = false
+}
+
+inline fn Entries.setting(self) -> Setting {
+  Setting {
+    grid: @grid,
+    entry: @entry,
+    sections: @sections,
+    totals: @totals,
+    is_new_page: @is_new_page,
+  }
+}
+
+fn Entries.start_row(edit self, line: Line, edit out: Output) {
+  @close_entry(edit out)
+  if @sections.add_row() { @totals.restart(:subtotal) }
+  if @turns.add_row(line) { @start_page() }
+  @totals.start_row()
+  @entry.open(@sections.name(), line, @grid)
+}
+
+fn Entries.wrap(edit self, line: Line) {
+  if @turns.add_wrapped(line) { @start_page() }
+  @entry.extend(line, @grid)
+  if @entry.has_new_figure(@grid) { @totals.add_late_figure() }
+  @sections.drop_captions()
+}
+
+fn Entries.add_caption(edit self, line: Line, caption: Caption, edit out: Output) {
+  leave_out(line, edit out)
+  @sections.add_caption(caption)
+  @entry.stop_wrapping()
 }
 
 // The rules and blank lines around a page line are its own, so they set off only what's plainly no
@@ -273,81 +299,13 @@ fn Entries.add_line(edit self, line: Line, follows_gap: Bool, edit out: Output) 
 fn Entries.is_set_off(self, line: Line, follows_gap: Bool) -> Bool {
   if @above == :other { return follows_gap }
   if not follows_gap and @above == :page_line { return false }
-  if @is_just_figures(line) { return not @is_wrapped(line) }
+  if @setting().is_just_figures(line) { return not @setting().is_wrapped(line) }
   @grid.caption_in(line) is some(caption)
     and (caption.reads_as_footer() or not @grid.starts_a_column(line))
 }
 
 fn Entries.is_reminder(self, line: Line) -> Bool {
   @sections.is_reminder(line, @grid.cells) or (@above != :other and says_previous_page(line))
-}
-
-// Returns the line's label if it's a total. A description or a caption can say TOTAL too.
-fn Entries.total_label(self, line: Line, is_ruled_off: Bool, is_wrapped: Bool) -> Label? {
-  label = labels.label_in(line, is_ruled_off) else {
-    if @grid.uses_first_column() { return none }
-    if not is_wrapped and labels.label_anywhere(line) is some(found) and has_amount_or_cents(line) {
-      starts_row = @grid.caption_in(line) is none
-      return if starts_row { found } else { none }
-    }
-
-    if not @is_just_figures(line) { return none }
-
-    // An entry's own amount may be on a line by itself, in the same type as the others.
-    is_emphasized =
-      line.words[0].is_emphasized or words_with_digits(line).first()?.is_emphasized == true
-    if is_wrapped
-        and (not (is_emphasized and @entry.is_amount_plain)
-          or @entry.is_completed_by(line, @grid, @totals)) {
-      return none
-    }
-
-    is_set_apart = is_ruled_off or @is_new_page or is_emphasized
-    return if is_set_apart { labels.implied_label(follows_rows: @entry.is_open) } else { none }
-  }
-
-  is_total = if is_wrapped {
-    @grid.has_figure_for(line, label)
-  } else {
-    @entry.is_open or has_digit(line.text) or line.phrase_count() > 1
-  }
-
-  if is_total { label } else { none }
-}
-
-fn words_with_digits(line: Line) -> List<Word> {
-  line.words.filter(word => has_digit(line.text[word.from..word.to]))
-}
-
-// Under a column of amounts, one word with cents is a figure whatever its letters, as US$4.00 is.
-fn Entries.is_just_figures(self, line: Line) -> Bool {
-  if is_just_amounts(line) { return true }
-  if line.words.size > 1 or not amounts.has_cents(line.text, amid: :words) { return false }
-  column = @grid.cells.find_where(cell => cell.end > 0) else panic("each word is in a cell")
-  @totals.has_amounts_in(column) or amounts.has_cents(@entry.text_in(column), amid: :symbols)
-}
-
-// Something in the first column normally starts an entry. But below an entry that has words and its
-// amount, a line of just figures is a subtotal if it's bold or ruled off.
-fn Entries.is_subtotal_at_margin(self, line: Line, is_ruled_off: Bool) -> Bool {
-  if not (is_ruled_off or line.words.any(word => word.is_emphasized)) { return false }
-  if not @grid.uses_first_column() or not @is_just_figures(line) { return false }
-
-  // A date isn't a figure, and a report may put all its rooms or all its amounts in bold.
-  figures = words_with_digits(line)
-  last = figures.last() else return false
-  are_figures = figures.all(word => {
-    text = line.text[word.from..word.to]
-    amounts.is_number_amid(text, :words)
-  })
-
-  is_bold = last.is_emphasized and (figures[0].is_emphasized or @entry.is_amount_plain)
-  entry = @entry.cells()
-  are_figures
-    and not @sections.has_new_caption()
-    and (is_ruled_off or is_bold)
-    and entry.any(text => not text.words().all(word => amounts.is_wordless(word)))
-    and entry.any(text => amounts.is_amount_amid(text, :words))
 }
 
 // A label without a figure reads as wrapped text, but a total may wrap and have its figure below.
@@ -378,28 +336,18 @@ fn Entries.check_total(edit self, line: Line, label: Label, edit out: Output) {
 }
 
 // Returns false if the line isn't a total when it's closed up, and so has to be read as printed.
-fn Entries.check_spaced_total(edit self, line: Line, is_ruled_off: Bool, edit out: Output) -> Bool {
+// Closing it up never makes an unlabeled subtotal of what's in the first column.
+fn Entries.check_spaced_total(edit self, line: Line, ruling: Ruling, edit out: Output) -> Bool {
   closed = spacing.close_up(line)
   @grid.cut(closed)
-  label = @total_label(closed, is_ruled_off, @is_wrapped(closed)) else {
-    @grid.cut(line)
-    return false
+  if @setting().role_of(closed, ruling) is :total(label)
+      and not (label.is_implied() and @grid.uses_first_column()) {
+    @check_total(closed, label, edit out)
+    return true
   }
 
-  @check_total(closed, label, edit out)
-  true
-}
-
-fn Entries.is_wrapped(self, line: Line) -> Bool {
-  @entry.wraps_onto(line, @grid, @totals) and not @is_centered_caption(line)
-}
-
-// Blank lines mean nothing at the top of a page, so only its type and position set a caption apart.
-fn Entries.is_centered_caption(self, line: Line) -> Bool {
-  @is_new_page
-    and line.words[0].is_emphasized
-    and not has_amount(line)
-    and not @grid.starts_a_column(line)
+  @grid.cut(line)
+  false
 }
 
 fn Entries.close_entry(edit self, edit out: Output) {

@@ -17,6 +17,8 @@ pub data Label {
   is_alone: Bool,  // Its phrase says nothing else.
 }
 
+pub fn Label.is_implied(self) -> Bool { @end == 0 }
+
 // A description is unlikely to say SUBTOTAL, or just TOTAL.
 pub fn Label.is_clear(self) -> Bool { @is_alone or @level != :total }
 
