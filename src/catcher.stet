@@ -58,9 +58,7 @@ fn add_line(
     return
   }
 
-  kept = skipping.filter(line, edit out)
-  if skipping.take_part() is some(part) { body.add_skipped(part) }
-  if kept is some(rest) {
+  if skipping.filter(line, edit body.wrapped, edit out) is some(rest) {
     pass_on(rest, edit paging, edit opening, edit body, edit out)
   }
 }

@@ -7,7 +7,7 @@ import ./grid { Grid }
 import ./labels { Label }
 import ./leaders { without_leaders }
 import ./line { Line, Place }
-import ./line_amounts { has_amount, has_amount_or_cents }
+import ./line_amounts { has_amount }
 import ./open_entry { OpenEntry }
 import ./output { Output, keeps_alarm }
 import ./page_lines
@@ -16,8 +16,8 @@ import ./pages { Part, says_next_page, says_previous_page }
 import ./roles { Ruling, Setting }
 import ./sections { Caption, Sections }
 import ./spacing
-import ./split_totals { Skipped, SplitTotals }
 import ./totals { Totals }
+import ./wrapped_totals { Skipped, WrappedTotals }
 
 // It's held until the next part shows whether it ended its page.
 type Footer { line: Line, follows_gap: Bool }
@@ -29,8 +29,8 @@ pub type Entries {
   carries_subtotals: Bool,  // An amount that's carried or brought forward is only its section's.
   grid: Grid = Grid(),
   entry: OpenEntry = OpenEntry(),
-  is_new_page: Bool = true,      // Nothing but headings has come since the page break.
-  wrapped_label: Label? = none,  // It was taken for the entry's text, and no amount has come since.
+  is_new_page: Bool = true,  // Nothing but headings has come since the page break.
+  has_skipped_rule: Bool = false,
   above: Above = :other,
   short_rule: Place? = none,  // The latest, unless a line of the body has come below it.
 
@@ -38,7 +38,7 @@ pub type Entries {
   footer: Footer? = none,
   totals: Totals = Totals([]),
   turns: PageTurns = PageTurns(),
-  split: SplitTotals = SplitTotals(),
+  pub wrapped: WrappedTotals = WrappedTotals(),  // The stage that skips lines shows it each one.
 }
 
 pub fn Entries.new(carries_subtotals: Bool) -> Entries { Entries { carries_subtotals } }
@@ -80,7 +80,7 @@ pub fn Entries.add(edit self, part: Part, edit out: Output) {
     :foot => if @sections.has_new_caption() { @entry.stop_wrapping() }
     :short_rule(place) => if @above == :other { @short_rule = place }
     :heading(top, titles) => {
-      @split.pass_heading(top, titles)
+      @wrapped.pass_heading(top, titles)
       @catch_up(titles, edit out)
     }
     :titles(found) => @set_columns(found, edit out)
@@ -95,19 +95,19 @@ pub fn Entries.add(edit self, part: Part, edit out: Output) {
   }
 }
 
-pub fn Entries.add_skipped(edit self, take skipped: Skipped) { @split.add_skipped(skipped) }
-
-// Reports each amount that was skipped above a place, if it may be the figure of a label above it.
+// Takes in the lines that were skipped above a place, and that may be part of a total.
 fn Entries.catch_up(edit self, end: Place?, edit out: Output) {
   claim keeps_alarm(old out, out)
 
-  while @split.next_figure(end) is some(Skipped { line, follows_gap, .. }) {
-    if @grid.columns.is_empty() { continue }
-    @grid.cut(line)
-    role = @setting().role_unless_total(line, is_ruled_off: follows_gap)
-    is_figure = not @grid.uses_first_column() and role is :starts_row and @split.forget_label()
-    if is_figure or (@grid.has_amount_cell(line) and @may_be_figure_of_label(role is :wraps)) {
-      split_totals.report(line, edit out)
+  while @wrapped.next_skipped(end) is some(Skipped { kind, line, follows_gap }) {
+    match kind {
+      :rule => @has_skipped_rule = true
+      :label => @wrapped.add_skipped_label(line)
+      :figure => if not @grid.columns.is_empty() {
+        @grid.cut(line)
+        role = @setting().role_unless_total(line, is_ruled_off: follows_gap)
+        @wrapped.add_skipped_figure(line, @grid, role, edit out)
+      }
     }
   }
 }
@@ -118,8 +118,8 @@ pub fn Entries.finish(edit self, edit out: Output) {
 }
 
 fn Entries.end_table(edit self, edit out: Output) {
-  @close_entry(edit out)
-  _ = @split.forget_label()
+  @entry.close(edit @totals, edit out)
+  @wrapped.end_table()
   if @turns.unanswered is some(line) {
     out.add(:problem, line.place, "the rest of the report is missing after this: {line.text}")
   }
@@ -224,8 +224,8 @@ fn Entries.add_line(edit self, line: Line, follows_gap: Bool, edit out: Output) 
   if @is_new_page and not has_amount(line) and @is_reminder(line) { return }
 
   // A rule that's skipped still sets off an unlabeled subtotal.
-  has_gap = follows_gap or (@split.has_rule and @setting().is_just_figures(line))
-  is_below_skipped_label = @split.add_text(line, edit out)
+  has_gap = follows_gap or (@has_skipped_rule and @setting().is_just_figures(line))
+  if not @wrapped.has_label_below(line) { @has_skipped_rule = false }
   is_ruled_off = @is_set_off(line, has_gap) and not @is_new_page and not @sections.has_new_caption()
   @above = :other
   is_below_rule = @short_rule is some(place) and place < line.place
@@ -243,21 +243,13 @@ fn Entries.add_line(edit self, line: Line, follows_gap: Bool, edit out: Output) 
     return
   }
 
-  match @setting().role_of(line, ruling) {
+  role = @setting().role_of(line, ruling)
+  @wrapped.add_line(line, @grid, role, edit out)
+  match role {
     :total(label) => @check_total(line, label, edit out)
-    :wraps => {
-      @watch_label(line, is_wrapped: true, edit out)
-      @wrap(line)
-    }
+    :wraps => @wrap(line)
     :caption(caption) => @add_caption(line, caption, edit out)
-    :starts_row => {
-      @watch_label(line, is_wrapped: false, edit out)
-      if is_below_skipped_label and not @grid.uses_first_column() and has_amount_or_cents(line) {
-        split_totals.report(line, edit out)
-      }
-
-      @start_row(line, edit out)
-    }
+    :starts_row => @start_row(line, edit out)
   }
 
   @is_new_page = false
@@ -274,7 +266,7 @@ inline fn Entries.setting(self) -> Setting {
 }
 
 fn Entries.start_row(edit self, line: Line, edit out: Output) {
-  @close_entry(edit out)
+  @entry.close(edit @totals, edit out)
   if @sections.add_row() { @totals.restart(:subtotal) }
   if @turns.add_row(line) { @start_page() }
   @totals.start_row()
@@ -308,28 +300,8 @@ fn Entries.is_reminder(self, line: Line) -> Bool {
   @sections.is_reminder(line, @grid.cells) or (@above != :other and says_previous_page(line))
 }
 
-// A label without a figure reads as wrapped text, but a total may wrap and have its figure below.
-fn Entries.watch_label(edit self, line: Line, is_wrapped: Bool, edit out: Output) {
-  if @wrapped_label is not none and (has_amount(line) or @grid.has_amount_cell(line)) {
-    if @may_be_figure_of_label(is_wrapped) {
-      message = "this may be the figure of a total that's named above it: {line.text}"
-      out.add(:problem, line.place, message)
-    }
-
-    @wrapped_label = none
-  } else if is_wrapped and labels.plain_label(line) is some(label) {
-    if not has_amount(line) { @wrapped_label = label }
-  }
-}
-
-fn Entries.may_be_figure_of_label(self, is_wrapped: Bool) -> Bool {
-  @wrapped_label is some(label)
-    and not @grid.uses_first_column()
-    and (label.is_clear() or not is_wrapped)
-}
-
 fn Entries.check_total(edit self, line: Line, label: Label, edit out: Output) {
-  @close_entry(edit out)
+  @entry.close(edit @totals, edit out)
   @totals.check(line, @grid.cells, label, is_after_caption: @sections.has_new_caption(), edit out)
   @turns.add_total()
   @sections = Sections()
@@ -342,15 +314,11 @@ fn Entries.check_spaced_total(edit self, line: Line, ruling: Ruling, edit out: O
   @grid.cut(closed)
   if @setting().role_of(closed, ruling) is :total(label)
       and not (label.is_implied() and @grid.uses_first_column()) {
+    @wrapped.add_line(line, @grid, :total(label), edit out)
     @check_total(closed, label, edit out)
     return true
   }
 
   @grid.cut(line)
   false
-}
-
-fn Entries.close_entry(edit self, edit out: Output) {
-  @entry.close(edit @totals, edit out)
-  @wrapped_label = none
 }

@@ -1,21 +1,17 @@
 // Leaves out the lines that the auditor has named, as if they had never been printed.
 import unicode
 import ./buffer { reach }
-import ./columns
 import ./labels
 import ./leaders { without_leaders }
 import ./line { Line }
 import ./line_amounts { has_amount, has_amount_or_cents }
 import ./output { Output, keeps_alarm }
 import ./page_lines
-import ./split_totals { Kind, Skipped }
+import ./wrapped_totals { WrappedTotals }
 
 pub type Skips {
   texts: List<Text>,
-  count: Int = 0,                // The lines that have been skipped on this page.
-  follows_gap: Bool = false,     // The last line that was kept is a blank line or a rule.
-  is_below_label: Bool = false,  // One without a figure has come since an amount was last skipped.
-  part: Skipped? = none,
+  count: Int = 0,  // The lines that have been skipped on this page.
 }
 
 pub fn Skips.new(texts: [Text]) -> Skips {
@@ -32,7 +28,7 @@ spec fn is_kept(line: Line, passed: Line?) -> Bool {
 }
 
 // Returns what the later stages should see of a line.
-pub fn Skips.filter(edit self, line: Line, edit out: Output) -> Line? {
+pub fn Skips.filter(edit self, line: Line, edit wrapped: WrappedTotals, edit out: Output) -> Line? {
   claim keeps_alarm(old out, out)
 
   // A line is passed on as it is, unless it matches and isn't a total. Then only its form feed is.
@@ -57,7 +53,7 @@ pub fn Skips.filter(edit self, line: Line, edit out: Output) -> Line? {
 
   blanked = without_leaders(line, []) else line
   (is_skipped, skipped_above) = (@matches(line, blanked) and not needs_checking(blanked), @count)
-  @watch(blanked, is_skipped)
+  wrapped.watch(blanked, is_skipped)
   @count = if line.ends_page { 0 } else { @count + Int(is_skipped) }
   if not is_skipped { return Line { ..line, skipped_above } }
 
@@ -72,30 +68,6 @@ pub fn Skips.filter(edit self, line: Line, edit out: Output) -> Line? {
 fn needs_checking(line: Line) -> Bool {
   labels.may_be_total(line) or page_lines.find(line) is not none
 }
-
-fn Skips.watch(edit self, line: Line, is_skipped: Bool) {
-  is_label = labels.lacks_figure(line)
-  @is_below_label = @is_below_label or is_label
-  if not is_skipped {
-    @follows_gap = columns.is_gap(line)
-    return
-  }
-
-  kind: Kind = if is_label {
-    :label
-  } else if columns.is_gap(line) {
-    :rule
-  } else if has_amount_or_cents(line) and replace(edit @is_below_label, false) {
-    :figure
-  } else {
-    return
-  }
-
-  @part = Skipped { kind, line, follows_gap: @follows_gap }
-}
-
-// Returns the line that was just skipped, if it may be part of a total.
-pub fn Skips.take_part(edit self) -> Skipped? { @part.take() }
 
 // Leaders and blanks to fill in are ink on the paper, but they're also gaps between words.
 fn Skips.matches(self, line: Line, blanked: Line) -> Bool {

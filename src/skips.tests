@@ -1,8 +1,8 @@
 import ./printing { Lettering, catch_all, latin_1, outcome, print_line, wide_line }
 
 fn is_skipped(printed: Str, text: Str) -> Bool {
-  var skipping = Skips([text]), out = Output()
-  skipping.filter(print_line(latin_1("{printed}\n")), edit out) is none
+  var skipping = Skips([text]), wrapped = WrappedTotals(), out = Output()
+  skipping.filter(print_line(latin_1("{printed}\n")), edit wrapped, edit out) is none
 }
 
 test is_skipped {
