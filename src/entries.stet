@@ -1,8 +1,8 @@
-// Turns the body's lines into rows. An entry is a line and the lines that it wraps onto, and it
-// stays open across a page heading.
-import ./banners
+// Turns the body's lines into rows and checks. An entry is a line and the lines that it wraps onto.
+// src/roles.stet decides what each line is, and this module acts on that.
 import ./characters { has_digit }
 import ./columns { Column }
+import ./gaps { Gaps }
 import ./grid { Grid }
 import ./labels { Label }
 import ./leaders { without_leaders }
@@ -22,19 +22,12 @@ import ./wrapped_totals { Skipped, WrappedTotals }
 // It's held until the next part shows whether it ended its page.
 type Footer { line: Line, follows_gap: Bool }
 
-// Whether page lines have come since this page's last other line, and any gap above one of them.
-type Above = other | page_line | gap_and_page_line
-
 pub type Entries {
   carries_subtotals: Bool,  // An amount that's carried or brought forward is only its section's.
   grid: Grid = Grid(),
   entry: OpenEntry = OpenEntry(),
-  is_new_page: Bool = true,  // Nothing but headings has come since the page break.
-  has_skipped_rule: Bool = false,
-  above: Above = :other,
-  short_rule: Place? = none,  // The latest, unless a line of the body has come below it.
-
   sections: Sections = Sections(),
+  gaps: Gaps = Gaps(),
   footer: Footer? = none,
   totals: Totals = Totals([]),
   turns: PageTurns = PageTurns(),
@@ -57,13 +50,7 @@ pub fn Entries.add(edit self, part: Part, edit out: Output) {
 
   // A footer may be above a page line, and is still the page's last line of text.
   if part is :body(line, follows_gap) and @check_page_line(line, edit out) {
-    @above = if follows_gap or @above == :gap_and_page_line {
-      :gap_and_page_line
-    } else {
-      :page_line
-    }
-
-    @short_rule = none
+    @gaps.add_page_line(follows_gap)
     return
   }
 
@@ -75,10 +62,10 @@ pub fn Entries.add(edit self, part: Part, edit out: Output) {
     :page_break => @turn_page()
     :banner => {
       @turns.add_break()
-      @above = :other
+      @gaps.add_banner()
     }
     :foot => if @sections.has_new_caption() { @entry.stop_wrapping() }
-    :short_rule(place) => if @above == :other { @short_rule = place }
+    :short_rule(place) => @gaps.add_short_rule(place)
     :heading(top, titles) => {
       @wrapped.pass_heading(top, titles)
       @catch_up(titles, edit out)
@@ -101,7 +88,7 @@ fn Entries.catch_up(edit self, end: Place?, edit out: Output) {
 
   while @wrapped.next_skipped(end) is some(Skipped { kind, line, follows_gap }) {
     match kind {
-      :rule => @has_skipped_rule = true
+      :rule => @gaps.add_skipped_rule()
       :label => @wrapped.add_skipped_label(line)
       :figure => if not @grid.columns.is_empty() {
         @grid.cut(line)
@@ -149,14 +136,14 @@ fn Entries.set_columns(edit self, found: [Column], edit out: Output) {
   }
 
   @grid.set_columns(found)
-  (@is_new_page, @above) = (true, :other)
+  @gaps.turn_page()
   @entry.resume_wrapping()
 }
 
 fn Entries.turn_page(edit self) {
   @sections.turn_page()
   @turns.add_break()
-  (@is_new_page, @above) = (true, :other)
+  @gaps.turn_page()
   @entry.resume_wrapping()
 }
 
@@ -221,38 +208,28 @@ fn Entries.add_line(edit self, line: Line, follows_gap: Bool, edit out: Output) 
   }
 
   @grid.cut(line)
-  if @is_new_page and not has_amount(line) and @is_reminder(line) { return }
+  if @is_reminder(line) { return }
 
-  // A rule that's skipped still sets off an unlabeled subtotal.
-  has_gap = follows_gap or (@has_skipped_rule and @setting().is_just_figures(line))
-  if not @wrapped.has_label_below(line) { @has_skipped_rule = false }
-  is_ruled_off = @is_set_off(line, has_gap) and not @is_new_page and not @sections.has_new_caption()
-  @above = :other
-  is_below_rule = @short_rule is some(place) and place < line.place
-  if is_below_rule { @short_rule = none }
-  ruling: Ruling = if is_ruled_off {
-    :ruled_off
-  } else if is_below_rule {
-    :short_rule
-  } else {
-    :unruled
+  ruling = @gaps.ruling(line, follows_gap, @setting())
+  if not (labels.may_be_spaced_out(line) and @check_spaced_total(line, ruling, edit out)) {
+    role = @setting().role_of(line, ruling)
+    @wrapped.add_line(line, @grid, role, edit out)
+    match role {
+      :total(label) => @check_total(line, label, edit out)
+      :wraps => @wrap(line)
+      :caption(caption) => @add_caption(line, caption, edit out)
+      :starts_row => @start_row(line, edit out)
+    }
   }
 
-  if labels.may_be_spaced_out(line) and @check_spaced_total(line, ruling, edit out) {
-    @is_new_page = false
-    return
-  }
+  @gaps.pass(line, is_late: @wrapped.has_label_below(line))
+}
 
-  role = @setting().role_of(line, ruling)
-  @wrapped.add_line(line, @grid, role, edit out)
-  match role {
-    :total(label) => @check_total(line, label, edit out)
-    :wraps => @wrap(line)
-    :caption(caption) => @add_caption(line, caption, edit out)
-    :starts_row => @start_row(line, edit out)
-  }
-
-  @is_new_page = false
+// Whether it's the first line under a heading, and only says what's carried on from the last page.
+fn Entries.is_reminder(self, line: Line) -> Bool {
+  if not @gaps.is_new_page or has_amount(line) { return false }
+  @sections.is_reminder(line, @grid.cells)
+    or (@gaps.is_below_page_line() and says_previous_page(line))
 }
 
 inline fn Entries.setting(self) -> Setting {
@@ -261,7 +238,7 @@ inline fn Entries.setting(self) -> Setting {
     entry: @entry,
     sections: @sections,
     totals: @totals,
-    is_new_page: @is_new_page,
+    is_new_page: @gaps.is_new_page,
   }
 }
 
@@ -284,20 +261,6 @@ fn Entries.add_caption(edit self, line: Line, caption: Caption, edit out: Output
   leave_out(line, edit out)
   @sections.add_caption(caption)
   @entry.stop_wrapping()
-}
-
-// The rules and blank lines around a page line are its own, so they set off only what's plainly no
-// part of an entry, such as END OF REPORT or an unlabeled subtotal.
-fn Entries.is_set_off(self, line: Line, follows_gap: Bool) -> Bool {
-  if @above == :other { return follows_gap }
-  if not follows_gap and @above == :page_line { return false }
-  if @setting().is_just_figures(line) { return not @setting().is_wrapped(line) }
-  @grid.caption_in(line) is some(caption)
-    and (caption.reads_as_footer() or not @grid.starts_a_column(line))
-}
-
-fn Entries.is_reminder(self, line: Line) -> Bool {
-  @sections.is_reminder(line, @grid.cells) or (@above != :other and says_previous_page(line))
 }
 
 fn Entries.check_total(edit self, line: Line, label: Label, edit out: Output) {

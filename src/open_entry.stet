@@ -36,16 +36,16 @@ pub fn OpenEntry.stop_wrapping(edit self) { @can_wrap = false }
 pub fn OpenEntry.resume_wrapping(edit self) { @can_wrap = @is_open }
 
 // Something in the first column normally starts a new entry, and so does a second amount.
-pub fn OpenEntry.wraps_onto(self, line: Line, cut: Grid, sums: Totals) -> Bool {
+pub fn OpenEntry.wraps_onto(self, line: Line, grid: Grid, totals: Totals) -> Bool {
   @can_wrap
-    and (not cut.uses_first_column() or @wraps_in_first_column(line, cut, sums))
-    and not @has_second_amount(line, cut)
+    and (not grid.uses_first_column() or @wraps_in_first_column(line, grid, totals))
+    and not @has_second_amount(line, grid)
 }
 
-fn OpenEntry.wraps_in_first_column(self, line: Line, cut: Grid, sums: Totals) -> Bool {
+fn OpenEntry.wraps_in_first_column(self, line: Line, grid: Grid, totals: Totals) -> Bool {
   first = line.words[0]
   is_indented = first.span.left > @left and not is_aligned(first.span.left, @left)
-  if (is_indented or cut.is_first_column_widest()) and @is_completed_by(line, cut, sums) {
+  if (is_indented or grid.is_first_column_widest()) and @is_completed_by(line, grid, totals) {
     return true
   }
 
@@ -53,18 +53,18 @@ fn OpenEntry.wraps_in_first_column(self, line: Line, cut: Grid, sums: Totals) ->
 
   // A room number that's aligned on the right only seems to be indented.
   (is_indented and not has_digit(line.word(0)))
-    or (cut.cells[0].end == line.words.size and cut.is_first_column_widest())
+    or (grid.cells[0].end == line.words.size and grid.is_first_column_widest())
 }
 
 // Whether the line only puts a number or a date below the entry's words, beside its first amount.
-pub fn OpenEntry.is_completed_by(self, line: Line, cut: Grid, sums: Totals) -> Bool {
+pub fn OpenEntry.is_completed_by(self, line: Line, grid: Grid, totals: Totals) -> Bool {
   so_far = @row[1..]
   if so_far.any(above => amounts.is_amount(above)) { return false }
 
   var has_number = false, has_amount = false
   for column, above in so_far {
-    text = cut.text_in(line, column)
-    is_below_words = has_letters(above) and not sums.has_amounts_or_cents_in(column)
+    text = grid.text_in(line, column)
+    is_below_words = has_letters(above) and not totals.has_amounts_or_cents_in(column)
     if is_below_words and (amounts.is_number(text) or banners.is_date_or_number(text)) {
       has_number = true
     } else if amounts.is_amount(text) {
@@ -78,10 +78,10 @@ pub fn OpenEntry.is_completed_by(self, line: Line, cut: Grid, sums: Totals) -> B
 }
 
 // An entry's amount may be on any one of its lines. A figure below some text is more of that text.
-fn OpenEntry.has_second_amount(self, line: Line, cut: Grid) -> Bool {
+fn OpenEntry.has_second_amount(self, line: Line, grid: Grid) -> Bool {
   so_far = @row[1..]
   for column, above in so_far {
-    text = cut.text_in(line, column)
+    text = grid.text_in(line, column)
     if text == "" { continue }
     if amounts.is_amount(above) { return true }
     if above == "" and amounts.is_amount(text) and so_far.any(other => amounts.is_amount(other)) {
@@ -92,17 +92,17 @@ fn OpenEntry.has_second_amount(self, line: Line, cut: Grid) -> Bool {
   false
 }
 
-pub fn OpenEntry.open(edit self, section: Str, line: Line, cut: Grid) {
+pub fn OpenEntry.open(edit self, section: Str, line: Line, grid: Grid) {
   for edit text in @row { text.clear() }
   @row[0].add(section)
   (@is_open, @can_wrap, @left) = (true, true, line.words[0].span.left)
-  @extend(line, cut)
+  @extend(line, grid)
 }
 
-pub fn OpenEntry.extend(edit self, line: Line, cut: Grid) {
+pub fn OpenEntry.extend(edit self, line: Line, grid: Grid) {
   // Each of the line's cells is added to its own column of the row.
   claim @row.size == (old @row).size
-  claim every column, cell in cut.cells {
+  claim every column, cell in grid.cells {
     column + 1 < @row.size
       and is_rejoined(
         (old @row)[column + 1],
@@ -111,7 +111,7 @@ pub fn OpenEntry.extend(edit self, line: Line, cut: Grid) {
       )
   }
 
-  for column, cell in cut.cells {
+  for column, cell in grid.cells {
     text = line.text_of(cell.first, cell.end)
     rejoin(edit @row[column + 1], text)
     if amounts.is_amount(text) { @is_amount_plain = not line.words[cell.first].is_emphasized }
@@ -133,15 +133,15 @@ fn rejoin(edit text: Text, more: Str) {
 }
 
 // Whether the line that has just joined the entry gave it a figure.
-pub fn OpenEntry.has_new_figure(self, cut: Grid) -> Bool {
-  for column, cell in cut.cells {
+pub fn OpenEntry.has_new_figure(self, grid: Grid) -> Bool {
+  for column, cell in grid.cells {
     if cell.first < cell.end and amounts.is_number(@row[column + 1]) { return true }
   }
 
   false
 }
 
-pub fn OpenEntry.close(edit self, edit sums: Totals, edit out: Output) {
+pub fn OpenEntry.close(edit self, edit totals: Totals, edit out: Output) {
   // An entry is added up once and written once, and each of its cells keeps its printed value.
   claim Totals.add_row.calls.size == Int(old @is_open)
   claim Output.add_row.calls.size == Int(old @is_open)
@@ -152,7 +152,7 @@ pub fn OpenEntry.close(edit self, edit sums: Totals, edit out: Output) {
   }
 
   if not @is_open { return }
-  sums.add_row(@row[1..])
+  totals.add_row(@row[1..])
   for edit text in @row[1..] { amounts.make_plain(edit text) }
   out.add_row(@row)
   (@is_open, @can_wrap) = (false, false)

@@ -78,30 +78,30 @@ pub fn WrappedTotals.add_skipped_label(edit self, line: Line) {
 pub fn WrappedTotals.add_skipped_figure(
   edit self,
   line: Line,
-  cut: Grid,
+  grid: Grid,
   role: Role,
   edit out: Output,
 ) {
   claim keeps_alarm(old out, out)
 
-  if cut.uses_first_column() { return }
+  if grid.uses_first_column() { return }
   is_next_row = role is :starts_row and @latest.take() is not none
-  if is_next_row or (cut.has_amount_cell(line) and @may_follow_joined(role)) {
+  if is_next_row or (grid.has_amount_cell(line) and @may_follow_joined(role)) {
     report(line, "skipped", edit out)
   }
 }
 
 // Takes a line of the body, for cases 1 to 3.
-pub fn WrappedTotals.add_line(edit self, line: Line, cut: Grid, role: Role, edit out: Output) {
+pub fn WrappedTotals.add_line(edit self, line: Line, grid: Grid, role: Role, edit out: Output) {
   claim keeps_alarm(old out, out)
 
   above = @replace_latest(line)
   is_lone_figure = above is some(label) and label.is_clear_above(line) and is_just_amounts(line)
   if is_lone_figure { report(line, "skipped", edit out) }
 
-  @follow_joined(line, cut, role, edit out)
+  @follow_joined(line, grid, role, edit out)
 
-  is_next_row = above?.is_skipped == true and role is :starts_row and not cut.uses_first_column()
+  is_next_row = above?.is_skipped == true and role is :starts_row and not grid.uses_first_column()
   if is_next_row and not is_lone_figure and has_amount_or_cents(line) {
     report(line, "skipped", edit out)
   }
@@ -124,13 +124,13 @@ fn LabelLine.is_clear_above(self, line: Line) -> Bool {
   @is_clear and line.place == Place { ..@place, line: @place.line + 1 }
 }
 
-fn WrappedTotals.follow_joined(edit self, line: Line, cut: Grid, role: Role, edit out: Output) {
+fn WrappedTotals.follow_joined(edit self, line: Line, grid: Grid, role: Role, edit out: Output) {
   claim keeps_alarm(old out, out)
 
   has_figure = @joined is not none
     and role is :wraps | :starts_row
-    and (has_amount(line) or cut.has_amount_cell(line))
-  if has_figure and not cut.uses_first_column() and @may_follow_joined(role) {
+    and (has_amount(line) or grid.has_amount_cell(line))
+  if has_figure and not grid.uses_first_column() and @may_follow_joined(role) {
     report(line, "named above it", edit out)
   }
 
