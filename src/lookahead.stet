@@ -13,12 +13,13 @@ import ./line_amounts { has_amount, has_amount_or_cents }
 import ./page_lines
 import ./pages { Pages, Part, max_heading_lines, says_next_page, says_previous_page }
 import ./spacing
+import ./titles
 
 // The most lines of text between a banner's ruled line and the titles.
 const max_lines_between = 3
 
 pub type Lookahead {
-  paging: Pages = Pages(),
+  pages: Pages = Pages(),
   waiting: List<Line> = [],  // A line that's in doubt, and those that have come since.
 
   // These were left out as a banner. They could be a table's, so they're judged again each time.
@@ -52,7 +53,7 @@ pub fn Lookahead.add(edit self, line: Line, on_part: fn(Part)) {
   claim if line.ends_page { @waiting.is_empty() }
 
   if @waiting.is_empty() and not @is_in_doubt(line) {
-    @paging.add(line, on_part)
+    @pages.add(line, on_part)
     return
   }
 
@@ -72,25 +73,25 @@ fn Lookahead.pass_on(edit self, on_part: fn(Part)) {
   claim @waiting.is_empty() or @waiting.last() == (old @waiting).last()
 
   if @is_banner_date() {
-    @paging.add_banner([@waiting.remove(0)], on_part)
+    @pages.add_banner([@waiting.remove(0)], on_part)
     return
   }
 
   size = @banner_size()
-  if size > 0 { @leave_out_banner(size, on_part) } else { @paging.add(@waiting.remove(0), on_part) }
+  if size > 0 { @leave_out_banner(size, on_part) } else { @pages.add(@waiting.remove(0), on_part) }
 }
 
 fn Lookahead.is_in_doubt(self, line: Line) -> Bool {
-  @may_be_ruled(line) or @paging.may_be_banner_date(line)
+  @may_be_ruled(line) or @pages.may_be_banner_date(line)
 }
 
 fn Lookahead.may_be_ruled(self, line: Line) -> Bool {
-  is_likely_place = @paging.is_at_top
+  is_likely_place = @pages.is_at_top
     or not line.underlines.is_empty()
     or (not @ruled.is_empty() and (line.phrase_count() >= 2 or @ruled.has(line)))
   is_likely_place
     and not (has_amount(line) or columns.is_gap(line) or banners.has_page_number(line))
-    and line.text != @paging.last_table
+    and line.text != @pages.titles.last_table
 }
 
 // Titles can have an amount in them, so this waits to see whether a rule follows one.
@@ -98,12 +99,12 @@ fn Lookahead.has_read_enough(self) -> Bool {
   @waiting[@waiting.size - 1].ends_page
     or (@waiting is [.., before, _]
       and @has_own_amount(before)
-      and not @paging.is_page_line(before))
+      and not @pages.titles.is_page_line(before))
     or @waiting.size > 2 * max_heading_lines
 }
 
 fn Lookahead.has_own_amount(self, line: Line) -> Bool {
-  has_amount(line) and not @paging.banners.has(line)
+  has_amount(line) and not @pages.banners.has(line)
 }
 
 // Whether the first line that's waiting is a date that lies as far above the titles as a heading's
@@ -112,16 +113,16 @@ fn Lookahead.is_banner_date(self) -> Bool {
   claim if result { not has_amount(@waiting[0]) }
 
   first = @waiting[0]
-  if not @paging.may_be_banner_date(first) { return false }
+  if not @pages.may_be_banner_date(first) { return false }
 
-  known = @paging.dates_like(first)
+  known = @pages.dates_like(first)
   var lines_of_text: Size = 0
   for index in 1..@waiting.size {
     line = @waiting[index]
     if columns.is_gap(line) { continue }
     below = Below { index, line, is_set_apart: columns.is_gap(@waiting[index - 1]) }
     is_at_height = known.any(date => date.height == first.height_above(line))
-    if is_at_height and @are_titles(below, @paging.columns) { return true }
+    if is_at_height and @are_titles(below, @pages.titles.columns) { return true }
     if @has_own_amount(line) or says_next_page(line) or page_lines.is_foot(line) { return false }
 
     lines_of_text += Int(not has_amount(line))
@@ -139,9 +140,9 @@ fn Lookahead.banner_size(self) -> Size {
   if not @may_be_ruled(first) { return 0 }
 
   // A banner that's known needn't be ruled on every page.
-  layout = @paging.marked_titles(first, @waiting.get(1)) else []
+  layout = @pages.titles.find_at_top(first, @waiting.get(1)) else []
   if layout.is_empty() and not @ruled.has(first) { return 0 }
-  if columns.have_same_titles(layout, @paging.columns) { return 0 }
+  if columns.have_same_titles(layout, @pages.titles.columns) { return 0 }
 
   lines = @lines_below()
   count = lines.find_where(below => @are_titles(below, layout)) else {
@@ -157,14 +158,14 @@ fn Lookahead.banner_size(self) -> Size {
 // may have changed, and then the lines below it have to be the same. A footer that came above it
 // needn't come again.
 fn Lookahead.is_near_top(self, between: [Below]) -> Bool {
-  if @paging.is_at_top { return true }
-  is_below_number = @paging.is_below_number()
-  start = @paging.top.first_where(above => is_below_number and @ruled.has(above))
-    else @paging.top.first_where(above => @knows(above) and not is_just_a_date(above))
+  if @pages.is_at_top { return true }
+  is_below_number = @pages.is_below_number()
+  start = @pages.top.first_where(above => is_below_number and @ruled.has(above))
+    else @pages.top.first_where(above => @knows(above) and not is_just_a_date(above))
     else return false
 
   repeats_below =
-    between.any(below => @paging.top.any(above => banners.is_repeat(above, below.line)))
+    between.any(below => @pages.top.any(above => banners.is_repeat(above, below.line)))
   banners.is_repeat(start, @waiting[0]) or (@ruled.has(start) and repeats_below)
 }
 
@@ -183,7 +184,7 @@ fn Lookahead.lines_below(self) -> List<Below> {
   claim skips_no_amount(result, @waiting)
 
   first = @waiting[0]
-  is_same_page = not @paging.repeats_top(first)
+  is_same_page = not @pages.repeats_top(first)
   var lines = List<Below>(), is_set_apart = false
   for index in 1..@waiting.size {
     invariant if lines.all(below => not has_amount(below.line)) { may_drop(@waiting[1..index]) }
@@ -191,7 +192,7 @@ fn Lookahead.lines_below(self) -> List<Below> {
     line = @waiting[index]
     if columns.is_gap(line) {
       is_set_apart = true
-    } else if banners.is_repeat(first, line) or (is_same_page and @paging.repeats_top(line)) {
+    } else if banners.is_repeat(first, line) or (is_same_page and @pages.repeats_top(line)) {
       break
     } else if not says_page_turns(line) {
       lines.push(Below { index, line, is_set_apart })
@@ -207,27 +208,27 @@ fn says_page_turns(line: Line) -> Bool { says_next_page(line) or says_previous_p
 
 // A table's first rows can be ruled off or underlined too, so titles have to stand out from them.
 fn Lookahead.are_titles(self, below: Below, layout: [Column]) -> Bool {
-  found = @paging.marked_titles(below.line, @waiting.get(below.index + 1)) else return false
-  below.line.text == @paging.titles.text
+  found = @pages.titles.find_at_top(below.line, @waiting.get(below.index + 1)) else return false
+  @pages.titles.are_repeated_by(below.line)
     or found.size > layout.size
-    or (not has_amount(below.line) and pages.stands_out(found, layout, below.is_set_apart))
+    or (not has_amount(below.line) and titles.stands_out(found, layout, below.is_set_apart))
 }
 
 // One banner can have several ruled lines, but only so many lines are near the top of a page.
 fn Lookahead.has_room(self, lines_between: Size) -> Bool {
-  so_far = @paging.top.count(line => @ruled.has(line) or @below_ruled.has(line))
-  not @paging.is_at_top or so_far + 1 + lines_between < max_heading_lines
+  so_far = @pages.top.count(line => @ruled.has(line) or @below_ruled.has(line))
+  not @pages.is_at_top or so_far + 1 + lines_between < max_heading_lines
 }
 
 fn may_be_banner(below: Below) -> Bool {
   not (has_amount_or_cents(below.line)
-    or is_total(below)
+    or is_total_of_table(below)
     or page_lines.is_foot(below.line)
     or amounts.is_whole_number(below.line.word(0)))
 }
 
 // A banner may name a report of totals, but it has no figure for them.
-fn is_total(below: Below) -> Bool {
+fn is_total_of_table(below: Below) -> Bool {
   closed = spacing.close_up(below.line)
   label = labels.label_in(closed, is_ruled_off: below.is_set_apart) else return false
   label.is_clear() or amounts.has_trace_of_number(closed.text) or closed.phrase_count() > 1
@@ -254,8 +255,8 @@ fn Lookahead.size_without_titles(self, lines: [Below], layout: [Column]) -> Size
   }
 
   // Two tables can have their columns in the same places, but a banner is unlikely to.
-  lead = phrases_in_line(row.line, layout) - phrases_in_line(row.line, @paging.columns)
-  is_like_a_table = has_row_of_words or keeps_to(@waiting[0], @paging.columns)
+  lead = phrases_in_line(row.line, layout) - phrases_in_line(row.line, @pages.titles.columns)
+  is_like_a_table = has_row_of_words or keeps_to(@waiting[0], @pages.titles.columns)
   if lead > 0 or (lead == 0 and is_like_a_table) { 0 } else { size }
 }
 
@@ -265,13 +266,13 @@ fn may_be_row(line: Line, layout: [Column]) -> Bool {
 }
 
 fn Lookahead.knows(self, line: Line) -> Bool {
-  @ruled.has(line) or @below_ruled.has(line) or @paging.banners.has(line)
+  @ruled.has(line) or @below_ruled.has(line) or @pages.banners.has(line)
 }
 
 fn Lookahead.leave_out_banner(edit self, size: Size, on_part: fn(Part)) {
   lines = @waiting[..size].filter(line => not columns.is_gap(line) and not says_page_turns(line))
   @waiting.remove_range(0, size)
-  @paging.add_banner(lines, on_part)
+  @pages.add_banner(lines, on_part)
 
   if not lines.all(line => @knows(line)) { on_part(:not_a_table(lines)) }
   @ruled.learn(lines[0])

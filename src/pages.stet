@@ -12,6 +12,7 @@ import ./line { Line, Place, Span }
 import ./line_amounts { has_amount, has_amount_or_cents }
 import ./page_lines
 import ./sections { continued_name }
+import ./titles { Position, Titles }
 
 // The most lines with text that are taken for one heading.
 pub const max_heading_lines = 24
@@ -57,11 +58,7 @@ pub type Pages {
   is_set_apart: Bool = false,      // There's a gap above, though a page's foot may lie in between.
   is_under_heading: Bool = false,  // This page has had no text but its heading.
 
-  // The latest titles. There are no columns until the first are found.
-  pub readonly titles: Line = Line {},
-  pub readonly columns: List<Column> = [],
-  is_below_titles: Bool = false,
-  pub readonly last_table: Text = "",  // The latest titles with an amount below them.
+  pub readonly titles: Titles = Titles(),
 }
   // No line with an amount is dropped while it's held.
   claim every method {
@@ -109,7 +106,7 @@ pub fn Pages.add(edit self, line: Line, on_part: fn(Part)) {
   claim if must_be_kept(line) and columns.rule_runs(line) is none { is_kept(self, line) }
   claim if line.ends_page { @held.is_empty() }
 
-  if @is_under_heading and not @columns.is_empty() and says_previous_page(line) {
+  if @is_under_heading and not @titles.columns.is_empty() and says_previous_page(line) {
     @is_under_heading = false
     if line.ends_page { @feed_form(on_part) }
     return
@@ -117,19 +114,19 @@ pub fn Pages.add(edit self, line: Line, on_part: fn(Part)) {
 
   runs = columns.rule_runs(line)
   if runs is some(rule) {
-    if @is_below_titles {
-      if columns.above_runs(@titles, rule) is some(found) { @set_columns(found, on_part) }
+    if @titles.are_just_above {
+      if columns.above_runs(@titles.line, rule) is some(found) { @set_columns(found, on_part) }
     } else if @held.last() is some(above) and above.line.height_above(line) == 1 {
       @add_rule(rule, on_part)
     }
 
-    if @columns.any(column => rule.all(run => run.overlap(column.span) <= 0)) {
+    if @titles.columns.any(column => rule.all(run => run.overlap(column.span) <= 0)) {
       on_part(:short_rule(line.place))
     }
   }
 
   is_gap = line.words.is_empty() or runs is not none
-  if is_gap { @is_below_titles = false } else { @add_text(line, on_part) }
+  if is_gap { @titles.are_just_above = false } else { @add_text(line, on_part) }
   @follows_gap = is_gap
   @is_set_apart = is_gap or (@is_set_apart and (says_next_page(line) or page_lines.is_foot(line)))
   if line.ends_page { @feed_form(on_part) }
@@ -146,7 +143,7 @@ pub fn Pages.add_banner(edit self, lines: [Line], on_part: fn(Part)) {
   }
 
   for line in lines { @add_to_top(line) }
-  (@follows_gap, @is_set_apart, @is_below_titles) = (false, false, false)
+  (@follows_gap, @is_set_apart, @titles.are_just_above) = (false, false, false)
   @is_under_heading = true
   if lines[lines.size - 1].ends_page { @feed_form(on_part) }
 }
@@ -192,7 +189,7 @@ fn Pages.feed_form(edit self, on_part: fn(Part)) {
 
 spec fn repeats_heading(pages: Pages, line: Line) -> Bool {
   is_doubtful = has_amount(line) or (not pages.is_at_top and is_just_a_date(line))
-  line.text == pages.titles.text or (pages.banners.has(line) and not is_doubtful)
+  line.text == pages.titles.line.text or (pages.banners.has(line) and not is_doubtful)
 }
 
 fn Pages.add_text(edit self, line: Line, on_part: fn(Part)) {
@@ -206,8 +203,10 @@ fn Pages.add_text(edit self, line: Line, on_part: fn(Part)) {
   }
 
   shows_amount = has_amount(line)
-  titles = if not shows_amount or line.text == @titles.text { @titles_in(line) } else { none }
-  (@is_below_titles, @is_under_heading) = (titles is not none, false)
+  position = Position { is_at_top: @is_at_top, is_set_apart: @is_set_apart }
+  may_be_titles = not shows_amount or @titles.are_repeated_by(line)
+  titles = if may_be_titles { @titles.find_unruled(line, position) } else { none }
+  (@titles.are_just_above, @is_under_heading) = (titles is not none, false)
   is_known = @banners.has(line)
   is_doubtful = not @is_at_top
     and if is_known { shows_amount or is_just_a_date(line) } else { @row_like.has(line.text) }
@@ -227,14 +226,14 @@ fn Pages.add_text(edit self, line: Line, on_part: fn(Part)) {
     if not @continues_doubtful_banner(line, is_doubtful) { @release(on_part) }
     if shows_amount and not is_known {
       hand_on(:body(line, @follows_gap), on_part)
-      if @last_table != @titles.text { @last_table = @titles.text }
+      @titles.add_amount()
     } else {
       // The lookahead has found that a date here doesn't start a heading.
       @hold(line, is_doubtful and (shows_amount or not is_known))
     }
   }
 
-  if @is_at_top and not shows_amount and not @is_page_line(line) { @add_to_top(line) }
+  if @is_at_top and not shows_amount and not @titles.is_page_line(line) { @add_to_top(line) }
 }
 
 // Continuous paper has no form feeds, so the banner may be the only sign of a new page.
@@ -245,16 +244,23 @@ fn Pages.take_banner_line(edit self, on_part: fn(Part)) {
   }
 
   @drop_doubtful_banner(on_part)
-  has_rows = not @columns.is_empty() and @held.any(held => held.has_own_amount())
+  has_rows = not @titles.columns.is_empty() and @held.any(held => held.has_own_amount())
   if not @is_at_top or (has_rows and @is_set_apart) { @start_page(on_part) } else { @stay_at_top() }
 }
 
 // A description can wrap so that a line of it is just "page 2", and a row can have such a cell.
 fn Pages.is_page_number(self, line: Line) -> Bool {
-  if not has_page_number(line) or @is_total(line) or is_like_a_row(line, @columns) { return false }
+  if not has_page_number(line)
+      or @titles.is_clear_total(line)
+      or is_like_a_row(line, @titles.columns) {
+    return false
+  }
+
   if continued_name(line) is not none { return false }
-  is_indented = @columns.first() is some(first) and line.words[0].span.left > first.span.right
-  is_like_text = line.phrase_count() == 1 or (is_indented and columns.keeps_to(line, @columns))
+  is_indented =
+    @titles.columns.first() is some(first) and line.words[0].span.left > first.span.right
+  is_like_text =
+    line.phrase_count() == 1 or (is_indented and columns.keeps_to(line, @titles.columns))
   @is_at_top or @is_set_apart or not is_like_text
 }
 
@@ -263,20 +269,16 @@ fn is_like_a_row(line: Line, layout: [Column]) -> Bool {
   amounts.is_number(line.word(0)) and columns.keeps_to(line, layout)
 }
 
-// Only the entries can tell whether it's an opening balance instead.
-pub fn Pages.is_page_line(self, line: Line) -> Bool {
-  not @columns.is_empty() and page_lines.find(line) is not none
-}
-
-// A total of whole numbers has no amount to show that it's body.
-fn Pages.is_total(self, line: Line) -> Bool {
-  if @columns.is_empty() or not labels.mentions_total(line) { return false }
-  labels.clear_total(without_leaders(line, @columns) else line) is not none
+// No heading has such a line, so the lines above it on its page are body too.
+fn Pages.may_be_part_of_total(self, line: Line, shows_amount: Bool) -> Bool {
+  (has_amount_or_cents(line) and labels.mentions_total(line))
+    or @titles.is_clear_total(line)
+    or (not shows_amount and @may_end_total(line))
 }
 
 // The last line of a total that wraps may have only an odd amount, such as 4.00*, and no label.
 fn Pages.may_end_total(self, line: Line) -> Bool {
-  first = @columns.first() else return false
+  first = @titles.columns.first() else return false
   last = line.words.find_last_where(word => word.starts_phrase) else return false
   figure = line.text_of(last, line.words.size)
   line.words[0].span.left > first.span.right and amounts.has_cents(figure, amid: :symbols)
@@ -327,7 +329,7 @@ fn Pages.stay_at_top(edit self) {
 }
 
 fn Pages.hold(edit self, line: Line, is_doubtful: Bool = false) {
-  is_page_line = @is_at_top and @is_page_line(line)
+  is_page_line = @is_at_top and @titles.is_page_line(line)
   @held.push(Held {
     line,
     follows_gap: @follows_gap,
@@ -343,16 +345,14 @@ fn Pages.hold_at_top(edit self, line: Line, shows_amount: Bool, on_part: fn(Part
   page_line_count = @held.count(held => held.is_page_line)
   is_too_deep =
     max(@held.size - Int(has_footer) - page_line_count, page_line_count) > max_heading_lines
-  is_total = (has_amount_or_cents(line) and labels.mentions_total(line))
-    or @is_total(line)
-    or (not shows_amount and @may_end_total(line))
-  if @columns.is_empty() {
+  if @titles.columns.is_empty() {
     // A capture can start anywhere, so keep looking for the first heading.
     if is_too_deep {
       oldest = @held.remove(0)
       hand_on(:body(oldest.line, oldest.follows_gap), on_part)
     }
-  } else if is_too_deep or (is_total and not @held[@held.size - 1].is_page_line) {
+  } else if is_too_deep
+      or (not @held[@held.size - 1].is_page_line and @may_be_part_of_total(line, shows_amount)) {
     latest = if shows_amount { none } else { @held.pop() }  // A rule may yet show that it's titles.
     @release(on_part)
     if latest is some(held) { @held.push(held) }
@@ -380,7 +380,8 @@ fn Pages.release_last_page(edit self, on_part: fn(Part)) {
 
   foot =
     @held.find_last_where(held => held.is_page_line and page_lines.is_foot(held.line)) else return
-  has_rows = @held[..foot].any(held => held.has_own_amount() or is_like_a_row(held.line, @columns))
+  has_rows =
+    @held[..foot].any(held => held.has_own_amount() or is_like_a_row(held.line, @titles.columns))
   if not (has_rows or @may_be_below_footer() or @held[foot..].any(held => held.precedes_banner)) {
     return
   }
@@ -413,69 +414,11 @@ fn Pages.start_page(edit self, on_part: fn(Part)) {
   @top.clear()
 }
 
-// Finds titles that need no rule beneath them, because they're underlined or they're a repeat.
-fn Pages.titles_in(self, line: Line) -> List<Column>? {
-  claim if line.text == @titles.text { result is not none }
-
-  if underlined_columns(line) is some(found) {
-    is_lower_line = @is_below_titles and found.size == @columns.size
-    if @are_titles(line, found, @is_set_apart or is_lower_line) { return found }
-  }
-
-  if line.text != @titles.text { return none }
-  has_moved = line.span_of(0, line.words.size) != @titles.span_of(0, @titles.words.size)
-  if has_moved and columns.by_phrases(line) is some(found) and found.size == @columns.size {
-    return found
-  }
-
-  @columns
-}
-
 fn Pages.add_rule(edit self, runs: [Span], on_part: fn(Part)) {
   above = @held.last() else return
-  found = ruled_columns(above.line, runs) else return
-  if @are_titles(above.line, found, above.is_set_apart) {
-    titles = @held.remove(@held.size - 1)
-    @take_heading(titles.line, found, on_part)
-  }
-}
-
-fn underlined_columns(line: Line) -> List<Column>? {
-  match line.underlines.size {
-    0 => none
-    1 => columns.by_phrases(line)
-    else => if line.phrase_count() >= 2 { columns.underlined(line) } else { none }
-  }
-}
-
-fn ruled_columns(line: Line, runs: [Span]) -> List<Column>? {
-  if runs.size == 1 { columns.by_phrases(line) } else { columns.above_runs(line, runs) }
-}
-
-// Returns the columns that a line would give at the top of a page, with `next` below it.
-pub fn Pages.marked_titles(self, line: Line, next: read Line?) -> List<Column>? {
-  if line.text == @titles.text { return @columns }
-  underlined = if has_amount(line) { none } else { underlined_columns(line) }
-  found = underlined else try ruled_columns(line, try columns.rule_runs(try next))
-  if @may_be_titles(line) { found } else { none }
-}
-
-fn Pages.are_titles(self, line: Line, found: [Column], is_set_apart: Bool) -> Bool {
-  line.text == @titles.text
-    or (@may_be_titles(line) and (@is_at_top or stands_out(found, @columns, is_set_apart)))
-}
-
-fn Pages.may_be_titles(self, line: Line) -> Bool {
-  not (says_next_page(line) or has_page_number(line) or @is_total(line))
-    and continued_name(line) is none
-    and page_lines.find(line) is none
-}
-
-// A table's last row can be ruled off or underlined too, so new titles below a table need more
-// evidence than those at the top of a page.
-pub fn stands_out(found: [Column], layout: [Column], is_set_apart: Bool) -> Bool {
-  if found.any(column => amounts.is_number(column.title)) { return false }
-  is_set_apart or not found.all(column => layout.any(known => known.span.left == column.span.left))
+  position = Position { is_at_top: @is_at_top, is_set_apart: above.is_set_apart }
+  found = @titles.find_ruled(above.line, runs, position) else return
+  @take_heading(@held.remove(@held.size - 1).line, found, on_part)
 }
 
 fn Pages.take_heading(edit self, titles: Line, take found: List<Column>, on_part: fn(Part)) {
@@ -497,7 +440,7 @@ fn Pages.take_heading(edit self, titles: Line, take found: List<Column>, on_part
 
   if has_amount(titles) { hand_on(:in_heading(titles), on_part) }
   (@is_at_top, @is_under_heading) = (false, true)
-  @titles = titles
+  @titles.set_line(titles)
   on_part(:heading(top, titles.place))
   @set_columns(found, on_part)
 }
@@ -520,7 +463,7 @@ fn Pages.take_banner(edit self, found: [Column], on_part: fn(Part)) {
   for index in 1..texts.size { @amount_pairs.add((texts[index - 1], texts[index])) }
 
   // A line may be a row whose own titles weren't captured, and so may the text below it.
-  layout = if @columns.is_empty() { found } else { @columns[..] }
+  layout = if @titles.columns.is_empty() { found } else { @titles.columns[..] }
   var may_be_wrapped = false
   for index, held in @held {
     invariant every done in @held[..index] {
@@ -534,7 +477,10 @@ fn Pages.take_banner(edit self, found: [Column], on_part: fn(Part)) {
       hand_on(if shows_amount { :stray(held.line) } else { :in_heading(blanked) }, on_part)
     }
 
-    if may_be_row and not shows_amount and @columns.is_empty() { _ = @row_like.add(held.line.text) }
+    if may_be_row and not shows_amount and @titles.columns.is_empty() {
+      _ = @row_like.add(held.line.text)
+    }
+
     may_be_wrapped = may_be_row or (may_be_wrapped and not held.follows_gap)
     if may_be_wrapped and not shows_amount {
       @below_amounts.learn(held.line)
@@ -551,6 +497,6 @@ fn is_like_body(line: Line, layout: [Column]) -> Bool {
 }
 
 fn Pages.set_columns(edit self, take found: List<Column>, on_part: fn(Part)) {
-  @columns = found
-  on_part(:titles(@columns))
+  @titles.set_columns(found)
+  on_part(:titles(@titles.columns))
 }

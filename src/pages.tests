@@ -19,8 +19,8 @@ fn outline(stream: Str) -> Text {
   seen.join("; ")
 }
 
-const titles = "ROOM  ITEM        AMOUNT"
-const ruled = "{titles}\n----  ----------  ------\n"
+const bare_titles = "ROOM  ITEM        AMOUNT"
+const ruled = "{bare_titles}\n----  ----------  ------\n"
 const row = "0412  Late          4.00\n"
 const wrap = "      checkout\n"
 const heading = "[ROOM,ITEM,AMOUNT]"
@@ -33,10 +33,10 @@ test "a heading repeated in the middle of an entry isn't body" {
   page_break = each("\x0c", "\n\n\x0c\n", "\n\n\n", "")
   style = each(
     ruled,
-    "{titles}\n========================\n",
-    "{titles}\r____  ____        ______\n",
-    "{titles}\r________________________\n",
-    "{titles}\r____  ____        ______\n----  ----------  ------\n",
+    "{bare_titles}\n========================\n",
+    "{bare_titles}\r____  ____        ______\n",
+    "{bare_titles}\r________________________\n",
+    "{bare_titles}\r____  ____        ______\n----  ----------  ------\n",
   )
   expect outline("{banner(1)}{style}{row}{page_break}{banner(2)}{style}{wrap}")
     == "{heading}; 0412 Late 4.00; {heading}; checkout"
@@ -47,7 +47,7 @@ test "later pages may have only the banner, only the titles, or neither" {
   start = "{banner(1)}{ruled}{row}{page_break}"
   expect outline("{start}{banner(2)}{wrap}") == "{heading}; 0412 Late 4.00; checkout"
   expect outline("{start}{wrap}") == "{heading}; 0412 Late 4.00; checkout"
-  expect outline("{start}{titles}\n{wrap}") == "{heading}; 0412 Late 4.00; {heading}; checkout"
+  expect outline("{start}{bare_titles}\n{wrap}") == "{heading}; 0412 Late 4.00; {heading}; checkout"
 }
 
 test "a banner that's new is still a heading, after a form feed or a page number" {
@@ -136,12 +136,12 @@ table BannerLine | text: Str {
 }
 
 // These are above the shared sample table's columns.
-table Titles | text: Text {
-  ruled      | "{printing.titles}{printing.rule}"
-  unbroken   | "{printing.titles}{"=".repeat(45)}\n"
-  underlined | "{printing.titles.trim_end()}\r____  _____     ____            _____  ______\n"
-  total      | "{printing.titles.replace("CREDIT", " TOTAL")}{printing.rule}"
-  rate       | "{printing.titles.replace("ITEM   ", "AT 8.25").replace("CREDIT", " TOTAL")}{printing.rule}"
+table TitleStyle | text: Text {
+  ruled          | "{printing.titles}{printing.rule}"
+  unbroken       | "{printing.titles}{"=".repeat(45)}\n"
+  underlined     | "{printing.titles.trim_end()}\r____  _____     ____            _____  ______\n"
+  total          | "{printing.titles.replace("CREDIT", " TOTAL")}{printing.rule}"
+  rate           | "{printing.titles.replace("ITEM   ", "AT 8.25").replace("CREDIT", " TOTAL")}{printing.rule}"
 }
 
 table PageBreak | text: Str {
@@ -155,7 +155,7 @@ data Page { lines: List<BodyLine>, end: PageBreak }
 
 test "whatever a heading says, none of it is body when it's repeated" (
   top: Banner,
-  style: Titles,
+  style: TitleStyle,
   pages: List<Page>,
 ) {
   var stream = "", expected = List<Text>()
