@@ -11,7 +11,8 @@ import ./labels
 import ./line { Line }
 import ./line_amounts { has_amount, has_amount_or_cents }
 import ./page_lines
-import ./pages { Pages, Part, max_heading_lines, says_next_page, says_previous_page }
+import ./page_top { max_heading_lines }
+import ./pages { Pages, Part, says_next_page, says_previous_page }
 import ./spacing
 import ./titles
 
@@ -86,7 +87,7 @@ fn Lookahead.is_in_doubt(self, line: Line) -> Bool {
 }
 
 fn Lookahead.may_be_ruled(self, line: Line) -> Bool {
-  is_likely_place = @pages.is_at_top
+  is_likely_place = @pages.top.is_open
     or not line.underlines.is_empty()
     or (not @ruled.is_empty() and (line.phrase_count() >= 2 or @ruled.has(line)))
   is_likely_place
@@ -104,7 +105,7 @@ fn Lookahead.has_read_enough(self) -> Bool {
 }
 
 fn Lookahead.has_own_amount(self, line: Line) -> Bool {
-  has_amount(line) and not @pages.banners.has(line)
+  has_amount(line) and not @pages.past.banners.has(line)
 }
 
 // Whether the first line that's waiting is a date that lies as far above the titles as a heading's
@@ -158,14 +159,14 @@ fn Lookahead.banner_size(self) -> Size {
 // may have changed, and then the lines below it have to be the same. A footer that came above it
 // needn't come again.
 fn Lookahead.is_near_top(self, between: [Below]) -> Bool {
-  if @pages.is_at_top { return true }
-  is_below_number = @pages.is_below_number()
-  start = @pages.top.first_where(above => is_below_number and @ruled.has(above))
-    else @pages.top.first_where(above => @knows(above) and not is_just_a_date(above))
+  if @pages.top.is_open { return true }
+  is_below_footer = @pages.top.starts_with_unknown_number()
+  start = @pages.top.lines.first_where(above => is_below_footer and @ruled.has(above))
+    else @pages.top.lines.first_where(above => @knows(above) and not is_just_a_date(above))
     else return false
 
   repeats_below =
-    between.any(below => @pages.top.any(above => banners.is_repeat(above, below.line)))
+    between.any(below => @pages.top.lines.any(above => banners.is_repeat(above, below.line)))
   banners.is_repeat(start, @waiting[0]) or (@ruled.has(start) and repeats_below)
 }
 
@@ -184,7 +185,7 @@ fn Lookahead.lines_below(self) -> List<Below> {
   claim skips_no_amount(result, @waiting)
 
   first = @waiting[0]
-  is_same_page = not @pages.repeats_top(first)
+  is_same_page = not @pages.top.is_repeated_by(first)
   var lines = List<Below>(), is_set_apart = false
   for index in 1..@waiting.size {
     invariant if lines.all(below => not has_amount(below.line)) { may_drop(@waiting[1..index]) }
@@ -192,7 +193,7 @@ fn Lookahead.lines_below(self) -> List<Below> {
     line = @waiting[index]
     if columns.is_gap(line) {
       is_set_apart = true
-    } else if banners.is_repeat(first, line) or (is_same_page and @pages.repeats_top(line)) {
+    } else if banners.is_repeat(first, line) or (is_same_page and @pages.top.is_repeated_by(line)) {
       break
     } else if not says_page_turns(line) {
       lines.push(Below { index, line, is_set_apart })
@@ -216,8 +217,8 @@ fn Lookahead.are_titles(self, below: Below, layout: [Column]) -> Bool {
 
 // One banner can have several ruled lines, but only so many lines are near the top of a page.
 fn Lookahead.has_room(self, lines_between: Size) -> Bool {
-  so_far = @pages.top.count(line => @ruled.has(line) or @below_ruled.has(line))
-  not @pages.is_at_top or so_far + 1 + lines_between < max_heading_lines
+  so_far = @pages.top.lines.count(line => @ruled.has(line) or @below_ruled.has(line))
+  not @pages.top.is_open or so_far + 1 + lines_between < max_heading_lines
 }
 
 fn may_be_banner(below: Below) -> Bool {
@@ -266,7 +267,7 @@ fn may_be_row(line: Line, layout: [Column]) -> Bool {
 }
 
 fn Lookahead.knows(self, line: Line) -> Bool {
-  @ruled.has(line) or @below_ruled.has(line) or @pages.banners.has(line)
+  @ruled.has(line) or @below_ruled.has(line) or @pages.past.banners.has(line)
 }
 
 fn Lookahead.leave_out_banner(edit self, size: Size, on_part: fn(Part)) {

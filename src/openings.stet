@@ -7,7 +7,8 @@ import ./labels
 import ./line { Line }
 import ./line_amounts { has_amount }
 import ./page_lines
-import ./pages { Part, max_heading_lines, says_next_page }
+import ./page_top { max_heading_lines }
+import ./pages { Part, says_next_page }
 import ./sections
 
 pub type Openings {

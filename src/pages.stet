@@ -3,19 +3,18 @@
 // Nothing shows that a line is part of a heading until the column titles arrive beneath it. So the
 // lines at the top of a page are held back, and count as body only if no titles come.
 import ./amounts
-import ./banners { Banners, has_page_number, is_just_a_date }
+import ./banners { has_page_number, is_just_a_date }
 import ./columns { Column }
-import ./dates { Date, Dates }
+import ./dates { Date }
 import ./labels
 import ./leaders { without_leaders }
 import ./line { Line, Place, Span }
 import ./line_amounts { has_amount, has_amount_or_cents }
 import ./page_lines
+import ./page_top { PageTop, max_heading_lines }
+import ./past_headings { PastHeadings }
 import ./sections { continued_name }
 import ./titles { Position, Titles }
-
-// The most lines with text that are taken for one heading.
-pub const max_heading_lines = 24
 
 pub type Part =
   | page_break
@@ -41,24 +40,16 @@ type Held {
 fn Held.has_own_amount(self) -> Bool { has_amount(@line) and not @is_page_line }
 
 pub type Pages {
-  pub readonly banners: Banners = Banners(),
-  below_amounts: Banners = Banners(),  // These could be a banner's lines, or a row's wrapped text.
-  row_like: Set<Text> = Set(),  // These are above the first titles, but could be rows.
-  amount_pairs: Set<(Text, Text)> = Set(),  // Each line with an amount in a banner, and the next.
-  dates: Dates = Dates(),
-  first_lines: Banners = Banners(),  // These have a page number, and are known to start a page.
+  pub readonly past: PastHeadings = PastHeadings(),
+  pub readonly titles: Titles = Titles(),
+  pub readonly top: PageTop = PageTop(),
 
   // Further down a page, the latest line is held, in case a rule comes to show that it's titles.
   // So is the start of a banner, while it could still be part of an entry.
   held: List<Held> = [],
-  pub readonly is_at_top: Bool = true,
-  pub readonly top: List<Line> = [],  // The latest lines without an amount at the top of this page.
-  has_form_feed: Bool = true,         // The page began with one, and not just with a banner.
   follows_gap: Bool = false,
   is_set_apart: Bool = false,      // There's a gap above, though a page's foot may lie in between.
   is_under_heading: Bool = false,  // This page has had no text but its heading.
-
-  pub readonly titles: Titles = Titles(),
 }
   // No line with an amount is dropped while it's held.
   claim every method {
@@ -135,61 +126,39 @@ pub fn Pages.add(edit self, line: Line, on_part: fn(Part)) {
 // Takes lines of text that have turned out to be a banner, though the first could be titles or an
 // entry's date.
 pub fn Pages.add_banner(edit self, lines: [Line], on_part: fn(Part)) {
-  if not @is_at_top or @repeats_top(lines[0]) {
+  if not @top.is_open or @top.is_repeated_by(lines[0]) {
     @drop_doubtful_banner(on_part)
     @start_page(on_part)
   } else {
     @stay_at_top()
   }
 
-  for line in lines { @add_to_top(line) }
+  for line in lines { @top.add(line) }
   (@follows_gap, @is_set_apart, @titles.are_just_above) = (false, false, false)
   @is_under_heading = true
   if lines[lines.size - 1].ends_page { @feed_form(on_part) }
 }
 
-fn Pages.add_to_top(edit self, line: Line) {
-  if @top.is_empty() and @has_form_feed and has_page_number(line) { @first_lines.learn(line) }
-  if @top.size == max_heading_lines { _ = @top.remove(0) }
-  @top.push(line)
-}
-
-// On continuous paper, the lines at the top of a page may start with the last one's footer.
-pub fn Pages.is_below_number(self) -> Bool {
-  not @has_form_feed
-    and @top is [first, ..]
-    and has_page_number(first)
-    and not @first_lines.has(first)
-}
-
-// A heading has each of its lines once, and one page number, so a second is the next page's.
-pub fn Pages.repeats_top(self, line: Line) -> Bool {
-  @is_at_top and @top[Int(@is_below_number())..].any(above => {
-    banners.is_repeat(above, line) or (has_page_number(above) and has_page_number(line))
-  })
-}
-
 // Whether a line partway down a page is a date that lies where a heading's did.
 pub fn Pages.may_be_banner_date(self, line: Line) -> Bool {
-  not @is_at_top and not line.words.is_empty() and @dates.has(line)
+  not @top.is_open and not line.words.is_empty() and @past.dates.has(line)
 }
 
 // The headings' dates that such a line could be.
 pub fn Pages.dates_like(self, line: Line) -> List<Date> {
-  @dates.like(line).filter(date => not date.may_be_wrapped or @holds_doubtful_banner())
+  @past.dates.like(line).filter(date => not date.may_be_wrapped or @holds_doubtful_banner())
 }
 
 // A page number in a footer looks like the start of a page, until a form feed comes below it.
 fn Pages.feed_form(edit self, on_part: fn(Part)) {
-  is_foot = @is_at_top and not @has_form_feed and not @held.any(held => held.has_own_amount())
+  is_foot = @top.is_open and not @top.has_form_feed and not @held.any(held => held.has_own_amount())
   if is_foot { on_part(:foot) }
-  @start_page(on_part)
-  @has_form_feed = true
+  @start_page(on_part, has_form_feed: true)
 }
 
 spec fn repeats_heading(pages: Pages, line: Line) -> Bool {
-  is_doubtful = has_amount(line) or (not pages.is_at_top and is_just_a_date(line))
-  line.text == pages.titles.line.text or (pages.banners.has(line) and not is_doubtful)
+  is_doubtful = has_amount(line) or (not pages.top.is_open and is_just_a_date(line))
+  line.text == pages.titles.line.text or (pages.past.banners.has(line) and not is_doubtful)
 }
 
 fn Pages.add_text(edit self, line: Line, on_part: fn(Part)) {
@@ -203,13 +172,13 @@ fn Pages.add_text(edit self, line: Line, on_part: fn(Part)) {
   }
 
   shows_amount = has_amount(line)
-  position = Position { is_at_top: @is_at_top, is_set_apart: @is_set_apart }
+  position = Position { is_at_top: @top.is_open, is_set_apart: @is_set_apart }
   may_be_titles = not shows_amount or @titles.are_repeated_by(line)
   titles = if may_be_titles { @titles.find_unruled(line, position) } else { none }
   (@titles.are_just_above, @is_under_heading) = (titles is not none, false)
-  is_known = @banners.has(line)
-  is_doubtful = not @is_at_top
-    and if is_known { shows_amount or is_just_a_date(line) } else { @row_like.has(line.text) }
+  is_known = @past.banners.has(line)
+  is_doubtful = not @top.is_open
+    and if is_known { shows_amount or is_just_a_date(line) } else { @past.row_like.has(line.text) }
   prove if repeats_heading(old self, line) { titles is not none or (is_known and not is_doubtful) }
 
   if titles is some(found) {
@@ -218,9 +187,9 @@ fn Pages.add_text(edit self, line: Line, on_part: fn(Part)) {
   } else if (is_known and not is_doubtful) or (not shows_amount and @is_page_number(line)) {
     @take_banner_line(on_part)
     if shows_amount { hand_on(:in_heading(line), on_part) }
-    @banners.learn(line)
+    @past.learn(line)
     @is_under_heading = true
-  } else if @is_at_top {
+  } else if @top.is_open {
     @hold_at_top(line, shows_amount, on_part)
   } else {
     if not @continues_doubtful_banner(line, is_doubtful) { @release(on_part) }
@@ -233,7 +202,7 @@ fn Pages.add_text(edit self, line: Line, on_part: fn(Part)) {
     }
   }
 
-  if @is_at_top and not shows_amount and not @titles.is_page_line(line) { @add_to_top(line) }
+  if @top.is_open and not shows_amount and not @titles.is_page_line(line) { @top.add(line) }
 }
 
 // Continuous paper has no form feeds, so the banner may be the only sign of a new page.
@@ -245,7 +214,11 @@ fn Pages.take_banner_line(edit self, on_part: fn(Part)) {
 
   @drop_doubtful_banner(on_part)
   has_rows = not @titles.columns.is_empty() and @held.any(held => held.has_own_amount())
-  if not @is_at_top or (has_rows and @is_set_apart) { @start_page(on_part) } else { @stay_at_top() }
+  if not @top.is_open or (has_rows and @is_set_apart) {
+    @start_page(on_part)
+  } else {
+    @stay_at_top()
+  }
 }
 
 // A description can wrap so that a line of it is just "page 2", and a row can have such a cell.
@@ -261,7 +234,7 @@ fn Pages.is_page_number(self, line: Line) -> Bool {
     @titles.columns.first() is some(first) and line.words[0].span.left > first.span.right
   is_like_text =
     line.phrase_count() == 1 or (is_indented and columns.keeps_to(line, @titles.columns))
-  @is_at_top or @is_set_apart or not is_like_text
+  @top.is_open or @is_set_apart or not is_like_text
 }
 
 // It starts with a number, such as a room's, and keeps to the columns.
@@ -287,16 +260,16 @@ fn Pages.may_end_total(self, line: Line) -> Bool {
 // Partway down a page, a banner's line could still be an entry's if it has an amount or looks like
 // a row. So it isn't dropped until more of the heading follows.
 fn Pages.holds_doubtful_banner(self) -> Bool {
-  not @is_at_top and @held.first() is some(held) and held.is_doubtful
+  not @top.is_open and @held.first() is some(held) and held.is_doubtful
 }
 
 fn Pages.continues_doubtful_banner(self, line: Line, is_doubtful: Bool) -> Bool {
   if not @holds_doubtful_banner() or @held.size >= max_heading_lines { return false }
   if has_amount(line) and @held.last_where(held => has_amount(held.line)) is some(above) {
-    return @amount_pairs.has((above.line.text, line.text))
+    return @past.has_in_order(above.line, line)
   }
 
-  is_doubtful or @below_amounts.has(line)
+  is_doubtful or @past.below_amounts.has(line)
 }
 
 fn Pages.drop_doubtful_banner(edit self, on_part: fn(Part)) {
@@ -305,7 +278,7 @@ fn Pages.drop_doubtful_banner(edit self, on_part: fn(Part)) {
 
   if not @holds_doubtful_banner() { return }
   for held in @held {
-    may_be_row = has_amount(held.line) or @row_like.has(held.line.text)
+    may_be_row = has_amount(held.line) or @past.row_like.has(held.line.text)
     if may_be_row { hand_on(:in_heading(held.line), on_part) }
   }
 
@@ -329,7 +302,7 @@ fn Pages.stay_at_top(edit self) {
 }
 
 fn Pages.hold(edit self, line: Line, is_doubtful: Bool = false) {
-  is_page_line = @is_at_top and @titles.is_page_line(line)
+  is_page_line = @top.is_open and @titles.is_page_line(line)
   @held.push(Held {
     line,
     follows_gap: @follows_gap,
@@ -356,7 +329,7 @@ fn Pages.hold_at_top(edit self, line: Line, shows_amount: Bool, on_part: fn(Part
     latest = if shows_amount { none } else { @held.pop() }  // A rule may yet show that it's titles.
     @release(on_part)
     if latest is some(held) { @held.push(held) }
-    @is_at_top = false
+    @top.close()
   }
 }
 
@@ -382,7 +355,9 @@ fn Pages.release_last_page(edit self, on_part: fn(Part)) {
     @held.find_last_where(held => held.is_page_line and page_lines.is_foot(held.line)) else return
   has_rows =
     @held[..foot].any(held => held.has_own_amount() or is_like_a_row(held.line, @titles.columns))
-  if not (has_rows or @may_be_below_footer() or @held[foot..].any(held => held.precedes_banner)) {
+  if not (has_rows
+      or @top.starts_with_lone_number()
+      or @held[foot..].any(held => held.precedes_banner)) {
     return
   }
 
@@ -399,24 +374,16 @@ fn Pages.release_last_page(edit self, on_part: fn(Part)) {
   on_part(:banner)
 }
 
-// A banner usually has more than its page number.
-fn Pages.may_be_below_footer(self) -> Bool {
-  not @has_form_feed
-    and @top is [first, ..]
-    and has_page_number(first)
-    and first.phrase_count() == 1
-}
-
-fn Pages.start_page(edit self, on_part: fn(Part)) {
+fn Pages.start_page(edit self, on_part: fn(Part), has_form_feed: Bool = false) {
   @release(on_part)
   on_part(:page_break)
-  (@is_at_top, @has_form_feed, @is_under_heading) = (true, false, true)
-  @top.clear()
+  @top.open(has_form_feed)
+  @is_under_heading = true
 }
 
 fn Pages.add_rule(edit self, runs: [Span], on_part: fn(Part)) {
   above = @held.last() else return
-  position = Position { is_at_top: @is_at_top, is_set_apart: above.is_set_apart }
+  position = Position { is_at_top: @top.is_open, is_set_apart: above.is_set_apart }
   found = @titles.find_ruled(above.line, runs, position) else return
   @take_heading(@held.remove(@held.size - 1).line, found, on_part)
 }
@@ -429,29 +396,21 @@ fn Pages.take_heading(edit self, titles: Line, take found: List<Column>, on_part
 
   claim @held.is_empty()
 
-  top = @top_of_heading(titles)
-  if @is_at_top {
+  start = @top.start_above(titles)
+  if @top.is_open {
     @release_last_page(on_part)
     @take_banner(found, on_part)
-    @dates.learn(@top, titles, line => @below_amounts.has(line) and not @banners.has(line))
+    @past.learn_dates(@top.lines, titles)
   } else {
     @release(on_part)
   }
 
   if has_amount(titles) { hand_on(:in_heading(titles), on_part) }
-  (@is_at_top, @is_under_heading) = (false, true)
+  @top.close()
+  @is_under_heading = true
   @titles.set_line(titles)
-  on_part(:heading(top, titles.place))
+  on_part(:heading(start, titles.place))
   @set_columns(found, on_part)
-}
-
-fn Pages.top_of_heading(self, titles: Line) -> Place {
-  if not @is_at_top { return titles.place }
-  if @has_form_feed {
-    Place { page: titles.place.page }
-  } else {
-    @top.first()?.place else titles.place
-  }
 }
 
 fn Pages.take_banner(edit self, found: [Column], on_part: fn(Part)) {
@@ -459,8 +418,7 @@ fn Pages.take_banner(edit self, found: [Column], on_part: fn(Part)) {
 
   @drop_footer()
 
-  texts = @held.filter(held => has_amount(held.line)).map(held => held.line.text)
-  for index in 1..texts.size { @amount_pairs.add((texts[index - 1], texts[index])) }
+  @past.learn_order(@held.filter(held => has_amount(held.line)).map(held => held.line.text))
 
   // A line may be a row whose own titles weren't captured, and so may the text below it.
   layout = if @titles.columns.is_empty() { found } else { @titles.columns[..] }
@@ -478,15 +436,11 @@ fn Pages.take_banner(edit self, found: [Column], on_part: fn(Part)) {
     }
 
     if may_be_row and not shows_amount and @titles.columns.is_empty() {
-      _ = @row_like.add(held.line.text)
+      @past.learn_row_like(held.line)
     }
 
     may_be_wrapped = may_be_row or (may_be_wrapped and not held.follows_gap)
-    if may_be_wrapped and not shows_amount {
-      @below_amounts.learn(held.line)
-    } else {
-      @banners.learn(held.line)
-    }
+    @past.learn(held.line, may_be_wrapped: may_be_wrapped and not shows_amount)
   }
 
   @held.clear()
