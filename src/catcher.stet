@@ -1,82 +1,60 @@
-// Joins the stages: bytes become lines, lines become headings and body, and the body becomes rows.
+// Joins the four stages that turn a printer's bytes into rows and checks.
 import ./entries { Entries }
-import ./leaders { without_leaders }
+import ./headings { Headings }
 import ./line { Line }
-import ./lookahead { Lookahead }
 import ./output { Output, keeps_alarm }
-import ./openings { Openings }
 import ./printer { Printer }
 import ./skips { Skips }
 
 pub type Catcher {
+  // Acts out the control codes, and gives each line as it would read.
   printer: Printer = Printer(),
-  skips: Skips,
-  pages: Lookahead = Lookahead(),
-  openings: Openings = Openings(),
-  entries: Entries,
+  stages: LineStages,
+}
+
+// Each line goes through these in order.
+type LineStages {
+  skips: Skips,                     // Leaves out the lines that --skip names.
+  headings: Headings = Headings(),  // Takes out the page headings, and finds the columns.
+  entries: Entries,                 // Joins what's left into rows, and checks the totals.
 }
 
 pub fn Catcher.new(carries_subtotals: Bool = false, skipped: [Text] = []) -> Catcher {
-  Catcher { skips: Skips(skipped), entries: Entries(carries_subtotals) }
+  Catcher { stages: LineStages { skips: Skips(skipped), entries: Entries(carries_subtotals) } }
 }
 
 pub fn Catcher.feed(edit self, bytes: [u8], edit out: Output) {
   claim keeps_alarm(old out, out)
 
-  @printer.feed(bytes, line => {
-    add_line(line, edit @skips, edit @pages, edit @openings, edit @entries, edit out)
-  })
+  @printer.feed(bytes, line => @stages.add(line, edit out))
 }
 
 pub fn Catcher.finish(edit self, edit out: Output) {
   claim keeps_alarm(old out, out)
 
-  @printer.finish(line => {
-    add_line(line, edit @skips, edit @pages, edit @openings, edit @entries, edit out)
-  })
-
-  @entries.finish(edit out)
+  @printer.finish(line => @stages.add(line, edit out))
+  @stages.entries.finish(edit out)
   out.finish()
 }
 
-fn add_line(
-  line: Line,
-  edit skipping: Skips,
-  edit paging: Lookahead,
-  edit opening: Openings,
-  edit body: Entries,
-  edit out: Output,
-) {
+fn LineStages.add(edit self, line: Line, edit out: Output) {
   claim keeps_alarm(old out, out)
   claim if line.damage is not none { Output.add(_, :problem, line.place) called }
-  claim if (old skipping).is_empty() { pass_on(line) called and Skips.filter never called }
+  claim if (old @skips).is_empty() {
+    LineStages.pass_on(_, line) called and Skips.filter never called
+  }
 
   if line.damage is some(damage) { out.add(:problem, line.place, damage.message) }
 
-  if skipping.is_empty() {  // This saves a copy of each line.
-    pass_on(line, edit paging, edit opening, edit body, edit out)
-    return
-  }
-
-  if skipping.filter(line, edit body.wrapped, edit out) is some(rest) {
-    pass_on(rest, edit paging, edit opening, edit body, edit out)
+  if @skips.is_empty() {
+    @pass_on(line, edit out)  // This saves a copy of each line.
+  } else if @skips.filter(line, edit @entries.wrapped, edit out) is some(kept) {
+    @pass_on(kept, edit out)
   }
 }
 
-fn pass_on(
-  line: Line,
-  edit paging: Lookahead,
-  edit opening: Openings,
-  edit body: Entries,
-  edit out: Output,
-) {
+fn LineStages.pass_on(edit self, line: Line, edit out: Output) {
   claim keeps_alarm(old out, out)
 
-  // Amounts help to tell rows from headings, so they have to show before the columns are known.
-  paging.add(without_leaders(line, []) else line, part => opening.add(part))
-  if line.ends_page { opening.release() }
-
-  for part in opening.ready { body.add(part, edit out) }
-
-  opening.clear_ready()
+  @headings.add(line, part => @entries.add(part, edit out))
 }

@@ -1,4 +1,4 @@
-// Separates each page's heading from its body.
+// Finds each page's heading, and passes on the rest of the page as its body.
 //
 // Nothing shows that a line is part of a heading until the column titles arrive beneath it. So the
 // lines at the top of a page are held back, and count as body only if no titles come.

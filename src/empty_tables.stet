@@ -1,6 +1,4 @@
-// Holds back a new table's titles until something is printed under them.
-//
-// They may be a ruled banner that's too long or too far down for the lookahead. That shows when
+// Holds back a new table's titles until something is printed under them. The table is dropped if
 // other titles follow on the same page, with nothing but captions in between.
 import ./columns { Column }
 import ./labels
@@ -11,16 +9,16 @@ import ./page_top { max_heading_lines }
 import ./pages { Part, says_next_page }
 import ./sections
 
-pub type Openings {
+pub type EmptyTables {
   current: List<Column> = [],  // The latest titles that were released.
   next: List<Column> = [],     // The latest that are held.
   held: List<Part> = [],
   pub readonly ready: List<Part> = [],
 }
 
-pub fn Openings.new() -> Openings { Openings {} }
+pub fn EmptyTables.new() -> EmptyTables { EmptyTables {} }
 
-pub fn Openings.add(edit self, take part: Part) {
+pub fn EmptyTables.add(edit self, take part: Part) {
   // A line with an amount is never held back, or dropped with a banner.
   claim if must_pass(old part) { @ready.last() == old part }
   claim @ready.starts_with(old @ready)
@@ -48,29 +46,29 @@ spec fn must_pass(part: Part) -> Bool {
   }
 }
 
-fn Openings.add_titles(edit self, found: [Column]) {
+fn EmptyTables.add_titles(edit self, found: [Column]) {
   if not columns.have_same_titles(found, @next) { @held.retain(held => held is :page_break) }
   @next = copy found
   @hold(:titles(copy found))
   if columns.have_same_titles(found, @current) { @release() }
 }
 
-fn Openings.is_caption(self, line: Line) -> Bool {
+fn EmptyTables.is_caption(self, line: Line) -> Bool {
   not has_amount(line)
     and not labels.mentions_total(line)
     and sections.is_caption(line, @next)
     and not page_lines.is_foot(line)
 }
 
-fn Openings.hold(edit self, take part: Part) {
+fn EmptyTables.hold(edit self, take part: Part) {
   @held.push(part)
   if @held.size > max_heading_lines { @release() }
 }
 
 // Call this at each form feed, since a heading doesn't run past one.
-pub fn Openings.release(edit self) {
+pub fn EmptyTables.release(edit self) {
   @ready.append(replace(edit @held, []))
   @current = @next
 }
 
-pub fn Openings.clear_ready(edit self) { @ready.clear() }
+pub fn EmptyTables.clear_ready(edit self) { @ready.clear() }
