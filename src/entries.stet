@@ -92,7 +92,8 @@ fn Entries.catch_up(edit self, end: Place?, edit out: Output) {
       :label => @wrapped.add_skipped_label(line)
       :figure => if not @grid.columns.is_empty() {
         @grid.cut(line)
-        role = @setting().role_unless_total(line, is_ruled_off: follows_gap)
+        is_wrapped = not follows_gap and @setting().is_wrapped(line)
+        role = @setting().role_unless_total(line, is_wrapped)
         @wrapped.add_skipped_figure(line, @grid, role, edit out)
       }
     }

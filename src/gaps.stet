@@ -45,7 +45,7 @@ fn Gaps.has_short_rule_above(self, line: Line) -> Bool {
 }
 
 // `follows_gap` says that a gap was printed straight above the line, and wasn't skipped.
-pub fn Gaps.ruling(self, line: Line, follows_gap: Bool, setting: Setting) -> Ruling {
+pub inline fn Gaps.ruling(self, line: Line, follows_gap: Bool, setting: Setting) -> Ruling {
   // A rule that's skipped still sets off an unlabeled subtotal.
   has_gap = follows_gap or (@has_skipped_rule and setting.is_just_figures(line))
   is_set_off = match @above {

@@ -96,7 +96,7 @@ inline fn find_spaced_or_not(line: Line, find: fn(Line) -> Label?) -> Label? {
 pub fn may_be_total(line: Line) -> Bool {
   claim if starts_with_subtotal(line) and has_amount(line) { result }
 
-  is_just_amounts(line) or find_spaced_or_not(line, label_with_figure) is not none
+  find_spaced_or_not(line, label_with_figure) is not none or is_just_amounts(line)
 }
 
 // Whether the line says TOTAL in any of its forms, and so may have its figure on the next.

@@ -31,17 +31,29 @@ pub fn Setting.role_of(self, line: Line, ruling: Ruling) -> Role {
     result is :total(_)
   }
 
-  role = @role_unless_total(line, is_ruled_off: ruling == :ruled_off)
-  label = @total_label(line, ruling, role) else @implied_label(line, ruling, role) else return role
-  :total(label)
+  is_wrapped = ruling != :ruled_off and @is_wrapped(line)
+  named = labels.label_in(line, is_ruled_off: ruling == :ruled_off)
+  if named is some(label) and @is_labeled_total(line, label, is_wrapped) { return :total(label) }
+  if @is_unlabeled_total(line, ruling, is_wrapped, has_label: named is not none) {
+    return :total(labels.implied_label(follows_rows: @entry.is_open))
+  }
+
+  // A line that would start a row with an amount and no first column may say TOTAL anywhere.
+  role = @role_unless_total(line, is_wrapped)
+  is_suspect = role is :starts_row and named is none and not @grid.uses_first_column()
+  if is_suspect and labels.label_anywhere(line) is some(label) and has_amount_or_cents(line) {
+    return :total(label)
+  }
+
+  role
 }
 
-pub fn Setting.role_unless_total(self, line: Line, is_ruled_off: Bool) -> Role {
-  if not is_ruled_off and @is_wrapped(line) { return :wraps }
+pub inline fn Setting.role_unless_total(self, line: Line, is_wrapped: Bool) -> Role {
+  if is_wrapped { return :wraps }
   if @grid.caption_in(line) is some(caption) { :caption(caption) } else { :starts_row }
 }
 
-pub fn Setting.is_wrapped(self, line: Line) -> Bool {
+pub inline fn Setting.is_wrapped(self, line: Line) -> Bool {
   @entry.wraps_onto(line, @grid, @totals) and not @is_centered_caption(line)
 }
 
@@ -53,36 +65,25 @@ fn Setting.is_centered_caption(self, line: Line) -> Bool {
     and not @grid.starts_a_column(line)
 }
 
-// Returns the line's label if it's a total. A description or a caption can say TOTAL too. From here
-// on, `role` is what the line would be otherwise.
-fn Setting.total_label(self, line: Line, ruling: Ruling, role: Role) -> Label? {
-  label = labels.label_in(line, is_ruled_off: ruling == :ruled_off) else {
-    if role is not :starts_row or @grid.uses_first_column() { return none }
-    found = try labels.label_anywhere(line)
-    return if has_amount_or_cents(line) { found } else { none }
-  }
-
-  is_total = if role is :wraps {
-    @grid.has_figure_for(line, label)
-  } else {
-    @entry.is_open or has_digit(line.text) or line.phrase_count() > 1
-  }
-
-  if is_total { label } else { none }
+// A description or a caption can say TOTAL too.
+fn Setting.is_labeled_total(self, line: Line, label: Label, is_wrapped: Bool) -> Bool {
+  if is_wrapped { return @grid.has_figure_for(line, label) }
+  @entry.is_open or has_digit(line.text) or line.phrase_count() > 1
 }
 
-// A line of just figures is a total too, if it's set apart by a rule, its type or a page break.
-fn Setting.implied_label(self, line: Line, ruling: Ruling, role: Role) -> Label? {
+// A line of just figures is a total too, if it's set apart by a rule, its type or a page break. It
+// can have a label only if it's one word, such as BAR-TOTAL-4.00.
+fn Setting.is_unlabeled_total(
+  self,
+  line: Line,
+  ruling: Ruling,
+  is_wrapped: Bool,
+  has_label: Bool,
+) -> Bool {
   may_be_apart = ruling != :unruled or @is_new_page or line.words.any(word => word.is_emphasized)
-  if not may_be_apart or not @is_just_figures(line) { return none }
-
-  is_total = if @grid.uses_first_column() {
-    @is_apart_in_first_column(line, ruling)
-  } else {
-    @is_apart_in_later_column(line, ruling, role)
-  }
-
-  if is_total { labels.implied_label(follows_rows: @entry.is_open) } else { none }
+  if not may_be_apart or not @is_just_figures(line) { return false }
+  if @grid.uses_first_column() { return @is_apart_in_first_column(line, ruling) }
+  not has_label and @is_apart_in_later_column(line, ruling, is_wrapped)
 }
 
 // Under a column of amounts, one word with cents is a figure whatever its letters, as US$4.00 is.
@@ -93,17 +94,14 @@ pub fn Setting.is_just_figures(self, line: Line) -> Bool {
   @totals.has_amounts_in(column) or amounts.has_cents(@entry.text_in(column), amid: :symbols)
 }
 
-fn Setting.is_apart_in_later_column(self, line: Line, ruling: Ruling, role: Role) -> Bool {
+fn Setting.is_apart_in_later_column(self, line: Line, ruling: Ruling, is_wrapped: Bool) -> Bool {
+  if not is_wrapped and (ruling == :ruled_off or @is_new_page) { return true }
   is_emphasized =
     line.words[0].is_emphasized or words_with_digits(line).first()?.is_emphasized == true
-  if role is not :wraps { return ruling == :ruled_off or @is_new_page or is_emphasized }
+  if not is_wrapped { return is_emphasized }
 
-  // An entry's own amount may be on a line by itself, in the same type as the others. And one word
-  // such as BAR-TOTAL-4.00 has a label, so it has been judged already.
-  is_emphasized
-    and @entry.is_amount_plain
-    and not @entry.is_completed_by(line, @grid, @totals)
-    and labels.label_in(line, is_ruled_off: false) is none
+  // An entry's own amount may be on a line by itself, in the same type as the others.
+  is_emphasized and @entry.is_amount_plain and not @entry.is_completed_by(line, @grid, @totals)
 }
 
 // Something in the first column normally starts an entry. So this has to be bold or ruled off, and

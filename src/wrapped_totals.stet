@@ -27,6 +27,7 @@ pub type WrappedTotals {
   // Only the entries can tell whether a line would start a row, and they lag behind the printer. So
   // skipped lines wait here until the entries have come as far.
   waiting: Deque<Skipped> = Deque(),
+  is_watching: Bool = false,     // Some lines are to be skipped.
   follows_gap: Bool = false,     // The last line that wasn't skipped is a blank line or a rule.
   is_below_label: Bool = false,  // One has been printed since an amount was last skipped.
 
@@ -39,7 +40,7 @@ pub fn WrappedTotals.new() -> WrappedTotals { WrappedTotals {} }
 // Takes each line as it's printed, if any lines are to be skipped.
 pub fn WrappedTotals.watch(edit self, line: Line, is_skipped: Bool) {
   is_label = labels.lacks_figure(line)
-  @is_below_label = @is_below_label or is_label
+  (@is_watching, @is_below_label) = (true, @is_below_label or is_label)
   if not is_skipped {
     @follows_gap = columns.is_gap(line)
     return
@@ -116,7 +117,12 @@ pub fn WrappedTotals.has_label_below(self, line: Line) -> Bool {
 fn WrappedTotals.replace_latest(edit self, line: Line) -> LabelLine? {
   if @has_label_below(line) { return none }
   above = @latest.take()
-  if labels.lacks_figure(line) { @latest = LabelLine { place: line.place, is_skipped: false } }
+
+  // One that's printed matters only if its figure may be skipped.
+  if @is_watching and labels.lacks_figure(line) {
+    @latest = LabelLine { place: line.place, is_skipped: false }
+  }
+
   above
 }
 
